@@ -1,0 +1,59 @@
+# Notes
+
+## Open questions
+The brief doesn't settle these. Each says what the app does today.
+
+- **May anyone join?** Yes, as a trainee, once they've confirmed their email address, and they can
+  then read every thread. For a station that wants invitations only, set `anyone_may_join` to false
+  in share/joining.stet.
+- **May a reply be withdrawn after its thread has closed?** Only once the thread is reopened, which
+  any bander can do. Otherwise a thread could say "identified" while two candidates remain.
+- **May the head bander set a reply aside while something is still left?** Yes, since the brief lets
+  them withdraw any reply. They have to say why.
+- **Does ruling out "Least Flycatcher" rule out "Least Flycatcher (HY)"?** No. Each candidate stands
+  or falls by itself, and a reply can tick several.
+
+## Rules that must always hold
+1. A candidate remains exactly when no standing reply excludes it.
+2. Only a reply's author or a head bander can withdraw it, and the thread says which of them did.
+3. A thread closes as identified only if exactly one candidate remains at that moment, and that
+   candidate is the answer.
+4. When nothing is left, the thread names each reply whose withdrawal alone would restore a
+   candidate, and no other.
+5. Only a bander or a head bander can rule a candidate out, and only in their own name.
+6. Nobody rewrites or removes a reply, and a withdrawn reply stays withdrawn.
+7. A closed thread's record, candidates, replies and outcome don't change until it's reopened.
+8. Once a thread has a reply, none of its candidates is taken off the list, and it isn't deleted.
+9. Nobody posts a thread in someone else's name, and only whoever posted it can correct its record.
+10. Only whoever posted a thread or a head bander can close it.
+11. Someone who isn't signed in sees no thread or photo, and only head banders see email addresses.
+
+## Other rules
+Everyone who is signed in reads every thread. "The asker" is whoever posted it, in any role.
+
+| | Trainee | The asker | Bander | Head bander |
+|-|-|-|-|-|
+| Post a bird, or add a remark | yes | yes | yes | yes |
+| Correct the record, add a photo, or take a candidate off | | yes | | |
+| Add a candidate, or reopen a thread | | yes | yes | yes |
+| Rule candidates out | | | yes | yes |
+| Close or delete a thread, or remove a photo | | yes | | yes |
+| Withdraw a reply, or remove a remark | their own | their own | their own | anyone's |
+| Invite people, give roles and disable accounts | | | | yes |
+
+- A thread has from 2 to 16 candidates. Each is a species, with or without an age, and none is
+  listed twice. A name or a four-letter code from the checklist is saved as the checklist's name.
+- A bird can't have been caught on a day that hasn't yet begun anywhere on Earth.
+- A reply may exclude a candidate that's already out, or the last one left. A thread takes up to 200
+  replies.
+- A reply still stands if its author is later made a trainee or disabled.
+- A correction doesn't withdraw any reply. The thread shows what was changed, and marks the replies
+  that were written before it.
+- A reply is refused if the record has been corrected since its author saw it. A withdrawal or a
+  closing is refused if what it would do has changed since it was shown. The person can then look,
+  and press again.
+- An open thread can be closed as unresolved, whatever remains. That takes a reason, and so does
+  reopening.
+- Remarks exclude nothing, and can be added to a closed thread.
+- A thread has up to 6 photos of up to 8 MB each, which change only while it's open. They're shown
+  as they were sent, with any location that the camera saved in them.
