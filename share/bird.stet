@@ -1,0 +1,31 @@
+// What was written down while a bird was in the hand. A form shows the message after each `where`.
+import time
+
+pub type Title = Text
+  where not it.is_blank() and it.char_count() <= 120, "Enter a title of up to 120 characters."
+
+pub type Description = Text
+  where not it.is_blank() and it.char_count() <= 4_000,
+    "Describe the bird in up to 4,000 characters."
+
+pub type BandNumber = Text where it.char_count() <= 20, "A band number has up to 20 characters."
+
+pub type Tenths = Decimal(1)
+
+pub type Millimeters = Tenths where 0.0 < it <= 1000.0, "Enter a length of up to 1,000 mm."
+pub type Grams = Tenths where 0.0 < it <= 20000.0, "Enter a mass of up to 20,000 g."
+pub type FatScore = Int where 0 <= it <= 7, "Fat is scored from 0 to 7."
+pub type SkullScore = Int where 0 <= it <= 6, "The skull is scored from 0 to 6."
+
+pub data Bird {
+  title: Title,
+  caught_on: time.Date,
+  description: Description,
+  band_number: BandNumber = "",
+  wing: Millimeters? = none,
+  tail: Millimeters? = none,
+  bill: Millimeters? = none,
+  mass: Grams? = none,
+  fat: FatScore? = none,
+  skull: SkullScore? = none,
+}

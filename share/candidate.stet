@@ -1,0 +1,23 @@
+// What a bird might have been.
+
+pub const min_candidates = 2
+pub const max_candidates = 16
+
+pub type Species = Text
+  where not it.is_blank() and it.char_count() <= 60, "Enter a species of up to 60 characters."
+
+// The calendar-year age classes that North American banders use.
+pub table Age | code: Str | meaning: Str {
+  hy          | "HY"      | "hatch year"
+  ahy         | "AHY"     | "after hatch year"
+  sy          | "SY"      | "second year"
+  asy         | "ASY"     | "after second year"
+  ty          | "TY"      | "third year"
+  aty         | "ATY"     | "after third year"
+}
+
+pub data Candidate { species: Species, age: Age? = none }
+
+pub fn Candidate.label(self) -> Text {
+  if @age is some(age) { "{@species} ({age.code})" } else { @species }
+}
