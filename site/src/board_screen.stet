@@ -1,15 +1,14 @@
 // The first screen, which lists the threads.
 import ../../src/board
-import ./layout { Layout }
+import ./layout { Shell }
 
-view BoardScreen() at "/" in Layout {
+view BoardScreen() at "/" in Shell {
   live threads = await Server.board.list()
 
-  <header>
+  <main class="flow">
     <h1>"Threads"</h1>
-    <button on.click={Server.sign_out("/")}>"Sign out"</button>
-  </header>
-  <ul class="list">
-    for summary in @threads { <li>"{summary.title} ({summary.asker})"</li> }
-  </ul>
+    <ul class="list">
+      for summary in @threads { <li>"{summary.title} ({summary.asker})"</li> }
+    </ul>
+  </main>
 }
