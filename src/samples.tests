@@ -2,6 +2,7 @@
 import time
 import ../share/bird { Bird }
 import ../share/candidate { Candidate }
+import ./thread { Reply, Thread, Withdrawal }
 
 pub const least = Candidate { species: "Least Flycatcher" }
 pub const willow = Candidate { species: "Willow Flycatcher" }
@@ -16,4 +17,16 @@ pub fn empid() -> Bird {
     description: "Bold eye ring, and a short primary projection.",
     wing: 62.5,
   }
+}
+
+pub fn reply_by(author_id: Str, excludes: List<Candidate>) -> Reply {
+  Reply { author_id, posted_at: Moment.epoch(), excludes, evidence: :bill, reason: "Too narrow." }
+}
+
+pub fn withdrawn_by(by_id: Str) -> Withdrawal { Withdrawal { by_id, at: Moment.epoch(), note: "" } }
+
+// Ann's thread about the three flycatchers.
+pub fn thread_with(replies: List<Reply>) -> Thread {
+  candidates: List<Candidate> = [least, willow, alder]
+  Thread { asker_id: "ann", asked_at: Moment.epoch(), bird: empid(), candidates, replies }
 }

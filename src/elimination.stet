@@ -1,0 +1,97 @@
+// What a thread's replies leave, and what withdrawing one would bring back.
+import ../share/candidate { Candidate }
+import ./thread { Reply, Thread, Withdrawal }
+
+// The claims are stated with these two, which share no code with the functions that they judge.
+
+// The rule itself: a candidate remains exactly when no standing reply excludes it.
+pub spec fn remains(post: Thread, one: Candidate) -> Bool {
+  post.candidates.has(one)
+    and every reply in post.replies { reply.withdrawal is not none or not reply.excludes.has(one) }
+}
+
+// Whether the candidate would remain if the reply at `position` were withdrawn, and no other.
+spec fn remains_without(post: Thread, position: Int, one: Candidate) -> Bool {
+  post.candidates.has(one) and every i, reply in post.replies {
+    i == position or reply.withdrawal is not none or not reply.excludes.has(one)
+  }
+}
+
+fn rules_out(reply: Reply, one: Candidate) -> Bool {
+  reply.withdrawal is none and reply.excludes.has(one)
+}
+
+pub fn remaining(post: Thread) -> List<Candidate> {
+  claim every one: Candidate { result.has(one) == remains(post, one) }
+
+  post.candidates.filter(one => not post.replies.any(reply => rules_out(reply, one)))
+}
+
+// The positions of the standing replies that exclude this candidate.
+pub fn excluders(post: Thread, one: Candidate) -> List<Int> {
+  claim every i: Int {
+    result.has(i)
+      == (0 <= i < post.replies.size
+        and post.replies[i].withdrawal is none
+        and post.replies[i].excludes.has(one))
+  }
+
+  var positions = List<Int>()
+  for i, reply in post.replies {
+    if rules_out(reply, one) { positions.push(i) }
+  }
+
+  positions
+}
+
+// The candidates that are out now, and would be back if just this reply were withdrawn.
+pub fn restored_by(post: Thread, position: Int) -> List<Candidate> {
+  claim every one: Candidate {
+    result.has(one) == (not remains(post, one) and remains_without(post, position, one))
+  }
+
+  post.candidates.filter(one => is_sole_excluder(post, position, one))
+}
+
+fn is_sole_excluder(post: Thread, position: Int, one: Candidate) -> Bool {
+  positions = excluders(post, one)
+  positions.has(position) and positions.all(it => it == position)
+}
+
+// If nothing is left, these are the replies whose withdrawal alone would restore a candidate.
+pub fn blockers(post: Thread) -> List<Int> {
+  spec is_nothing_left = every one in post.candidates { not remains(post, one) }
+  claim every i: Int {
+    result.has(i)
+      == (is_nothing_left and any one in post.candidates { remains_without(post, i, one) })
+  }
+
+  var positions = List<Int>()
+  if not remaining(post).is_empty() { return positions }
+  for i in 0..post.replies.size {
+    invariant every done: Int {
+      positions.has(done)
+        == (0 <= done < i and any one in post.candidates { remains_without(post, done, one) })
+    }
+
+    if not restored_by(post, i).is_empty() { positions.push(i) }
+  }
+
+  positions
+}
+
+pub fn withdraw(edit post: Thread, position: Int, withdrawal: Withdrawal) {
+  require 0 <= position < post.replies.size
+
+  // Withdrawing a reply does just what `restored_by` and `blockers` say that it would.
+  claim every one: Candidate {
+    remains(post, one) == remains_without(old post, position, one)
+  }
+
+  // It never costs the thread a candidate.
+  claim every one in old post.candidates {
+    if remains(old post, one) { remains(post, one) }
+  }
+
+  post.replies[position].withdrawal = withdrawal
+}
