@@ -5,6 +5,7 @@ import ./account { joined, signed_in }
 import ./main { play }
 import ./people { invited }
 import ./samples { empid, least, willow }
+import ./station { exclude }
 import ./asking
 
 // This fails if a user can see or change what's another's, or use what's only for head banders. It
@@ -15,6 +16,8 @@ test "each route keeps users apart" with scenarios {
     :shared("/_calls/account/join"),
     :shared("/_calls/reset/*"),
     :shared("/_calls/board/*"),
+    :shared("/_calls/reading/*"),
+    :shared("/_calls/replies/rule_out"),
   ])
 }
 
@@ -41,7 +44,8 @@ fn set_up_users(name: Str) -> Customer {
   expect signed_out.post("/_calls/sign_out", "").status() == 204
   ((bander, _), (leaver, leaver_id)) =
     (invited("bander-{name}", :bander), invited("left-{name}", :head_bander))
-  _ = user.send(Server.asking.ask(empid(), [least, willow]))
+  id = user.send(Server.asking.ask(empid(), [least, willow]))
+  exclude(bander, id, [willow])
   Customer {
     people: [user],
     staff: [copy admin],  // They may see every user's data.

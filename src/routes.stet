@@ -6,6 +6,8 @@ import ./account_mail
 import ./asking
 import ./board
 import ./people
+import ./reading
+import ./replies
 import ./reset
 import ./state { database }
 
@@ -22,6 +24,8 @@ pub fn add(edit router: backend.Router) {
   asking.add_routes(edit router)
   board.add_routes(edit router)
   people.add_routes(edit router)
+  reading.add_routes(edit router)
+  replies.add_routes(edit router)
   reset.add_routes(edit router)
   backend.add_sign_out(edit router, database)
   router.background(() => account_mail.send_codes(database))

@@ -5,6 +5,8 @@ import server/saved_state
 import server/store
 import ./roles { Role }
 import ./thread { Thread }
+import ./thread_rules
+import ./thread_rules { Actor }
 
 // A form shows the message that follows each `where`.
 pub type UserName = Text
@@ -50,5 +52,21 @@ pub State is saved_state.Stored {
     is_asker = threads.all_new_values(before.threads, it => it.asker_id, id => id == tx.user_id)
     kept_askers = tx.keeps_rule("nobody posts a thread in someone else's name", is_asker)
     proved require kept_askers
+
+    actor = Actor { id: tx.user_id, rank: tx.role }
+    kept_repliers = tx.keeps_rule(
+      "only a bander can reply, and only in their own name",
+      threads.all_changes(
+        before.threads,
+        (_, was, now) => thread_rules.replies_are_by_banders(actor, was, now),
+      ),
+    )
+    proved require kept_repliers
+
+    kept_replies = tx.keeps_rule(
+      "nobody rewrites or removes a reply, and a withdrawn one stays withdrawn",
+      threads.all_changes(before.threads, (_, was, now) => thread_rules.replies_are_kept(was, now)),
+    )
+    proved require kept_replies
   }
 }

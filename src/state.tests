@@ -1,27 +1,69 @@
 // These tests break each rule in `State.rules` on purpose. The mutations never do, so nothing else
 // would notice if a rule were weakened or removed.
-import ./samples { alder, empid, least, willow }
+import ./samples { alder, least, reply_by, thread_with, willow, withdrawn_by }
 
-fn asked_by(asker_id: Str) -> Thread {
-  Thread { asker_id, asked_at: Moment.epoch(), bird: empid(), candidates: [least, willow, alder] }
+fn rank_of(user_id: Str) -> Int {
+  match user_id {
+    "hana" => Role.head_bander.rank()
+    "bo" | "cy" => Role.bander.rank()
+    else => Role.trainee.rank()
+  }
 }
 
-// Returns whether the rules let `user_id` make this edit to an empty State.
-fn is_allowed(user_id: Str, role: Int = 0, make_edit: fn(edit State)) -> Bool {
-  before = State {}
-  var after = copy before, tx = saved_state.fake_tx(user_id, Moment.epoch(), role)
-  make_edit(edit after)
+fn is_allowed(user_id: Str, before: State, after: State) -> Bool {
+  var tx = saved_state.fake_tx(user_id, Moment.epoch(), rank_of(user_id))
   saved_state.run_rules(before, after, edit tx)
   tx.broken_rule is none
 }
 
+fn state_with(post: Thread?) -> State {
+  var current = State {}
+  if post is some(saved) { current.threads.insert("1", saved) }
+  current
+}
+
+fn may_replace(user_id: Str, was: Thread?, now: Thread?) -> Bool {
+  is_allowed(user_id, state_with(was), state_with(now))
+}
+
+fn may_edit(user_id: Str, was: Thread, change: fn(edit Thread)) -> Bool {
+  var now = copy was
+  change(edit now)
+  may_replace(user_id, was, now)
+}
+
+// Ann has asked, and Bo has ruled out Willow.
+fn answered() -> Thread { thread_with([reply_by("bo", [willow])]) }
+
 test "only a head bander can set someone else's name" {
-  expect is_allowed("ann", current => current.names.put("ann", "Ann"))
-  expect not is_allowed("bo", current => current.names.put("ann", "Ann"))
-  expect is_allowed("bo", Role.head_bander.rank(), current => current.names.put("ann", "Ann"))
+  var named = State {}
+  named.names.put("ann", "Ann")
+  expect is_allowed(each("ann", "hana"), State {}, named)
+  expect not is_allowed("bo", State {}, named)
 }
 
 test "nobody posts a thread in someone else's name" {
-  expect is_allowed("ann", current => current.threads.put("1", asked_by("ann")))
-  expect not is_allowed("bo", current => current.threads.put("1", asked_by("ann")))
+  expect may_replace("ann", none, thread_with([]))
+  expect not may_replace(each("bo", "hana"), none, thread_with([]))
+}
+
+test "only a bander can reply, and only in their own name" {
+  expect may_edit("cy", answered(), post => post.replies.push(reply_by("cy", [alder])))
+  expect not may_edit("ann", answered(), post => post.replies.push(reply_by("ann", [alder])))
+  expect not may_edit("hana", answered(), post => post.replies.push(reply_by("cy", [alder])))
+  expect not may_replace("ann", none, answered())
+}
+
+test "nobody rewrites or removes a reply" {
+  who = each("bo", "hana")
+  expect not may_edit(who, answered(), post => { post.replies[0].excludes = [least] })
+  expect not may_edit(who, answered(), post => { post.replies[0].reason = "Too wide." })
+  expect not may_edit(who, answered(), post => post.replies.clear())
+  expect not may_replace(who, answered(), none)
+}
+
+test "a withdrawn reply stays withdrawn" {
+  var withdrawn = answered()
+  withdrawn.replies[0].withdrawal = withdrawn_by("bo")
+  expect not may_replace(each("bo", "hana"), withdrawn, answered())
 }

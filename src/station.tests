@@ -1,0 +1,47 @@
+// The people in most scenes, and short ways for them to act. Each acts on what they'd see just now.
+import calls { Seen }
+import server/scenarios { TestClient }
+import ../share/candidate { Candidate }
+import ../share/evidence { Evidence }
+import ./account { joined }
+import ./asking
+import ./people { invited }
+import ./reading { ShownThread }
+import ./replies
+import ./samples { alder, empid, least, willow }
+
+// Ann and Tom are trainees, Bo and Cy are banders, and Hana is a head bander. `id` is Ann's thread.
+pub data Station {
+  ann: TestClient,
+  tom: TestClient,
+  bo: TestClient,
+  cy: TestClient,
+  hana: TestClient,
+  id: Text,
+}
+
+pub fn open_station() -> Station {
+  ann = joined("ann")
+  id = ann.send(Server.asking.ask(empid(), [least, willow, alder]))
+  Station {
+    ann,
+    tom: joined("tom"),
+    bo: invited("bo", :bander).0,
+    cy: invited("cy", :bander).0,
+    hana: invited("hana", :head_bander).0,
+    id,
+  }
+}
+
+pub fn seen_by(who: TestClient, id: Str) -> ShownThread { who.send(Server.reading.one(id)) }
+
+pub fn exclude(
+  who: TestClient,
+  id: Str,
+  candidates: List<Candidate>,
+  evidence: Evidence = :bill,
+  reason: Literal = "Too narrow.",
+) {
+  seen = Seen.of(seen_by(who, id).bird)
+  who.send(Server.replies.rule_out(id, seen, candidates, evidence, Text(reason)))
+}

@@ -1,0 +1,33 @@
+// How a saved thread may change. `State.rules` asks each of these about every change, giving it the
+// thread as it was and as it's about to be saved. They call nothing that the mutations decide by.
+import ./roles { Role }
+import ./thread { Reply, Thread }
+
+// Who is making a change.
+pub data Actor { id: Text, rank: Int }
+
+pub fn replies_are_by_banders(actor: Actor, was: Thread?, now: Thread?) -> Bool {
+  saved = now else return true
+  for position in (was?.replies.size else 0)..saved.replies.size {
+    is_own = saved.replies[position].author_id == actor.id
+    if not is_own or actor.rank < Role.bander.rank() { return false }
+  }
+
+  true
+}
+
+pub fn replies_are_kept(was: Thread?, now: Thread?) -> Bool {
+  earlier = was else return true
+  saved = now else return earlier.replies.is_empty()
+  if saved.replies.size < earlier.replies.size { return false }
+  for position, reply in earlier.replies {
+    if not is_same_reply(reply, saved.replies[position]) { return false }
+  }
+
+  true
+}
+
+// All that can happen to a reply is that it's withdrawn, once.
+fn is_same_reply(was: Reply, now: Reply) -> Bool {
+  now == was or (was.withdrawal is none and Reply { ..now, withdrawal: none } == was)
+}
