@@ -17,3 +17,5 @@ pub table Evidence | label: Str {
 
 pub type Reason = Text
   where not it.is_blank() and it.char_count() <= 2_000, "Give a reason of up to 2,000 characters."
+
+pub type Note = Text where it.char_count() <= 2_000, "Keep it to 2,000 characters."

@@ -5,7 +5,7 @@ import server/backend { User }
 import ./roles
 import ./roles { Role }
 import ./state { State }
-import ./thread { Thread }
+import ./thread { Reply, Thread }
 
 pub type Action = read | rule_out
 
@@ -29,5 +29,34 @@ pub fn allowed(user: User, post: Thread) -> List<Action> {
 pub fn thread_for(db: State, user: User, id: Str, action: Action) -> Thread {
   post = db.threads.get(id) else fail calls.not_found("There's no such thread.")
   if refusal(user, post, action) is some(reason) { fail calls.forbidden(reason) }
+  post
+}
+
+fn is_own_or_head_bander(user: User, author_id: Str) -> Bool {
+  claim result == (user.id == author_id or user.role >= Role.head_bander.rank())
+
+  user.id == author_id or roles.with_rank(user.role) is :head_bander
+}
+
+// Returns why `user` may not withdraw this reply, or none if they may.
+pub fn withdrawal_refusal(user: User, reply: Reply) -> Str? {
+  // The rules would all hold if every withdrawal were refused, so this says when one is allowed.
+  claim (result is none)
+    == (reply.withdrawal is none
+      and (user.id == reply.author_id or user.role >= Role.head_bander.rank()))
+
+  if not is_own_or_head_bander(user, reply.author_id) {
+    return "Only its author or the head bander can withdraw a reply."
+  }
+
+  if reply.withdrawal is not none { return "That reply has already been withdrawn." }
+  none
+}
+
+// Returns the thread if `user` may withdraw its reply at `position`.
+pub fn thread_to_withdraw_from(db: State, user: User, id: Str, position: Int) -> Thread {
+  post = thread_for(db, user, id, :read)
+  reply = post.replies.get(position) else fail calls.not_found("There's no such reply.")
+  if withdrawal_refusal(user, reply) is some(reason) { fail calls.forbidden(reason) }
   post
 }

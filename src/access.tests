@@ -5,7 +5,7 @@ import ./account { joined, signed_in }
 import ./main { play }
 import ./people { invited }
 import ./samples { empid, least, willow }
-import ./station { exclude }
+import ./station { exclude, take_back }
 import ./asking
 
 // This fails if a user can see or change what's another's, or use what's only for head banders. It
@@ -46,8 +46,10 @@ fn set_up_users(name: Str) -> Customer {
     (invited("bander-{name}", :bander), invited("left-{name}", :head_bander))
   id = user.send(Server.asking.ask(empid(), [least, willow]))
   exclude(bander, id, [willow])
+  exclude(bander, id, [least])
+  take_back(bander, id, 1)
   Customer {
-    people: [user],
+    people: [user, copy bander],
     staff: [copy admin],  // They may see every user's data.
     staff_only: ["/_calls/people/*"],
     refused: [(signed_out, "/_calls/account/me"), (bander, "/_calls/people/*")],

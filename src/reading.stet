@@ -7,8 +7,12 @@ import ./access
 import ./access { Action }
 import ./account { name_of }
 import ./elimination
+import ./replies
+import ./replies { Effect }
 import ./state { State }
 import ./thread { Thread }
+
+pub data ShownWithdrawal { by: Text, is_by_author: Bool, at: Moment, note: Text }
 
 pub data ShownReply {
   key position: Int,
@@ -17,6 +21,10 @@ pub data ShownReply {
   excludes: List<Candidate>,
   evidence: Evidence,
   reason: Text,
+  withdrawal: ShownWithdrawal?,
+  effect: Effect,
+  is_mine: Bool,
+  may_withdraw: Bool,
 }
 
 // `excluded_by` has the positions of the standing replies that exclude it.
@@ -31,6 +39,7 @@ pub data ShownThread {
   remaining: List<Candidate>,
   ruled_out: List<RuledOut>,
   replies: List<ShownReply>,
+  blockers: List<Int>,  // the positions of the replies to name if nothing is left
   allowed: List<Action>,
 }
 
@@ -44,7 +53,11 @@ export query one(user: User, db: State, id: Text) -> ShownThread {
     candidates: post.candidates,
     remaining: elimination.remaining(post),
     ruled_out: ruled_out(post),
-    replies: List.filled_by(post.replies.size, position => shown_reply(db, post, position)),
+    replies: List.filled_by(
+      post.replies.size,
+      position => shown_reply(db, user, id, post, position),
+    ),
+    blockers: elimination.blockers(post),
     allowed: access.allowed(user, post),
   }
 }
@@ -55,7 +68,7 @@ fn ruled_out(post: Thread) -> List<RuledOut> {
     .filter(it => not it.excluded_by.is_empty())
 }
 
-fn shown_reply(db: State, post: Thread, position: Int) -> ShownReply {
+fn shown_reply(db: State, user: User, id: Str, post: Thread, position: Int) -> ShownReply {
   reply = post.replies[position]
   ShownReply {
     position,
@@ -64,5 +77,14 @@ fn shown_reply(db: State, post: Thread, position: Int) -> ShownReply {
     excludes: reply.excludes,
     evidence: reply.evidence,
     reason: reply.reason,
+    withdrawal: reply.withdrawal.map(it => ShownWithdrawal {
+      by: name_of(db, it.by_id),
+      is_by_author: it.by_id == reply.author_id,
+      at: it.at,
+      note: it.note,
+    }),
+    effect: replies.effect_of_withdrawing(id, post, position),
+    is_mine: reply.author_id == user.id,
+    may_withdraw: access.withdrawal_refusal(user, reply) is none,
   }
 }

@@ -1,12 +1,13 @@
-// Ruling candidates out.
+// Ruling candidates out, and taking that back.
 import calls { Seen }
 import server/backend { Tx, User }
 import ../share/bird { Bird }
 import ../share/candidate { Candidate }
-import ../share/evidence { Evidence, Reason }
+import ../share/evidence { Evidence, Note, Reason }
 import ./access
+import ./elimination
 import ./state { State }
-import ./thread { Reply }
+import ./thread { Reply, Thread, Withdrawal }
 
 // Every reply is in its thread's row, so this keeps that row a reasonable size.
 const max_replies = 200
@@ -40,5 +41,35 @@ export mutation rule_out(
   listed = post.candidates.filter(one => excludes.has(one))
   reply = Reply { author_id: user.id, posted_at: tx.now, excludes: listed, evidence, reason }
   post.replies.push(reply)
+  db.threads.put(id, post)
+}
+
+// What withdrawing a reply would do. The page passes this back in place of the reply's position, so
+// two people who both try to clear a contradiction don't take out two replies between them.
+pub data Effect { id: Text, position: Int, remaining: List<Candidate>, restores: List<Candidate> }
+
+pub fn effect_of_withdrawing(id: Str, post: Thread, position: Int) -> Effect {
+  Effect {
+    id,
+    position,
+    remaining: elimination.remaining(post),
+    restores: elimination.restored_by(post, position),
+  }
+}
+
+// When a head bander withdraws someone else's reply, the page calls that setting it aside.
+export mutation withdraw(user: User, edit db: State, edit tx: Tx, seen: Seen<Effect>, note: Note) {
+  (id, position) = (seen.value.id, seen.value.position)
+  var post = access.thread_to_withdraw_from(db, user, id, position)
+  seen.check_unchanged(
+    effect_of_withdrawing(id, post, position),
+    "What remains has just changed. Check what this would restore, and press again.",
+  )
+
+  if note.is_blank() and post.replies[position].author_id != user.id {
+    fail calls.invalid("Tell its author why you're setting it aside.", field: "note")
+  }
+
+  elimination.withdraw(edit post, position, Withdrawal { by_id: user.id, at: tx.now, note })
   db.threads.put(id, post)
 }

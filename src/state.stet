@@ -68,5 +68,14 @@ pub State is saved_state.Stored {
       threads.all_changes(before.threads, (_, was, now) => thread_rules.replies_are_kept(was, now)),
     )
     proved require kept_replies
+
+    kept_withdrawers = tx.keeps_rule(
+      "only a reply's author or a head bander can withdraw it, and in their own name",
+      threads.all_changes(
+        before.threads,
+        (_, was, now) => thread_rules.withdrawals_are_allowed(actor, was, now),
+      ),
+    )
+    proved require kept_withdrawers
   }
 }

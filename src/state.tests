@@ -67,3 +67,13 @@ test "a withdrawn reply stays withdrawn" {
   withdrawn.replies[0].withdrawal = withdrawn_by("bo")
   expect not may_replace(each("bo", "hana"), withdrawn, answered())
 }
+
+fn may_withdraw(user_id: Str, as_id: Str) -> Bool {
+  may_edit(user_id, answered(), post => { post.replies[0].withdrawal = withdrawn_by(as_id) })
+}
+
+test "only a reply's author or a head bander can withdraw it, and in their own name" {
+  expect may_withdraw("bo", "bo") and may_withdraw("hana", "hana")
+  expect not may_withdraw("cy", "cy") and not may_withdraw("ann", "ann")
+  expect not may_withdraw("hana", "bo") and not may_withdraw("cy", "bo")
+}

@@ -45,3 +45,8 @@ pub fn exclude(
   seen = Seen.of(seen_by(who, id).bird)
   who.send(Server.replies.rule_out(id, seen, candidates, evidence, Text(reason)))
 }
+
+pub fn take_back(who: TestClient, id: Str, position: Int, note: Literal = "It was a young bird.") {
+  seen = Seen.of(seen_by(who, id).replies[position].effect)
+  who.send(Server.replies.withdraw(seen, Text(note)))
+}

@@ -6,6 +6,8 @@ import ./thread { Reply, Thread }
 // Who is making a change.
 pub data Actor { id: Text, rank: Int }
 
+fn Actor.is_head_bander(self) -> Bool { @rank >= Role.head_bander.rank() }
+
 pub fn replies_are_by_banders(actor: Actor, was: Thread?, now: Thread?) -> Bool {
   saved = now else return true
   for position in (was?.replies.size else 0)..saved.replies.size {
@@ -30,4 +32,16 @@ pub fn replies_are_kept(was: Thread?, now: Thread?) -> Bool {
 // All that can happen to a reply is that it's withdrawn, once.
 fn is_same_reply(was: Reply, now: Reply) -> Bool {
   now == was or (was.withdrawal is none and Reply { ..now, withdrawal: none } == was)
+}
+
+pub fn withdrawals_are_allowed(actor: Actor, was: Thread?, now: Thread?) -> Bool {
+  saved = now else return true
+  for position, reply in saved.replies {
+    withdrawal = reply.withdrawal else continue
+    if was is some(earlier) and earlier.replies.get(position) == reply { continue }
+    may_withdraw = actor.id == reply.author_id or actor.is_head_bander()
+    if not may_withdraw or withdrawal.by_id != actor.id { return false }
+  }
+
+  true
 }
