@@ -7,18 +7,39 @@ import ./roles { Role }
 import ./state { State }
 import ./thread { Reply, Thread }
 
-pub type Action = read | rule_out
+pub type Action = read | rule_out | close | reopen
 
-// The first row that matches wins.
-table refusal_by_role(action: Action, role: Role) -> Str? {
-  :read     | _        => none
-  :rule_out | :trainee => "Only a bander can rule a candidate out."
-  :rule_out | _        => none
+// In both tables, the first row that matches wins.
+table refusal_by_role(action: Action, role: Role, is_asker: Bool) -> Str? {
+  :read     | _            | _    => none
+  :rule_out | :trainee     | _    => "Only a bander can rule a candidate out."
+  :rule_out | _            | _    => none
+  _         | _            | true => none
+  :close    | :head_bander | _    => none
+  :close    | _            | _    => "Only whoever posted a thread or the head bander can close it."
+  :reopen   | :trainee     | _    => "Only whoever posted a thread or a bander can reopen it."
+  :reopen   | _            | _    => none
+}
+
+const closed = "This thread is closed. It has to be reopened first."
+
+table refusal_by_status(action: Action, is_open: Bool) -> Str? {
+  :read   | _     => none
+  :reopen | true  => "This thread is already open."
+  :reopen | false => none
+  :close  | false => "This thread is already closed."
+  _       | false => closed
+  _       | true  => none
 }
 
 // Returns why `user` may not do `action` to this thread, or none if they may.
-fn refusal(user: User, _post: Thread, action: Action) -> Str? {
-  refusal_by_role(action, roles.with_rank(user.role))
+fn refusal(user: User, post: Thread, action: Action) -> Str? {
+  role = roles.with_rank(user.role)
+  if refusal_by_role(action, role, is_asker: post.asker_id == user.id) is some(reason) {
+    return reason
+  }
+
+  refusal_by_status(action, is_open: post.status is :open)
 }
 
 pub fn allowed(user: User, post: Thread) -> List<Action> {
@@ -39,10 +60,11 @@ fn is_own_or_head_bander(user: User, author_id: Str) -> Bool {
 }
 
 // Returns why `user` may not withdraw this reply, or none if they may.
-pub fn withdrawal_refusal(user: User, reply: Reply) -> Str? {
+pub fn withdrawal_refusal(user: User, post: Thread, reply: Reply) -> Str? {
   // The rules would all hold if every withdrawal were refused, so this says when one is allowed.
   claim (result is none)
-    == (reply.withdrawal is none
+    == (post.status is :open
+      and reply.withdrawal is none
       and (user.id == reply.author_id or user.role >= Role.head_bander.rank()))
 
   if not is_own_or_head_bander(user, reply.author_id) {
@@ -50,6 +72,7 @@ pub fn withdrawal_refusal(user: User, reply: Reply) -> Str? {
   }
 
   if reply.withdrawal is not none { return "That reply has already been withdrawn." }
+  if post.status is not :open { return closed }
   none
 }
 
@@ -57,6 +80,6 @@ pub fn withdrawal_refusal(user: User, reply: Reply) -> Str? {
 pub fn thread_to_withdraw_from(db: State, user: User, id: Str, position: Int) -> Thread {
   post = thread_for(db, user, id, :read)
   reply = post.replies.get(position) else fail calls.not_found("There's no such reply.")
-  if withdrawal_refusal(user, reply) is some(reason) { fail calls.forbidden(reason) }
+  if withdrawal_refusal(user, post, reply) is some(reason) { fail calls.forbidden(reason) }
   post
 }

@@ -5,8 +5,9 @@ import ./account { joined, signed_in }
 import ./main { play }
 import ./people { invited }
 import ./samples { empid, least, willow }
-import ./station { exclude, take_back }
+import ./station { exclude, outlook, take_back }
 import ./asking
+import ./closing
 
 // This fails if a user can see or change what's another's, or use what's only for head banders. It
 // finds each export by itself. What the forum is meant to share is listed here.
@@ -18,6 +19,7 @@ test "each route keeps users apart" with scenarios {
     :shared("/_calls/board/*"),
     :shared("/_calls/reading/*"),
     :shared("/_calls/replies/rule_out"),
+    :shared("/_calls/closing/reopen"),
   ])
 }
 
@@ -48,6 +50,10 @@ fn set_up_users(name: Str) -> Customer {
   exclude(bander, id, [willow])
   exclude(bander, id, [least])
   take_back(bander, id, 1)
+  user.send(Server.closing.identify(outlook(user, id)))
+  user.send(Server.closing.reopen(outlook(user, id)))
+  user.send(Server.closing.give_up(outlook(user, id)))
+  user.send(Server.closing.reopen(outlook(user, id)))
   Customer {
     people: [user, copy bander],
     staff: [copy admin],  // They may see every user's data.

@@ -27,6 +27,17 @@ pub fn remaining(post: Thread) -> List<Candidate> {
   post.candidates.filter(one => not post.replies.any(reply => rules_out(reply, one)))
 }
 
+// Returns the candidate that's left, if there's exactly one.
+pub fn sole_survivor(post: Thread) -> Candidate? {
+  claim every one: Candidate {
+    (result == one) == (every other: Candidate { remains(post, other) == (other == one) })
+  }
+
+  left = remaining(post)
+  first = try left.first()
+  if left.all(one => one == first) { copy first } else { none }
+}
+
 // The positions of the standing replies that exclude this candidate.
 pub fn excluders(post: Thread, one: Candidate) -> List<Int> {
   claim every i: Int {

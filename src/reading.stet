@@ -6,11 +6,13 @@ import ../share/evidence { Evidence }
 import ./access
 import ./access { Action }
 import ./account { name_of }
+import ./closing
+import ./closing { Outlook }
 import ./elimination
 import ./replies
 import ./replies { Effect }
 import ./state { State }
-import ./thread { Thread }
+import ./thread { Status, Thread }
 
 pub data ShownWithdrawal { by: Text, is_by_author: Bool, at: Moment, note: Text }
 
@@ -40,6 +42,8 @@ pub data ShownThread {
   ruled_out: List<RuledOut>,
   replies: List<ShownReply>,
   blockers: List<Int>,  // the positions of the replies to name if nothing is left
+  status: Status,
+  outlook: Outlook,
   allowed: List<Action>,
 }
 
@@ -58,6 +62,8 @@ export query one(user: User, db: State, id: Text) -> ShownThread {
       position => shown_reply(db, user, id, post, position),
     ),
     blockers: elimination.blockers(post),
+    status: post.status,
+    outlook: closing.outlook_of(id, post),
     allowed: access.allowed(user, post),
   }
 }
@@ -85,6 +91,6 @@ fn shown_reply(db: State, user: User, id: Str, post: Thread, position: Int) -> S
     }),
     effect: replies.effect_of_withdrawing(id, post, position),
     is_mine: reply.author_id == user.id,
-    may_withdraw: access.withdrawal_refusal(user, reply) is none,
+    may_withdraw: access.withdrawal_refusal(user, post, reply) is none,
   }
 }

@@ -5,6 +5,7 @@ import ./account
 import ./account_mail
 import ./asking
 import ./board
+import ./closing
 import ./people
 import ./reading
 import ./replies
@@ -23,6 +24,7 @@ pub fn add(edit router: backend.Router) {
   account.add_routes(edit router)
   asking.add_routes(edit router)
   board.add_routes(edit router)
+  closing.add_routes(edit router)
   people.add_routes(edit router)
   reading.add_routes(edit router)
   replies.add_routes(edit router)

@@ -77,5 +77,35 @@ pub State is saved_state.Stored {
       ),
     )
     proved require kept_withdrawers
+
+    kept_closers = tx.keeps_rule(
+      "only whoever posted a thread or a head bander can close it",
+      threads.all_changes(
+        before.threads,
+        (_, was, now) => thread_rules.is_closed_by_right(actor, was, now),
+      ),
+    )
+    proved require kept_closers
+
+    kept_closed = tx.keeps_rule(
+      "a closed thread doesn't change until it's reopened",
+      threads.all_changes(
+        before.threads,
+        (_, was, now) => thread_rules.stays_as_it_closed(was, now),
+      ),
+    )
+    proved require kept_closed
+  }
+
+  // This runs after every change too, and a new release tests it on the rows that it starts with.
+  fn invariants(before: State, after: State, edit checks: saved_state.Checks) {
+    kept_answers = checks.keeps_rule(
+      "an identified thread has exactly one candidate left, which is its answer",
+      after.threads.all_changes(before.threads, (_, _, now) => {
+        saved = now else return true
+        thread_rules.answer_is_all_that_remains(saved)
+      }),
+    )
+    proved require kept_answers
   }
 }

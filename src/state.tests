@@ -1,6 +1,7 @@
 // These tests break each rule in `State.rules` on purpose. The mutations never do, so nothing else
 // would notice if a rule were weakened or removed.
 import ./samples { alder, least, reply_by, thread_with, willow, withdrawn_by }
+import ./thread { Status }
 
 fn rank_of(user_id: Str) -> Int {
   match user_id {
@@ -76,4 +77,32 @@ test "only a reply's author or a head bander can withdraw it, and in their own n
   expect may_withdraw("bo", "bo") and may_withdraw("hana", "hana")
   expect not may_withdraw("cy", "cy") and not may_withdraw("ann", "ann")
   expect not may_withdraw("hana", "bo") and not may_withdraw("cy", "bo")
+}
+
+// Bo has ruled out all but Least.
+fn narrowed() -> Thread { thread_with([reply_by("bo", [willow, alder])]) }
+fn identified() -> Thread { Thread { ..narrowed(), status: :identified(least) } }
+
+test "only whoever posted a thread or a head bander can close it" {
+  closed = Thread { ..narrowed(), status: each(Status.identified(least), :unresolved) }
+  expect may_replace("ann", narrowed(), closed) and may_replace("hana", narrowed(), closed)
+  expect not may_replace("bo", narrowed(), closed) and not may_replace("tom", narrowed(), closed)
+}
+
+test "a closed thread doesn't change until it's reopened" {
+  expect may_replace("bo", identified(), narrowed())
+  expect not may_edit("cy", identified(), post => post.replies.push(reply_by("cy", [alder])))
+  expect not may_edit("hana", identified(), post => { post.status = :unresolved })
+  expect not may_edit("ann", identified(), post => { post.bird.wing = 70.0 })
+}
+
+test "an identified thread has exactly one candidate left, which is its answer" {
+  nothing_left = thread_with([reply_by("bo", [least, willow, alder])])
+  var withdrawn = narrowed()
+  withdrawn.replies[0].withdrawal = withdrawn_by("bo")
+  for was in [answered(), nothing_left, withdrawn] {
+    expect not may_edit("hana", was, post => { post.status = :identified(least) })
+  }
+
+  expect not may_edit("hana", narrowed(), post => { post.status = :identified(willow) })
 }

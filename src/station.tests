@@ -5,6 +5,7 @@ import ../share/candidate { Candidate }
 import ../share/evidence { Evidence }
 import ./account { joined }
 import ./asking
+import ./closing { Outlook }
 import ./people { invited }
 import ./reading { ShownThread }
 import ./replies
@@ -50,3 +51,5 @@ pub fn take_back(who: TestClient, id: Str, position: Int, note: Literal = "It wa
   seen = Seen.of(seen_by(who, id).replies[position].effect)
   who.send(Server.replies.withdraw(seen, Text(note)))
 }
+
+pub fn outlook(who: TestClient, id: Str) -> Seen<Outlook> { Seen.of(seen_by(who, id).outlook) }

@@ -16,6 +16,8 @@ pub data Reply {
   withdrawal: Withdrawal? = none,
 }
 
+pub type Status = open | identified(Candidate) | unresolved
+
 // Replies are only ever added, so each is known by its position.
 pub data Thread {
   asker_id: Text,
@@ -23,4 +25,6 @@ pub data Thread {
   bird: Bird,
   candidates: List<Candidate>,
   replies: List<Reply> = [],
+  status: Status = :open,
+  times_reopened: Int = 0,
 }

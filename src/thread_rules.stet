@@ -45,3 +45,25 @@ pub fn withdrawals_are_allowed(actor: Actor, was: Thread?, now: Thread?) -> Bool
 
   true
 }
+
+pub fn is_closed_by_right(actor: Actor, was: Thread?, now: Thread?) -> Bool {
+  saved = now else return true
+  is_closing = saved.status is not :open and was?.status != saved.status
+  not is_closing or actor.id == saved.asker_id or actor.is_head_bander()
+}
+
+pub fn stays_as_it_closed(was: Thread?, now: Thread?) -> Bool {
+  earlier = was else return true
+  saved = now else return earlier.status is :open
+  earlier.status is :open
+    or saved == earlier
+    or saved == Thread { ..earlier, status: :open, times_reopened: saved.times_reopened }
+}
+
+pub fn answer_is_all_that_remains(post: Thread) -> Bool {
+  :identified(answer) = post.status else return true
+  post.candidates.has(answer) and post.candidates.all(one => {
+    is_out = post.replies.any(reply => reply.withdrawal is none and reply.excludes.has(one))
+    is_out == (one != answer)
+  })
+}

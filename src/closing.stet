@@ -1,0 +1,51 @@
+// Closing a thread, and opening it again.
+import calls { Seen }
+import server/backend { User }
+import ../share/candidate { Candidate }
+import ./access
+import ./elimination
+import ./state { State }
+import ./thread { Thread }
+
+// Where a thread stood when someone chose to close or reopen it. With `times_reopened`, a call that
+// arrives late can't undo what has been decided since.
+pub data Outlook { id: Text, remaining: List<Candidate>, times_reopened: Int }
+
+pub fn outlook_of(id: Str, post: Thread) -> Outlook {
+  Outlook { id, remaining: elimination.remaining(post), times_reopened: post.times_reopened }
+}
+
+const changed = "The thread has just changed. Check where it stands, and press again."
+
+// The caller doesn't name the answer. It's whatever is left in this transaction.
+export mutation identify(user: User, edit db: State, seen: Seen<Outlook>) {
+  id = seen.value.id
+  var post = access.thread_for(db, user, id, :close)
+  answer = elimination.sole_survivor(post) else fail calls.invalid(why_not_identified(post))
+  seen.check_unchanged(outlook_of(id, post), changed)
+  post.status = :identified(answer)
+  db.threads.put(id, post)
+}
+
+fn why_not_identified(post: Thread) -> Text {
+  count = elimination.remaining(post).size
+  left = if count == 0 { "Nothing is left" } else { "{count} candidates remain" }
+  "{left}, so this can't be closed as identified. That takes exactly one."
+}
+
+export mutation give_up(user: User, edit db: State, seen: Seen<Outlook>) {
+  id = seen.value.id
+  var post = access.thread_for(db, user, id, :close)
+  seen.check_unchanged(outlook_of(id, post), changed)
+  post.status = :unresolved
+  db.threads.put(id, post)
+}
+
+export mutation reopen(user: User, edit db: State, seen: Seen<Outlook>) {
+  id = seen.value.id
+  var post = access.thread_for(db, user, id, :reopen)
+  seen.check_unchanged(outlook_of(id, post), changed)
+  post.status = :open
+  post.times_reopened += 1
+  db.threads.put(id, post)
+}

@@ -1,0 +1,90 @@
+import tasks
+import server/scenarios { kill, start }
+import ./main { play }
+import ./replies
+import ./samples { alder, least, willow }
+import ./station { Station, exclude, open_station, outlook, seen_by, take_back }
+
+test "a thread is identified with one candidate left, and not with two or none" with scenarios {
+  play(() => {
+    Station { ann, bo, id, .. } = open_station()
+    exclude(bo, id, [willow])
+    expect ann.send(Server.closing.identify(outlook(ann, id))) fails e
+      and e.message.starts_with("2 candidates remain")
+
+    exclude(bo, id, [alder])
+    exclude(bo, id, [least])
+    expect ann.send(Server.closing.identify(outlook(ann, id))) fails e
+      and e.message.starts_with("Nothing is left")
+
+    take_back(bo, id, 1)
+    ann.send(Server.closing.identify(outlook(ann, id)))
+    kill()
+    start([])
+    expect seen_by(ann, id).status == :identified(alder)
+  })
+}
+
+test "a thread isn't identified as a bird that its closer didn't see" with scenarios {
+  play(() => {
+    Station { ann, bo, id, .. } = open_station()
+    exclude(bo, id, [willow, alder])
+    stale = outlook(ann, id)
+    take_back(bo, id, 0)
+    exclude(bo, id, [least, alder])
+    expect ann.send(Server.closing.identify(stale)) fails e and e.message.contains("just changed")
+    expect seen_by(ann, id).status == :open
+  })
+}
+
+test "only the asker or the head bander closes a thread" with scenarios {
+  play(() => {
+    Station { tom, bo, hana, id, .. } = open_station()
+    exclude(bo, id, [willow, alder])
+    for other in [tom, bo] {
+      expect not seen_by(other, id).allowed.has(:close)
+      seen = outlook(other, id)
+      expect other.send(Server.closing.identify(seen)) fails e and e.kind is :forbidden
+      expect other.send(Server.closing.give_up(seen)) fails e and e.kind is :forbidden
+    }
+
+    hana.send(Server.closing.identify(outlook(hana, id)))
+  })
+}
+
+test "a closed thread takes no reply or withdrawal until it's reopened" with scenarios {
+  play(() => {
+    Station { ann, tom, bo, hana, id, .. } = open_station()
+    exclude(bo, id, [willow, alder])
+    late = outlook(ann, id)
+    ann.send(each(Server.closing.identify(late), Server.closing.give_up(late)))
+    expect exclude(bo, id, [least]) fails e and e.message.contains("is closed")
+    expect take_back(bo, id, 0) fails e and e.message.contains("is closed")
+    expect take_back(hana, id, 0) fails e and e.message.contains("is closed")
+    expect tom.send(Server.closing.reopen(outlook(tom, id))) fails e and e.kind is :forbidden
+
+    bo.send(Server.closing.reopen(outlook(bo, id)))
+    expect ann.send(Server.closing.identify(late)) fails e and e.message.contains("just changed")
+    take_back(bo, id, 0)
+    expect seen_by(ann, id).remaining.size == 3
+  })
+}
+
+test "of a closing, a reply and a withdrawal at the same moment, the closing is first or is refused"
+    with scenarios {
+  set_time_limit(2m)
+  simulate(only: [], () => play(() => {
+    Station { ann, bo, cy, id, .. } = open_station()
+    exclude(bo, id, [willow, alder])
+    shown = seen_by(ann, id)
+    racing = [
+      ann.new_call(Server.closing.identify(Seen.of(shown.outlook))),
+      cy.new_call(Server.replies.rule_out(id, Seen.of(shown.bird), [least], :tail, "Too long.")),
+      bo.new_call(Server.replies.withdraw(Seen.of(shown.replies[0].effect), "")),
+    ]
+
+    went_through = tasks.map_index(3, i => racing[i].send().status() < 300)
+    expect went_through[0] != (went_through[1] or went_through[2])
+    expect seen_by(ann, id).status == if went_through[0] { :identified(least) } else { :open }
+  }))
+}
