@@ -2,34 +2,35 @@
 // user themselves. The page is sent the same answers, so it offers only what the server allows.
 import calls
 import server/backend { User }
+import ./history { Event }
 import ./roles
 import ./roles { Role }
 import ./state { State }
 import ./thread { Reply, Thread }
 
-pub type Action = read | rule_out | close | reopen
+pub type Action = read | remark | rule_out | close | reopen
 
 // In both tables, the first row that matches wins.
 table refusal_by_role(action: Action, role: Role, is_asker: Bool) -> Str? {
-  :read     | _            | _    => none
-  :rule_out | :trainee     | _    => "Only a bander can rule a candidate out."
-  :rule_out | _            | _    => none
-  _         | _            | true => none
-  :close    | :head_bander | _    => none
-  :close    | _            | _    => "Only whoever posted a thread or the head bander can close it."
-  :reopen   | :trainee     | _    => "Only whoever posted a thread or a bander can reopen it."
-  :reopen   | _            | _    => none
+  :read or :remark | _            | _    => none
+  :rule_out        | :trainee     | _    => "Only a bander can rule a candidate out."
+  :rule_out        | _            | _    => none
+  _                | _            | true => none
+  :close           | :head_bander | _    => none
+  :close           | _            | _    => "Only whoever posted a thread or the head bander can close it."
+  :reopen          | :trainee     | _    => "Only whoever posted a thread or a bander can reopen it."
+  :reopen          | _            | _    => none
 }
 
 const closed = "This thread is closed. It has to be reopened first."
 
 table refusal_by_status(action: Action, is_open: Bool) -> Str? {
-  :read   | _     => none
-  :reopen | true  => "This thread is already open."
-  :reopen | false => none
-  :close  | false => "This thread is already closed."
-  _       | false => closed
-  _       | true  => none
+  :read or :remark | _     => none
+  :reopen          | true  => "This thread is already open."
+  :reopen          | false => none
+  :close           | false => "This thread is already closed."
+  _                | false => closed
+  _                | true  => none
 }
 
 // Returns why `user` may not do `action` to this thread, or none if they may.
@@ -82,4 +83,18 @@ pub fn thread_to_withdraw_from(db: State, user: User, id: Str, position: Int) ->
   reply = post.replies.get(position) else fail calls.not_found("There's no such reply.")
   if withdrawal_refusal(user, post, reply) is some(reason) { fail calls.forbidden(reason) }
   post
+}
+
+pub fn may_remove_remark(user: User, event: Event) -> Bool {
+  event.what is :remarked(_) and is_own_or_head_bander(user, event.actor_id)
+}
+
+pub fn remark_to_remove(db: State, user: User, id: Str, number: Int) -> Event {
+  event = db.events.get((id, number)) else fail calls.not_found("There's no such remark.")
+  if event.what is not :remarked(_) { fail calls.not_found("There's no such remark.") }
+  if not may_remove_remark(user, event) {
+    fail calls.forbidden("Only its author or the head bander can remove a remark.")
+  }
+
+  event
 }

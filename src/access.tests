@@ -8,6 +8,7 @@ import ./samples { empid, least, willow }
 import ./station { exclude, outlook, take_back }
 import ./asking
 import ./closing
+import ./remarks
 
 // This fails if a user can see or change what's another's, or use what's only for head banders. It
 // finds each export by itself. What the forum is meant to share is listed here.
@@ -20,6 +21,7 @@ test "each route keeps users apart" with scenarios {
     :shared("/_calls/reading/*"),
     :shared("/_calls/replies/rule_out"),
     :shared("/_calls/closing/reopen"),
+    :shared("/_calls/remarks/add"),
   ])
 }
 
@@ -47,13 +49,15 @@ fn set_up_users(name: Str) -> Customer {
   ((bander, _), (leaver, leaver_id)) =
     (invited("bander-{name}", :bander), invited("left-{name}", :head_bander))
   id = user.send(Server.asking.ask(empid(), [least, willow]))
+  for _ in 0..2 { user.send(Server.remarks.add(id, "It was calling.")) }
+  user.send(Server.remarks.remove(id, 1))
   exclude(bander, id, [willow])
   exclude(bander, id, [least])
   take_back(bander, id, 1)
   user.send(Server.closing.identify(outlook(user, id)))
-  user.send(Server.closing.reopen(outlook(user, id)))
-  user.send(Server.closing.give_up(outlook(user, id)))
-  user.send(Server.closing.reopen(outlook(user, id)))
+  user.send(Server.closing.reopen(outlook(user, id), "Too soon."))
+  user.send(Server.closing.give_up(outlook(user, id), "No photos."))
+  user.send(Server.closing.reopen(outlook(user, id), "Too soon."))
   Customer {
     people: [user, copy bander],
     staff: [copy admin],  // They may see every user's data.

@@ -1,9 +1,11 @@
 // Closing a thread, and opening it again.
 import calls { Seen }
-import server/backend { User }
+import server/backend { Tx, User }
 import ../share/candidate { Candidate }
+import ../share/evidence { Reason }
 import ./access
 import ./elimination
+import ./history
 import ./state { State }
 import ./thread { Thread }
 
@@ -18,13 +20,14 @@ pub fn outlook_of(id: Str, post: Thread) -> Outlook {
 const changed = "The thread has just changed. Check where it stands, and press again."
 
 // The caller doesn't name the answer. It's whatever is left in this transaction.
-export mutation identify(user: User, edit db: State, seen: Seen<Outlook>) {
+export mutation identify(user: User, edit db: State, edit tx: Tx, seen: Seen<Outlook>) {
   id = seen.value.id
   var post = access.thread_for(db, user, id, :close)
   answer = elimination.sole_survivor(post) else fail calls.invalid(why_not_identified(post))
   seen.check_unchanged(outlook_of(id, post), changed)
   post.status = :identified(answer)
   db.threads.put(id, post)
+  history.record(edit db, tx, id, :identified(answer))
 }
 
 fn why_not_identified(post: Thread) -> Text {
@@ -33,19 +36,33 @@ fn why_not_identified(post: Thread) -> Text {
   "{left}, so this can't be closed as identified. That takes exactly one."
 }
 
-export mutation give_up(user: User, edit db: State, seen: Seen<Outlook>) {
+export mutation give_up(
+  user: User,
+  edit db: State,
+  edit tx: Tx,
+  seen: Seen<Outlook>,
+  reason: Reason,
+) {
   id = seen.value.id
   var post = access.thread_for(db, user, id, :close)
   seen.check_unchanged(outlook_of(id, post), changed)
   post.status = :unresolved
   db.threads.put(id, post)
+  history.record(edit db, tx, id, :gave_up(reason))
 }
 
-export mutation reopen(user: User, edit db: State, seen: Seen<Outlook>) {
+export mutation reopen(
+  user: User,
+  edit db: State,
+  edit tx: Tx,
+  seen: Seen<Outlook>,
+  reason: Reason,
+) {
   id = seen.value.id
   var post = access.thread_for(db, user, id, :reopen)
   seen.check_unchanged(outlook_of(id, post), changed)
   post.status = :open
   post.times_reopened += 1
   db.threads.put(id, post)
+  history.record(edit db, tx, id, :reopened(reason))
 }

@@ -45,7 +45,7 @@ test "only the asker or the head bander closes a thread" with scenarios {
       expect not seen_by(other, id).allowed.has(:close)
       seen = outlook(other, id)
       expect other.send(Server.closing.identify(seen)) fails e and e.kind is :forbidden
-      expect other.send(Server.closing.give_up(seen)) fails e and e.kind is :forbidden
+      expect other.send(Server.closing.give_up(seen, "No photos.")) fails e and e.kind is :forbidden
     }
 
     hana.send(Server.closing.identify(outlook(hana, id)))
@@ -57,13 +57,14 @@ test "a closed thread takes no reply or withdrawal until it's reopened" with sce
     Station { ann, tom, bo, hana, id, .. } = open_station()
     exclude(bo, id, [willow, alder])
     late = outlook(ann, id)
-    ann.send(each(Server.closing.identify(late), Server.closing.give_up(late)))
+    ann.send(each(Server.closing.identify(late), Server.closing.give_up(late, "No photos.")))
     expect exclude(bo, id, [least]) fails e and e.message.contains("is closed")
     expect take_back(bo, id, 0) fails e and e.message.contains("is closed")
     expect take_back(hana, id, 0) fails e and e.message.contains("is closed")
-    expect tom.send(Server.closing.reopen(outlook(tom, id))) fails e and e.kind is :forbidden
+    expect tom.send(Server.closing.reopen(outlook(tom, id), "Too soon.")) fails e
+      and e.kind is :forbidden
 
-    bo.send(Server.closing.reopen(outlook(bo, id)))
+    bo.send(Server.closing.reopen(outlook(bo, id), "Too soon."))
     expect ann.send(Server.closing.identify(late)) fails e and e.message.contains("just changed")
     take_back(bo, id, 0)
     expect seen_by(ann, id).remaining.size == 3

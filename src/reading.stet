@@ -9,6 +9,8 @@ import ./account { name_of }
 import ./closing
 import ./closing { Outlook }
 import ./elimination
+import ./history
+import ./history { Happening }
 import ./replies
 import ./replies { Effect }
 import ./state { State }
@@ -32,6 +34,8 @@ pub data ShownReply {
 // `excluded_by` has the positions of the standing replies that exclude it.
 pub data RuledOut { candidate: Candidate, excluded_by: List<Int> }
 
+pub data ShownEvent { key number: Int, actor: Text, at: Moment, what: Happening, may_remove: Bool }
+
 pub data ShownThread {
   id: Text,
   asker: Text,
@@ -42,6 +46,7 @@ pub data ShownThread {
   ruled_out: List<RuledOut>,
   replies: List<ShownReply>,
   blockers: List<Int>,  // the positions of the replies to name if nothing is left
+  events: List<ShownEvent>,
   status: Status,
   outlook: Outlook,
   allowed: List<Action>,
@@ -62,6 +67,7 @@ export query one(user: User, db: State, id: Text) -> ShownThread {
       position => shown_reply(db, user, id, post, position),
     ),
     blockers: elimination.blockers(post),
+    events: shown_events(db, user, id),
     status: post.status,
     outlook: closing.outlook_of(id, post),
     allowed: access.allowed(user, post),
@@ -93,4 +99,19 @@ fn shown_reply(db: State, user: User, id: Str, post: Thread, position: Int) -> S
     is_mine: reply.author_id == user.id,
     may_withdraw: access.withdrawal_refusal(user, post, reply) is none,
   }
+}
+
+fn shown_events(db: State, user: User, id: Str) -> List<ShownEvent> {
+  var shown = List<ShownEvent>()
+  for number, event in history.events_of(db, id) {
+    shown.push(ShownEvent {
+      number,
+      actor: name_of(db, event.actor_id),
+      at: event.at,
+      what: event.what,
+      may_remove: access.may_remove_remark(user, event),
+    })
+  }
+
+  shown
 }

@@ -6,6 +6,7 @@ import ../share/candidate { Candidate }
 import ../share/evidence { Evidence, Note, Reason }
 import ./access
 import ./elimination
+import ./history
 import ./state { State }
 import ./thread { Reply, Thread, Withdrawal }
 
@@ -40,6 +41,7 @@ export mutation rule_out(
   // This puts them in the thread's order, and drops any repeats.
   listed = post.candidates.filter(one => excludes.has(one))
   reply = Reply { author_id: user.id, posted_at: tx.now, excludes: listed, evidence, reason }
+  history.record(edit db, tx, id, :replied(post.replies.size))
   post.replies.push(reply)
   db.threads.put(id, post)
 }
@@ -72,4 +74,5 @@ export mutation withdraw(user: User, edit db: State, edit tx: Tx, seen: Seen<Eff
 
   elimination.withdraw(edit post, position, Withdrawal { by_id: user.id, at: tx.now, note })
   db.threads.put(id, post)
+  history.record(edit db, tx, id, :withdrew(position))
 }

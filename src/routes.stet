@@ -8,6 +8,7 @@ import ./board
 import ./closing
 import ./people
 import ./reading
+import ./remarks
 import ./replies
 import ./reset
 import ./state { database }
@@ -27,6 +28,7 @@ pub fn add(edit router: backend.Router) {
   closing.add_routes(edit router)
   people.add_routes(edit router)
   reading.add_routes(edit router)
+  remarks.add_routes(edit router)
   replies.add_routes(edit router)
   reset.add_routes(edit router)
   backend.add_sign_out(edit router, database)

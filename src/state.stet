@@ -3,6 +3,7 @@
 import server/members
 import server/saved_state
 import server/store
+import ./history { Event }
 import ./roles { Role }
 import ./thread { Thread }
 import ./thread_rules
@@ -16,7 +17,8 @@ pub type UserName = Text
 pub type State {
   // By user id. Show these to others, and not email addresses.
   pub names: store.Table<Text, UserName> = store.Table(),
-  pub threads: store.Table<Text, Thread> = store.Table(),  // by id
+  pub threads: store.Table<Text, Thread> = store.Table(),       // by id
+  pub events: store.Table<(Text, Int), Event> = store.Table(),  // by thread and number
 }
 
 pub State is store.Tables
@@ -41,7 +43,7 @@ pub State is saved_state.Stored {
   // This runs after every change, whichever mutation, job or sign-up made it. If a rule is broken,
   // nothing is saved. state.tests breaks each one on purpose.
   fn rules(before: State, after: State, edit tx: saved_state.Tx) {
-    State { names, threads } = after
+    State { names, threads, events } = after
 
     only_own_name = names.all_changes(before.names, (member_id, _, _) => member_id == tx.user_id)
     tx.guard_rule(
@@ -95,6 +97,14 @@ pub State is saved_state.Stored {
       ),
     )
     proved require kept_closed
+
+    tx.guard_rule(
+      "the history only grows, but a remark's author or a head bander can remove its text",
+      events.all_changes(
+        before.events,
+        (_, was, now) => thread_rules.history_is_kept(actor, was, now),
+      ),
+    )
   }
 
   // This runs after every change too, and a new release tests it on the rows that it starts with.

@@ -1,5 +1,6 @@
 // These tests break each rule in `State.rules` on purpose. The mutations never do, so nothing else
 // would notice if a rule were weakened or removed.
+import ./history { Happening }
 import ./samples { alder, least, reply_by, thread_with, willow, withdrawn_by }
 import ./thread { Status }
 
@@ -105,4 +106,21 @@ test "an identified thread has exactly one candidate left, which is its answer" 
   }
 
   expect not may_edit("hana", narrowed(), post => { post.status = :identified(willow) })
+}
+
+fn state_after(what: Happening) -> State {
+  var current = state_with(answered())
+  current.events.insert(("1", 0), Event { actor_id: "bo", at: Moment.epoch(), what })
+  current
+}
+
+test "the history only grows, but a remark's author or a head bander can remove its text" {
+  (quiet, remarked) = (state_with(answered()), state_after(:remarked("Odd.")))
+  removed = state_after(:removed_remark)
+  expect is_allowed("bo", quiet, remarked) and not is_allowed("hana", quiet, remarked)
+  expect is_allowed(each("bo", "hana"), remarked, removed)
+  expect not is_allowed("cy", remarked, removed)
+  expect not is_allowed("bo", remarked, state_after(:remarked("Even.")))
+  expect not is_allowed("hana", state_after(:replied(0)), removed)
+  expect not is_allowed("hana", remarked, quiet)
 }

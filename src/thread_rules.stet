@@ -1,5 +1,6 @@
 // How a saved thread may change. `State.rules` asks each of these about every change, giving it the
 // thread as it was and as it's about to be saved. They call nothing that the mutations decide by.
+import ./history { Event }
 import ./roles { Role }
 import ./thread { Reply, Thread }
 
@@ -66,4 +67,11 @@ pub fn answer_is_all_that_remains(post: Thread) -> Bool {
     is_out = post.replies.any(reply => reply.withdrawal is none and reply.excludes.has(one))
     is_out == (one != answer)
   })
+}
+
+pub fn history_is_kept(actor: Actor, was: Event?, now: Event?) -> Bool {
+  earlier = was else return now?.actor_id == actor.id
+  earlier.what is :remarked(_)
+    and now == Event { ..earlier, what: :removed_remark }
+    and (actor.id == earlier.actor_id or actor.is_head_bander())
 }
