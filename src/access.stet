@@ -8,39 +8,64 @@ import ./roles { Role }
 import ./state { State }
 import ./thread { Reply, Thread }
 
-pub type Action = read | remark | rule_out | close | reopen
+pub type Action =
+  | read
+  | remark
+  | rule_out
+  | correct
+  | add_candidate
+  | remove_candidate
+  | close
+  | reopen
+  | delete
 
-// In both tables, the first row that matches wins.
-table refusal_by_role(action: Action, role: Role, is_asker: Bool) -> Str? {
-  :read or :remark | _            | _    => none
-  :rule_out        | :trainee     | _    => "Only a bander can rule a candidate out."
-  :rule_out        | _            | _    => none
-  _                | _            | true => none
-  :close           | :head_bander | _    => none
-  :close           | _            | _    => "Only whoever posted a thread or the head bander can close it."
-  :reopen          | :trainee     | _    => "Only whoever posted a thread or a bander can reopen it."
-  :reopen          | _            | _    => none
+// Who may take an action, and what anyone else is told.
+table Circle      | refusal: Str {
+  everyone        | ""
+  banders         | "Only a bander can rule a candidate out."
+  asker           | "Only whoever posted this thread can do that."
+  asker_or_bander | "Only whoever posted this thread or a bander can do that."
+  asker_or_head   | "Only whoever posted this thread or the head bander can do that."
+}
+
+table circle_for(action: Action) -> Circle {
+  :read or :remark              => :everyone
+  :rule_out                     => :banders
+  :correct or :remove_candidate => :asker
+  :add_candidate or :reopen     => :asker_or_bander
+  :close or :delete             => :asker_or_head
+}
+
+fn Circle.includes(self, role: Role, is_asker: Bool) -> Bool {
+  match self {
+    :everyone => true
+    :banders => role is not :trainee
+    :asker => is_asker
+    :asker_or_bander => is_asker or role is not :trainee
+    :asker_or_head => is_asker or role is :head_bander
+  }
 }
 
 const closed = "This thread is closed. It has to be reopened first."
 
-table refusal_by_status(action: Action, is_open: Bool) -> Str? {
-  :read or :remark | _     => none
-  :reopen          | true  => "This thread is already open."
-  :reopen          | false => none
-  :close           | false => "This thread is already closed."
-  _                | false => closed
-  _                | true  => none
+// The first row that matches wins.
+table refusal_by_stage(action: Action, is_open: Bool, has_replies: Bool) -> Str? {
+  :read or :remark  | _     | _    => none
+  :reopen           | true  | _    => "This thread is already open."
+  :reopen           | false | _    => none
+  :close            | false | _    => "This thread is already closed."
+  _                 | false | _    => closed
+  :remove_candidate | _     | true => "Someone has replied, so a candidate can only be ruled out."
+  :delete           | _     | true => "Someone has replied, so this thread can only be closed."
+  _                 | _     | _    => none
 }
 
 // Returns why `user` may not do `action` to this thread, or none if they may.
 fn refusal(user: User, post: Thread, action: Action) -> Str? {
-  role = roles.with_rank(user.role)
-  if refusal_by_role(action, role, is_asker: post.asker_id == user.id) is some(reason) {
-    return reason
-  }
-
-  refusal_by_status(action, is_open: post.status is :open)
+  circle = circle_for(action)
+  is_included = circle.includes(roles.with_rank(user.role), is_asker: post.asker_id == user.id)
+  if not is_included { return circle.refusal }
+  refusal_by_stage(action, is_open: post.status is :open, has_replies: not post.replies.is_empty())
 }
 
 pub fn allowed(user: User, post: Thread) -> List<Action> {

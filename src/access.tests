@@ -1,14 +1,17 @@
+import calls { Edit }
 import server/access_test { Customer }
 import server/scenarios { anonymous }
 import server/two_worlds
+import ../share/bird { Bird }
 import ./account { joined, signed_in }
 import ./main { play }
 import ./people { invited }
-import ./samples { empid, least, willow }
+import ./samples { alder, empid, least, willow }
 import ./station { exclude, outlook, take_back }
 import ./asking
 import ./closing
 import ./remarks
+import ./amending
 
 // This fails if a user can see or change what's another's, or use what's only for head banders. It
 // finds each export by itself. What the forum is meant to share is listed here.
@@ -21,6 +24,7 @@ test "each route keeps users apart" with scenarios {
     :shared("/_calls/reading/*"),
     :shared("/_calls/replies/rule_out"),
     :shared("/_calls/closing/reopen"),
+    :shared("/_calls/amending/add_candidate"),
     :shared("/_calls/remarks/add"),
   ])
 }
@@ -51,6 +55,9 @@ fn set_up_users(name: Str) -> Customer {
   id = user.send(Server.asking.ask(empid(), [least, willow]))
   for _ in 0..2 { user.send(Server.remarks.add(id, "It was calling.")) }
   user.send(Server.remarks.remove(id, 1))
+  _ = user.send(Server.amending.correct(id, Edit.of(empid(), Bird { ..empid(), fat: 2 })))
+  user.send(Server.amending.add_candidate(id, alder))
+  user.send(Server.amending.remove_candidate(id, alder))
   exclude(bander, id, [willow])
   exclude(bander, id, [least])
   take_back(bander, id, 1)

@@ -24,13 +24,13 @@ export mutation ask(
 }
 
 // The server doesn't know the station's time zone, and the earliest one is 14 hours ahead of UTC.
-fn check_date(bird: Bird, now: Moment) {
+pub fn check_date(bird: Bird, now: Moment) {
   if bird.caught_on > time.date(now + 14h) {
     fail calls.invalid("That day hasn't come yet.", field: "caught_on")
   }
 }
 
-fn check_candidates(candidates: [Candidate]) {
+pub fn check_candidates(candidates: [Candidate]) {
   if candidates.size < min_candidates {
     fail calls.invalid("List at least two candidates, so that there's something to rule out.")
   }

@@ -1,5 +1,6 @@
 // What has happened in each thread, in order. It's for reading, and no rule depends on it.
 import server/backend { Tx }
+import ../share/bird { Bird }
 import ../share/candidate { Candidate }
 import ./state { State }
 
@@ -8,6 +9,9 @@ pub type Happening =
   | withdrew(position: Int)
   | remarked(text: Text)
   | removed_remark
+  | corrected(was: Bird, now: Bird)
+  | added(candidate: Candidate)
+  | took_off(candidate: Candidate)
   | identified(answer: Candidate)
   | gave_up(reason: Text)
   | reopened(reason: Text)
@@ -21,3 +25,9 @@ pub fn record(edit db: State, tx: Tx, id: Str, take what: Happening) {
 }
 
 pub fn events_of(db: State, id: Str) -> List<Event> { db.events.all().under(id).values() }
+
+// How many of the thread's replies were written before its record was last corrected.
+pub fn replies_before_correction(events: [Event]) -> Int {
+  last = events.find_last_where(event => event.what is :corrected(_, _)) else return 0
+  events[..last].count(event => event.what is :replied(_))
+}

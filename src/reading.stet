@@ -10,11 +10,11 @@ import ./closing
 import ./closing { Outlook }
 import ./elimination
 import ./history
-import ./history { Happening }
+import ./history { Event, Happening }
 import ./replies
 import ./replies { Effect }
 import ./state { State }
-import ./thread { Status, Thread }
+import ./thread { Reply, Status, Thread }
 
 pub data ShownWithdrawal { by: Text, is_by_author: Bool, at: Moment, note: Text }
 
@@ -27,6 +27,7 @@ pub data ShownReply {
   reason: Text,
   withdrawal: ShownWithdrawal?,
   effect: Effect,
+  predates_correction: Bool,
   is_mine: Bool,
   may_withdraw: Bool,
 }
@@ -54,6 +55,7 @@ pub data ShownThread {
 
 export query one(user: User, db: State, id: Text) -> ShownThread {
   post = access.thread_for(db, user, id, :read)
+  events = history.events_of(db, id)
   ShownThread {
     id,
     asker: name_of(db, post.asker_id),
@@ -62,12 +64,9 @@ export query one(user: User, db: State, id: Text) -> ShownThread {
     candidates: post.candidates,
     remaining: elimination.remaining(post),
     ruled_out: ruled_out(post),
-    replies: List.filled_by(
-      post.replies.size,
-      position => shown_reply(db, user, id, post, position),
-    ),
+    replies: shown_replies(db, user, id, post, events),
     blockers: elimination.blockers(post),
-    events: shown_events(db, user, id),
+    events: shown_events(db, user, events),
     status: post.status,
     outlook: closing.outlook_of(id, post),
     allowed: access.allowed(user, post),
@@ -80,30 +79,46 @@ fn ruled_out(post: Thread) -> List<RuledOut> {
     .filter(it => not it.excluded_by.is_empty())
 }
 
-fn shown_reply(db: State, user: User, id: Str, post: Thread, position: Int) -> ShownReply {
-  reply = post.replies[position]
-  ShownReply {
-    position,
-    author: name_of(db, reply.author_id),
-    posted_at: reply.posted_at,
-    excludes: reply.excludes,
-    evidence: reply.evidence,
-    reason: reply.reason,
-    withdrawal: reply.withdrawal.map(it => ShownWithdrawal {
-      by: name_of(db, it.by_id),
-      is_by_author: it.by_id == reply.author_id,
-      at: it.at,
-      note: it.note,
-    }),
-    effect: replies.effect_of_withdrawing(id, post, position),
-    is_mine: reply.author_id == user.id,
-    may_withdraw: access.withdrawal_refusal(user, post, reply) is none,
+fn shown_replies(
+  db: State,
+  user: User,
+  id: Str,
+  post: Thread,
+  events: [Event],
+) -> List<ShownReply> {
+  outdated_count = history.replies_before_correction(events)
+  var shown = List<ShownReply>()
+  for position, reply in post.replies {
+    shown.push(ShownReply {
+      position,
+      author: name_of(db, reply.author_id),
+      posted_at: reply.posted_at,
+      excludes: reply.excludes,
+      evidence: reply.evidence,
+      reason: reply.reason,
+      withdrawal: shown_withdrawal(db, reply),
+      effect: replies.effect_of_withdrawing(id, post, position),
+      predates_correction: position < outdated_count,
+      is_mine: reply.author_id == user.id,
+      may_withdraw: access.withdrawal_refusal(user, post, reply) is none,
+    })
   }
+
+  shown
 }
 
-fn shown_events(db: State, user: User, id: Str) -> List<ShownEvent> {
+fn shown_withdrawal(db: State, reply: Reply) -> ShownWithdrawal? {
+  reply.withdrawal.map(it => ShownWithdrawal {
+    by: name_of(db, it.by_id),
+    is_by_author: it.by_id == reply.author_id,
+    at: it.at,
+    note: it.note,
+  })
+}
+
+fn shown_events(db: State, user: User, events: [Event]) -> List<ShownEvent> {
   var shown = List<ShownEvent>()
-  for number, event in history.events_of(db, id) {
+  for number, event in events {
     shown.push(ShownEvent {
       number,
       actor: name_of(db, event.actor_id),

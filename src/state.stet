@@ -98,12 +98,31 @@ pub State is saved_state.Stored {
     )
     proved require kept_closed
 
+    kept_records = tx.keeps_rule(
+      "only whoever posted a thread can correct its record",
+      threads.all_changes(
+        before.threads,
+        (_, was, now) => thread_rules.is_corrected_by_asker(actor, was, now),
+      ),
+    )
+    proved require kept_records
+
+    kept_candidates = tx.keeps_rule(
+      "no candidate is taken off a thread that has a reply",
+      threads.all_changes(
+        before.threads,
+        (_, was, now) => thread_rules.candidates_are_kept(was, now),
+      ),
+    )
+    proved require kept_candidates
+
     tx.guard_rule(
       "the history only grows, but a remark's author or a head bander can remove its text",
-      events.all_changes(
-        before.events,
-        (_, was, now) => thread_rules.history_is_kept(actor, was, now),
-      ),
+      events.all_changes(before.events, (key, was, now) => if threads.has(key.0) {
+        thread_rules.history_is_kept(actor, was, now)
+      } else {
+        now is none
+      }),
     )
   }
 

@@ -108,6 +108,17 @@ test "an identified thread has exactly one candidate left, which is its answer" 
   expect not may_edit("hana", narrowed(), post => { post.status = :identified(willow) })
 }
 
+test "only whoever posted a thread can correct its record" {
+  expect may_edit("ann", answered(), post => { post.bird.wing = 70.0 })
+  expect not may_edit(each("bo", "hana"), answered(), post => { post.bird.wing = 70.0 })
+  expect not may_edit("bo", answered(), post => { post.asker_id = "bo" })
+}
+
+test "no candidate is taken off a thread that has a reply" {
+  expect may_edit("ann", thread_with([]), post => post.candidates.truncate(2))
+  expect not may_edit(each("ann", "hana"), answered(), post => post.candidates.truncate(2))
+}
+
 fn state_after(what: Happening) -> State {
   var current = state_with(answered())
   current.events.insert(("1", 0), Event { actor_id: "bo", at: Moment.epoch(), what })

@@ -69,6 +69,17 @@ pub fn answer_is_all_that_remains(post: Thread) -> Bool {
   })
 }
 
+pub fn is_corrected_by_asker(actor: Actor, was: Thread?, now: Thread?) -> Bool {
+  (some(earlier), some(saved)) = (was, now) else return true
+  saved.asker_id == earlier.asker_id and (saved.bird == earlier.bird or actor.id == saved.asker_id)
+}
+
+// Otherwise the asker could force an answer by taking its rivals off the list.
+pub fn candidates_are_kept(was: Thread?, now: Thread?) -> Bool {
+  (some(earlier), some(saved)) = (was, now) else return true
+  saved.replies.is_empty() or earlier.candidates.all(one => saved.candidates.has(one))
+}
+
 pub fn history_is_kept(actor: Actor, was: Event?, now: Event?) -> Bool {
   earlier = was else return now?.actor_id == actor.id
   earlier.what is :remarked(_)

@@ -1,0 +1,60 @@
+// Changing a thread after it's posted: its record, its list of candidates, or deleting it.
+import calls { Edit }
+import server/backend { Tx, User }
+import ../share/bird { Bird }
+import ../share/candidate { Candidate }
+import ./access
+import ./asking
+import ./history
+import ./state { State }
+
+// Replies may have relied on the old record, so the history keeps it.
+export mutation correct(
+  user: User,
+  edit db: State,
+  edit tx: Tx,
+  id: Text,
+  change: Edit<Bird>,
+) -> Bird {
+  var post = access.thread_for(db, user, id, :correct)
+  corrected = change.over(post.bird)
+  if corrected == post.bird { return corrected }
+  asking.check_date(corrected, tx.now)
+  history.record(edit db, tx, id, :corrected(post.bird, corrected))
+  post.bird = corrected
+  db.threads.put(id, post)
+  corrected
+}
+
+// No reply has excluded the new candidate, so it remains.
+export mutation add_candidate(user: User, edit db: State, edit tx: Tx, id: Text, added: Candidate) {
+  var post = access.thread_for(db, user, id, :add_candidate)
+  post.candidates.push(added)
+  asking.check_candidates(post.candidates)
+  db.threads.put(id, post)
+  history.record(edit db, tx, id, :added(added))
+}
+
+export mutation remove_candidate(
+  user: User,
+  edit db: State,
+  edit tx: Tx,
+  id: Text,
+  removed: Candidate,
+) {
+  var post = access.thread_for(db, user, id, :remove_candidate)
+  if not post.candidates.has(removed) {
+    fail calls.not_found("{removed.label()} isn't on this thread's list.")
+  }
+
+  post.candidates.retain(one => one != removed)
+  asking.check_candidates(post.candidates)
+  db.threads.put(id, post)
+  history.record(edit db, tx, id, :took_off(removed))
+}
+
+export mutation delete(user: User, edit db: State, id: Text) {
+  _ = access.thread_for(db, user, id, :delete)
+  db.threads.remove(id)
+  _ = db.events.remove_range(:under(id))
+}

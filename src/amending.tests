@@ -1,0 +1,87 @@
+import calls { Seen }
+import server/scenarios { stored_rows }
+import ./main { play }
+import ./remarks
+import ./replies
+import ./samples { alder, date_of, empid, least, willow }
+import ./station { Station, exclude, open_station, seen_by, take_back }
+
+const dusky = Candidate { species: "Dusky Flycatcher" }
+
+fn longer_wing() -> Edit<Bird> { Edit.of(empid(), Bird { ..empid(), wing: 72.5 }) }
+
+test "only the asker corrects the record, and earlier replies are marked" with scenarios {
+  play(() => {
+    Station { ann, tom, bo, hana, id, .. } = open_station()
+    exclude(bo, id, [willow])
+    for other in [tom, copy bo, hana] {
+      expect not seen_by(other, id).allowed.has(:correct)
+      expect other.send(Server.amending.correct(id, longer_wing())) fails e and e.kind is :forbidden
+    }
+
+    postdated = Edit.of(empid(), Bird { ..empid(), caught_on: date_of("2030-01-01") })
+    expect ann.send(Server.amending.correct(id, postdated)) fails e and e.kind is :invalid
+    _ = ann.send(Server.amending.correct(id, longer_wing()))
+    exclude(bo, id, [least])
+
+    shown = seen_by(ann, id)
+    expect shown.bird.wing == 72.5 and shown.remaining == [alder]
+    expect shown.replies.map(it => it.predates_correction) == [true, false]
+  })
+}
+
+test "a reply that was written from the old record is refused" with scenarios {
+  play(() => {
+    Station { ann, bo, id, .. } = open_station()
+    _ = ann.send(Server.amending.correct(id, longer_wing()))
+    stale = Server.replies.rule_out(id, Seen.of(empid()), [willow], :wing_length, "Too short.")
+    expect bo.send(stale) fails e and e.message.contains("just corrected")
+  })
+}
+
+test "a candidate that's added when nothing is left remains" with scenarios {
+  play(() => {
+    Station { ann, tom, bo, id, .. } = open_station()
+    exclude(bo, id, [least, willow, alder])
+    expect tom.send(Server.amending.add_candidate(id, dusky)) fails e and e.kind is :forbidden
+    expect ann.send(Server.amending.add_candidate(id, least)) fails e
+      and e.message == "Least Flycatcher is already on the list."
+
+    bo.send(Server.amending.add_candidate(id, dusky))
+    expect seen_by(ann, id).remaining == [dusky] and seen_by(ann, id).blockers.is_empty()
+  })
+}
+
+test "the asker can take a candidate off, down to two" with scenarios {
+  play(() => {
+    Station { ann, hana, id, .. } = open_station()
+    expect hana.send(Server.amending.remove_candidate(id, alder)) fails e and e.kind is :forbidden
+    ann.send(Server.amending.remove_candidate(id, alder))
+    expect ann.send(Server.amending.remove_candidate(id, willow)) fails e
+      and e.message.contains("at least two")
+    expect seen_by(ann, id).remaining == [least, willow]
+  })
+}
+
+test "even a withdrawn reply keeps the candidates and the thread in place" with scenarios {
+  play(() => {
+    Station { ann, bo, hana, id, .. } = open_station()
+    exclude(bo, id, [willow])
+    take_back(bo, id, 0)
+    expect ann.send(Server.amending.remove_candidate(id, alder)) fails e and e.kind is :forbidden
+    expect ann.send(Server.amending.delete(id)) fails e and e.kind is :forbidden
+    expect hana.send(Server.amending.delete(id)) fails e and e.kind is :forbidden
+  })
+}
+
+test "deleting a thread takes its history too" with scenarios {
+  play(() => {
+    Station { ann, tom, bo, hana, id, .. } = open_station()
+    tom.send(Server.remarks.add(id, "Wrong station?"))
+    expect stored_rows("events").size == 1
+    expect bo.send(Server.amending.delete(id)) fails e and e.kind is :forbidden
+    (if each(true, false) { ann } else { hana }).send(Server.amending.delete(id))
+    expect seen_by(tom, id) fails e and e.kind is :not_found
+    expect stored_rows("events").is_empty()
+  })
+}
