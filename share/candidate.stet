@@ -1,4 +1,5 @@
 // What a bird might have been.
+import ./checklist
 
 pub const min_candidates = 2
 pub const max_candidates = 16
@@ -20,4 +21,10 @@ pub data Candidate { species: Species, age: Age? = none }
 
 pub fn Candidate.label(self) -> Text {
   if @age is some(age) { "{@species} ({age.code})" } else { @species }
+}
+
+// One spelling for each species keeps it from being listed twice, and makes it easy to search for.
+pub fn Candidate.tidied(self) -> Candidate {
+  typed = Text(@species.trim())
+  Candidate { species: Species.of(checklist.name_for(typed) else typed) else @species, age: @age }
 }

@@ -31,3 +31,9 @@
 .sign-in-again > .row { order: -1 }
 .sign-in-again::backdrop { background: var(--background) }
 fieldset[name=code] { display: contents }
+
+/* Forms */
+.tight { --gap: .35rem }
+.fields { display: grid; grid-template-columns: 1fr 1fr; gap: 1rem }
+.fields.measurements { grid-template-columns: repeat(auto-fit, minmax(max(8rem, 28%), 1fr)) }
+.ages { display: grid; grid-template-columns: repeat(auto-fit, minmax(12rem, 1fr)); gap: .4rem 1rem }

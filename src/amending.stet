@@ -29,10 +29,10 @@ export mutation correct(
 // No reply has excluded the new candidate, so it remains.
 export mutation add_candidate(user: User, edit db: State, edit tx: Tx, id: Text, added: Candidate) {
   var post = access.thread_for(db, user, id, :add_candidate)
-  post.candidates.push(added)
+  post.candidates.push(added.tidied())
   asking.check_candidates(post.candidates)
   db.threads.put(id, post)
-  history.record(edit db, tx, id, :added(added))
+  history.record(edit db, tx, id, :added(added.tidied()))
 }
 
 export mutation remove_candidate(

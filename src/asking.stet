@@ -17,9 +17,10 @@ export mutation ask(
   candidates: List<Candidate>,
 ) -> Text {
   check_date(bird, tx.now)
-  check_candidates(candidates)
+  listed = candidates.map(one => one.tidied())
+  check_candidates(listed)
   id = tx.new_id()
-  db.threads.insert(id, Thread { asker_id: user.id, asked_at: tx.now, bird, candidates })
+  db.threads.insert(id, Thread { asker_id: user.id, asked_at: tx.now, bird, candidates: listed })
   id
 }
 

@@ -1,6 +1,8 @@
 import server/scenarios { anonymous, kill, start }
+import ../share/candidate { Species }
 import ./account { joined }
 import ./main { play }
+import ./station { seen_by }
 import ./samples { alder, date_of, empid, least, willow }
 import ./board
 
@@ -42,5 +44,14 @@ test "a bird can have been caught today, but not tomorrow" with scenarios {
     tomorrow = Bird { ..empid(), caught_on: date_of("2027-03-02") }
     expect ann.send(Server.asking.ask(tomorrow, [least, willow])) fails e
       and e.message == "That day hasn't come yet."
+  })
+}
+
+test "a code or a name from the checklist is saved as the checklist has it" with scenarios {
+  play(() => {
+    ann = joined("ann")
+    typed: List<Species> = ["lefl", " willow flycatcher", "Empidonax sp. "]
+    id = ann.send(Server.asking.ask(empid(), typed.map(species => Candidate { species })))
+    expect seen_by(ann, id).candidates == [least, willow, Candidate { species: "Empidonax sp." }]
   })
 }

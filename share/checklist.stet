@@ -1,0 +1,113 @@
+// Species that North American stations often handle, with their four-letter codes. The forms
+// suggest these, and any other name can be typed.
+import text_search
+
+// The checklist's name for what was typed, if that's one of its names or codes.
+pub fn name_for(typed: Str) -> Text? {
+  found = try species.first_where(((code, name)) => {
+    text_search.equals_no_case(code, typed) or text_search.equals_no_case(name, typed)
+  })
+
+  copy found.1
+}
+
+// Returns the codes and names that have `typed` in them, with a matching code first.
+pub fn search(typed: Str) -> List<(Text, Text)> {
+  species
+    .filter(((code, name)) => text_search.contains("{code} {name}", typed))
+    .sorted_by(((code, _)) => if text_search.equals_no_case(code, typed) { 0 } else { 1 })
+}
+
+const species: List<(Text, Text)> = [
+  ("SSHA", "Sharp-shinned Hawk"),
+  ("COHA", "Cooper's Hawk"),
+  ("NSWO", "Northern Saw-whet Owl"),
+  ("RTHU", "Ruby-throated Hummingbird"),
+  ("BCHU", "Black-chinned Hummingbird"),
+  ("RUHU", "Rufous Hummingbird"),
+  ("ALHU", "Allen's Hummingbird"),
+  ("DOWO", "Downy Woodpecker"),
+  ("HAWO", "Hairy Woodpecker"),
+  ("WEWP", "Western Wood-Pewee"),
+  ("EAWP", "Eastern Wood-Pewee"),
+  ("YBFL", "Yellow-bellied Flycatcher"),
+  ("ACFL", "Acadian Flycatcher"),
+  ("ALFL", "Alder Flycatcher"),
+  ("WIFL", "Willow Flycatcher"),
+  ("LEFL", "Least Flycatcher"),
+  ("HAFL", "Hammond's Flycatcher"),
+  ("GRFL", "Gray Flycatcher"),
+  ("DUFL", "Dusky Flycatcher"),
+  ("WEFL", "Western Flycatcher"),
+  ("EAPH", "Eastern Phoebe"),
+  ("CAVI", "Cassin's Vireo"),
+  ("BHVI", "Blue-headed Vireo"),
+  ("PHVI", "Philadelphia Vireo"),
+  ("WAVI", "Warbling Vireo"),
+  ("REVI", "Red-eyed Vireo"),
+  ("CACH", "Carolina Chickadee"),
+  ("BCCH", "Black-capped Chickadee"),
+  ("RCKI", "Ruby-crowned Kinglet"),
+  ("GCKI", "Golden-crowned Kinglet"),
+  ("BRCR", "Brown Creeper"),
+  ("WIWR", "Winter Wren"),
+  ("MAWR", "Marsh Wren"),
+  ("GRCA", "Gray Catbird"),
+  ("VEER", "Veery"),
+  ("GCTH", "Gray-cheeked Thrush"),
+  ("BITH", "Bicknell's Thrush"),
+  ("SWTH", "Swainson's Thrush"),
+  ("HETH", "Hermit Thrush"),
+  ("WOTH", "Wood Thrush"),
+  ("AMRO", "American Robin"),
+  ("HOFI", "House Finch"),
+  ("PUFI", "Purple Finch"),
+  ("CAFI", "Cassin's Finch"),
+  ("PISI", "Pine Siskin"),
+  ("AMGO", "American Goldfinch"),
+  ("CHSP", "Chipping Sparrow"),
+  ("CCSP", "Clay-colored Sparrow"),
+  ("FISP", "Field Sparrow"),
+  ("BRSP", "Brewer's Sparrow"),
+  ("FOSP", "Fox Sparrow"),
+  ("DEJU", "Dark-eyed Junco"),
+  ("WCSP", "White-crowned Sparrow"),
+  ("WTSP", "White-throated Sparrow"),
+  ("SAVS", "Savannah Sparrow"),
+  ("SOSP", "Song Sparrow"),
+  ("LISP", "Lincoln's Sparrow"),
+  ("SWSP", "Swamp Sparrow"),
+  ("OROR", "Orchard Oriole"),
+  ("BUOR", "Bullock's Oriole"),
+  ("BAOR", "Baltimore Oriole"),
+  ("OVEN", "Ovenbird"),
+  ("LOWA", "Louisiana Waterthrush"),
+  ("NOWA", "Northern Waterthrush"),
+  ("BAWW", "Black-and-white Warbler"),
+  ("TEWA", "Tennessee Warbler"),
+  ("OCWA", "Orange-crowned Warbler"),
+  ("NAWA", "Nashville Warbler"),
+  ("CONW", "Connecticut Warbler"),
+  ("MGWA", "MacGillivray's Warbler"),
+  ("MOWA", "Mourning Warbler"),
+  ("COYE", "Common Yellowthroat"),
+  ("AMRE", "American Redstart"),
+  ("CMWA", "Cape May Warbler"),
+  ("MAWA", "Magnolia Warbler"),
+  ("BBWA", "Bay-breasted Warbler"),
+  ("BLBW", "Blackburnian Warbler"),
+  ("YEWA", "Yellow Warbler"),
+  ("CSWA", "Chestnut-sided Warbler"),
+  ("BLPW", "Blackpoll Warbler"),
+  ("BTBW", "Black-throated Blue Warbler"),
+  ("PIWA", "Pine Warbler"),
+  ("YRWA", "Yellow-rumped Warbler"),
+  ("CAWA", "Canada Warbler"),
+  ("WIWA", "Wilson's Warbler"),
+  ("SUTA", "Summer Tanager"),
+  ("SCTA", "Scarlet Tanager"),
+  ("RBGR", "Rose-breasted Grosbeak"),
+  ("BHGR", "Black-headed Grosbeak"),
+  ("LAZB", "Lazuli Bunting"),
+  ("INBU", "Indigo Bunting"),
+]

@@ -1,0 +1,81 @@
+import test_tabs { BrowserTab, css }
+import server/scenarios
+import ./account { joined }
+import ./board
+import ./main { play }
+import ./samples { date_of }
+import ./station { seen_by }
+import ../share/bird { Bird }
+
+fn describe_a_bird(tab: BrowserTab) {
+  tab.click("Post a bird")
+  tab.type("Title", "Dull thrush")
+  tab.type("What you saw", "No eye ring to speak of.")
+}
+
+fn add_species(tab: BrowserTab, typed: Str) {
+  tab.type("Species", typed)
+  tab.press_in("Species", "enter")
+}
+
+test "a trainee posts a bird with its measurements, species and ages" with scenarios, test_tabs {
+  play(() => {
+    ann = joined("ann")
+    tab = ann.open_tab("/")
+    describe_a_bird(tab)
+    tab.type("Band number", "2891-04417")
+    tab.type("Wing chord (mm)", "96.5")
+    tab.type("Tail (mm)", "68")
+    tab.type("Bill (mm)", "9.1")
+    tab.type("Mass (g)", "29.4")
+    tab.type("Fat (0–7)", "3")
+    tab.type("Skull (0–6)", "6")
+    add_species(tab, "gcth")
+    add_species(tab, "Redwing")
+    tab.click("AHY, after hatch year")
+    tab.click("HY, hatch year")
+    listed = "Gray-cheeked Thrush (HY), Gray-cheeked Thrush (AHY), Redwing (HY), Redwing (AHY)"
+    expect tab.texts(css(".preview")) == ["4 candidates: {listed}"]
+
+    tab.set_network(:lost_reply(1))
+    tab.click("Post")
+    scenarios.wait(20s)
+    [only] = ann.send(Server.board.list()) else panic("it should be posted once")
+    shown = seen_by(ann, only.id)
+    expect tab.address() == "/threads/{only.id}"
+    expect shown.candidates.map(it => it.label()).join(", ") == listed
+    expect shown.bird == Bird {
+      title: "Dull thrush",
+      caught_on: date_of("2027-03-01"),
+      description: "No eye ring to speak of.",
+      band_number: "2891-04417",
+      wing: 96.5,
+      tail: 68.0,
+      bill: 9.1,
+      mass: 29.4,
+      fat: 3,
+      skull: 6,
+    }
+  })
+}
+
+test "each mistake in the form is explained, and what was typed stays" with scenarios, test_tabs {
+  play(() => {
+    tab = joined("ann").open_tab("/")
+    describe_a_bird(tab)
+    add_species(tab, "VEER")
+    tab.type("Fat (0–7)", "9")
+    tab.click("Post")
+    expect tab.is_visible("Fat is scored from 0 to 7.")
+
+    tab.type("Fat (0–7)", "")
+    tab.type("Caught on", "2027-04-01")
+    tab.click("Post")
+    expect tab.is_visible("That day hasn't come yet.")
+
+    tab.type("Caught on", "2027-02-01")
+    tab.click("Post")
+    expect tab.is_visible("List at least two candidates, so that there's something to rule out.")
+    expect tab.value("Title") == "Dull thrush"
+  })
+}
