@@ -29,3 +29,28 @@ pub data Bird {
   fat: FatScore? = none,
   skull: SkullScore? = none,
 }
+
+// One line of a record. Its value is none if that wasn't measured.
+pub data Fact { key label: Text, value: Text? }
+
+pub fn Bird.measurements(self) -> List<Fact> {
+  [
+    Fact { label: "Wing", value: @wing.map(it => "{it} mm") },
+    Fact { label: "Tail", value: @tail.map(it => "{it} mm") },
+    Fact { label: "Bill", value: @bill.map(it => "{it} mm") },
+    Fact { label: "Mass", value: @mass.map(it => "{it} g") },
+    Fact { label: "Fat", value: @fat.map(it => "{it}") },
+    Fact { label: "Skull", value: @skull.map(it => "{it}") },
+  ]
+}
+
+// All of the record but its description.
+pub fn Bird.facts(self) -> List<Fact> {
+  heading: List<Fact> = [
+    Fact { label: "Title", value: Text(@title) },
+    Fact { label: "Caught on", value: "{@caught_on}" },
+    Fact { label: "Band", value: if @band_number.is_blank() { none } else { Text(@band_number) } },
+  ]
+
+  heading + @measurements()
+}

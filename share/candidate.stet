@@ -28,3 +28,5 @@ pub fn Candidate.tidied(self) -> Candidate {
   typed = Text(@species.trim())
   Candidate { species: Species.of(checklist.name_for(typed) else typed) else @species, age: @age }
 }
+
+pub fn labels(candidates: [Candidate]) -> List<Text> { candidates.map(one => one.label()) }

@@ -37,3 +37,49 @@ fieldset[name=code] { display: contents }
 .fields { display: grid; grid-template-columns: 1fr 1fr; gap: 1rem }
 .fields.measurements { grid-template-columns: repeat(auto-fit, minmax(max(8rem, 28%), 1fr)) }
 .ages { display: grid; grid-template-columns: repeat(auto-fit, minmax(12rem, 1fr)); gap: .4rem 1rem }
+
+/* What people typed keeps its line breaks, and a long word can't stretch the page. */
+.typed { white-space: pre-line }
+main, dialog { overflow-wrap: break-word }
+
+.pips { display: inline-flex; flex-wrap: wrap; gap: 3px; vertical-align: middle }
+.pips i { width: .6rem; height: .6rem; border-radius: 50%; border: 1px solid var(--input) }
+.pips i.left { background: var(--primary); border-color: var(--primary) }
+
+/* A thread */
+.thread { display: grid; grid-template-columns: minmax(0, 1fr); gap: 2rem 2.5rem; align-items: start }
+.thread > section { margin: 0; padding: 0; border: 0 }
+@media (width > 56rem) {
+  .thread { grid-template-columns: minmax(0, 1fr) 21rem; grid-template-rows: auto 1fr }
+  .candidates { grid-area: 1 / 2 / 3; position: sticky; top: 5rem; max-height: calc(100dvh - 6rem); overflow-y: auto }
+}
+
+.measured { display: grid; grid-template-columns: repeat(6, 1fr); gap: 1px; margin: 0; overflow: hidden; background: var(--border); border: 1px solid var(--border); border-radius: var(--radius) }
+@media (width < 40rem) { .measured { grid-template-columns: repeat(3, 1fr) } }
+.measured > div { display: block; padding: .6rem .8rem; background: var(--muted) }
+.measured dt { font-size: .8rem; color: var(--muted-foreground) }
+.measured dd { margin: 0; font-size: 1.1rem; font-weight: 600; white-space: nowrap; font-variant-numeric: tabular-nums }
+.measured .missing dd { color: var(--muted-foreground); font-weight: 400 }
+
+.candidates ul { display: grid; gap: .4rem; margin: 0; padding: 0; list-style: none }
+.candidates li { display: flex; gap: .6rem; margin: 0; padding: .5rem .7rem; border-radius: var(--radius) }
+.candidates li > svg { flex: none; margin-top: .15rem }
+.candidates li > :is(div, strong) { flex: 1; min-width: 0 }
+.candidates .remains { background: var(--selected); color: var(--primary-text) }
+.candidates .out { color: var(--muted-foreground) }
+.candidates .out a { display: block; width: fit-content; font-size: .85rem }
+
+.timeline { display: grid; grid-template-columns: minmax(0, 1fr); gap: .9rem; margin: 0; padding: 0; list-style: none }
+.timeline > li { margin: 0 }
+.timeline time { color: var(--muted-foreground); font-size: .85rem; white-space: nowrap }
+.message { display: grid; grid-template-columns: minmax(0, 1fr); gap: .6rem; padding: .9rem 1rem; border-radius: var(--radius); scroll-margin-top: 5rem }
+.message:target { outline: 2px solid var(--ring) }
+.remark { background: var(--muted) }
+.reply { background: var(--card); border: 1px solid var(--border) }
+.reply.withdrawn { border-style: dashed; background: none; color: var(--muted-foreground) }
+.byline, .excludes { --gap: .5rem }
+.excluded { padding: .1rem .55rem; border-radius: 1rem; background: var(--destructive-soft); color: var(--destructive); font-weight: 500 }
+.withdrawn .excluded { background: var(--secondary); color: inherit }
+.happening { display: flex; gap: .6rem; align-items: baseline; padding-inline: 1rem }
+.happening > svg { flex: none; translate: 0 .15rem; color: var(--muted-foreground) }
+.detail { margin: .2rem 1rem 0 2.6rem; color: var(--muted-foreground) }

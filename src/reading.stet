@@ -13,6 +13,7 @@ import ./history
 import ./history { Event, Happening }
 import ./replies
 import ./replies { Effect }
+import ./stage { Stage, stage_of }
 import ./state { State }
 import ./thread { Reply, Status, Thread }
 
@@ -49,6 +50,7 @@ pub data ShownThread {
   blockers: List<Int>,  // the positions of the replies to name if nothing is left
   events: List<ShownEvent>,
   status: Status,
+  stage: Stage,
   outlook: Outlook,
   allowed: List<Action>,
 }
@@ -68,6 +70,7 @@ export query one(user: User, db: State, id: Text) -> ShownThread {
     blockers: elimination.blockers(post),
     events: shown_events(db, user, events),
     status: post.status,
+    stage: stage_of(post),
     outlook: closing.outlook_of(id, post),
     allowed: access.allowed(user, post),
   }

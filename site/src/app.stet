@@ -8,6 +8,7 @@ import ./ask_screen
 import ./board_screen
 import ./people_screen
 import ./reset_screens
+import ./thread_screen
 import ./sign_in { SignInForm }
 
 const config = site.Config {}

@@ -5,7 +5,7 @@ import locale
 import router
 import widgets/combobox { MultiSelect, Option }
 import ../../share/bird { Bird }
-import ../../share/candidate { Age, Candidate, Species, max_candidates }
+import ../../share/candidate { Age, Candidate, Species, labels, max_candidates }
 import ../../share/checklist
 import ../../src/asking
 import ./bird_fields { BirdFields }
@@ -114,7 +114,7 @@ view CandidatePreview(candidates: List<Candidate>) {
     } else if candidates.size > max_candidates {
       "That makes {candidates.size} candidates, and a thread has room for {max_candidates}."
     } else {
-      "{candidates.size} candidates: {candidates.map(it => it.label()).join(", ")}"
+      "{candidates.size} candidates: {labels(candidates).join(", ")}"
     }
   </p>
 }

@@ -1,0 +1,19 @@
+// Small signs of where a thread stands.
+import ../../src/stage { Stage }
+
+table tone(of: Stage) -> Literal {
+  :nothing_left => "danger"
+  :one_left     => "warning"
+  :narrowing    => "hue-1"
+  :identified   => "success"
+  :unresolved   => ""
+}
+
+pub view StageBadge(of: Stage) { <span class="badge stage {tone(of)}">{of.title}</span> }
+
+// A dot for each candidate, which is filled while it remains.
+pub view Pips(left: Int, total: Int) {
+  <span class="pips" aria-hidden="true">
+    for i in 0..total { <i class.left={i < left}></i> }
+  </span>
+}

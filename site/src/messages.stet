@@ -1,0 +1,49 @@
+// A reply and a remark, as the timeline shows them.
+import avatar { Avatar }
+import widgets/relative_time { RelativeTime }
+import ../../src/reading { ShownEvent, ShownReply }
+
+pub view ReplyCard(reply: ShownReply) {
+  live number = reply.position + 1
+
+  <article
+    id="reply-{@number}"
+    class="message reply"
+    class.withdrawn={reply.withdrawal is not none}
+  >
+    <Byline name={reply.author} at={reply.posted_at}>
+      if reply.withdrawal is some(withdrawal) {
+        <span class="badge">
+          if withdrawal.is_by_author { "Withdrawn" } else { "Set aside by {withdrawal.by}" }
+        </span>
+      }
+      <small class="muted">"Reply {@number}"</small>
+    </Byline>
+    <p class="row excludes">
+      <span class="muted">
+        if reply.withdrawal is none { "Rules out" } else { "Had ruled out" }
+      </span>
+      for one in reply.excludes key one.label() { <span class="excluded">{one.label()}</span> }
+    </p>
+    <p class="typed"><strong>"{reply.evidence.label}. "</strong>{reply.reason}</p>
+    if reply.predates_correction and reply.withdrawal is none {
+      <p class="status warning">"Written before the record was corrected"</p>
+    }
+  </article>
+}
+
+pub view RemarkCard(entry: ShownEvent, text: Str) {
+  <article class="message remark">
+    <Byline name={entry.actor} at={entry.at}><small class="muted">"Remark"</small></Byline>
+    <p class="typed">{text}</p>
+  </article>
+}
+
+view Byline(name: Str, at: Moment, children: view()) {
+  <div class="row byline">
+    <Avatar name={name}/>
+    <strong>{name}</strong>
+    <RelativeTime at={at} is_past={true}/>
+    <span class="row end">children()</span>
+  </div>
+}
