@@ -83,3 +83,8 @@ main, dialog { overflow-wrap: break-word }
 .happening { display: flex; gap: .6rem; align-items: baseline; padding-inline: 1rem }
 .happening > svg { flex: none; translate: 0 .15rem; color: var(--muted-foreground) }
 .detail { margin: .2rem 1rem 0 2.6rem; color: var(--muted-foreground) }
+
+.choices { display: grid; grid-template-columns: repeat(auto-fill, minmax(min(100%, 16rem), 1fr)); gap: .4rem }
+.choices label { width: auto; margin: 0; padding: .5rem .7rem; border: 1px solid var(--border); border-radius: var(--radius); cursor: pointer }
+.choices label:has(:checked) { background: var(--destructive-soft); border-color: var(--destructive); color: var(--destructive) }
+.choices input { accent-color: var(--destructive-fill) }

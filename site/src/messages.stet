@@ -1,7 +1,9 @@
 // A reply and a remark, as the timeline shows them.
 import avatar { Avatar }
+import widgets/dialog
 import widgets/relative_time { RelativeTime }
 import ../../src/reading { ShownEvent, ShownReply }
+import ../../src/remarks
 
 pub view ReplyCard(reply: ShownReply) {
   live number = reply.position + 1
@@ -32,9 +34,26 @@ pub view ReplyCard(reply: ShownReply) {
   </article>
 }
 
-pub view RemarkCard(entry: ShownEvent, text: Str) {
+pub view RemarkCard(id: Text, entry: ShownEvent, text: Str) {
+  fn remove() {
+    if await dialog.confirm("Remove this remark?", accept: "Remove it", is_destructive: true) {
+      await Server.remarks.remove(id, entry.number)
+    }
+  }
+
   <article class="message remark">
-    <Byline name={entry.actor} at={entry.at}><small class="muted">"Remark"</small></Byline>
+    <Byline name={entry.actor} at={entry.at}>
+      <small class="muted">"Remark"</small>
+      if entry.may_remove {
+        <button
+          class="ghost small"
+          aria-label="Remove {entry.actor}'s remark"
+          on.click={await remove()}
+        >
+          "Remove"
+        </button>
+      }
+    </Byline>
     <p class="typed">{text}</p>
   </article>
 }

@@ -4,6 +4,7 @@ import widgets/relative_time { RelativeTime }
 import ../../share/bird { Bird }
 import ../../src/reading
 import ./candidate_list { CandidateList }
+import ./composer { Composer }
 import ./layout { Shell }
 import ./marks { StageBadge }
 import ./timeline { Timeline }
@@ -31,6 +32,7 @@ view ThreadScreen(id: Text) at "/threads/{id}" in Shell {
       <section class="discussion stack">
         <h2>"Discussion"</h2>
         <Timeline post={@post}/>
+        <Composer post={@post}/>
       </section>
     </div>
   </main>

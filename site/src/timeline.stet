@@ -17,7 +17,7 @@ pub view Timeline(post: ShownThread) {
 view Entry(post: ShownThread, entry: ShownEvent) {
   match entry.what {
     :replied(position) => <ReplyCard reply={post.replies[position]}/>
-    :remarked(text) => <RemarkCard entry={entry} text={text}/>
+    :remarked(text) => <RemarkCard id={post.id} entry={entry} text={text}/>
     :withdrew(position) => <Withdrew entry={entry} reply={post.replies[position]}/>
     :removed_remark => <Line entry={entry} did="made a remark that has been removed"/>
     :added(one) => <Line entry={entry} did="added {one.label()} to the candidates"/>

@@ -1,0 +1,125 @@
+// The forms at the foot of a thread, for ruling candidates out and for remarks.
+import calls
+import locale
+import widgets/tabs
+import ../../share/candidate { Candidate, labels }
+import ../../share/evidence { Evidence }
+import ../../src/reading { ShownThread }
+import ../../src/remarks
+import ../../src/replies
+
+type Kind = reply | remark
+
+pub view Composer(post: ShownThread) {
+  var kind = Kind.reply
+
+  <div class="card stack composer">
+    if post.allowed.has(:rule_out) {
+      <tabs.Tabs
+        id="composer"
+        aria-label="What to write"
+        items={Kind.all}
+        selected={@kind}
+        on.select={@kind = value}
+      >
+        view label(tab) {
+          if tab is :reply { "Rule something out" } else { "Make a remark" }
+        }
+      </tabs.Tabs>
+      // Both forms stay drawn, so that a look at the other tab loses nothing.
+      <tabs.Panel id="composer">
+        <div hidden={@kind is not :reply}><ReplyForm post={post}/></div>
+        <div hidden={@kind is not :remark}><RemarkForm id={post.id}/></div>
+      </tabs.Panel>
+    } else {
+      <RemarkForm id={post.id}/>
+    }
+  </div>
+}
+
+view ReplyForm(post: ShownThread) {
+  var ticked: List<Candidate> = []
+  live excludes = post.candidates.filter(one => @ticked.has(one))
+  live decision = calls.deciding_on(post.bird)
+
+  <form
+    on.submit={
+      await Server.replies.rule_out(post.id, @decision.seen, @excludes, form)
+      @ticked = []
+      form.reset()
+    }
+  >
+    <fieldset>
+      <legend>"It can't have been"</legend>
+      <div class="choices">
+        for one in post.candidates key one.label() {
+          <label>
+            <input
+              type="checkbox"
+              aria-label={one.label()}
+              checked={@ticked.has(one)}
+              on.change={if checked { @ticked.push(one) } else { @ticked.retain(it => it != one) }}
+            />
+            <span>
+              {one.label()}
+              if not post.remaining.has(one) { <small class="muted">" already out"</small> }
+            </span>
+          </label>
+        }
+      </div>
+    </fieldset>
+    <div>
+      <label>
+        "Going by"
+        <select name="evidence" required>
+          <option value="">"Choose…"</option>
+          for kind in Evidence.all key kind { <option value={kind}>{kind.label}</option> }
+        </select>
+      </label>
+    </div>
+    <div>
+      <label>
+        "Your reason"
+        <textarea
+          name="reason"
+          placeholder="Say it so that a trainee could use it next time."
+          required
+        ></textarea>
+      </label>
+    </div>
+    <div class="row">
+      <p class="muted preview" role="status">{preview(post.remaining, @excludes)}</p>
+      <button class="primary end">"Rule out"</button>
+    </div>
+  </form>
+}
+
+fn preview(remaining: [Candidate], excludes: [Candidate]) -> Text {
+  left = remaining.filter(one => not excludes.has(one))
+  if excludes.is_empty() { return "" }
+  if left.size == remaining.size { return "This backs up an earlier reply." }
+  if left.is_empty() { return "This would leave nothing." }
+  if left.size > 3 { return "This would leave {left.size} candidates." }
+  "This would leave {locale.list(labels(left))}."
+}
+
+view RemarkForm(id: Text) {
+  <form
+    on.submit={
+      await Server.remarks.add(id, form)
+      form.reset()
+    }
+  >
+    <div>
+      <label>
+        "Your remark"
+        <textarea
+          name="text"
+          placeholder="Ask or answer a question. A remark rules nothing out."
+          required
+        ></textarea>
+      </label>
+    </div>
+    <footer><button>"Add remark"</button></footer>
+  </form>
+}
