@@ -88,3 +88,14 @@ main, dialog { overflow-wrap: break-word }
 .choices label { width: auto; margin: 0; padding: .5rem .7rem; border: 1px solid var(--border); border-radius: var(--radius); cursor: pointer }
 .choices label:has(:checked) { background: var(--destructive-soft); border-color: var(--destructive); color: var(--destructive) }
 .choices input { accent-color: var(--destructive-fill) }
+
+.verdict { display: flex; flex-wrap: wrap; align-items: center; gap: .8rem 1rem; padding: 1.1rem 1.3rem; border-radius: var(--radius); background: var(--muted) }
+.verdict > svg { flex: none; width: 1.9rem; height: 1.9rem; color: var(--tone, var(--muted-foreground)) }
+.verdict > hgroup { flex: 1 1 14rem; min-width: 0 }
+.verdict h2 { font-size: 1.3rem; color: var(--tone, inherit) }
+.verdict hgroup p { color: var(--foreground) }
+.verdict.nothing-left { --tone: var(--destructive); background: var(--destructive-soft) }
+.verdict > ul { flex-basis: 100%; display: grid; grid-template-columns: repeat(auto-fit, minmax(min(100%, 24rem), 1fr)); gap: .6rem; margin: 0; padding: 0; list-style: none }
+.verdict > ul:empty { display: none }
+.blocker { display: flex; align-items: center; gap: 1rem; margin: 0; padding: .7rem 1rem; border-radius: var(--radius); background: var(--card) }
+.blocker > div { flex: 1; min-width: 0 }

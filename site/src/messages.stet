@@ -4,6 +4,7 @@ import widgets/dialog
 import widgets/relative_time { RelativeTime }
 import ../../src/reading { ShownEvent, ShownReply }
 import ../../src/remarks
+import ./withdrawing { WithdrawButton }
 
 pub view ReplyCard(reply: ShownReply) {
   live number = reply.position + 1
@@ -20,6 +21,7 @@ pub view ReplyCard(reply: ShownReply) {
         </span>
       }
       <small class="muted">"Reply {@number}"</small>
+      if reply.may_withdraw { <WithdrawButton reply={reply} class="ghost small"/> }
     </Byline>
     <p class="row excludes">
       <span class="muted">

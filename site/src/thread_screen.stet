@@ -8,6 +8,7 @@ import ./composer { Composer }
 import ./layout { Shell }
 import ./marks { StageBadge }
 import ./timeline { Timeline }
+import ./verdict { Verdict }
 
 view ThreadScreen(id: Text) at "/threads/{id}" in Shell {
   live post = await Server.reading.one(id)
@@ -24,6 +25,7 @@ view ThreadScreen(id: Text) at "/threads/{id}" in Shell {
         </p>
       </hgroup>
     </header>
+    <Verdict post={@post}/>
     <div class="thread">
       <section class="record stack" aria-label="The bird">
         <Record record={@post.bird}/>
