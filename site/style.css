@@ -99,3 +99,5 @@ main, dialog { overflow-wrap: break-word }
 .verdict > ul:empty { display: none }
 .blocker { display: flex; align-items: center; gap: 1rem; margin: 0; padding: .7rem 1rem; border-radius: var(--radius); background: var(--card) }
 .blocker > div { flex: 1; min-width: 0 }
+.verdict.one-left { --tone: var(--warning); background: var(--warning-soft) }
+.verdict.identified { --tone: var(--success); background: var(--success-soft) }

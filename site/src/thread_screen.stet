@@ -7,6 +7,7 @@ import ./candidate_list { CandidateList }
 import ./composer { Composer }
 import ./layout { Shell }
 import ./marks { StageBadge }
+import ./thread_menu { ThreadMenu }
 import ./timeline { Timeline }
 import ./verdict { Verdict }
 
@@ -24,6 +25,7 @@ view ThreadScreen(id: Text) at "/threads/{id}" in Shell {
           <RelativeTime at={@post.asked_at} is_past={true}/>
         </p>
       </hgroup>
+      <ThreadMenu post={@post}/>
     </header>
     <Verdict post={@post}/>
     <div class="thread">

@@ -1,12 +1,71 @@
 // The banner that says where a thread has ended up, and what to do about it.
+import calls
 import icons { Icon }
 import locale
 import ../../share/candidate { labels }
+import ../../src/closing
 import ../../src/reading { ShownReply, ShownThread }
+import ./form_dialog { DialogButtons, TextArea, TitledDialog }
 import ./withdrawing { WithdrawButton }
 
 pub view Verdict(post: ShownThread) {
-  if post.stage is :nothing_left { <NothingLeft post={post}/> }
+  match post.stage {
+    :narrowing => {}
+    :nothing_left => <NothingLeft post={post}/>
+    :one_left => <OneLeft post={post}/>
+    :identified | :unresolved => <Closed post={post}/>
+  }
+}
+
+view OneLeft(post: ShownThread) {
+  live decision = calls.deciding_on(post.outlook)
+
+  <div class="verdict one-left">
+    <Icon name={icons.search_check}/>
+    <hgroup>
+      <h2>"Only {locale.list(labels(post.remaining))} is left"</h2>
+      if post.allowed.has(:close) {
+        <p>"If the reasons convince you, close the thread with that as its answer."</p>
+      } else {
+        <p>"{post.asker} or the head bander can close the thread with that as its answer."</p>
+      }
+    </hgroup>
+    if post.allowed.has(:close) {
+      <button class="primary" on.click={await Server.closing.identify(@decision.seen)}>
+        "Close as identified"
+      </button>
+    }
+  </div>
+}
+
+view Closed(post: ShownThread) {
+  <div class="verdict" class.identified={post.stage is :identified}>
+    if post.status is :identified(answer) {
+      <Icon name={icons.badge_check}/>
+      <hgroup>
+        <h2>"Identified as {answer.label()}"</h2><p>"Everything else was ruled out."</p>
+      </hgroup>
+    } else {
+      <Icon name={icons.archive}/>
+      <hgroup><h2>"Closed as unresolved"</h2><p>"The reason is in the discussion."</p></hgroup>
+    }
+    if post.allowed.has(:reopen) { <ReopenButton post={post}/> }
+  </div>
+}
+
+view ReopenButton(post: ShownThread) {
+  live decision = calls.deciding_on(post.outlook)
+  var is_asking = false
+
+  <button on.click={@is_asking = true}>"Reopen"</button>
+  if @is_asking {
+    <TitledDialog title="Reopen this thread?" on.close={@is_asking = false}>
+      <form on.submit={await Server.closing.reopen(@decision.seen, form)}>
+        <TextArea label="What needs another look" name="reason" required autofocus/>
+        <DialogButtons accept="Reopen thread" on.cancel={@is_asking = false}/>
+      </form>
+    </TitledDialog>
+  }
 }
 
 view NothingLeft(post: ShownThread) {
