@@ -101,3 +101,15 @@ main, dialog { overflow-wrap: break-word }
 .blocker > div { flex: 1; min-width: 0 }
 .verdict.one-left { --tone: var(--warning); background: var(--warning-soft) }
 .verdict.identified { --tone: var(--success); background: var(--success-soft) }
+
+/* The list of threads */
+.whats-left { display: inline-flex; flex-wrap: wrap; align-items: center; gap: .2rem .6rem }
+.waiting ul { display: grid; grid-template-columns: repeat(auto-fill, minmax(min(100%, 18rem), 1fr)); gap: .8rem; margin: 0; padding: 0; list-style: none }
+.waiting li { display: grid; min-width: 0; margin: 0 }
+.waiting .card { display: grid; grid-template-columns: minmax(0, 1fr); align-content: start; gap: .3rem; padding: .9rem 1rem; color: inherit; text-decoration: none }
+.waiting .card:hover { border-color: var(--ring) }
+.waiting .card small { font-weight: 600; color: var(--primary-text) }
+.waiting .errand-untangle small { color: var(--destructive) }
+.waiting .errand-close small { color: var(--warning) }
+.waiting strong { font-family: var(--font-heading); font-size: 1.1rem }
+.waiting .whats-left { color: var(--muted-foreground) }

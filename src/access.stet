@@ -2,6 +2,7 @@
 // user themselves. The page is sent the same answers, so it offers only what the server allows.
 import calls
 import server/backend { User }
+import server/store
 import ./history { Event }
 import ./roles
 import ./roles { Role }
@@ -70,6 +71,14 @@ fn refusal(user: User, post: Thread, action: Action) -> Str? {
 
 pub fn allowed(user: User, post: Thread) -> List<Action> {
   Action.all.filter(action => refusal(user, post, action) is none)
+}
+
+// Everyone who is signed in may read every thread. The oldest comes first.
+pub fn all_threads(db: State, _user: User) -> store.Iter<Text, Thread> {
+  from db
+  claim not result.has_started
+
+  db.threads.all()
 }
 
 // Returns the thread if `user` may do `action` to it. Otherwise the page shows why they may not.

@@ -1,4 +1,5 @@
 import test_tabs { BrowserTab, css }
+import extra/data_table { Query }
 import server/scenarios
 import ./account { joined }
 import ./board
@@ -40,7 +41,7 @@ test "a trainee posts a bird with its measurements, species and ages" with scena
     tab.set_network(:lost_reply(1))
     tab.click("Post")
     scenarios.wait(20s)
-    [only] = ann.send(Server.board.list()) else panic("it should be posted once")
+    [only] = ann.send(Server.board.list(Query {})).rows else panic("it should be posted once")
     shown = seen_by(ann, only.id)
     expect tab.address() == "/threads/{only.id}"
     expect shown.candidates.map(it => it.label()).join(", ") == listed

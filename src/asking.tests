@@ -1,3 +1,4 @@
+import extra/data_table { Query }
 import server/scenarios { anonymous, kill, start }
 import ../share/candidate { Species }
 import ./account { joined }
@@ -14,8 +15,8 @@ test "a bird is posted once, even if it's sent again after a restart" with scena
     kill()
     start([])
     expect same_call.send(Server.asking.ask(empid(), [least, willow])) == id
-    expect ann.send(Server.board.list()).map(it => it.title) == ["Small gray Empid"]
-    expect anonymous().send(Server.board.list()) fails e and e.kind is :signed_out
+    expect ann.send(Server.board.list(Query {})).rows.map(it => it.title) == ["Small gray Empid"]
+    expect anonymous().send(Server.board.list(Query {})) fails e and e.kind is :signed_out
   })
 }
 

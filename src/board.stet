@@ -1,14 +1,110 @@
-// The list of threads.
+// The list of threads, and the ones that are waiting for this person.
+import fields
+import text_search
+import extra/data_table { Query, ServerPage }
 import server/backend { User }
-import ./account
+import ../share/candidate { labels }
+import ./access
+import ./account { name_of }
+import ./elimination
+import ./history
+import ./stage { Stage, stage_of }
 import ./state { State }
+import ./thread { Thread }
 
-pub data Summary { key id: Text, title: Text, asker: Text }
+pub data Summary {
+  key id: Text,
+  title: Text,
+  asker: Text,
+  stage: Stage,
+  remaining: List<Text>,
+  candidate_count: Int,
+  active_at: Moment,
+}
 
-export query list(_user: User, db: State) -> List<Summary> {
-  db.threads.all().reversed().map(row => Summary {
-    id: row.key(),
-    title: row.value().bird.title,
-    asker: account.name_of(db, row.value().asker_id),
-  })
+pub Summary is fields.Fields
+
+fn summarize(db: State, id: Str, post: Thread) -> Summary {
+  Summary {
+    id,
+    title: post.bird.title,
+    asker: name_of(db, post.asker_id),
+    stage: stage_of(post),
+    remaining: labels(elimination.remaining(post)),
+    candidate_count: post.candidates.size,
+    active_at: history.last_active(db, id) else post.asked_at,
+  }
+}
+
+export query list(user: User, db: State, query: Query) -> ServerPage<Summary> {
+  (words, stages) = (query.search_words(), query.filter_values("stage"))
+  var found = List<Summary>()
+  for row in access.all_threads(db, user) {
+    post = row.value()
+    if not stages.is_empty() and not stages.has(stage_of(post).name) { continue }
+    if has_words(db, post, words) { found.push(summarize(db, row.key(), post)) }
+  }
+
+  order = query.order("-active_at")
+  match order.field {
+    "title" => found.sort_by(it => text_search.fold(it.title))
+    "asker" => found.sort_by(it => text_search.fold(it.asker))
+    "stage" => found.sort_by(it => Int(it.stage))
+    else => found.sort_by(it => it.active_at)
+  }
+
+  if order.is_descending { found.reverse() }
+  query.page_of(found)
+}
+
+fn has_words(db: State, post: Thread, words: [Text]) -> Bool {
+  if words.is_empty() { return true }
+  (about, species) = (post.bird, labels(post.candidates).join(" "))
+  text =
+    "{about.title} {about.band_number} {about.description} {species} {name_of(db, post.asker_id)}"
+  words.all(word => text_search.contains(text, word))
+}
+
+// Why a thread is waiting for someone, most pressing first.
+pub table Errand | prompt: Str {
+  untangle       | "Nothing is left"
+  close          | "Ready to close"
+  answer         | "Can you rule anything out?"
+}
+
+pub data Waiting { errand: Errand, summary: Summary }
+pub data Overview { waiting: List<Waiting>, waiting_count: Int }
+
+const max_waiting = 6
+
+// Within each errand the oldest thread comes first, so that none is forgotten.
+export query overview(user: User, db: State) -> Overview {
+  var waiting = List<Waiting>()
+  for row in access.all_threads(db, user) {
+    post = row.value()
+    errand = errand_for(user, post) else continue
+    waiting.push(Waiting { errand, summary: summarize(db, row.key(), post) })
+  }
+
+  waiting.sort_by(it => Int(it.errand))
+  waiting_count = waiting.size
+  waiting.truncate(min(max_waiting, waiting_count))
+  Overview { waiting, waiting_count }
+}
+
+fn errand_for(user: User, post: Thread) -> Errand? {
+  allowed = access.allowed(user, post)
+  is_asker = post.asker_id == user.id
+  has_replied = post.replies.any(reply => reply.author_id == user.id)
+  match stage_of(post) {
+    :nothing_left if allowed.has(:close) or can_unblock(user, post) => :untangle
+    :one_left if allowed.has(:close) => :close
+    :narrowing if allowed.has(:rule_out) and not is_asker and not has_replied => :answer
+    else => none
+  }
+}
+
+fn can_unblock(user: User, post: Thread) -> Bool {
+  elimination.blockers(post)
+    .any(i => access.withdrawal_refusal(user, post, post.replies[i]) is none)
 }

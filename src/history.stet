@@ -26,6 +26,10 @@ pub fn record(edit db: State, tx: Tx, id: Str, take what: Happening) {
 
 pub fn events_of(db: State, id: Str) -> List<Event> { db.events.all().under(id).values() }
 
+pub fn last_active(db: State, id: Str) -> Moment? {
+  db.events.get((id, db.events.count_under(id) - 1))?.at
+}
+
 // How many of the thread's replies were written before its record was last corrected.
 pub fn replies_before_correction(events: [Event]) -> Int {
   last = events.find_last_where(event => event.what is :corrected(_, _)) else return 0

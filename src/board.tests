@@ -1,0 +1,84 @@
+import test_tabs { css }
+import server/scenarios { TestClient }
+import ../share/bird { Bird, Title }
+import ./account { joined }
+import ./asking
+import ./closing
+import ./main { play }
+import ./remarks
+import ./samples { alder, empid, least, willow }
+import ./station { Station, exclude, open_station, outlook }
+
+fn post_titled(who: TestClient, title: Title) -> Text {
+  scenarios.wait(1m)
+  who.send(Server.asking.ask(Bird { ..empid(), title }, [least, willow, alder]))
+}
+
+// Ann's first thread has two left. The others' titles say where they stand.
+fn busy_station() -> Station {
+  at = open_station()
+  exclude(at.bo, at.id, [alder])
+  exclude(at.bo, post_titled(at.ann, "One"), [least, alder])
+  exclude(at.cy, post_titled(at.tom, "None"), [least, willow, alder])
+  done = post_titled(at.ann, "Done")
+  exclude(at.cy, done, [least, willow])
+  at.ann.send(Server.closing.identify(outlook(at.ann, done)))
+  at
+}
+
+test "the list shows where each thread stands, most recently active first"
+    with scenarios, test_tabs {
+  play(() => {
+    at = busy_station()
+    scenarios.wait(1m)
+    at.tom.send(Server.remarks.add(at.id, "Any news?"))
+    tab = at.tom.open_tab("/")
+    expect tab.texts(css(".row-link")) == ["Small gray Empid", "Done", "None", "One"]
+    expect tab.texts(css("td .stage")) == ["Open", "Identified", "Nothing left", "One left"]
+    expect tab.texts(css("td .whats-left"))
+      == ["2 of 3", "Alder Flycatcher", "0 of 3", "Willow Flycatcher"]
+
+    tab.click("Bird")
+    expect tab.texts(css(".row-link")) == ["Done", "None", "One", "Small gray Empid"]
+    tab.type(css("input[type=search]"), "tom willow")
+    scenarios.wait(2s)
+    expect tab.texts(css(".row-link")) == ["None"]
+  })
+}
+
+test "the list can be filtered by status, and comes in pages" with scenarios {
+  play(() => {
+    at = busy_station()
+    query = Query {}.with_filter("stage", "identified", true).with_filter("stage", "one_left", true)
+    expect at.tom.send(Server.board.list(query)).rows.map(it => it.title) == ["Done", "One"]
+    second = at.tom.send(Server.board.list(Query { page: 2, page_size: 3 }))
+    expect second.total == 4 and second.rows.map(it => it.title) == ["Small gray Empid"]
+  })
+}
+
+fn waiting_for(who: TestClient) -> List<Text> {
+  tab = who.open_tab("/")
+  (prompts, titles) = (tab.texts(css(".waiting a small")), tab.texts(css(".waiting strong")))
+  List.filled_by(titles.size, i => "{titles[i]}: {prompts[i]}")
+}
+
+test "each person is shown the threads that they can move along" with scenarios, test_tabs {
+  play(() => {
+    at = busy_station()
+    unanswered: Text = "Small gray Empid: Can you rule anything out?"
+    expect waiting_for(at.ann) == ["One: Ready to close"]
+    expect waiting_for(at.tom) == ["None: Nothing is left"]
+    expect waiting_for(at.bo).is_empty()
+    expect waiting_for(at.cy) == ["None: Nothing is left", unanswered]
+    expect waiting_for(at.hana) == ["None: Nothing is left", "One: Ready to close", unanswered]
+
+    for _ in 0..4 { _ = post_titled(at.tom, "More") }
+    expect at.hana.open_tab("/").has_text(css(".waiting h2"), "(the first 6 of 7)")
+  })
+}
+
+test "a new station says that it has no threads" with scenarios, test_tabs {
+  play(() => {
+    expect joined("ann").open_tab("/").is_visible("Nobody has posted a bird yet.")
+  })
+}
