@@ -3,9 +3,11 @@
 /* Moss green on warm paper, with the headings of a field guide. */
 @palette { color: #3f6b3a; gray: warm }
 
-:root { --font-heading: "Iowan Old Style", "Palatino Linotype", Palatino, Charter, Georgia, serif }
+:root { --font-size: 15px; --font-heading: "Iowan Old Style", "Palatino Linotype", Palatino, Charter, Georgia, serif }
 
-.brand { font-family: var(--font-heading) }
+.brand, h2 { font-family: var(--font-heading) }
+h2 { font-size: 1.25rem }
+main > section { border-top: 0; padding-top: 0; margin-top: 2rem }
 .me { color: inherit; text-decoration: none; flex-wrap: nowrap }
 
 /* Signing in */
@@ -36,6 +38,7 @@ fieldset[name=code] { display: contents }
 .tight { --gap: .35rem }
 .fields { display: grid; grid-template-columns: 1fr 1fr; gap: 1rem }
 .fields.measurements { grid-template-columns: repeat(auto-fit, minmax(max(8rem, 28%), 1fr)) }
+dialog:has(.measurements) { width: 38rem }
 .ages { display: grid; grid-template-columns: repeat(auto-fit, minmax(12rem, 1fr)); gap: .4rem 1rem }
 
 /* What people typed keeps its line breaks, and a long word can't stretch the page. */
@@ -47,7 +50,8 @@ main, dialog { overflow-wrap: break-word }
 .pips i.left { background: var(--primary); border-color: var(--primary) }
 
 /* A thread */
-.thread { display: grid; grid-template-columns: minmax(0, 1fr); gap: 2rem 2.5rem; align-items: start }
+.stage { margin-inline-end: .4rem }
+.thread { display: grid; margin-top: 1.5rem; grid-template-columns: minmax(0, 1fr); gap: 2rem 2.5rem; align-items: start }
 .thread > section { margin: 0; padding: 0; border: 0 }
 @media (width > 56rem) {
   .thread { grid-template-columns: minmax(0, 1fr) 21rem; grid-template-rows: auto 1fr }
@@ -73,6 +77,7 @@ main, dialog { overflow-wrap: break-word }
 .timeline > li { margin: 0 }
 .timeline time { color: var(--muted-foreground); font-size: .85rem; white-space: nowrap }
 .message { display: grid; grid-template-columns: minmax(0, 1fr); gap: .6rem; padding: .9rem 1rem; border-radius: var(--radius); scroll-margin-top: 5rem }
+.message > p { margin: 0 }
 .message:target { outline: 2px solid var(--ring) }
 .remark { background: var(--muted) }
 .reply { background: var(--card); border: 1px solid var(--border) }
@@ -98,7 +103,9 @@ main, dialog { overflow-wrap: break-word }
 .verdict > ul { flex-basis: 100%; display: grid; grid-template-columns: repeat(auto-fit, minmax(min(100%, 24rem), 1fr)); gap: .6rem; margin: 0; padding: 0; list-style: none }
 .verdict > ul:empty { display: none }
 .blocker { display: flex; align-items: center; gap: 1rem; margin: 0; padding: .7rem 1rem; border-radius: var(--radius); background: var(--card) }
-.blocker > div { flex: 1; min-width: 0 }
+.blocker > div { display: grid; grid-template-columns: minmax(0, 1fr); gap: .2rem; flex: 1; align-self: start }
+.blocker p { margin: 0 }
+.gist { overflow: hidden; display: -webkit-box; -webkit-box-orient: vertical; -webkit-line-clamp: 2 }
 .verdict.one-left { --tone: var(--warning); background: var(--warning-soft) }
 .verdict.identified { --tone: var(--success); background: var(--success-soft) }
 

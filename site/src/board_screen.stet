@@ -51,9 +51,12 @@ view BoardScreen(
       <a class="button primary" href="/new"><Icon name={icons.plus}/>"Post a bird"</a>
     </header>
     if @overview.waiting_count > 0 { <WaitingList overview={@overview}/> }
-    <DataTable table={@table} label="Threads" empty="Nobody has posted a bird yet.">
-      view cell(summary, field) { <Cell summary={summary} field={field}/> }
-    </DataTable>
+    <section class="stack">
+      <h2>"All threads"</h2>
+      <DataTable table={@table} label="Threads" empty="Nobody has posted a bird yet.">
+        view cell(summary, field) { <Cell summary={summary} field={field}/> }
+      </DataTable>
+    </section>
   </main>
 }
 

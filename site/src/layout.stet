@@ -21,8 +21,8 @@ pub view Layout(children: view()) {
   if Server.session_ended { <title>"Sign in again"</title> }
 }
 
-// Goes around the screens that need no account.
-pub view Doorway(children: view()) in Layout {
+// The frame of the screens that need no account.
+pub view Doorway(children: view()) {
   <main class="doorway">
     <div class="pitch">
       <p class="brand"><Icon name={icons.bird}/>"Ruling Birds Out"</p>

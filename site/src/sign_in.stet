@@ -9,7 +9,7 @@ pub view SignInForm() {
 
   <div class="card stack">
     <h1>
-      if @is_joining { "Join as a trainee" } else { "Welcome back" }
+      if @is_joining { "Join as a trainee" } else { "Welcome" }
     </h1>
     if @is_joining {
       <JoinForm/>

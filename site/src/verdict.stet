@@ -96,6 +96,7 @@ view Blocker(reply: ShownReply) {
       <a href="#reply-{@number}">
         "Reply {@number}, {reply.author}: {reply.evidence.label.lower_ascii()}"
       </a>
+      <p class="muted gist">{reply.reason}</p>
       <p>"Would restore " <strong>{locale.list(labels(reply.effect.restores))}</strong></p>
       if reply.predates_correction {
         <p class="status warning">"Written before the record was corrected"</p>
