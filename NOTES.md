@@ -56,4 +56,5 @@ Everyone who is signed in reads every thread. "The asker" is whoever posted it, 
   reopening.
 - Remarks exclude nothing, and can be added to a closed thread.
 - A thread has up to 6 photos of up to 8 MB each, which change only while it's open. They're shown
-  as they were sent, with any location that the camera saved in them.
+  as they were sent, with any location that the camera saved in them. Each person can keep 1 GB of
+  photos, or 2,000 of them.

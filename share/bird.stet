@@ -1,6 +1,8 @@
 // What was written down while a bird was in the hand. A form shows the message after each `where`.
 import time
 
+pub const max_photos = 6
+
 pub type Title = Text
   where not it.is_blank() and it.char_count() <= 120, "Enter a title of up to 120 characters."
 

@@ -120,3 +120,12 @@ main, dialog { overflow-wrap: break-word }
 .waiting .errand-close small { color: var(--warning) }
 .waiting strong { font-family: var(--font-heading); font-size: 1.1rem }
 .waiting .whats-left { color: var(--muted-foreground) }
+
+/* Photos */
+.photos { display: flex; flex-wrap: wrap; gap: .6rem }
+.photos > button { width: 9.5rem; height: 7rem; padding: 0; overflow: hidden; border-radius: var(--radius); cursor: zoom-in }
+.photos img { display: block; width: 100%; height: 100%; object-fit: cover }
+.photo-drop { display: flex; flex-wrap: wrap; flex: 1 1 14rem; gap: .5rem 1rem; place-content: center; align-items: center; padding: .8rem; text-align: center; border: 1px dashed var(--input); border-radius: var(--radius) }
+.photo-drop.dropping { background: var(--selected) }
+.viewer { width: 70rem }
+.viewer-frame { height: 70dvh; margin-top: .8rem }

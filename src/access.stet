@@ -2,6 +2,7 @@
 // user themselves. The page is sent the same answers, so it offers only what the server allows.
 import calls
 import server/backend { User }
+import server/backend_uploads { SavedFile }
 import server/store
 import ./history { Event }
 import ./roles
@@ -16,6 +17,8 @@ pub type Action =
   | correct
   | add_candidate
   | remove_candidate
+  | add_photo
+  | remove_photo
   | close
   | reopen
   | delete
@@ -30,11 +33,11 @@ table Circle      | refusal: Str {
 }
 
 table circle_for(action: Action) -> Circle {
-  :read or :remark              => :everyone
-  :rule_out                     => :banders
-  :correct or :remove_candidate => :asker
-  :add_candidate or :reopen     => :asker_or_bander
-  :close or :delete             => :asker_or_head
+  :read or :remark                            => :everyone
+  :rule_out                                   => :banders
+  :correct or :remove_candidate or :add_photo => :asker
+  :add_candidate or :reopen                   => :asker_or_bander
+  :close or :delete or :remove_photo          => :asker_or_head
 }
 
 fn Circle.includes(self, role: Role, is_asker: Bool) -> Bool {
@@ -131,4 +134,9 @@ pub fn remark_to_remove(db: State, user: User, id: Str, number: Int) -> Event {
   }
 
   event
+}
+
+pub fn photo(db: State, user: User, id: Str, photo_id: Str, action: Action) -> SavedFile {
+  _ = thread_for(db, user, id, action)
+  db.photos.get((id, photo_id)) else fail calls.not_found("That photo has been removed.")
 }

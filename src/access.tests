@@ -6,6 +6,7 @@ import ../share/bird { Bird }
 import ./account { joined, signed_in }
 import ./main { play }
 import ./people { invited }
+import ./photos { png }
 import ./samples { alder, empid, least, willow }
 import ./station { exclude, outlook, take_back }
 import ./asking
@@ -22,6 +23,7 @@ test "each route keeps users apart" with scenarios {
     :shared("/_calls/reset/*"),
     :shared("/_calls/board/*"),
     :shared("/_calls/reading/*"),
+    :shared("/photos/*"),
     :shared("/_calls/replies/rule_out"),
     :shared("/_calls/closing/reopen"),
     :shared("/_calls/amending/add_candidate"),
@@ -35,7 +37,8 @@ test "only a head bander can tell what a member's email address is" with scenari
   set_time_limit(5m)
   two_worlds.run(play, worlds => {
     (admin, (bo, _)) = (signed_in("admin"), invited("bo"))
-    _ = bo.send(Server.asking.ask(empid(), [least, willow]))
+    id = bo.send(Server.asking.ask(empid(), [least, willow]))
+    bo.send(Server.photos.add(id, png()))
     _ = worlds.secretly_either(
       owner: admin,
       outsiders: [bo, anonymous()],
@@ -58,6 +61,7 @@ fn set_up_users(name: Str) -> Customer {
   _ = user.send(Server.amending.correct(id, Edit.of(empid(), Bird { ..empid(), fat: 2 })))
   user.send(Server.amending.add_candidate(id, alder))
   user.send(Server.amending.remove_candidate(id, alder))
+  user.send(Server.photos.add(id, png()))
   exclude(bander, id, [willow])
   exclude(bander, id, [least])
   take_back(bander, id, 1)

@@ -57,4 +57,5 @@ export mutation delete(user: User, edit db: State, id: Text) {
   _ = access.thread_for(db, user, id, :delete)
   db.threads.remove(id)
   _ = db.events.remove_range(:under(id))
+  _ = db.photos.remove_range(:under(id))
 }

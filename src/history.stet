@@ -12,6 +12,8 @@ pub type Happening =
   | corrected(was: Bird, now: Bird)
   | added(candidate: Candidate)
   | took_off(candidate: Candidate)
+  | added_photo
+  | removed_photo
   | identified(answer: Candidate)
   | gave_up(reason: Text)
   | reopened(reason: Text)

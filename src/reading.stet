@@ -43,6 +43,7 @@ pub data ShownThread {
   asker: Text,
   asked_at: Moment,
   bird: Bird,
+  photo_ids: List<Text>,
   candidates: List<Candidate>,
   remaining: List<Candidate>,
   ruled_out: List<RuledOut>,
@@ -63,6 +64,7 @@ export query one(user: User, db: State, id: Text) -> ShownThread {
     asker: name_of(db, post.asker_id),
     asked_at: post.asked_at,
     bird: post.bird,
+    photo_ids: db.photos.all().under(id).map(row => row.key().1),
     candidates: post.candidates,
     remaining: elimination.remaining(post),
     ruled_out: ruled_out(post),

@@ -1,6 +1,7 @@
 // The server's routes.
 import server/backend
 import server/http
+import server/verbs { Verbs }
 import ./account
 import ./account_mail
 import ./amending
@@ -8,13 +9,13 @@ import ./asking
 import ./board
 import ./closing
 import ./people
+import ./photos
 import ./reading
 import ./remarks
 import ./replies
 import ./reset
 import ./state { database }
 
-// To keep one user from filling the server, add `calls_per_tenant` (`stet doc OVERLOAD`).
 pub fn config() -> http.Config {
   http.Config {
     logged_params: ["id"],  // The log shows each mutation's id, so it mustn't be a secret.
@@ -29,10 +30,12 @@ pub fn add(edit router: backend.Router) {
   board.add_routes(edit router)
   closing.add_routes(edit router)
   people.add_routes(edit router)
+  photos.add_routes(edit router)
   reading.add_routes(edit router)
   remarks.add_routes(edit router)
   replies.add_routes(edit router)
   reset.add_routes(edit router)
+  router.stream("GET /photos/:id/:photo_id", photos.send)
   backend.add_sign_out(edit router, database)
   router.background(() => account_mail.send_codes(database))
   router.background(() => account_mail.send_links(database))

@@ -1,5 +1,7 @@
 // What the server saves, and the rules that it follows. Rows are held in memory, and each change is
 // synced to a log on disk before the reply is sent.
+import server/attachments
+import server/backend_uploads { SavedFile }
 import server/members
 import server/saved_state
 import server/store
@@ -17,8 +19,9 @@ pub type UserName = Text
 pub type State {
   // By user id. Show these to others, and not email addresses.
   pub names: store.Table<Text, UserName> = store.Table(),
-  pub threads: store.Table<Text, Thread> = store.Table(),       // by id
-  pub events: store.Table<(Text, Int), Event> = store.Table(),  // by thread and number
+  pub threads: store.Table<Text, Thread> = store.Table(),            // by id
+  pub events: store.Table<(Text, Int), Event> = store.Table(),       // by thread and number
+  pub photos: store.Table<(Text, Text), SavedFile> = store.Table(),  // by thread and photo id
 }
 
 pub State is store.Tables
@@ -33,17 +36,20 @@ pub const store_options: saved_state.Options = saved_state.Options {
     // So that a head bander who leaves can be removed by another.
     top_role: Role.head_bander.rank(),
   },
+  // Anyone can join, so this keeps one account from filling the disk.
+  files: attachments.Options { max_bytes_per_owner: 1_000_000_000, max_files_per_owner: 2_000 },
 }
 
 pub State is saved_state.Stored {
   keeps_members = true
   keeps_jobs = true
+  keeps_files = true
   staff_role = Role.head_bander.rank()  // The lowest rank for an export that takes `Staff`.
 
   // This runs after every change, whichever mutation, job or sign-up made it. If a rule is broken,
   // nothing is saved. state.tests breaks each one on purpose.
   fn rules(before: State, after: State, edit tx: saved_state.Tx) {
-    State { names, threads, events } = after
+    State { names, threads, events, photos: _ } = after
 
     only_own_name = names.all_changes(before.names, (member_id, _, _) => member_id == tx.user_id)
     tx.guard_rule(

@@ -7,6 +7,7 @@ import ./candidate_list { CandidateList }
 import ./composer { Composer }
 import ./layout { Shell }
 import ./marks { StageBadge }
+import ./photo_strip { PhotoStrip }
 import ./thread_menu { ThreadMenu }
 import ./timeline { Timeline }
 import ./verdict { Verdict }
@@ -31,6 +32,7 @@ view ThreadScreen(id: Text) at "/threads/{id}" in Shell {
     <div class="thread">
       <section class="record stack" aria-label="The bird">
         <Record record={@post.bird}/>
+        <PhotoStrip post={@post}/>
       </section>
       <CandidateList post={@post}/>
       <section class="discussion stack">

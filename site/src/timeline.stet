@@ -22,6 +22,8 @@ view Entry(post: ShownThread, entry: ShownEvent) {
     :removed_remark => <Line entry={entry} did="made a remark that has been removed"/>
     :added(one) => <Line entry={entry} did="added {one.label()} to the candidates"/>
     :took_off(one) => <Line entry={entry} did="took {one.label()} off the list"/>
+    :added_photo => <Line entry={entry} did="added a photo"/>
+    :removed_photo => <Line entry={entry} did="removed a photo"/>
     :identified(answer) => <Line entry={entry} did="closed this as {answer.label()}"/>
     :gave_up(reason) => <Line entry={entry} did="closed this as unresolved" why={reason}/>
     :reopened(reason) => <Line entry={entry} did="reopened this" why={reason}/>
