@@ -58,3 +58,8 @@ Everyone who is signed in reads every thread. "The asker" is whoever posted it, 
 - A thread has up to 6 photos of up to 8 MB each, which change only while it's open. They're shown
   as they were sent, with any location that the camera saved in them. Each person can keep 1 GB of
   photos, or 2,000 of them.
+- "Waiting for you" has a thread with nothing left for those who can close it or withdraw a blocking
+  reply, one with one left for those who can close it, and any other open one for each bander who
+  neither posted it nor has replied.
+- The field notes draw only on identified threads, and on their standing replies.
+- People can change their own names, which needn't be unique.

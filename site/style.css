@@ -129,3 +129,9 @@ main, dialog { overflow-wrap: break-word }
 .photo-drop.dropping { background: var(--selected) }
 .viewer { width: 70rem }
 .viewer-frame { height: 70dvh; margin-top: .8rem }
+
+/* Field notes */
+.lessons { display: grid; grid-template-columns: repeat(auto-fill, minmax(min(100%, 22rem), 1fr)); gap: .8rem }
+.lessons .message { grid-template-rows: auto 1fr auto }
+.lessons h3 { margin: 0; color: var(--primary-text) }
+.source { font-size: .85rem }

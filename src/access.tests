@@ -22,6 +22,7 @@ test "each route keeps users apart" with scenarios {
     :shared("/_calls/account/join"),
     :shared("/_calls/reset/*"),
     :shared("/_calls/board/*"),
+    :shared("/_calls/field_notes/*"),
     :shared("/_calls/reading/*"),
     :shared("/photos/*"),
     :shared("/_calls/replies/rule_out"),

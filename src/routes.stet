@@ -8,6 +8,7 @@ import ./amending
 import ./asking
 import ./board
 import ./closing
+import ./field_notes
 import ./people
 import ./photos
 import ./reading
@@ -29,6 +30,7 @@ pub fn add(edit router: backend.Router) {
   asking.add_routes(edit router)
   board.add_routes(edit router)
   closing.add_routes(edit router)
+  field_notes.add_routes(edit router)
   people.add_routes(edit router)
   photos.add_routes(edit router)
   reading.add_routes(edit router)

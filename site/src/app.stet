@@ -6,6 +6,7 @@ import ./layout { Doorway, Layout }
 import ./account_screen
 import ./ask_screen
 import ./board_screen
+import ./field_notes_screens
 import ./people_screen
 import ./reset_screens
 import ./thread_screen

@@ -53,6 +53,9 @@ pub view Shell(children: view()) in Layout {
         <a href="/" aria-current={if @section == "threads" { "page" }}>
           <Icon name={icons.messages_square}/>"Threads"
         </a>
+        <a href="/notes" aria-current={if @section == "notes" { "page" }}>
+          <Icon name={icons.book_open}/>"Field notes"
+        </a>
         if @me.role is :head_bander {
           <a href="/people" aria-current={if @section == "people" { "page" }}>
             <Icon name={icons.users}/>"People"

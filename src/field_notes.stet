@@ -1,0 +1,113 @@
+// What the identified threads teach about each species. Other threads are left out, since their
+// replies may yet turn out to be mistaken.
+import calls
+import fields
+import time
+import unicode
+import server/backend { User }
+import ../share/bird { Grams, Millimeters }
+import ../share/candidate { Candidate, labels }
+import ../share/evidence { Evidence }
+import ./access
+import ./account { name_of }
+import ./state { State }
+import ./thread { Thread }
+
+// Both counts are of threads, however many of the species' ages a thread listed.
+pub data Tally { name: Text, identified: Int = 0, ruled_out: Int = 0 }
+
+pub Tally is fields.Fields
+
+// A bird that turned out to be this species.
+pub data Specimen {
+  id: Text,
+  title: Text,
+  caught_on: time.Date,
+  age: Text,
+  wing: Millimeters?,
+  tail: Millimeters?,
+  bill: Millimeters?,
+  mass: Grams?,
+}
+
+pub Specimen is fields.Fields
+
+// A standing reply that ruled out this species, or some of its ages.
+pub data Lesson {
+  id: Text,
+  position: Int,
+  author: Text,
+  excluded: List<Text>,
+  evidence: Evidence,
+  reason: Text,
+  answer: Text,
+}
+
+pub data Notes { specimens: List<Specimen> = [], lessons: List<Lesson> = [] }
+
+fn species_key(one: Candidate) -> Text { unicode.name_key(one.species) }
+
+export query index(user: User, db: State) -> List<Tally> {
+  var tallies = Map<Text, Tally>()
+  for row in access.all_threads(db, user) {
+    post = row.value()
+    :identified(answer) = post.status else continue
+    for key, name in Map.of(post.candidates, one => (species_key(one), Text(one.species))) {
+      edit tally = tallies.get_or_insert(key, Tally { name })
+      if key == species_key(answer) { tally.identified += 1 } else { tally.ruled_out += 1 }
+    }
+  }
+
+  tallies.values()
+}
+
+// The newest threads come first, and lessons are grouped by their evidence.
+export query about(user: User, db: State, name: Text) -> Notes {
+  key = unicode.name_key(name)
+  var notes = Notes {}
+  for row in access.all_threads(db, user).reversed() {
+    (id, post) = (row.key(), row.value())
+    :identified(answer) = post.status else continue
+    if species_key(answer) == key { notes.specimens.push(specimen(id, post, answer)) }
+    notes.lessons.append(lessons(db, id, post, answer, key))
+  }
+
+  if notes == Notes {} {
+    fail calls.not_found("No identified thread lists that species.")
+  }
+
+  notes.lessons.sort_by(it => Int(it.evidence))
+  notes
+}
+
+fn specimen(id: Str, post: Thread, answer: Candidate) -> Specimen {
+  Specimen {
+    id,
+    title: post.bird.title,
+    caught_on: post.bird.caught_on,
+    age: answer.age?.code else "",
+    wing: post.bird.wing,
+    tail: post.bird.tail,
+    bill: post.bird.bill,
+    mass: post.bird.mass,
+  }
+}
+
+fn lessons(db: State, id: Str, post: Thread, answer: Candidate, key: Str) -> List<Lesson> {
+  var found = List<Lesson>()
+  for position, reply in post.replies {
+    excluded = reply.excludes.filter(one => species_key(one) == key)
+    if reply.withdrawal is not none or excluded.is_empty() { continue }
+    found.push(Lesson {
+      id,
+      position,
+      author: name_of(db, reply.author_id),
+      excluded: labels(excluded),
+      evidence: reply.evidence,
+      reason: reply.reason,
+      answer: answer.label(),
+    })
+  }
+
+  found
+}

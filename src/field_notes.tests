@@ -1,0 +1,47 @@
+import test_tabs { css }
+import server/scenarios { TestClient }
+import ../share/bird { Bird }
+import ./asking
+import ./closing
+import ./main { play }
+import ./samples { alder, empid, least, willow }
+import ./station { Station, exclude, open_station, outlook, take_back }
+
+fn close(who: TestClient, id: Str) { who.send(Server.closing.identify(outlook(who, id))) }
+
+test "the notes count identified threads, and quote their standing replies"
+    with scenarios, test_tabs {
+  play(() => {
+    Station { ann, tom, bo, cy, id, .. } = open_station()
+    tab = tom.open_tab("/notes")
+    expect tab.is_visible("No bird has been identified yet.")
+
+    exclude(bo, id, [least], reason: "A mistake.")
+    take_back(bo, id, 0)
+    exclude(bo, id, [least, alder], evidence: :wing_length, reason: "Too long.")
+    close(ann, id)
+
+    (young, adult) = (Candidate { ..least, age: :hy }, Candidate { ..least, age: :ahy })
+    aged = ann.send(Server.asking.ask(Bird { ..empid(), mass: 9.8 }, [young, adult, alder]))
+    exclude(cy, aged, [adult, alder], evidence: :skull, reason: "Not ossified.")
+    close(ann, aged)
+
+    still_open = ann.send(Server.asking.ask(empid(), [least, willow]))
+    exclude(cy, still_open, [least], reason: "Not settled.")
+
+    tab.reload()
+    expect tab.texts(css("tbody td")).join(" ")
+      == "Alder Flycatcher 0 2 Least Flycatcher 1 1 Willow Flycatcher 1 0"
+
+    tab.click("Least Flycatcher")
+    expect tab.texts(css("tbody td"))
+      == ["Small gray Empid", "Feb 27, 2027", "HY", "62.5", "", "", "9.8"]
+    expect tab.texts(css(".lessons .typed")) == ["Too long.", "Not ossified."]
+    expect tab.texts(css(".source")) == [
+      "bo ruled out Least Flycatcher. It was Willow Flycatcher.",
+      "cy ruled out Least Flycatcher (AHY). It was Least Flycatcher (HY).",
+    ]
+
+    expect tom.send(Server.field_notes.about("Dodo")) fails e and e.kind is :not_found
+  })
+}
