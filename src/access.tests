@@ -1,8 +1,9 @@
 import calls { Edit }
 import server/access_test { Customer }
-import server/scenarios { anonymous }
+import server/scenarios { TestClient, anonymous }
 import server/two_worlds
 import ../share/bird { Bird }
+import ../share/candidate { Candidate }
 import ./account { joined, signed_in }
 import ./main { play }
 import ./people { invited }
@@ -40,6 +41,9 @@ test "only a head bander can tell what a member's email address is" with scenari
     (admin, (bo, _)) = (signed_in("admin"), invited("bo"))
     id = bo.send(Server.asking.ask(empid(), [least, willow]))
     bo.send(Server.photos.add(id, png()))
+    exclude(admin, id, [willow])
+    bo.send(Server.closing.identify(outlook(bo, id)))
+    bo.send(Server.closing.reopen(outlook(bo, id), "Too soon."))
     _ = worlds.secretly_either(
       owner: admin,
       outsiders: [bo, anonymous()],
@@ -56,20 +60,7 @@ fn set_up_users(name: Str) -> Customer {
   expect signed_out.post("/_calls/sign_out", "").status() == 204
   ((bander, _), (leaver, leaver_id)) =
     (invited("bander-{name}", :bander), invited("left-{name}", :head_bander))
-  id = user.send(Server.asking.ask(empid(), [least, willow]))
-  for _ in 0..2 { user.send(Server.remarks.add(id, "It was calling.")) }
-  user.send(Server.remarks.remove(id, 1))
-  _ = user.send(Server.amending.correct(id, Edit.of(empid(), Bird { ..empid(), fat: 2 })))
-  user.send(Server.amending.add_candidate(id, alder))
-  user.send(Server.amending.remove_candidate(id, alder))
-  user.send(Server.photos.add(id, png()))
-  exclude(bander, id, [willow])
-  exclude(bander, id, [least])
-  take_back(bander, id, 1)
-  user.send(Server.closing.identify(outlook(user, id)))
-  user.send(Server.closing.reopen(outlook(user, id), "Too soon."))
-  user.send(Server.closing.give_up(outlook(user, id), "No photos."))
-  user.send(Server.closing.reopen(outlook(user, id), "Too soon."))
+  use_every_feature(user, bander)
   Customer {
     people: [user, copy bander],
     staff: [copy admin],  // They may see every user's data.
@@ -77,4 +68,23 @@ fn set_up_users(name: Str) -> Customer {
     refused: [(signed_out, "/_calls/account/me"), (bander, "/_calls/people/*")],
     leavers: [(leaver, admin.new_call(Server.people.set_disabled(leaver_id, true)))],
   }
+}
+
+fn use_every_feature(asker: TestClient, bander: TestClient) {
+  measured = Bird { ..empid(), tail: 55.0, bill: 7.5, mass: 10.2, fat: 1, skull: 6 }
+  id = asker.send(Server.asking.ask(measured, [least, willow]))
+  _ = asker.send(Server.asking.ask(measured, [Candidate { ..least, age: :hy }, willow]))
+  for _ in 0..2 { asker.send(Server.remarks.add(id, "It was calling.")) }
+  asker.send(Server.remarks.remove(id, 1))
+  _ = asker.send(Server.amending.correct(id, Edit.of(measured, Bird { ..measured, fat: 2 })))
+  asker.send(Server.amending.add_candidate(id, alder))
+  asker.send(Server.amending.remove_candidate(id, alder))
+  asker.send(Server.photos.add(id, png()))
+  exclude(bander, id, [willow])
+  exclude(bander, id, [least])
+  take_back(bander, id, 1)
+  asker.send(Server.closing.identify(outlook(asker, id)))
+  asker.send(Server.closing.reopen(outlook(asker, id), "Too soon."))
+  asker.send(Server.closing.give_up(outlook(asker, id), "No photos."))
+  asker.send(Server.closing.reopen(outlook(asker, id), "Too soon."))
 }
