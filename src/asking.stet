@@ -47,6 +47,7 @@ pub fn check_candidates(candidates: [Candidate]) {
   }
 }
 
+// This goes by what people would read, since an age can also be typed as part of a name.
 fn is_same(a: Candidate, b: Candidate) -> Bool {
-  a.age == b.age and unicode.name_key(a.species) == unicode.name_key(b.species)
+  unicode.name_key(a.label()) == unicode.name_key(b.label())
 }

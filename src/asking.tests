@@ -30,6 +30,11 @@ test "a thread needs from 2 to 16 different candidates" with scenarios {
     expect ann.send(Server.asking.ask(empid(), [least, alder, shouted])) fails e
       and e.message.contains("is already on the list")
 
+    (chosen, typed) =
+      (Candidate { ..least, age: :hy }, Candidate { species: "Least Flycatcher (HY)" })
+    expect ann.send(Server.asking.ask(empid(), [chosen, typed])) fails e
+      and e.message.contains("is already on the list")
+
     many = List.filled_by(17, i => Candidate { species: "Warbler {i}" })
     expect ann.send(Server.asking.ask(empid(), many)) fails e and e.message.contains("room for 16")
     _ = ann.send(Server.asking.ask(empid(), many[..16]))
