@@ -77,7 +77,7 @@ main, dialog { overflow-wrap: break-word }
 .timeline > li { margin: 0 }
 .timeline time { color: var(--muted-foreground); font-size: .85rem; white-space: nowrap }
 .message { display: grid; grid-template-columns: minmax(0, 1fr); gap: .6rem; padding: .9rem 1rem; border-radius: var(--radius); scroll-margin-top: 5rem }
-.message > p { margin: 0 }
+.message > * { margin: 0 }
 .message:target { outline: 2px solid var(--ring) }
 .remark { background: var(--muted) }
 .reply { background: var(--card); border: 1px solid var(--border) }
@@ -97,14 +97,14 @@ main, dialog { overflow-wrap: break-word }
 .verdict { display: flex; flex-wrap: wrap; align-items: center; gap: .8rem 1rem; padding: 1.1rem 1.3rem; border-radius: var(--radius); background: var(--muted) }
 .verdict > svg { flex: none; width: 1.9rem; height: 1.9rem; color: var(--tone, var(--muted-foreground)) }
 .verdict > hgroup { flex: 1 1 14rem; min-width: 0 }
-.verdict h2 { font-size: 1.3rem; color: var(--tone, inherit) }
+.verdict > hgroup h2 { font-size: 1.3rem; color: var(--tone, inherit) }
 .verdict hgroup p { color: var(--foreground) }
 .verdict.nothing-left { --tone: var(--destructive); background: var(--destructive-soft) }
 .verdict > ul { flex-basis: 100%; display: grid; grid-template-columns: repeat(auto-fit, minmax(min(100%, 24rem), 1fr)); gap: .6rem; margin: 0; padding: 0; list-style: none }
 .verdict > ul:empty { display: none }
-.blocker { display: flex; align-items: center; gap: 1rem; margin: 0; padding: .7rem 1rem; border-radius: var(--radius); background: var(--card) }
-.blocker > div { display: grid; grid-template-columns: minmax(0, 1fr); gap: .2rem; flex: 1; align-self: start }
-.blocker p { margin: 0 }
+.blocker { display: flex; flex-wrap: wrap; align-items: center; gap: .5rem 1rem; margin: 0; padding: .7rem 1rem; border-radius: var(--radius); background: var(--card) }
+.blocker > div { display: grid; grid-template-columns: minmax(0, 1fr); gap: .2rem; flex: 1 1 15rem; align-self: start }
+.blocker > div > p { margin: 0 }
 .gist { overflow: hidden; display: -webkit-box; -webkit-box-orient: vertical; -webkit-line-clamp: 2 }
 .verdict.one-left { --tone: var(--warning); background: var(--warning-soft) }
 .verdict.identified { --tone: var(--success); background: var(--success-soft) }
@@ -133,5 +133,9 @@ main, dialog { overflow-wrap: break-word }
 /* Field notes */
 .lessons { display: grid; grid-template-columns: repeat(auto-fill, minmax(min(100%, 22rem), 1fr)); gap: .8rem }
 .lessons .message { grid-template-rows: auto 1fr auto }
-.lessons h3 { margin: 0; color: var(--primary-text) }
+.lessons h3 { color: var(--primary-text) }
 .source { font-size: .85rem }
+
+/* People */
+.people > li { flex-wrap: wrap; align-items: center; gap: .5rem .75rem }
+.people > li > div { flex: 1 1 14rem }

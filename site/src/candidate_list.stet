@@ -75,6 +75,7 @@ view AddCandidate(id: Text, on.close) {
   }
 
   <TitledDialog title="Add a candidate" on.close={on.close()}>
+    // allow(unchecked-edit): This only adds a candidate, and its fields start blank.
     <form on.submit={await add(form)}>
       <div class="stack tight">
         <label for="species">"Species"</label>

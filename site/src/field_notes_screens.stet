@@ -66,8 +66,7 @@ view Specimens(specimens: List<Specimen>) {
     data_table.column("bill", "Bill (mm)"),
     data_table.column("mass", "Mass (g)"),
   ]
-  live table =
-    data_table.table(specimens, it => it.id, @columns, default_sort: "-caught_on", is_paged: false)
+  live table = data_table.table(specimens, it => it.id, @columns, default_sort: "-caught_on")
 
   <data_table.Table table={@table} label="Birds identified as this species">
     view cell(specimen, field) {
@@ -78,6 +77,7 @@ view Specimens(specimens: List<Specimen>) {
       }
     }
   </data_table.Table>
+  if @table.page_count > 1 { <data_table.Footer table={@table}/> }
 }
 
 view LessonCard(lesson: Lesson) {

@@ -16,7 +16,7 @@ view PeopleScreen() at "/people" in Shell {
       </p>
     </hgroup>
     <div class="columns">
-      <ul class="list wide">
+      <ul class="list wide people">
         for person in @everyone { <PersonRow person={person}/> }
       </ul>
       <div><InviteForm/></div>

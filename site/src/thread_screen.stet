@@ -22,7 +22,7 @@ view ThreadScreen(id: Text) at "/threads/{id}" in Shell {
         <h1>{@post.bird.title}</h1>
         <p>
           <StageBadge of={@post.stage}/>
-          " Posted by {@post.asker} "
+          " Posted by {@post.asker} · "
           <RelativeTime at={@post.asked_at} is_past={true}/>
         </p>
       </hgroup>
