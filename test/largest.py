@@ -1,0 +1,95 @@
+#!/usr/bin/env python3
+"""Gives the built server the largest thread and photo that it allows, and years' worth of threads,
+and reads them back after killing it. It prints how long each read takes."""
+import contextlib
+import http.cookiejar
+import json
+import os
+import subprocess
+import tempfile
+import time
+import urllib.error
+import urllib.request
+
+URL = os.environ["URL"]
+THREAD_COUNT = 2000
+LETTER = "🐦"  # The limits count characters, and this one takes four bytes.
+opener = urllib.request.build_opener(
+    urllib.request.ProxyHandler({}),
+    urllib.request.HTTPCookieProcessor(http.cookiejar.CookieJar()),
+)
+
+
+def fetch(path, body=None, content_type="application/json"):
+    headers = {"content-type": content_type, "origin": URL}
+    with opener.open(urllib.request.Request(URL + path, body, headers), timeout=60) as reply:
+        return reply.read()
+
+
+def call(export, **arguments):
+    return json.loads(fetch(f"/_calls/{export}", json.dumps(arguments, ensure_ascii=False).encode()))
+
+
+def timed_call(export, **arguments):
+    start = time.monotonic()
+    result = call(export, **arguments)
+    print(f"{export}: {(time.monotonic() - start) * 1000:.0f} ms")
+    return result
+
+
+def upload(thread_id, photo):
+    arguments = json.dumps({"id": thread_id, "photo": 1}).encode()
+    body = b"".join([
+        b'--part\r\ncontent-disposition: form-data; name="arguments"\r\n\r\n', arguments,
+        b'\r\n--part\r\ncontent-disposition: form-data; name="photo"; filename="a.png"\r\n\r\n', photo,
+        b"\r\n--part--\r\n",
+    ])
+    fetch("/_calls/photos/add", body, "multipart/form-data; boundary=part")
+
+
+@contextlib.contextmanager
+def server(folder):
+    settings = {"DATA": folder, "ADMIN_EMAIL": "head@example.com", "ADMIN_PASSWORD": "a-password"}
+    process = subprocess.Popen([os.environ["PROGRAM"]], env=os.environ | settings,
+                               stdout=subprocess.DEVNULL, stderr=subprocess.DEVNULL)
+    try:
+        for _ in range(300):
+            with contextlib.suppress(urllib.error.URLError):
+                fetch("/healthz")
+                break
+            time.sleep(0.1)
+        call("account/sign_in", email="head@example.com", password="a-password")
+        yield
+    finally:
+        process.kill()
+        process.wait()
+
+
+def main(folder):
+    bird = {"title": LETTER * 120, "caught_on": "2020-05-01", "description": LETTER * 4000}
+    candidates = [{"species": LETTER * 58 + f"{i:02}"} for i in range(16)]
+    photo = b"\x89PNG\r\n\x1a\n\0\0\0\rIHDR".ljust(8_000_000, b"\0")
+
+    with server(folder):
+        largest = call("asking/ask", bird=bird, candidates=candidates)
+        upload(largest, photo)
+        # Only the last reply excludes the last candidate, so it's the only one to be named.
+        for excludes in [candidates[:15]] * 199 + [candidates[15:]]:
+            call("replies/rule_out", id=largest, seen=bird, excludes=excludes, evidence="bill",
+                 reason=LETTER * 2000)
+        for i in range(THREAD_COUNT):
+            ordinary = bird | {"title": f"Bird {i}.", "description": "Olive above. " * 40}
+            call("asking/ask", bird=ordinary, candidates=[{"species": "LEFL"}, {"species": "WIFL"}])
+
+    with server(folder):
+        shown = timed_call("reading/one", id=largest)
+        assert (len(shown["replies"]), shown["remaining"], shown["blockers"]) == (200, [], [199])
+        assert fetch(f"/photos/{largest}/{shown['photo_ids'][0]}") == photo
+        assert timed_call("board/list", query={})["total"] == THREAD_COUNT + 1
+        assert timed_call("board/list", query={"search": "willow 1234."})["total"] == 1
+        assert timed_call("board/overview")["waiting_count"] == 1
+
+
+if __name__ == "__main__":
+    with tempfile.TemporaryDirectory() as data:
+        main(data)
