@@ -45,6 +45,8 @@ test "a trainee posts a bird with its measurements, species and ages" with scena
     shown = seen_by(ann, only.id)
     expect tab.address() == "/threads/{only.id}"
     expect shown.candidates.map(it => it.label()).join(", ") == listed
+    expect tab.texts(css(".measured dd")) == ["96.5 mm", "68.0 mm", "9.1 mm", "29.4 g", "3", "6"]
+    expect tab.texts(css(".caught")) == ["Caught and released Mar 1, 2027, band 2891-04417"]
     expect shown.bird == Bird {
       title: "Dull thrush",
       caught_on: date_of("2027-03-01"),

@@ -38,6 +38,9 @@ test "the list shows where each thread stands, most recently active first"
     expect tab.texts(css("td .whats-left"))
       == ["2 of 3", "Alder Flycatcher", "0 of 3", "Willow Flycatcher"]
 
+    expect tab.count(css("td .pips i")) == 12 and tab.count(css("td .pips .left")) == 4
+    expect tab.texts(css("td:nth-child(4)")) == ["ann", "ann", "tom", "ann"]
+
     tab.click("Bird")
     expect tab.texts(css(".row-link")) == ["Done", "None", "One", "Small gray Empid"]
     tab.type(css("input[type=search]"), "tom willow")

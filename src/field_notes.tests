@@ -22,7 +22,8 @@ test "the notes count identified threads, and quote their standing replies"
     close(ann, id)
 
     (young, adult) = (Candidate { ..least, age: :hy }, Candidate { ..least, age: :ahy })
-    aged = ann.send(Server.asking.ask(Bird { ..empid(), mass: 9.8 }, [young, adult, alder]))
+    measured = Bird { ..empid(), tail: 55.0, mass: 9.8 }
+    aged = ann.send(Server.asking.ask(measured, [young, adult, alder]))
     exclude(cy, aged, [adult, alder], evidence: :skull, reason: "Not ossified.")
     close(ann, aged)
 
@@ -35,7 +36,7 @@ test "the notes count identified threads, and quote their standing replies"
 
     tab.click("Least Flycatcher")
     expect tab.texts(css("tbody td"))
-      == ["Small gray Empid", "Feb 27, 2027", "HY", "62.5", "", "", "9.8"]
+      == ["Small gray Empid", "Feb 27, 2027", "HY", "62.5", "55.0", "", "9.8"]
     expect tab.texts(css(".lessons .typed")) == ["Too long.", "Not ossified."]
     expect tab.texts(css(".source")) == [
       "bo ruled out Least Flycatcher. It was Willow Flycatcher.",

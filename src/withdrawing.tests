@@ -1,7 +1,10 @@
+import calls { Edit }
 import test_tabs { BrowserTab, css }
 import server/scenarios
+import ../share/bird { Bird }
+import ./amending
 import ./main { play }
-import ./samples { alder, least, willow }
+import ./samples { alder, empid, least, willow }
 import ./station { Station, exclude, open_station, seen_by }
 
 // Replies 1 and 3 each stand alone against a candidate. Reply 2 only repeats part of reply 1.
@@ -63,5 +66,18 @@ test "the page says so if no single withdrawal would help" with scenarios, test_
     tab = hana.open_tab("/threads/{id}")
     expect tab.has_text(css(".verdict"), "no single withdrawal would restore one")
     expect tab.count(css(".blocker")) == 0 and tab.is_visible("Set aside reply 1")
+  })
+}
+
+test "only a reply that came before a correction is marked as such" with scenarios, test_tabs {
+  play(() => {
+    Station { ann, bo, cy, id, .. } = open_station()
+    exclude(bo, id, [willow, alder])
+    _ = ann.send(Server.amending.correct(id, Edit.of(empid(), Bird { ..empid(), wing: 72.5 })))
+    exclude(cy, id, [least])
+    tab = ann.open_tab("/threads/{id}")
+    for kind in [css(".blocker"), css(".reply")] {
+      expect tab.texts(kind).map(it => it.contains("Written before")) == [true, false]
+    }
   })
 }
