@@ -92,7 +92,7 @@ main, dialog { overflow-wrap: break-word }
 .choices { display: grid; grid-template-columns: repeat(auto-fill, minmax(min(100%, 16rem), 1fr)); gap: .4rem }
 .choices label { width: auto; margin: 0; padding: .5rem .7rem; border: 1px solid var(--border); border-radius: var(--radius); cursor: pointer }
 .choices label:has(:checked) { background: var(--destructive-soft); border-color: var(--destructive); color: var(--destructive) }
-.choices input { accent-color: var(--destructive-fill) }
+.choices input:checked { background-color: var(--destructive-fill); border-color: var(--destructive-fill) }
 
 .verdict { display: flex; flex-wrap: wrap; align-items: center; gap: .8rem 1rem; padding: 1.1rem 1.3rem; border-radius: var(--radius); background: var(--muted) }
 .verdict > svg { flex: none; width: 1.9rem; height: 1.9rem; color: var(--tone, var(--muted-foreground)) }
