@@ -35,6 +35,7 @@ main > section { border-top: 0; padding-top: 0; margin-top: 2rem }
 fieldset[name=code] { display: contents }
 
 /* Forms */
+main > form.card { max-width: none }
 .tight { --gap: .35rem }
 .fields { display: grid; grid-template-columns: 1fr 1fr; gap: 1rem }
 .fields.measurements { grid-template-columns: repeat(auto-fit, minmax(max(8rem, 28%), 1fr)) }
