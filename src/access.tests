@@ -14,6 +14,9 @@ import ./asking
 import ./closing
 import ./remarks
 import ./amending
+import ./reading
+import ./board
+import ./field_notes
 
 // This fails if a user can see or change what's another's, or use what's only for head banders. It
 // finds each export by itself. What the forum is meant to share is listed here.
@@ -50,6 +53,16 @@ test "only a head bander can tell what a member's email address is" with scenari
       () => admin.post_call(Server.people.invite("Ann", "ann@example.com", :trainee)),
       () => admin.post_call(Server.people.invite("Ann", "amy@example.com", :trainee)),
     )
+  })
+}
+
+test "a visitor can't read what the forum shares" with scenarios {
+  play(() => {
+    (id, visitor) = (joined("ann").send(Server.asking.ask(empid(), [least, willow])), anonymous())
+    expect visitor.send(Server.reading.one(id)) fails e and e.kind is :signed_out
+    expect visitor.send(Server.board.overview()) fails e and e.kind is :signed_out
+    expect visitor.send(Server.field_notes.index()) fails e and e.kind is :signed_out
+    expect visitor.send(Server.field_notes.about(least.species)) fails e and e.kind is :signed_out
   })
 }
 
