@@ -1,6 +1,7 @@
 import calls { Edit }
+import extra/data_table { Query }
 import server/access_test { Customer }
-import server/scenarios { TestClient, anonymous }
+import server/scenarios { TestClient, anonymous, fill_in_path, served_routes }
 import server/two_worlds
 import ../share/bird { Bird }
 import ../share/candidate { Candidate }
@@ -9,7 +10,7 @@ import ./main { play }
 import ./people { invited }
 import ./photos { png }
 import ./samples { alder, empid, least, willow }
-import ./station { exclude, outlook, take_back }
+import ./station { exclude, outlook, seen_by, take_back }
 import ./asking
 import ./closing
 import ./remarks
@@ -60,9 +61,46 @@ test "a visitor can't read what the forum shares" with scenarios {
   play(() => {
     (id, visitor) = (joined("ann").send(Server.asking.ask(empid(), [least, willow])), anonymous())
     expect visitor.send(Server.reading.one(id)) fails e and e.kind is :signed_out
+    expect visitor.send(Server.board.list(Query {})) fails e and e.kind is :signed_out
     expect visitor.send(Server.board.overview()) fails e and e.kind is :signed_out
     expect visitor.send(Server.field_notes.index()) fails e and e.kind is :signed_out
     expect visitor.send(Server.field_notes.about(least.species)) fails e and e.kind is :signed_out
+  })
+}
+
+const open_to_visitors: List<Text> = [
+  "/_calls/account/join",
+  "/_calls/account/sign_in",
+  "/_calls/reset/send_link",
+  "/_calls/reset/set_password",
+  "/_calls/session",
+  "/_calls/sign_out",
+  "/_calls/live",
+  "/assets/*",
+  "/*",
+  "/healthz",
+]
+
+// This asks the server for its routes, so it also covers a shared one that's added later.
+test "every other route turns away a visitor, and someone who has left" with scenarios {
+  play(() => {
+    (ann, (disabled, disabled_id)) = (joined("ann"), invited("bo", :head_bander))
+    id = ann.send(Server.asking.ask(empid(), [least, willow]))
+    ann.send(Server.photos.add(id, png()))
+    ids: List<Text> = [id] + seen_by(ann, id).photo_ids
+    signed_in("admin").send(Server.people.set_disabled(disabled_id, true))
+    expect ann.post("/_calls/sign_out", "").status() == 204
+
+    routes = served_routes().filter(((_, pattern)) => not open_to_visitors.has(pattern))
+    expect routes.any(((_, pattern)) => pattern == "/_calls/board/list")
+    for outsider in [anonymous(), ann, disabled] {
+      for (method, pattern) in routes {
+        for path in fill_in_path(pattern, ids) {
+          reply = if method == "GET" { outsider.get(path) } else { outsider.post(path, "\{}") }
+          expect (path, reply.status()) == (path, 401)
+        }
+      }
+    }
   })
 }
 
