@@ -95,6 +95,24 @@ pub State is saved_state.Stored {
     )
     proved require kept_closers
 
+    kept_reopeners = tx.keeps_rule(
+      "only whoever posted a thread or a bander can reopen it",
+      threads.all_changes(
+        before.threads,
+        (_, was, now) => thread_rules.is_reopened_by_right(actor, was, now),
+      ),
+    )
+    proved require kept_reopeners
+
+    kept_deleters = tx.keeps_rule(
+      "only whoever posted a thread or a head bander can delete it",
+      threads.all_changes(
+        before.threads,
+        (_, was, now) => thread_rules.is_deleted_by_right(actor, was, now),
+      ),
+    )
+    proved require kept_deleters
+
     kept_closed = tx.keeps_rule(
       "a closed thread doesn't change until it's reopened",
       threads.all_changes(
@@ -121,6 +139,15 @@ pub State is saved_state.Stored {
       ),
     )
     proved require kept_candidates
+
+    kept_listers = tx.keeps_rule(
+      "only the asker takes a candidate off, and only they or a bander add one",
+      threads.all_changes(
+        before.threads,
+        (_, was, now) => thread_rules.candidates_change_by_right(actor, was, now),
+      ),
+    )
+    proved require kept_listers
 
     tx.guard_rule(
       "the history only grows, but a remark's author or a head bander can remove its text",

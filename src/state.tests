@@ -1,5 +1,6 @@
 // These tests break each rule in `State.rules` on purpose. The mutations never do, so nothing else
 // would notice if a rule were weakened or removed.
+import ../share/candidate { Candidate }
 import ./history { Happening }
 import ./samples { alder, least, reply_by, thread_with, willow, withdrawn_by }
 import ./thread { Status }
@@ -90,6 +91,22 @@ test "only whoever posted a thread or a head bander can close it" {
   expect not may_replace("bo", narrowed(), closed) and not may_replace("tom", narrowed(), closed)
 }
 
+test "only whoever posted a thread or a bander can reopen it" {
+  closed = Thread { ..narrowed(), status: each(Status.identified(least), :unresolved) }
+  expect may_replace(each("ann", "bo", "hana"), closed, narrowed())
+  expect not may_replace("tom", closed, narrowed())
+}
+
+test "only whoever posted a thread or a head bander can delete it" {
+  expect may_replace(each("ann", "hana"), thread_with([]), none)
+  expect not may_replace(each("tom", "bo"), thread_with([]), none)
+}
+
+test "a closed thread isn't deleted, and nor is one that has a reply" {
+  kept = each(Thread { ..thread_with([]), status: :unresolved }, answered())
+  expect not may_replace(each("ann", "hana"), kept, none)
+}
+
 test "a closed thread doesn't change until it's reopened" {
   expect may_replace("bo", identified(), narrowed())
   expect not may_edit("cy", identified(), post => post.replies.push(reply_by("cy", [alder])))
@@ -117,6 +134,19 @@ test "only whoever posted a thread can correct its record" {
 test "no candidate is taken off a thread that has a reply" {
   expect may_edit("ann", thread_with([]), post => post.candidates.truncate(2))
   expect not may_edit(each("ann", "hana"), answered(), post => post.candidates.truncate(2))
+}
+
+const young = Candidate { ..least, age: :hy }
+
+test "only the asker takes a candidate off" {
+  who = each("tom", "bo", "hana")
+  expect not may_edit(who, thread_with([]), post => post.candidates.truncate(2))
+  expect not may_edit(who, thread_with([]), post => { post.candidates[0] = young })
+}
+
+test "only the asker or a bander adds a candidate" {
+  expect may_edit(each("ann", "bo", "hana"), answered(), post => post.candidates.push(young))
+  expect not may_edit("tom", answered(), post => post.candidates.push(young))
 }
 
 fn state_after(what: Happening) -> State {

@@ -7,13 +7,14 @@ import ./thread { Reply, Thread }
 // Who is making a change.
 pub data Actor { id: Text, rank: Int }
 
+fn Actor.is_bander(self) -> Bool { @rank >= Role.bander.rank() }
 fn Actor.is_head_bander(self) -> Bool { @rank >= Role.head_bander.rank() }
 
 pub fn replies_are_by_banders(actor: Actor, was: Thread?, now: Thread?) -> Bool {
   saved = now else return true
   for position in (was?.replies.size else 0)..saved.replies.size {
     is_own = saved.replies[position].author_id == actor.id
-    if not is_own or actor.rank < Role.bander.rank() { return false }
+    if not is_own or not actor.is_bander() { return false }
   }
 
   true
@@ -53,6 +54,17 @@ pub fn is_closed_by_right(actor: Actor, was: Thread?, now: Thread?) -> Bool {
   not is_closing or actor.id == saved.asker_id or actor.is_head_bander()
 }
 
+pub fn is_reopened_by_right(actor: Actor, was: Thread?, now: Thread?) -> Bool {
+  (some(earlier), some(saved)) = (was, now) else return true
+  is_reopening = earlier.status is not :open and saved.status is :open
+  not is_reopening or actor.id == earlier.asker_id or actor.is_bander()
+}
+
+pub fn is_deleted_by_right(actor: Actor, was: Thread?, now: Thread?) -> Bool {
+  (some(earlier), none) = (was, now) else return true
+  actor.id == earlier.asker_id or actor.is_head_bander()
+}
+
 pub fn stays_as_it_closed(was: Thread?, now: Thread?) -> Bool {
   earlier = was else return true
   saved = now else return earlier.status is :open
@@ -78,6 +90,13 @@ pub fn is_corrected_by_asker(actor: Actor, was: Thread?, now: Thread?) -> Bool {
 pub fn candidates_are_kept(was: Thread?, now: Thread?) -> Bool {
   (some(earlier), some(saved)) = (was, now) else return true
   saved.replies.is_empty() or earlier.candidates.all(one => saved.candidates.has(one))
+}
+
+pub fn candidates_change_by_right(actor: Actor, was: Thread?, now: Thread?) -> Bool {
+  (some(earlier), some(saved)) = (was, now) else return true
+  is_any_added = saved.candidates.any(one => not earlier.candidates.has(one))
+  is_any_taken_off = earlier.candidates.any(one => not saved.candidates.has(one))
+  actor.id == earlier.asker_id or (not is_any_taken_off and (actor.is_bander() or not is_any_added))
 }
 
 pub fn history_is_kept(actor: Actor, was: Event?, now: Event?) -> Bool {
