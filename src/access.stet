@@ -127,6 +127,7 @@ pub fn may_remove_remark(user: User, event: Event) -> Bool {
 }
 
 pub fn remark_to_remove(db: State, user: User, id: Str, number: Int) -> Event {
+  _ = thread_for(db, user, id, :read)
   event = db.events.get((id, number)) else fail calls.not_found("There's no such remark.")
   if event.what is not :remarked(_) { fail calls.not_found("There's no such remark.") }
   if not may_remove_remark(user, event) {

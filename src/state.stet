@@ -49,7 +49,7 @@ pub State is saved_state.Stored {
   // This runs after every change, whichever mutation, job or sign-up made it. If a rule is broken,
   // nothing is saved. state.tests breaks each one on purpose.
   fn rules(before: State, after: State, edit tx: saved_state.Tx) {
-    State { names, threads, events, photos: _ } = after
+    State { names, threads, events, photos } = after
 
     only_own_name = names.all_changes(before.names, (member_id, _, _) => member_id == tx.user_id)
     tx.guard_rule(
@@ -149,6 +149,32 @@ pub State is saved_state.Stored {
     )
     proved require kept_listers
 
+    kept_closed_photos = tx.keeps_rule(
+      "a thread's photos change only while it's open",
+      photos.all_changes(before.photos, (key, _, _) => before.threads.get(key.0)?.status == :open),
+    )
+    proved require kept_closed_photos
+
+    kept_photographers = tx.keeps_rule(
+      "only the asker adds a photo, and only they or a head bander remove one",
+      photos.all_changes(before.photos, (key, _, now) => {
+        thread_rules.photo_changes_by_right(
+          actor,
+          before.threads.get(key.0),
+          is_removal: now is none,
+        )
+      }),
+    )
+    proved require kept_photographers
+
+    kept_photo_limit = tx.keeps_rule(
+      "no photo is added to a thread that has 6",
+      photos.all_changes(before.photos, (key, _, now) => {
+        now is none or photos.count_under(key.0) <= 6
+      }),
+    )
+    proved require kept_photo_limit
+
     tx.guard_rule(
       "the history only grows, but a remark's author or a head bander can remove its text",
       events.all_changes(before.events, (key, was, now) => if threads.has(key.0) {
@@ -169,5 +195,16 @@ pub State is saved_state.Stored {
       }),
     )
     proved require kept_answers
+
+    State { threads, events, photos, .. } = after
+    kept_owners = checks.keeps_rule(
+      "every photo and every entry in the history belongs to a thread",
+      photos.all_changes(before.photos, (key, _, now) => now is none or threads.has(key.0))
+        and events.all_changes(before.events, (key, _, now) => now is none or threads.has(key.0))
+        and threads.all_changes(before.threads, (id, _, now) => {
+          now is not none or (photos.count_under(id) == 0 and events.count_under(id) == 0)
+        }),
+    )
+    proved require kept_owners
   }
 }

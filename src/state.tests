@@ -149,6 +149,45 @@ test "only the asker or a bander adds a candidate" {
   expect not may_edit("tom", answered(), post => post.candidates.push(young))
 }
 
+fn with_photos(post: Thread?, count: Int, contents: Str = "wing") -> State {
+  var current = state_with(post)
+  for number in 0..count {
+    file = attachments.fake_file(contents)
+    current.photos.insert(("1", "{number}"), SavedFile { file, name: "", media_type: "image/png" })
+  }
+
+  current
+}
+
+test "only the asker adds a photo, and only they or a head bander remove one" {
+  (bare, pictured) = (with_photos(answered(), 0), with_photos(answered(), 1))
+  expect is_allowed("ann", bare, pictured) and is_allowed(each("ann", "hana"), pictured, bare)
+  expect not is_allowed(each("tom", "bo", "hana"), bare, pictured)
+  expect not is_allowed("tom", pictured, bare) and not is_allowed("bo", pictured, bare)
+  expect not is_allowed("hana", pictured, with_photos(answered(), 1, contents: "tail"))
+}
+
+test "a thread's photos change only while it's open" {
+  closed = Thread { ..narrowed(), status: each(Status.identified(least), :unresolved) }
+  pictured = with_photos(closed, 1)
+  expect not is_allowed("ann", pictured, with_photos(closed, 2))
+  expect not is_allowed("ann", pictured, with_photos(closed, 1, contents: "tail"))
+  expect not is_allowed(each("ann", "hana"), pictured, with_photos(closed, 0))
+}
+
+test "a thread takes a sixth photo, but not a seventh" {
+  expect is_allowed("ann", with_photos(answered(), 5), with_photos(answered(), 6))
+  expect not is_allowed("ann", with_photos(answered(), 6), with_photos(answered(), 7))
+}
+
+test "a deleted thread leaves no photo or history behind" {
+  var before = with_photos(thread_with([]), 1)
+  before.events.insert(("1", 0), Event { actor_id: "ann", at: Moment.epoch(), what: :added_photo })
+  expect is_allowed("hana", before, State {})
+  expect not is_allowed("hana", before, with_photos(none, 1))
+  expect not is_allowed("hana", before, State { events: copy before.events })
+}
+
 fn state_after(what: Happening) -> State {
   var current = state_with(answered())
   current.events.insert(("1", 0), Event { actor_id: "bo", at: Moment.epoch(), what })

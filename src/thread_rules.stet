@@ -99,6 +99,12 @@ pub fn candidates_change_by_right(actor: Actor, was: Thread?, now: Thread?) -> B
   actor.id == earlier.asker_id or (not is_any_taken_off and (actor.is_bander() or not is_any_added))
 }
 
+// `post` is the photo's thread as it was before the change.
+pub fn photo_changes_by_right(actor: Actor, post: Thread?, is_removal: Bool) -> Bool {
+  earlier = post else return false
+  actor.id == earlier.asker_id or (is_removal and actor.is_head_bander())
+}
+
 pub fn history_is_kept(actor: Actor, was: Event?, now: Event?) -> Bool {
   earlier = was else return now?.actor_id == actor.id
   earlier.what is :remarked(_)
