@@ -32,6 +32,17 @@ pub fn check_date(bird: Bird, now: Moment) {
 }
 
 pub fn check_candidates(candidates: [Candidate]) {
+  claim succeeds
+    == (2 <= candidates.size <= 16 and every i in 0..candidates.size {
+      every j in 0..i { not is_same(candidates[j], candidates[i]) }
+    })
+
+  claim if succeeds {
+    every i in 0..candidates.size {
+      every j in 0..i { candidates[i] != candidates[j] }
+    }
+  }
+
   if candidates.size < min_candidates {
     fail calls.invalid("List at least two candidates, so that there's something to rule out.")
   }

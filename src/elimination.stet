@@ -2,7 +2,7 @@
 import ../share/candidate { Candidate }
 import ./thread { Reply, Thread, Withdrawal }
 
-// The claims are stated with these two, which share no code with the functions that they judge.
+// The claims are stated with these three, which share no code with the functions that they judge.
 
 // The rule itself: a candidate remains exactly when no standing reply excludes it.
 pub spec fn remains(post: Thread, one: Candidate) -> Bool {
@@ -17,25 +17,37 @@ spec fn remains_without(post: Thread, position: Int, one: Candidate) -> Bool {
   }
 }
 
+// A candidate that was listed twice would count as two, as it would on the screen.
+pub spec fn is_only_one_left(post: Thread, one: Candidate) -> Bool {
+  post.candidates.count(other => other == one) == 1
+    and every other: Candidate { remains(post, other) == (other == one) }
+}
+
 fn rules_out(reply: Reply, one: Candidate) -> Bool {
   reply.withdrawal is none and reply.excludes.has(one)
 }
 
 pub fn remaining(post: Thread) -> List<Candidate> {
   claim every one: Candidate { result.has(one) == remains(post, one) }
+  claim result == post.candidates.filter(one => remains(post, one))
 
   post.candidates.filter(one => not post.replies.any(reply => rules_out(reply, one)))
 }
 
 // Returns the candidate that's left, if there's exactly one.
 pub fn sole_survivor(post: Thread) -> Candidate? {
-  claim every one: Candidate {
-    (result == one) == (every other: Candidate { remains(post, other) == (other == one) })
-  }
+  claim every one: Candidate { (result == one) == is_only_one_left(post, one) }
 
   left = remaining(post)
-  first = try left.first()
-  if left.all(one => one == first) { copy first } else { none }
+  prove every one in left {
+    if is_only_one_left(post, one) { left.size == 1 }
+  } by {
+    filter_is(post.candidates, it => remains(post, it))
+    count_same(post.candidates, it => remains(post, it), it => it == one)
+  }
+
+  [only] = left else return none
+  copy only
 }
 
 // The positions of the standing replies that exclude this candidate.

@@ -43,3 +43,9 @@ test "ruling out a species doesn't rule out one of its ages" {
   post = Thread { ..thread_with([reply_by("bo", [least])]), candidates: [least, young] }
   expect remaining(post) == [young]
 }
+
+test "a candidate that's listed twice isn't a sole survivor" {
+  post = thread_with([reply_by("bo", [willow, alder])])
+  expect sole_survivor(post) == least
+  expect sole_survivor(Thread { ..post, candidates: [least, willow, least] }) is none
+}

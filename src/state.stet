@@ -187,16 +187,39 @@ pub State is saved_state.Stored {
 
   // This runs after every change too, and a new release tests it on the rows that it starts with.
   fn invariants(before: State, after: State, edit checks: saved_state.Checks) {
+    State { threads, events, photos, .. } = after
+
+    kept_lists = checks.keeps_rule(
+      "a thread has from 2 to 16 candidates, and none is listed twice",
+      threads.all_new_values(
+        before.threads,
+        it => it.candidates,
+        it => thread_rules.is_valid_list(it),
+      ),
+    )
+    proved require kept_lists
+
+    // A proof starts from any rows at all, so this lets off a thread that was already wrong. There
+    // are none, since a start counts every row as new.
+    kept_exclusions = checks.keeps_rule(
+      "a reply excludes at least one candidate, and only those that are listed",
+      threads.all_changes(before.threads, (_, was, now) => {
+        saved = now else return true
+        thread_rules.replies_exclude_what_is_listed(saved)
+          or (was is some(earlier) and not thread_rules.replies_exclude_what_is_listed(earlier))
+      }),
+    )
+    proved require kept_exclusions
+
     kept_answers = checks.keeps_rule(
       "an identified thread has exactly one candidate left, which is its answer",
-      after.threads.all_changes(before.threads, (_, _, now) => {
+      threads.all_changes(before.threads, (_, _, now) => {
         saved = now else return true
         thread_rules.answer_is_all_that_remains(saved)
       }),
     )
     proved require kept_answers
 
-    State { threads, events, photos, .. } = after
     kept_owners = checks.keeps_rule(
       "every photo and every entry in the history belongs to a thread",
       photos.all_changes(before.photos, (key, _, now) => now is none or threads.has(key.0))

@@ -5,6 +5,8 @@ import ./history { Happening }
 import ./samples { alder, least, reply_by, thread_with, willow, withdrawn_by }
 import ./thread { Status }
 
+const young = Candidate { ..least, age: :hy }
+
 fn rank_of(user_id: Str) -> Int {
   match user_id {
     "hana" => Role.head_bander.rank()
@@ -125,6 +127,32 @@ test "an identified thread has exactly one candidate left, which is its answer" 
   expect not may_edit("hana", narrowed(), post => { post.status = :identified(willow) })
 }
 
+test "an answer that's listed twice isn't the only one left" {
+  doubled = Thread { ..narrowed(), candidates: [least, willow, alder, least] }
+  expect not may_edit("ann", doubled, post => { post.status = :identified(least) })
+}
+
+fn may_post(candidates: List<Candidate>) -> Bool {
+  may_replace("ann", none, Thread { ..thread_with([]), candidates })
+}
+
+test "a thread has from 2 to 16 candidates, and none is listed twice" {
+  many = List.filled_by(17, i => Candidate { species: "Warbler {i}" })
+  expect may_post(many[..each(2, 16)]) and may_post([least, young])
+  expect not may_post(many[..each(0, 1, 17)]) and not may_post([least, willow, least])
+  expect not may_edit("ann", thread_with([]), post => post.candidates.truncate(1))
+  expect not may_edit("bo", answered(), post => post.candidates.push(alder))
+}
+
+fn may_exclude(excludes: List<Candidate>) -> Bool {
+  may_edit("cy", answered(), post => post.replies.push(reply_by("cy", excludes)))
+}
+
+test "a reply excludes at least one candidate, and only those that are listed" {
+  expect may_exclude([willow]) and may_exclude([least, willow, alder])
+  expect not may_exclude([]) and not may_exclude([young]) and not may_exclude([least, young])
+}
+
 test "only whoever posted a thread can correct its record" {
   expect may_edit("ann", answered(), post => { post.bird.wing = 70.0 })
   expect not may_edit(each("bo", "hana"), answered(), post => { post.bird.wing = 70.0 })
@@ -135,8 +163,6 @@ test "no candidate is taken off a thread that has a reply" {
   expect may_edit("ann", thread_with([]), post => post.candidates.truncate(2))
   expect not may_edit(each("ann", "hana"), answered(), post => post.candidates.truncate(2))
 }
-
-const young = Candidate { ..least, age: :hy }
 
 test "only the asker takes a candidate off" {
   who = each("tom", "bo", "hana")

@@ -1,5 +1,6 @@
 // How a saved thread may change. `State.rules` asks each of these about every change, giving it the
 // thread as it was and as it's about to be saved. They call nothing that the mutations decide by.
+import ../share/candidate { Candidate }
 import ./history { Event }
 import ./roles { Role }
 import ./thread { Reply, Thread }
@@ -73,9 +74,21 @@ pub fn stays_as_it_closed(was: Thread?, now: Thread?) -> Bool {
     or saved == Thread { ..earlier, status: :open, times_reopened: saved.times_reopened }
 }
 
+pub fn is_valid_list(candidates: [Candidate]) -> Bool {
+  2 <= candidates.size <= 16 and every i in 0..candidates.size {
+    every j in 0..i { candidates[i] != candidates[j] }
+  }
+}
+
+pub fn replies_exclude_what_is_listed(post: Thread) -> Bool {
+  post.replies.all(reply => {
+    not reply.excludes.is_empty() and reply.excludes.all(one => post.candidates.has(one))
+  })
+}
+
 pub fn answer_is_all_that_remains(post: Thread) -> Bool {
   :identified(answer) = post.status else return true
-  post.candidates.has(answer) and post.candidates.all(one => {
+  post.candidates.count(one => one == answer) == 1 and post.candidates.all(one => {
     is_out = post.replies.any(reply => reply.withdrawal is none and reply.excludes.has(one))
     is_out == (one != answer)
   })
