@@ -2,7 +2,7 @@
 import ../share/candidate { Candidate }
 import ./thread { Reply, Thread, Withdrawal }
 
-// The claims are stated with these three, which share no code with the functions that they judge.
+// The claims are stated with these spec functions, which share no code with what they judge.
 
 // The rule itself: a candidate remains exactly when no standing reply excludes it.
 pub spec fn remains(post: Thread, one: Candidate) -> Bool {
@@ -15,6 +15,24 @@ spec fn remains_without(post: Thread, position: Int, one: Candidate) -> Bool {
   post.candidates.has(one) and every i, reply in post.replies {
     i == position or reply.withdrawal is not none or not reply.excludes.has(one)
   }
+}
+
+pub spec fn stands_against(post: Thread, position: Int, one: Candidate) -> Bool {
+  0 <= position < post.replies.size
+    and post.replies[position].withdrawal is none
+    and post.replies[position].excludes.has(one)
+}
+
+pub spec fn would_restore(post: Thread, position: Int, one: Candidate) -> Bool {
+  not remains(post, one) and remains_without(post, position, one)
+}
+
+pub spec fn is_nothing_left(post: Thread) -> Bool {
+  every one in post.candidates { not remains(post, one) }
+}
+
+pub spec fn is_blocker(post: Thread, position: Int) -> Bool {
+  is_nothing_left(post) and any one in post.candidates { remains_without(post, position, one) }
 }
 
 // A candidate that was listed twice would count as two, as it would on the screen.
@@ -52,12 +70,7 @@ pub fn sole_survivor(post: Thread) -> Candidate? {
 
 // The positions of the standing replies that exclude this candidate.
 pub fn excluders(post: Thread, one: Candidate) -> List<Int> {
-  claim every i: Int {
-    result.has(i)
-      == (0 <= i < post.replies.size
-        and post.replies[i].withdrawal is none
-        and post.replies[i].excludes.has(one))
-  }
+  claim every i: Int { result.has(i) == stands_against(post, i, one) }
 
   var positions = List<Int>()
   for i, reply in post.replies {
@@ -69,9 +82,7 @@ pub fn excluders(post: Thread, one: Candidate) -> List<Int> {
 
 // The candidates that are out now, and would be back if just this reply were withdrawn.
 pub fn restored_by(post: Thread, position: Int) -> List<Candidate> {
-  claim every one: Candidate {
-    result.has(one) == (not remains(post, one) and remains_without(post, position, one))
-  }
+  claim every one: Candidate { result.has(one) == would_restore(post, position, one) }
 
   post.candidates.filter(one => is_sole_excluder(post, position, one))
 }
@@ -83,11 +94,7 @@ fn is_sole_excluder(post: Thread, position: Int, one: Candidate) -> Bool {
 
 // If nothing is left, these are the replies whose withdrawal alone would restore a candidate.
 pub fn blockers(post: Thread) -> List<Int> {
-  spec is_nothing_left = every one in post.candidates { not remains(post, one) }
-  claim every i: Int {
-    result.has(i)
-      == (is_nothing_left and any one in post.candidates { remains_without(post, i, one) })
-  }
+  claim every i: Int { result.has(i) == is_blocker(post, i) }
 
   var positions = List<Int>()
   if not remaining(post).is_empty() { return positions }

@@ -9,6 +9,7 @@ import ./account { name_of }
 import ./closing
 import ./closing { Outlook }
 import ./elimination
+import ./elimination { is_blocker, remains, stands_against, would_restore }
 import ./history
 import ./history { Event, Happening }
 import ./replies
@@ -56,7 +57,58 @@ pub data ShownThread {
   allowed: List<Action>,
 }
 
+// Each candidate is shown as remaining, or else with the standing replies that exclude it.
+spec fn shows_what_remains(shown: ShownThread, post: Thread) -> Bool {
+  shown.candidates == post.candidates
+    and shown.remaining == post.candidates.filter(it => remains(post, it))
+    and lists_the_rest(shown.ruled_out, post)
+}
+
+spec fn lists_the_rest(rest: [RuledOut], post: Thread) -> Bool {
+  rest.map(it => it.candidate) == post.candidates.filter(it => not remains(post, it))
+    and every entry in rest {
+      every i: Int {
+        entry.excluded_by.has(i) == stands_against(post, i, entry.candidate)
+      }
+    }
+}
+
+// The page looks a reply up by its position, and sends its `effect` back to withdraw it.
+spec fn shows_reply(shown: ShownReply, db: State, id: Str, post: Thread, position: Int) -> Bool {
+  reply = post.replies[position]
+  shown.position == position
+    and is_name_of(shown.author, db, reply.author_id)
+    and (shown.excludes, shown.evidence, shown.reason)
+      == (reply.excludes, reply.evidence, reply.reason)
+    and shows_who_withdrew(shown.withdrawal, db, reply)
+    and (shown.effect.id, shown.effect.position) == (id, position)
+    and every it: Candidate {
+      shown.effect.restores.has(it) == would_restore(post, position, it)
+    }
+}
+
+spec fn shows_who_withdrew(shown: ShownWithdrawal?, db: State, reply: Reply) -> Bool {
+  withdrawal = reply.withdrawal else return shown is none
+  shown is some(it)
+    and is_name_of(it.by, db, withdrawal.by_id)
+    and it.is_by_author == (withdrawal.by_id == reply.author_id)
+    and it.note == withdrawal.note
+}
+
+spec fn is_name_of(name: Str, db: State, user_id: Str) -> Bool {
+  name == (db.names.row(user_id) else "")
+}
+
 export query one(user: User, db: State, id: Text) -> ShownThread {
+  claim succeeds == (db.threads.row(id) is not none)
+  claim if succeeds and db.threads.row(id) is some(saved) {
+    (result.id, result.bird, result.status) == (id, saved.bird, saved.status)
+      and shows_what_remains(result, saved)
+      and (every i: Int { result.blockers.has(i) == is_blocker(saved, i) })
+      and result.replies.size == saved.replies.size
+      and every i, shown in result.replies { shows_reply(shown, db, id, saved, i) }
+  }
+
   post = access.thread_for(db, user, id, :read)
   events = history.events_of(db, id)
   ShownThread {
@@ -79,9 +131,18 @@ export query one(user: User, db: State, id: Text) -> ShownThread {
 }
 
 fn ruled_out(post: Thread) -> List<RuledOut> {
-  post.candidates
-    .map(it => RuledOut { candidate: it, excluded_by: elimination.excluders(post, it) })
-    .filter(it => not it.excluded_by.is_empty())
+  claim lists_the_rest(result, post)
+
+  var rest = List<RuledOut>()
+  for done, candidate in post.candidates {
+    invariant rest.map(it => it.candidate)
+      == post.candidates[..done].filter(it => not remains(post, it))
+
+    excluded_by = elimination.excluders(post, candidate)
+    if not excluded_by.is_empty() { rest.push(RuledOut { candidate, excluded_by }) }
+  }
+
+  rest
 }
 
 fn shown_replies(
@@ -91,6 +152,9 @@ fn shown_replies(
   post: Thread,
   events: [Event],
 ) -> List<ShownReply> {
+  claim result.size == post.replies.size
+  claim every i, it in result { shows_reply(it, db, id, post, i) }
+
   outdated_count = history.replies_before_correction(events)
   var shown = List<ShownReply>()
   for position, reply in post.replies {
