@@ -8,7 +8,7 @@ import ./access
 import ./account { name_of }
 import ./elimination
 import ./history
-import ./stage { Stage, stage_of }
+import ./stage { Stage, is_stage_of, stage_of }
 import ./state { State }
 import ./thread { Thread }
 
@@ -25,6 +25,11 @@ pub data Summary {
 pub Summary is fields.Fields
 
 fn summarize(db: State, id: Str, post: Thread) -> Summary {
+  claim result.id == id and is_stage_of(result.stage, post)
+  claim result.candidate_count == post.candidates.size
+  claim result.remaining
+    == post.candidates.filter(it => elimination.remains(post, it)).map(it => it.label())
+
   Summary {
     id,
     title: post.bird.title,

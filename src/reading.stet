@@ -14,7 +14,7 @@ import ./history
 import ./history { Event, Happening }
 import ./replies
 import ./replies { Effect }
-import ./stage { Stage, stage_of }
+import ./stage { Stage, is_stage_of, stage_of }
 import ./state { State }
 import ./thread { Reply, Status, Thread }
 
@@ -103,6 +103,7 @@ export query one(user: User, db: State, id: Text) -> ShownThread {
   claim succeeds == (db.threads.row(id) is not none)
   claim if succeeds and db.threads.row(id) is some(saved) {
     (result.id, result.bird, result.status) == (id, saved.bird, saved.status)
+      and is_stage_of(result.stage, saved)
       and shows_what_remains(result, saved)
       and (every i: Int { result.blockers.has(i) == is_blocker(saved, i) })
       and result.replies.size == saved.replies.size

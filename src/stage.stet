@@ -1,5 +1,6 @@
 // Where a thread stands, in a word.
 import ./elimination
+import ./elimination { is_nothing_left, is_only_one_left }
 import ./thread { Thread }
 
 pub table Stage | title: Str {
@@ -10,7 +11,20 @@ pub table Stage | title: Str {
   unresolved    | "Unresolved"
 }
 
+// The page names the blocking replies only at `nothing_left`, and offers to close only at
+// `one_left`.
+pub spec fn is_stage_of(stage: Stage, post: Thread) -> Bool {
+  is_open = post.status is :open
+  (stage is :nothing_left) == (is_open and is_nothing_left(post))
+    and (stage is :one_left)
+      == (is_open and any one in post.candidates { is_only_one_left(post, one) })
+    and (stage is :identified) == (post.status is :identified(_))
+    and (stage is :unresolved) == (post.status is :unresolved)
+}
+
 pub fn stage_of(post: Thread) -> Stage {
+  claim is_stage_of(result, post)
+
   match post.status {
     :identified(_) => :identified
     :unresolved => :unresolved
