@@ -64,8 +64,34 @@ table refusal_by_stage(action: Action, is_open: Bool, has_replies: Bool) -> Str?
   _                 | _     | _    => none
 }
 
+// The table in NOTES.md, restated without the tables above. `State.rules` would hold if every call
+// were refused, so this also says what has to be allowed.
+pub spec fn may(user: User, post: Thread, action: Action) -> Bool {
+  (is_asker, is_open) = (user.id == post.asker_id, post.status is :open)
+  is_bander = user.role >= Role.bander.rank()
+  is_head_bander = user.role >= Role.head_bander.rank()
+  match action {
+    :read | :remark => true
+    :rule_out => is_open and is_bander
+    :correct | :add_photo => is_open and is_asker
+    :add_candidate => is_open and (is_asker or is_bander)
+    :remove_candidate => is_open and is_asker and post.replies.is_empty()
+    :close | :remove_photo => is_open and (is_asker or is_head_bander)
+    :reopen => not is_open and (is_asker or is_bander)
+    :delete => is_open and (is_asker or is_head_bander) and post.replies.is_empty()
+  }
+}
+
+pub spec fn may_withdraw(user: User, post: Thread, reply: Reply) -> Bool {
+  post.status is :open
+    and reply.withdrawal is none
+    and (user.id == reply.author_id or user.role >= Role.head_bander.rank())
+}
+
 // Returns why `user` may not do `action` to this thread, or none if they may.
 fn refusal(user: User, post: Thread, action: Action) -> Str? {
+  claim (result is none) == may(user, post, action)
+
   circle = circle_for(action)
   is_included = circle.includes(roles.with_rank(user.role), is_asker: post.asker_id == user.id)
   if not is_included { return circle.refusal }
@@ -73,6 +99,8 @@ fn refusal(user: User, post: Thread, action: Action) -> Str? {
 }
 
 pub fn allowed(user: User, post: Thread) -> List<Action> {
+  claim every action: Action { result.has(action) == may(user, post, action) }
+
   Action.all.filter(action => refusal(user, post, action) is none)
 }
 
@@ -99,11 +127,7 @@ fn is_own_or_head_bander(user: User, author_id: Str) -> Bool {
 
 // Returns why `user` may not withdraw this reply, or none if they may.
 pub fn withdrawal_refusal(user: User, post: Thread, reply: Reply) -> Str? {
-  // The rules would all hold if every withdrawal were refused, so this says when one is allowed.
-  claim (result is none)
-    == (post.status is :open
-      and reply.withdrawal is none
-      and (user.id == reply.author_id or user.role >= Role.head_bander.rank()))
+  claim (result is none) == may_withdraw(user, post, reply)
 
   if not is_own_or_head_bander(user, reply.author_id) {
     return "Only its author or the head bander can withdraw a reply."

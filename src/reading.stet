@@ -74,13 +74,21 @@ spec fn lists_the_rest(rest: [RuledOut], post: Thread) -> Bool {
 }
 
 // The page looks a reply up by its position, and sends its `effect` back to withdraw it.
-spec fn shows_reply(shown: ShownReply, db: State, id: Str, post: Thread, position: Int) -> Bool {
+spec fn shows_reply(
+  shown: ShownReply,
+  db: State,
+  user: User,
+  id: Str,
+  post: Thread,
+  position: Int,
+) -> Bool {
   reply = post.replies[position]
   shown.position == position
     and is_name_of(shown.author, db, reply.author_id)
     and (shown.excludes, shown.evidence, shown.reason)
       == (reply.excludes, reply.evidence, reply.reason)
     and shows_who_withdrew(shown.withdrawal, db, reply)
+    and shown.may_withdraw == access.may_withdraw(user, post, reply)
     and (shown.effect.id, shown.effect.position) == (id, position)
     and every it: Candidate {
       shown.effect.restores.has(it) == would_restore(post, position, it)
@@ -106,8 +114,11 @@ export query one(user: User, db: State, id: Text) -> ShownThread {
       and is_stage_of(result.stage, saved)
       and shows_what_remains(result, saved)
       and (every i: Int { result.blockers.has(i) == is_blocker(saved, i) })
+      and (every action: Action {
+        result.allowed.has(action) == access.may(user, saved, action)
+      })
       and result.replies.size == saved.replies.size
-      and every i, shown in result.replies { shows_reply(shown, db, id, saved, i) }
+      and every i, shown in result.replies { shows_reply(shown, db, user, id, saved, i) }
   }
 
   post = access.thread_for(db, user, id, :read)
@@ -154,7 +165,7 @@ fn shown_replies(
   events: [Event],
 ) -> List<ShownReply> {
   claim result.size == post.replies.size
-  claim every i, it in result { shows_reply(it, db, id, post, i) }
+  claim every i, it in result { shows_reply(it, db, user, id, post, i) }
 
   outdated_count = history.replies_before_correction(events)
   var shown = List<ShownReply>()
