@@ -21,6 +21,21 @@ const changed = "The thread has just changed. Check where it stands, and press a
 
 // The caller doesn't name the answer. It's whatever is left in this transaction.
 export mutation identify(user: User, edit db: State, edit tx: Tx, seen: Seen<Outlook>) {
+  spec shown = seen.value
+  claim succeeds
+    == ((old db).threads.row(shown.id) is some(was)
+      and access.may(user, was, :close)
+      and shown == outlook_of(shown.id, was)
+      and any one in was.candidates { elimination.is_only_one_left(was, one) })
+
+  // Nobody closes a thread as a bird that they didn't see as the only one left.
+  claim if succeeds {
+    db.threads.differs_only_at(old db.threads, shown.id)
+      and db.threads.row(shown.id) is some(now)
+      and now.status is :identified(saved)
+      and shown.remaining == [saved]
+  }
+
   id = seen.value.id
   var post = access.thread_for(db, user, id, :close)
   answer = elimination.sole_survivor(post) else fail calls.invalid(why_not_identified(post))

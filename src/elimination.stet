@@ -96,6 +96,11 @@ fn is_sole_excluder(post: Thread, position: Int, one: Candidate) -> Bool {
 pub fn blockers(post: Thread) -> List<Int> {
   claim every i: Int { result.has(i) == is_blocker(post, i) }
 
+  // Nobody is asked to withdraw a reply that doesn't exist, or that has already been withdrawn.
+  claim every i in result {
+    post.replies.get(i) is some(reply) and reply.withdrawal is none
+  }
+
   var positions = List<Int>()
   if not remaining(post).is_empty() { return positions }
   for i in 0..post.replies.size {

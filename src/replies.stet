@@ -24,6 +24,27 @@ export mutation rule_out(
   evidence: Evidence,
   reason: Reason,
 ) {
+  claim succeeds
+    == ((old db).threads.row(id) is some(was)
+      and access.may(user, was, :rule_out)
+      and seen.value == was.bird
+      and not excludes.is_empty()
+      and excludes.all(one => was.candidates.has(one))
+      and was.replies.size < 200)
+
+  // The reply that's saved is the one that was sent, and nothing else changes in any thread.
+  claim if succeeds {
+    db.threads.differs_only_at(old db.threads, id)
+      and (old db).threads.row(id) is some(was)
+      and db.threads.row(id) is some(now)
+      and now.replies.last() is some(added)
+      and now == Thread { ..was, replies: now.replies }
+      and now.replies == was.replies + [added]
+      and (added.author_id, added.evidence, added.reason) == (user.id, evidence, reason)
+      and added.withdrawal is none
+      and every one: Candidate { added.excludes.has(one) == excludes.has(one) }
+  }
+
   var post = access.thread_for(db, user, id, :rule_out)
   seen.check_unchanged(post.bird, "The bird's record was just corrected. Check it, and send again.")
   if excludes.is_empty() {
@@ -61,6 +82,26 @@ pub fn effect_of_withdrawing(id: Str, post: Thread, position: Int) -> Effect {
 
 // When a head bander withdraws someone else's reply, the page calls that setting it aside.
 export mutation withdraw(user: User, edit db: State, edit tx: Tx, seen: Seen<Effect>, note: Note) {
+  spec chosen = seen.value
+  claim succeeds
+    == ((old db).threads.row(chosen.id) is some(was)
+      and was.replies.get(chosen.position) is some(target)
+      and access.may_withdraw(user, was, target)
+      and chosen == effect_of_withdrawing(chosen.id, was, chosen.position)
+      and (user.id == target.author_id or not note.is_blank()))
+
+  // Only that reply is withdrawn, and what then remains is just what the person was told.
+  claim if succeeds {
+    db.threads.differs_only_at(old db.threads, chosen.id)
+      and (old db).threads.row(chosen.id) is some(was)
+      and db.threads.row(chosen.id) is some(now)
+      and now.replies.get(chosen.position)?.withdrawal?.by_id == user.id
+      and (every i, other in now.replies { i == chosen.position or was.replies.get(i) == other })
+      and every one: Candidate {
+        elimination.remains(now, one) == (chosen.remaining.has(one) or chosen.restores.has(one))
+      }
+  }
+
   (id, position) = (seen.value.id, seen.value.position)
   var post = access.thread_to_withdraw_from(db, user, id, position)
   seen.check_unchanged(
