@@ -23,7 +23,9 @@ pub fn reply_by(author_id: Str, excludes: List<Candidate>) -> Reply {
   Reply { author_id, posted_at: Moment.epoch(), excludes, evidence: :bill, reason: "Too narrow." }
 }
 
-pub fn withdrawn_by(by_id: Str) -> Withdrawal { Withdrawal { by_id, at: Moment.epoch(), note: "" } }
+pub fn withdrawn_by(by_id: Str, note: Str = "It was a young bird.") -> Withdrawal {
+  Withdrawal { by_id, at: Moment.epoch(), note }
+}
 
 // Ann's thread about the three flycatchers.
 pub fn thread_with(replies: List<Reply>) -> Thread {

@@ -86,6 +86,15 @@ pub State is saved_state.Stored {
     )
     proved require kept_withdrawers
 
+    kept_explanations = tx.keeps_rule(
+      "a head bander who sets someone else's reply aside says why",
+      threads.all_changes(
+        before.threads,
+        (_, was, now) => thread_rules.setting_aside_is_explained(was, now),
+      ),
+    )
+    proved require kept_explanations
+
     kept_closers = tx.keeps_rule(
       "only whoever posted a thread or a head bander can close it",
       threads.all_changes(
@@ -175,7 +184,7 @@ pub State is saved_state.Stored {
     )
     proved require kept_photo_limit
 
-    tx.guard_rule(
+    kept_history = tx.keeps_rule(
       "the history only grows, but a remark's author or a head bander can remove its text",
       events.all_changes(before.events, (key, was, now) => if threads.has(key.0) {
         thread_rules.history_is_kept(actor, was, now)
@@ -183,6 +192,7 @@ pub State is saved_state.Stored {
         now is none
       }),
     )
+    proved require kept_history
   }
 
   // This runs after every change too, and a new release tests it on the rows that it starts with.

@@ -83,6 +83,17 @@ test "only a reply's author or a head bander can withdraw it, and in their own n
   expect not may_withdraw("hana", "bo") and not may_withdraw("cy", "bo")
 }
 
+test "a head bander who sets someone else's reply aside says why" {
+  note = each("", " ")
+  expect may_edit("bo", answered(), post => {
+    post.replies[0].withdrawal = withdrawn_by("bo", note)
+  })
+
+  expect not may_edit("hana", answered(), post => {
+    post.replies[0].withdrawal = withdrawn_by("hana", note)
+  })
+}
+
 // Bo has ruled out all but Least.
 fn narrowed() -> Thread { thread_with([reply_by("bo", [willow, alder])]) }
 fn identified() -> Thread { Thread { ..narrowed(), status: :identified(least) } }

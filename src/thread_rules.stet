@@ -49,6 +49,17 @@ pub fn withdrawals_are_allowed(actor: Actor, was: Thread?, now: Thread?) -> Bool
   true
 }
 
+pub fn setting_aside_is_explained(was: Thread?, now: Thread?) -> Bool {
+  saved = now else return true
+  for position, reply in saved.replies {
+    withdrawal = reply.withdrawal else continue
+    if was is some(earlier) and earlier.replies.get(position) == reply { continue }
+    if withdrawal.by_id != reply.author_id and withdrawal.note.is_blank() { return false }
+  }
+
+  true
+}
+
 pub fn is_closed_by_right(actor: Actor, was: Thread?, now: Thread?) -> Bool {
   saved = now else return true
   is_closing = saved.status is not :open and was?.status != saved.status
