@@ -6,6 +6,7 @@ import ../share/candidate { Candidate }
 import ./amending
 import ./closing
 import ./main { play }
+import ./reading { RuledOut }
 import ./samples { alder, least, willow }
 import ./station { Station, exclude, open_station, outlook, seen_by, take_back }
 
@@ -26,36 +27,43 @@ type Steps = List<Step> where it.size <= 24
 
 const birds: List<Candidate> = [least, willow, alder, Candidate { ..least, age: :hy }]
 
-data Said { author: Person, against: List<Int>, stands: Bool = true }
+data Said { author: Person, against: List<Int>, withdrawn_by: Person? = none }
 data Model { listed: Int = 3, said: List<Said> = [], is_open: Bool = true, answer: Int? = none }
 
 fn Model.left(self) -> List<Int> {
-  var left = List.filled_by(@listed, i => Int(i))
+  var left = positions(@listed)
   for one in @said {
-    if one.stands { left.retain(i => not one.against.has(i)) }
+    if one.withdrawn_by is none { left.retain(i => not one.against.has(i)) }
   }
 
   left
 }
 
-// This tries each withdrawal, and looks at what's left.
-fn Model.named(self) -> List<Int> {
-  var named = List<Int>()
-  for i in 0..@said.size {
-    var trial = copy self
-    trial.said[i].stands = false
-    if @left().is_empty() and not trial.left().is_empty() { named.push(i) }
-  }
-
-  named
+// This tries the withdrawal, and looks at what has come back.
+fn Model.restored_by(self, position: Int) -> List<Int> {
+  var trial = copy self
+  trial.said[position].withdrawn_by = :hana
+  trial.left().filter(i => not @left().has(i))
 }
+
+fn Model.named(self) -> List<Int> {
+  positions(@said.size).filter(i => @left().is_empty() and not @restored_by(i).is_empty())
+}
+
+fn Model.standing_against(self, pick: Int) -> List<Int> {
+  positions(@said.size).filter(i => @said[i].withdrawn_by is none and @said[i].against.has(pick))
+}
+
+fn positions(count: Int) -> List<Int> { List.filled_by(count, i => Int(i)) }
+fn birds_at(picks: [Int]) -> List<Candidate> { picks.map(i => copy birds[i]) }
 
 fn is_bander(who: Person) -> Bool { who is :bo | :cy | :hana }
 
 fn Model.allows(self, step: Step) -> Bool {
   match step {
     :reply(who, a, b) => @is_open and is_bander(who) and max(a, b) < @listed
-    :withdraw(who, i) => @is_open and @said[i].stands and (who == @said[i].author or who is :hana)
+    :withdraw(who, i) =>
+      @is_open and @said[i].withdrawn_by is none and (who == @said[i].author or who is :hana)
     :identify(who) => @is_open and who is :ann | :hana and @left().size == 1
     :give_up(who) => @is_open and who is :ann | :hana
     :reopen(who) => not @is_open and who is not :tom
@@ -67,7 +75,7 @@ fn Model.allows(self, step: Step) -> Bool {
 fn Model.apply(edit self, step: Step) {
   match step {
     :reply(who, a, b) => @said.push(Said { author: who, against: [a, b] })
-    :withdraw(_, i) => @said[i].stands = false
+    :withdraw(who, i) => @said[i].withdrawn_by = who
     :identify(_) => (@is_open, @answer) = (false, some(@left()[0]))
     :give_up(_) => @is_open = false
     :reopen(_) => (@is_open, @answer) = (true, none)
@@ -98,12 +106,25 @@ fn send(at: Station, step: Step) {
 
 fn expect_same(at: Station, model: Model) {
   shown = seen_by(at.tom, at.id)
-  expect shown.remaining == model.left().map(i => copy birds[i])
-  expect shown.remaining.size + shown.ruled_out.size == model.listed
+  expect shown.remaining == birds_at(model.left())
+  expect shown.ruled_out
+    == positions(model.listed)
+      .filter(i => not model.left().has(i))
+      .map(i => RuledOut { candidate: birds[i], excluded_by: model.standing_against(i) })
   expect shown.blockers == model.named()
   expect shown.status == match model.answer {
     some(i) => :identified(birds[i])
     none => if model.is_open { :open } else { :unresolved }
+  }
+
+  expect shown.replies.size == model.said.size
+  for i, reply in shown.replies {
+    said = model.said[i]
+    expect reply.author == said.author.name
+    expect reply.excludes == birds_at(positions(model.listed).filter(it => said.against.has(it)))
+    expect reply.effect.restores == birds_at(model.restored_by(i))
+    expect reply.withdrawal.map(it => (copy it.by, it.is_by_author))
+      == said.withdrawn_by.map(who => (Text(who.name), who == said.author))
   }
 }
 
