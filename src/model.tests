@@ -1,150 +1,312 @@
 // Plays random steps against the real server and against a plain model of the brief, and compares
 // what each allows and what each shows. The model shares no code with the server.
-import calls { Seen }
+import calls { CallErrorKind, Edit, Seen }
+import extra/data_table { Query }
 import server/scenarios { TestClient, kill, start }
+import ../share/bird { Bird }
 import ../share/candidate { Candidate }
 import ./amending
-import ./closing
+import ./asking
+import ./board
+import ./closing { Outlook }
+import ./history { Happening }
 import ./main { play }
-import ./reading { RuledOut }
-import ./samples { alder, least, willow }
-import ./station { Station, exclude, open_station, outlook, seen_by, take_back }
+import ./reading { RuledOut, ShownThread }
+import ./replies { Effect }
+import ./samples { alder, empid, least, willow }
+import ./station { Station, open_station, seen_by }
+import ./thread { Status }
 
 type Person = ann | tom | bo | cy | hana
-type Pick = Int where 0 <= it <= 3
+type Pick = least | willow | alder | young
 type Position = Int where 0 <= it <= 5
 
-type Step =
-  | reply(Person, Pick, Pick)
-  | withdraw(Person, Position)
-  | identify(Person)
-  | give_up(Person)
-  | reopen(Person)
-  | add_fourth(Person)
-  | restart
+// What someone does to a thread.
+type Deed =
+  | reply(Pick, Pick)
+  | withdraw(Position)
+  | identify
+  | give_up
+  | reopen
+  | add(Pick)
+  | take_off(Pick)
+  | correct
+  | delete
 
+// Whether a step is for the newest thread, or the one before it.
+type Which = newer | older
+
+type Step = act(Person, Which, Deed) | post(Person) | restart
 type Steps = List<Step> where it.size <= 24
 
-const birds: List<Candidate> = [least, willow, alder, Candidate { ..least, age: :hy }]
+table Pick.candidate(self) -> Candidate {
+  :least  => least
+  :willow => willow
+  :alder  => alder
+  :young  => Candidate { ..least, age: :hy }
+}
 
-data Said { author: Person, against: List<Int>, withdrawn_by: Person? = none }
-data Model { listed: Int = 3, said: List<Said> = [], is_open: Bool = true, answer: Int? = none }
+fn candidates(picks: [Pick]) -> List<Candidate> { picks.map(pick => pick.candidate()) }
+fn positions(count: Int) -> List<Int> { List.filled_by(count, i => Int(i)) }
 
-fn Model.left(self) -> List<Int> {
-  var left = positions(@listed)
+// ## The model
+
+data Said {
+  author: Person,
+  against: List<Pick>,
+  withdrawn_by: Person? = none,
+  is_outdated: Bool = false,
+}
+
+data Topic {
+  id: Text,
+  asker: Person,
+  bird: Bird = empid(),
+  listed: List<Pick> = [:least, :willow, :alder],
+  said: List<Said> = [],
+  status: Status = :open,
+  times_reopened: Int = 0,
+  history: List<(Text, Happening)> = [],
+  is_deleted: Bool = false,
+}
+
+fn Topic.left(self) -> List<Pick> {
+  var left = copy @listed
   for one in @said {
-    if one.withdrawn_by is none { left.retain(i => not one.against.has(i)) }
+    if one.withdrawn_by is none { left.retain(pick => not one.against.has(pick)) }
   }
 
   left
 }
 
 // This tries the withdrawal, and looks at what has come back.
-fn Model.restored_by(self, position: Int) -> List<Int> {
+fn Topic.restored_by(self, position: Int) -> List<Pick> {
   var trial = copy self
-  trial.said[position].withdrawn_by = :hana
-  trial.left().filter(i => not @left().has(i))
+  if position < @said.size { trial.said[position].withdrawn_by = :hana }
+  trial.left().filter(pick => not @left().has(pick))
 }
 
-fn Model.named(self) -> List<Int> {
+fn Topic.named(self) -> List<Int> {
   positions(@said.size).filter(i => @left().is_empty() and not @restored_by(i).is_empty())
 }
 
-fn Model.standing_against(self, pick: Int) -> List<Int> {
+fn Topic.standing_against(self, pick: Pick) -> List<Int> {
   positions(@said.size).filter(i => @said[i].withdrawn_by is none and @said[i].against.has(pick))
 }
 
-fn positions(count: Int) -> List<Int> { List.filled_by(count, i => Int(i)) }
-fn birds_at(picks: [Int]) -> List<Candidate> { picks.map(i => copy birds[i]) }
-
-fn is_bander(who: Person) -> Bool { who is :bo | :cy | :hana }
-
-fn Model.allows(self, step: Step) -> Bool {
-  match step {
-    :reply(who, a, b) => @is_open and is_bander(who) and max(a, b) < @listed
-    :withdraw(who, i) =>
-      @is_open and @said[i].withdrawn_by is none and (who == @said[i].author or who is :hana)
-    :identify(who) => @is_open and who is :ann | :hana and @left().size == 1
-    :give_up(who) => @is_open and who is :ann | :hana
-    :reopen(who) => not @is_open and who is not :tom
-    :add_fourth(who) => @is_open and who is not :tom and @listed == 3
-    :restart => true
+fn Topic.stage_name(self) -> Str {
+  match (@status, @left().size) {
+    (:identified(_), _) => "identified"
+    (:unresolved, _) => "unresolved"
+    (:open, 0) => "nothing_left"
+    (:open, 1) => "one_left"
+    else => "narrowing"
   }
 }
 
-fn Model.apply(edit self, step: Step) {
-  match step {
-    :reply(who, a, b) => @said.push(Said { author: who, against: [a, b] })
-    :withdraw(who, i) => @said[i].withdrawn_by = who
-    :identify(_) => (@is_open, @answer) = (false, some(@left()[0]))
-    :give_up(_) => @is_open = false
-    :reopen(_) => (@is_open, @answer) = (true, none)
-    :add_fourth(_) => @listed = 4
-    :restart => {}
+fn Topic.corrected(self) -> Bird { Bird { ..@bird, band_number: "{@history.size}" } }
+
+fn Topic.effect(self, position: Int) -> Effect {
+  restores = candidates(@restored_by(position))
+  Effect { id: @id, position, remaining: candidates(@left()), restores }
+}
+
+fn Topic.outlook(self) -> Outlook {
+  Outlook { id: @id, remaining: candidates(@left()), times_reopened: @times_reopened }
+}
+
+fn Topic.permits(self, who: Person, deed: Deed) -> Bool {
+  (is_open, is_asker) = (@status is :open, who == @asker)
+  (is_bander, is_head) = (who is :bo | :cy | :hana, who is :hana)
+  match deed {
+    :reply(_, _) => is_open and is_bander
+    :withdraw(i) =>
+      is_open and @said[i].withdrawn_by is none and (who == @said[i].author or is_head)
+    :identify | :give_up => is_open and (is_asker or is_head)
+    :reopen => not is_open and (is_asker or is_bander)
+    :add(_) => is_open and (is_asker or is_bander)
+    :take_off(_) => is_open and is_asker and @said.is_empty()
+    :correct => is_open and is_asker
+    :delete => is_open and (is_asker or is_head) and @said.is_empty()
   }
 }
+
+// Returns none if the deed has to be accepted.
+fn Topic.refusal(self, who: Person, deed: Deed) -> CallErrorKind? {
+  if @is_deleted or (deed is :withdraw(i) and i >= @said.size) { return :not_found }
+  if not @permits(who, deed) { return :forbidden }
+  match deed {
+    :reply(a, b) if not @listed.has(a) or not @listed.has(b) => :invalid
+    :identify if @left().size != 1 => :invalid
+    :add(pick) if @listed.has(pick) => :invalid
+    :take_off(pick) if not @listed.has(pick) => :not_found
+    :take_off(_) if @listed.size == 2 => :invalid
+    else => none
+  }
+}
+
+fn Topic.apply(edit self, who: Person, deed: Deed) {
+  what: Happening = match deed {
+    :reply(a, b) => {
+      @said.push(Said { author: who, against: [a, b] })
+      :replied(@said.size - 1)
+    }
+    :withdraw(i) => {
+      @said[i].withdrawn_by = who
+      :withdrew(i)
+    }
+    :identify => {
+      answer = @left()[0].candidate()
+      @status = :identified(answer)
+      :identified(answer)
+    }
+    :give_up => {
+      @status = :unresolved
+      :gave_up("Stuck.")
+    }
+    :reopen => {
+      (@status, @times_reopened) = (:open, @times_reopened + 1)
+      :reopened("Again.")
+    }
+    :add(pick) => {
+      @listed.push(pick)
+      :added(pick.candidate())
+    }
+    :take_off(pick) => {
+      @listed.retain(other => other != pick)
+      :took_off(pick.candidate())
+    }
+    :correct => {
+      for edit one in @said { one.is_outdated = true }
+      corrected = @corrected()
+      :corrected(replace(edit @bird, copy corrected), corrected)
+    }
+    :delete => {
+      @is_deleted = true
+      return
+    }
+  }
+
+  @history.push((Text(who.name), what))
+}
+
+data Model { topics: List<Topic> }
+
+fn Model.index_of(self, which: Which) -> Int { @topics.size - 1 - Int(which) }
+
+// ## The server
 
 fn client(at: Station, who: Person) -> TestClient {
   copy [at.ann, at.tom, at.bo, at.cy, at.hana][Int(who)]
 }
 
-fn send(at: Station, step: Step) {
-  (id, seen) = (at.id, outlook(at.ann, at.id))
+// What the person saw comes from the model, so the call is made even if the thread has gone.
+fn send(by: TestClient, topic: Topic, deed: Deed) {
+  (id, seen) = (topic.id, Seen.of(topic.outlook()))
+  match deed {
+    :reply(a, b) => {
+      by.send(Server.replies.rule_out(id, Seen.of(topic.bird), candidates([a, b]), :bill, "Wide."))
+    }
+    :withdraw(i) => by.send(Server.replies.withdraw(Seen.of(topic.effect(i)), "Unsure."))
+    :identify => by.send(Server.closing.identify(seen))
+    :give_up => by.send(Server.closing.give_up(seen, "Stuck."))
+    :reopen => by.send(Server.closing.reopen(seen, "Again."))
+    :add(pick) => by.send(Server.amending.add_candidate(id, pick.candidate()))
+    :take_off(pick) => by.send(Server.amending.remove_candidate(id, pick.candidate()))
+    :correct => _ = by.send(Server.amending.correct(id, Edit.of(topic.bird, topic.corrected())))
+    :delete => by.send(Server.amending.delete(id))
+  }
+}
+
+// ## Comparing them
+
+fn expect_same_thread(shown: ShownThread, topic: Topic) {
+  expect shown.asker == topic.asker.name and shown.bird == topic.bird
+  expect shown.candidates == candidates(topic.listed)
+  expect shown.remaining == candidates(topic.left())
+  expect shown.ruled_out
+    == topic.listed.filter(pick => not topic.left().has(pick)).map(pick => RuledOut {
+      candidate: pick.candidate(),
+      excluded_by: topic.standing_against(pick),
+    })
+
+  expect shown.blockers == topic.named()
+  expect shown.status == topic.status and shown.stage.name == topic.stage_name()
+  expect shown.outlook == topic.outlook()
+  expect shown.events.map(it => (copy it.actor, copy it.what)) == topic.history
+}
+
+fn expect_same_replies(shown: ShownThread, topic: Topic, reader: Person) {
+  expect shown.replies.size == topic.said.size
+  for i, reply in shown.replies {
+    said = topic.said[i]
+    expect reply.author == said.author.name and reply.is_mine == (said.author == reader)
+    expect reply.excludes == candidates(topic.listed.filter(pick => said.against.has(pick)))
+    expect reply.effect == topic.effect(i)
+    expect reply.predates_correction == said.is_outdated
+    expect reply.withdrawal.map(it => (copy it.by, it.is_by_author))
+      == said.withdrawn_by.map(who => (Text(who.name), who == said.author))
+  }
+}
+
+// This reads every thread, since a step mustn't change any but its own.
+fn expect_same(at: Station, model: Model, reader: Person) {
+  rows = client(at, reader).send(Server.board.list(Query { page_size: 100 })).rows
+  expect rows.size == model.topics.count(topic => not topic.is_deleted)
+  for topic in model.topics {
+    if topic.is_deleted {
+      expect seen_by(client(at, reader), topic.id) fails e and e.kind is :not_found
+      continue
+    }
+
+    shown = seen_by(client(at, reader), topic.id)
+    expect_same_thread(shown, topic)
+    expect_same_replies(shown, topic, reader)
+
+    row = rows.first_where(it => it.id == topic.id) else panic("the list leaves out a thread")
+    expect row.remaining == candidates(topic.left()).map(one => one.label())
+    expect row.stage.name == topic.stage_name()
+  }
+}
+
+fn take_step(at: Station, edit model: Model, step: Step) {
   match step {
-    :reply(who, a, b) => exclude(client(at, who), id, [birds[a], birds[b]])
-    :withdraw(who, i) => take_back(client(at, who), id, i)
-    :identify(who) => client(at, who).send(Server.closing.identify(seen))
-    :give_up(who) => client(at, who).send(Server.closing.give_up(seen, "Stuck."))
-    :reopen(who) => client(at, who).send(Server.closing.reopen(seen, "Again."))
-    :add_fourth(who) => client(at, who).send(Server.amending.add_candidate(id, birds[3]))
+    :act(who, which, deed) => {
+      edit topic = model.topics[model.index_of(which)]
+      if topic.refusal(who, deed) is some(kind) {
+        expect send(client(at, who), topic, deed) fails e and e.kind == kind
+      } else {
+        send(client(at, who), topic, deed)
+        topic.apply(who, deed)
+      }
+    }
+    :post(who) => {
+      id = client(at, who).send(Server.asking.ask(empid(), [least, willow, alder]))
+      model.topics.push(Topic { id, asker: who })
+    }
     :restart => {
       kill()
       start([])
     }
   }
+
+  expect_same(at, model, reader: if step is :act(who, _, _) { who } else { :tom })
 }
 
-fn expect_same(at: Station, model: Model) {
-  shown = seen_by(at.tom, at.id)
-  expect shown.remaining == birds_at(model.left())
-  expect shown.ruled_out
-    == positions(model.listed)
-      .filter(i => not model.left().has(i))
-      .map(i => RuledOut { candidate: birds[i], excluded_by: model.standing_against(i) })
-  expect shown.blockers == model.named()
-  expect shown.status == match model.answer {
-    some(i) => :identified(birds[i])
-    none => if model.is_open { :open } else { :unresolved }
-  }
-
-  expect shown.replies.size == model.said.size
-  for i, reply in shown.replies {
-    said = model.said[i]
-    expect reply.author == said.author.name
-    expect reply.excludes == birds_at(positions(model.listed).filter(it => said.against.has(it)))
-    expect reply.effect.restores == birds_at(model.restored_by(i))
-    expect reply.withdrawal.map(it => (copy it.by, it.is_by_author))
-      == said.withdrawn_by.map(who => (Text(who.name), who == said.author))
-  }
+// Ann's thread has one candidate left, which puts both closing and a contradiction a step away.
+// Cy's has no reply, so it can still be deleted or lose a candidate.
+fn begin(at: Station) -> Model {
+  var model = Model { topics: [Topic { id: at.id, asker: :ann }] }
+  take_step(at, edit model, :post(:cy))
+  take_step(at, edit model, :act(:bo, :older, :reply(:willow, :alder)))
+  model
 }
 
 test "the server agrees with a plain model of the brief" (steps: Steps) with scenarios {
   set_time_limit(5m)
   play(() => {
     at = open_station()
-    var model = Model {}
-
-    // Starting with one candidate left puts both closing and a contradiction a step away.
-    for step in [Step.reply(:bo, 1, 2)] + steps {
-      if step is :withdraw(_, i) and i >= model.said.size { continue }
-      if model.allows(step) {
-        send(at, step)
-        model.apply(step)
-      } else {
-        expect send(at, step) fails e and e.kind is :forbidden | :invalid
-      }
-
-      expect_same(at, model)
-    }
+    var model = begin(at)
+    for step in steps { take_step(at, edit model, step) }
   })
 }
