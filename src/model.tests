@@ -11,11 +11,16 @@ import ./board
 import ./closing { Outlook }
 import ./history { Happening }
 import ./main { play }
+import ./people { id_of }
+import ./photos { png }
 import ./reading { RuledOut, ShownThread }
+import ./remarks
 import ./replies { Effect }
+import ./roles { Role }
 import ./samples { alder, empid, least, willow }
 import ./station { Station, open_station, seen_by }
 import ./thread { Status }
+import ./account
 
 type Person = ann | tom | bo | cy | hana
 type Pick = least | willow | alder | young
@@ -32,11 +37,19 @@ type Deed =
   | take_off(Pick)
   | correct
   | delete
+  | add_photo
+  | remove_photo
+  | remark
 
 // Whether a step is for the newest thread, or the one before it.
 type Which = newer | older
 
-type Step = act(Person, Which, Deed) | post(Person) | restart
+type Step =
+  | act(Person, Which, Deed)
+  | post(Person)
+  | set_role(by: Person, of: Person, role: Role)
+  | restart
+
 type Steps = List<Step> where it.size <= 24
 
 table Pick.candidate(self) -> Candidate {
@@ -67,6 +80,7 @@ data Topic {
   status: Status = :open,
   times_reopened: Int = 0,
   history: List<(Text, Happening)> = [],
+  photo_count: Int = 0,
   is_deleted: Bool = false,
 }
 
@@ -115,32 +129,35 @@ fn Topic.outlook(self) -> Outlook {
   Outlook { id: @id, remaining: candidates(@left()), times_reopened: @times_reopened }
 }
 
-fn Topic.permits(self, who: Person, deed: Deed) -> Bool {
+fn Topic.permits(self, who: Person, role: Role, deed: Deed) -> Bool {
   (is_open, is_asker) = (@status is :open, who == @asker)
-  (is_bander, is_head) = (who is :bo | :cy | :hana, who is :hana)
+  (is_bander, is_head) = (role is :bander | :head_bander, role is :head_bander)
   match deed {
     :reply(_, _) => is_open and is_bander
     :withdraw(i) =>
       is_open and @said[i].withdrawn_by is none and (who == @said[i].author or is_head)
-    :identify | :give_up => is_open and (is_asker or is_head)
+    :identify | :give_up | :remove_photo => is_open and (is_asker or is_head)
     :reopen => not is_open and (is_asker or is_bander)
     :add(_) => is_open and (is_asker or is_bander)
     :take_off(_) => is_open and is_asker and @said.is_empty()
-    :correct => is_open and is_asker
+    :correct | :add_photo => is_open and is_asker
     :delete => is_open and (is_asker or is_head) and @said.is_empty()
+    :remark => true
   }
 }
 
 // Returns none if the deed has to be accepted.
-fn Topic.refusal(self, who: Person, deed: Deed) -> CallErrorKind? {
+fn Topic.refusal(self, who: Person, role: Role, deed: Deed) -> CallErrorKind? {
   if @is_deleted or (deed is :withdraw(i) and i >= @said.size) { return :not_found }
-  if not @permits(who, deed) { return :forbidden }
+  if not @permits(who, role, deed) { return :forbidden }
   match deed {
     :reply(a, b) if not @listed.has(a) or not @listed.has(b) => :invalid
     :identify if @left().size != 1 => :invalid
     :add(pick) if @listed.has(pick) => :invalid
     :take_off(pick) if not @listed.has(pick) => :not_found
     :take_off(_) if @listed.size == 2 => :invalid
+    :add_photo if @photo_count == 6 => :invalid
+    :remove_photo if @photo_count == 0 => :not_found
     else => none
   }
 }
@@ -185,14 +202,37 @@ fn Topic.apply(edit self, who: Person, deed: Deed) {
       @is_deleted = true
       return
     }
+    :add_photo => {
+      @photo_count += 1
+      :added_photo
+    }
+    :remove_photo => {
+      @photo_count -= 1
+      :removed_photo
+    }
+    :remark => :remarked("Odd.")
   }
 
   @history.push((Text(who.name), what))
 }
 
-data Model { topics: List<Topic> }
+data Model {
+  topics: List<Topic>,
+  account_ids: List<Text>,                                                   // by Person
+  roles: List<Role> = [:trainee, :trainee, :bander, :bander, :head_bander],  // by Person
+}
+
+fn Model.role_of(self, who: Person) -> Role { @roles[Int(who)] }
 
 fn Model.index_of(self, which: Which) -> Int { @topics.size - 1 - Int(which) }
+
+fn Model.refusal(self, step: Step) -> CallErrorKind? {
+  match step {
+    :act(who, which, deed) => @topics[@index_of(which)].refusal(who, @role_of(who), deed)
+    :set_role(by, of, _) if @role_of(by) is not :head_bander or by == of => :forbidden
+    else => none
+  }
+}
 
 // ## The server
 
@@ -215,6 +255,12 @@ fn send(by: TestClient, topic: Topic, deed: Deed) {
     :take_off(pick) => by.send(Server.amending.remove_candidate(id, pick.candidate()))
     :correct => _ = by.send(Server.amending.correct(id, Edit.of(topic.bird, topic.corrected())))
     :delete => by.send(Server.amending.delete(id))
+    :add_photo => by.send(Server.photos.add(id, png()))
+    :remove_photo => {
+      photo_id = if topic.photo_count == 0 { "none" } else { copy seen_by(by, id).photo_ids[0] }
+      by.send(Server.photos.remove(id, photo_id))
+    }
+    :remark => by.send(Server.remarks.add(id, "Odd."))
   }
 }
 
@@ -232,7 +278,7 @@ fn expect_same_thread(shown: ShownThread, topic: Topic) {
 
   expect shown.blockers == topic.named()
   expect shown.status == topic.status and shown.stage.name == topic.stage_name()
-  expect shown.outlook == topic.outlook()
+  expect shown.outlook == topic.outlook() and shown.photo_ids.size == topic.photo_count
   expect shown.events.map(it => (copy it.actor, copy it.what)) == topic.history
 }
 
@@ -251,6 +297,7 @@ fn expect_same_replies(shown: ShownThread, topic: Topic, reader: Person) {
 
 // This reads every thread, since a step mustn't change any but its own.
 fn expect_same(at: Station, model: Model, reader: Person) {
+  expect client(at, reader).send(Server.account.me()).role == model.role_of(reader)
   rows = client(at, reader).send(Server.board.list(Query { page_size: 100 })).rows
   expect rows.size == model.topics.count(topic => not topic.is_deleted)
   for topic in model.topics {
@@ -269,16 +316,17 @@ fn expect_same(at: Station, model: Model, reader: Person) {
   }
 }
 
-fn take_step(at: Station, edit model: Model, step: Step) {
+// If the server refuses the step, this fails, and leaves the model as it was.
+fn try_step(at: Station, edit model: Model, step: Step) {
   match step {
     :act(who, which, deed) => {
       edit topic = model.topics[model.index_of(which)]
-      if topic.refusal(who, deed) is some(kind) {
-        expect send(client(at, who), topic, deed) fails e and e.kind == kind
-      } else {
-        send(client(at, who), topic, deed)
-        topic.apply(who, deed)
-      }
+      send(client(at, who), topic, deed)
+      topic.apply(who, deed)
+    }
+    :set_role(by, of, role) => {
+      client(at, by).send(Server.people.set_role(model.account_ids[Int(of)], role))
+      model.roles[Int(of)] = role
     }
     :post(who) => {
       id = client(at, who).send(Server.asking.ask(empid(), [least, willow, alder]))
@@ -289,6 +337,14 @@ fn take_step(at: Station, edit model: Model, step: Step) {
       start([])
     }
   }
+}
+
+fn take_step(at: Station, edit model: Model, step: Step) {
+  if model.refusal(step) is some(kind) {
+    expect try_step(at, edit model, step) fails e and e.kind == kind
+  } else {
+    try_step(at, edit model, step)
+  }
 
   expect_same(at, model, reader: if step is :act(who, _, _) { who } else { :tom })
 }
@@ -296,7 +352,8 @@ fn take_step(at: Station, edit model: Model, step: Step) {
 // Ann's thread has one candidate left, which puts both closing and a contradiction a step away.
 // Cy's has no reply, so it can still be deleted or lose a candidate.
 fn begin(at: Station) -> Model {
-  var model = Model { topics: [Topic { id: at.id, asker: :ann }] }
+  account_ids = Person.all.map(who => id_of(at.hana, who.name))
+  var model = Model { topics: [Topic { id: at.id, asker: :ann }], account_ids }
   take_step(at, edit model, :post(:cy))
   take_step(at, edit model, :act(:bo, :older, :reply(:willow, :alder)))
   model

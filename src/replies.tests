@@ -100,6 +100,21 @@ test "a demoted bander's reply stands, and they can still withdraw it" with scen
   })
 }
 
+test "a disabled bander's reply stands, in their name, until it's set aside" with scenarios {
+  play(() => {
+    Station { ann, hana, id, .. } = open_station()
+    (di, di_id) = invited("di", :bander)
+    exclude(di, id, [willow])
+    effect = Seen.of(seen_by(di, id).replies[0].effect)
+    hana.send(Server.people.set_disabled(di_id, true))
+    expect di.send(Server.replies.withdraw(effect, "")) fails e and e.kind is :signed_out
+    shown = seen_by(ann, id)
+    expect shown.remaining == [least, alder] and shown.replies[0].author == "di"
+    take_back(hana, id, 0)
+    expect seen_by(ann, id).remaining.size == 3
+  })
+}
+
 test "a reply isn't set aside unseen once someone else has cleared the way" with scenarios {
   play(() => {
     Station { bo, cy, hana, id, .. } = open_station()
