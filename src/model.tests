@@ -1,6 +1,7 @@
 // Plays random steps against the real server and against a plain model of the brief, and compares
 // what each allows and what each shows. The model shares no code with the server.
 import calls { CallErrorKind, Edit, Seen }
+import random { Rng }
 import extra/data_table { Query }
 import server/scenarios { TestClient, kill, start }
 import ../share/bird { Bird }
@@ -366,4 +367,68 @@ test "the server agrees with a plain model of the brief" (steps: Steps) with sce
     var model = begin(at)
     for step in steps { take_step(at, edit model, step) }
   })
+}
+
+// ## Long walks
+// Most generated steps are refused, so the test above seldom gets far into a thread. These walks
+// prefer a step that's allowed.
+
+fn any_of<T: Copy>(edit rng: Rng, items: [T]) -> T { copy items[rng.below(items.size)] }
+
+// Returns a step of each kind. The first four reply, withdraw and identify, and are taken more
+// often.
+fn draw_steps(edit rng: Rng) -> List<Step> {
+  (who, other) = (any_of(edit rng, Person.all), any_of(edit rng, Person.all))
+  (a, b) = (any_of(edit rng, Pick.all), any_of(edit rng, Pick.all))
+  which = any_of(edit rng, Which.all)
+  deeds: List<Deed> = [
+    :reply(a, b),
+    :reply(a, a),
+    :withdraw(Position(rng.below(6))),
+    :identify,
+    :give_up,
+    :reopen,
+    :add(a),
+    :take_off(a),
+    :correct,
+    :delete,
+    :add_photo,
+    :remove_photo,
+    :remark,
+  ]
+
+  deeds.map(deed => Step.act(who, which, deed))
+    + [Step.set_role(who, other, any_of(edit rng, Role.all)), :post(who), :restart]
+}
+
+// Returns a step of that kind, which the model allows if any of a few tries is.
+fn draw_likely(edit rng: Rng, model: Model, kind: Int) -> Step {
+  for _ in 0..4 {
+    step = draw_steps(edit rng)[kind]
+    if model.refusal(step) is none { return step }
+  }
+
+  copy draw_steps(edit rng)[kind]
+}
+
+test "they agree over long walks, in which every kind of step is accepted" with scenarios {
+  set_time_limit(5m)
+  var spare = random.new(0)
+  kind_count = draw_steps(edit spare).size
+  var accepted = List.filled(kind_count, 0), contradictions = 0
+  for seed in 0..12 {
+    play(() => {
+      at = open_station()
+      var rng = random.new(seed), model = begin(at)
+      for _ in 0..120 {
+        kind = if rng.chance(0.3) { rng.below(4) } else { rng.below(kind_count) }
+        step = draw_likely(edit rng, model, kind)
+        if model.refusal(step) is none { accepted[kind] += 1 }
+        take_step(at, edit model, step)
+        if model.topics.any(topic => topic.named().size > 1) { contradictions += 1 }
+      }
+    })
+  }
+
+  expect accepted.all(count => count > 0) and contradictions > 0
 }
