@@ -1,11 +1,11 @@
 import calls { Edit }
 import extra/data_table { Query }
 import server/access_test { Customer }
-import server/scenarios { TestClient, anonymous, fill_in_path, served_routes }
+import server/scenarios { TestClient, anonymous, checkpoint, fill_in_path, served_routes }
 import server/two_worlds
 import ../share/bird { Bird }
 import ../share/candidate { Candidate }
-import ./account { joined, signed_in }
+import ./account { joined, mailed_code, signed_in }
 import ./main { play }
 import ./people { invited }
 import ./photos { png }
@@ -17,6 +17,7 @@ import ./remarks
 import ./amending
 import ./reading
 import ./board
+import ./reset
 import ./field_notes
 
 // This fails if a user can see or change what's another's, or use what's only for head banders. It
@@ -55,6 +56,42 @@ test "only a head bander can tell what a member's email address is" with scenari
       () => admin.post_call(Server.people.invite("Ann", "amy@example.com", :trainee)),
     )
   })
+}
+
+// That member did nothing. This one posts, replies and closes, so their address could also get out
+// with their name, or in a refusal that's about them. It leaves out signing in, which the
+// outsiders would try with this member's own password, taken from the scene.
+test "nor what the address is of someone who takes part" with scenarios {
+  set_time_limit(5m)
+  two_worlds.run(
+    play,
+    worlds => {
+      (admin, (tom, _), (bo, _)) = (signed_in("admin"), invited("tom"), invited("bo", :bander))
+      _ = worlds.secretly_either(
+        owner: admin,
+        outsiders: [tom, bo, anonymous()],
+        () => take_part(admin, mailbox: "ann"),
+        () => take_part(admin, mailbox: "amy"),
+      )
+    },
+    except: ["POST /_calls/account/sign_in"],
+  )
+}
+
+// This leaves one thread identified, and another open.
+fn take_part(admin: TestClient, mailbox: Str) -> scenarios.Reply {
+  since = checkpoint()
+  admin.send(Server.people.invite("Ann", "{mailbox}@example.com", :bander))
+  anonymous().send(Server.reset.set_password(mailed_code(mailbox, since), "a-password"))
+  ann = signed_in(mailbox)
+  id = ann.send(Server.asking.ask(empid(), [least, willow]))
+  ann.send(Server.photos.add(id, png()))
+  ann.send(Server.remarks.add(id, "It was calling."))
+  exclude(ann, id, [willow])
+  exclude(ann, id, [least])
+  take_back(ann, id, 1)
+  ann.send(Server.closing.identify(outlook(ann, id)))
+  ann.post_call(Server.asking.ask(empid(), [least, alder]))
 }
 
 test "a visitor can't read what the forum shares" with scenarios {
