@@ -39,6 +39,16 @@ test "a reply that was written from the old record is refused" with scenarios {
   })
 }
 
+test "a correction from an old copy of the record doesn't undo a newer one" with scenarios {
+  play(() => {
+    Station { ann, id, .. } = open_station()
+    _ = ann.send(Server.amending.correct(id, longer_wing()))
+    stale = Server.amending.correct(id, Edit.of(empid(), Bird { ..empid(), fat: 2 }))
+    expect ann.send(stale) fails e and e.kind is :invalid
+    expect seen_by(ann, id).bird == Bird { ..empid(), wing: 72.5 }
+  })
+}
+
 test "a candidate that's added when nothing is left remains" with scenarios {
   play(() => {
     Station { ann, tom, bo, id, .. } = open_station()

@@ -53,6 +53,13 @@ test "a bird can have been caught today, but not tomorrow" with scenarios {
   })
 }
 
+test "a day begins at 10:00 UTC on the day before, when it's midnight in Kiribati" {
+  caught = Bird { ..empid(), caught_on: date_of("2027-03-02") }
+  midnight = time.parse("2027-03-01T10:00:00Z") else panic("that's a time")
+  expect check_date(caught, midnight) succeeds
+  expect check_date(caught, midnight - 1s) fails _
+}
+
 test "a code or a name from the checklist is saved as the checklist has it" with scenarios {
   play(() => {
     ann = joined("ann")

@@ -80,6 +80,18 @@ test "each person is shown the threads that they can move along" with scenarios,
   })
 }
 
+test "a thread doesn't wait for its own asker's reply, or for a bander who can't unblock it"
+    with scenarios {
+  play(() => {
+    Station { bo, cy, id, .. } = open_station()
+    _ = post_titled(cy, "Cy's own")
+    exclude(bo, id, [least, willow, alder])
+    exclude(cy, id, [willow])
+    expect cy.send(Server.board.overview()).waiting_count == 0
+    expect bo.send(Server.board.overview()).waiting.map(it => it.errand) == [:untangle, :answer]
+  })
+}
+
 test "a new station says that it has no threads" with scenarios, test_tabs {
   play(() => {
     expect joined("ann").open_tab("/").is_visible("Nobody has posted a bird yet.")

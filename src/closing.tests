@@ -37,6 +37,23 @@ test "a thread isn't identified as a bird that its closer didn't see" with scena
   })
 }
 
+test "a thread isn't given up, or reopened, on a view that's out of date" with scenarios {
+  play(() => {
+    Station { ann, bo, id, .. } = open_station()
+    before_reply = outlook(ann, id)
+    exclude(bo, id, [willow, alder])
+    expect ann.send(Server.closing.give_up(before_reply, "Stuck.")) fails e
+      and e.message.contains("just changed")
+
+    ann.send(Server.closing.give_up(outlook(ann, id), "Stuck."))
+    reopening = Server.closing.reopen(outlook(bo, id), "One is left.")
+    bo.send(reopening)
+    ann.send(Server.closing.identify(outlook(ann, id)))
+    expect bo.send(reopening) fails e and e.message.contains("just changed")
+    expect seen_by(ann, id).status == :identified(least)
+  })
+}
+
 test "only the asker or the head bander closes a thread" with scenarios {
   play(() => {
     Station { tom, bo, hana, id, .. } = open_station()

@@ -57,3 +57,18 @@ test "a head bander can disable another, even the first, but not themselves" wit
     expect ann.send(Server.people.set_disabled(ann_id, true)) fails e and e.kind is :forbidden
   })
 }
+
+test "an invitation can be withdrawn until it's accepted, which ends its link" with scenarios {
+  play(() => {
+    (admin, (bo, bo_id)) = (signed_in("admin"), invited("bo"))
+    since = checkpoint()
+    admin.send(Server.people.invite("ann", "ann@example.com", :head_bander))
+    code = mailed_code("ann", since)
+    admin.send(Server.people.withdraw(id_of(admin, "ann")))
+    expect anonymous().send(Server.reset.set_password(code, "a-password")) fails e
+      and e.kind is :invalid
+
+    expect admin.send(Server.people.withdraw(bo_id)) fails e and e.kind is :invalid
+    expect bo.send(Server.account.me()).name == "bo"
+  })
+}

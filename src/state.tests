@@ -1,8 +1,9 @@
 // These tests break each rule in `State.rules` on purpose. The mutations never do, so nothing else
 // would notice if a rule were weakened or removed.
+import ../share/bird { Bird }
 import ../share/candidate { Candidate }
 import ./history { Happening }
-import ./samples { alder, least, reply_by, thread_with, willow, withdrawn_by }
+import ./samples { alder, empid, least, reply_by, thread_with, willow, withdrawn_by }
 import ./thread { Status }
 
 const young = Candidate { ..least, age: :hy }
@@ -71,6 +72,9 @@ test "a withdrawn reply stays withdrawn" {
   var withdrawn = answered()
   withdrawn.replies[0].withdrawal = withdrawn_by("bo")
   expect not may_replace(each("bo", "hana"), withdrawn, answered())
+  expect not may_edit("hana", withdrawn, post => {
+    post.replies[0].withdrawal = withdrawn_by("hana")
+  })
 }
 
 fn may_withdraw(user_id: Str, as_id: Str) -> Bool {
@@ -127,6 +131,17 @@ test "a closed thread doesn't change until it's reopened" {
   expect not may_edit("ann", identified(), post => { post.bird.wing = 70.0 })
 }
 
+test "nothing else changes as a thread is reopened" {
+  expect not may_replace("ann", identified(), Thread {
+    ..narrowed(),
+    bird: Bird { ..empid(), wing: 70.0 },
+  })
+
+  var withdrawn = narrowed()
+  withdrawn.replies[0].withdrawal = withdrawn_by("bo")
+  expect not may_replace("bo", identified(), withdrawn)
+}
+
 test "an identified thread has exactly one candidate left, which is its answer" {
   nothing_left = thread_with([reply_by("bo", [least, willow, alder])])
   var withdrawn = narrowed()
@@ -136,6 +151,7 @@ test "an identified thread has exactly one candidate left, which is its answer" 
   }
 
   expect not may_edit("hana", narrowed(), post => { post.status = :identified(willow) })
+  expect not may_edit("hana", nothing_left, post => { post.status = :identified(young) })
 }
 
 test "an answer that's listed twice isn't the only one left" {

@@ -1,6 +1,7 @@
 #!/usr/bin/env python3
 """Gives the built server the largest thread and photo that it allows, and years' worth of threads,
-and reads them back after killing it. It prints how long each read takes."""
+and reads them back after killing it. It prints how long each read takes. A photo that's a byte too
+large is refused, and so is one more than a person may keep."""
 import contextlib
 import http.cookiejar
 import json
@@ -13,6 +14,7 @@ import urllib.request
 
 URL = os.environ["URL"]
 THREAD_COUNT = 2000
+MAX_PHOTOS_EACH = 2000
 LETTER = "🐦"  # The limits count characters, and this one takes four bytes.
 opener = urllib.request.build_opener(
     urllib.request.ProxyHandler({}),
@@ -47,6 +49,14 @@ def upload(thread_id, photo):
     fetch("/_calls/photos/add", body, "multipart/form-data; boundary=part")
 
 
+def upload_status(thread_id, photo):
+    try:
+        upload(thread_id, photo)
+    except urllib.error.HTTPError as refusal:
+        return refusal.code
+    return 200
+
+
 @contextlib.contextmanager
 def server(folder):
     settings = {"DATA": folder, "ADMIN_EMAIL": "head@example.com", "ADMIN_PASSWORD": "a-password"}
@@ -73,13 +83,18 @@ def main(folder):
     with server(folder):
         largest = call("asking/ask", bird=bird, candidates=candidates)
         upload(largest, photo)
+        assert upload_status(largest, photo + b"\0") == 400
         # Only the last reply excludes the last candidate, so it's the only one to be named.
         for excludes in [candidates[:15]] * 199 + [candidates[15:]]:
             call("replies/rule_out", id=largest, seen=bird, excludes=excludes, evidence="bill",
                  reason=LETTER * 2000)
         for i in range(THREAD_COUNT):
             ordinary = bird | {"title": f"Bird {i}.", "description": "Olive above. " * 40}
-            call("asking/ask", bird=ordinary, candidates=[{"species": "LEFL"}, {"species": "WIFL"}])
+            newest = call("asking/ask", bird=ordinary,
+                          candidates=[{"species": "LEFL"}, {"species": "WIFL"}])
+            # This person already has a photo in the largest thread.
+            has_room = i + 1 < MAX_PHOTOS_EACH
+            assert upload_status(newest, photo[:100] + str(i).encode()) == (200 if has_room else 507)
 
     with server(folder):
         shown = timed_call("reading/one", id=largest)
