@@ -89,6 +89,7 @@ spec fn shows_reply(
       == (reply.excludes, reply.evidence, reply.reason)
     and shows_who_withdrew(shown.withdrawal, db, reply)
     and shown.may_withdraw == access.may_withdraw(user, post, reply)
+    and shown.effect == replies.effect_of_withdrawing(id, post, position)
     and (shown.effect.id, shown.effect.position) == (id, position)
     and every it: Candidate {
       shown.effect.restores.has(it) == would_restore(post, position, it)
@@ -111,6 +112,7 @@ export query one(user: User, db: State, id: Text) -> ShownThread {
   claim succeeds == (db.threads.row(id) is not none)
   claim if succeeds and db.threads.row(id) is some(saved) {
     (result.id, result.bird, result.status) == (id, saved.bird, saved.status)
+      and result.outlook == closing.outlook_of(id, saved)
       and is_stage_of(result.stage, saved)
       and shows_what_remains(result, saved)
       and (every i: Int { result.blockers.has(i) == is_blocker(saved, i) })
