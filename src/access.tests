@@ -110,9 +110,7 @@ const open_to_visitors: List<Text> = [
   "/_calls/account/sign_in",
   "/_calls/reset/send_link",
   "/_calls/reset/set_password",
-  "/_calls/session",
-  "/_calls/sign_out",
-  "/_calls/live",
+  "/_calls/live",  // This is Stet's own, for a page that follows changes.
   "/assets/*",
   "/*",
   "/healthz",

@@ -23,6 +23,19 @@ test "a new thread shows its record, with every candidate left" with scenarios, 
   })
 }
 
+test "a visitor's screen shows none of a thread, even as it changes" with scenarios, test_tabs {
+  play(() => {
+    Station { bo, id, .. } = open_station()
+    tab = scenarios.anonymous().open_tab(each("/", "/threads/{id}"))
+    exclude(bo, id, [willow])
+    scenarios.wait(5s)
+    expect tab.is_visible("Create an account")
+
+    // The sign-in screen has a fixed example, which names the thread's other two flycatchers.
+    expect not tab.screen().contains("Empid") and not tab.screen().contains("Alder")
+  })
+}
+
 test "an open screen follows what remains, and who excluded the rest" with scenarios, test_tabs {
   play(() => {
     Station { ann, bo, cy, hana, id, .. } = open_station()
