@@ -12,6 +12,8 @@ The brief doesn't settle these. Each says what the app does today.
   them withdraw any reply. They have to say why.
 - **Does ruling out "Least Flycatcher" rule out "Least Flycatcher (HY)"?** No. Each candidate stands
   or falls by itself, and a reply can tick several.
+- **Does a thread that's closed as unresolved, with nothing left, still name the blocking replies?**
+  Its screen names them only once it's reopened, since none can be withdrawn before that.
 
 ## Rules that must always hold
 1. A candidate remains exactly when no standing reply excludes it.
@@ -22,11 +24,16 @@ The brief doesn't settle these. Each says what the app does today.
    candidate, and no other.
 5. Only a bander or a head bander can rule a candidate out, and only in their own name.
 6. Nobody rewrites or removes a reply, and a withdrawn reply stays withdrawn.
-7. A closed thread's record, candidates, replies and outcome don't change until it's reopened.
+7. A closed thread's record, candidates, replies, photos and outcome don't change until it's
+   reopened.
 8. Once a thread has a reply, none of its candidates is taken off the list, and it isn't deleted.
-9. Nobody posts a thread in someone else's name, and only whoever posted it can correct its record.
-10. Only whoever posted a thread or a head bander can close it.
+9. Nobody posts a thread in someone else's name, and only whoever posted it can correct its record,
+   take a candidate off or add a photo.
+10. Only whoever posted a thread or a head bander can close it, delete it or remove a photo. Only
+    whoever posted it, a bander or a head bander can reopen it or add a candidate.
 11. Someone who isn't signed in sees no thread or photo, and only head banders see email addresses.
+12. A thread has from 2 to 16 candidates, and none is listed twice. A reply excludes at least one
+    candidate, and only those that are listed.
 
 ## Other rules
 Everyone who is signed in reads every thread. "The asker" is whoever posted it, in any role.
@@ -41,8 +48,8 @@ Everyone who is signed in reads every thread. "The asker" is whoever posted it, 
 | Withdraw a reply, or remove a remark | their own | their own | their own | anyone's |
 | Invite people, give roles and disable accounts | | | | yes |
 
-- A thread has from 2 to 16 candidates. Each is a species, with or without an age, and none is
-  listed twice. A name or a four-letter code from the checklist is saved as the checklist's name.
+- A candidate is a species, with or without an age. Two that would read the same, apart from case,
+  count as one. A name or a four-letter code from the checklist is saved as the checklist's name.
 - A bird can't have been caught on a day that hasn't yet begun anywhere on Earth.
 - A reply may exclude a candidate that's already out, or the last one left. A thread takes up to 200
   replies.
@@ -54,6 +61,8 @@ Everyone who is signed in reads every thread. "The asker" is whoever posted it, 
   and press again.
 - An open thread can be closed as unresolved, whatever remains. That takes a reason, and so does
   reopening.
+- A closed thread has to be reopened before it can be deleted. Deleting a thread takes its photos
+  and remarks too.
 - Remarks exclude nothing, and can be added to a closed thread.
 - A thread has up to 6 photos of up to 8 MB each, which change only while it's open. They're shown
   as they were sent, with any location that the camera saved in them. Each person can keep 1 GB of

@@ -13,25 +13,41 @@ Open http://127.0.0.1:8081 and sign in with those, as the head bander. Anyone el
     stet accept           # records the saved types, after they change
 
 ## What's proved
-For any thread at all, in src/elimination.stet:
-- The candidates worked out as remaining are exactly those that no standing reply excludes, and the replies listed against a candidate are exactly the standing ones that exclude it.
-- When nothing is left, the replies picked out are exactly those whose withdrawal alone would restore a candidate. A withdrawal restores just what was predicted, and never costs a candidate.
+**What the server sends for a thread** (`one` in src/reading.stet), whatever has been saved:
+- The candidates shown as remaining are exactly those that no standing reply excludes. Each of the rest is listed with exactly the standing replies that exclude it.
+- When nothing is left, the replies named are exactly those whose withdrawal alone would restore a candidate.
+- Each reply comes with its author's name, what it excludes and why, who withdrew it, and just what withdrawing it would restore.
+- Its stage, such as "Nothing left" or "One left", is right, and the actions offered are just those that NOTES.md allows this person. In the list of threads, it's proved that a row is given the right stage and what remains. Which rows are listed is only tested.
 
-For every change that the server can save, in src/state.stet. These are also checked on each change:
+**Every change that the server can save** (src/state.stet). These are also checked on each change:
 - An identified thread has exactly one candidate left, and that's its answer.
-- Only a reply's author or a head bander withdraws it, and in their own name.
+- A thread has from 2 to 16 candidates, and no two have the same species and age. A reply excludes at least one candidate, and only listed ones.
+- Only a reply's author or a head bander withdraws it, and in their own name. Setting someone else's aside takes a reason.
 - Only a bander or a head bander replies, and in their own name. No reply is rewritten or removed, and a withdrawn one stays withdrawn.
-- Nobody posts a thread in another's name. Only whoever posted it corrects its record, and only they or a head bander close it.
-- A closed thread's record, candidates, replies and outcome don't change until it's reopened. A thread that has a reply loses no candidate, and isn't deleted.
+- Nobody posts a thread in another's name. Only whoever posted it corrects its record, takes a candidate off or adds a photo. Only they or a bander add a candidate or reopen it. Only they or a head bander close it, delete it or remove a photo.
+- A closed thread's record, candidates, replies, photos and outcome don't change until it's reopened, and it isn't deleted. A thread that has a reply loses no candidate, and isn't deleted.
+- No photo is added to a thread that has 6. A deleted thread leaves no photo or history in the tables.
+- The history only grows, apart from a deleted thread, or a remark that its author or a head bander removes.
 
-Those would all hold if every call were refused. It's also proved, in src/access.stet, that the permission check lets an author or a head bander withdraw a standing reply in an open thread. The proofs take Stet's store and sign-in on trust.
+A release also checks the rows that it starts with against the first two of those, and for photos or history that have no thread.
 
-## What's only tested
-- That the calls which should work do, and save what was sent. src/model.tests compares the server with a plain model over random steps and restarts. Other tests cover stale screens, lost replies, and a closing that races a reply and a withdrawal.
-- That the screens show those answers. Nothing about the page is proved.
-- Who may reopen or delete a thread, change its candidates, or add and remove photos. That visitors see nothing, and only head banders see email addresses. Everyone who is signed in may read all the app's own tables, so none of them is private.
-- The timeline, the search, "Waiting for you" and the field notes. That the history only grows, apart from a removed remark or a deleted thread, is checked on each change.
-- Size: test/largest.py gives the built server its largest thread and photo, and 2,000 other threads.
+**That valid calls go through,** since those rules would all hold if every call were refused:
+- The permission check on a thread and its replies allows exactly what NOTES.md does (src/access.stet).
+- A reply, a withdrawal or a closing as identified is accepted exactly when the person may make it, it's valid, and what they saw is still current (src/replies.stet and src/closing.stet).
+- The reply that's saved is the one that was sent. A withdrawal takes out only the chosen reply, restores just what the person was told, and never costs a candidate. The answer is the one candidate that the closer saw.
+
+**Where the proofs stop.** They cover calls that return, and not one that panics. They end at an export's result, so nothing about the page is proved. They take Stet's store and sign-in on trust, including who is calling and in what role.
+
+## What's only checked or tested
+- That only a head bander sets someone else's name is checked on each change, and tested.
+- That the other calls work, and save what was sent. src/model.tests compares the server with a plain model over random steps on several threads, with changes of role and restarts. Other tests cover stale screens, lost replies, and people who act at the same moment.
+- That each rule about saved data refuses a bad change (src/state.tests).
+- That the screens show what the server sends.
+- That visitors see nothing. src/access.tests tries every route but those for joining, signing in, following changes and loading the page. Everyone who is signed in may read all the app's own tables, so none of them is private.
+- That only head banders see email addresses. Two tests compare what others are sent when only an address differs. package.stet also stops the forum's files from calling `database.members()`, though a mutation can still read `tx.members`.
+- That two candidates which only read the same, as when they differ in case, aren't both listed.
+- The timeline, including that each reply has its entry there. The search, "Waiting for you" and the field notes.
+- Size: test/largest.py gives the built server its largest thread and photo, 2,000 other threads, and one photo more than a person may keep. Their limit of 1 GB is a setting of Stet's store, and isn't tested here.
 
 ## Reading the code
 Start with src/thread.stet and src/elimination.stet. src/thread_rules.stet says how a saved thread may change, and src/access.stet who may do what. Most other files in src/ export what the screens in site/src/ call, and share/ has the types that both sides use. The species that the forms suggest are in share/checklist.stet.
