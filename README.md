@@ -17,7 +17,7 @@ Open http://127.0.0.1:8081 and sign in with those, as the head bander. Anyone el
 - The candidates shown as remaining are exactly those that no standing reply excludes. Each of the rest is listed with exactly the standing replies that exclude it.
 - When nothing is left, the replies named are exactly those whose withdrawal alone would restore a candidate.
 - Each reply comes with its author's name, what it excludes and why, who withdrew it, and just what withdrawing it would restore.
-- Its stage, such as "Nothing left" or "One left", is right, and the actions offered are just those that NOTES.md allows this person. In the list of threads, it's proved that a row is given the right stage and what remains. Which rows are listed is only tested.
+- Its stage, such as "Nothing left" or "One left", is right. The actions offered on the thread and its replies are just those that NOTES.md allows this person. In the list of threads, it's proved that a row is given the right stage and what remains. Which rows are listed is only tested.
 
 **Every change that the server can save** (src/state.stet). These are also checked on each change:
 - An identified thread has exactly one candidate left, and that's its answer.
@@ -33,7 +33,7 @@ A release also checks the rows that it starts with against the first two of thos
 
 **That valid calls go through,** since those rules would all hold if every call were refused:
 - The permission check on a thread and its replies allows exactly what NOTES.md does (src/access.stet).
-- A reply, a withdrawal or a closing as identified is accepted exactly when the person may make it, it's valid, and what they saw is still current (src/replies.stet and src/closing.stet).
+- A reply, a withdrawal or a closing as identified is accepted exactly when the person may make it, it's valid, and what they saw is still current (src/replies.stet and src/closing.stet). That a reopening makes an earlier view out of date is only tested.
 - The reply that's saved is the one that was sent. A withdrawal takes out only the chosen reply, restores just what the person was told, and never costs a candidate. The answer is the one candidate that the closer saw.
 
 **Where the proofs stop.** They cover calls that return, and not one that panics. They end at an export's result, so nothing about the page is proved. They take Stet's store and sign-in on trust, including who is calling and in what role.
@@ -46,7 +46,7 @@ A release also checks the rows that it starts with against the first two of thos
 - That visitors see nothing. src/access.tests tries every route but those for joining, signing in, following changes and loading the page. Everyone who is signed in may read all the app's own tables, so none of them is private.
 - That only head banders see email addresses. Two tests compare what others are sent when only an address differs. package.stet also stops the forum's files from calling `database.members()`, though a mutation can still read `tx.members`.
 - That two candidates which only read the same, as when they differ in case, aren't both listed.
-- The timeline, including that each reply has its entry there. The search, "Waiting for you" and the field notes.
+- That the page is told who may remove a remark. The timeline, including that each reply has its entry there. The search, "Waiting for you" and the field notes.
 - Size: test/largest.py gives the built server its largest thread and photo, 2,000 other threads, and one photo more than a person may keep. Their limit of 1 GB is a setting of Stet's store, and isn't tested here.
 
 ## Reading the code
