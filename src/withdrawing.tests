@@ -3,9 +3,10 @@ import test_tabs { BrowserTab, css }
 import server/scenarios
 import ../share/bird { Bird }
 import ./amending
+import ./closing
 import ./main { play }
 import ./samples { alder, empid, least, willow }
-import ./station { Station, exclude, open_station, seen_by }
+import ./station { Station, exclude, open_station, outlook, seen_by }
 
 // Replies 1 and 3 each stand alone against a candidate. Reply 2 only repeats part of reply 1.
 fn rule_everything_out(at: Station) {
@@ -79,5 +80,22 @@ test "only a reply that came before a correction is marked as such" with scenari
     for kind in [css(".blocker"), css(".reply")] {
       expect tab.texts(kind).map(it => it.contains("Written before")) == [true, false]
     }
+  })
+}
+
+test "a thread that's closed with nothing left still names the blocking replies"
+    with scenarios, test_tabs {
+  play(() => {
+    at = open_station()
+    rule_everything_out(at)
+    at.ann.send(Server.closing.give_up(outlook(at.ann, at.id), "Stuck."))
+    tab = at.hana.open_tab("/threads/{at.id}")
+    expect tab.texts(css(".blocker a")) == ["Reply 1, bo: wing length", "Reply 3, cy: feather wear"]
+    expect tab.is_visible("Closed as unresolved") and tab.count(css(".blocker button")) == 0
+
+    tab.click("Reopen")
+    tab.type("What needs another look", "Reply 3 is mistaken.")
+    tab.click("Reopen thread")
+    expect tab.count(css(".blocker button")) == 2
   })
 }
