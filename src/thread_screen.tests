@@ -1,12 +1,15 @@
 import calls { Edit }
-import test_tabs { css }
+import random { Rng }
+import test_tabs { BrowserTab, css }
 import server/scenarios
 import ../share/bird { Bird }
+import ../share/candidate { Candidate, labels }
 import ./amending
+import ./asking
 import ./closing
 import ./main { play }
 import ./remarks
-import ./samples { alder, empid, willow }
+import ./samples { alder, empid, least, willow }
 import ./station { Station, exclude, open_station, outlook, take_back }
 
 test "a new thread shows its record, with every candidate left" with scenarios, test_tabs {
@@ -76,5 +79,85 @@ test "the timeline says who did what, and what a correction changed" with scenar
     expect tab.texts(css(".measured dd"))[..2] == ["72.5 mm", "55.0 mm"]
     expect tab.has_text(css("#reply-1"), "Written before the record was corrected")
     expect tab.is_visible("Was it calling?") and tab.is_visible("Too little to go on.")
+  })
+}
+
+// ## Any thread
+// The proofs stop at what the server sends. This works out from the brief what has to be on screen.
+
+data Said { excludes: List<Candidate>, is_withdrawn: Bool }
+
+const flycatchers: List<Candidate> = [least, willow, alder]
+
+fn draw_reply(edit rng: Rng) -> Said {
+  var ticked = copy flycatchers
+  rng.shuffle(edit ticked)
+  ticked.truncate(1 + rng.below(3))
+  Said { excludes: ticked, is_withdrawn: rng.chance(0.25) }
+}
+
+fn Said.stands_against(self, one: Candidate) -> Bool { not @is_withdrawn and @excludes.has(one) }
+
+fn left_by(discussion: [Said]) -> List<Candidate> {
+  flycatchers.filter(one => not discussion.any(said => said.stands_against(one)))
+}
+
+// Returns each reply's link, and what withdrawing it alone would restore.
+fn to_be_named(discussion: [Said]) -> List<(Text, List<Candidate>)> {
+  var named = List<(Text, List<Candidate>)>()
+  if not left_by(discussion).is_empty() { return named }
+  for i in 0..discussion.size {
+    restored = left_by(discussion[..i] + discussion[i + 1..])
+    if restored.is_empty() { continue }
+    named.push(("Reply {i + 1}, bo: bill", restored))
+  }
+
+  named
+}
+
+fn expect_shown(tab: BrowserTab, discussion: [Said]) {
+  scenarios.wait(5s)
+  expect tab.texts(css(".remains strong")) == labels(left_by(discussion))
+  expect tab.count(css(".out a"))
+    == flycatchers.sum(one => discussion.count(said => said.stands_against(one)))
+  expect tab.count(css(".reply")) == discussion.size
+
+  named = to_be_named(discussion)
+  expect tab.texts(css(".blocker a")) == named.map(it => copy it.0)
+  for i, text in tab.texts(css(".blocker strong")) {
+    expect flycatchers.filter(one => text.contains(one.label())) == named[i].1
+  }
+}
+
+test "open or closed, the screen shows what remains and names the blocking replies"
+    with scenarios, test_tabs {
+  set_time_limit(2m)
+  play(() => {
+    Station { ann, bo, .. } = open_station()
+    var rng = random.new(1), contradictions = 0, answers = 0
+    for _ in 0..24 {
+      id = ann.send(Server.asking.ask(empid(), flycatchers))
+      discussion = List.filled_by(rng.below(5), _ => draw_reply(edit rng))
+      for position, said in discussion {
+        exclude(bo, id, said.excludes)
+        if said.is_withdrawn { take_back(bo, id, position) }
+      }
+
+      tab = ann.open_tab("/threads/{id}")
+      expect_shown(tab, discussion)
+      ann.send(Server.closing.give_up(outlook(ann, id), "Stuck."))
+      expect_shown(tab, discussion)
+      if not to_be_named(discussion).is_empty() { contradictions += 1 }
+      if left_by(discussion).size == 1 {
+        ann.send(Server.closing.reopen(outlook(ann, id), "One is left."))
+        ann.send(Server.closing.identify(outlook(ann, id)))
+        expect_shown(tab, discussion)
+        answers += 1
+      }
+
+      tab.close()
+    }
+
+    expect contradictions > 0 and answers > 0
   })
 }
