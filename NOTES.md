@@ -12,8 +12,6 @@ The brief doesn't settle these. Each says what the app does today.
   them withdraw any reply. They have to say why.
 - **Does ruling out "Least Flycatcher" rule out "Least Flycatcher (HY)"?** No. Each candidate stands
   or falls by itself, and a reply can tick several.
-- **Does a thread that's closed as unresolved, with nothing left, still name the blocking replies?**
-  Its screen names them only once it's reopened, since none can be withdrawn before that.
 
 ## Rules that must always hold
 1. A candidate remains exactly when no standing reply excludes it.
@@ -21,7 +19,7 @@ The brief doesn't settle these. Each says what the app does today.
 3. A thread closes as identified only if exactly one candidate remains at that moment, and that
    candidate is the answer.
 4. When nothing is left, the thread names each reply whose withdrawal alone would restore a
-   candidate, and no other.
+   candidate, and no other, even once it's closed as unresolved.
 5. Only a bander or a head bander can rule a candidate out, and only in their own name.
 6. Nobody rewrites or removes a reply, and a withdrawn reply stays withdrawn.
 7. A closed thread's record, candidates, replies, photos and outcome don't change until it's

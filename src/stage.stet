@@ -11,8 +11,7 @@ pub table Stage | title: Str {
   unresolved    | "Unresolved"
 }
 
-// The page names the blocking replies only at `nothing_left`, and offers to close only at
-// `one_left`.
+// The page chooses its banner by this, and offers to close as identified only at `one_left`.
 pub spec fn is_stage_of(stage: Stage, post: Thread) -> Bool {
   is_open = post.status is :open
   (stage is :nothing_left) == (is_open and is_nothing_left(post))

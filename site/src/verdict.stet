@@ -47,9 +47,18 @@ view Closed(post: ShownThread) {
       </hgroup>
     } else {
       <Icon name={icons.archive}/>
-      <hgroup><h2>"Closed as unresolved"</h2><p>"The reason is in the discussion."</p></hgroup>
+      <hgroup>
+        <h2>"Closed as unresolved"</h2>
+        <p>"The reason is in the discussion."</p>
+        if not post.blockers.is_empty() {
+          <p>
+            "Nothing is left. Each reply below would restore a candidate if it alone were withdrawn, which takes reopening the thread."
+          </p>
+        }
+      </hgroup>
     }
     if post.allowed.has(:reopen) { <ReopenButton post={post}/> }
+    <Blockers post={post}/>
   </div>
 }
 
@@ -82,10 +91,14 @@ view NothingLeft(post: ShownThread) {
         }
       </p>
     </hgroup>
-    <ul>
-      for reply in post.replies if post.blockers.has(reply.position) { <Blocker reply={reply}/> }
-    </ul>
+    <Blockers post={post}/>
   </div>
+}
+
+view Blockers(post: ShownThread) {
+  <ul>
+    for reply in post.replies if post.blockers.has(reply.position) { <Blocker reply={reply}/> }
+  </ul>
 }
 
 view Blocker(reply: ShownReply) {
