@@ -95,3 +95,26 @@ test "deleting a thread takes its history too" with scenarios {
     expect stored_rows("events").is_empty()
   })
 }
+
+test "a bird that's been ruled out can't come back under a name that reads the same"
+    with scenarios {
+  play(() => {
+    Station { ann, bo, .. } = open_station()
+    swainsons = Candidate { species: "Swainson's Thrush" }
+    id = ann.send(Server.asking.ask(empid(), [swainsons, least]))
+    exclude(bo, id, [swainsons, least])
+
+    // A phone types the first, and a paste from a web page or a PDF can give the others.
+    again = Candidate {
+      species: each(
+        "Swainson’s Thrush",
+        "Swainson's\u{a0}Thrush",
+        "Least  Flycatcher",
+        "LEFL\u{a0}",
+      ),
+    }
+
+    expect ann.send(Server.amending.add_candidate(id, again)) fails e
+      and e.message.contains("is already on the list")
+  })
+}

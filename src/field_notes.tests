@@ -46,3 +46,21 @@ test "the notes count identified threads, and quote their standing replies"
     expect tom.send(Server.field_notes.about("Dodo")) fails e and e.kind is :not_found
   })
 }
+
+test "a species has one page of notes, however its apostrophe was typed" with scenarios {
+  play(() => {
+    Station { ann, bo, .. } = open_station()
+    for answer in [
+      Candidate { species: "Baird's Sparrow" },
+      Candidate { species: "Baird’s Sparrow" },
+    ] {
+      id = ann.send(Server.asking.ask(empid(), [copy answer, willow]))
+      exclude(bo, id, [willow])
+      close(ann, id)
+    }
+
+    expect ann.send(Server.field_notes.index()).map(it => (it.identified, it.ruled_out))
+      == [(2, 0), (0, 2)]
+    expect ann.send(Server.field_notes.about("Baird’s Sparrow")).specimens.size == 2
+  })
+}
