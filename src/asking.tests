@@ -1,6 +1,7 @@
 import extra/data_table { Query }
 import server/scenarios { anonymous, kill, start }
 import ../share/candidate { Species }
+import ../share/checklist
 import ./account { joined }
 import ./main { play }
 import ./station { seen_by }
@@ -67,4 +68,53 @@ test "a code or a name from the checklist is saved as the checklist has it" with
     id = ann.send(Server.asking.ask(empid(), typed.map(species => Candidate { species })))
     expect seen_by(ann, id).candidates == [least, willow, Candidate { species: "Empidonax sp." }]
   })
+}
+
+// ## Names that read the same
+// The claim on `check_candidates` shares `is_same` with the code, so these tests judge that.
+
+fn named(typed: Str) -> Candidate { Candidate { species: Text(typed) } }
+
+// Returns `name` with each of Unicode's spaces and invisible characters, and each kind of
+// apostrophe and hyphen.
+fn retypings(name: Str) -> List<Text> {
+  var typed: List<Text> = [unicode.upper(name), unicode.nfd(name), name.replace(" ", "  ")]
+  for code in 0..0xE0200 {
+    c = Char.of(code) else continue
+    if c.is_space() { typed.extend([name.replace(" ", "{c}"), "{c}{name}{c}"]) }
+    if unicode.is_default_ignorable(c) { typed.extend([name.replace("a", "a{c}"), "{c} {name}"]) }
+  }
+
+  for apostrophe in "‘’ʼ´`′".chars { typed.push(name.replace("'", "{apostrophe}")) }
+  for hyphen in "‐‑‒–—−".chars { typed.push(name.replace("-", "{hyphen}")) }
+  typed
+}
+
+test "however a name is retyped, it isn't listed twice" {
+  name = each("Bicknell's Thrush", "Gray-cheeked Thrush", "Rüppell's Black-cap Warbler")
+  for typed in retypings(name) {
+    // A thread may have the name just as it was typed, from an earlier release.
+    expect check_candidates([named(typed), named(name)]) fails _
+    expect check_candidates([named(name).tidied(), named(typed).tidied()]) fails _
+  }
+}
+
+test "however a name or a code from the checklist is retyped, it's saved as the checklist has it" {
+  (name, saved) = each(
+    ("Bicknell's Thrush", "Bicknell's Thrush"),
+    ("Gray-cheeked Thrush", "Gray-cheeked Thrush"),
+    ("cawa", "Canada Warbler"),
+  )
+  for typed in retypings(name) { expect named(typed).tidied() == named(saved) }
+}
+
+test "names that read differently are all kept apart" {
+  names = checklist.search("").map(it => copy it.1)
+    + ["Rüppell's Warbler", "Ruppell's Warbler", "鶯", "鴨"]
+  for i, name in names {
+    expect named(name).tidied() == named(name)
+    for other in names[..i] {
+      expect check_candidates([named(other), named(name)]) succeeds
+    }
+  }
 }
