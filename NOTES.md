@@ -47,7 +47,8 @@ Everyone who is signed in reads every thread. "The asker" is whoever posted it, 
 | Invite people, give roles and disable accounts | | | | yes |
 
 - A candidate is a species, with or without an age. Two that would read the same, apart from case,
-  count as one. A name or a four-letter code from the checklist is saved as the checklist's name.
+  count as one, whatever spaces, invisible characters, apostrophes or hyphens they were typed with.
+  The field notes and the search go by that too. A name or a four-letter code from the checklist is saved as the checklist's name.
 - A bird can't have been caught on a day that hasn't yet begun anywhere on Earth.
 - A reply may exclude a candidate that's already out, or the last one left. A thread takes up to 200
   replies.

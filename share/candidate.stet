@@ -1,4 +1,5 @@
 // What a bird might have been.
+import unicode
 import ./checklist
 
 pub const min_candidates = 2
@@ -25,8 +26,8 @@ pub fn Candidate.label(self) -> Text {
 
 // One spelling for each species keeps it from being listed twice, and makes it easy to search for.
 pub fn Candidate.tidied(self) -> Candidate {
-  typed = Text(@species.trim())
-  Candidate { species: Species.of(checklist.name_for(typed) else typed) else @species, age: @age }
+  name = checklist.name_for(@species) else Text(unicode.trim(@species))
+  Candidate { species: Species.of(name) else panic("a tidied name is still a name"), age: @age }
 }
 
 pub fn labels(candidates: [Candidate]) -> List<Text> { candidates.map(one => one.label()) }

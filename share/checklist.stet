@@ -1,11 +1,13 @@
 // Species that North American stations often handle, with their four-letter codes. The forms
 // suggest these, and any other name can be typed.
 import text_search
+import ./spelling
 
 // The checklist's name for what was typed, if that's one of its names or codes.
 pub fn name_for(typed: Str) -> Text? {
+  wanted = spelling.plain(typed)
   found = try species.first_where(((code, name)) => {
-    text_search.equals_no_case(code, typed) or text_search.equals_no_case(name, typed)
+    text_search.equals_no_case(code, wanted) or text_search.equals_no_case(name, wanted)
   })
 
   copy found.1
@@ -13,9 +15,10 @@ pub fn name_for(typed: Str) -> Text? {
 
 // Returns the codes and names that have `typed` in them, with a matching code first.
 pub fn search(typed: Str) -> List<(Text, Text)> {
+  wanted = spelling.plain(typed)
   species
-    .filter(((code, name)) => text_search.contains("{code} {name}", typed))
-    .sorted_by(((code, _)) => if text_search.equals_no_case(code, typed) { 0 } else { 1 })
+    .filter(((code, name)) => text_search.contains("{code} {name}", wanted))
+    .sorted_by(((code, _)) => if text_search.equals_no_case(code, wanted) { 0 } else { 1 })
 }
 
 const species: List<(Text, Text)> = [

@@ -30,7 +30,7 @@ export mutation correct(
 export mutation add_candidate(user: User, edit db: State, edit tx: Tx, id: Text, added: Candidate) {
   var post = access.thread_for(db, user, id, :add_candidate)
   post.candidates.push(added.tidied())
-  asking.check_candidates(post.candidates)
+  asking.check_candidates(post.candidates, kept_count: post.candidates.size - 1)
   db.threads.put(id, post)
   history.record(edit db, tx, id, :added(added.tidied()))
 }
@@ -48,7 +48,7 @@ export mutation remove_candidate(
   }
 
   post.candidates.retain(one => one != removed)
-  asking.check_candidates(post.candidates)
+  asking.check_candidates(post.candidates, kept_count: post.candidates.size)
   db.threads.put(id, post)
   history.record(edit db, tx, id, :took_off(removed))
 }

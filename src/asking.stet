@@ -1,10 +1,10 @@
 // Posting a puzzling bird.
 import calls
 import time
-import unicode
 import server/backend { Tx, User }
 import ../share/bird { Bird }
 import ../share/candidate { Candidate, max_candidates, min_candidates }
+import ../share/spelling
 import ./state { State }
 import ./thread { Thread }
 
@@ -31,17 +31,16 @@ pub fn check_date(bird: Bird, now: Moment) {
   }
 }
 
-pub fn check_candidates(candidates: [Candidate]) {
+// The first `kept_count` were on the list before. Two of those that only read the same are let off,
+// since a thread that an earlier release saved with them could otherwise never change its list.
+pub fn check_candidates(candidates: [Candidate], kept_count: Int = 0) {
   claim succeeds
     == (2 <= candidates.size <= 16 and every i in 0..candidates.size {
-      every j in 0..i { not is_same(candidates[j], candidates[i]) }
+      every j in 0..i {
+        candidates[i] != candidates[j]
+          and (i < kept_count or not is_same(candidates[j], candidates[i]))
+      }
     })
-
-  claim if succeeds {
-    every i in 0..candidates.size {
-      every j in 0..i { candidates[i] != candidates[j] }
-    }
-  }
 
   if candidates.size < min_candidates {
     fail calls.invalid("List at least two candidates, so that there's something to rule out.")
@@ -52,7 +51,8 @@ pub fn check_candidates(candidates: [Candidate]) {
   }
 
   for i, one in candidates {
-    if candidates[..i].any(earlier => is_same(earlier, one)) {
+    is_new = i >= kept_count
+    if candidates[..i].any(earlier => earlier == one or (is_new and is_same(earlier, one))) {
       fail calls.invalid("{one.label()} is already on the list.")
     }
   }
@@ -60,5 +60,5 @@ pub fn check_candidates(candidates: [Candidate]) {
 
 // This goes by what people would read, since an age can also be typed as part of a name.
 fn is_same(a: Candidate, b: Candidate) -> Bool {
-  unicode.name_key(a.label()) == unicode.name_key(b.label())
+  spelling.key(a.label()) == spelling.key(b.label())
 }

@@ -1,3 +1,4 @@
+import unicode
 import extra/data_table { Query }
 import server/scenarios { anonymous, kill, start }
 import ../share/candidate { Species }
@@ -116,5 +117,18 @@ test "names that read differently are all kept apart" {
     for other in names[..i] {
       expect check_candidates([named(other), named(name)]) succeeds
     }
+  }
+}
+
+test "a thread that already has two names that read the same can still take another" {
+  listed = [named("Baird's Sparrow"), named("Baird’s Sparrow")]
+  expect check_candidates(listed + [least], kept_count: 2) succeeds
+  expect check_candidates(listed + [named("Baird‘s Sparrow")], kept_count: 2) fails _
+}
+
+test "tidying leaves something of any name" {
+  for code in 0..0x10000 {
+    species = Species.of("{Char.of(code) else continue}") else continue
+    expect not Candidate { species }.tidied().species.is_blank()
   }
 }

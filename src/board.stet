@@ -4,6 +4,7 @@ import text_search
 import extra/data_table { Query, ServerPage }
 import server/backend { User }
 import ../share/candidate { labels }
+import ../share/spelling
 import ./access
 import ./account { name_of }
 import ./elimination
@@ -42,7 +43,8 @@ fn summarize(db: State, id: Str, post: Thread) -> Summary {
 }
 
 export query list(user: User, db: State, query: Query) -> ServerPage<Summary> {
-  (words, stages) = (query.search_words(), query.filter_values("stage"))
+  (words, stages) =
+    (Query { search: spelling.plain(query.search) }.search_words(), query.filter_values("stage"))
   var found = List<Summary>()
   for row in access.all_threads(db, user) {
     post = row.value()
@@ -67,7 +69,8 @@ fn has_words(db: State, post: Thread, words: [Text]) -> Bool {
   (about, species) = (post.bird, labels(post.candidates).join(" "))
   text =
     "{about.title} {about.band_number} {about.description} {species} {name_of(db, post.asker_id)}"
-  words.all(word => text_search.contains(text, word))
+  plain = spelling.plain(text)
+  words.all(word => text_search.contains(plain, word))
 }
 
 // Why a thread is waiting for someone, most pressing first.

@@ -97,3 +97,11 @@ test "a new station says that it has no threads" with scenarios, test_tabs {
     expect joined("ann").open_tab("/").is_visible("Nobody has posted a bird yet.")
   })
 }
+
+test "a search finds a name, whichever apostrophe either was typed with" with scenarios {
+  play(() => {
+    ann = joined("ann")
+    _ = post_titled(ann, each("Baird's?", "Baird’s?"))
+    expect ann.send(Server.board.list(Query { search: each("baird's", "baird’s") })).total == 1
+  })
+}

@@ -3,11 +3,11 @@
 import calls
 import fields
 import time
-import unicode
 import server/backend { User }
 import ../share/bird { Grams, Millimeters }
 import ../share/candidate { Candidate, labels }
 import ../share/evidence { Evidence }
+import ../share/spelling
 import ./access
 import ./account { name_of }
 import ./state { State }
@@ -45,7 +45,7 @@ pub data Lesson {
 
 pub data Notes { specimens: List<Specimen> = [], lessons: List<Lesson> = [] }
 
-fn species_key(one: Candidate) -> Text { unicode.name_key(one.species) }
+fn species_key(one: Candidate) -> Text { spelling.key(one.species) }
 
 export query index(user: User, db: State) -> List<Tally> {
   var tallies = Map<Text, Tally>()
@@ -63,7 +63,7 @@ export query index(user: User, db: State) -> List<Tally> {
 
 // The newest threads come first, and lessons are grouped by their evidence.
 export query about(user: User, db: State, name: Text) -> Notes {
-  key = unicode.name_key(name)
+  key = spelling.key(name)
   var notes = Notes {}
   for row in access.all_threads(db, user).reversed() {
     (id, post) = (row.key(), row.value())
