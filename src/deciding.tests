@@ -1,13 +1,14 @@
 // A person decides from a screen, and the thread changes before their decision is saved.
 import calls { Edit }
-import test_tabs { css }
+import test_tabs { BrowserTab, css }
 import server/scenarios
 import ../share/bird { Bird }
+import ../share/candidate { Candidate }
 import ./amending
 import ./main { play }
 import ./photos { png }
 import ./remarks
-import ./samples { alder, empid, willow }
+import ./samples { alder, empid, least, willow }
 import ./station { Station, exclude, open_station, seen_by }
 
 fn lengthen_the_wing(at: Station) {
@@ -42,5 +43,76 @@ test "a thread isn't deleted with a photo and a remark that came after it was sh
     tab.click("Delete")
     expect seen_by(ann, id) succeeds
     expect tab.has_text(css("body"), "has changed since")
+  })
+}
+
+// ## Every decision, against every change
+
+type Decision = identify | give_up | set_aside | delete
+type Change = nothing | correction | new_candidate | photo | remark
+
+// A decision rests on the record and on what remains. A deletion takes everything, so it rests on
+// everything.
+table is_held(decision: Decision, change: Change) -> Bool {
+  _       | :nothing                      => false
+  _       | :correction or :new_candidate => true
+  :delete | _                             => true
+  _       | :photo or :remark             => false
+}
+
+// Goes up to the last press, and returns the button for that.
+fn prepare(tab: BrowserTab, decision: Decision) -> Text {
+  match decision {
+    :identify => "Close as identified"
+    :give_up => {
+      tab.click("More")
+      tab.click("Close as unresolved")
+      tab.type("Why it can't be settled", "Stuck.")
+      "Close thread"
+    }
+    :set_aside => {
+      tab.click("Set aside reply 1")
+      tab.type("Tell bo why", "The wing fits.")
+      "Set aside"
+    }
+    :delete => {
+      tab.click("More")
+      tab.click("Delete thread")
+      "Delete"
+    }
+  }
+}
+
+fn make(at: Station, change: Change) {
+  match change {
+    :nothing => {}
+    :correction => lengthen_the_wing(at)
+    :new_candidate =>
+      at.cy.send(Server.amending.add_candidate(at.id, Candidate { ..least, age: :hy }))
+    :photo => at.ann.send(Server.photos.add(at.id, png()))
+    :remark => at.tom.send(Server.remarks.add(at.id, "Odd."))
+  }
+}
+
+fn was_saved(at: Station) -> Bool {
+  shown = seen_by(at.ann, at.id) catch error { return error.kind is :not_found }
+  shown.events.any(it => it.actor == "hana")
+}
+
+test "a decision that's on its way is refused just when what it rests on changes"
+    with scenarios, test_tabs {
+  set_time_limit(2m)
+  (decision, change) = (each(Decision.all), each(Change.all))
+  play(() => {
+    at = open_station()
+    if decision is not :delete { exclude(at.bo, at.id, [willow, alder]) }
+    tab = at.hana.open_tab("/threads/{at.id}")
+    button = prepare(tab, decision)
+    tab.set_network(:late_request(5s))
+    tab.click(button)
+    make(at, change)
+    tab.set_network(:ok)
+    scenarios.wait(8s)
+    expect was_saved(at) == not is_held(decision, change)
   })
 }
