@@ -55,9 +55,9 @@ Everyone who is signed in reads every thread. "The asker" is whoever posted it, 
 - A reply still stands if its author is later made a trainee or disabled.
 - A correction doesn't withdraw any reply. The thread shows what was changed, and marks the replies
   that were written before it.
-- A reply is refused if the record has been corrected since its author saw it. A withdrawal or a
-  closing is refused if what it would do has changed since it was shown. The person can then look,
-  and press again.
+- A reply, a withdrawal or a closing is refused if the record has been corrected since it was shown.
+  So is a withdrawal or a closing if what remains has changed, and a deletion if anything has been
+  added to the history. The person can then look, and press again.
 - An open thread can be closed as unresolved, whatever remains. That takes a reason, and so does
   reopening.
 - A closed thread has to be reopened before it can be deleted. Deleting a thread takes its photos

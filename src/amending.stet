@@ -1,5 +1,5 @@
 // Changing a thread after it's posted: its record, its list of candidates, or deleting it.
-import calls { Edit }
+import calls { Edit, Seen }
 import server/backend { Tx, User }
 import ../share/bird { Bird }
 import ../share/candidate { Candidate }
@@ -53,8 +53,20 @@ export mutation remove_candidate(
   history.record(edit db, tx, id, :took_off(removed))
 }
 
-export mutation delete(user: User, edit db: State, id: Text) {
+// What deleting a thread would take. Whatever is added to a thread is entered in its history.
+pub data Contents { id: Text, event_count: Int }
+
+pub fn contents_of(db: State, id: Str) -> Contents {
+  Contents { id, event_count: db.events.count_under(id) }
+}
+
+export mutation delete(user: User, edit db: State, seen: Seen<Contents>) {
+  id = seen.value.id
   _ = access.thread_for(db, user, id, :delete)
+  seen.check_unchanged(
+    contents_of(db, id),
+    "The thread has just changed. Check it, and delete it again.",
+  )
   db.threads.remove(id)
   _ = db.events.remove_range(:under(id))
   _ = db.photos.remove_range(:under(id))

@@ -4,7 +4,7 @@ import ./main { play }
 import ./remarks
 import ./replies
 import ./samples { alder, date_of, empid, least, willow }
-import ./station { Station, exclude, open_station, seen_by, take_back }
+import ./station { Station, contents, exclude, open_station, seen_by, take_back }
 
 const dusky = Candidate { species: "Dusky Flycatcher" }
 
@@ -79,8 +79,8 @@ test "even a withdrawn reply keeps the candidates and the thread in place" with 
     exclude(bo, id, [willow])
     take_back(bo, id, 0)
     expect ann.send(Server.amending.remove_candidate(id, alder)) fails e and e.kind is :forbidden
-    expect ann.send(Server.amending.delete(id)) fails e and e.kind is :forbidden
-    expect hana.send(Server.amending.delete(id)) fails e and e.kind is :forbidden
+    expect ann.send(Server.amending.delete(contents(ann, id))) fails e and e.kind is :forbidden
+    expect hana.send(Server.amending.delete(contents(ann, id))) fails e and e.kind is :forbidden
   })
 }
 
@@ -89,8 +89,8 @@ test "deleting a thread takes its history too" with scenarios {
     Station { ann, tom, bo, hana, id, .. } = open_station()
     tom.send(Server.remarks.add(id, "Wrong station?"))
     expect stored_rows("events").size == 1
-    expect bo.send(Server.amending.delete(id)) fails e and e.kind is :forbidden
-    (if each(true, false) { ann } else { hana }).send(Server.amending.delete(id))
+    expect bo.send(Server.amending.delete(contents(ann, id))) fails e and e.kind is :forbidden
+    (if each(true, false) { ann } else { hana }).send(Server.amending.delete(contents(ann, id)))
     expect seen_by(tom, id) fails e and e.kind is :not_found
     expect stored_rows("events").is_empty()
   })

@@ -1,6 +1,7 @@
 // Closing a thread, and opening it again.
 import calls { Seen }
 import server/backend { Tx, User }
+import ../share/bird { Bird }
 import ../share/candidate { Candidate }
 import ../share/evidence { Reason }
 import ./access
@@ -11,10 +12,15 @@ import ./thread { Thread }
 
 // Where a thread stood when someone chose to close or reopen it. With `times_reopened`, a call that
 // arrives late can't undo what has been decided since.
-pub data Outlook { id: Text, remaining: List<Candidate>, times_reopened: Int }
+pub data Outlook { id: Text, bird: Bird, remaining: List<Candidate>, times_reopened: Int }
 
 pub fn outlook_of(id: Str, post: Thread) -> Outlook {
-  Outlook { id, remaining: elimination.remaining(post), times_reopened: post.times_reopened }
+  Outlook {
+    id,
+    bird: post.bird,
+    remaining: elimination.remaining(post),
+    times_reopened: post.times_reopened,
+  }
 }
 
 const changed = "The thread has just changed. Check where it stands, and press again."
@@ -28,12 +34,14 @@ export mutation identify(user: User, edit db: State, edit tx: Tx, seen: Seen<Out
       and shown == outlook_of(shown.id, was)
       and any one in was.candidates { elimination.is_only_one_left(was, one) })
 
-  // Nobody closes a thread as a bird that they didn't see as the only one left.
+  // Nobody closes a thread as a bird that they didn't see as the only one left, or on a record that
+  // they didn't see.
   claim if succeeds {
     db.threads.differs_only_at(old db.threads, shown.id)
       and db.threads.row(shown.id) is some(now)
       and now.status is :identified(saved)
       and shown.remaining == [saved]
+      and shown.bird == now.bird
   }
 
   id = seen.value.id

@@ -116,3 +116,22 @@ test "a decision that's on its way is refused just when what it rests on changes
     expect was_saved(at) == not is_held(decision, change)
   })
 }
+
+test "one that's made after the change has been drawn is held once, and then goes through"
+    with scenarios, test_tabs {
+  decision = each(Decision.all)
+  play(() => {
+    at = open_station()
+    if decision is not :delete { exclude(at.bo, at.id, [willow, alder]) }
+    tab = at.hana.open_tab("/threads/{at.id}")
+    button = prepare(tab, decision)
+    make(at, :correction)
+    scenarios.wait(5s)
+    tab.click(button)
+    expect not was_saved(at)
+
+    // A confirmation closes when it's answered.
+    tab.click(if decision is :delete { prepare(tab, decision) } else { button })
+    expect was_saved(at)
+  })
+}

@@ -6,7 +6,7 @@ import extra/data_table { Query }
 import server/scenarios { TestClient, kill, start }
 import ../share/bird { Bird }
 import ../share/candidate { Candidate }
-import ./amending
+import ./amending { Contents }
 import ./asking
 import ./board
 import ./closing { Outlook }
@@ -127,8 +127,10 @@ fn Topic.effect(self, position: Int) -> Effect {
 }
 
 fn Topic.outlook(self) -> Outlook {
-  Outlook { id: @id, remaining: candidates(@left()), times_reopened: @times_reopened }
+  Outlook { id: @id, bird: @bird, remaining: candidates(@left()), times_reopened: @times_reopened }
 }
+
+fn Topic.contents(self) -> Contents { Contents { id: @id, event_count: @history.size } }
 
 fn Topic.permits(self, who: Person, role: Role, deed: Deed) -> Bool {
   (is_open, is_asker) = (@status is :open, who == @asker)
@@ -248,14 +250,15 @@ fn send(by: TestClient, topic: Topic, deed: Deed) {
     :reply(a, b) => {
       by.send(Server.replies.rule_out(id, Seen.of(topic.bird), candidates([a, b]), :bill, "Wide."))
     }
-    :withdraw(i) => by.send(Server.replies.withdraw(Seen.of(topic.effect(i)), "Unsure."))
+    :withdraw(i) =>
+      by.send(Server.replies.withdraw(Seen.of(topic.effect(i)), Seen.of(topic.bird), "Unsure."))
     :identify => by.send(Server.closing.identify(seen))
     :give_up => by.send(Server.closing.give_up(seen, "Stuck."))
     :reopen => by.send(Server.closing.reopen(seen, "Again."))
     :add(pick) => by.send(Server.amending.add_candidate(id, pick.candidate()))
     :take_off(pick) => by.send(Server.amending.remove_candidate(id, pick.candidate()))
     :correct => _ = by.send(Server.amending.correct(id, Edit.of(topic.bird, topic.corrected())))
-    :delete => by.send(Server.amending.delete(id))
+    :delete => by.send(Server.amending.delete(Seen.of(topic.contents())))
     :add_photo => by.send(Server.photos.add(id, png()))
     :remove_photo => {
       photo_id = if topic.photo_count == 0 { "none" } else { copy seen_by(by, id).photo_ids[0] }
@@ -280,6 +283,7 @@ fn expect_same_thread(shown: ShownThread, topic: Topic) {
   expect shown.blockers == topic.named()
   expect shown.status == topic.status and shown.stage.name == topic.stage_name()
   expect shown.outlook == topic.outlook() and shown.photo_ids.size == topic.photo_count
+  expect shown.contents == topic.contents()
   expect shown.events.map(it => (copy it.actor, copy it.what)) == topic.history
 }
 

@@ -4,7 +4,7 @@ import server/scenarios { anonymous, stored_rows }
 import ./amending
 import ./closing
 import ./main { play }
-import ./station { Station, open_station, outlook, seen_by }
+import ./station { Station, contents, open_station, outlook, seen_by }
 
 // This is a picture of one pixel.
 fn png_bytes() -> List<u8> {
@@ -53,7 +53,7 @@ test "deleting a thread takes its photos" with scenarios {
     Station { ann, id, .. } = open_station()
     ann.send(Server.photos.add(id, png()))
     expect stored_rows("photos").size == 1
-    ann.send(Server.amending.delete(id))
+    ann.send(Server.amending.delete(contents(ann, id)))
     expect stored_rows("photos").is_empty()
   })
 }

@@ -9,7 +9,7 @@ import ./main { play }
 import ./photos { png }
 import ./replies
 import ./samples { alder, empid, least, willow }
-import ./station { Station, exclude, open_station, outlook, seen_by }
+import ./station { Station, contents, exclude, open_station, outlook, seen_by }
 
 fn race(scene: fn(Station)) { simulate(only: [], () => play(() => scene(open_station()))) }
 
@@ -24,8 +24,12 @@ test "two people who both clear a contradiction take out one reply between them"
     exclude(at.cy, at.id, [alder])
     shown = seen_by(at.hana, at.id)
     ended = statuses([
-      at.hana.new_call(Server.replies.withdraw(Seen.of(shown.replies[0].effect), "Unsure.")),
-      at.cy.new_call(Server.replies.withdraw(Seen.of(shown.replies[1].effect), "")),
+      at.hana.new_call(
+        Server.replies.withdraw(Seen.of(shown.replies[0].effect), Seen.of(shown.bird), "Unsure.")
+      ),
+      at.cy.new_call(
+        Server.replies.withdraw(Seen.of(shown.replies[1].effect), Seen.of(shown.bird), "")
+      ),
     ])
 
     expect ended.sorted() == [200, 400]
@@ -40,7 +44,7 @@ test "a first reply isn't lost to a deletion, or left excluding what's been take
   is_deletion = each(true, false)
   race(at => {
     undoing = if is_deletion {
-      Server.amending.delete(at.id)
+      Server.amending.delete(contents(at.ann, at.id))
     } else {
       Server.amending.remove_candidate(at.id, alder)
     }

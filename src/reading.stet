@@ -6,6 +6,8 @@ import ../share/evidence { Evidence }
 import ./access
 import ./access { Action }
 import ./account { name_of }
+import ./amending
+import ./amending { Contents }
 import ./closing
 import ./closing { Outlook }
 import ./elimination
@@ -54,6 +56,7 @@ pub data ShownThread {
   status: Status,
   stage: Stage,
   outlook: Outlook,
+  contents: Contents,
   allowed: List<Action>,
 }
 
@@ -140,6 +143,7 @@ export query one(user: User, db: State, id: Text) -> ShownThread {
     status: post.status,
     stage: stage_of(post),
     outlook: closing.outlook_of(id, post),
+    contents: amending.contents_of(db, id),
     allowed: access.allowed(user, post),
   }
 }

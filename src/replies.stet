@@ -13,6 +13,8 @@ import ./thread { Reply, Thread, Withdrawal }
 // Every reply is in its thread's row, so this keeps that row a reasonable size.
 const max_replies = 200
 
+const just_corrected = "The bird's record was just corrected. Check it, and send again."
+
 // `seen` is the record that the bander reasoned from.
 export mutation rule_out(
   user: User,
@@ -46,7 +48,7 @@ export mutation rule_out(
   }
 
   var post = access.thread_for(db, user, id, :rule_out)
-  seen.check_unchanged(post.bird, "The bird's record was just corrected. Check it, and send again.")
+  seen.check_unchanged(post.bird, just_corrected)
   if excludes.is_empty() {
     fail calls.invalid("Tick at least one candidate to rule out.")
   }
@@ -81,13 +83,22 @@ pub fn effect_of_withdrawing(id: Str, post: Thread, position: Int) -> Effect {
 }
 
 // When a head bander withdraws someone else's reply, the page calls that setting it aside.
-export mutation withdraw(user: User, edit db: State, edit tx: Tx, seen: Seen<Effect>, note: Note) {
+// `record` is what they judged the reply against.
+export mutation withdraw(
+  user: User,
+  edit db: State,
+  edit tx: Tx,
+  seen: Seen<Effect>,
+  record: Seen<Bird>,
+  note: Note,
+) {
   spec chosen = seen.value
   claim succeeds
     == ((old db).threads.row(chosen.id) is some(was)
       and was.replies.get(chosen.position) is some(target)
       and access.may_withdraw(user, was, target)
       and chosen == effect_of_withdrawing(chosen.id, was, chosen.position)
+      and record.value == was.bird
       and (user.id == target.author_id or not note.is_blank()))
 
   // Only that reply is withdrawn, and what then remains is just what the person was told.
@@ -104,6 +115,7 @@ export mutation withdraw(user: User, edit db: State, edit tx: Tx, seen: Seen<Eff
 
   (id, position) = (seen.value.id, seen.value.position)
   var post = access.thread_to_withdraw_from(db, user, id, position)
+  record.check_unchanged(post.bird, just_corrected)
   seen.check_unchanged(
     effect_of_withdrawing(id, post, position),
     "What remains has just changed. Check what this would restore, and press again.",

@@ -1,7 +1,7 @@
 import server/scenarios { anonymous }
 import ./main { play }
 import ./people { invited }
-import ./samples { alder, least, willow }
+import ./samples { alder, empid, least, willow }
 import ./station { Station, exclude, open_station, seen_by, take_back }
 
 test "a thread shows what remains, and who excluded the rest" with scenarios {
@@ -82,8 +82,9 @@ test "a made-up position is refused" with scenarios {
   play(() => {
     Station { hana, id, .. } = open_station()
     made_up = Effect { id, position: each(-1, 0, Int.max_value()), remaining: [], restores: [] }
-    expect hana.send(Server.replies.withdraw(Seen.of(made_up), "Why not?")) fails e
-      and e.kind is :not_found
+    expect hana.send(
+      Server.replies.withdraw(Seen.of(made_up), Seen.of(empid()), "Why not?")
+    ) fails e and e.kind is :not_found
   })
 }
 
@@ -107,7 +108,8 @@ test "a disabled bander's reply stands, in their name, until it's set aside" wit
     exclude(di, id, [willow])
     effect = Seen.of(seen_by(di, id).replies[0].effect)
     hana.send(Server.people.set_disabled(di_id, true))
-    expect di.send(Server.replies.withdraw(effect, "")) fails e and e.kind is :signed_out
+    expect di.send(Server.replies.withdraw(effect, Seen.of(empid()), "")) fails e
+      and e.kind is :signed_out
     shown = seen_by(ann, id)
     expect shown.remaining == [least, alder] and shown.replies[0].author == "di"
     take_back(hana, id, 0)
@@ -124,8 +126,9 @@ test "a reply isn't set aside unseen once someone else has cleared the way" with
     expect stale.blockers == [0, 1]
 
     take_back(cy, id, 1)
-    expect hana.send(Server.replies.withdraw(Seen.of(stale.replies[0].effect), "Unsure.")) fails e
-      and e.message.contains("What remains has just changed")
+    expect hana.send(
+      Server.replies.withdraw(Seen.of(stale.replies[0].effect), Seen.of(empid()), "Unsure.")
+    ) fails e and e.message.contains("What remains has just changed")
     expect seen_by(hana, id).remaining == [alder] and seen_by(hana, id).blockers.is_empty()
   })
 }

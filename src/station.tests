@@ -4,6 +4,7 @@ import server/scenarios { TestClient }
 import ../share/candidate { Candidate }
 import ../share/evidence { Evidence }
 import ./account { joined }
+import ./amending { Contents }
 import ./asking
 import ./closing { Outlook }
 import ./people { invited }
@@ -48,8 +49,11 @@ pub fn exclude(
 }
 
 pub fn take_back(who: TestClient, id: Str, position: Int, note: Literal = "It was a young bird.") {
-  seen = Seen.of(seen_by(who, id).replies[position].effect)
-  who.send(Server.replies.withdraw(seen, Text(note)))
+  shown = seen_by(who, id)
+  seen = Seen.of(shown.replies[position].effect)
+  who.send(Server.replies.withdraw(seen, Seen.of(shown.bird), Text(note)))
 }
 
 pub fn outlook(who: TestClient, id: Str) -> Seen<Outlook> { Seen.of(seen_by(who, id).outlook) }
+
+pub fn contents(who: TestClient, id: Str) -> Seen<Contents> { Seen.of(seen_by(who, id).contents) }

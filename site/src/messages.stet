@@ -2,11 +2,12 @@
 import avatar { Avatar }
 import widgets/dialog
 import widgets/relative_time { RelativeTime }
+import ../../share/bird { Bird }
 import ../../src/reading { ShownEvent, ShownReply }
 import ../../src/remarks
 import ./withdrawing { WithdrawButton }
 
-pub view ReplyCard(reply: ShownReply) {
+pub view ReplyCard(reply: ShownReply, record: Bird) {
   live number = reply.position + 1
 
   <article
@@ -21,7 +22,9 @@ pub view ReplyCard(reply: ShownReply) {
         </span>
       }
       <small class="muted">"Reply {@number}"</small>
-      if reply.may_withdraw { <WithdrawButton reply={reply} class="ghost small"/> }
+      if reply.may_withdraw {
+        <WithdrawButton reply={reply} record={record} class="ghost small"/>
+      }
     </Byline>
     <p class="row excludes">
       <span class="muted">

@@ -15,11 +15,12 @@ type Opened = nothing | correction | giving_up
 
 pub view ThreadMenu(post: ShownThread) {
   var opened = Opened.nothing
-  live decision = calls.deciding_on(post.outlook)
+  live closure = calls.deciding_on(post.outlook)
+  live deletion = calls.deciding_on(post.contents)
 
   fn delete() {
     if await dialog.confirm("Delete this thread?", accept: "Delete", is_destructive: true) {
-      await Server.amending.delete(post.id)
+      await Server.amending.delete(@deletion.seen)
       router.replace("/")
     }
   }
@@ -45,7 +46,7 @@ pub view ThreadMenu(post: ShownThread) {
     <TitledDialog title="Close as unresolved?" on.close={@opened = :nothing}>
       <form
         on.submit={
-          await Server.closing.give_up(@decision.seen, form)
+          await Server.closing.give_up(@closure.seen, form)
           @opened = :nothing
         }
       >

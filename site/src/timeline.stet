@@ -16,7 +16,7 @@ pub view Timeline(post: ShownThread) {
 
 view Entry(post: ShownThread, entry: ShownEvent) {
   match entry.what {
-    :replied(position) => <ReplyCard reply={post.replies[position]}/>
+    :replied(position) => <ReplyCard reply={post.replies[position]} record={post.bird}/>
     :remarked(text) => <RemarkCard id={post.id} entry={entry} text={text}/>
     :withdrew(position) => <Withdrew entry={entry} reply={post.replies[position]}/>
     :removed_remark => <Line entry={entry} did="made a remark that has been removed"/>

@@ -2,6 +2,7 @@
 import calls
 import icons { Icon }
 import locale
+import ../../share/bird { Bird }
 import ../../share/candidate { labels }
 import ../../src/closing
 import ../../src/reading { ShownReply, ShownThread }
@@ -97,11 +98,13 @@ view NothingLeft(post: ShownThread) {
 
 view Blockers(post: ShownThread) {
   <ul>
-    for reply in post.replies if post.blockers.has(reply.position) { <Blocker reply={reply}/> }
+    for reply in post.replies if post.blockers.has(reply.position) {
+      <Blocker reply={reply} record={post.bird}/>
+    }
   </ul>
 }
 
-view Blocker(reply: ShownReply) {
+view Blocker(reply: ShownReply, record: Bird) {
   live number = reply.position + 1
 
   <li class="blocker">
@@ -115,6 +118,6 @@ view Blocker(reply: ShownReply) {
         <p class="status warning">"Written before the record was corrected"</p>
       }
     </div>
-    if reply.may_withdraw { <WithdrawButton reply={reply}/> }
+    if reply.may_withdraw { <WithdrawButton reply={reply} record={record}/> }
   </li>
 }

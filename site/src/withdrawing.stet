@@ -1,13 +1,15 @@
 // Withdrawing one's own reply, or setting someone else's aside.
 import calls
 import locale
+import ../../share/bird { Bird }
 import ../../share/candidate { labels }
 import ../../src/reading { ShownReply }
 import ../../src/replies { Effect }
 import ./form_dialog { DialogButtons, TextArea, TitledDialog }
 
-pub view WithdrawButton(reply: ShownReply, ...button) {
+pub view WithdrawButton(reply: ShownReply, record: Bird, ...button) {
   live decision = calls.deciding_on(reply.effect)
+  live basis = calls.deciding_on(record)
   live verb = if reply.is_mine { "Withdraw" } else { "Set aside" }
   live title = "{@verb} reply {reply.position + 1}"
   var is_asking = false
@@ -16,7 +18,7 @@ pub view WithdrawButton(reply: ShownReply, ...button) {
   if @is_asking {
     <TitledDialog title="{@title}?" on.close={@is_asking = false}>
       <p class="effect">{describe(reply.effect)}</p>
-      <form on.submit={await Server.replies.withdraw(@decision.seen, form)}>
+      <form on.submit={await Server.replies.withdraw(@decision.seen, @basis.seen, form)}>
         <TextArea
           label={if reply.is_mine { "Why, if you like" } else { "Tell {reply.author} why" }}
           name="note"
