@@ -63,6 +63,11 @@ Everyone who is signed in reads every thread. "The asker" is whoever posted it, 
 - A closed thread has to be reopened before it can be deleted. Deleting a thread takes its photos
   and remarks too.
 - Remarks exclude nothing, and can be added to a closed thread.
+- In any 24 hours, a trainee can post 100 birds, and add 600 entries to threads' histories, such as
+  remarks, photos and corrections.
+- Once a thread's history has 500 entries, only the asker and banders can add to it, and from 1,000
+  only a head bander. A removed remark still counts. None of these limits stops a reply, a
+  withdrawal or a closing.
 - A thread has up to 6 photos of up to 8 MB each, which change only while it's open. They're shown
   as they were sent, with any location that the camera saved in them. Each person can keep 1 GB of
   photos, or 2,000 of them.

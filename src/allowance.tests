@@ -1,5 +1,6 @@
 // Anyone can join, so these have one person write as much as they can.
 import calls { Edit, Seen }
+import test_tabs { css }
 import server/scenarios { TestClient }
 import ../share/bird { Bird }
 import ../share/candidate { Candidate }
@@ -12,13 +13,20 @@ import ./remarks
 import ./samples { alder, empid, least, willow }
 import ./station { Station, exclude, open_station, outlook, seen_by, take_back }
 
-test "a stranger's remarks can't bury a thread, or stop it from being settled" with scenarios {
+test "a stranger's remarks can't bury a thread, or stop it from being settled"
+    with scenarios, test_tabs {
   set_time_limit(2m)
   play(() => {
     Station { ann, tom, bo, id, .. } = open_station()
     for _ in 0..500 { tom.send(Server.remarks.add(id, "Buy my binoculars.")) }
     expect tom.send(Server.remarks.add(id, "Buy my binoculars.")) fails e
       and e.message.contains("no room")
+
+    tab = tom.open_tab("/threads/{id}")
+    tab.type("Your remark", "One more.")
+    tab.click("Add remark")
+    expect tab.has_text(css("body"), "no room") and tab.value("Your remark") == "One more."
+    tab.close()
 
     ann.send(Server.remarks.add(id, "Sorry about that."))
     exclude(bo, id, [least])
@@ -104,5 +112,18 @@ test "a trainee can post a backlog of 100 birds with all their photos in a day, 
     for _ in 0..101 { _ = bo.send(posting) }
     scenarios.wait(24h)
     _ = tom.send(posting)
+  })
+}
+
+test "a full thread can still be settled, and the head bander can reopen it" with scenarios {
+  set_time_limit(2m)
+  play(() => {
+    Station { ann, bo, hana, id, .. } = open_station()
+    expect keep_on(bo, id, :remarking).0 == 1_000
+    exclude(bo, id, [least])
+    take_back(bo, id, 0)
+    exclude(bo, id, [willow, alder])
+    ann.send(Server.closing.identify(outlook(ann, id)))
+    hana.send(Server.closing.reopen(outlook(hana, id), "Too soon."))
   })
 }

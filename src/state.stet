@@ -5,6 +5,7 @@ import server/backend_uploads { SavedFile }
 import server/members
 import server/saved_state
 import server/store
+import ./allowance
 import ./history { Event }
 import ./roles { Role }
 import ./thread { Thread }
@@ -19,12 +20,27 @@ pub type UserName = Text
 pub type State {
   // By user id. Show these to others, and not email addresses.
   pub names: store.Table<Text, UserName> = store.Table(),
-  pub threads: store.Table<Text, Thread> = store.Table(),            // by id
-  pub events: store.Table<(Text, Int), Event> = store.Table(),       // by thread and number
+  pub threads: store.Table<Text, Thread, store.InMemory, ThreadIndexes> = store.Table(),  // by id
+  // By thread and number.
+  pub events: store.Table<(Text, Int), Event, store.InMemory, EventIndexes> = store.Table(),
   pub photos: store.Table<(Text, Text), SavedFile> = store.Table(),  // by thread and photo id
 }
 
 pub State is store.Tables
+
+pub data ThreadIndexes { by_asker: store.Index<(Text, Moment)> }
+
+pub ThreadIndexes is store.Indexes<Text, Thread> {
+  fn add_keys(edit self, _id: Text, post: Thread) { @by_asker.add((post.asker_id, post.asked_at)) }
+}
+
+pub data EventIndexes { by_actor: store.Index<(Text, Moment)> }
+
+pub EventIndexes is store.Indexes<(Text, Int), Event> {
+  fn add_keys(edit self, _key: (Text, Int), event: Event) {
+    @by_actor.add((event.actor_id, event.at))
+  }
+}
 
 pub const database = saved_state.Database<State>.new()
 
@@ -193,6 +209,31 @@ pub State is saved_state.Stored {
       }),
     )
     proved require kept_history
+
+    // An honest call can reach these limits, so each has a message, and no mutation tests for it.
+    tx.guard_rule(
+      "a trainee posts only so many threads a day",
+      threads.all_changes(before.threads, (_, was, _) => {
+        was is not none or allowance.has_threads_left_today(after, tx)
+      }),
+      message: "You've posted as many birds as a trainee can in 24 hours.",
+    )
+
+    tx.guard_rule(
+      "a thread's history stays short enough to read",
+      events.all_changes(before.events, (key, was, now) => {
+        not allowance.needs_room(was, now) or allowance.has_room_in_thread(after, tx, key.0)
+      }),
+      message: "This thread has no room for that.",
+    )
+
+    tx.guard_rule(
+      "a trainee adds only so much history a day",
+      events.all_changes(before.events, (_, was, now) => {
+        not allowance.needs_room(was, now) or allowance.has_entries_left_today(after, tx)
+      }),
+      message: "You've added as much as a trainee can in 24 hours.",
+    )
   }
 
   // This runs after every change too, and a new release tests it on the rows that it starts with.
