@@ -1,7 +1,8 @@
 #!/usr/bin/env python3
 """Gives the built server the largest thread and photo that it allows, and years' worth of threads,
 and reads them back after killing it. It prints how long each read takes. A photo that's a byte too
-large is refused, and so is one more than a person may keep."""
+large is refused, and so is one more than a person may keep. No query may take long,
+however much text it's sent."""
 import contextlib
 import http.cookiejar
 import json
@@ -15,6 +16,7 @@ import urllib.request
 URL = os.environ["URL"]
 THREAD_COUNT = 2000
 MAX_PHOTOS_EACH = 2000
+MAX_SECONDS = 2  # An ordinary query takes about a hundredth of this.
 LETTER = "🐦"  # The limits count characters, and this one takes four bytes.
 opener = urllib.request.build_opener(
     urllib.request.ProxyHandler({}),
@@ -75,6 +77,23 @@ def server(folder):
         process.wait()
 
 
+def expect_quick(export, **arguments):
+    start = time.monotonic()
+    with contextlib.suppress(urllib.error.HTTPError):  # A quick refusal will do.
+        call(export, **arguments)
+    seconds = time.monotonic() - start
+    assert seconds < MAX_SECONDS, f"{export} took {seconds:.1f} s for {str(arguments)[:50]}"
+
+
+def try_costly_queries(bird):
+    # A search goes on while its words match, so first post what one trainee can in a day.
+    words = [chr(0x4E00 + i) for i in range(4000)]
+    for _ in range(100):
+        call("asking/ask", bird=bird | {"description": "".join(words)},
+             candidates=[{"species": "LEFL"}, {"species": "WIFL"}])
+    expect_quick("board/list", query={"search": " ".join(words)})
+
+
 def main(folder):
     bird = {"title": LETTER * 120, "caught_on": "2020-05-01", "description": LETTER * 4000}
     candidates = [{"species": LETTER * 58 + f"{i:02}"} for i in range(16)]
@@ -103,6 +122,7 @@ def main(folder):
         assert timed_call("board/list", query={})["total"] == THREAD_COUNT + 1
         assert timed_call("board/list", query={"search": "willow 1234."})["total"] == 1
         assert timed_call("board/overview")["waiting_count"] == 1
+        try_costly_queries(bird)
 
 
 if __name__ == "__main__":
