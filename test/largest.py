@@ -77,21 +77,39 @@ def server(folder):
         process.wait()
 
 
-def expect_quick(export, **arguments):
+def seconds_for(export, **arguments):
     start = time.monotonic()
     with contextlib.suppress(urllib.error.HTTPError):  # A quick refusal will do.
         call(export, **arguments)
-    seconds = time.monotonic() - start
-    assert seconds < MAX_SECONDS, f"{export} took {seconds:.1f} s for {str(arguments)[:50]}"
+    return time.monotonic() - start
 
 
 def try_costly_queries(bird):
-    # A search goes on while its words match, so first post what one trainee can in a day.
-    words = [chr(0x4E00 + i) for i in range(4000)]
-    for _ in range(100):
-        call("asking/ask", bird=bird | {"description": "".join(words)},
+    # A search goes on while its words match, so first post as many threads as a trainee can in a
+    # day, with all those words or with one letter over and over.
+    letters = [chr(0x4E00 + i) for i in range(4000)]
+    for description in ["".join(letters), "é" * 3999 + "x"] * 50:
+        call("asking/ask", bird=bird | {"description": description},
              candidates=[{"species": "LEFL"}, {"species": "WIFL"}])
-    expect_quick("board/list", query={"search": " ".join(words)})
+
+    texts = {
+        "words that match": " ".join(letters),
+        "words that nearly match everywhere": " ".join("e" * n + "x" for n in range(1900)),
+        "different words": " ".join(map(str, range(250_000))),
+        "one long word": "é" * 900_000,
+        "a heap of accents": "e" + "\u0301\u0316" * 450_000,
+        "different filters": ",".join(f"stage:{i:09}" for i in range(120_000)),
+    }
+    too_slow = []
+    for kind, text in texts.items():
+        seconds = {field: seconds_for("board/list", query={field: text})
+                   for field in ["search", "filter", "sort"]}
+        seconds["name"] = seconds_for("field_notes/about", name=text)
+        seconds["id"] = seconds_for("reading/one", id=text)
+        too_slow += [f"{kind} in {field}: {took:.1f} s"
+                     for field, took in seconds.items() if took > MAX_SECONDS]
+        print(f"{kind}: at most {max(seconds.values()) * 1000:.0f} ms")
+    assert not too_slow, too_slow
 
 
 def main(folder):
