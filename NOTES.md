@@ -74,5 +74,6 @@ Everyone who is signed in reads every thread. "The asker" is whoever posted it, 
 - "Waiting for you" has a thread with nothing left for those who can close it or withdraw a blocking
   reply, one with one left for those who can close it, and any other open one for each bander who
   neither posted it nor has replied.
+- A search goes by its first 200 bytes, which is about 200 letters of English.
 - The field notes draw only on identified threads, and on their standing replies.
 - People can change their own names, which needn't be unique.

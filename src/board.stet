@@ -42,9 +42,20 @@ fn summarize(db: State, id: Str, post: Thread) -> Summary {
   }
 }
 
+// Reading a query takes much longer as it grows, and each of its words is tried on every thread.
+const max_query_bytes = 200
+
+fn shortened(query: Query) -> Query {
+  Query {
+    search: spelling.plain(query.search.first_bytes(max_query_bytes)),
+    filter: query.filter.first_bytes(max_query_bytes),
+    sort: query.sort.first_bytes(max_query_bytes),
+  }
+}
+
 export query list(user: User, db: State, query: Query) -> ServerPage<Summary> {
-  (words, stages) =
-    (Query { search: spelling.plain(query.search) }.search_words(), query.filter_values("stage"))
+  wanted = shortened(query)
+  (words, stages) = (wanted.search_words(), wanted.filter_values("stage"))
   var found = List<Summary>()
   for row in access.all_threads(db, user) {
     post = row.value()
@@ -52,7 +63,7 @@ export query list(user: User, db: State, query: Query) -> ServerPage<Summary> {
     if has_words(db, post, words) { found.push(summarize(db, row.key(), post)) }
   }
 
-  order = query.order("-active_at")
+  order = wanted.order("-active_at")
   match order.field {
     "title" => found.sort_by(it => text_search.fold(it.title))
     "asker" => found.sort_by(it => text_search.fold(it.asker))
@@ -69,8 +80,8 @@ fn has_words(db: State, post: Thread, words: [Text]) -> Bool {
   (about, species) = (post.bird, labels(post.candidates).join(" "))
   text =
     "{about.title} {about.band_number} {about.description} {species} {name_of(db, post.asker_id)}"
-  plain = spelling.plain(text)
-  words.all(word => text_search.contains(plain, word))
+  folded = text_search.fold(spelling.plain(text))  // The words are already folded.
+  words.all(word => folded.contains(word))
 }
 
 // Why a thread is waiting for someone, most pressing first.

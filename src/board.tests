@@ -105,3 +105,23 @@ test "a search finds a name, whichever apostrophe either was typed with" with sc
     expect ann.send(Server.board.list(Query { search: each("baird's", "baird’s") })).total == 1
   })
 }
+
+test "a search ignores case and accents, and can be a whole title" with scenarios {
+  play(() => {
+    ann = joined("ann")
+    title: Title = "Rüppell's Warbler?{" Or an odd one.".repeat(6)} Net 7, dawn"
+    _ = post_titled(ann, title)
+    expect ann.send(Server.board.list(Query { search: each("RUPPELL", "rüpp", "{title}") })).total
+      == 1
+    expect ann.send(Server.board.list(Query { search: "{title} dusk" })).total == 0
+  })
+}
+
+test "every status can be ticked at once" with scenarios {
+  play(() => {
+    at = busy_station()
+    var query = Query {}
+    for stage in Stage.all.reversed() { query = query.with_filter("stage", stage.name, true) }
+    expect at.tom.send(Server.board.list(query)).total == 4
+  })
+}
