@@ -3,7 +3,8 @@ import test_tabs { BrowserTab, css }
 import server/scenarios
 import ./closing
 import ./main { play }
-import ./station { Station, open_station, outlook }
+import ./samples { willow }
+import ./station { Station, exclude, open_station, outlook }
 
 fn fill_in_a_bird(tab: BrowserTab) {
   tab.type("Title", "Dull thrush")
@@ -43,5 +44,72 @@ test "a bander's remark stays in its field when the thread closes" with scenario
     ann.send(Server.closing.give_up(outlook(ann, id), "Stuck."))
     scenarios.wait(5s)
     expect tab.value("Your remark") == "Look at the primaries."
+  })
+}
+
+// ## Every long form, against every interruption
+
+type Interruption = reload | back | others_reply | closed_and_reopened
+
+fn interrupt(at: Station, tab: BrowserTab, how: Interruption) {
+  match how {
+    :reload => tab.reload()
+    :back => {
+      tab.click("Field notes")
+      tab.back()
+    }
+    :others_reply => exclude(at.cy, at.id, [willow])
+    :closed_and_reopened => {
+      at.ann.send(Server.closing.give_up(outlook(at.ann, at.id), "Stuck."))
+      scenarios.wait(5s)
+      at.ann.send(Server.closing.reopen(outlook(at.ann, at.id), "Again."))
+    }
+  }
+
+  scenarios.wait(5s)
+}
+
+test "all of a new bird is kept until it's posted or canceled, and no longer"
+    with scenarios, test_tabs {
+  (how, ending) = (each(Interruption.all), each("Post", "Cancel"))
+  play(() => {
+    at = open_station()
+    tab = at.tom.open_tab("/new")
+    fill_in_a_bird(tab)
+    interrupt(at, tab, how)
+    expect_the_bird(tab)
+
+    tab.click(ending)
+    expect tab.count(css(".remains")) == if ending == "Post" { 2 } else { 0 }
+    tab.visit("/new")
+    expect tab.value("Title") == "" and not tab.is_checked("HY, hatch year")
+    expect not tab.screen().contains("Thrush")
+  })
+}
+
+test "so are a reply and a remark, whichever of them is showing" with scenarios, test_tabs {
+  how = each(Interruption.all)
+  play(() => {
+    at = open_station()
+    tab = at.bo.open_tab("/threads/{at.id}")
+    tab.click("Alder Flycatcher")
+    tab.type("Going by", "Wing length")
+    tab.type("Your reason", "Too short by 4 mm.")
+    tab.click("Make a remark")
+    tab.type("Your remark", "Look at the primaries.")
+    interrupt(at, tab, how)
+
+    tab.click("Make a remark")
+    tab.click("Add remark")
+    expect tab.texts(css(".remark .typed")) == ["Look at the primaries."]
+    tab.click("Rule something out")
+    tab.click("Rule out")
+    expect tab.texts(css(".reply .typed")).last() == "Wing length. Too short by 4 mm."
+    expect tab.texts(css(".reply .excluded")).last() == "Alder Flycatcher"
+
+    tab.reload()
+    expect tab.value("Your reason") == "" and not tab.is_checked("Alder Flycatcher")
+    tab.click("Make a remark")
+    expect tab.value("Your remark") == ""
   })
 }
