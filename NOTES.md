@@ -76,4 +76,6 @@ Everyone who is signed in reads every thread. "The asker" is whoever posted it, 
   neither posted it nor has replied.
 - A search goes by its first 200 bytes, which is about 200 letters of English.
 - The field notes draw only on identified threads, and on their standing replies.
+- A post, a reply or a remark that hasn't been sent is kept on that device for that account, even
+  through a sign-out.
 - People can change their own names, which needn't be unique.

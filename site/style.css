@@ -42,6 +42,9 @@ main > form.card { max-width: none }
 dialog:has(.measurements) { width: 38rem }
 .ages { display: grid; grid-template-columns: repeat(auto-fit, minmax(12rem, 1fr)); gap: .4rem 1rem }
 
+/* A draft whose form has gone stays in view, so that it can be copied. */
+.unsent:has(button) { position: sticky; bottom: 1rem; margin: 0 1rem 1rem auto; width: min(26rem, 100% - 2rem); max-height: 40dvh; overflow: auto; padding: 1rem; background: var(--card); border: 1px solid var(--border); border-radius: var(--radius) }
+
 /* What people typed keeps its line breaks, and a long word can't stretch the page. */
 .typed { white-space: pre-line }
 main, dialog { overflow-wrap: break-word }

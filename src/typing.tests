@@ -1,10 +1,11 @@
 // What a person has entered and not yet sent is still there after an interruption.
 import test_tabs { BrowserTab, css }
 import server/scenarios
+import ./amending
 import ./closing
 import ./main { play }
 import ./samples { willow }
-import ./station { Station, exclude, open_station, outlook }
+import ./station { Station, contents, exclude, open_station, outlook }
 
 fn fill_in_a_bird(tab: BrowserTab) {
   tab.type("Title", "Dull thrush")
@@ -44,6 +45,22 @@ test "a bander's remark stays in its field when the thread closes" with scenario
     ann.send(Server.closing.give_up(outlook(ann, id), "Stuck."))
     scenarios.wait(5s)
     expect tab.value("Your remark") == "Look at the primaries."
+  })
+}
+
+test "a reply whose thread is closed or deleted can still be read" with scenarios, test_tabs {
+  play(() => {
+    Station { ann, bo, id, .. } = open_station()
+    tab = bo.open_tab("/threads/{id}")
+    tab.type("Your reason", "Too short by 4 mm.")
+    ann.send(
+      each(
+        Server.closing.give_up(outlook(ann, id), "Stuck."),
+        Server.amending.delete(contents(ann, id)),
+      )
+    )
+    scenarios.wait(5s)
+    expect tab.has_text(css(".unsent"), "Too short by 4 mm.")
   })
 }
 

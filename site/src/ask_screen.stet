@@ -1,5 +1,6 @@
 // Posting a bird.
 import calls
+import drafts
 import editing { Draft }
 import locale
 import router
@@ -11,23 +12,22 @@ import ../../src/asking
 import ./bird_fields { BirdFields }
 import ./layout { Shell }
 
+// The pickers are in the draft too, so that they're kept with the rest.
+data Entry { bird: Bird, species: List<Text> = [], ages: List<Age> = [] }
+
 view AskScreen() at "/new" in Shell {
   var today = locale.local_date(Clock.now())
-  var draft =
-    Draft<Bird>.blank().preset((edit new) => if @today is some(day) { new.caught_on.set(day) })
-  var species: List<Option> = []
-  var ages: List<Age> = []
-  live candidates = combine(@species, @ages)
+  var draft = Draft<Entry>.blank()
+    .preset((edit new) => if @today is some(day) { new.bird.caught_on.set(day) })
+  live species = @draft.species.value() else []
+  live ages = @draft.ages.value() else []
 
-  action post(record: Bird) {
-    skip if running
-
-    if @species.any(it => Species.of(it.value) is none) {
+  fn post(entry: Entry) -> Text {
+    if entry.species.any(it => Species.of(it) is none) {
       fail calls.invalid("A species' name has up to 60 characters.")
     }
 
-    id = await Server.asking.ask(record, @candidates)
-    router.push("/threads/{id}")
+    await Server.asking.ask(entry.bird, combine(entry.species, entry.ages))
   }
 
   <title>"Post a bird"</title>
@@ -36,16 +36,33 @@ view AskScreen() at "/new" in Shell {
       <h1>"Post a bird"</h1>
       <p>"Leave blank whatever you didn't measure. You can add photos once it's posted."</p>
     </hgroup>
-    <form edits={edit @draft} key={1} on.submit={post(form)}>
-      <BirdFields bird={edit @draft}/>
+    <form
+      edits={edit @draft}
+      key={1}
+      on.submit={
+        id = await post(form)
+        form.reset()
+        router.push("/threads/{id}")
+      }
+    >
+      <drafts.Autosave name="new bird"/>
+      <BirdFields bird={edit @draft.bird}/>
       <section class="card stack">
         <h2>"What might it have been?"</h2>
-        <SpeciesPicker chosen={edit @species}/>
-        <AgePicker chosen={edit @ages}/>
-        <CandidatePreview candidates={@candidates}/>
+        <SpeciesPicker chosen={@species} on.change={@draft.species.set(value)}/>
+        <AgePicker chosen={edit @draft.ages}/>
+        <CandidatePreview candidates={combine(@species, @ages)}/>
       </section>
       <footer>
-        <button type="button" on.click={router.push("/")}>"Cancel"</button>
+        <button
+          type="button"
+          on.click={
+            form.reset()
+            router.push("/")
+          }
+        >
+          "Cancel"
+        </button>
         <button class="primary">"Post"</button>
       </footer>
     </form>
@@ -53,10 +70,10 @@ view AskScreen() at "/new" in Shell {
 }
 
 // Gives each species at each of the ages, or by itself if no age is ticked.
-fn combine(species: [Option], ages: [Age]) -> List<Candidate> {
+fn combine(species: [Text], ages: [Age]) -> List<Candidate> {
   var candidates = List<Candidate>()
-  for option in species {
-    name = Species.of(option.value) else continue
+  for typed in species {
+    name = Species.of(typed) else continue
     if ages.is_empty() { candidates.push(Candidate { species: name }.tidied()) }
     for age in Age.all.filter(it => ages.has(it)) {
       candidates.push(Candidate { species: name, age }.tidied())
@@ -66,7 +83,7 @@ fn combine(species: [Option], ages: [Age]) -> List<Candidate> {
   candidates
 }
 
-view SpeciesPicker(edit chosen: List<Option>) {
+view SpeciesPicker(chosen: List<Text>, on.change: List<Text>) {
   var typed = ""
   live options = checklist.search(@typed).map(((_, name)) => Option { value: name, label: name })
 
@@ -76,30 +93,21 @@ view SpeciesPicker(edit chosen: List<Option>) {
       id="species"
       placeholder="A name or a code, such as LEFL"
       allows_custom={true}
-      chosen={@chosen}
+      chosen={chosen.map(name => Option { value: name, label: name })}
       options={@options}
       on.search={@typed = value}
-      on.change={@chosen = value.map(it => spelled_out(it))}
+      on.change={on.change(value.map(it => checklist.name_for(it.value) else it.value))}
     />
   </div>
 }
 
-fn spelled_out(option: Option) -> Option {
-  name = checklist.name_for(option.value) else option.value
-  Option { value: name, label: name }
-}
-
-view AgePicker(edit chosen: List<Age>) {
+view AgePicker(edit chosen: Draft<List<Age>>) {
   <fieldset>
     <legend>"Ages, if the age is in doubt"</legend>
     <div class="ages">
       for age in Age.all key age {
         <label>
-          <input
-            type="checkbox"
-            checked={@chosen.has(age)}
-            on.change={if checked { @chosen.push(age) } else { @chosen.retain(it => it != age) }}
-          />
+          <input type="checkbox" value={age} checked={edit @chosen}/>
           "{age.code}, {age.meaning}"
         </label>
       }

@@ -1,11 +1,13 @@
 // The forms at the foot of a thread, for ruling candidates out and for remarks.
 import calls
+import drafts
+import editing { Draft }
 import locale
 import widgets/tabs
 import ../../share/candidate { Candidate, labels }
-import ../../share/evidence { Evidence }
+import ../../share/evidence { Evidence, Reason }
 import ../../src/reading { ShownThread }
-import ../../src/remarks
+import ../../src/remarks { Remark }
 import ../../src/replies
 
 type Kind = reply | remark
@@ -37,18 +39,28 @@ pub view Composer(post: ShownThread) {
   </div>
 }
 
+// `ticked` has the candidates' labels.
+data Entry { ticked: List<Text> = [], evidence: Evidence, reason: Reason }
+
 view ReplyForm(post: ShownThread) {
-  var ticked: List<Candidate> = []
-  live excludes = post.candidates.filter(one => @ticked.has(one))
+  var draft = Draft<Entry>.blank()
+  live ticked = @draft.ticked.value() else []
+  live excludes = post.candidates.filter(one => @ticked.has(one.label()))
   live decision = calls.deciding_on(post.bird)
 
+  fn send(entry: Entry) {
+    await Server.replies.rule_out(post.id, @decision.seen, @excludes, entry.evidence, entry.reason)
+  }
+
   <form
+    edits={edit @draft}
+    key={post.id}
     on.submit={
-      await Server.replies.rule_out(post.id, @decision.seen, @excludes, form)
-      @ticked = []
+      await send(form)
       form.reset()
     }
   >
+    <drafts.Autosave name="reply"/>
     <fieldset>
       <legend>"It can't have been"</legend>
       <div class="choices">
@@ -57,8 +69,8 @@ view ReplyForm(post: ShownThread) {
             <input
               type="checkbox"
               aria-label={one.label()}
-              checked={@ticked.has(one)}
-              on.change={if checked { @ticked.push(one) } else { @ticked.retain(it => it != one) }}
+              value={one.label()}
+              checked={edit @draft.ticked}
             />
             <span>
               {one.label()}
@@ -71,7 +83,7 @@ view ReplyForm(post: ShownThread) {
     <div>
       <label>
         "Going by"
-        <select name="evidence" required>
+        <select value={edit @draft.evidence} required>
           <option value="">"Choose…"</option>
           for kind in Evidence.all key kind { <option value={kind}>{kind.label}</option> }
         </select>
@@ -81,7 +93,7 @@ view ReplyForm(post: ShownThread) {
       <label>
         "Your reason"
         <textarea
-          name="reason"
+          value={edit @draft.reason}
           placeholder="Say it so that a trainee could use it next time."
           required
         ></textarea>
@@ -104,17 +116,22 @@ fn preview(remaining: [Candidate], excludes: [Candidate]) -> Text {
 }
 
 view RemarkForm(id: Text) {
+  var draft = Draft<Remark>.blank()
+
   <form
+    edits={edit @draft}
+    key={id}
     on.submit={
       await Server.remarks.add(id, form)
       form.reset()
     }
   >
+    <drafts.Autosave name="remark"/>
     <div>
       <label>
         "Your remark"
         <textarea
-          name="text"
+          value={edit @draft}
           placeholder="Ask or answer a question. A remark rules nothing out."
           required
         ></textarea>
