@@ -8,6 +8,7 @@ import widgets/combobox { MultiSelect, Option }
 import ../../share/bird { Bird }
 import ../../share/candidate { Age, Candidate, Species, labels, max_candidates }
 import ../../share/checklist
+import ../../share/spelling
 import ../../src/asking
 import ./bird_fields { BirdFields }
 import ./layout { Shell }
@@ -96,9 +97,20 @@ view SpeciesPicker(chosen: List<Text>, on.change: List<Text>) {
       chosen={chosen.map(name => Option { value: name, label: name })}
       options={@options}
       on.search={@typed = value}
-      on.change={on.change(value.map(it => checklist.name_for(it.value) else it.value))}
+      on.change={on.change(spelled_out(value))}
     />
   </div>
+}
+
+// The picker can't tell that a code and its name are one species.
+fn spelled_out(picked: [Option]) -> List<Text> {
+  var names = Map<Text, Text>()
+  for option in picked {
+    name = checklist.name_for(option.value) else option.value
+    _ = names.get_or_insert(spelling.key(name), name)
+  }
+
+  names.values()
 }
 
 view AgePicker(edit chosen: Draft<List<Age>>) {
