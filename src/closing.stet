@@ -44,6 +44,14 @@ export mutation identify(user: User, edit db: State, edit tx: Tx, seen: Seen<Out
       and shown.bird == now.bird
   }
 
+  // It hasn't been reopened since they looked, and only its status changes.
+  claim if succeeds {
+    (old db).threads.row(shown.id) is some(was)
+      and db.threads.row(shown.id) is some(now)
+      and shown.times_reopened == was.times_reopened
+      and now == Thread { ..was, status: now.status }
+  }
+
   id = seen.value.id
   var post = access.thread_for(db, user, id, :close)
   answer = elimination.sole_survivor(post) else fail calls.invalid(why_not_identified(post))

@@ -47,6 +47,11 @@ export mutation rule_out(
       and every one: Candidate { added.excludes.has(one) == excludes.has(one) }
   }
 
+  // The screen draws a reply where the history has it, so one with no entry would count unseen.
+  claim if succeeds and (old db).threads.row(id) is some(was) {
+    db.events.row((id, (old db).events.count_under(id)))?.what == :replied(was.replies.size)
+  }
+
   var post = access.thread_for(db, user, id, :rule_out)
   seen.check_unchanged(post.bird, just_corrected)
   if excludes.is_empty() {
@@ -110,6 +115,18 @@ export mutation withdraw(
       and (every i, other in now.replies { i == chosen.position or was.replies.get(i) == other })
       and every one: Candidate {
         elimination.remains(now, one) == (chosen.remaining.has(one) or chosen.restores.has(one))
+      }
+  }
+
+  // The reason that's saved is the one that was sent, the rest of the thread is as it was, and no
+  // candidate is lost.
+  claim if succeeds {
+    (old db).threads.row(chosen.id) is some(was)
+      and db.threads.row(chosen.id) is some(now)
+      and now.replies.get(chosen.position)?.withdrawal?.note == note
+      and now == Thread { ..was, replies: now.replies }
+      and every one in was.candidates {
+        if elimination.remains(was, one) { elimination.remains(now, one) }
       }
   }
 

@@ -129,6 +129,15 @@ pub State is saved_state.Stored {
     )
     proved require kept_reopeners
 
+    kept_count = tx.keeps_rule(
+      "a reopening puts every earlier view of the thread out of date",
+      threads.all_changes(
+        before.threads,
+        (_, was, now) => thread_rules.reopenings_are_counted(was, now),
+      ),
+    )
+    proved require kept_count
+
     kept_deleters = tx.keeps_rule(
       "only whoever posted a thread or a head bander can delete it",
       threads.all_changes(

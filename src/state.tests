@@ -101,6 +101,7 @@ test "a head bander who sets someone else's reply aside says why" {
 // Bo has ruled out all but Least.
 fn narrowed() -> Thread { thread_with([reply_by("bo", [willow, alder])]) }
 fn identified() -> Thread { Thread { ..narrowed(), status: :identified(least) } }
+fn reopened() -> Thread { Thread { ..narrowed(), times_reopened: 1 } }
 
 test "only whoever posted a thread or a head bander can close it" {
   closed = Thread { ..narrowed(), status: each(Status.identified(least), :unresolved) }
@@ -110,8 +111,13 @@ test "only whoever posted a thread or a head bander can close it" {
 
 test "only whoever posted a thread or a bander can reopen it" {
   closed = Thread { ..narrowed(), status: each(Status.identified(least), :unresolved) }
-  expect may_replace(each("ann", "bo", "hana"), closed, narrowed())
-  expect not may_replace("tom", closed, narrowed())
+  expect may_replace(each("ann", "bo", "hana"), closed, reopened())
+  expect not may_replace("tom", closed, reopened())
+}
+
+test "a reopening puts every earlier view of the thread out of date" {
+  expect not may_replace("ann", identified(), narrowed())
+  expect not may_replace("ann", reopened(), narrowed())
 }
 
 test "only whoever posted a thread or a head bander can delete it" {
@@ -125,7 +131,7 @@ test "a closed thread isn't deleted, and nor is one that has a reply" {
 }
 
 test "a closed thread doesn't change until it's reopened" {
-  expect may_replace("bo", identified(), narrowed())
+  expect may_replace("bo", identified(), reopened())
   expect not may_edit("cy", identified(), post => post.replies.push(reply_by("cy", [alder])))
   expect not may_edit("hana", identified(), post => { post.status = :unresolved })
   expect not may_edit("ann", identified(), post => { post.bird.wing = 70.0 })
@@ -133,11 +139,11 @@ test "a closed thread doesn't change until it's reopened" {
 
 test "nothing else changes as a thread is reopened" {
   expect not may_replace("ann", identified(), Thread {
-    ..narrowed(),
+    ..reopened(),
     bird: Bird { ..empid(), wing: 70.0 },
   })
 
-  var withdrawn = narrowed()
+  var withdrawn = reopened()
   withdrawn.replies[0].withdrawal = withdrawn_by("bo")
   expect not may_replace("bo", identified(), withdrawn)
 }

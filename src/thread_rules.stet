@@ -72,6 +72,16 @@ pub fn is_reopened_by_right(actor: Actor, was: Thread?, now: Thread?) -> Bool {
   not is_reopening or actor.id == earlier.asker_id or actor.is_bander()
 }
 
+// Otherwise a closing that was sent before the reopening would pass for a current one.
+pub fn reopenings_are_counted(was: Thread?, now: Thread?) -> Bool {
+  (some(earlier), some(saved)) = (was, now) else return true
+  if earlier.status is not :open and saved.status is :open {
+    saved.times_reopened > earlier.times_reopened
+  } else {
+    saved.times_reopened == earlier.times_reopened
+  }
+}
+
 pub fn is_deleted_by_right(actor: Actor, was: Thread?, now: Thread?) -> Bool {
   (some(earlier), none) = (was, now) else return true
   actor.id == earlier.asker_id or actor.is_head_bander()
