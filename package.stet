@@ -9,6 +9,8 @@ limits src/main.stet
   may edit ($DATA or data) including $MORE_DATA
   // The accounts have the email addresses. Every export in src/people.stet is for head banders.
   only src/people, src/routes, deps/server may use saved_state.Database.members
+  // A mutation could otherwise read them through `tx.members`.
+  only src/people, deps/server may use server/members
   // So that no change can get out of the proofs of `State.rules`.
   nobody may use saved_state.Tx.skip_proof
 

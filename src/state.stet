@@ -68,10 +68,11 @@ pub State is saved_state.Stored {
     State { names, threads, events, photos } = after
 
     only_own_name = names.all_changes(before.names, (member_id, _, _) => member_id == tx.user_id)
-    tx.guard_rule(
+    kept_names = tx.keeps_rule(
       "only a head bander can set someone else's name",
       only_own_name or tx.role >= Role.head_bander.rank(),
     )
+    proved require kept_names
 
     is_asker = threads.all_new_values(before.threads, it => it.asker_id, id => id == tx.user_id)
     kept_askers = tx.keeps_rule("nobody posts a thread in someone else's name", is_asker)
