@@ -11,6 +11,7 @@ Open http://127.0.0.1:8081 and sign in with those, as the head bander. Anyone el
     stet prove            # proves the claims
     stet test --scripts   # runs the tests, and tries the built server
     stet accept           # records the saved types, after they change
+    stet build && PROGRAM=tmp/main PORT=8090 URL=http://127.0.0.1:8090 slow/photo_quota.py
 
 ## What's proved
 **What the server sends for a thread** (`one` in src/reading.stet), whatever has been saved:
@@ -47,7 +48,7 @@ A release also checks the rows that it starts with against the first two of thos
 - That only head banders see email addresses. Two tests compare what others are sent when only an address differs. package.stet also stops the forum's files from calling `database.members()`, though a mutation can still read `tx.members`.
 - That two candidates which only read the same, as when they differ in case, aren't both listed.
 - That the page is told who may remove a remark. The timeline, including that each reply has its entry there. The search, "Waiting for you" and the field notes.
-- Size: test/largest.py gives the built server its largest thread and photo, 2,000 other threads, and one photo more than a person may keep. Their limit of 1 GB is a setting of Stet's store, and isn't tested here.
+- Size: test/largest.py gives the built server its largest thread, with 1,000 entries, its largest photo, 2,000 other threads, one photo more than a person may keep, and queries of nearly 2 MB. slow/photo_quota.py tries the limit of 1 GB.
 
 ## Reading the code
 Start with src/thread.stet and src/elimination.stet. src/thread_rules.stet says how a saved thread may change, and src/access.stet who may do what. Most other files in src/ export what the screens in site/src/ call, and share/ has the types that both sides use. The species that the forms suggest are in share/checklist.stet.

@@ -1,8 +1,8 @@
 #!/usr/bin/env python3
 """Gives the built server the largest thread and photo that it allows, and years' worth of threads,
 and reads them back after killing it. It prints how long each read takes. A photo that's a byte too
-large is refused, and so is one more than a person may keep. No query may take long,
-however much text it's sent."""
+large is refused, and so is one more than a person may keep. No query may take long, however much
+text it's sent."""
 import contextlib
 import http.cookiejar
 import json
@@ -16,6 +16,7 @@ import urllib.request
 URL = os.environ["URL"]
 THREAD_COUNT = 2000
 MAX_PHOTOS_EACH = 2000
+MAX_ENTRIES = 1000  # in a history, for anyone but a head bander
 MAX_SECONDS = 2  # An ordinary query takes about a hundredth of this.
 LETTER = "🐦"  # The limits count characters, and this one takes four bytes.
 opener = urllib.request.build_opener(
@@ -125,6 +126,12 @@ def main(folder):
         for excludes in [candidates[:15]] * 199 + [candidates[15:]]:
             call("replies/rule_out", id=largest, seen=bird, excludes=excludes, evidence="bill",
                  reason=LETTER * 2000)
+        # A correction is the largest entry in a history, and JSON takes six bytes for this character.
+        record = bird
+        for i in range(MAX_ENTRIES - 201):
+            corrected = bird | {"description": f"{i:04}".ljust(4000, "\x01")}
+            call("amending/correct", id=largest, change={"was": record, "now": corrected})
+            record = corrected
         for i in range(THREAD_COUNT):
             ordinary = bird | {"title": f"Bird {i}.", "description": "Olive above. " * 40}
             newest = call("asking/ask", bird=ordinary,
@@ -136,6 +143,7 @@ def main(folder):
     with server(folder):
         shown = timed_call("reading/one", id=largest)
         assert (len(shown["replies"]), shown["remaining"], shown["blockers"]) == (200, [], [199])
+        assert len(shown["events"]) == MAX_ENTRIES
         assert fetch(f"/photos/{largest}/{shown['photo_ids'][0]}") == photo
         assert timed_call("board/list", query={})["total"] == THREAD_COUNT + 1
         assert timed_call("board/list", query={"search": "willow 1234."})["total"] == 1
