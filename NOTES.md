@@ -11,7 +11,24 @@ The brief doesn't settle these. Each says what the app does today.
 - **May the head bander set a reply aside while something is still left?** Yes, since the brief lets
   them withdraw any reply. They have to say why.
 - **Does ruling out "Least Flycatcher" rule out "Least Flycatcher (HY)"?** No. Each candidate stands
-  or falls by itself, and a reply can tick several.
+  or falls by itself, and a reply can tick several. So a thread that lists both can close as the
+  second while the first is ruled out. The alternative is to refuse a list that has both.
+- **May the asker alone put an answer in the field notes?** Yes. When nothing is left, they can add
+  any species and close the thread as that, though no bander has seen it. They can also correct
+  every measurement after the replies, and then close it. The thread shows both, and the field notes
+  show neither. The alternative is that such a closing takes a head bander.
+- **May two people have the same name?** Yes, and a new name shows on their old replies too. So a
+  bander can make their replies read as another's, and a trainee can remark as "Head bander". The
+  alternative is unique names, or names that only a head bander can change.
+- **Should a photo's location be removed?** It isn't, so anyone who joins can find the nets, or a
+  member's home. The page warns of that where photos are added. The alternatives are invitations
+  only, or removing it, for which this copy of Stet has no library.
+- **May the head bander take down abusive text?** Only a remark, or a thread that has no reply. Any
+  other title, record, candidate or reason stays for good, unless its asker corrects the record,
+  and the history then still has the old one.
+- **Are the limits under "Other rules" the right size?** They're guesses. Those on trainees are for
+  each account, so someone with many addresses gets more. A thread that has 200 replies, even
+  withdrawn ones, or 16 candidates that are all rightly ruled out, has to be posted again.
 
 ## Rules that must always hold
 1. A candidate remains exactly when no standing reply excludes it.
@@ -48,7 +65,8 @@ Everyone who is signed in reads every thread. "The asker" is whoever posted it, 
 
 - A candidate is a species, with or without an age. Two that would read the same, apart from case,
   count as one, whatever spaces, invisible characters, apostrophes or hyphens they were typed with.
-  The field notes and the search go by that too. A name or a four-letter code from the checklist is saved as the checklist's name.
+  The field notes and the search go by that too. A name or a four-letter code from the checklist is
+  saved as the checklist's name.
 - A bird can't have been caught on a day that hasn't yet begun anywhere on Earth.
 - A reply may exclude a candidate that's already out, or the last one left. A thread takes up to 200
   replies.
@@ -77,5 +95,6 @@ Everyone who is signed in reads every thread. "The asker" is whoever posted it, 
 - A search goes by its first 200 bytes, which is about 200 letters of English.
 - The field notes draw only on identified threads, and on their standing replies.
 - A post, a reply or a remark that hasn't been sent is kept on that device for that account, even
-  through a sign-out.
-- People can change their own names, which needn't be unique.
+  through a sign-out. A reply that comes back after a reload counts as written on the record that's
+  shown then.
+- People can change their own names.

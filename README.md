@@ -18,13 +18,14 @@ Open http://127.0.0.1:8081 and sign in with those, as the head bander. Anyone el
 - The candidates shown as remaining are exactly those that no standing reply excludes. Each of the rest is listed with exactly the standing replies that exclude it.
 - When nothing is left, the replies named are exactly those whose withdrawal alone would restore a candidate.
 - Each reply comes with its author's name, what it excludes and why, who withdrew it, and just what withdrawing it would restore.
-- Its stage, such as "Nothing left" or "One left", is right. The actions offered on the thread and its replies are just those that NOTES.md allows this person. In the list of threads, it's proved that a row is given the right stage and what remains. Which rows are listed is only tested.
+- Its stage, such as "Nothing left" or "One left", is right. The actions offered on the thread and its replies are just those that NOTES.md allows this person, leaving aside its limits on how much they can add. In the list of threads, it's proved that a row is given the right stage and what remains. Which rows are listed is only tested.
 
 **Every change that the server can save** (src/state.stet). These are also checked on each change:
 - An identified thread has exactly one candidate left, and that's its answer.
 - A thread has from 2 to 16 candidates, and no two have the same species and age. A reply excludes at least one candidate, and only listed ones.
 - Only a reply's author or a head bander withdraws it, and in their own name. Setting someone else's aside takes a reason.
 - Only a bander or a head bander replies, and in their own name. No reply is rewritten or removed, and a withdrawn one stays withdrawn.
+- Only a head bander sets someone else's name.
 - Nobody posts a thread in another's name. Only whoever posted it corrects its record, takes a candidate off or adds a photo. Only they or a bander add a candidate or reopen it. Only they or a head bander close it, delete it or remove a photo.
 - A closed thread's record, candidates, replies, photos and outcome don't change until it's reopened, and it isn't deleted. A thread that has a reply loses no candidate, and isn't deleted.
 - No photo is added to a thread that has 6. A deleted thread leaves no photo or history in the tables.
@@ -34,26 +35,26 @@ A release also checks the rows that it starts with against the first two of thos
 
 **That valid calls go through,** since those rules would all hold if every call were refused:
 - The permission check on a thread and its replies allows exactly what NOTES.md does (src/access.stet).
-- A reply, a withdrawal or a closing as identified is accepted exactly when the person may make it, it's valid, and what they saw is still current (src/replies.stet and src/closing.stet). That a reopening makes an earlier view out of date is only tested.
-- The reply that's saved is the one that was sent. A withdrawal takes out only the chosen reply, restores just what the person was told, and never costs a candidate. The answer is the one candidate that the closer saw.
+- A reply, a withdrawal or a closing as identified is accepted exactly when the person may make it, it's valid, and what they saw is still current (src/replies.stet and src/closing.stet). None is accepted if the record differs from the one that they saw, and nor is such a closing if the thread has been reopened since. For closing as unresolved, reopening and deleting, that's only tested.
+- The reply that's saved is the one that was sent, and it gets an entry in the history. A withdrawal takes out only the chosen reply, saves the reason that was sent, restores just what the person was told, and never costs a candidate. The answer is the one candidate that the closer saw, and closing as identified changes nothing else in the thread.
 
 **Where the proofs stop.** They cover calls that return, and not one that panics. They end at an export's result, so nothing about the page is proved. They take Stet's store and sign-in on trust, including who is calling and in what role.
 
 ## What's only checked or tested
-- That only a head bander sets someone else's name is checked on each change, and tested.
+- The limits on a thread's history and on a trainee's day (src/allowance.stet) are checked on each change, and tested. That they refuse no reply, withdrawal or closing is only tested.
 - That the other calls work, and save what was sent. src/model.tests compares the server with a plain model over random steps on several threads, with changes of role and restarts. Other tests cover stale screens, lost replies, and people who act at the same moment.
 - That each rule about saved data refuses a bad change (src/state.tests).
-- That the screens show what the server sends.
+- That the screens show what the server sends, and keep an unsent post, reply or remark.
 - That visitors see nothing. src/access.tests tries every route but those for joining, signing in, following changes and loading the page. Everyone who is signed in may read all the app's own tables, so none of them is private.
-- That only head banders see email addresses. Two tests compare what others are sent when only an address differs. package.stet also stops the forum's files from calling `database.members()`, though a mutation can still read `tx.members`.
-- That two candidates which only read the same, as when they differ in case, aren't both listed.
-- That the page is told who may remove a remark. The timeline, including that each reply has its entry there. The search, "Waiting for you" and the field notes.
+- That only head banders see email addresses. Two tests compare what others are sent when only an address differs. package.stet also stops the forum's files from reading the accounts, by `database.members()` or `tx.members`.
+- That two candidates which only read the same, as when they differ in case, spaces or apostrophes, aren't both listed (share/spelling.stet). Look-alike letters from other alphabets aren't caught.
+- That the page is told who may remove a remark. The rest of the timeline. The search, "Waiting for you" and the field notes.
 - Size: test/largest.py gives the built server its largest thread, with 1,000 entries, its largest photo, 2,000 other threads, one photo more than a person may keep, and queries of nearly 2 MB. slow/photo_quota.py tries the limit of 1 GB.
 
 ## Reading the code
 Start with src/thread.stet and src/elimination.stet. src/thread_rules.stet says how a saved thread may change, and src/access.stet who may do what. Most other files in src/ export what the screens in site/src/ call, and share/ has the types that both sides use. The species that the forms suggest are in share/checklist.stet.
 
-The page uses Stet's look, data_table, diff_view, zoomable, uploads, dialog, menus, tabs, toasts and combobox. The People screen keeps the starter's list, since its rows are controls and not figures to compare. Photos aren't shrunk or stripped of their location, as this copy of Stet has neither extra/thumbnail nor extra/exif. The page warns about the location where photos are added.
+The page uses Stet's look, data_table, diff_view, zoomable, uploads, dialog, menus, tabs, toasts, combobox and drafts. The People screen keeps the starter's list, since its rows are controls and not figures to compare. Photos aren't shrunk or stripped of their location, as this copy of Stet has neither extra/thumbnail nor extra/exif. The page warns about the location where photos are added.
 
 ## Putting it online
 Stet's pages are experimental.

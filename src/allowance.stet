@@ -7,7 +7,7 @@ import ./state { State }
 
 // These are for trainees, since the head bander chooses everyone else.
 const threads_a_day = 100
-const entries_a_day = 600  // Those threads' photos
+const entries_a_day = 600  // Enough for 6 photos on each of those threads.
 
 // Those who have a part in a thread get more of it, so a stranger can't use up their room.
 const entries_for_strangers = 500
