@@ -1,0 +1,98 @@
+// The asker changes a thread after its replies, so no bander has seen what it would close on.
+import calls { Edit }
+import test_tabs { css }
+import server/scenarios { TestClient }
+import ../share/bird { Bird }
+import ./amending
+import ./asking
+import ./board
+import ./closing
+import ./main { play }
+import ./people { id_of }
+import ./photos { png }
+import ./remarks
+import ./samples { alder, empid, least, willow }
+import ./station { Station, exclude, open_station, outlook, seen_by, take_back }
+
+fn post_two(who: TestClient) -> Text { who.send(Server.asking.ask(empid(), [least, willow])) }
+
+fn correct_the_wing(who: TestClient, id: Str) {
+  _ = who.send(Server.amending.correct(id, Edit.of(empid(), Bird { ..empid(), wing: 64.0 })))
+}
+
+fn close(who: TestClient, id: Str) { who.send(Server.closing.identify(outlook(who, id))) }
+
+fn is_waiting_for(who: TestClient, id: Str) -> Bool {
+  who.send(Server.board.overview()).waiting.any(it => it.summary.id == id)
+}
+
+test "a trainee can't close a thread as a bird that they added after the last reply"
+    with scenarios {
+  play(() => {
+    Station { ann, bo, hana, .. } = open_station()
+    id = post_two(ann)
+    exclude(bo, id, [least, willow])
+    ann.send(Server.amending.add_candidate(id, alder))
+    expect seen_by(ann, id).remaining == [alder]
+    expect close(ann, id) fails e and e.kind is :forbidden
+    expect is_waiting_for(hana, id) and not is_waiting_for(ann, id)
+
+    close(hana, id)
+    expect seen_by(ann, id).status == :identified(alder)
+  })
+}
+
+test "they can if a bander added it" with scenarios {
+  play(() => {
+    Station { ann, bo, cy, .. } = open_station()
+    id = post_two(ann)
+    exclude(bo, id, [least, willow])
+    cy.send(Server.amending.add_candidate(id, alder))
+    close(ann, id)
+    expect seen_by(ann, id).status == :identified(alder)
+  })
+}
+
+test "after a correction, a trainee's closing takes a newer reply that still stands"
+    with scenarios {
+  play(() => {
+    Station { ann, bo, cy, hana, .. } = open_station()
+    id = post_two(ann)
+    exclude(bo, id, [willow])
+    correct_the_wing(ann, id)
+    expect close(ann, id) fails e and e.kind is :forbidden
+    exclude(cy, id, [willow])
+    expect is_waiting_for(ann, id)
+    take_back(cy, id, 1)
+    expect close(ann, id) fails e and e.kind is :forbidden
+
+    hana.send(Server.people.set_role(id_of(hana, "ann"), :bander))
+    close(ann, id)
+    expect seen_by(ann, id).status == :identified(least)
+  })
+}
+
+test "a correction before the reply doesn't stop them, and nor does a later remark or photo"
+    with scenarios {
+  play(() => {
+    Station { ann, bo, .. } = open_station()
+    id = post_two(ann)
+    correct_the_wing(ann, id)
+    exclude(bo, id, [willow])
+    ann.send(Server.remarks.add(id, "Thank you."))
+    ann.send(Server.photos.add(id, png()))
+    close(ann, id)
+    expect seen_by(ann, id).status == :identified(least)
+  })
+}
+
+test "a trainee can still close an unchecked thread as unresolved" with scenarios {
+  play(() => {
+    Station { ann, bo, .. } = open_station()
+    id = post_two(ann)
+    exclude(bo, id, [willow])
+    correct_the_wing(ann, id)
+    ann.send(Server.closing.give_up(outlook(ann, id), "Stuck."))
+    expect seen_by(ann, id).status == :unresolved
+  })
+}
