@@ -70,6 +70,7 @@ data Said {
   against: List<Pick>,
   withdrawn_by: Person? = none,
   is_outdated: Bool = false,
+  is_before_askers_addition: Bool = false,
 }
 
 data Topic {
@@ -107,6 +108,12 @@ fn Topic.named(self) -> List<Int> {
 
 fn Topic.standing_against(self, pick: Pick) -> List<Int> {
   positions(@said.size).filter(i => @said[i].withdrawn_by is none and @said[i].against.has(pick))
+}
+
+fn Topic.newest_standing(self) -> read Said? { @said.last_where(one => one.withdrawn_by is none) }
+
+fn Topic.is_unchecked(self) -> Bool {
+  @newest_standing() is some(one) and (one.is_outdated or one.is_before_askers_addition)
 }
 
 fn Topic.stage_name(self) -> Str {
@@ -156,6 +163,7 @@ fn Topic.refusal(self, who: Person, role: Role, deed: Deed) -> CallErrorKind? {
   match deed {
     :reply(a, b) if not @listed.has(a) or not @listed.has(b) => :invalid
     :identify if @left().size != 1 => :invalid
+    :identify if role is :trainee and @is_unchecked() => :forbidden
     :add(pick) if @listed.has(pick) => :invalid
     :take_off(pick) if not @listed.has(pick) => :not_found
     :take_off(_) if @listed.size == 2 => :invalid
@@ -189,6 +197,10 @@ fn Topic.apply(edit self, who: Person, deed: Deed) {
       :reopened("Again.")
     }
     :add(pick) => {
+      if who == @asker {
+        for edit one in @said { one.is_before_askers_addition = true }
+      }
+
       @listed.push(pick)
       :added(pick.candidate())
     }
@@ -370,6 +382,27 @@ test "the server agrees with a plain model of the brief" (steps: Steps) with sce
     at = open_station()
     var model = begin(at)
     for step in steps { take_step(at, edit model, step) }
+  })
+}
+
+// Whether a thread is unchecked turns on the order of a few deeds, so this tries every order of
+// three. The first reply has left Least, and an added candidate takes its place.
+test "they agree on a trainee's closing, whatever came after the first reply" with scenarios {
+  set_time_limit(5m)
+  moves: List<List<(Person, Deed)>> = [
+    [(:ann, :correct)],
+    [(:cy, :reply(:least, :least)), (:ann, :add(:young))],
+    [(:cy, :reply(:least, :least)), (:cy, :add(:young))],
+    [(:cy, :reply(:willow, :willow))],
+    [(:cy, :withdraw(1))],
+  ]
+
+  deeds = each(moves) + each(moves) + each(moves)
+  play(() => {
+    at = open_station()
+    var model = begin(at)
+    for (who, deed) in deeds { take_step(at, edit model, :act(who, :older, deed)) }
+    take_step(at, edit model, :act(:ann, :older, :identify))
   })
 }
 

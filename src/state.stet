@@ -121,6 +121,24 @@ pub State is saved_state.Stored {
     )
     proved require kept_closers
 
+    kept_checks = tx.keeps_rule(
+      "a trainee doesn't identify a thread that they've amended since its last standing reply",
+      threads.all_changes(before.threads, (id, was, now) => {
+        saved = now else return true
+        not thread_rules.is_identified_by_trainee(actor, was, now)
+          or thread_rules.is_checked(saved, before.events.all().under(id).values())
+      }),
+    )
+    proved require kept_checks
+
+    kept_amendments = tx.keeps_rule(
+      "a correction or an added candidate is entered in the history before any closing",
+      threads.all_changes(before.threads, (id, was, now) => {
+        thread_rules.amendment_is_entered(was, now, events.get((id, before.events.count_under(id))))
+      }),
+    )
+    proved require kept_amendments
+
     kept_reopeners = tx.keeps_rule(
       "only whoever posted a thread or a bander can reopen it",
       threads.all_changes(

@@ -38,6 +38,24 @@ fn may_edit(user_id: Str, was: Thread, change: fn(edit Thread)) -> Bool {
   may_replace(user_id, was, now)
 }
 
+fn with_history(post: Thread, entries: [(Str, Happening)]) -> State {
+  var current = state_with(post)
+  for number, (actor_id, what) in entries {
+    current.events.insert(("1", number), Event { actor_id, at: Moment.epoch(), what })
+  }
+
+  current
+}
+
+fn correction() -> Happening { :corrected(empid(), Bird { ..empid(), wing: 70.0 }) }
+
+// Like `may_edit`, for a change that has to be entered in the history.
+fn may_amend(user_id: Str, was: Thread, entry: Happening, change: fn(edit Thread)) -> Bool {
+  var now = copy was
+  change(edit now)
+  is_allowed(user_id, state_with(was), with_history(now, [(user_id, entry)]))
+}
+
 // Ann has asked, and Bo has ruled out Willow.
 fn answered() -> Thread { thread_with([reply_by("bo", [willow])]) }
 
@@ -109,6 +127,37 @@ test "only whoever posted a thread or a head bander can close it" {
   expect not may_replace("bo", narrowed(), closed) and not may_replace("tom", narrowed(), closed)
 }
 
+fn may_identify(user_id: Str, was: Thread, entries: [(Str, Happening)]) -> Bool {
+  now = Thread { ..was, status: :identified(least) }
+  is_allowed(user_id, with_history(was, entries), with_history(now, entries))
+}
+
+test "a trainee doesn't identify a thread that they've amended since its last standing reply" {
+  amendment = each(correction(), Happening.added(least))
+  expect may_identify("ann", narrowed(), [("ann", amendment), ("bo", :replied(0))])
+  expect may_identify("ann", narrowed(), [("bo", :replied(0)), ("cy", :added(least))])
+  expect not may_identify("ann", narrowed(), [("bo", :replied(0)), ("ann", amendment)])
+  expect may_identify("hana", narrowed(), [("bo", :replied(0)), ("ann", amendment)])
+  own = Thread { ..narrowed(), asker_id: "cy" }
+  expect may_identify("cy", own, [("bo", :replied(0)), ("cy", amendment)])
+
+  var backed_up = narrowed()
+  backed_up.replies.push(reply_by("cy", [willow]))
+  entries: List<(Str, Happening)> = [("bo", :replied(0)), ("ann", amendment), ("cy", :replied(1))]
+  expect may_identify("ann", backed_up, entries)
+  backed_up.replies[1].withdrawal = withdrawn_by("cy")
+  expect not may_identify("ann", backed_up, entries)
+}
+
+test "a correction or an added candidate is entered in the history before any closing" {
+  expect not may_edit("ann", answered(), post => { post.bird.wing = 70.0 })
+  expect not may_edit("ann", answered(), post => post.candidates.push(young))
+  expect not may_amend("ann", answered(), :added_photo, post => { post.bird.wing = 70.0 })
+  expect not may_amend("ann", narrowed(), correction(), post => {
+    (post.bird.wing, post.status) = (70.0, :identified(least))
+  })
+}
+
 test "only whoever posted a thread or a bander can reopen it" {
   closed = Thread { ..narrowed(), status: each(Status.identified(least), :unresolved) }
   expect may_replace(each("ann", "bo", "hana"), closed, reopened())
@@ -134,13 +183,12 @@ test "a closed thread doesn't change until it's reopened" {
   expect may_replace("bo", identified(), reopened())
   expect not may_edit("cy", identified(), post => post.replies.push(reply_by("cy", [alder])))
   expect not may_edit("hana", identified(), post => { post.status = :unresolved })
-  expect not may_edit("ann", identified(), post => { post.bird.wing = 70.0 })
+  expect not may_amend("ann", identified(), correction(), post => { post.bird.wing = 70.0 })
 }
 
 test "nothing else changes as a thread is reopened" {
-  expect not may_replace("ann", identified(), Thread {
-    ..reopened(),
-    bird: Bird { ..empid(), wing: 70.0 },
+  expect not may_amend("ann", identified(), correction(), post => {
+    post = Thread { ..reopened(), bird: Bird { ..empid(), wing: 70.0 } }
   })
 
   var withdrawn = reopened()
@@ -187,8 +235,11 @@ test "a reply excludes at least one candidate, and only those that are listed" {
 }
 
 test "only whoever posted a thread can correct its record" {
-  expect may_edit("ann", answered(), post => { post.bird.wing = 70.0 })
-  expect not may_edit(each("bo", "hana"), answered(), post => { post.bird.wing = 70.0 })
+  expect may_amend("ann", answered(), correction(), post => { post.bird.wing = 70.0 })
+  expect not may_amend(each("bo", "hana"), answered(), correction(), post => {
+    post.bird.wing = 70.0
+  })
+
   expect not may_edit("bo", answered(), post => { post.asker_id = "bo" })
 }
 
@@ -200,12 +251,17 @@ test "no candidate is taken off a thread that has a reply" {
 test "only the asker takes a candidate off" {
   who = each("tom", "bo", "hana")
   expect not may_edit(who, thread_with([]), post => post.candidates.truncate(2))
-  expect not may_edit(who, thread_with([]), post => { post.candidates[0] = young })
+  expect not may_amend(who, thread_with([]), :added(young), post => { post.candidates[0] = young })
 }
 
 test "only the asker or a bander adds a candidate" {
-  expect may_edit(each("ann", "bo", "hana"), answered(), post => post.candidates.push(young))
-  expect not may_edit("tom", answered(), post => post.candidates.push(young))
+  expect may_amend(
+    each("ann", "bo", "hana"),
+    answered(),
+    :added(young),
+    post => post.candidates.push(young),
+  )
+  expect not may_amend("tom", answered(), :added(young), post => post.candidates.push(young))
 }
 
 fn with_photos(post: Thread?, count: Int, contents: Str = "wing") -> State {

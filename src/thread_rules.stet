@@ -66,6 +66,34 @@ pub fn is_closed_by_right(actor: Actor, was: Thread?, now: Thread?) -> Bool {
   not is_closing or actor.id == saved.asker_id or actor.is_head_bander()
 }
 
+pub fn is_identified_by_trainee(actor: Actor, was: Thread?, now: Thread?) -> Bool {
+  now?.status is some(:identified(_)) and was?.status != now?.status and not actor.is_bander()
+}
+
+// Each correction and added candidate of the asker's is followed by a reply that still stands.
+pub fn is_checked(post: Thread, entries: [Event]) -> Bool {
+  every i in 0..entries.size {
+    entries[i].actor_id != post.asker_id
+      or entries[i].what is not (:corrected(_, _) | :added(_))
+      or any later in i..entries.size {
+        entries[later].what is :replied(position)
+          and post.replies.get(position) is some(reply)
+          and reply.withdrawal is none
+      }
+  }
+}
+
+// `is_checked` reads the history from before a closing, so that has to have every amendment.
+// `entry` is the first that this change adds to it.
+pub fn amendment_is_entered(was: Thread?, now: Thread?, entry: Event?) -> Bool {
+  (some(earlier), some(saved)) = (was, now) else return true
+  is_corrected = saved.bird != earlier.bird
+  is_any_added = saved.candidates.any(one => not earlier.candidates.has(one))
+  is_closing = earlier.status is :open and saved.status is not :open
+  (not is_corrected or (entry?.what is some(:corrected(_, _)) and not is_closing))
+    and (not is_any_added or (entry?.what is some(:added(_)) and not is_closing))
+}
+
 pub fn is_reopened_by_right(actor: Actor, was: Thread?, now: Thread?) -> Bool {
   (some(earlier), some(saved)) = (was, now) else return true
   is_reopening = earlier.status is not :open and saved.status is :open
