@@ -13,10 +13,6 @@ The brief doesn't settle these. Each says what the app does today.
 - **Does ruling out "Least Flycatcher" rule out "Least Flycatcher (HY)"?** No. Each candidate stands
   or falls by itself, and a reply can tick several. So a thread that lists both can close as the
   second while the first is ruled out. The alternative is to refuse a list that has both.
-- **May the asker alone put an answer in the field notes?** Yes. When nothing is left, they can add
-  any species and close the thread as that, though no bander has seen it. They can also correct
-  every measurement after the replies, and then close it. The thread shows both, and the field notes
-  show neither. The alternative is that such a closing takes a head bander.
 - **May two people have the same name?** Yes, and a new name shows on their old replies too. So a
   bander can make their replies read as another's, and a trainee can remark as "Head bander". The
   alternative is unique names, or names that only a head bander can change.
@@ -49,6 +45,8 @@ The brief doesn't settle these. Each says what the app does today.
 11. Someone who isn't signed in sees no thread or photo, and only head banders see email addresses.
 12. A thread has from 2 to 16 candidates, and none is listed twice. A reply excludes at least one
     candidate, and only those that are listed.
+13. A trainee never closes a thread as identified when their own correction or added candidate is
+    newer than every standing reply.
 
 ## Other rules
 Everyone who is signed in reads every thread. "The asker" is whoever posted it, in any role.
@@ -73,6 +71,9 @@ Everyone who is signed in reads every thread. "The asker" is whoever posted it, 
 - A reply still stands if its author is later made a trainee or disabled.
 - A correction doesn't withdraw any reply. The thread shows what was changed, and marks the replies
   that were written before it.
+- A thread is *unchecked* if it has a standing reply, and its asker has corrected the record or
+  added a candidate since the newest standing reply was posted. Someone who is a trainee at that
+  moment can't close it as identified. A head bander can, and so can an asker who is a bander.
 - A reply, a withdrawal or a closing is refused if the record has been corrected since it was shown.
   So is a withdrawal or a closing if what remains has changed, and a deletion if anything has been
   added to the history. The person can then look, and press again.
@@ -90,8 +91,8 @@ Everyone who is signed in reads every thread. "The asker" is whoever posted it, 
   as they were sent, with any location that the camera saved in them. Each person can keep 1 GB of
   photos, or 2,000 of them.
 - "Waiting for you" has a thread with nothing left for those who can close it or withdraw a blocking
-  reply, one with one left for those who can close it, and any other open one for each bander who
-  neither posted it nor has replied.
+  reply, one with one left for those who can close it as identified, and any other open one for each
+  bander who neither posted it nor has replied.
 - A search goes by its first 200 bytes, which is about 200 letters of English.
 - The field notes draw only on identified threads, and on their standing replies.
 - A post, a reply or a remark that hasn't been sent is kept on that device for that account, even

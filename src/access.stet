@@ -9,6 +9,7 @@ import ./roles
 import ./roles { Role }
 import ./state { State }
 import ./thread { Reply, Thread }
+import ./unchecked { Amendments }
 
 pub type Action =
   | read
@@ -82,6 +83,12 @@ pub spec fn may(user: User, post: Thread, action: Action) -> Bool {
   }
 }
 
+// It also takes exactly one candidate to be left.
+pub spec fn may_identify(user: User, post: Thread, amended: Amendments) -> Bool {
+  may(user, post, :close)
+    and (user.role >= Role.bander.rank() or not (amended.has_corrected or amended.has_added))
+}
+
 pub spec fn may_withdraw(user: User, post: Thread, reply: Reply) -> Bool {
   post.status is :open
     and reply.withdrawal is none
@@ -117,6 +124,18 @@ pub fn thread_for(db: State, user: User, id: Str, action: Action) -> Thread {
   post = db.threads.get(id) else fail calls.not_found("There's no such thread.")
   if refusal(user, post, action) is some(reason) { fail calls.forbidden(reason) }
   post
+}
+
+// Returns why `user` may not close this thread as the one candidate that's left, or none if they may.
+pub fn identification_refusal(user: User, post: Thread, amended: Amendments) -> Str? {
+  claim (result is none) == may_identify(user, post, amended)
+
+  if refusal(user, post, :close) is some(reason) { return reason }
+  if amended.is_any() and roles.with_rank(user.role) is :trainee {
+    return "You've changed this thread since its last standing reply, so it needs a further reply or a head bander."
+  }
+
+  none
 }
 
 fn is_own_or_head_bander(user: User, author_id: Str) -> Bool {

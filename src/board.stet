@@ -12,6 +12,7 @@ import ./history
 import ./stage { Stage, is_stage_of, stage_of }
 import ./state { State }
 import ./thread { Thread }
+import ./unchecked
 
 pub data Summary {
   key id: Text,
@@ -101,7 +102,7 @@ export query overview(user: User, db: State) -> Overview {
   var waiting = List<Waiting>()
   for row in access.all_threads(db, user) {
     post = row.value()
-    errand = errand_for(user, post) else continue
+    errand = errand_for(db, user, row.key(), post) else continue
     waiting.push(Waiting { errand, summary: summarize(db, row.key(), post) })
   }
 
@@ -111,16 +112,21 @@ export query overview(user: User, db: State) -> Overview {
   Overview { waiting, waiting_count }
 }
 
-fn errand_for(user: User, post: Thread) -> Errand? {
+fn errand_for(db: State, user: User, id: Str, post: Thread) -> Errand? {
   allowed = access.allowed(user, post)
   is_asker = post.asker_id == user.id
   has_replied = post.replies.any(reply => reply.author_id == user.id)
   match stage_of(post) {
     :nothing_left if allowed.has(:close) or can_unblock(user, post) => :untangle
-    :one_left if allowed.has(:close) => :close
+    :one_left if allowed.has(:close) and can_identify(db, user, id, post) => :close
     :narrowing if allowed.has(:rule_out) and not is_asker and not has_replied => :answer
     else => none
   }
+}
+
+fn can_identify(db: State, user: User, id: Str, post: Thread) -> Bool {
+  amended = unchecked.amendments(post, history.events_of(db, id))
+  access.identification_refusal(user, post, amended) is none
 }
 
 fn can_unblock(user: User, post: Thread) -> Bool {

@@ -9,6 +9,7 @@ import ./elimination
 import ./history
 import ./state { State }
 import ./thread { Thread }
+import ./unchecked
 
 // Where a thread stood when someone chose to close or reopen it. With `times_reopened`, a call that
 // arrives late can't undo what has been decided since.
@@ -30,7 +31,7 @@ export mutation identify(user: User, edit db: State, edit tx: Tx, seen: Seen<Out
   spec shown = seen.value
   claim succeeds
     == ((old db).threads.row(shown.id) is some(was)
-      and access.may(user, was, :close)
+      and access.may_identify(user, was, unchecked.amendments(was, history.events_of(old db, shown.id)))
       and shown == outlook_of(shown.id, was)
       and any one in was.candidates { elimination.is_only_one_left(was, one) })
 
@@ -55,6 +56,8 @@ export mutation identify(user: User, edit db: State, edit tx: Tx, seen: Seen<Out
   id = seen.value.id
   var post = access.thread_for(db, user, id, :close)
   answer = elimination.sole_survivor(post) else fail calls.invalid(why_not_identified(post))
+  amended = unchecked.amendments(post, history.events_of(db, id))
+  if access.identification_refusal(user, post, amended) is some(reason) { fail calls.forbidden(reason) }
   seen.check_unchanged(outlook_of(id, post), changed)
   post.status = :identified(answer)
   db.threads.put(id, post)

@@ -1,4 +1,4 @@
-// What has happened in each thread, in order. It's for reading, and no rule depends on it.
+// What has happened in each thread, in order. unchecked.stet goes by that order.
 import server/backend { Tx }
 import ../share/bird { Bird }
 import ../share/candidate { Candidate }
