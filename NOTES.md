@@ -73,7 +73,9 @@ Everyone who is signed in reads every thread. "The asker" is whoever posted it, 
   that were written before it.
 - A thread is *unchecked* if it has a standing reply, and its asker has corrected the record or
   added a candidate since the newest standing reply was posted. Someone who is a trainee at that
-  moment can't close it as identified. A head bander can, and so can an asker who is a bander.
+  moment can't close it as identified. A head bander can, and so can an asker who is a bander. With
+  one candidate left, it tells everyone what changed, and that it needs a further reply or a head
+  bander.
 - A reply, a withdrawal or a closing is refused if the record has been corrected since it was shown.
   So is a withdrawal or a closing if what remains has changed, and a deletion if anything has been
   added to the history. The person can then look, and press again.

@@ -312,6 +312,14 @@ fn expect_same_replies(shown: ShownThread, topic: Topic, reader: Person) {
   }
 }
 
+fn expect_same_offer(shown: ShownThread, topic: Topic, reader: Person, role: Role) {
+  if topic.stage_name() != "one_left" { return }
+  newest = topic.newest_standing() else panic("something has ruled out the rest")
+  expect (shown.amended.has_corrected, shown.amended.has_added)
+    == (newest.is_outdated, newest.is_before_askers_addition)
+  expect shown.may_identify == (topic.refusal(reader, role, :identify) is none)
+}
+
 // This reads every thread, since a step mustn't change any but its own.
 fn expect_same(at: Station, model: Model, reader: Person) {
   expect client(at, reader).send(Server.account.me()).role == model.role_of(reader)
@@ -326,6 +334,7 @@ fn expect_same(at: Station, model: Model, reader: Person) {
     shown = seen_by(client(at, reader), topic.id)
     expect_same_thread(shown, topic)
     expect_same_replies(shown, topic, reader)
+    expect_same_offer(shown, topic, reader, model.role_of(reader))
 
     row = rows.first_where(it => it.id == topic.id) else panic("the list leaves out a thread")
     expect row.remaining == candidates(topic.left()).map(one => one.label())

@@ -19,6 +19,8 @@ import ./replies { Effect }
 import ./stage { Stage, is_stage_of, stage_of }
 import ./state { State }
 import ./thread { Reply, Status, Thread }
+import ./unchecked
+import ./unchecked { Amendments }
 
 pub data ShownWithdrawal { by: Text, is_by_author: Bool, at: Moment, note: Text }
 
@@ -58,6 +60,8 @@ pub data ShownThread {
   outlook: Outlook,
   contents: Contents,
   allowed: List<Action>,
+  amended: Amendments,
+  may_identify: Bool,  // if one candidate is left
 }
 
 // Each candidate is shown as remaining, or else with the standing replies that exclude it.
@@ -122,12 +126,15 @@ export query one(user: User, db: State, id: Text) -> ShownThread {
       and (every action: Action {
         result.allowed.has(action) == access.may(user, saved, action)
       })
+      and result.amended == unchecked.amendments(saved, history.events_of(db, id))
+      and result.may_identify == access.may_identify(user, saved, result.amended)
       and result.replies.size == saved.replies.size
       and every i, shown in result.replies { shows_reply(shown, db, user, id, saved, i) }
   }
 
   post = access.thread_for(db, user, id, :read)
   events = history.events_of(db, id)
+  amended = unchecked.amendments(post, events)
   ShownThread {
     id,
     asker: name_of(db, post.asker_id),
@@ -145,6 +152,8 @@ export query one(user: User, db: State, id: Text) -> ShownThread {
     outlook: closing.outlook_of(id, post),
     contents: amending.contents_of(db, id),
     allowed: access.allowed(user, post),
+    amended,
+    may_identify: access.identification_refusal(user, post, amended) is none,
   }
 }
 

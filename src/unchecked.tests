@@ -1,6 +1,6 @@
 // The asker changes a thread after its replies, so no bander has seen what it would close on.
 import calls { Edit }
-import test_tabs { css }
+import test_tabs { BrowserTab, css }
 import server/scenarios { TestClient }
 import ../share/bird { Bird }
 import ./amending
@@ -94,5 +94,57 @@ test "a trainee can still close an unchecked thread as unresolved" with scenario
     correct_the_wing(ann, id)
     ann.send(Server.closing.give_up(outlook(ann, id), "Stuck."))
     expect seen_by(ann, id).status == :unresolved
+  })
+}
+
+// ## The screen
+
+fn notice(tab: BrowserTab) -> Text { tab.texts(css(".unchecked")).join("") }
+
+test "an unchecked thread tells everyone what changed, and only a head bander is offered its closing"
+    with scenarios, test_tabs {
+  play(() => {
+    Station { ann, tom, bo, hana, .. } = open_station()
+    id = post_two(ann)
+    exclude(bo, id, [least, willow])
+    ann.send(Server.amending.add_candidate(id, alder))
+    for other in [copy ann, tom, bo] {
+      tab = other.open_tab("/threads/{id}")
+      expect tab.is_visible("Only Alder Flycatcher is left")
+      expect notice(tab).starts_with("A candidate was added since the last reply")
+      expect notice(tab).ends_with("it needs a further reply or a head bander.")
+      expect not tab.screen().contains("Close as identified") and tab.count(css(".verdict p")) == 1
+    }
+
+    correct_the_wing(ann, id)
+    office = hana.open_tab("/threads/{id}")
+    expect notice(office).starts_with("The record was corrected and a candidate was added since")
+    office.click("Close as identified")
+    expect office.is_visible("Identified as Alder Flycatcher") and notice(office) == ""
+  })
+}
+
+test "a trainee's open screen offers the closing only while they may make it"
+    with scenarios, test_tabs {
+  play(() => {
+    Station { ann, bo, cy, hana, .. } = open_station()
+    id = post_two(ann)
+    exclude(bo, id, [willow])
+    correct_the_wing(ann, id)
+    tab = ann.open_tab("/threads/{id}")
+    expect notice(tab).starts_with("The record was corrected since the last reply")
+    expect not tab.is_visible("Close as identified")
+
+    exclude(cy, id, [willow])
+    scenarios.wait(5s)
+    expect notice(tab) == "" and tab.is_visible("Close as identified")
+    take_back(cy, id, 1)
+    scenarios.wait(5s)
+    expect notice(tab) != "" and not tab.is_visible("Close as identified")
+
+    hana.send(Server.people.set_role(id_of(hana, "ann"), :bander))
+    scenarios.wait(5s)
+    tab.click("Close as identified")
+    expect tab.is_visible("Identified as Least Flycatcher")
   })
 }

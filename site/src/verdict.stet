@@ -25,18 +25,31 @@ view OneLeft(post: ShownThread) {
     <Icon name={icons.search_check}/>
     <hgroup>
       <h2>"Only {locale.list(labels(post.remaining))} is left"</h2>
-      if post.allowed.has(:close) {
+      news = describe(post.amended.has_corrected, post.amended.has_added)
+      if news is some(change) {
+        <p class="unchecked">
+          "{change} since the last reply that still stands. A trainee can't close this as identified, so it needs a further reply or a head bander."
+        </p>
+      }
+      if post.may_identify {
         <p>"If the reasons convince you, close the thread with that as its answer."</p>
-      } else {
+      } else if news is none {
         <p>"{post.asker} or the head bander can close the thread with that as its answer."</p>
       }
     </hgroup>
-    if post.allowed.has(:close) {
+    if post.may_identify {
       <button class="primary" on.click={await Server.closing.identify(@decision.seen)}>
         "Close as identified"
       </button>
     }
   </div>
+}
+
+table describe(has_corrected: Bool, has_added: Bool) -> Str? {
+  true  | true  => "The record was corrected and a candidate was added"
+  true  | false => "The record was corrected"
+  false | true  => "A candidate was added"
+  false | false => none
 }
 
 view Closed(post: ShownThread) {
