@@ -148,3 +148,24 @@ test "a trainee's open screen offers the closing only while they may make it"
     expect tab.is_visible("Identified as Least Flycatcher")
   })
 }
+
+// ## The field notes
+
+const mark = "Written before the record was corrected"
+
+test "the field notes mark a reply that was written before a correction, and not one after it"
+    with scenarios, test_tabs {
+  is_reply_first = each(true, false)
+  play(() => {
+    Station { ann, bo, hana, .. } = open_station()
+    id = post_two(ann)
+    if is_reply_first { exclude(bo, id, [willow]) }
+    correct_the_wing(ann, id)
+    if not is_reply_first { exclude(bo, id, [willow]) }
+    close(hana, id)
+    tab = ann.open_tab("/notes")
+    tab.click("Willow Flycatcher")
+    expect tab.has_text(css(".lessons"), "bo ruled out Willow Flycatcher.")
+    expect tab.is_visible(mark) == is_reply_first
+  })
+}
