@@ -3,6 +3,7 @@ import calls { Edit }
 import test_tabs { BrowserTab, css }
 import server/scenarios { TestClient }
 import ../share/bird { Bird }
+import ../share/candidate { Candidate }
 import ./amending
 import ./asking
 import ./board
@@ -167,5 +168,40 @@ test "the field notes mark a reply that was written before a correction, and not
     tab.click("Willow Flycatcher")
     expect tab.has_text(css(".lessons"), "bo ruled out Willow Flycatcher.")
     expect tab.is_visible(mark) == is_reply_first
+  })
+}
+
+type Deed = reply | withdrawn_reply | correction | addition
+
+test "whatever order they came in, a reply is marked in the field notes just as in its thread"
+    with scenarios, test_tabs {
+  set_time_limit(2m)
+  deeds: List<Deed> = [:reply, each(Deed.all), each(Deed.all), each(Deed.all), :reply]
+  play(() => {
+    Station { ann, bo, hana, .. } = open_station()
+    id = post_two(ann)
+    var is_outdated = List<Bool>()  // for each standing reply
+    for number, deed in deeds {
+      shown = seen_by(bo, id)
+      match deed {
+        :reply | :withdrawn_reply => exclude(bo, id, shown.candidates[1..])
+        :correction => {
+          corrected = Bird { ..shown.bird, band_number: "{number}" }
+          _ = ann.send(Server.amending.correct(id, Edit.of(shown.bird, corrected)))
+          is_outdated.fill(true)
+        }
+        :addition =>
+          ann.send(Server.amending.add_candidate(id, Candidate { species: "Warbler {number}" }))
+      }
+
+      if deed is :reply { is_outdated.push(false) }
+      if deed is :withdrawn_reply { take_back(bo, id, shown.replies.size) }
+    }
+
+    close(hana, id)
+    for address in ["/threads/{id}", "/notes/species?name=Willow Flycatcher"] {
+      cards = ann.open_tab(address).texts(css(".reply:not(.withdrawn)"))
+      expect cards.map(it => it.contains(mark)) == is_outdated
+    }
   })
 }
