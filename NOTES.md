@@ -69,8 +69,8 @@ Everyone who is signed in reads every thread. "The asker" is whoever posted it, 
 - A reply may exclude a candidate that's already out, or the last one left. A thread takes up to 200
   replies.
 - A reply still stands if its author is later made a trainee or disabled.
-- A correction doesn't withdraw any reply. The thread shows what was changed, and marks the replies
-  that were written before it.
+- A correction doesn't withdraw any reply. The thread shows what was changed. Both the thread and
+  the field notes mark the replies that were written before it.
 - A thread is *unchecked* if it has a standing reply, and its asker has corrected the record or
   added a candidate since the newest standing reply was posted. Someone who is a trainee at that
   moment can't close it as identified. A head bander can, and so can an asker who is a bander. With

@@ -10,6 +10,7 @@ import ../share/evidence { Evidence }
 import ../share/spelling
 import ./access
 import ./account { name_of }
+import ./history
 import ./state { State }
 import ./thread { Thread }
 
@@ -41,6 +42,7 @@ pub data Lesson {
   evidence: Evidence,
   reason: Text,
   answer: Text,
+  predates_correction: Bool,
 }
 
 pub data Notes { specimens: List<Specimen> = [], lessons: List<Lesson> = [] }
@@ -95,6 +97,8 @@ fn specimen(id: Str, post: Thread, answer: Candidate) -> Specimen {
 
 fn lessons(db: State, id: Str, post: Thread, answer: Candidate, key: Str) -> List<Lesson> {
   var found = List<Lesson>()
+  if not post.candidates.any(one => species_key(one) == key) { return found }
+  outdated_count = history.replies_before_correction(history.events_of(db, id))
   for position, reply in post.replies {
     excluded = reply.excludes.filter(one => species_key(one) == key)
     if reply.withdrawal is not none or excluded.is_empty() { continue }
@@ -106,6 +110,7 @@ fn lessons(db: State, id: Str, post: Thread, answer: Candidate, key: Str) -> Lis
       evidence: reply.evidence,
       reason: reply.reason,
       answer: answer.label(),
+      predates_correction: position < outdated_count,
     })
   }
 

@@ -3,6 +3,7 @@ import locale
 import extra/data_table { DataTable }
 import ../../src/field_notes { Lesson, Specimen }
 import ./layout { Shell }
+import ./marks { CorrectionMark }
 
 view FieldNotesScreen() at "/notes" in Shell {
   live tallies = await Server.field_notes.index()
@@ -83,7 +84,10 @@ view Specimens(specimens: List<Specimen>) {
 view LessonCard(lesson: Lesson) {
   <article class="message reply">
     <h3>{lesson.evidence.label}</h3>
-    <p class="typed">{lesson.reason}</p>
+    <div class="stack tight">
+      <p class="typed">{lesson.reason}</p>
+      if lesson.predates_correction { <CorrectionMark/> }
+    </div>
     <p class="muted source">
       "{lesson.author} ruled out {locale.list(lesson.excluded)}. "
       <a href="/threads/{lesson.id}#reply-{lesson.position + 1}">"It was {lesson.answer}."</a>

@@ -5,6 +5,7 @@ import widgets/relative_time { RelativeTime }
 import ../../share/bird { Bird }
 import ../../src/reading { ShownEvent, ShownReply }
 import ../../src/remarks
+import ./marks { CorrectionMark }
 import ./withdrawing { WithdrawButton }
 
 pub view ReplyCard(reply: ShownReply, record: Bird) {
@@ -33,9 +34,7 @@ pub view ReplyCard(reply: ShownReply, record: Bird) {
       for one in reply.excludes key one.label() { <span class="excluded">{one.label()}</span> }
     </p>
     <p class="typed"><strong>"{reply.evidence.label}. "</strong>{reply.reason}</p>
-    if reply.predates_correction and reply.withdrawal is none {
-      <p class="status warning">"Written before the record was corrected"</p>
-    }
+    if reply.predates_correction and reply.withdrawal is none { <CorrectionMark/> }
   </article>
 }
 

@@ -7,6 +7,7 @@ import ../../share/candidate { labels }
 import ../../src/closing
 import ../../src/reading { ShownReply, ShownThread }
 import ./form_dialog { DialogButtons, TextArea, TitledDialog }
+import ./marks { CorrectionMark }
 import ./withdrawing { WithdrawButton }
 
 pub view Verdict(post: ShownThread) {
@@ -127,9 +128,7 @@ view Blocker(reply: ShownReply, record: Bird) {
       </a>
       <p class="muted gist">{reply.reason}</p>
       <p>"Would restore " <strong>{locale.list(labels(reply.effect.restores))}</strong></p>
-      if reply.predates_correction {
-        <p class="status warning">"Written before the record was corrected"</p>
-      }
+      if reply.predates_correction { <CorrectionMark/> }
     </div>
     if reply.may_withdraw { <WithdrawButton reply={reply} record={record}/> }
   </li>
