@@ -5,6 +5,7 @@ import server/backend_uploads { SavedFile }
 import server/members
 import server/saved_state
 import server/store
+import ../share/spelling
 import ./allowance
 import ./history { Event }
 import ./roles { Role }
@@ -73,6 +74,17 @@ pub State is saved_state.Stored {
       only_own_name or tx.role >= Role.head_bander.rank(),
     )
     proved require kept_names
+
+    // This isn't an invariant, since an earlier release let accounts share a name.
+    kept_names_apart = tx.keeps_rule(
+      "nobody comes to have a name that reads the same as another account's",
+      names.all_changes(before.names, (member_id, was, now) => {
+        key = spelling.key(now else return true)
+        (was is some(earlier) and spelling.key(earlier) == key)
+          or names.all().to_list().all(((id, name)) => id == member_id or spelling.key(name) != key)
+      }),
+    )
+    proved require kept_names_apart
 
     is_asker = threads.all_new_values(before.threads, it => it.asker_id, id => id == tx.user_id)
     kept_askers = tx.keeps_rule("nobody posts a thread in someone else's name", is_asker)

@@ -66,6 +66,23 @@ test "only a head bander can set someone else's name" {
   expect not is_allowed("bo", State {}, named)
 }
 
+fn with_names(ann: UserName, bo: UserName?) -> State {
+  var current = State {}
+  current.names.put("ann", ann)
+  if bo is some(name) { current.names.put("bo", name) }
+  current
+}
+
+test "nobody comes to have a name that reads the same as another account's" {
+  was = each(with_names("Ann", "Bo"), with_names("Ann", none))
+  expect is_allowed("hana", was, with_names("Ann", "Anna"))
+  expect not is_allowed("hana", was, with_names("Ann", each("Ann", " ANN", "A\u{200b}nn")))
+  expect not is_allowed("hana", was, with_names("Wren", "Wren"))
+
+  // Those who already share one may keep it.
+  expect is_allowed("bo", with_names("Cy", "Cy"), with_names("Cy", each("Cy", "CY", "Cy Two")))
+}
+
 test "nobody posts a thread in someone else's name" {
   expect may_replace("ann", none, thread_with([]))
   expect not may_replace(each("bo", "hana"), none, thread_with([]))
