@@ -13,9 +13,6 @@ The brief doesn't settle these. Each says what the app does today.
 - **Does ruling out "Least Flycatcher" rule out "Least Flycatcher (HY)"?** No. Each candidate stands
   or falls by itself, and a reply can tick several. So a thread that lists both can close as the
   second while the first is ruled out. The alternative is to refuse a list that has both.
-- **May two people have the same name?** Yes, and a new name shows on their old replies too. So a
-  bander can make their replies read as another's, and a trainee can remark as "Head bander". The
-  alternative is unique names, or names that only a head bander can change.
 - **Should a photo's location be removed?** It isn't, so anyone who joins can find the nets, or a
   member's home. The page warns of that where photos are added. The alternatives are invitations
   only, or removing it, for which this copy of Stet has no library.
@@ -47,6 +44,7 @@ The brief doesn't settle these. Each says what the app does today.
     candidate, and only those that are listed.
 13. A trainee never closes a thread as identified when their own correction or added candidate is
     newer than every standing reply.
+14. Nobody comes to have a name that reads the same as another account's.
 
 ## Other rules
 Everyone who is signed in reads every thread. "The asker" is whoever posted it, in any role.
@@ -100,4 +98,10 @@ Everyone who is signed in reads every thread. "The asker" is whoever posted it, 
 - A post, a reply or a remark that hasn't been sent is kept on that device for that account, even
   through a sign-out. A reply that comes back after a reload counts as written on the record that's
   shown then.
-- People can change their own names.
+- People can change their own names, and the new one shows on their old replies too.
+- Wherever a name is given, it's refused as taken if it reads the same as another account's,
+  compared as species are. Invited and disabled accounts count. People may respell their own name,
+  and an invitation may be sent again under the same one. A name that nobody has any longer is free.
+- Accounts that shared a name before that rule keep it, and may respell it.
+- A head bander who is added at the server's start gets the first free name of "Head bander", "Head
+  bander 2" and so on.

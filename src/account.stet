@@ -1,7 +1,9 @@
 // Joining, signing in, and a user's own account.
 import calls { Edit }
+import error
 import server/backend { Password, Session, User }
 import ../share/joining { anyone_may_join }
+import ../share/spelling
 import ./account_mail
 import ./roles { Role }
 import ./state { database, State }
@@ -14,6 +16,22 @@ fn own_name(db: State, user: User) -> UserName {
   db.names.get(user.id) else panic("every account has a name")
 }
 
+const name_is_taken = "That name is taken."
+
+// People may respell their own name, even one that an earlier release let them share.
+pub fn set_name(edit db: State, user_id: Str, name: UserName) {
+  key = spelling.key(name)
+  is_own = db.names.get(user_id) is some(own) and spelling.key(own) == key
+  if not is_own and name_keys(db).has(key) { fail calls.invalid(name_is_taken, field: "name") }
+
+  db.names.put(user_id, name)
+}
+
+// Invited and disabled accounts have their names here too.
+pub fn name_keys(db: State) -> List<Text> {
+  db.names.all().values().map(name => spelling.key(name))
+}
+
 pub data Profile { name: UserName, role: Role }
 
 export query me(user: User, db: State) -> Profile {
@@ -22,7 +40,7 @@ export query me(user: User, db: State) -> Profile {
 
 export mutation rename(user: User, edit db: State, name: Edit<UserName>) -> UserName {
   new_name = name.over(own_name(db, user))
-  db.names.put(user.id, new_name)
+  set_name(edit db, user.id, new_name)
   new_name
 }
 
@@ -42,7 +60,7 @@ export mutation join(
   if not anyone_may_join { fail calls.forbidden("You need an invitation to join.") }
   account_mail.check_can_send()
   backend.sign_up_with_code(edit session, email, password, code, database, (draft, user) => {
-    draft.state.names.insert(user.id, name)
+    set_name(edit draft.state, user.id, name) catch _ { fail error.bad_request(name_is_taken) }
   })
 }
 

@@ -81,6 +81,19 @@ test "nobody joins without the code that was mailed to their address" with scena
   })
 }
 
+test "nobody joins under a name that's taken, and their code then works with another"
+    with scenarios {
+  play(() => {
+    (_, since) = (joined("ann"), checkpoint())
+    _ = post_join("amy", none)
+    code = if anyone_may_join { mailed_code("amy", since) } else { "" }
+    refusal = if anyone_may_join { "That name is taken." } else { "You need an invitation" }
+    joining = Server.account.join("ANN", "amy@example.com", "a-password", code)
+    expect anonymous().post_call(joining).contains(refusal)
+    expect (post_join("amy", code).status() == 200) == anyone_may_join
+  })
+}
+
 test "someone who joins is a trainee, and can change their name" with scenarios, test_tabs {
   play(() => {
     tab = open_tab("/account")

@@ -1,8 +1,9 @@
 // A name is all that tells people whose reply they're reading.
 import calls { Edit }
 import tasks
+import test_tabs
 import server/scenarios { TestClient, checkpoint, consistently, start }
-import ./account { signed_in }
+import ./account { mailed_code, signed_in }
 import ./main { play }
 import ./people { id_of }
 import ./state { UserName }
@@ -43,6 +44,40 @@ test "an invitation under a name that's taken makes no account, and sends no mai
       and e.message == taken
     expect consistently(30s, () => since.outgoing_calls("MAIL").is_empty())
     expect hana.send(Server.people.list()) == before
+  })
+}
+
+test "an invitation holds its name, and can be sent again under it, until it's withdrawn"
+    with scenarios {
+  play(() => {
+    Station { bo, hana, .. } = open_station()
+    for name in ["Amy", "Amy", "AMY"] {
+      since = checkpoint()
+      hana.send(Server.people.invite(Text(name), "amy@example.com", :trainee))
+      _ = mailed_code("amy", since)
+    }
+
+    expect rename(bo, "Amy") fails e and e.message == taken
+    expect hana.send(Server.people.invite("Bo", "amy@example.com", :trainee)) fails e
+      and e.message == taken
+    hana.send(Server.people.withdraw(id_of(hana, "amy")))
+    rename(bo, "Amy")
+    hana.send(Server.people.invite("Bo", "amy@example.com", :trainee))
+  })
+}
+
+test "each form says that a name is taken, and keeps what was typed" with scenarios, test_tabs {
+  play(() => {
+    tab = open_station().hana.open_tab("/account")
+    tab.type("Your name", "Cy")
+    tab.click("Save name")
+    expect tab.is_visible(taken) and tab.value("Your name") == "Cy"
+
+    tab.visit("/people")
+    tab.type("Their name", "Ann")
+    tab.type("Their email", "amy@example.com")
+    tab.click("Invite")
+    expect tab.is_visible(taken) and tab.value("Their email") == "amy@example.com"
   })
 }
 

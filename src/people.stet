@@ -6,6 +6,7 @@
 import server/backend { After, Staff, Tx }
 import server/members
 import server/password_reset
+import ../share/spelling
 import ./account
 import ./account { UserName }
 import ./account_mail
@@ -21,8 +22,21 @@ pub fn add_first_head_bander() {
     "ADMIN_PASSWORD",
     database,
     Role.head_bander.rank(),
-    (draft, admin) => { draft.state.names.insert(admin.id, "Head bander") },
+    (draft, admin) => {
+      draft.state.names.insert(admin.id, first_free_name(draft.state))
+    },
   )
+}
+
+fn first_free_name(db: State) -> UserName {
+  taken = account.name_keys(db)
+  var name: UserName = "Head bander", number = 1
+  while taken.has(spelling.key(name)) {
+    number += 1
+    name = "Head bander {number}"
+  }
+
+  name
 }
 
 pub data Person {
@@ -61,7 +75,7 @@ Invitation is backend.Change {
   fn save(self, staff: Staff, edit db: State, edit tx: Tx) {
     member = password_reset.invite(edit tx, @email, members.as_staff(staff), database)
     members.set_role(edit tx, member.id, @role.rank(), members.as_staff(staff), database)
-    db.names.put(member.id, @name)
+    account.set_name(edit db, member.id, @name)
   }
 }
 
