@@ -3,6 +3,7 @@ import calls { Edit }
 import tasks
 import test_tabs
 import server/scenarios { TestClient, checkpoint, consistently, start }
+import ../share/spelling
 import ./account { mailed_code, signed_in }
 import ./main { play }
 import ./people { id_of }
@@ -107,4 +108,20 @@ test "a head bander who is added at a start gets the first free name" with scena
     start(["ADMIN_EMAIL=fourth@example.com"])
     expect own_name(signed_in("fourth")) == "Head bander 4"
   })
+}
+
+// README.md lists these.
+test "the look-alikes that get past" {
+  for (name, imitation) in [
+    ("Cy", "\u{421}y"),
+    ("Cy", "Ｃｙ"),
+    ("Cy", "Cy."),
+    ("Cy", "Cy\u{2800}"),
+    ("Cy", "\u{202e}yC"),
+    ("Zoë", "Zoe"),
+    ("Al", "AI"),
+    ("Jo Ann", "JoAnn"),
+  ] {
+    expect spelling.key(name) != spelling.key(imitation)
+  }
 }
