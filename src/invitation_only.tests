@@ -1,0 +1,36 @@
+// People join by invitation only. A station that opens joining again deletes this file.
+import test_tabs { css, open_tab }
+import server/scenarios { anonymous, checkpoint }
+import ./account { mailed_code, sign_in_by_form }
+import ./asking
+import ./main { play }
+import ./people { invited }
+import ./samples { empid, least, willow }
+
+test "a visitor isn't offered a way to join, and is refused if they try" with scenarios, test_tabs {
+  play(() => {
+    expect open_tab("/").texts(css("button, a")) == ["Sign in", "Forgot your password?"]
+    joining = Server.account.join("Eve", "eve@example.com", "a-password", none)
+    expect anonymous().send(joining) fails e and e.message == "You need an invitation to join."
+  })
+}
+
+test "a trainee who is invited sets a password by the link, and reads a thread"
+    with scenarios, test_tabs {
+  play(() => {
+    ((ann, _), (hana, _)) = (invited("ann"), invited("hana", :head_bander))
+    _ = ann.send(Server.asking.ask(empid(), [least, willow]))
+    (office, since) = (hana.open_tab("/people"), checkpoint())
+    office.type("Their name", "Tom")
+    office.type("Their email", "tom@example.com")
+    office.click("Invite")
+
+    tab = open_tab("/reset#{mailed_code("tom", since)}")
+    tab.type("Password", "a-password")
+    tab.click("Set password")
+    tab.click("Sign in with it")
+    sign_in_by_form(tab, "tom", "a-password")
+    tab.click("Small gray Empid")
+    expect tab.is_visible("2 of 2 left") and not tab.is_visible("Rule out")
+  })
+}
