@@ -3,9 +3,6 @@
 ## Open questions
 The brief doesn't settle these. Each says what the app does today.
 
-- **May anyone join?** Yes, as a trainee, once they've confirmed their email address, and they can
-  then read every thread. For a station that wants invitations only, set `anyone_may_join` to false
-  in share/joining.stet.
 - **May a reply be withdrawn after its thread has closed?** Only once the thread is reopened, which
   any bander can do. Otherwise a thread could say "identified" while two candidates remain.
 - **May the head bander set a reply aside while something is still left?** Yes, since the brief lets
@@ -13,9 +10,8 @@ The brief doesn't settle these. Each says what the app does today.
 - **Does ruling out "Least Flycatcher" rule out "Least Flycatcher (HY)"?** No. Each candidate stands
   or falls by itself, and a reply can tick several. So a thread that lists both can close as the
   second while the first is ruled out. The alternative is to refuse a list that has both.
-- **Should a photo's location be removed?** It isn't, so anyone who joins can find the nets, or a
-  member's home. The page warns of that where photos are added. The alternatives are invitations
-  only, or removing it, for which this copy of Stet has no library.
+- **Should a photo's location be removed?** It isn't, so any member can find the nets, or another's
+  home. The page warns of that where photos are added.
 - **May the head bander take down abusive text?** Only a remark, or a thread that has no reply. Any
   other title, record, candidate or reason stays for good, unless its asker corrects the record,
   and the history then still has the old one.
@@ -59,6 +55,7 @@ Everyone who is signed in reads every thread. "The asker" is whoever posted it, 
 | Withdraw a reply, or remove a remark | their own | their own | their own | anyone's |
 | Invite people, give roles and disable accounts | | | | yes |
 
+- People join by invitation only. Those who had joined by themselves keep their accounts.
 - A candidate is a species, with or without an age. Two that would read the same, apart from case,
   count as one, whatever spaces, invisible characters, apostrophes or hyphens they were typed with.
   The field notes and the search go by that too. A name or a four-letter code from the checklist is

@@ -6,12 +6,17 @@ An identification forum for a bird banding station. A trainee posts a puzzling b
 
     ADMIN_EMAIL=you@example.com ADMIN_PASSWORD=a-password stet run --watch
 
-Open http://127.0.0.1:8081 and sign in with those, as the head bander. Anyone else joins as a trainee, with a code that's mailed to them, and `stet run` prints that mail. Make them banders on the People screen. Any head bander can demote or disable another. The server also starts with no settings, but then has no head bander. The tests and `--watch` need Node 22.15 or later.
+Open http://127.0.0.1:8081 and sign in with those, as the head bander. The server also starts with no settings, but then has no head bander, and nobody can get in. The tests and `--watch` need Node 22.15 or later.
 
     stet prove            # proves the claims
     stet test --scripts   # runs the tests, and tries the built server
     stet accept           # records the saved types, after they change
     stet build && PROGRAM=tmp/main PORT=8090 URL=http://127.0.0.1:8090 slow/photo_quota.py
+
+## Inviting the crew
+People join by invitation only. On the People screen, a head bander enters each person's name, email address and role, and presses Invite. That person is mailed a link, with which they choose a password within a week. Invite the same address again to send a new link. This needs the mail settings under "Putting it online", but `stet run` just prints the mail. The same screen changes roles and disables accounts, and any head bander can demote or disable another. Anyone who joined while joining was open still has their account, so disable any stranger that's listed there.
+
+To open joining again, set `anyone_may_join` to true in share/joining.stet, delete src/invitation_only.tests, and release again. Anyone with an email address can then join as a trainee, read every thread, and see where its photos were taken.
 
 ## What's proved
 **What the server sends for a thread** (`one` in src/reading.stet), whatever has been saved:

@@ -126,7 +126,8 @@ pub fn thread_for(db: State, user: User, id: Str, action: Action) -> Thread {
   post
 }
 
-// Returns why `user` may not close this thread as the one candidate that's left, or none if they may.
+// Returns why `user` may not close this thread as the one candidate that's left, or none if they
+// may.
 pub fn identification_refusal(user: User, post: Thread, amended: Amendments) -> Str? {
   claim (result is none) == may_identify(user, post, amended)
 

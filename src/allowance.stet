@@ -1,11 +1,11 @@
-// How much one person may add. Anyone can join, the rows are held in memory, and a thread's screen
-// is sent its whole history. `State.rules` asks these about each new row, whichever call added it.
+// How much one person may add. The rows are held in memory, and a thread's screen is sent its whole
+// history. `State.rules` asks these about each new row, whichever call added it.
 import server/saved_state { Tx }
 import ./history { Event }
 import ./roles
 import ./state { State }
 
-// These are for trainees, since the head bander chooses everyone else.
+// These are for trainees, since the head bander has trusted everyone else with more.
 const threads_a_day = 100
 const entries_a_day = 600  // Enough for 6 photos on each of those threads.
 

@@ -1,4 +1,4 @@
-// Anyone can join, so these have one person write as much as they can.
+// These have one person write as much as they can.
 import calls { Edit, Seen }
 import test_tabs { css }
 import server/scenarios { TestClient }

@@ -31,7 +31,11 @@ export mutation identify(user: User, edit db: State, edit tx: Tx, seen: Seen<Out
   spec shown = seen.value
   claim succeeds
     == ((old db).threads.row(shown.id) is some(was)
-      and access.may_identify(user, was, unchecked.amendments(was, history.events_of(old db, shown.id)))
+      and access.may_identify(
+        user,
+        was,
+        unchecked.amendments(was, history.events_of(old db, shown.id)),
+      )
       and shown == outlook_of(shown.id, was)
       and any one in was.candidates { elimination.is_only_one_left(was, one) })
 
@@ -57,7 +61,10 @@ export mutation identify(user: User, edit db: State, edit tx: Tx, seen: Seen<Out
   var post = access.thread_for(db, user, id, :close)
   answer = elimination.sole_survivor(post) else fail calls.invalid(why_not_identified(post))
   amended = unchecked.amendments(post, history.events_of(db, id))
-  if access.identification_refusal(user, post, amended) is some(reason) { fail calls.forbidden(reason) }
+  if access.identification_refusal(user, post, amended) is some(reason) {
+    fail calls.forbidden(reason)
+  }
+
   seen.check_unchanged(outlook_of(id, post), changed)
   post.status = :identified(answer)
   db.threads.put(id, post)

@@ -53,7 +53,7 @@ pub const store_options: saved_state.Options = saved_state.Options {
     // So that a head bander who leaves can be removed by another.
     top_role: Role.head_bander.rank(),
   },
-  // Anyone can join, so this keeps one account from filling the disk.
+  // This keeps one account from filling the disk.
   files: attachments.Options { max_bytes_per_owner: 1_000_000_000, max_files_per_owner: 2_000 },
 }
 

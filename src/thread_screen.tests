@@ -32,7 +32,7 @@ test "a visitor's screen shows none of a thread, even as it changes" with scenar
     tab = scenarios.anonymous().open_tab(each("/", "/threads/{id}"))
     exclude(bo, id, [willow])
     scenarios.wait(5s)
-    expect tab.is_visible("Create an account")
+    expect tab.is_visible("Sign in")
 
     // The sign-in screen has a fixed example, which names the thread's other two flycatchers.
     expect not tab.screen().contains("Empid") and not tab.screen().contains("Alder")

@@ -11,7 +11,9 @@ table tone(of: Stage) -> Literal {
 
 pub view StageBadge(of: Stage) { <span class="badge stage {tone(of)}">{of.title}</span> }
 
-pub view CorrectionMark() { <p class="status warning">"Written before the record was corrected"</p> }
+pub view CorrectionMark() {
+  <p class="status warning">"Written before the record was corrected"</p>
+}
 
 // A dot for each candidate, which is filled while it remains.
 pub view Pips(left: Int, total: Int) {

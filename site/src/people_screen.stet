@@ -12,7 +12,7 @@ view PeopleScreen() at "/people" in Shell {
     <hgroup>
       <h1>"People"</h1>
       <p>
-        "Whoever joins starts as a trainee. Make them a bander, and they can rule candidates out."
+        "Invite the crew here. A trainee can post birds, and a bander can also rule candidates out."
       </p>
     </hgroup>
     <div class="columns">
