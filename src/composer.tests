@@ -51,6 +51,32 @@ test "a reply is held once if the record is corrected while it's being written"
   })
 }
 
+test "so is a draft that comes back after a reload, and it keeps what was entered"
+    with scenarios, test_tabs {
+  is_corrected = each(true, false)
+  play(() => {
+    Station { ann, bo, id, .. } = open_station()
+    tab = bo.open_tab("/threads/{id}")
+    write_reply(tab)
+    if is_corrected {
+      _ = ann.send(Server.amending.correct(id, Edit.of(empid(), Bird { ..empid(), wing: 72.5 })))
+    }
+
+    tab.reload()
+    tab.click("Rule out")
+    if is_corrected {
+      expect seen_by(ann, id).replies.is_empty()
+      expect tab.has_text(css(".composer"), "The record was corrected")
+      expect tab.is_checked("Alder Flycatcher") and tab.value("Going by") == "wing_length"
+      expect tab.value("Your reason") == "Too short by 4 mm."
+      tab.click("Rule out")
+    }
+
+    expect tab.texts(css(".reply .typed")) == ["Wing length. Too short by 4 mm."]
+    expect seen_by(ann, id).remaining == [least, willow]
+  })
+}
+
 test "a trainee can only make a remark, and remove it" with scenarios, test_tabs {
   play(() => {
     Station { tom, id, .. } = open_station()
