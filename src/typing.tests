@@ -1,11 +1,13 @@
 // What a person has entered and not yet sent is still there after an interruption.
+import calls { Edit }
 import test_tabs { BrowserTab, css }
 import server/scenarios
+import ../share/bird { Bird }
 import ./amending
 import ./closing
 import ./main { play }
 import ./samples { willow }
-import ./station { Station, contents, exclude, open_station, outlook }
+import ./station { Station, contents, exclude, open_station, outlook, seen_by }
 
 fn fill_in_a_bird(tab: BrowserTab) {
   tab.type("Title", "Dull thrush")
@@ -128,5 +130,131 @@ test "so are a reply and a remark, whichever of them is showing" with scenarios,
     expect tab.value("Your reason") == "" and not tab.is_checked("Alder Flycatcher")
     tab.click("Make a remark")
     expect tab.value("Your remark") == ""
+  })
+}
+
+// ## A correction, at any point in a reply's life
+
+// How the reply's page comes to have the correction.
+type Route = live | interrupted(Interruption) | new_tab | during_a_remark
+
+fn correct_the_wing(at: Station) {
+  was = seen_by(at.ann, at.id).bird
+  corrected = Bird { ..was, wing: (was.wing else panic("it was measured")) + 1.0 }
+  _ = at.ann.send(Server.amending.correct(at.id, Edit.of(was, corrected)))
+}
+
+fn begin_a_reply(tab: BrowserTab, first: Str) {
+  match first {
+    "tick" => tab.click("Alder Flycatcher")
+    "evidence" => tab.type("Going by", "Wing length")
+    else => tab.type("Your reason", "Too short.")
+  }
+}
+
+fn finish_the_reply(tab: BrowserTab, first: Str) {
+  for part in ["tick", "evidence", "reason"] {
+    if part != first { begin_a_reply(tab, part) }
+  }
+}
+
+// Returns how many presses saved nothing.
+fn times_held(at: Station, tab: BrowserTab, reloads: Bool = false) -> Int {
+  count = seen_by(at.ann, at.id).replies.size
+  for held in 0..3 {
+    tab.click("Rule out")
+    if seen_by(at.ann, at.id).replies.size > count { return held }
+    if reloads { tab.reload() }
+  }
+
+  3
+}
+
+fn correct_during(at: Station, tab: BrowserTab, button: Str) {
+  tab.set_network(:late_request(5s))
+  tab.click(button)
+  correct_the_wing(at)
+  tab.set_network(:ok)
+  scenarios.wait(8s)
+}
+
+test "a reply is held just once if it was begun before a correction, and the next one isn't"
+    with scenarios, test_tabs {
+  set_time_limit(5m)
+  route = each(
+    [Route.live, :new_tab, :during_a_remark] + Interruption.all.map(it => Route.interrupted(it))
+  )
+  (first, reloads) = (each("tick", "evidence", "reason"), each(false, true))
+  play(() => {
+    at = open_station()
+    var tab = at.bo.open_tab("/threads/{at.id}")
+    begin_a_reply(tab, first)
+    if route is not :during_a_remark { correct_the_wing(at) }
+    match route {
+      :live => scenarios.wait(5s)
+      :interrupted(how) => interrupt(at, tab, how)
+      :new_tab => {
+        tab.close()
+        tab = at.bo.open_tab("/threads/{at.id}")
+      }
+      :during_a_remark => {
+        tab.click("Make a remark")
+        tab.type("Your remark", "Odd.")
+        correct_during(at, tab, "Add remark")
+        tab.click("Rule something out")
+      }
+    }
+
+    finish_the_reply(tab, first)
+    expect times_held(at, tab, reloads) == 1
+    expect tab.texts(css(".reply .typed")).last() == "Wing length. Too short."
+    expect tab.texts(css(".reply .excluded")).last() == "Alder Flycatcher"
+
+    begin_a_reply(tab, first)
+    finish_the_reply(tab, first)
+    expect times_held(at, tab) == 0
+  })
+}
+
+test "the server's refusal counts as that once, and a further correction holds it again"
+    with scenarios, test_tabs {
+  (reloads, is_corrected_again) = (each(false, true), each(false, true))
+  play(() => {
+    at = open_station()
+    tab = at.bo.open_tab("/threads/{at.id}")
+    begin_a_reply(tab, "reason")
+    finish_the_reply(tab, "reason")
+    correct_during(at, tab, "Rule out")
+    expect tab.has_text(css(".composer"), "just corrected")
+    if is_corrected_again { correct_the_wing(at) }
+    interrupt(at, tab, if reloads { :reload } else { :others_reply })
+    expect times_held(at, tab) == if is_corrected_again { 1 } else { 0 }
+  })
+}
+
+test "a correction that's drawn just before a reply is begun holds it too"
+    with scenarios, test_tabs {
+  play(() => {
+    at = open_station()
+    tab = at.bo.open_tab("/threads/{at.id}")
+    correct_the_wing(at)
+    scenarios.wait(5s)
+    begin_a_reply(tab, "reason")
+    finish_the_reply(tab, "reason")
+    expect times_held(at, tab) == 1
+  })
+}
+
+test "a reply that was begun on a page that only ever had the corrected record isn't held"
+    with scenarios, test_tabs {
+  how = each(Interruption.all)
+  play(() => {
+    at = open_station()
+    correct_the_wing(at)
+    tab = at.bo.open_tab("/threads/{at.id}")
+    begin_a_reply(tab, "reason")
+    interrupt(at, tab, how)
+    finish_the_reply(tab, "reason")
+    expect times_held(at, tab) == 0
   })
 }
