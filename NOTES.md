@@ -93,8 +93,9 @@ Everyone who is signed in reads every thread. "The asker" is whoever posted it, 
 - A search goes by its first 200 bytes, which is about 200 letters of English.
 - The field notes draw only on identified threads, and on their standing replies.
 - A post, a reply or a remark that hasn't been sent is kept on that device for that account, even
-  through a sign-out. A reply that comes back after a reload counts as written on the record that's
-  shown then.
+  through a sign-out. A reply that was begun before a correction is held once, even after a reload,
+  and keeps what was entered. One that an earlier release kept is held if the record was ever
+  corrected.
 - People can change their own names, and the new one shows on their old replies too.
 - Wherever a name is given, it's refused as taken if it reads the same as another account's,
   compared as species are. Invited and disabled accounts count. People may respell their own name,

@@ -258,3 +258,37 @@ test "a reply that was begun on a page that only ever had the corrected record i
     expect times_held(at, tab) == 0
   })
 }
+
+test "nor is one that was erased and begun again" with scenarios, test_tabs {
+  play(() => {
+    at = open_station()
+    tab = at.bo.open_tab("/threads/{at.id}")
+    begin_a_reply(tab, "reason")
+    tab.type("Your reason", "")
+    correct_the_wing(at)
+    tab.reload()
+    begin_a_reply(tab, "reason")
+    finish_the_reply(tab, "reason")
+    expect times_held(at, tab) == 0
+  })
+}
+
+// As the release at commit a5c88d1 stored it, with THREAD for the thread's id.
+const earlier_draft: [u8] = embed "earlier_draft.json"
+
+test "a draft from an earlier release comes back, and is held if the record was ever corrected"
+    with scenarios, test_tabs {
+  (is_corrected, is_edited) = (each(false, true), each(false, true))
+  play(() => {
+    at = open_station()
+    if is_corrected { correct_the_wing(at) }
+    tab = at.bo.open_tab("/")
+    stored = earlier_draft.utf8_lossy().replace("THREAD", at.id)
+    tab.store(:unsent, "stet-draft/8784984e-74ad-40a6-891b-5b29bbe82635", stored)
+    tab.visit("/threads/{at.id}")
+    expect tab.is_checked("Willow Flycatcher") and tab.value("Your reason") == "Too short"
+    if is_edited { tab.click("Alder Flycatcher") }
+    expect times_held(at, tab) == if is_corrected { 1 } else { 0 }
+    expect tab.texts(css(".reply .typed")) == ["Wing length. Too short"]
+  })
+}

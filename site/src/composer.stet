@@ -1,9 +1,10 @@
 // The forms at the foot of a thread, for ruling candidates out and for remarks.
-import calls
+import calls { Seen }
 import drafts
 import editing { Draft }
 import locale
 import widgets/tabs
+import ../../share/bird { Bird }
 import ../../share/candidate { Candidate, labels }
 import ../../share/evidence { Evidence, Reason }
 import ../../src/reading { ShownThread }
@@ -39,22 +40,54 @@ pub view Composer(post: ShownThread) {
   </div>
 }
 
-// `ticked` has the candidates' labels.
-data Entry { ticked: List<Text> = [], evidence: Evidence, reason: Reason }
+// `ticked` has the candidates' labels. `begun_at` is how long the history was when the reply was
+// begun, or last held. A draft that an earlier release kept has none, and counts as begun at 0.
+data Entry { ticked: List<Text> = [], evidence: Evidence, reason: Reason, begun_at: Int? = none }
+
+const corrected_since =
+  "That wasn't saved. The record was corrected and has changed since you began, so check it and press again."
 
 view ReplyForm(post: ShownThread) {
   var draft = Draft<Entry>.blank()
   live ticked = @draft.ticked.value() else []
   live excludes = post.candidates.filter(one => @ticked.has(one.label()))
   live decision = calls.deciding_on(post.bird)
+  var held_for: Bird? = none
+
+  fn note_beginning(history_size: Int) {
+    if @ticked.is_empty() and @draft.evidence.text().is_empty() and @draft.reason.text().is_empty() {
+      @draft.begun_at.set(none)
+    } else if @draft.begun_at.value() is none {
+      @draft.begun_at.set(history_size)
+    }
+  }
 
   fn send(entry: Entry) {
-    await Server.replies.rule_out(post.id, @decision.seen, @excludes, entry.evidence, entry.reason)
+    if post.events.any(it => it.number >= (entry.begun_at else 0) and it.what is :corrected(_, _)) {
+      @draft.begun_at.set(post.events.size)
+      @held_for = post.bird
+      fail calls.invalid(corrected_since)
+    }
+
+    // The decision catches a correction from just before the reply was begun. It would also hold
+    // the reply a second time for the one above.
+    seen = if @held_for == post.bird { Seen.of(post.bird) } else { @decision.seen }
+    await Server.replies.rule_out(post.id, seen, @excludes, entry.evidence, entry.reason) catch error {
+      // If the server has held it for a correction, that counts too. `post` here is from before it.
+      if error.kind is :invalid {
+        latest = await Server.reading.one(post.id)
+        @draft.begun_at.set(latest.events.size)
+      }
+
+      fail error
+    }
   }
 
   <form
     edits={edit @draft}
     key={post.id}
+    on.focusin={note_beginning(0)}  // so that going on with an earlier release's doesn't begin it
+    on.input={note_beginning(post.events.size)}
     on.submit={
       await send(form)
       form.reset()
