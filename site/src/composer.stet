@@ -44,8 +44,7 @@ pub view Composer(post: ShownThread) {
 // begun, or last held. A draft that an earlier release kept has none, and counts as begun at 0.
 data Entry { ticked: List<Text> = [], evidence: Evidence, reason: Reason, begun_at: Int? = none }
 
-const corrected_since =
-  "That wasn't saved. The record was corrected and has changed since you began, so check it and press again."
+const corrected_since = "That wasn't saved. The record was corrected and has changed since you began, so check it and press again."
 
 view ReplyForm(post: ShownThread) {
   var draft = Draft<Entry>.blank()
@@ -55,7 +54,9 @@ view ReplyForm(post: ShownThread) {
   var held_for: Bird? = none
 
   fn note_beginning(history_size: Int) {
-    if @ticked.is_empty() and @draft.evidence.text().is_empty() and @draft.reason.text().is_empty() {
+    if @ticked.is_empty()
+        and @draft.evidence.text().is_empty()
+        and @draft.reason.text().is_empty() {
       @draft.begun_at.set(none)
     } else if @draft.begun_at.value() is none {
       @draft.begun_at.set(history_size)
@@ -69,10 +70,12 @@ view ReplyForm(post: ShownThread) {
       fail calls.invalid(corrected_since)
     }
 
-    // The decision catches a correction from just before the reply was begun. It would also hold
-    // the reply a second time for the one above.
+    // The decision catches a correction from just before the reply was begun.
+    // allow(unchecked-edit): it would hold the reply a second time for this very record
     seen = if @held_for == post.bird { Seen.of(post.bird) } else { @decision.seen }
-    await Server.replies.rule_out(post.id, seen, @excludes, entry.evidence, entry.reason) catch error {
+    await Server.replies.rule_out(
+      post.id, seen, @excludes, entry.evidence, entry.reason,
+    ) catch error {
       // If the server has held it for a correction, that counts too. `post` here is from before it.
       if error.kind is :invalid {
         latest = await Server.reading.one(post.id)
