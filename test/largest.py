@@ -113,6 +113,18 @@ def try_costly_queries(bird):
     assert not too_slow, too_slow
 
 
+def settle(thread_id):
+    # Closing it, listing it as ready to close and quoting it in the notes each read its history.
+    shown = call("reading/one", id=thread_id)
+    call("replies/withdraw", seen=shown["replies"][199]["effect"], record=shown["bird"], note="")
+    assert timed_call("board/overview")["waiting"][0]["errand"] == "close"
+    shown = call("reading/one", id=thread_id)
+    assert shown["amended"] == {"has_corrected": True, "has_added": False}
+    timed_call("closing/identify", seen=shown["outlook"])
+    lessons = timed_call("field_notes/about", name=shown["candidates"][0]["species"])["lessons"]
+    assert [lesson["predates_correction"] for lesson in lessons] == [True] * 199
+
+
 def main(folder):
     bird = {"title": LETTER * 120, "caught_on": "2020-05-01", "description": LETTER * 4000}
     candidates = [{"species": LETTER * 58 + f"{i:02}"} for i in range(16)]
@@ -149,6 +161,7 @@ def main(folder):
         assert timed_call("board/list", query={"search": "willow 1234."})["total"] == 1
         assert timed_call("board/overview")["waiting_count"] == 1
         try_costly_queries(bird)
+        settle(largest)
 
 
 if __name__ == "__main__":
