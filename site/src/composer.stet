@@ -53,6 +53,7 @@ view ReplyForm(post: ShownThread) {
   live decision = calls.deciding_on(post.bird)
   var held_for: Bird? = none
 
+  // This also runs on focus, before an edit could make an earlier release's draft look new.
   fn note_beginning(history_size: Int) {
     if @ticked.is_empty()
         and @draft.evidence.text().is_empty()
@@ -89,7 +90,7 @@ view ReplyForm(post: ShownThread) {
   <form
     edits={edit @draft}
     key={post.id}
-    on.focusin={note_beginning(0)}  // so that going on with an earlier release's doesn't begin it
+    on.focusin={note_beginning(0)}
     on.input={note_beginning(post.events.size)}
     on.submit={
       await send(form)
