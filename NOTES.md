@@ -1,23 +1,11 @@
 # Notes
 
 ## Open questions
-The brief doesn't settle these. Each says what the app does today.
+The brief doesn't settle this. It says what the app does today.
 
-- **May a reply be withdrawn after its thread has closed?** Only once the thread is reopened, which
-  any bander can do. Otherwise a thread could say "identified" while two candidates remain.
-- **May the head bander set a reply aside while something is still left?** Yes, since the brief lets
-  them withdraw any reply. They have to say why.
 - **Does ruling out "Least Flycatcher" rule out "Least Flycatcher (HY)"?** No. Each candidate stands
   or falls by itself, and a reply can tick several. So a thread that lists both can close as the
   second while the first is ruled out. The alternative is to refuse a list that has both.
-- **Should a photo's location be removed?** It isn't, so any member can find the nets, or another's
-  home. The page warns of that where photos are added.
-- **May the head bander take down abusive text?** Only a remark, or a thread that has no reply. Any
-  other title, record, candidate or reason stays for good, unless its asker corrects the record,
-  and the history then still has the old one.
-- **Are the limits under "Other rules" the right size?** They're guesses. Those on trainees are for
-  each account, so someone with many addresses gets more. A thread that has 200 replies, even
-  withdrawn ones, or 16 candidates that are all rightly ruled out, has to be posted again.
 
 ## Rules that must always hold
 1. A candidate remains exactly when no standing reply excludes it.
@@ -62,7 +50,11 @@ Everyone who is signed in reads every thread. "The asker" is whoever posted it, 
   saved as the checklist's name.
 - A bird can't have been caught on a day that hasn't yet begun anywhere on Earth.
 - A reply may exclude a candidate that's already out, or the last one left. A thread takes up to 200
-  replies.
+  replies. One that has that many, even withdrawn ones, or 16 candidates that are all rightly ruled
+  out, has to be posted again.
+- A closed thread is reopened before any of its replies is withdrawn.
+- A head bander may set a reply aside at any time while its thread is open, whatever is left. They
+  have to give a reason.
 - A reply still stands if its author is later made a trainee or disabled.
 - A correction doesn't withdraw any reply. The thread shows what was changed. Both the thread and
   the field notes mark the replies that were written before it.
@@ -79,14 +71,17 @@ Everyone who is signed in reads every thread. "The asker" is whoever posted it, 
 - A closed thread has to be reopened before it can be deleted. Deleting a thread takes its photos
   and remarks too.
 - Remarks exclude nothing, and can be added to a closed thread.
-- In any 24 hours, a trainee can post 100 birds, and add 600 entries to threads' histories, such as
-  remarks, photos and corrections.
+- The only text that a head bander can take down is a remark, or a thread that has no reply. Any
+  other title, record, candidate or reason stays for good, unless its asker corrects the record, and
+  the history then still has the old one.
+- In any 24 hours, a trainee's account can post 100 birds, and add 600 entries to threads'
+  histories, such as remarks, photos and corrections.
 - Once a thread's history has 500 entries, only the asker and banders can add to it, and from 1,000
   only a head bander. A removed remark still counts. None of these limits stops a reply, a
   withdrawal or a closing.
 - A thread has up to 6 photos of up to 8 MB each, which change only while it's open. They're shown
-  as they were sent, with any location that the camera saved in them. Each person can keep 1 GB of
-  photos, or 2,000 of them.
+  as they were sent, with any location that the camera saved in them, and the page warns of that
+  where they're added. Each person can keep 1 GB of photos, or 2,000 of them.
 - "Waiting for you" has a thread with nothing left for those who can close it or withdraw a blocking
   reply, one with one left for those who can close it as identified, and any other open one for each
   bander who neither posted it nor has replied.

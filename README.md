@@ -1,6 +1,6 @@
 # Ruling Birds Out
 
-An identification forum for a bird banding station. A trainee posts a puzzling bird, with its measurements, its photos and what it might have been. Banders reply by ruling candidates out, and the answer is whatever is left. If nothing is, the thread names each reply whose withdrawal alone would restore a candidate, and the head bander can set one aside. Identified threads build up into field notes on each species. [NOTES.md](NOTES.md) has the rules, and who may do what.
+An identification forum for a bird banding station. A trainee posts a puzzling bird, with its measurements, its photos and what it might have been. Banders reply by ruling candidates out, and the answer is whatever is left. If nothing is, the thread names each reply whose withdrawal alone would restore a candidate, and the head bander can set one aside. A trainee who corrects the record or adds a candidate after the last reply needs a further reply, or a head bander, to close on it. Identified threads build up into field notes on each species. [NOTES.md](NOTES.md) has the rules, and who may do what.
 
 ## Starting it
 
@@ -18,11 +18,15 @@ People join by invitation only. On the People screen, a head bander enters each 
 
 To open joining again, set `anyone_may_join` to true in share/joining.stet, delete src/invitation_only.tests, and release again. Anyone with an email address can then join as a trainee, read every thread, and see where its photos were taken.
 
+## Names
+Nobody is given a name that reads the same as another account's. Names are compared as species are, which ignores case, the kind and number of spaces, invisible characters, and the kind of apostrophe or hyphen. These look-alikes get past: letters from other alphabets (a Cyrillic "С" in "Cy"), full-width letters, an accent ("Zoë" and "Zoe"), letters of a like shape ("Al" and "AI"), added punctuation or a dropped space ("Cy." or "JoAnn"), a blank that isn't a space (the Braille one), and a name that's typed backward after a right-to-left mark. The People screen shows the address behind each name.
+
 ## What's proved
 **What the server sends for a thread** (`one` in src/reading.stet), whatever has been saved:
 - The candidates shown as remaining are exactly those that no standing reply excludes. Each of the rest is listed with exactly the standing replies that exclude it.
 - When nothing is left, the replies named are exactly those whose withdrawal alone would restore a candidate.
 - Each reply comes with its author's name, what it excludes and why, who withdrew it, and just what withdrawing it would restore.
+- If a reply stands, it says whether the history has a correction, or a candidate that the asker added, since the newest one that does.
 - Its stage, such as "Nothing left" or "One left", is right. The actions offered on the thread and its replies are just those that NOTES.md allows this person, leaving aside its limits on how much they can add. In the list of threads, it's proved that a row is given the right stage and what remains. Which rows are listed is only tested.
 
 **Every change that the server can save** (src/state.stet). These are also checked on each change:
@@ -30,7 +34,8 @@ To open joining again, set `anyone_may_join` to true in share/joining.stet, dele
 - A thread has from 2 to 16 candidates, and no two have the same species and age. A reply excludes at least one candidate, and only listed ones.
 - Only a reply's author or a head bander withdraws it, and in their own name. Setting someone else's aside takes a reason.
 - Only a bander or a head bander replies, and in their own name. No reply is rewritten or removed, and a withdrawn one stays withdrawn.
-- Only a head bander sets someone else's name.
+- A trainee doesn't close a thread as identified unless each correction and added candidate of theirs is followed, in its history, by a reply that still stands. Every correction and added candidate is entered there.
+- Only a head bander sets someone else's name. Nobody comes to have a name that reads the same as another account's. Which names read the same is only tested.
 - Nobody posts a thread in another's name. Only whoever posted it corrects its record, takes a candidate off or adds a photo. Only they or a bander add a candidate or reopen it. Only they or a head bander close it, delete it or remove a photo.
 - A closed thread's record, candidates, replies, photos and outcome don't change until it's reopened, and it isn't deleted. A thread that has a reply loses no candidate, and isn't deleted.
 - No photo is added to a thread that has 6. A deleted thread leaves no photo or history in the tables.
@@ -49,15 +54,18 @@ A release also checks the rows that it starts with against the first two of thos
 - The limits on a thread's history and on a trainee's day (src/allowance.stet) are checked on each change, and tested. That they refuse no reply, withdrawal or closing is only tested.
 - That the other calls work, and save what was sent. src/model.tests compares the server with a plain model over random steps on several threads, with changes of role and restarts. Other tests cover stale screens, lost replies, and people who act at the same moment.
 - That each rule about saved data refuses a bad change (src/state.tests).
-- That the screens show what the server sends, and keep an unsent post, reply or remark.
+- That the screens show what the server sends, keep an unsent post, reply or remark, and hold a reply once if the record was corrected since it was begun.
+- That a free name is accepted, and that a head bander who is added at a start gets the first free one.
+- That a stranger gets no account. Joining by a mailed code is only tested once it's opened again.
+- That the last release's data and drafts still work (test/earlier_data.py and src/typing.tests).
 - That visitors see nothing. src/access.tests tries every route but those for joining, signing in, following changes and loading the page. Everyone who is signed in may read all the app's own tables, so none of them is private.
 - That only head banders see email addresses. Two tests compare what others are sent when only an address differs. package.stet also stops the forum's files from reading the accounts, by `database.members()` or `tx.members`.
 - That two candidates which only read the same, as when they differ in case, spaces or apostrophes, aren't both listed (share/spelling.stet). Look-alike letters from other alphabets aren't caught.
-- That the page is told who may remove a remark. The rest of the timeline. The search, "Waiting for you" and the field notes.
+- That the page is told who may remove a remark. The rest of the timeline. The search, "Waiting for you", the field notes, and the mark on a reply that was written before a correction.
 - Size: test/largest.py gives the built server its largest thread, with 1,000 entries, its largest photo, 2,000 other threads, one photo more than a person may keep, and queries of nearly 2 MB. slow/photo_quota.py tries the limit of 1 GB.
 
 ## Reading the code
-Start with src/thread.stet and src/elimination.stet. src/thread_rules.stet says how a saved thread may change, and src/access.stet who may do what. Most other files in src/ export what the screens in site/src/ call, and share/ has the types that both sides use. The species that the forms suggest are in share/checklist.stet.
+Start with src/thread.stet and src/elimination.stet. src/thread_rules.stet says how a saved thread may change, src/unchecked.stet what its asker has changed since the replies, and src/access.stet who may do what. Most other files in src/ export what the screens in site/src/ call, and share/ has the types that both sides use. The species that the forms suggest are in share/checklist.stet.
 
 The page uses Stet's look, data_table, diff_view, zoomable, uploads, dialog, menus, tabs, toasts, combobox and drafts. The People screen keeps the starter's list, since its rows are controls and not figures to compare. Photos aren't shrunk or stripped of their location, as this copy of Stet has neither extra/thumbnail nor extra/exif. The page warns about the location where photos are added.
 
