@@ -1,14 +1,11 @@
 # Notes
 
 ## Open questions
-The brief doesn't settle this. It says what the app does today.
-
-- **Does ruling out "Least Flycatcher" rule out "Least Flycatcher (HY)"?** No. Each candidate stands
-  or falls by itself, and a reply can tick several. So a thread that lists both can close as the
-  second while the first is ruled out. The alternative is to refuse a list that has both.
+None.
 
 ## Rules that must always hold
-1. A candidate remains exactly when no standing reply excludes it.
+1. A candidate remains exactly when no single standing reply excludes it, whether it was listed
+   before or after that reply.
 2. Only a reply's author or a head bander can withdraw it, and the thread says which of them did.
 3. A thread closes as identified only if exactly one candidate remains at that moment, and that
    candidate is the answer.
@@ -24,11 +21,15 @@ The brief doesn't settle this. It says what the app does today.
 10. Only whoever posted a thread or a head bander can close it, delete it or remove a photo. Only
     whoever posted it, a bander or a head bander can reopen it or add a candidate.
 11. Someone who isn't signed in sees no thread or photo, and only head banders see email addresses.
-12. A thread has from 2 to 16 candidates, and none is listed twice. A reply excludes at least one
-    candidate, and only those that are listed.
-13. A trainee never closes a thread as identified when their own correction or added candidate is
-    newer than every standing reply.
+12. A thread has from 2 to 16 candidates, and none is listed twice. A reply names only listed
+    candidates and species, and excludes at least one listed candidate when it's posted.
+13. A trainee never closes a thread as identified, or as species only, when their own correction or
+    added candidate is newer than every standing reply.
 14. Nobody comes to have a name that reads the same as another account's.
+15. A thread that's closed as species only has a standing reply and two or more candidates left, all
+    of the species that it names.
+16. No thread gains an overlap, which is two candidates of one species that share a year.
+17. A reply that was saved before there were rulings excludes just the candidates that it ticked.
 
 ## Other rules
 Everyone who is signed in reads every thread. "The asker" is whoever posted it, in any role.
@@ -47,7 +48,21 @@ Everyone who is signed in reads every thread. "The asker" is whoever posted it, 
 - A candidate is a species, with or without an age. Two that would read the same, apart from case,
   count as one, whatever spaces, invisible characters, apostrophes or hyphens they were typed with.
   The field notes and the search go by that too. A name or a four-letter code from the checklist is
-  saved as the checklist's name.
+  saved as the checklist's name. Species are compared in the same way, and an age that's typed into
+  a name is only part of that name.
+- An age stands for calendar years of life. HY is the first, SY the second and TY the third. AHY is
+  the second or later, ASY the third or later, and ATY the fourth or later. A candidate with no age
+  stands for every year.
+- A post or an addition that would make an overlap is refused, and the message names both
+  candidates. A thread that already has one keeps it, and stays usable.
+- A reply makes one or more *rulings*, each by one tick: a listed candidate, a listed species at any
+  age, or one of the six ages whatever the species. A species that's listed with no age has one
+  tick, since the first two would mean the same.
+- A reply excludes a candidate when its rulings together cover every year of that candidate, for
+  that species. Partial cover excludes nothing, and separate replies are never added together. A
+  candidate that a standing reply already excludes can be added, and arrives ruled out.
+- A reply shows its rulings as they were made, and also the candidates that it now excludes, unless
+  those are just the ones that it ticked. A withdrawn reply shows only its rulings.
 - A bird can't have been caught on a day that hasn't yet begun anywhere on Earth.
 - A reply may exclude a candidate that's already out, or the last one left. A thread takes up to 200
   replies. One that has that many, even withdrawn ones, or 16 candidates that are all rightly ruled
@@ -60,9 +75,13 @@ Everyone who is signed in reads every thread. "The asker" is whoever posted it, 
   the field notes mark the replies that were written before it.
 - A thread is *unchecked* if it has a standing reply, and its asker has corrected the record or
   added a candidate since the newest standing reply was posted. Someone who is a trainee at that
-  moment can't close it as identified. A head bander can, and so can an asker who is a bander. With
-  one candidate left, it tells everyone what changed, and that it needs a further reply or a head
-  bander.
+  moment can't close it as identified or as species only. A head bander can, and so can an asker who
+  is a bander. With one candidate or one species left, it tells everyone what changed, and that it
+  needs a further reply or a head bander.
+- An open thread is at "One species left" when it has a standing reply, and two or more candidates
+  remain, all of one species. It can be closed as species only then, and at no other time. It then
+  names the species, as the first remaining candidate spells it, and the remaining ages in the
+  thread's order, as in "SY or ASY". It gives no ages if a remaining candidate has none.
 - A reply, a withdrawal or a closing is refused if the record has been corrected since it was shown.
   So is a withdrawal or a closing if what remains has changed, and a deletion if anything has been
   added to the history. The person can then look, and press again.
@@ -83,10 +102,13 @@ Everyone who is signed in reads every thread. "The asker" is whoever posted it, 
   as they were sent, with any location that the camera saved in them, and the page warns of that
   where they're added. Each person can keep 1 GB of photos, or 2,000 of them.
 - "Waiting for you" has a thread with nothing left for those who can close it or withdraw a blocking
-  reply, one with one left for those who can close it as identified, and any other open one for each
-  bander who neither posted it nor has replied.
+  reply, and one with one candidate or one species left for those who can close it on that. One that
+  has two or more candidates left, even of one species, waits for each bander who neither posted it
+  nor has replied.
 - A search goes by its first 200 bytes, which is about 200 letters of English.
-- The field notes draw only on identified threads, and on their standing replies.
+- The field notes draw only on threads that are identified or closed as species only, and on their
+  standing replies. Both count as identified there, and the second has its remaining ages as the
+  bird's age. A reply is quoted under each species of which it excludes a listed candidate.
 - A post, a reply or a remark that hasn't been sent is kept on that device for that account, even
   through a sign-out. A reply that was begun before a correction is held once, even after a reload,
   and keeps what was entered. One that an earlier release kept is held if the record was ever
