@@ -3,10 +3,8 @@ import server/scenarios { stored_rows }
 import ./main { play }
 import ./remarks
 import ./replies
-import ./samples { alder, date_of, empid, least, willow }
+import ./samples { alder, date_of, dusky, empid, least, willow }
 import ./station { Station, contents, exclude, open_station, seen_by, take_back }
-
-const dusky = Candidate { species: "Dusky Flycatcher" }
 
 fn longer_wing() -> Edit<Bird> { Edit.of(empid(), Bird { ..empid(), wing: 72.5 }) }
 

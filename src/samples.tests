@@ -7,6 +7,12 @@ import ./thread { Reply, Thread, Withdrawal }
 pub const least = Candidate { species: "Least Flycatcher" }
 pub const willow = Candidate { species: "Willow Flycatcher" }
 pub const alder = Candidate { species: "Alder Flycatcher" }
+pub const dusky = Candidate { species: "Dusky Flycatcher" }
+
+pub const least_hy = Candidate { ..least, age: :hy }
+pub const least_ahy = Candidate { ..least, age: :ahy }
+pub const willow_hy = Candidate { ..willow, age: :hy }
+pub const willow_ahy = Candidate { ..willow, age: :ahy }
 
 pub fn date_of(text: Str) -> time.Date { time.Date.parse(text) else panic("that isn't a date") }
 

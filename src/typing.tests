@@ -4,9 +4,10 @@ import test_tabs { BrowserTab, css }
 import server/scenarios
 import ../share/bird { Bird }
 import ./amending
+import ./asking
 import ./closing
 import ./main { play }
-import ./samples { willow }
+import ./samples { empid, least_ahy, least_hy, willow }
 import ./station { Station, contents, exclude, open_station, outlook, seen_by }
 
 fn fill_in_a_bird(tab: BrowserTab) {
@@ -290,5 +291,23 @@ test "a draft from an earlier release comes back, and is held if the record was 
     if is_edited { tab.click("Alder Flycatcher") }
     expect times_held(at, tab) == if is_corrected { 1 } else { 0 }
     expect tab.texts(css(".reply .typed")) == ["Wing length. Too short"]
+  })
+}
+
+// As the release at commit 4bc0750 stored it.
+const draft_before_rulings: [u8] = embed "draft_before_rulings.json"
+
+test "a draft from before there were rulings comes back with its ticks" with scenarios, test_tabs {
+  play(() => {
+    Station { ann, bo, .. } = open_station()
+    id = ann.send(Server.asking.ask(empid(), [least_hy, least_ahy, willow]))
+    tab = bo.open_tab("/")
+    stored = draft_before_rulings.utf8_lossy().replace("THREAD", id)
+    tab.store(:unsent, "stet-draft/52c57baa-4e96-4337-bbae-861cb1934391", stored)
+    tab.visit("/threads/{id}")
+    expect tab.is_checked("Least Flycatcher (HY)") and tab.is_checked("Willow Flycatcher")
+    expect tab.texts(css(".preview")) == ["This would leave Least Flycatcher (AHY)."]
+    tab.click("Rule out")
+    expect seen_by(ann, id).remaining == [least_ahy]
   })
 }

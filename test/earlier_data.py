@@ -54,9 +54,10 @@ def try_upgrade(leaver, keeper):
     call("closing/identify", seen=shown["outlook"])
 
 
-for order in [("bo", "cy"), ("cy", "bo")]:
-    with tempfile.TemporaryDirectory() as data:
-        with tarfile.open(pathlib.Path(__file__).with_suffix(".tar.gz")) as saved:
-            saved.extractall(data)
-        with server(data):
-            try_upgrade(*order)
+if __name__ == "__main__":
+    for order in [("bo", "cy"), ("cy", "bo")]:
+        with tempfile.TemporaryDirectory() as data:
+            with tarfile.open(pathlib.Path(__file__).with_suffix(".tar.gz")) as saved:
+                saved.extractall(data)
+            with server(data):
+                try_upgrade(*order)

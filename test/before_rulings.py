@@ -1,0 +1,42 @@
+#!/usr/bin/env python3
+"""Starts the built server on before_rulings.tar.gz, which the release at commit 4bc0750 saved.
+
+It has the threads of earlier_data.py, and two more of Ann's. "Willows" lists Willow and Willow (HY).
+Bo ticked only Willow, and it was identified as Willow (HY). "Dodos" lists Dodo (HY), Dodo and
+Moa (AHY), and Bo ticked the last."""
+import pathlib
+import tarfile
+import tempfile
+
+from earlier_data import sign_in, thread
+from largest import call, server
+
+WILLOW = {"species": "Willow Flycatcher"}
+YOUNG_WILLOW = WILLOW | {"age": "hy"}
+DODOS = [{"species": "Dodo", "age": "hy"}, {"species": "Dodo"}]
+
+
+def check_nothing_has_changed():
+    shown = thread("Willows")
+    assert (shown["status"], shown["remaining"]) == ({"identified": YOUNG_WILLOW}, [YOUNG_WILLOW])
+    assert shown["ruled_out"] == [{"candidate": WILLOW, "excluded_by": [0]}]
+    assert shown["replies"][0]["excludes"] == [WILLOW]
+    assert thread("Dodos")["remaining"] == DODOS
+
+    assert call("field_notes/index") == [
+        {"name": "Least Flycatcher", "identified": 1, "ruled_out": 0},
+        {"name": "Willow Flycatcher", "identified": 1, "ruled_out": 1},
+    ]
+    notes = call("field_notes/about", name="Willow Flycatcher")
+    assert [(one["title"], one["age"]) for one in notes["specimens"]] == [("Willows", "HY")]
+    assert [(one["author"], one["excluded"], one["answer"]) for one in notes["lessons"]] == [
+        ("Bo", ["Willow Flycatcher"], "Least Flycatcher"),
+        ("Bo", ["Willow Flycatcher"], "Willow Flycatcher (HY)"),
+    ]
+
+
+with tempfile.TemporaryDirectory() as data:
+    with tarfile.open(pathlib.Path(__file__).with_suffix(".tar.gz")) as saved:
+        saved.extractall(data)
+    with server(data):
+        check_nothing_has_changed()
