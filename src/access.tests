@@ -163,8 +163,11 @@ fn use_every_feature(asker: TestClient, bander: TestClient) {
   for _ in 0..2 { asker.send(Server.remarks.add(id, "It was calling.")) }
   asker.send(Server.remarks.remove(id, 1))
   _ = asker.send(Server.amending.correct(id, Edit.of(measured, Bird { ..measured, fat: 2 })))
-  asker.send(Server.amending.add_candidate(id, alder))
-  asker.send(Server.amending.remove_candidate(id, alder))
+  for added in [alder, Candidate { ..alder, age: :hy }] {
+    asker.send(Server.amending.add_candidate(id, added))
+    asker.send(Server.amending.remove_candidate(id, added))
+  }
+
   asker.send(Server.photos.add(id, png()))
   exclude(bander, id, [willow])
   exclude(bander, id, [least])

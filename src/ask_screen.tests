@@ -79,6 +79,11 @@ test "each mistake in the form is explained, and what was typed stays" with scen
     tab.type("Caught on", "2027-02-01")
     tab.click("Post")
     expect tab.is_visible("List at least two candidates, so that there's something to rule out.")
+
+    tab.click("AHY, after hatch year")
+    tab.click("SY, second year")
+    tab.click("Post")
+    expect tab.is_visible("Veery (SY) overlaps Veery (AHY), since one bird could be both.")
     expect tab.value("Title") == "Dull thrush"
   })
 }

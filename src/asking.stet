@@ -7,6 +7,7 @@ import ../share/candidate { Candidate, max_candidates, min_candidates }
 import ../share/spelling
 import ./state { State }
 import ./thread { Thread }
+import ./thread_rules
 
 // Returns the new thread's id.
 export mutation ask(
@@ -31,14 +32,16 @@ pub fn check_date(bird: Bird, now: Moment) {
   }
 }
 
-// The first `kept_count` were on the list before. Two of those that only read the same are let off,
-// since a thread that an earlier release saved with them could otherwise never change its list.
+// The first `kept_count` were on the list before. Two of those that overlap, or only read the same,
+// are let off, since a thread that an earlier release saved with them could otherwise never change
+// its list.
 pub fn check_candidates(candidates: [Candidate], kept_count: Int = 0) {
   claim succeeds
     == (2 <= candidates.size <= 16 and every i in 0..candidates.size {
       every j in 0..i {
         candidates[i] != candidates[j]
           and (i < kept_count or not is_same(candidates[j], candidates[i]))
+          and (i < kept_count or not thread_rules.is_overlap(candidates[j], candidates[i]))
       }
     })
 
@@ -54,6 +57,10 @@ pub fn check_candidates(candidates: [Candidate], kept_count: Int = 0) {
     is_new = i >= kept_count
     if candidates[..i].any(earlier => earlier == one or (is_new and is_same(earlier, one))) {
       fail calls.invalid("{one.label()} is already on the list.")
+    }
+
+    if is_new and candidates[..i].first_where(earlier => earlier.overlaps(one)) is some(other) {
+      fail calls.invalid("{one.label()} overlaps {other.label()}, since one bird could be both.")
     }
   }
 }

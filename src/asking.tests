@@ -1,12 +1,13 @@
 import unicode
 import extra/data_table { Query }
 import server/scenarios { anonymous, kill, start }
-import ../share/candidate { Species }
+import ../share/candidate { Age, Species }
 import ../share/checklist
 import ./account { joined }
 import ./main { play }
 import ./station { seen_by }
-import ./samples { alder, date_of, empid, least, willow }
+import ./samples { alder, date_of, empid, least, least_ahy, least_hy, two_by_two, willow }
+import ./amending
 import ./board
 
 test "a bird is posted once, even if it's sent again after a restart" with scenarios {
@@ -40,8 +41,52 @@ test "a thread needs from 2 to 16 different candidates" with scenarios {
     many = List.filled_by(17, i => Candidate { species: "Warbler {i}" })
     expect ann.send(Server.asking.ask(empid(), many)) fails e and e.message.contains("room for 16")
     _ = ann.send(Server.asking.ask(empid(), many[..16]))
-    _ = ann.send(Server.asking.ask(empid(), [least, Candidate { ..least, age: :hy }]))
+    _ = ann.send(Server.asking.ask(empid(), [least_hy, least_ahy]))
   })
+}
+
+test "a post or an addition that would make an overlap is refused, and both are named"
+    with scenarios {
+  play(() => {
+    ann = joined("ann")
+    least_sy = Candidate { ..least, age: :sy }
+    expect ann.send(Server.asking.ask(empid(), [least_ahy, least_sy])) fails e
+      and e.message.starts_with("Least Flycatcher (SY) overlaps Least Flycatcher (AHY),")
+    expect ann.send(Server.asking.ask(empid(), [least, least_hy])) fails e
+      and e.message.starts_with("Least Flycatcher (HY) overlaps Least Flycatcher,")
+    _ = ann.send(Server.asking.ask(empid(), [least_ahy, Candidate { ..willow, age: :sy }]))
+    older = [Age.sy, :ty, :aty].map(age => Candidate { ..least, age })
+    _ = ann.send(Server.asking.ask(empid(), older))
+
+    id = ann.send(Server.asking.ask(empid(), two_by_two))
+    added = Candidate { species: "lefl", age: :asy }
+    expect ann.send(Server.amending.add_candidate(id, added)) fails e
+      and e.message.starts_with("Least Flycatcher (ASY) overlaps Least Flycatcher (AHY),")
+    expect seen_by(ann, id).candidates == two_by_two
+  })
+}
+
+test "two ages of a species overlap just when they share a year, however it's spelled" {
+  sharing: List<Text> = ["AHY SY", "AHY TY", "AHY ASY", "AHY ATY", "ASY TY", "ASY ATY"]
+  (a, b) = (each(Age.all), each(Age.all))
+  one = Candidate { species: "Baird's Sparrow", age: a }
+  other = Candidate { species: "baird’s  sparrow", age: b }
+  if a == b or sharing.has("{a.code} {b.code}") or sharing.has("{b.code} {a.code}") {
+    expect check_candidates([one, other]) fails _
+  } else {
+    expect check_candidates([one, other]) succeeds
+  }
+
+  expect check_candidates([one, Candidate { ..other, age: none }]) fails _
+}
+
+test "an age that's typed into a name is only part of that name" {
+  expect check_candidates([least, Candidate { species: "Least Flycatcher (HY)" }]) succeeds
+}
+
+test "a thread that already has an overlap can take another candidate, or lose one" {
+  expect check_candidates([least, least_hy, willow], kept_count: each(2, 3)) succeeds
+  expect check_candidates([least, least_hy, least_ahy], kept_count: 2) fails _
 }
 
 test "a bird can have been caught today, but not tomorrow" with scenarios {

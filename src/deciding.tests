@@ -3,12 +3,11 @@ import calls { Edit }
 import test_tabs { BrowserTab, css }
 import server/scenarios
 import ../share/bird { Bird }
-import ../share/candidate { Candidate }
 import ./amending
 import ./main { play }
 import ./photos { png }
 import ./remarks
-import ./samples { alder, empid, least, willow }
+import ./samples { alder, dusky, empid, willow }
 import ./station { Station, exclude, open_station, seen_by }
 
 fn lengthen_the_wing(at: Station) {
@@ -87,8 +86,7 @@ fn make(at: Station, change: Change) {
   match change {
     :nothing => {}
     :correction => lengthen_the_wing(at)
-    :new_candidate =>
-      at.cy.send(Server.amending.add_candidate(at.id, Candidate { ..least, age: :hy }))
+    :new_candidate => at.cy.send(Server.amending.add_candidate(at.id, dusky))
     :photo => at.ann.send(Server.photos.add(at.id, png()))
     :remark => at.tom.send(Server.remarks.add(at.id, "Odd."))
   }

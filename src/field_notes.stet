@@ -47,16 +47,14 @@ pub data Lesson {
 
 pub data Notes { specimens: List<Specimen> = [], lessons: List<Lesson> = [] }
 
-fn species_key(one: Candidate) -> Text { spelling.key(one.species) }
-
 export query index(user: User, db: State) -> List<Tally> {
   var tallies = Map<Text, Tally>()
   for row in access.all_threads(db, user) {
     post = row.value()
     :identified(answer) = post.status else continue
-    for key, name in Map.of(post.candidates, one => (species_key(one), Text(one.species))) {
+    for key, name in Map.of(post.candidates, one => (one.species_key(), Text(one.species))) {
       edit tally = tallies.get_or_insert(key, Tally { name })
-      if key == species_key(answer) { tally.identified += 1 } else { tally.ruled_out += 1 }
+      if key == answer.species_key() { tally.identified += 1 } else { tally.ruled_out += 1 }
     }
   }
 
@@ -70,7 +68,7 @@ export query about(user: User, db: State, name: Text) -> Notes {
   for row in access.all_threads(db, user).reversed() {
     (id, post) = (row.key(), row.value())
     :identified(answer) = post.status else continue
-    if species_key(answer) == key { notes.specimens.push(specimen(id, post, answer)) }
+    if answer.species_key() == key { notes.specimens.push(specimen(id, post, answer)) }
     notes.lessons.append(lessons(db, id, post, answer, key))
   }
 
@@ -97,10 +95,10 @@ fn specimen(id: Str, post: Thread, answer: Candidate) -> Specimen {
 
 fn lessons(db: State, id: Str, post: Thread, answer: Candidate, key: Str) -> List<Lesson> {
   var found = List<Lesson>()
-  if not post.candidates.any(one => species_key(one) == key) { return found }
+  if not post.candidates.any(one => one.species_key() == key) { return found }
   outdated_count = history.replies_before_correction(history.events_of(db, id))
   for position, reply in post.replies {
-    excluded = reply.excludes.filter(one => species_key(one) == key)
+    excluded = reply.excludes.filter(one => one.species_key() == key)
     if reply.withdrawal is not none or excluded.is_empty() { continue }
     found.push(Lesson {
       id,

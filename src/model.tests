@@ -18,13 +18,13 @@ import ./reading { RuledOut, ShownThread }
 import ./remarks
 import ./replies { Effect }
 import ./roles { Role }
-import ./samples { alder, empid, least, willow }
+import ./samples { alder, dusky, empid, least, willow }
 import ./station { Station, open_station, seen_by }
 import ./thread { Status }
 import ./account
 
 type Person = ann | tom | bo | cy | hana
-type Pick = least | willow | alder | young
+type Pick = least | willow | alder | young_least | young_dusky | adult_dusky | second_year_dusky
 type Position = Int where 0 <= it <= 5
 
 // What someone does to a thread.
@@ -54,16 +54,38 @@ type Step =
 type Steps = List<Step> where it.size <= 24
 
 table Pick.candidate(self) -> Candidate {
-  :least  => least
-  :willow => willow
-  :alder  => alder
-  :young  => Candidate { ..least, age: :hy }
+  :least             => least
+  :willow            => willow
+  :alder             => alder
+  :young_least       => Candidate { ..least, age: :hy }
+  :young_dusky       => Candidate { ..dusky, age: :hy }
+  :adult_dusky       => Candidate { ..dusky, age: :ahy }
+  :second_year_dusky => Candidate { ..dusky, age: :sy }
 }
 
 fn candidates(picks: [Pick]) -> List<Candidate> { picks.map(pick => pick.candidate()) }
 fn positions(count: Int) -> List<Int> { List.filled_by(count, i => Int(i)) }
 
 // ## The model
+
+// The birds that a candidate stands for, each as a species and a year. None here lives past 6.
+fn birds(one: Candidate) -> List<(Text, Int)> {
+  years: List<Int> = match one.age {
+    some(:hy) => [1]
+    some(:sy) => [2]
+    some(:ty) => [3]
+    some(:ahy) => [2, 3, 4, 5, 6]
+    some(:asy) => [3, 4, 5, 6]
+    some(:aty) => [4, 5, 6]
+    none => [1, 2, 3, 4, 5, 6]
+  }
+
+  years.map(year => (Text(one.species), year))
+}
+
+fn share_a_bird(a: Pick, b: Pick) -> Bool {
+  birds(a.candidate()).any(bird => birds(b.candidate()).has(bird))
+}
 
 data Said {
   author: Person,
@@ -164,7 +186,7 @@ fn Topic.refusal(self, who: Person, role: Role, deed: Deed) -> CallErrorKind? {
     :reply(a, b) if not @listed.has(a) or not @listed.has(b) => :invalid
     :identify if @left().size != 1 => :invalid
     :identify if role is :trainee and @is_unchecked() => :forbidden
-    :add(pick) if @listed.has(pick) => :invalid
+    :add(pick) if @listed.any(other => share_a_bird(pick, other)) => :invalid
     :take_off(pick) if not @listed.has(pick) => :not_found
     :take_off(_) if @listed.size == 2 => :invalid
     :add_photo if @photo_count == 6 => :invalid
@@ -400,8 +422,8 @@ test "they agree on a trainee's closing, whatever came after the first reply" wi
   set_time_limit(5m)
   moves: List<List<(Person, Deed)>> = [
     [(:ann, :correct)],
-    [(:cy, :reply(:least, :least)), (:ann, :add(:young))],
-    [(:cy, :reply(:least, :least)), (:cy, :add(:young))],
+    [(:cy, :reply(:least, :least)), (:ann, :add(:young_dusky))],
+    [(:cy, :reply(:least, :least)), (:cy, :add(:young_dusky))],
     [(:cy, :reply(:willow, :willow))],
     [(:cy, :withdraw(1))],
   ]

@@ -8,7 +8,7 @@ import ./closing
 import ./main { play }
 import ./photos { png }
 import ./replies
-import ./samples { alder, empid, least, willow }
+import ./samples { alder, dusky, empid, least, willow }
 import ./station { Station, contents, exclude, open_station, outlook, seen_by }
 
 fn race(scene: fn(Station)) { simulate(only: [], () => play(() => scene(open_station()))) }
@@ -68,11 +68,24 @@ test "a first reply isn't lost to a deletion, or left excluding what's been take
 test "a candidate that three people add at once is listed once" with scenarios {
   set_time_limit(2m)
   race(at => {
-    young = Candidate { ..least, age: :hy }
     adding =
-      [at.ann, at.bo, at.cy].map(who => who.new_call(Server.amending.add_candidate(at.id, young)))
+      [at.ann, at.bo, at.cy].map(who => who.new_call(Server.amending.add_candidate(at.id, dusky)))
     expect statuses(adding).sorted() == [200, 400, 400]
-    expect seen_by(at.tom, at.id).candidates == [least, willow, alder, young]
+    expect seen_by(at.tom, at.id).candidates == [least, willow, alder, dusky]
+  })
+}
+
+test "of two overlapping candidates that are added at once, one is listed" with scenarios {
+  set_time_limit(2m)
+  race(at => {
+    rivals = [Candidate { ..dusky, age: :ahy }, Candidate { ..dusky, age: :sy }]
+    ended = statuses([
+      at.bo.new_call(Server.amending.add_candidate(at.id, rivals[0])),
+      at.cy.new_call(Server.amending.add_candidate(at.id, rivals[1])),
+    ])
+
+    expect ended.sorted() == [200, 400]
+    expect seen_by(at.tom, at.id).candidates[3..] == [rivals[if ended[0] == 200 { 0 } else { 1 }]]
   })
 }
 

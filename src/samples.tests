@@ -13,6 +13,7 @@ pub const least_hy = Candidate { ..least, age: :hy }
 pub const least_ahy = Candidate { ..least, age: :ahy }
 pub const willow_hy = Candidate { ..willow, age: :hy }
 pub const willow_ahy = Candidate { ..willow, age: :ahy }
+pub const two_by_two: List<Candidate> = [least_hy, least_ahy, willow_hy, willow_ahy]
 
 pub fn date_of(text: Str) -> time.Date { time.Date.parse(text) else panic("that isn't a date") }
 

@@ -214,6 +214,13 @@ pub State is saved_state.Stored {
     )
     proved require kept_listers
 
+    // This isn't an invariant, since an earlier release let a thread have an overlap.
+    kept_ages_apart = tx.keeps_rule(
+      "no thread gains an overlap",
+      threads.all_changes(before.threads, (_, was, now) => thread_rules.gains_no_overlap(was, now)),
+    )
+    proved require kept_ages_apart
+
     kept_closed_photos = tx.keeps_rule(
       "a thread's photos change only while it's open",
       photos.all_changes(before.photos, (key, _, _) => before.threads.get(key.0)?.status == :open),

@@ -1,12 +1,12 @@
 // These tests break each rule in `State.rules` on purpose. The mutations never do, so nothing else
 // would notice if a rule were weakened or removed.
 import ../share/bird { Bird }
-import ../share/candidate { Candidate }
+import ../share/candidate { Age, Candidate }
 import ./history { Happening }
-import ./samples { alder, empid, least, reply_by, thread_with, willow, withdrawn_by }
+import ./samples {
+  alder, dusky, empid, least, least_ahy, least_hy, reply_by, thread_with, willow, withdrawn_by,
+}
 import ./thread { Status }
-
-const young = Candidate { ..least, age: :hy }
 
 fn rank_of(user_id: Str) -> Int {
   match user_id {
@@ -168,7 +168,7 @@ test "a trainee doesn't identify a thread that they've amended since its last st
 
 test "a correction or an added candidate is entered in the history before any closing" {
   expect not may_edit("ann", answered(), post => { post.bird.wing = 70.0 })
-  expect not may_edit("ann", answered(), post => post.candidates.push(young))
+  expect not may_edit("ann", answered(), post => post.candidates.push(dusky))
   expect not may_amend("ann", answered(), :added_photo, post => { post.bird.wing = 70.0 })
   expect not may_amend("ann", narrowed(), correction(), post => {
     (post.bird.wing, post.status) = (70.0, :identified(least))
@@ -222,7 +222,7 @@ test "an identified thread has exactly one candidate left, which is its answer" 
   }
 
   expect not may_edit("hana", narrowed(), post => { post.status = :identified(willow) })
-  expect not may_edit("hana", nothing_left, post => { post.status = :identified(young) })
+  expect not may_edit("hana", nothing_left, post => { post.status = :identified(dusky) })
 }
 
 test "an answer that's listed twice isn't the only one left" {
@@ -236,10 +236,25 @@ fn may_post(candidates: List<Candidate>) -> Bool {
 
 test "a thread has from 2 to 16 candidates, and none is listed twice" {
   many = List.filled_by(17, i => Candidate { species: "Warbler {i}" })
-  expect may_post(many[..each(2, 16)]) and may_post([least, young])
+  expect may_post(many[..each(2, 16)]) and may_post([least_hy, least_ahy])
   expect not may_post(many[..each(0, 1, 17)]) and not may_post([least, willow, least])
   expect not may_edit("ann", thread_with([]), post => post.candidates.truncate(1))
   expect not may_edit("bo", answered(), post => post.candidates.push(alder))
+}
+
+fn may_add(was: Thread, added: Candidate) -> Bool {
+  may_amend("ann", was, :added(added), post => post.candidates.push(added))
+}
+
+test "no thread gains an overlap" {
+  shouted = Candidate { species: "LEAST FLYCATCHER", age: each(Age.sy, :ty, :asy, :aty) }
+  expect may_post([least_hy, shouted]) and may_post([willow, shouted])
+  expect not may_post([least_ahy, shouted]) and not may_post([shouted, willow, least])
+  expect not may_add(answered(), shouted)
+
+  // One that it already has doesn't stop it from changing, or excuse another.
+  overlapping = Thread { ..answered(), candidates: [least, willow, least_hy] }
+  expect may_add(overlapping, alder) and not may_add(overlapping, shouted)
 }
 
 fn may_exclude(excludes: List<Candidate>) -> Bool {
@@ -248,7 +263,7 @@ fn may_exclude(excludes: List<Candidate>) -> Bool {
 
 test "a reply excludes at least one candidate, and only those that are listed" {
   expect may_exclude([willow]) and may_exclude([least, willow, alder])
-  expect not may_exclude([]) and not may_exclude([young]) and not may_exclude([least, young])
+  expect not may_exclude([]) and not may_exclude([dusky]) and not may_exclude([least, dusky])
 }
 
 test "only whoever posted a thread can correct its record" {
@@ -268,17 +283,17 @@ test "no candidate is taken off a thread that has a reply" {
 test "only the asker takes a candidate off" {
   who = each("tom", "bo", "hana")
   expect not may_edit(who, thread_with([]), post => post.candidates.truncate(2))
-  expect not may_amend(who, thread_with([]), :added(young), post => { post.candidates[0] = young })
+  expect not may_amend(who, thread_with([]), :added(dusky), post => { post.candidates[0] = dusky })
 }
 
 test "only the asker or a bander adds a candidate" {
   expect may_amend(
     each("ann", "bo", "hana"),
     answered(),
-    :added(young),
-    post => post.candidates.push(young),
+    :added(dusky),
+    post => post.candidates.push(dusky),
   )
-  expect not may_amend("tom", answered(), :added(young), post => post.candidates.push(young))
+  expect not may_amend("tom", answered(), :added(dusky), post => post.candidates.push(dusky))
 }
 
 fn with_photos(post: Thread?, count: Int, contents: Str = "wing") -> State {

@@ -1,6 +1,7 @@
 // How a saved thread may change. `State.rules` asks each of these about every change, giving it the
 // thread as it was and as it's about to be saved. They call nothing that the mutations decide by.
-import ../share/candidate { Candidate }
+import ../share/candidate { Age, Candidate }
+import ../share/spelling
 import ./history { Event }
 import ./roles { Role }
 import ./thread { Reply, Thread }
@@ -126,6 +127,34 @@ pub fn stays_as_it_closed(was: Thread?, now: Thread?) -> Bool {
 pub fn is_valid_list(candidates: [Candidate]) -> Bool {
   2 <= candidates.size <= 16 and every i in 0..candidates.size {
     every j in 0..i { candidates[i] != candidates[j] }
+  }
+}
+
+// The first and last calendar years of life that an age stands for, with 4 for "or later".
+table span_of(age: Age?) -> (Int, Int) {
+  some(:hy)  => (1, 1)
+  some(:sy)  => (2, 2)
+  some(:ty)  => (3, 3)
+  some(:ahy) => (2, 4)
+  some(:asy) => (3, 4)
+  some(:aty) => (4, 4)
+  none       => (1, 4)
+}
+
+pub fn is_overlap(a: Candidate, b: Candidate) -> Bool {
+  (one, other) = (span_of(a.age), span_of(b.age))
+  one.0 <= other.1 and other.0 <= one.1 and spelling.key(a.species) == spelling.key(b.species)
+}
+
+pub fn gains_no_overlap(was: Thread?, now: Thread?) -> Bool {
+  saved = now else return true
+  every i in 0..saved.candidates.size {
+    every j in 0..i {
+      (was is some(earlier)
+          and earlier.candidates.has(saved.candidates[i])
+          and earlier.candidates.has(saved.candidates[j]))
+        or not is_overlap(saved.candidates[j], saved.candidates[i])
+    }
   }
 }
 
