@@ -26,7 +26,7 @@ export mutation correct(
   corrected
 }
 
-// No reply has excluded the new candidate, so it remains.
+// If a standing reply's rulings cover the new candidate, it arrives ruled out.
 export mutation add_candidate(user: User, edit db: State, edit tx: Tx, id: Text, added: Candidate) {
   var post = access.thread_for(db, user, id, :add_candidate)
   post.candidates.push(added.tidied())

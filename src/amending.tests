@@ -32,7 +32,13 @@ test "a reply that was written from the old record is refused" with scenarios {
   play(() => {
     Station { ann, bo, id, .. } = open_station()
     _ = ann.send(Server.amending.correct(id, longer_wing()))
-    stale = Server.replies.rule_out(id, Seen.of(empid()), [willow], :wing_length, "Too short.")
+    stale = Server.replies.rule_out(
+      id,
+      Seen.of(empid()),
+      [:candidate(willow)],
+      :wing_length,
+      "Too short.",
+    )
     expect bo.send(stale) fails e and e.message.contains("just corrected")
   })
 }

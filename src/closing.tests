@@ -97,7 +97,9 @@ test "of a closing, a reply and a withdrawal at the same moment, the closing is 
     shown = seen_by(ann, id)
     racing = [
       ann.new_call(Server.closing.identify(Seen.of(shown.outlook))),
-      cy.new_call(Server.replies.rule_out(id, Seen.of(shown.bird), [least], :tail, "Too long.")),
+      cy.new_call(
+        Server.replies.rule_out(id, Seen.of(shown.bird), [:candidate(least)], :tail, "Too long.")
+      ),
       bo.new_call(
         Server.replies.withdraw(Seen.of(shown.replies[0].effect), Seen.of(shown.bird), "")
       ),

@@ -1,26 +1,31 @@
 // What a thread's replies leave, and what withdrawing one would bring back.
 import ../share/candidate { Candidate }
+import ../share/ruling { covered, covers }
 import ./thread { Reply, Thread, Withdrawal }
 
 // The claims are stated with these spec functions, which share no code with what they judge.
 
-// The rule itself: a candidate remains exactly when no standing reply excludes it.
+pub spec fn excludes(reply: Reply, one: Candidate) -> Bool {
+  covers(reply.rulings, one) or reply.ticked.has(one)
+}
+
+// The rule itself: a candidate remains exactly when no single standing reply excludes it.
 pub spec fn remains(post: Thread, one: Candidate) -> Bool {
   post.candidates.has(one)
-    and every reply in post.replies { reply.withdrawal is not none or not reply.excludes.has(one) }
+    and every reply in post.replies { reply.withdrawal is not none or not excludes(reply, one) }
 }
 
 // Whether the candidate would remain if the reply at `position` were withdrawn, and no other.
 spec fn remains_without(post: Thread, position: Int, one: Candidate) -> Bool {
   post.candidates.has(one) and every i, reply in post.replies {
-    i == position or reply.withdrawal is not none or not reply.excludes.has(one)
+    i == position or reply.withdrawal is not none or not excludes(reply, one)
   }
 }
 
 pub spec fn stands_against(post: Thread, position: Int, one: Candidate) -> Bool {
   0 <= position < post.replies.size
     and post.replies[position].withdrawal is none
-    and post.replies[position].excludes.has(one)
+    and excludes(post.replies[position], one)
 }
 
 pub spec fn would_restore(post: Thread, position: Int, one: Candidate) -> Bool {
@@ -41,15 +46,42 @@ pub spec fn is_only_one_left(post: Thread, one: Candidate) -> Bool {
     and every other: Candidate { remains(post, other) == (other == one) }
 }
 
-fn rules_out(reply: Reply, one: Candidate) -> Bool {
-  reply.withdrawal is none and reply.excludes.has(one)
+// For each reply, the listed candidates that it now excludes. That takes comparing species, so a
+// caller that has many questions works it out once.
+pub type Exclusions = List<List<Candidate>>
+
+pub spec fn are_exclusions_of(excluded: Exclusions, post: Thread) -> Bool {
+  excluded.size == post.replies.size and every i in 0..excluded.size {
+    excluded[i] == post.candidates.filter(one => stands_against(post, i, one))
+  }
+}
+
+pub fn exclusions(post: Thread) -> Exclusions {
+  claim are_exclusions_of(result, post)
+
+  post.replies.map(reply => excluded_by(reply, post.candidates))
+}
+
+pub fn excluded_by(reply: Reply, candidates: [Candidate]) -> List<Candidate> {
+  claim result == candidates.filter(one => reply.withdrawal is none and excludes(reply, one))
+
+  if reply.withdrawal is not none { return [] }
+  by_rulings = covered(candidates, reply.rulings)
+  candidates.filter(one => by_rulings.has(one) or reply.ticked.has(one))
 }
 
 pub fn remaining(post: Thread) -> List<Candidate> {
   claim every one: Candidate { result.has(one) == remains(post, one) }
   claim result == post.candidates.filter(one => remains(post, one))
 
-  post.candidates.filter(one => not post.replies.any(reply => rules_out(reply, one)))
+  left_by(post, exclusions(post))
+}
+
+pub fn left_by(post: Thread, excluded: Exclusions) -> List<Candidate> {
+  proved require are_exclusions_of(excluded, post)
+  claim result == post.candidates.filter(one => remains(post, one))
+
+  post.candidates.filter(one => not excluded.any(out => out.has(one)))
 }
 
 // Returns the candidate that's left, if there's exactly one.
@@ -69,27 +101,27 @@ pub fn sole_survivor(post: Thread) -> Candidate? {
 }
 
 // The positions of the standing replies that exclude this candidate.
-pub fn excluders(post: Thread, one: Candidate) -> List<Int> {
+pub fn excluders(post: Thread, excluded: Exclusions, one: Candidate) -> List<Int> {
+  proved require are_exclusions_of(excluded, post) and post.candidates.has(one)
   claim every i: Int { result.has(i) == stands_against(post, i, one) }
 
   var positions = List<Int>()
-  for i, reply in post.replies {
-    if rules_out(reply, one) { positions.push(i) }
+  for i in 0..post.replies.size {
+    if excluded[i].has(one) { positions.push(i) }
   }
 
   positions
 }
 
 // The candidates that are out now, and would be back if just this reply were withdrawn.
-pub fn restored_by(post: Thread, position: Int) -> List<Candidate> {
+pub fn restored_by(post: Thread, excluded: Exclusions, position: Int) -> List<Candidate> {
+  proved require are_exclusions_of(excluded, post)
   claim every one: Candidate { result.has(one) == would_restore(post, position, one) }
 
-  post.candidates.filter(one => is_sole_excluder(post, position, one))
-}
-
-fn is_sole_excluder(post: Thread, position: Int, one: Candidate) -> Bool {
-  positions = excluders(post, one)
-  positions.has(position) and positions.all(it => it == position)
+  post.candidates.filter(one => {
+    positions = excluders(post, excluded, one)
+    positions.has(position) and positions.all(it => it == position)
+  })
 }
 
 // If nothing is left, these are the replies whose withdrawal alone would restore a candidate.
@@ -102,14 +134,15 @@ pub fn blockers(post: Thread) -> List<Int> {
   }
 
   var positions = List<Int>()
-  if not remaining(post).is_empty() { return positions }
+  excluded = exclusions(post)
+  if not left_by(post, excluded).is_empty() { return positions }
   for i in 0..post.replies.size {
     invariant every done: Int {
       positions.has(done)
         == (0 <= done < i and any one in post.candidates { remains_without(post, done, one) })
     }
 
-    if not restored_by(post, i).is_empty() { positions.push(i) }
+    if not restored_by(post, excluded, i).is_empty() { positions.push(i) }
   }
 
   positions

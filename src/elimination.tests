@@ -1,4 +1,8 @@
-import ./samples { alder, least, reply_by, thread_with, willow, withdrawn_by }
+import ../share/ruling { Ruling }
+import ./samples {
+  alder, earlier_reply_by, least, least_hy, reply_by, reply_ruling, thread_with, willow,
+  withdrawn_by,
+}
 
 test "with no replies, everything remains" {
   expect remaining(thread_with([])) == [least, willow, alder]
@@ -7,12 +11,14 @@ test "with no replies, everything remains" {
 
 test "a candidate that two replies exclude stays out until both are withdrawn" {
   var post = thread_with([reply_by("bo", [willow, alder]), reply_by("cy", [willow])])
-  expect remaining(post) == [least] and excluders(post, willow) == [0, 1]
-  expect restored_by(post, 0) == [alder] and restored_by(post, 1).is_empty()
+  expect remaining(post) == [least] and excluders(post, exclusions(post), willow) == [0, 1]
+  expect restored_by(post, exclusions(post), 0) == [alder]
+    and restored_by(post, exclusions(post), 1).is_empty()
 
   withdraw(edit post, 0, withdrawn_by("bo"))
-  expect remaining(post) == [least, alder] and excluders(post, willow) == [1]
-  expect restored_by(post, 0).is_empty() and restored_by(post, 1) == [willow]
+  expect remaining(post) == [least, alder] and excluders(post, exclusions(post), willow) == [1]
+  expect restored_by(post, exclusions(post), 0).is_empty()
+    and restored_by(post, exclusions(post), 1) == [willow]
 }
 
 test "when nothing is left, a reply that only repeats others isn't named" {
@@ -38,10 +44,21 @@ test "a reply that names a candidate twice still counts once" {
   expect blockers(thread_with([reply_by("bo", [least, least, willow, alder])])) == [0]
 }
 
-test "ruling out a species doesn't rule out one of its ages" {
-  young = Candidate { ..least, age: :hy }
-  post = Thread { ..thread_with([reply_by("bo", [least])]), candidates: [least, young] }
-  expect remaining(post) == [young]
+test "ruling out a species rules out its ages, unless the reply is from before there were rulings" {
+  post = Thread { ..thread_with([]), candidates: [least, least_hy, willow] }
+  expect remaining(Thread { ..post, replies: [reply_by("bo", [least])] }) == [willow]
+  expect remaining(Thread { ..post, replies: [earlier_reply_by("bo", [least])] })
+    == [least_hy, willow]
+}
+
+test "a ruling covers a species however it's spelled, but not a name with an age typed into it" {
+  (plain, curly) =
+    (Candidate { species: "Baird's Sparrow" }, Candidate { species: "BAIRD’S Sparrow" })
+  typed = Candidate { species: "Baird's Sparrow (HY)" }
+  post = Thread { ..thread_with([]), candidates: [plain, curly, typed] }
+  rulings: List<Ruling> = [each(Ruling.candidate(plain), :species(plain.species)), :age(:hy)]
+  expect remaining(Thread { ..post, replies: [reply_ruling("bo", rulings)] }) == [typed]
+  expect remaining(Thread { ..post, replies: [earlier_reply_by("bo", [plain])] }) == [curly, typed]
 }
 
 test "a candidate that's listed twice isn't a sole survivor" {

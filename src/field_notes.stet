@@ -10,6 +10,7 @@ import ../share/evidence { Evidence }
 import ../share/spelling
 import ./access
 import ./account { name_of }
+import ./elimination
 import ./history
 import ./state { State }
 import ./thread { Thread }
@@ -95,11 +96,12 @@ fn specimen(id: Str, post: Thread, answer: Candidate) -> Specimen {
 
 fn lessons(db: State, id: Str, post: Thread, answer: Candidate, key: Str) -> List<Lesson> {
   var found = List<Lesson>()
-  if not post.candidates.any(one => one.species_key() == key) { return found }
+  of_species = post.candidates.filter(one => one.species_key() == key)
+  if of_species.is_empty() { return found }
   outdated_count = history.replies_before_correction(history.events_of(db, id))
   for position, reply in post.replies {
-    excluded = reply.excludes.filter(one => one.species_key() == key)
-    if reply.withdrawal is not none or excluded.is_empty() { continue }
+    excluded = elimination.excluded_by(reply, of_species)
+    if excluded.is_empty() { continue }
     found.push(Lesson {
       id,
       position,

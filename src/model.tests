@@ -18,7 +18,7 @@ import ./reading { RuledOut, ShownThread }
 import ./remarks
 import ./replies { Effect }
 import ./roles { Role }
-import ./samples { alder, dusky, empid, least, willow }
+import ./samples { alder, dusky, empid, least, ticks, willow }
 import ./station { Station, open_station, seen_by }
 import ./thread { Status }
 import ./account
@@ -282,7 +282,9 @@ fn send(by: TestClient, topic: Topic, deed: Deed) {
   (id, seen) = (topic.id, Seen.of(topic.outlook()))
   match deed {
     :reply(a, b) => {
-      by.send(Server.replies.rule_out(id, Seen.of(topic.bird), candidates([a, b]), :bill, "Wide."))
+      by.send(
+        Server.replies.rule_out(id, Seen.of(topic.bird), ticks(candidates([a, b])), :bill, "Wide.")
+      )
     }
     :withdraw(i) =>
       by.send(Server.replies.withdraw(Seen.of(topic.effect(i)), Seen.of(topic.bird), "Unsure."))
@@ -326,7 +328,9 @@ fn expect_same_replies(shown: ShownThread, topic: Topic, reader: Person) {
   for i, reply in shown.replies {
     said = topic.said[i]
     expect reply.author == said.author.name and reply.is_mine == (said.author == reader)
-    expect reply.excludes == candidates(topic.listed.filter(pick => said.against.has(pick)))
+    expect reply.rulings == ticks(candidates(Set.of(said.against).into_list()))
+    expect reply.excludes
+      == candidates(topic.listed.filter(pick => topic.standing_against(pick).has(i)))
     expect reply.effect == topic.effect(i)
     expect reply.predates_correction == said.is_outdated
     expect reply.withdrawal.map(it => (copy it.by, it.is_by_author))

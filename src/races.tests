@@ -50,7 +50,9 @@ test "a first reply isn't lost to a deletion, or left excluding what's been take
     }
 
     ended = statuses([
-      at.bo.new_call(Server.replies.rule_out(at.id, Seen.of(empid()), [alder], :tail, "Too long.")),
+      at.bo.new_call(
+        Server.replies.rule_out(at.id, Seen.of(empid()), [:candidate(alder)], :tail, "Too long.")
+      ),
       at.ann.new_call(undoing),
     ])
 

@@ -3,6 +3,7 @@ import server/backend { User }
 import ../share/bird { Bird }
 import ../share/candidate { Candidate }
 import ../share/evidence { Evidence }
+import ../share/ruling { Ruling }
 import ./access
 import ./access { Action }
 import ./account { name_of }
@@ -11,7 +12,7 @@ import ./amending { Contents }
 import ./closing
 import ./closing { Outlook }
 import ./elimination
-import ./elimination { is_blocker, remains, stands_against, would_restore }
+import ./elimination { Exclusions, is_blocker, remains, stands_against, would_restore }
 import ./history
 import ./history { Event, Happening }
 import ./replies
@@ -28,7 +29,8 @@ pub data ShownReply {
   key position: Int,
   author: Text,
   posted_at: Moment,
-  excludes: List<Candidate>,
+  rulings: List<Ruling>,
+  excludes: List<Candidate>,  // as the thread now is, so none once it's withdrawn
   evidence: Evidence,
   reason: Text,
   withdrawal: ShownWithdrawal?,
@@ -92,11 +94,13 @@ spec fn shows_reply(
   reply = post.replies[position]
   shown.position == position
     and is_name_of(shown.author, db, reply.author_id)
-    and (shown.excludes, shown.evidence, shown.reason)
-      == (reply.excludes, reply.evidence, reply.reason)
+    and shown.rulings == reply.rulings + reply.ticked.map(it => Ruling.candidate(it))
+    and shown.excludes == post.candidates.filter(it => stands_against(post, position, it))
+    and (shown.evidence, shown.reason) == (reply.evidence, reply.reason)
     and shows_who_withdrew(shown.withdrawal, db, reply)
     and shown.may_withdraw == access.may_withdraw(user, post, reply)
-    and shown.effect == replies.effect_of_withdrawing(id, post, position)
+    and shown.effect
+      == replies.effect_of_withdrawing(id, post, elimination.exclusions(post), position)
     and (shown.effect.id, shown.effect.position) == (id, position)
     and every it: Candidate {
       shown.effect.restores.has(it) == would_restore(post, position, it)
@@ -135,6 +139,7 @@ export query one(user: User, db: State, id: Text) -> ShownThread {
   post = access.thread_for(db, user, id, :read)
   events = history.events_of(db, id)
   amended = unchecked.amendments(post, events)
+  excluded = elimination.exclusions(post)
   ShownThread {
     id,
     asker: name_of(db, post.asker_id),
@@ -142,9 +147,9 @@ export query one(user: User, db: State, id: Text) -> ShownThread {
     bird: post.bird,
     photo_ids: db.photos.all().under(id).map(row => row.key().1),
     candidates: post.candidates,
-    remaining: elimination.remaining(post),
-    ruled_out: ruled_out(post),
-    replies: shown_replies(db, user, id, post, events),
+    remaining: elimination.left_by(post, excluded),
+    ruled_out: ruled_out(post, excluded),
+    replies: shown_replies(db, user, id, post, excluded, events),
     blockers: elimination.blockers(post),
     events: shown_events(db, user, events),
     status: post.status,
@@ -157,7 +162,8 @@ export query one(user: User, db: State, id: Text) -> ShownThread {
   }
 }
 
-fn ruled_out(post: Thread) -> List<RuledOut> {
+fn ruled_out(post: Thread, excluded: Exclusions) -> List<RuledOut> {
+  proved require elimination.are_exclusions_of(excluded, post)
   claim lists_the_rest(result, post)
 
   var rest = List<RuledOut>()
@@ -165,7 +171,7 @@ fn ruled_out(post: Thread) -> List<RuledOut> {
     invariant rest.map(it => it.candidate)
       == post.candidates[..done].filter(it => not remains(post, it))
 
-    excluded_by = elimination.excluders(post, candidate)
+    excluded_by = elimination.excluders(post, excluded, candidate)
     if not excluded_by.is_empty() { rest.push(RuledOut { candidate, excluded_by }) }
   }
 
@@ -177,8 +183,10 @@ fn shown_replies(
   user: User,
   id: Str,
   post: Thread,
+  excluded: Exclusions,
   events: [Event],
 ) -> List<ShownReply> {
+  proved require excluded == elimination.exclusions(post)
   claim result.size == post.replies.size
   claim every i, it in result { shows_reply(it, db, user, id, post, i) }
 
@@ -189,11 +197,12 @@ fn shown_replies(
       position,
       author: name_of(db, reply.author_id),
       posted_at: reply.posted_at,
-      excludes: reply.excludes,
+      rulings: reply.rulings + reply.ticked.map(it => Ruling.candidate(it)),
+      excludes: excluded[position],
       evidence: reply.evidence,
       reason: reply.reason,
       withdrawal: shown_withdrawal(db, reply),
-      effect: replies.effect_of_withdrawing(id, post, position),
+      effect: replies.effect_of_withdrawing(id, post, excluded, position),
       predates_correction: position < outdated_count,
       is_mine: reply.author_id == user.id,
       may_withdraw: access.withdrawal_refusal(user, post, reply) is none,

@@ -4,11 +4,14 @@ import server/backend { Tx, User }
 import ../share/bird { Bird }
 import ../share/candidate { Candidate }
 import ../share/evidence { Evidence, Note, Reason }
+import ../share/ruling { Ruling, covered, covers }
 import ./access
 import ./elimination
+import ./elimination { Exclusions, exclusions }
 import ./history
 import ./state { State }
 import ./thread { Reply, Thread, Withdrawal }
+import ./thread_rules
 
 // Every reply is in its thread's row, so this keeps that row a reasonable size.
 const max_replies = 200
@@ -22,7 +25,7 @@ export mutation rule_out(
   edit tx: Tx,
   id: Text,
   seen: Seen<Bird>,
-  excludes: List<Candidate>,
+  rulings: List<Ruling>,
   evidence: Evidence,
   reason: Reason,
 ) {
@@ -30,8 +33,8 @@ export mutation rule_out(
     == ((old db).threads.row(id) is some(was)
       and access.may(user, was, :rule_out)
       and seen.value == was.bird
-      and not excludes.is_empty()
-      and excludes.all(one => was.candidates.has(one))
+      and rulings.all(it => thread_rules.is_listed(it, was.candidates))
+      and was.candidates.any(one => covers(rulings, one))
       and was.replies.size < 200)
 
   // The reply that's saved is the one that was sent, and nothing else changes in any thread.
@@ -44,7 +47,8 @@ export mutation rule_out(
       and now.replies == was.replies + [added]
       and (added.author_id, added.evidence, added.reason) == (user.id, evidence, reason)
       and added.withdrawal is none
-      and every one: Candidate { added.excludes.has(one) == excludes.has(one) }
+      and added.ticked.is_empty()
+      and every it: Ruling { added.rulings.has(it) == rulings.has(it) }
   }
 
   // The screen draws a reply where the history has it, so one with no entry would count unseen.
@@ -54,36 +58,53 @@ export mutation rule_out(
 
   var post = access.thread_for(db, user, id, :rule_out)
   seen.check_unchanged(post.bird, just_corrected)
-  if excludes.is_empty() {
-    fail calls.invalid("Tick at least one candidate to rule out.")
+  if rulings.is_empty() {
+    fail calls.invalid("Tick at least one candidate, species or age to rule out.")
   }
 
-  if excludes.first_where(one => not post.candidates.has(one)) is some(unlisted) {
-    fail calls.invalid("{unlisted.label()} isn't on this thread's list.")
+  var made = List<Ruling>()  // without repeats
+  for it in rulings {
+    if unlisted_name(it, post.candidates) is some(name) {
+      fail calls.invalid("{name} isn't on this thread's list.")
+    }
+
+    if not made.has(it) { made.push(it) }
+  }
+
+  if covered(post.candidates, made).is_empty() {
+    fail calls.invalid("That excludes nothing, since it doesn't cover every year of any candidate.")
   }
 
   if post.replies.size >= max_replies {
     fail calls.invalid("This thread already has {max_replies} replies, which is all that it takes.")
   }
 
-  // This puts them in the thread's order, and drops any repeats.
-  listed = post.candidates.filter(one => excludes.has(one))
-  reply = Reply { author_id: user.id, posted_at: tx.now, excludes: listed, evidence, reason }
+  reply = Reply { author_id: user.id, posted_at: tx.now, rulings: made, evidence, reason }
   history.record(edit db, tx, id, :replied(post.replies.size))
   post.replies.push(reply)
   db.threads.put(id, post)
+}
+
+fn unlisted_name(ruling: Ruling, candidates: [Candidate]) -> Text? {
+  match ruling {
+    :candidate(one) if not candidates.has(one) => one.label()
+    :species(name) if not candidates.any(one => one.species == name) => Text(name)
+    else => none
+  }
 }
 
 // What withdrawing a reply would do. The page passes this back in place of the reply's position, so
 // two people who both try to clear a contradiction don't take out two replies between them.
 pub data Effect { id: Text, position: Int, remaining: List<Candidate>, restores: List<Candidate> }
 
-pub fn effect_of_withdrawing(id: Str, post: Thread, position: Int) -> Effect {
+pub fn effect_of_withdrawing(id: Str, post: Thread, excluded: Exclusions, position: Int) -> Effect {
+  proved require elimination.are_exclusions_of(excluded, post)
+
   Effect {
     id,
     position,
-    remaining: elimination.remaining(post),
-    restores: elimination.restored_by(post, position),
+    remaining: elimination.left_by(post, excluded),
+    restores: elimination.restored_by(post, excluded, position),
   }
 }
 
@@ -102,7 +123,7 @@ export mutation withdraw(
     == ((old db).threads.row(chosen.id) is some(was)
       and was.replies.get(chosen.position) is some(target)
       and access.may_withdraw(user, was, target)
-      and chosen == effect_of_withdrawing(chosen.id, was, chosen.position)
+      and chosen == effect_of_withdrawing(chosen.id, was, exclusions(was), chosen.position)
       and record.value == was.bird
       and (user.id == target.author_id or not note.is_blank()))
 
@@ -134,7 +155,7 @@ export mutation withdraw(
   var post = access.thread_to_withdraw_from(db, user, id, position)
   record.check_unchanged(post.bird, just_corrected)
   seen.check_unchanged(
-    effect_of_withdrawing(id, post, position),
+    effect_of_withdrawing(id, post, exclusions(post), position),
     "What remains has just changed. Check what this would restore, and press again.",
   )
 

@@ -2,6 +2,7 @@
 import time
 import ../share/bird { Bird }
 import ../share/candidate { Candidate }
+import ../share/ruling { Ruling }
 import ./thread { Reply, Thread, Withdrawal }
 
 pub const least = Candidate { species: "Least Flycatcher" }
@@ -26,8 +27,23 @@ pub fn empid() -> Bird {
   }
 }
 
+pub const any_willow = Ruling.species(willow.species)
+
+pub fn ticks(candidates: [Candidate]) -> List<Ruling> {
+  candidates.map(one => Ruling.candidate(one))
+}
+
+pub fn reply_ruling(author_id: Str, rulings: List<Ruling>) -> Reply {
+  Reply { author_id, posted_at: Moment.epoch(), rulings, evidence: :bill, reason: "Too narrow." }
+}
+
 pub fn reply_by(author_id: Str, excludes: List<Candidate>) -> Reply {
-  Reply { author_id, posted_at: Moment.epoch(), excludes, evidence: :bill, reason: "Too narrow." }
+  reply_ruling(author_id, ticks(excludes))
+}
+
+// A reply that was saved before there were rulings.
+pub fn earlier_reply_by(author_id: Str, ticked: List<Candidate>) -> Reply {
+  Reply { ..reply_ruling(author_id, []), ticked }
 }
 
 pub fn withdrawn_by(by_id: Str, note: Str = "It was a young bird.") -> Withdrawal {

@@ -100,6 +100,15 @@ pub State is saved_state.Stored {
     )
     proved require kept_repliers
 
+    kept_rulings = tx.keeps_rule(
+      "a new reply excludes at least one listed candidate, and only by its rulings",
+      threads.all_changes(
+        before.threads,
+        (_, was, now) => thread_rules.new_replies_exclude_something(was, now),
+      ),
+    )
+    proved require kept_rulings
+
     kept_replies = tx.keeps_rule(
       "nobody rewrites or removes a reply, and a withdrawn one stays withdrawn",
       threads.all_changes(before.threads, (_, was, now) => thread_rules.replies_are_kept(was, now)),
@@ -300,11 +309,11 @@ pub State is saved_state.Stored {
     // A proof starts from any rows at all, so this lets off a thread that was already wrong. There
     // are none, since a start counts every row as new.
     kept_exclusions = checks.keeps_rule(
-      "a reply excludes at least one candidate, and only those that are listed",
+      "a reply names something, and no candidate or species that isn't listed",
       threads.all_changes(before.threads, (_, was, now) => {
         saved = now else return true
-        thread_rules.replies_exclude_what_is_listed(saved)
-          or (was is some(earlier) and not thread_rules.replies_exclude_what_is_listed(earlier))
+        thread_rules.replies_name_what_is_listed(saved)
+          or (was is some(earlier) and not thread_rules.replies_name_what_is_listed(earlier))
       }),
     )
     proved require kept_exclusions

@@ -2,9 +2,11 @@
 // would notice if a rule were weakened or removed.
 import ../share/bird { Bird }
 import ../share/candidate { Age, Candidate }
+import ../share/ruling { Ruling }
 import ./history { Happening }
 import ./samples {
-  alder, dusky, empid, least, least_ahy, least_hy, reply_by, thread_with, willow, withdrawn_by,
+  alder, dusky, earlier_reply_by, empid, least, least_ahy, least_hy, reply_by, reply_ruling,
+  thread_with, willow, withdrawn_by,
 }
 import ./thread { Status }
 
@@ -97,7 +99,7 @@ test "only a bander can reply, and only in their own name" {
 
 test "nobody rewrites or removes a reply" {
   who = each("bo", "hana")
-  expect not may_edit(who, answered(), post => { post.replies[0].excludes = [least] })
+  expect not may_edit(who, answered(), post => { post.replies[0].rulings = [:candidate(least)] })
   expect not may_edit(who, answered(), post => { post.replies[0].reason = "Too wide." })
   expect not may_edit(who, answered(), post => post.replies.clear())
   expect not may_replace(who, answered(), none)
@@ -264,6 +266,31 @@ fn may_exclude(excludes: List<Candidate>) -> Bool {
 test "a reply excludes at least one candidate, and only those that are listed" {
   expect may_exclude([willow]) and may_exclude([least, willow, alder])
   expect not may_exclude([]) and not may_exclude([dusky]) and not may_exclude([least, dusky])
+}
+
+fn may_rule(rulings: List<Ruling>) -> Bool {
+  may_edit("cy", answered(), post => post.replies.push(reply_ruling("cy", rulings)))
+}
+
+test "a reply's rulings name only listed species, and together cover a listed candidate" {
+  expect may_rule([:species(alder.species)]) and may_rule([:age(:hy), :age(:ahy)])
+  expect not may_rule([:age(:hy), :age(:sy), :age(:ty)]) and not may_rule([:age(:ahy)])
+  expect not may_rule([:species(alder.species), :species(dusky.species)])
+}
+
+test "only a reply from before there were rulings has plain ticks, and it keeps them" {
+  earlier = earlier_reply_by("bo", [willow])
+  expect not may_edit("bo", answered(), post => post.replies.push(earlier))
+  expect may_add(thread_with([earlier]), dusky)
+  expect not may_replace(each("bo", "hana"), thread_with([earlier]), answered())
+}
+
+test "an answer isn't one that a ruling covers" {
+  was = Thread { ..thread_with([earlier_reply_by("bo", [least])]), candidates: [least, least_hy] }
+  expect may_edit("ann", was, post => { post.status = :identified(least_hy) })
+  expect not may_edit("ann", Thread { ..was, replies: [reply_by("bo", [least])] }, post => {
+    post.status = :identified(least_hy)
+  })
 }
 
 test "only whoever posted a thread can correct its record" {

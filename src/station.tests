@@ -3,6 +3,7 @@ import calls { Seen }
 import server/scenarios { TestClient }
 import ../share/candidate { Candidate }
 import ../share/evidence { Evidence }
+import ../share/ruling { Ruling }
 import ./account { joined }
 import ./amending { Contents }
 import ./asking
@@ -10,7 +11,7 @@ import ./closing { Outlook }
 import ./people { invited }
 import ./reading { ShownThread }
 import ./replies
-import ./samples { alder, empid, least, willow }
+import ./samples { alder, empid, least, ticks, willow }
 
 // Ann and Tom are trainees, Bo and Cy are banders, and Hana is a head bander. `id` is Ann's thread.
 pub data Station {
@@ -45,7 +46,12 @@ pub fn exclude(
   reason: Literal = "Too narrow.",
 ) {
   seen = Seen.of(seen_by(who, id).bird)
-  who.send(Server.replies.rule_out(id, seen, candidates, evidence, Text(reason)))
+  who.send(Server.replies.rule_out(id, seen, ticks(candidates), evidence, Text(reason)))
+}
+
+pub fn rule(who: TestClient, id: Str, rulings: List<Ruling>) {
+  seen = Seen.of(seen_by(who, id).bird)
+  who.send(Server.replies.rule_out(id, seen, rulings, :bill, "Too narrow."))
 }
 
 pub fn take_back(who: TestClient, id: Str, position: Int, note: Literal = "It was a young bird.") {

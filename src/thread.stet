@@ -1,20 +1,26 @@
 // A thread as it's saved. What remains isn't saved, so it can't disagree with the replies.
 // elimination.stet works it out.
+import server/store
 import ../share/bird { Bird }
 import ../share/candidate { Candidate }
 import ../share/evidence { Evidence, Reason }
+import ../share/ruling { Ruling }
 
 pub data Withdrawal { by_id: Text, at: Moment, note: Text }
 
-// A reply stands until it has a withdrawal.
+// A reply stands until it has a withdrawal. One that was saved before there were rulings has
+// `ticked` in their place, and excludes just those candidates.
 pub data Reply {
   author_id: Text,
   posted_at: Moment,
-  excludes: List<Candidate>,
+  rulings: List<Ruling> = [],
+  ticked: List<Candidate> = [],
   evidence: Evidence,
   reason: Reason,
   withdrawal: Withdrawal? = none,
 }
+
+pub Reply is store.Row { ticked as "excludes" }
 
 pub type Status = open | identified(Candidate) | unresolved
 

@@ -1,6 +1,7 @@
 // How a saved thread may change. `State.rules` asks each of these about every change, giving it the
 // thread as it was and as it's about to be saved. They call nothing that the mutations decide by.
 import ../share/candidate { Age, Candidate }
+import ../share/ruling { Ruling }
 import ../share/spelling
 import ./history { Event }
 import ./roles { Role }
@@ -158,18 +159,66 @@ pub fn gains_no_overlap(was: Thread?, now: Thread?) -> Bool {
   }
 }
 
-pub fn replies_exclude_what_is_listed(post: Thread) -> Bool {
+pub fn is_listed(ruling: Ruling, candidates: [Candidate]) -> Bool {
+  match ruling {
+    :candidate(one) => candidates.has(one)
+    :species(name) => candidates.any(one => one.species == name)
+    :age(_) => true
+  }
+}
+
+pub fn replies_name_what_is_listed(post: Thread) -> Bool {
   post.replies.all(reply => {
-    not reply.excludes.is_empty() and reply.excludes.all(one => post.candidates.has(one))
+    not (reply.rulings.is_empty() and reply.ticked.is_empty())
+      and reply.rulings.all(it => is_listed(it, post.candidates))
+      and reply.ticked.all(one => post.candidates.has(one))
   })
+}
+
+// The key of the species that a ruling is about, if it's about only one, and its years.
+fn scope_of(ruling: Ruling) -> (Text?, (Int, Int)) {
+  match ruling {
+    :candidate(one) => (spelling.key(one.species), span_of(one.age))
+    :species(name) => (spelling.key(name), span_of(none))
+    :age(age) => (none, span_of(age))
+  }
+}
+
+fn is_in_scope(one: Candidate, scopes: [(Text?, (Int, Int))]) -> Bool {
+  (key, (first, last)) = (spelling.key(one.species), span_of(one.age))
+  every year in first..=last {
+    scopes.any(scope => scope.1.0 <= year <= scope.1.1 and (scope.0 is none or scope.0 == key))
+  }
+}
+
+fn spared_by(reply: Reply, candidates: [Candidate]) -> List<Candidate> {
+  scopes = reply.rulings.map(it => scope_of(it))
+  candidates.filter(one => not reply.ticked.has(one) and not is_in_scope(one, scopes))
+}
+
+pub fn new_replies_exclude_something(was: Thread?, now: Thread?) -> Bool {
+  saved = now else return true
+  for position in (was?.replies.size else 0)..saved.replies.size {
+    reply = saved.replies[position]
+    spared = spared_by(reply, saved.candidates)
+    if not reply.ticked.is_empty() or saved.candidates.all(one => spared.has(one)) { return false }
+  }
+
+  true
+}
+
+fn left_in(post: Thread) -> List<Candidate> {
+  var left = copy post.candidates
+  for reply in post.replies {
+    if reply.withdrawal is none { left = spared_by(reply, left) }
+  }
+
+  left
 }
 
 pub fn answer_is_all_that_remains(post: Thread) -> Bool {
   :identified(answer) = post.status else return true
-  post.candidates.count(one => one == answer) == 1 and post.candidates.all(one => {
-    is_out = post.replies.any(reply => reply.withdrawal is none and reply.excludes.has(one))
-    is_out == (one != answer)
-  })
+  left_in(post) == [answer]
 }
 
 pub fn is_corrected_by_asker(actor: Actor, was: Thread?, now: Thread?) -> Bool {

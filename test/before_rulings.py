@@ -13,6 +13,7 @@ from largest import call, server
 
 WILLOW = {"species": "Willow Flycatcher"}
 YOUNG_WILLOW = WILLOW | {"age": "hy"}
+ALDER = {"species": "Alder Flycatcher"}
 DODOS = [{"species": "Dodo", "age": "hy"}, {"species": "Dodo"}]
 
 
@@ -35,8 +36,30 @@ def check_nothing_has_changed():
     ]
 
 
+def rule_out_the_willows():
+    sign_in("cy")
+    call("closing/reopen", seen=thread("Willows")["outlook"], reason="That can't be right.")
+    shown = thread("Willows")
+    assert shown["remaining"] == [YOUNG_WILLOW]
+    call("amending/add_candidate", id=shown["id"], added=ALDER)
+    assert thread("Willows")["remaining"] == [YOUNG_WILLOW, ALDER]
+    call("replies/rule_out", id=shown["id"], seen=shown["bird"], rulings=[{"candidate": WILLOW}],
+         evidence="bill", reason="Too narrow.")
+
+
+def check_only_alder_is_left():
+    shown = thread("Willows")
+    assert [reply["excludes"] for reply in shown["replies"]] == [[WILLOW], [WILLOW, YOUNG_WILLOW]]
+    assert [reply["rulings"] for reply in shown["replies"]] == [[{"candidate": WILLOW}]] * 2
+    assert shown["remaining"] == [ALDER]
+
+
 with tempfile.TemporaryDirectory() as data:
     with tarfile.open(pathlib.Path(__file__).with_suffix(".tar.gz")) as saved:
         saved.extractall(data)
     with server(data):
         check_nothing_has_changed()
+        rule_out_the_willows()
+        check_only_alder_is_left()
+    with server(data):
+        check_only_alder_is_left()

@@ -42,7 +42,7 @@ def try_upgrade(leaver, keeper):
     for mailbox in [leaver, keeper]:
         sign_in(mailbox)
         call("replies/rule_out", id=shown["id"], seen=shown["bird"], evidence="bill",
-             excludes=[{"species": "Willow Flycatcher"}], reason="Too narrow.")
+             rulings=[{"candidate": {"species": "Willow Flycatcher"}}], reason="Too narrow.")
     assert [reply["author"] for reply in thread("Open")["replies"]] == ["Cy"] * 3
 
     call("account/rename", name={"was": "Cy", "now": "CY"})

@@ -7,6 +7,7 @@ import widgets/tabs
 import ../../share/bird { Bird }
 import ../../share/candidate { Candidate, labels }
 import ../../share/evidence { Evidence, Reason }
+import ../../share/ruling { Ruling, covered }
 import ../../src/reading { ShownThread }
 import ../../src/remarks { Remark }
 import ../../src/replies
@@ -49,7 +50,8 @@ const corrected_since = "That wasn't saved. The record was corrected and has cha
 view ReplyForm(post: ShownThread) {
   var draft = Draft<Entry>.blank()
   live ticked = @draft.ticked.value() else []
-  live excludes = post.candidates.filter(one => @ticked.has(one.label()))
+  live rulings =
+    post.candidates.filter(one => @ticked.has(one.label())).map(it => Ruling.candidate(it))
   live decision = calls.deciding_on(post.bird)
   var held_for: Bird? = none
 
@@ -75,7 +77,7 @@ view ReplyForm(post: ShownThread) {
     // allow(unchecked-edit): it would hold the reply a second time for this very record
     seen = if @held_for == post.bird { Seen.of(post.bird) } else { @decision.seen }
     await Server.replies.rule_out(
-      post.id, seen, @excludes, entry.evidence, entry.reason,
+      post.id, seen, @rulings, entry.evidence, entry.reason,
     ) catch error {
       // If the server has held it for a correction, that counts too. `post` here is from before it.
       if error.kind is :invalid {
@@ -137,7 +139,9 @@ view ReplyForm(post: ShownThread) {
       </label>
     </div>
     <div class="row">
-      <p class="muted preview" role="status">{preview(post.remaining, @excludes)}</p>
+      <p class="muted preview" role="status">
+        {preview(post.remaining, covered(post.candidates, @rulings))}
+      </p>
       <button class="primary end">"Rule out"</button>
     </div>
   </form>

@@ -1,8 +1,11 @@
 // A reply and a remark, as the timeline shows them.
 import avatar { Avatar }
+import locale
 import widgets/dialog
 import widgets/relative_time { RelativeTime }
 import ../../share/bird { Bird }
+import ../../share/candidate { labels }
+import ../../share/ruling { Ruling }
 import ../../src/reading { ShownEvent, ShownReply }
 import ../../src/remarks
 import ./marks { CorrectionMark }
@@ -10,6 +13,8 @@ import ./withdrawing { WithdrawButton }
 
 pub view ReplyCard(reply: ShownReply, record: Bird) {
   live number = reply.position + 1
+  live is_just_as_ticked = reply.rulings.size == reply.excludes.size
+    and reply.excludes.all(one => reply.rulings.has(Ruling.candidate(one)))
 
   <article
     id="reply-{@number}"
@@ -31,8 +36,12 @@ pub view ReplyCard(reply: ShownReply, record: Bird) {
       <span class="muted">
         if reply.withdrawal is none { "Rules out" } else { "Had ruled out" }
       </span>
-      for one in reply.excludes key one.label() { <span class="excluded">{one.label()}</span> }
+      for i, it in reply.rulings key i { <span class="excluded">{it.label()}</span> }
     </p>
+    // If it excludes just the candidates that it ticked, that has already been said.
+    if reply.withdrawal is none and not @is_just_as_ticked {
+      <p class="muted now-excludes">"Now excludes {locale.list(labels(reply.excludes))}."</p>
+    }
     <p class="typed"><strong>"{reply.evidence.label}. "</strong>{reply.reason}</p>
     if reply.predates_correction and reply.withdrawal is none { <CorrectionMark/> }
   </article>
