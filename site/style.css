@@ -94,6 +94,12 @@ main, dialog { overflow-wrap: break-word }
 .detail { margin: .2rem 1rem 0 2.6rem; color: var(--muted-foreground) }
 
 .choices { display: grid; grid-template-columns: repeat(auto-fill, minmax(min(100%, 16rem), 1fr)); gap: .4rem }
+.choice-group { display: flex; flex-wrap: wrap; gap: .4rem }
+.choice-group:not(.by-age) label { flex: 1 }
+.choice-group.by-age { grid-column: 1 / -1; margin-block: .25rem }
+.choice-group.by-age:not(:last-child) { padding-bottom: .7rem; border-bottom: 1px solid var(--border) }
+.choice-group > strong { flex-basis: 100%; min-width: 0; font-weight: 600 }
+.by-age label { min-width: 5.5rem }
 .choices label { width: auto; margin: 0; padding: .5rem .7rem; border: 1px solid var(--border); border-radius: var(--radius); cursor: pointer }
 .choices label:has(:checked) { background: var(--destructive-soft); border-color: var(--destructive); color: var(--destructive) }
 .choices input:checked { background-color: var(--destructive-fill); border-color: var(--destructive-fill) }

@@ -2,10 +2,12 @@ import calls { Edit }
 import test_tabs { BrowserTab, css }
 import server/scenarios
 import ../share/bird { Bird }
+import ../share/candidate { Candidate }
 import ./amending
+import ./asking
 import ./main { play }
-import ./samples { empid, least, willow }
-import ./station { Station, exclude, open_station, seen_by }
+import ./samples { any_willow, empid, least, least_hy, two_by_two, willow, willow_ahy }
+import ./station { Station, exclude, open_station, rule, seen_by }
 
 fn write_reply(tab: BrowserTab) {
   tab.click("Alder Flycatcher")
@@ -33,6 +35,99 @@ test "a bander sees what a reply would leave, and it's saved once" with scenario
     expect tab.texts(css("#reply-2 .excluded")) == ["Willow Flycatcher", "Alder Flycatcher"]
     expect tab.texts(css("#reply-2 .typed")) == ["Wing length. Too short by 4 mm."]
     expect not tab.is_checked("Alder Flycatcher") and tab.value("Your reason") == ""
+  })
+}
+
+fn send_reply(tab: BrowserTab) {
+  tab.type("Going by", "Wing length")
+  tab.type("Your reason", "Too short by 4 mm.")
+  tab.click("Rule out")
+}
+
+test "one tick rules out a species at any age, or an age whatever the species"
+    with scenarios, test_tabs {
+  play(() => {
+    Station { ann, bo, cy, .. } = open_station()
+    id = ann.send(Server.asking.ask(empid(), two_by_two))
+    first = bo.open_tab("/threads/{id}")
+    first.click("Willow Flycatcher at any age")
+    expect first.texts(css(".preview"))
+      == ["This would leave Least Flycatcher (HY) and Least Flycatcher (AHY)."]
+    send_reply(first)
+    expect not first.is_checked("Willow Flycatcher at any age")
+
+    second = cy.open_tab("/threads/{id}")
+    second.click("HY, whatever the species")
+    expect second.texts(css(".preview")) == ["This would leave Least Flycatcher (AHY)."]
+    send_reply(second)
+    expect seen_by(ann, id).replies.map(it => it.rulings) == [[any_willow], [:age(:hy)]]
+    expect second.texts(css(".remains strong")) == ["Least Flycatcher (AHY)"]
+    expect second.texts(css(".out a"))
+      == ["cy: wing length", "bo: wing length", "cy: wing length", "bo: wing length"]
+  })
+}
+
+test "the preview adds up this reply's ticks, and not an earlier reply's"
+    with scenarios, test_tabs {
+  play(() => {
+    Station { ann, bo, cy, .. } = open_station()
+    id = ann.send(Server.asking.ask(empid(), [
+      least_hy,
+      willow_ahy,
+      Candidate { ..least, age: :sy },
+    ]))
+    rule(cy, id, [:age(:sy)])
+    tab = bo.open_tab("/threads/{id}")
+    tab.click("ASY, whatever the species")
+    expect tab.texts(css(".preview")) == ["This doesn't cover every year of any candidate."]
+    send_reply(tab)
+    expect tab.has_text(css(".composer"), "That excludes nothing")
+
+    tab.click("SY, whatever the species")
+    expect tab.texts(css(".preview")) == ["This would leave Least Flycatcher (HY)."]
+    tab.click("Rule out")
+    expect seen_by(ann, id).remaining == [least_hy]
+  })
+}
+
+test "each species has one tick for any age, however it's spelled or listed"
+    with scenarios, test_tabs {
+  play(() => {
+    Station { ann, bo, .. } = open_station()
+    dodos = [Candidate { species: "Dodo", age: :hy }, Candidate { species: "dodo", age: :ahy }]
+    id = ann.send(Server.asking.ask(empid(), [copy dodos[0], willow, copy dodos[1]]))
+    tab = bo.open_tab("/threads/{id}")
+    expect tab.texts(css(".choices strong")) == ["Dodo", "Whatever the species"]
+    expect tab.texts(css(".choices label")).join(", ")
+      == "Any age, HY, AHY, Willow Flycatcher, HY, AHY, SY, ASY, TY, ATY"
+    tab.click("Dodo at any age")
+    send_reply(tab)
+    expect seen_by(ann, id).remaining == [willow]
+  })
+}
+
+test "a draft keeps a species or an age, and either one begins the reply"
+    with scenarios, test_tabs {
+  tick = each("Willow Flycatcher at any age", "HY, whatever the species")
+  is_corrected_first = each(true, false)
+  play(() => {
+    Station { ann, bo, .. } = open_station()
+    id = ann.send(Server.asking.ask(empid(), two_by_two))
+    correction = Server.amending.correct(id, Edit.of(empid(), Bird { ..empid(), wing: 72.5 }))
+    if is_corrected_first { _ = ann.send(correction) }
+    tab = bo.open_tab("/threads/{id}")
+    tab.click(tick)
+    if not is_corrected_first { _ = ann.send(correction) }
+    tab.reload()
+    expect tab.is_checked(tick)
+
+    send_reply(tab)
+    if not is_corrected_first {
+      expect seen_by(ann, id).replies.is_empty()
+      tab.click("Rule out")
+    }
+
+    expect tab.texts(css(".excluded")) == [tick]
   })
 }
 

@@ -5,12 +5,13 @@ import editing { Draft }
 import locale
 import widgets/tabs
 import ../../share/bird { Bird }
-import ../../share/candidate { Candidate, labels }
+import ../../share/candidate { Age, labels }
 import ../../share/evidence { Evidence, Reason }
 import ../../share/ruling { Ruling, covered }
 import ../../src/reading { ShownThread }
 import ../../src/remarks { Remark }
 import ../../src/replies
+import ./ruling_picker { RulingPicker, rulings_of }
 
 type Kind = reply | remark
 
@@ -41,23 +42,34 @@ pub view Composer(post: ShownThread) {
   </div>
 }
 
-// `ticked` has the candidates' labels. `begun_at` is how long the history was when the reply was
-// begun, or last held. A draft that an earlier release kept has none, and counts as begun at 0.
-data Entry { ticked: List<Text> = [], evidence: Evidence, reason: Reason, begun_at: Int? = none }
+// `ticked` has the candidates' labels, and `species` and `ages` the other rulings. `begun_at` is
+// how long the history was when the reply was begun, or last held. A draft that an earlier release
+// kept may have none, and counts as begun at 0.
+data Entry {
+  ticked: List<Text> = [],
+  species: List<Text> = [],
+  ages: List<Age> = [],
+  evidence: Evidence,
+  reason: Reason,
+  begun_at: Int? = none,
+}
 
 const corrected_since = "That wasn't saved. The record was corrected and has changed since you began, so check it and press again."
 
 view ReplyForm(post: ShownThread) {
   var draft = Draft<Entry>.blank()
   live ticked = @draft.ticked.value() else []
-  live rulings =
-    post.candidates.filter(one => @ticked.has(one.label())).map(it => Ruling.candidate(it))
+  live species = @draft.species.value() else []
+  live ages = @draft.ages.value() else []
+  live rulings = rulings_of(post.candidates, @ticked, @species, @ages)
   live decision = calls.deciding_on(post.bird)
   var held_for: Bird? = none
 
   // This also runs on focus, before an edit could make an earlier release's draft look new.
   fn note_beginning(history_size: Int) {
     if @ticked.is_empty()
+        and @species.is_empty()
+        and @ages.is_empty()
         and @draft.evidence.text().is_empty()
         and @draft.reason.text().is_empty() {
       @draft.begun_at.set(none)
@@ -100,25 +112,13 @@ view ReplyForm(post: ShownThread) {
     }
   >
     <drafts.Autosave name="reply"/>
-    <fieldset>
-      <legend>"It can't have been"</legend>
-      <div class="choices">
-        for one in post.candidates key one.label() {
-          <label>
-            <input
-              type="checkbox"
-              aria-label={one.label()}
-              value={one.label()}
-              checked={edit @draft.ticked}
-            />
-            <span>
-              {one.label()}
-              if not post.remaining.has(one) { <small class="muted">" already out"</small> }
-            </span>
-          </label>
-        }
-      </div>
-    </fieldset>
+    <RulingPicker
+      candidates={post.candidates}
+      remaining={post.remaining}
+      ticked={edit @draft.ticked}
+      species={edit @draft.species}
+      ages={edit @draft.ages}
+    />
     <div>
       <label>
         "Going by"
@@ -139,18 +139,18 @@ view ReplyForm(post: ShownThread) {
       </label>
     </div>
     <div class="row">
-      <p class="muted preview" role="status">
-        {preview(post.remaining, covered(post.candidates, @rulings))}
-      </p>
+      <p class="muted preview" role="status">{preview(post, @rulings)}</p>
       <button class="primary end">"Rule out"</button>
     </div>
   </form>
 }
 
-fn preview(remaining: [Candidate], excludes: [Candidate]) -> Text {
-  left = remaining.filter(one => not excludes.has(one))
-  if excludes.is_empty() { return "" }
-  if left.size == remaining.size { return "This backs up an earlier reply." }
+fn preview(post: ShownThread, rulings: [Ruling]) -> Text {
+  if rulings.is_empty() { return "" }
+  excludes = covered(post.candidates, rulings)
+  left = post.remaining.filter(one => not excludes.has(one))
+  if excludes.is_empty() { return "This doesn't cover every year of any candidate." }
+  if left.size == post.remaining.size { return "This backs up an earlier reply." }
   if left.is_empty() { return "This would leave nothing." }
   if left.size > 3 { return "This would leave {left.size} candidates." }
   "This would leave {locale.list(labels(left))}."

@@ -1,0 +1,98 @@
+// The ticks in the form for a reply, with each species' ages side by side.
+import editing { Draft }
+import ../../share/candidate { Age, Candidate, Species }
+import ../../share/ruling { Ruling }
+
+// The candidates of one species, which is named as the first of them spells it.
+data Group { key name: Species, candidates: List<Candidate> }
+
+fn by_species(candidates: [Candidate]) -> List<Group> {
+  var groups = Map<Text, Group>()
+  for one in candidates {
+    empty = Group { name: one.species, candidates: [] }
+    groups.get_or_insert(one.species_key(), empty).candidates.push(one)
+  }
+
+  groups.values()
+}
+
+// Otherwise the candidate that has no age is that tick.
+fn Group.needs_any_age(self) -> Bool { @candidates.all(one => one.age is not none) }
+
+// The rulings that are ticked, in the form's order. A draft may also have ticks that are no longer
+// offered.
+pub fn rulings_of(
+  candidates: [Candidate],
+  ticked: [Text],
+  species: [Text],
+  ages: [Age],
+) -> List<Ruling> {
+  var rulings = List<Ruling>()
+  for group in by_species(candidates) {
+    if group.needs_any_age() and species.has(group.name) { rulings.push(:species(group.name)) }
+    for one in group.candidates {
+      if ticked.has(one.label()) { rulings.push(:candidate(one)) }
+    }
+  }
+
+  rulings + Age.all.filter(age => ages.has(age)).map(age => Ruling.age(age))
+}
+
+pub view RulingPicker(
+  candidates: List<Candidate>,
+  remaining: List<Candidate>,
+  edit ticked: Draft<List<Text>>,
+  edit species: Draft<List<Text>>,
+  edit ages: Draft<List<Age>>,
+) {
+  <fieldset>
+    <legend>"It can't have been"</legend>
+    <div class="choices">
+      for group in by_species(candidates) {
+        has_ages = group.candidates.any(one => one.age is not none)
+        <div class="choice-group" class.by-age={has_ages}>
+          if has_ages { <strong>{group.name}</strong> }
+          if group.needs_any_age() {
+            <label>
+              <input
+                type="checkbox"
+                aria-label={Ruling.species(group.name).label()}
+                value={group.name}
+                checked={edit @species}
+              />
+              "Any age"
+            </label>
+          }
+          for one in group.candidates key one.label() {
+            <label>
+              <input
+                type="checkbox"
+                aria-label={one.label()}
+                value={one.label()}
+                checked={edit @ticked}
+              />
+              <span>
+                if has_ages { {one.age?.code else "Any age"} } else { {one.label()} }
+                if not remaining.has(one) { <small class="muted">" already out"</small> }
+              </span>
+            </label>
+          }
+        </div>
+      }
+      <div class="choice-group by-age">
+        <strong>"Whatever the species"</strong>
+        for age in Age.all key age {
+          <label title={age.meaning}>
+            <input
+              type="checkbox"
+              aria-label={Ruling.age(age).label()}
+              value={age}
+              checked={edit @ages}
+            />
+            {age.code}
+          </label>
+        }
+      </div>
+    </div>
+  </fieldset>
+}
