@@ -83,7 +83,7 @@ pub spec fn may(user: User, post: Thread, action: Action) -> Bool {
   }
 }
 
-// It also takes exactly one candidate to be left.
+// Closing as identified also takes one candidate to be left, and as species only one species.
 pub spec fn may_identify(user: User, post: Thread, amended: Amendments) -> Bool {
   may(user, post, :close)
     and (user.role >= Role.bander.rank() or not (amended.has_corrected or amended.has_added))
@@ -126,8 +126,8 @@ pub fn thread_for(db: State, user: User, id: Str, action: Action) -> Thread {
   post
 }
 
-// Returns why `user` may not close this thread as the one candidate that's left, or none if they
-// may.
+// Returns why `user` may not close this thread as the one candidate or species that's left, or none
+// if they may.
 pub fn identification_refusal(user: User, post: Thread, amended: Amendments) -> Str? {
   claim (result is none) == may_identify(user, post, amended)
 

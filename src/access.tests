@@ -9,8 +9,8 @@ import ./account { joined, mailed_code, signed_in }
 import ./main { play }
 import ./people { invited }
 import ./photos { png }
-import ./samples { alder, empid, least, willow }
-import ./station { exclude, outlook, seen_by, take_back }
+import ./samples { alder, any_willow, empid, least, two_by_two, willow }
+import ./station { exclude, outlook, rule, seen_by, take_back }
 import ./asking
 import ./closing
 import ./remarks
@@ -49,6 +49,10 @@ test "only a head bander can tell what a member's email address is" with scenari
     exclude(admin, id, [willow])
     bo.send(Server.closing.identify(outlook(bo, id)))
     bo.send(Server.closing.reopen(outlook(bo, id), "Too soon."))
+    aged = bo.send(Server.asking.ask(empid(), two_by_two))
+    rule(admin, aged, [any_willow])
+    bo.send(Server.closing.settle_species(outlook(bo, aged)))
+    bo.send(Server.closing.reopen(outlook(bo, aged), "Too soon."))
     _ = worlds.secretly_either(
       owner: admin,
       outsiders: [bo, anonymous()],
@@ -176,4 +180,9 @@ fn use_every_feature(asker: TestClient, bander: TestClient) {
   asker.send(Server.closing.reopen(outlook(asker, id), "Too soon."))
   asker.send(Server.closing.give_up(outlook(asker, id), "No photos."))
   asker.send(Server.closing.reopen(outlook(asker, id), "Too soon."))
+
+  aged = asker.send(Server.asking.ask(measured, two_by_two))
+  rule(bander, aged, [any_willow, :age(:ty)])
+  asker.send(Server.closing.settle_species(outlook(asker, aged)))
+  asker.send(Server.closing.reopen(outlook(asker, aged), "Too soon."))
 }

@@ -36,5 +36,9 @@ pub fn has_room_in_thread(db: State, tx: Tx, id: Str) -> Bool {
 // have bounds of their own: there are 200 replies, and a second closing takes a reopening.
 pub fn needs_room(was: Event?, now: Event?) -> Bool {
   (none, some(added)) = (was, now) else return false
-  added.what is not (:replied(_) | :withdrew(_) | :identified(_) | :gave_up(_))
+  added.what is not (:replied(_)
+    | :withdrew(_)
+    | :identified(_)
+    | :settled_species(_)
+    | :gave_up(_))
 }

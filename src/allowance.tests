@@ -10,7 +10,7 @@ import ./closing { Outlook }
 import ./main { play }
 import ./photos { png }
 import ./remarks
-import ./samples { alder, empid, least, willow }
+import ./samples { alder, empid, least, least_ahy, least_hy, willow }
 import ./station { Station, exclude, open_station, outlook, seen_by, take_back }
 
 test "a stranger's remarks can't bury a thread, or stop it from being settled"
@@ -125,5 +125,16 @@ test "a full thread can still be settled, and the head bander can reopen it" wit
     exclude(bo, id, [willow, alder])
     ann.send(Server.closing.identify(outlook(ann, id)))
     hana.send(Server.closing.reopen(outlook(hana, id), "Too soon."))
+  })
+}
+
+test "a full thread can be closed as species only" with scenarios {
+  set_time_limit(2m)
+  play(() => {
+    Station { ann, bo, .. } = open_station()
+    id = ann.send(Server.asking.ask(empid(), [least_hy, least_ahy, willow]))
+    expect keep_on(bo, id, :remarking).0 == 1_000
+    exclude(bo, id, [willow])
+    ann.send(Server.closing.settle_species(outlook(ann, id)))
   })
 }

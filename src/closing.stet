@@ -60,11 +60,7 @@ export mutation identify(user: User, edit db: State, edit tx: Tx, seen: Seen<Out
   id = seen.value.id
   var post = access.thread_for(db, user, id, :close)
   answer = elimination.sole_survivor(post) else fail calls.invalid(why_not_identified(post))
-  amended = unchecked.amendments(post, history.events_of(db, id))
-  if access.identification_refusal(user, post, amended) is some(reason) {
-    fail calls.forbidden(reason)
-  }
-
+  check_may_identify(db, user, id, post)
   seen.check_unchanged(outlook_of(id, post), changed)
   post.status = :identified(answer)
   db.threads.put(id, post)
@@ -75,6 +71,55 @@ fn why_not_identified(post: Thread) -> Text {
   count = elimination.remaining(post).size
   left = if count == 0 { "Nothing is left" } else { "{count} candidates remain" }
   "{left}, so this can't be closed as identified. That takes exactly one."
+}
+
+fn check_may_identify(db: State, user: User, id: Str, post: Thread) {
+  amended = unchecked.amendments(post, history.events_of(db, id))
+  if access.identification_refusal(user, post, amended) is some(reason) {
+    fail calls.forbidden(reason)
+  }
+}
+
+const not_one_species = "This can't be closed as species only. That takes a standing reply, and two or more candidates left, all of one species."
+
+// Closes a thread as species only. As with `identify`, the answer is whatever is left.
+export mutation settle_species(user: User, edit db: State, edit tx: Tx, seen: Seen<Outlook>) {
+  spec shown = seen.value
+  claim succeeds
+    == ((old db).threads.row(shown.id) is some(was)
+      and access.may_identify(
+        user,
+        was,
+        unchecked.amendments(was, history.events_of(old db, shown.id)),
+      )
+      and shown == outlook_of(shown.id, was)
+      and elimination.is_one_species_left(was))
+
+  // The species and the ages are those that the closer saw, on the record that they saw.
+  claim if succeeds {
+    db.threads.differs_only_at(old db.threads, shown.id)
+      and db.threads.row(shown.id) is some(now)
+      and now.status is :species_only(saved)
+      and elimination.is_answer_for(saved, shown.remaining)
+      and shown.bird == now.bird
+  }
+
+  // It hasn't been reopened since they looked, and only its status changes.
+  claim if succeeds {
+    (old db).threads.row(shown.id) is some(was)
+      and db.threads.row(shown.id) is some(now)
+      and shown.times_reopened == was.times_reopened
+      and now == Thread { ..was, status: now.status }
+  }
+
+  id = seen.value.id
+  var post = access.thread_for(db, user, id, :close)
+  answer = elimination.sole_species(post) else fail calls.invalid(not_one_species)
+  check_may_identify(db, user, id, post)
+  seen.check_unchanged(outlook_of(id, post), changed)
+  post.status = :species_only(answer)
+  db.threads.put(id, post)
+  history.record(edit db, tx, id, :settled_species(answer))
 }
 
 export mutation give_up(

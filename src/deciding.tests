@@ -4,10 +4,11 @@ import test_tabs { BrowserTab, css }
 import server/scenarios
 import ../share/bird { Bird }
 import ./amending
+import ./asking
 import ./main { play }
 import ./photos { png }
 import ./remarks
-import ./samples { alder, dusky, empid, willow }
+import ./samples { alder, dusky, empid, least_ahy, least_hy, willow }
 import ./station { Station, exclude, open_station, seen_by }
 
 fn lengthen_the_wing(at: Station) {
@@ -47,7 +48,7 @@ test "a thread isn't deleted with a photo and a remark that came after it was sh
 
 // ## Every decision, against every change
 
-type Decision = identify | give_up | set_aside | delete
+type Decision = identify | settle_species | give_up | set_aside | delete
 type Change = nothing | correction | new_candidate | photo | remark
 
 // A decision rests on the record and on what remains. A deletion takes everything, so it rests on
@@ -59,10 +60,21 @@ table is_held(decision: Decision, change: Change) -> Bool {
   _       | :photo or :remark             => false
 }
 
+fn station_for(decision: Decision) -> Station {
+  var at = open_station()
+  if decision is :settle_species {
+    at.id = at.ann.send(Server.asking.ask(empid(), [least_hy, least_ahy, willow, alder]))
+  }
+
+  if decision is not :delete { exclude(at.bo, at.id, [willow, alder]) }
+  at
+}
+
 // Goes up to the last press, and returns the button for that.
 fn prepare(tab: BrowserTab, decision: Decision) -> Text {
   match decision {
     :identify => "Close as identified"
+    :settle_species => "Close as species only"
     :give_up => {
       tab.click("More")
       tab.click("Close as unresolved")
@@ -102,8 +114,7 @@ test "a decision that's on its way is refused just when what it rests on changes
   set_time_limit(2m)
   (decision, change) = (each(Decision.all), each(Change.all))
   play(() => {
-    at = open_station()
-    if decision is not :delete { exclude(at.bo, at.id, [willow, alder]) }
+    at = station_for(decision)
     tab = at.hana.open_tab("/threads/{at.id}")
     button = prepare(tab, decision)
     tab.set_network(:late_request(5s))
@@ -119,8 +130,7 @@ test "one that's made after the change has been drawn is held once, and then goe
     with scenarios, test_tabs {
   decision = each(Decision.all)
   play(() => {
-    at = open_station()
-    if decision is not :delete { exclude(at.bo, at.id, [willow, alder]) }
+    at = station_for(decision)
     tab = at.hana.open_tab("/threads/{at.id}")
     button = prepare(tab, decision)
     make(at, :correction)

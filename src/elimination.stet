@@ -1,6 +1,8 @@
 // What a thread's replies leave, and what withdrawing one would bring back.
+import ../share/answer { Answer }
 import ../share/candidate { Candidate }
 import ../share/ruling { covered, covers }
+import ../share/spelling
 import ./thread { Reply, Thread, Withdrawal }
 
 // The claims are stated with these spec functions, which share no code with what they judge.
@@ -44,6 +46,23 @@ pub spec fn is_blocker(post: Thread, position: Int) -> Bool {
 pub spec fn is_only_one_left(post: Thread, one: Candidate) -> Bool {
   post.candidates.count(other => other == one) == 1
     and every other: Candidate { remains(post, other) == (other == one) }
+}
+
+pub spec fn is_one_species_left(post: Thread) -> Bool {
+  left = post.candidates.filter(one => remains(post, one))
+  post.replies.any(reply => reply.withdrawal is none)
+    and left.size >= 2
+    and every one in left { spelling.key(one.species) == spelling.key(left[0].species) }
+}
+
+// It has the species that's left, and the ages in their order, unless a candidate has none.
+pub spec fn is_answer_for(answer: Answer, left: [Candidate]) -> Bool {
+  left.first()?.species == answer.species
+    and if left.any(one => one.age is none) {
+      answer.ages.is_empty()
+    } else {
+      answer.ages == left.filter_map(one => one.age)
+    }
 }
 
 // For each reply, the listed candidates that it now excludes. That takes comparing species, so a
@@ -98,6 +117,20 @@ pub fn sole_survivor(post: Thread) -> Candidate? {
 
   [only] = left else return none
   copy only
+}
+
+// Returns the species that's left, if a reply stands and has left just that, at several ages.
+pub fn sole_species(post: Thread) -> Answer? {
+  claim (result is not none) == is_one_species_left(post)
+  claim if result is some(answer) { is_answer_for(answer, remaining(post)) }
+
+  if post.replies.all(reply => reply.withdrawal is not none) { return none }
+  left = remaining(post)
+  [first, _, ..] = left else return none
+  key = first.species_key()
+  if left.any(one => one.species_key() != key) { return none }
+  if left.any(one => one.age is none) { return Answer { species: first.species, ages: [] } }
+  Answer { species: first.species, ages: left.filter_map(one => one.age) }
 }
 
 // The positions of the standing replies that exclude this candidate.

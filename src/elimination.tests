@@ -66,3 +66,20 @@ test "a candidate that's listed twice isn't a sole survivor" {
   expect sole_survivor(post) == least
   expect sole_survivor(Thread { ..post, candidates: [least, willow, least] }) is none
 }
+
+fn species_left(candidates: List<Candidate>) -> Text? {
+  post = Thread { ..thread_with([reply_by("bo", [willow])]), candidates: candidates + [willow] }
+  sole_species(post)?.label()
+}
+
+test "the species that's left has its ages in the list's order, unless a candidate has none" {
+  older = Candidate { species: "least flycatcher", age: :asy }
+  expect species_left([least_hy, older]) == "Least Flycatcher (HY or ASY)"
+  expect species_left([older, least_hy]) == "least flycatcher (ASY or HY)"
+  expect species_left([least_hy]) is none and species_left([least_hy, older, alder]) is none
+  expect species_left([least_hy, Candidate { species: "Least Flycatcher (SY)" }]) is none
+
+  // Only a thread from an earlier release can have these.
+  expect species_left([least_hy, least]) == "Least Flycatcher"
+  expect species_left([least_hy, Candidate { ..older, age: :hy }]) == "Least Flycatcher (HY)"
+}

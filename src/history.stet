@@ -1,5 +1,6 @@
 // What has happened in each thread, in order. unchecked.stet goes by that order.
 import server/backend { Tx }
+import ../share/answer { Answer }
 import ../share/bird { Bird }
 import ../share/candidate { Candidate }
 import ./state { State }
@@ -17,6 +18,7 @@ pub type Happening =
   | identified(answer: Candidate)
   | gave_up(reason: Text)
   | reopened(reason: Text)
+  | settled_species(answer: Answer)
 
 pub data Event { actor_id: Text, at: Moment, what: Happening }
 

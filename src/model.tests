@@ -4,8 +4,10 @@ import calls { CallErrorKind, Edit, Seen }
 import random { Rng }
 import extra/data_table { Query }
 import server/scenarios { TestClient, kill, start }
+import ../share/answer { Answer }
 import ../share/bird { Bird }
-import ../share/candidate { Candidate }
+import ../share/candidate { Age, Candidate }
+import ../share/ruling { Ruling }
 import ./amending { Contents }
 import ./asking
 import ./board
@@ -18,20 +20,22 @@ import ./reading { RuledOut, ShownThread }
 import ./remarks
 import ./replies { Effect }
 import ./roles { Role }
-import ./samples { alder, dusky, empid, least, ticks, willow }
+import ./samples { alder, dusky, empid, least, willow }
 import ./station { Station, open_station, seen_by }
 import ./thread { Status }
 import ./account
 
 type Person = ann | tom | bo | cy | hana
 type Pick = least | willow | alder | young_least | young_dusky | adult_dusky | second_year_dusky
+type Tick = candidate(Pick) | species_of(Pick) | age(Age)
 type Position = Int where 0 <= it <= 5
 
 // What someone does to a thread.
 type Deed =
-  | reply(Pick, Pick)
+  | reply(Tick, Tick)
   | withdraw(Position)
   | identify
+  | settle_species
   | give_up
   | reopen
   | add(Pick)
@@ -63,6 +67,16 @@ table Pick.candidate(self) -> Candidate {
   :second_year_dusky => Candidate { ..dusky, age: :sy }
 }
 
+fn Tick.ruling(self) -> Ruling {
+  match self {
+    :candidate(pick) => :candidate(pick.candidate())
+    :species_of(pick) => :species(pick.candidate().species)
+    :age(age) => :age(age)
+  }
+}
+
+fn reply_against(a: Pick, b: Pick) -> Deed { :reply(:candidate(a), :candidate(b)) }
+
 fn candidates(picks: [Pick]) -> List<Candidate> { picks.map(pick => pick.candidate()) }
 fn positions(count: Int) -> List<Int> { List.filled_by(count, i => Int(i)) }
 
@@ -87,9 +101,30 @@ fn share_a_bird(a: Pick, b: Pick) -> Bool {
   birds(a.candidate()).any(bird => birds(b.candidate()).has(bird))
 }
 
+fn Tick.birds(self) -> List<(Text, Int)> {
+  match self {
+    :candidate(pick) => birds(pick.candidate())
+    :species_of(pick) => birds(Candidate { ..pick.candidate(), age: none })
+    :age(age) => Pick.all.flat_map(pick => birds(Candidate { ..pick.candidate(), age }))
+  }
+}
+
+fn Tick.is_offered(self, listed: [Pick]) -> Bool {
+  match self {
+    :candidate(pick) => listed.has(pick)
+    :species_of(pick) => listed.any(it => it.candidate().species == pick.candidate().species)
+    :age(_) => true
+  }
+}
+
+fn excludes(ticks: [Tick], pick: Pick) -> Bool {
+  ruled_out = ticks.flat_map(tick => tick.birds())
+  birds(pick.candidate()).all(bird => ruled_out.has(bird))
+}
+
 data Said {
   author: Person,
-  against: List<Pick>,
+  against: List<Tick>,
   withdrawn_by: Person? = none,
   is_outdated: Bool = false,
   is_before_askers_addition: Bool = false,
@@ -111,7 +146,7 @@ data Topic {
 fn Topic.left(self) -> List<Pick> {
   var left = copy @listed
   for one in @said {
-    if one.withdrawn_by is none { left.retain(pick => not one.against.has(pick)) }
+    if one.withdrawn_by is none { left.retain(pick => not excludes(one.against, pick)) }
   }
 
   left
@@ -129,7 +164,8 @@ fn Topic.named(self) -> List<Int> {
 }
 
 fn Topic.standing_against(self, pick: Pick) -> List<Int> {
-  positions(@said.size).filter(i => @said[i].withdrawn_by is none and @said[i].against.has(pick))
+  positions(@said.size)
+    .filter(i => @said[i].withdrawn_by is none and excludes(@said[i].against, pick))
 }
 
 fn Topic.newest_standing(self) -> read Said? { @said.last_where(one => one.withdrawn_by is none) }
@@ -138,12 +174,19 @@ fn Topic.is_unchecked(self) -> Bool {
   @newest_standing() is some(one) and (one.is_outdated or one.is_before_askers_addition)
 }
 
+fn Topic.is_one_species_left(self) -> Bool {
+  species = Set.of(candidates(@left()).map(one => Text(one.species)))
+  @newest_standing() is not none and @left().size >= 2 and species.size == 1
+}
+
 fn Topic.stage_name(self) -> Str {
   match (@status, @left().size) {
     (:identified(_), _) => "identified"
+    (:species_only(_), _) => "species_only"
     (:unresolved, _) => "unresolved"
     (:open, 0) => "nothing_left"
     (:open, 1) => "one_left"
+    (:open, _) if @is_one_species_left() => "one_species_left"
     else => "narrowing"
   }
 }
@@ -168,7 +211,7 @@ fn Topic.permits(self, who: Person, role: Role, deed: Deed) -> Bool {
     :reply(_, _) => is_open and is_bander
     :withdraw(i) =>
       is_open and @said[i].withdrawn_by is none and (who == @said[i].author or is_head)
-    :identify | :give_up | :remove_photo => is_open and (is_asker or is_head)
+    :identify | :settle_species | :give_up | :remove_photo => is_open and (is_asker or is_head)
     :reopen => not is_open and (is_asker or is_bander)
     :add(_) => is_open and (is_asker or is_bander)
     :take_off(_) => is_open and is_asker and @said.is_empty()
@@ -183,9 +226,11 @@ fn Topic.refusal(self, who: Person, role: Role, deed: Deed) -> CallErrorKind? {
   if @is_deleted or (deed is :withdraw(i) and i >= @said.size) { return :not_found }
   if not @permits(who, role, deed) { return :forbidden }
   match deed {
-    :reply(a, b) if not @listed.has(a) or not @listed.has(b) => :invalid
+    :reply(a, b) if not a.is_offered(@listed) or not b.is_offered(@listed) => :invalid
+    :reply(a, b) if not @listed.any(pick => excludes([a, b], pick)) => :invalid
     :identify if @left().size != 1 => :invalid
-    :identify if role is :trainee and @is_unchecked() => :forbidden
+    :settle_species if not @is_one_species_left() => :invalid
+    :identify | :settle_species if role is :trainee and @is_unchecked() => :forbidden
     :add(pick) if @listed.any(other => share_a_bird(pick, other)) => :invalid
     :take_off(pick) if not @listed.has(pick) => :not_found
     :take_off(_) if @listed.size == 2 => :invalid
@@ -209,6 +254,13 @@ fn Topic.apply(edit self, who: Person, deed: Deed) {
       answer = @left()[0].candidate()
       @status = :identified(answer)
       :identified(answer)
+    }
+    :settle_species => {
+      left = candidates(@left())
+      ages = left.map(one => one.age else panic("it would overlap the others"))
+      answer = Answer { species: left[0].species, ages }
+      @status = :species_only(answer)
+      :settled_species(answer)
     }
     :give_up => {
       @status = :unresolved
@@ -283,12 +335,13 @@ fn send(by: TestClient, topic: Topic, deed: Deed) {
   match deed {
     :reply(a, b) => {
       by.send(
-        Server.replies.rule_out(id, Seen.of(topic.bird), ticks(candidates([a, b])), :bill, "Wide.")
+        Server.replies.rule_out(id, Seen.of(topic.bird), [a.ruling(), b.ruling()], :bill, "Wide.")
       )
     }
     :withdraw(i) =>
       by.send(Server.replies.withdraw(Seen.of(topic.effect(i)), Seen.of(topic.bird), "Unsure."))
     :identify => by.send(Server.closing.identify(seen))
+    :settle_species => by.send(Server.closing.settle_species(seen))
     :give_up => by.send(Server.closing.give_up(seen, "Stuck."))
     :reopen => by.send(Server.closing.reopen(seen, "Again."))
     :add(pick) => by.send(Server.amending.add_candidate(id, pick.candidate()))
@@ -328,7 +381,7 @@ fn expect_same_replies(shown: ShownThread, topic: Topic, reader: Person) {
   for i, reply in shown.replies {
     said = topic.said[i]
     expect reply.author == said.author.name and reply.is_mine == (said.author == reader)
-    expect reply.rulings == ticks(candidates(Set.of(said.against).into_list()))
+    expect reply.rulings == Set.of(said.against.map(tick => tick.ruling())).into_list()
     expect reply.excludes
       == candidates(topic.listed.filter(pick => topic.standing_against(pick).has(i)))
     expect reply.effect == topic.effect(i)
@@ -339,11 +392,16 @@ fn expect_same_replies(shown: ShownThread, topic: Topic, reader: Person) {
 }
 
 fn expect_same_offer(shown: ShownThread, topic: Topic, reader: Person, role: Role) {
-  if topic.stage_name() != "one_left" { return }
+  closing_deed: Deed = match topic.stage_name() {
+    "one_left" => :identify
+    "one_species_left" => :settle_species
+    else => return
+  }
+
   newest = topic.newest_standing() else panic("something has ruled out the rest")
   expect (shown.amended.has_corrected, shown.amended.has_added)
     == (newest.is_outdated, newest.is_before_askers_addition)
-  expect shown.may_identify == (topic.refusal(reader, role, :identify) is none)
+  expect shown.may_identify == (topic.refusal(reader, role, closing_deed) is none)
 }
 
 // This reads every thread, since a step mustn't change any but its own.
@@ -381,8 +439,9 @@ fn try_step(at: Station, edit model: Model, step: Step) {
       model.roles[Int(of)] = role
     }
     :post(who) => {
-      id = client(at, who).send(Server.asking.ask(empid(), [least, willow, alder]))
-      model.topics.push(Topic { id, asker: who })
+      listed: List<Pick> = [:adult_dusky, :willow, :young_dusky]
+      id = client(at, who).send(Server.asking.ask(empid(), candidates(listed)))
+      model.topics.push(Topic { id, asker: who, listed })
     }
     :restart => {
       kill()
@@ -407,7 +466,7 @@ fn begin(at: Station) -> Model {
   account_ids = Person.all.map(who => id_of(at.hana, who.name))
   var model = Model { topics: [Topic { id: at.id, asker: :ann }], account_ids }
   take_step(at, edit model, :post(:cy))
-  take_step(at, edit model, :act(:bo, :older, :reply(:willow, :alder)))
+  take_step(at, edit model, :act(:bo, :older, reply_against(:willow, :alder)))
   model
 }
 
@@ -426,9 +485,9 @@ test "they agree on a trainee's closing, whatever came after the first reply" wi
   set_time_limit(5m)
   moves: List<List<(Person, Deed)>> = [
     [(:ann, :correct)],
-    [(:cy, :reply(:least, :least)), (:ann, :add(:young_dusky))],
-    [(:cy, :reply(:least, :least)), (:cy, :add(:young_dusky))],
-    [(:cy, :reply(:willow, :willow))],
+    [(:cy, reply_against(:least, :least)), (:ann, :add(:young_dusky))],
+    [(:cy, reply_against(:least, :least)), (:cy, :add(:young_dusky))],
+    [(:cy, reply_against(:willow, :willow))],
     [(:cy, :withdraw(1))],
   ]
 
@@ -447,17 +506,24 @@ test "they agree on a trainee's closing, whatever came after the first reply" wi
 
 fn any_of<T: Copy>(edit rng: Rng, items: [T]) -> T { copy items[rng.below(items.size)] }
 
-// Returns a step of each kind. The first four reply, withdraw and identify, and are taken more
-// often.
+fn draw_tick(edit rng: Rng) -> Tick {
+  (pick, age) = (any_of(edit rng, Pick.all), any_of(edit rng, Age.all))
+  any_of(edit rng, [Tick.candidate(pick), :species_of(pick), :age(age)])
+}
+
+// Returns a step of each kind. The first five reply, withdraw and close on an answer, and are taken
+// more often.
 fn draw_steps(edit rng: Rng) -> List<Step> {
   (who, other) = (any_of(edit rng, Person.all), any_of(edit rng, Person.all))
-  (a, b) = (any_of(edit rng, Pick.all), any_of(edit rng, Pick.all))
+  a = any_of(edit rng, Pick.all)
+  (first, second) = (draw_tick(edit rng), draw_tick(edit rng))
   which = any_of(edit rng, Which.all)
   deeds: List<Deed> = [
-    :reply(a, b),
-    :reply(a, a),
+    :reply(first, second),
+    :reply(first, first),
     :withdraw(Position(rng.below(6))),
     :identify,
+    :settle_species,
     :give_up,
     :reopen,
     :add(a),
@@ -487,20 +553,24 @@ test "they agree over long walks, in which every kind of step is accepted" with 
   set_time_limit(5m)
   var spare = random.new(0)
   kind_count = draw_steps(edit spare).size
-  var accepted = List.filled(kind_count, 0), contradictions = 0
+  var accepted = List.filled(kind_count, 0), contradictions = 0, arrivals_ruled_out = 0
   for seed in 0..12 {
     play(() => {
       at = open_station()
       var rng = random.new(seed), model = begin(at)
       for _ in 0..120 {
-        kind = if rng.chance(0.3) { rng.below(4) } else { rng.below(kind_count) }
+        kind = if rng.chance(0.3) { rng.below(5) } else { rng.below(kind_count) }
         step = draw_likely(edit rng, model, kind)
-        if model.refusal(step) is none { accepted[kind] += 1 }
+        is_accepted = model.refusal(step) is none
+        if is_accepted { accepted[kind] += 1 }
         take_step(at, edit model, step)
         if model.topics.any(topic => topic.named().size > 1) { contradictions += 1 }
+        if is_accepted and step is :act(_, which, :add(pick)) {
+          if not model.topics[model.index_of(which)].left().has(pick) { arrivals_ruled_out += 1 }
+        }
       }
     })
   }
 
-  expect accepted.all(count => count > 0) and contradictions > 0
+  expect accepted.all(count => count > 0) and contradictions > 0 and arrivals_ruled_out > 0
 }

@@ -63,7 +63,7 @@ pub data ShownThread {
   contents: Contents,
   allowed: List<Action>,
   amended: Amendments,
-  may_identify: Bool,  // if one candidate is left
+  may_identify: Bool,  // if one candidate or one species is left
 }
 
 // Each candidate is shown as remaining, or else with the standing replies that exclude it.

@@ -39,6 +39,8 @@ test "a species and an age are each ruled out by one ruling, and the field notes
     expect shown.ruled_out.map(it => (it.candidate, it.excluded_by))
       == [(least_hy, [1]), (willow_hy, [0, 1]), (willow_ahy, [0])]
 
+    expect at.ann.send(Server.closing.settle_species(outlook(at.ann, id))) fails e
+      and e.kind is :invalid
     at.ann.send(Server.closing.identify(outlook(at.ann, id)))
     expect lessons_on(at.tom, least) == ["cy: Least Flycatcher (HY)"]
     expect lessons_on(at.tom, willow)

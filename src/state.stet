@@ -143,7 +143,7 @@ pub State is saved_state.Stored {
     proved require kept_closers
 
     kept_checks = tx.keeps_rule(
-      "a trainee doesn't identify a thread that they've amended since its last standing reply",
+      "a trainee gives no answer to a thread that they've amended since its last standing reply",
       threads.all_changes(before.threads, (id, was, now) => {
         saved = now else return true
         not thread_rules.is_identified_by_trainee(actor, was, now)
@@ -326,6 +326,15 @@ pub State is saved_state.Stored {
       }),
     )
     proved require kept_answers
+
+    kept_species = checks.keeps_rule(
+      "a thread closed as species only has a standing reply, and several ages of just that species",
+      threads.all_changes(before.threads, (_, _, now) => {
+        saved = now else return true
+        thread_rules.species_is_all_that_remains(saved)
+      }),
+    )
+    proved require kept_species
 
     kept_owners = checks.keeps_rule(
       "every photo and every entry in the history belongs to a thread",

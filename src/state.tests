@@ -1,12 +1,13 @@
 // These tests break each rule in `State.rules` on purpose. The mutations never do, so nothing else
 // would notice if a rule were weakened or removed.
+import ../share/answer { Answer }
 import ../share/bird { Bird }
 import ../share/candidate { Age, Candidate }
 import ../share/ruling { Ruling }
 import ./history { Happening }
 import ./samples {
-  alder, dusky, earlier_reply_by, empid, least, least_ahy, least_hy, reply_by, reply_ruling,
-  thread_with, willow, withdrawn_by,
+  alder, any_willow, dusky, earlier_reply_by, empid, least, least_ahy, least_hy, reply_by,
+  reply_ruling, thread_with, two_by_two, willow, withdrawn_by,
 }
 import ./thread { Status }
 
@@ -151,7 +152,7 @@ fn may_identify(user_id: Str, was: Thread, entries: [(Str, Happening)]) -> Bool 
   is_allowed(user_id, with_history(was, entries), with_history(now, entries))
 }
 
-test "a trainee doesn't identify a thread that they've amended since its last standing reply" {
+test "a trainee gives no answer to a thread that they've amended since its last standing reply" {
   amendment = each(correction(), Happening.added(least))
   expect may_identify("ann", narrowed(), [("ann", amendment), ("bo", :replied(0))])
   expect may_identify("ann", narrowed(), [("bo", :replied(0)), ("cy", :added(least))])
@@ -230,6 +231,47 @@ test "an identified thread has exactly one candidate left, which is its answer" 
 test "an answer that's listed twice isn't the only one left" {
   doubled = Thread { ..narrowed(), candidates: [least, willow, alder, least] }
   expect not may_edit("ann", doubled, post => { post.status = :identified(least) })
+}
+
+const any_least = Answer { species: least.species, ages: [:hy, :ahy] }
+
+// Bo has left Least (HY) and Least (AHY).
+fn one_species_left() -> Thread {
+  Thread { ..thread_with([reply_ruling("bo", [any_willow])]), candidates: two_by_two }
+}
+
+fn may_settle(user_id: Str, was: Thread, answer: Answer, entries: [(Str, Happening)] = []) -> Bool {
+  now = Thread { ..was, status: :species_only(answer) }
+  is_allowed(user_id, with_history(was, entries), with_history(now, entries))
+}
+
+test "a thread closed as species only has a standing reply, and several ages of just that species" {
+  was = one_species_left()
+  expect may_settle("ann", was, any_least)
+  for wrong in [
+    Answer { ..any_least, species: willow.species },
+    Answer { ..any_least, ages: [] },
+    Answer { ..any_least, ages: [:ahy, :hy] },
+  ] {
+    expect not may_settle("hana", was, wrong)
+  }
+
+  unanswered = Thread { ..thread_with([]), candidates: [least_hy, least_ahy] }
+  expect not may_settle("hana", unanswered, any_least)
+  two_species = Thread { ..was, candidates: two_by_two + [Candidate { ..alder, age: :sy }] }
+  expect not may_settle("hana", two_species, Answer { ..any_least, ages: [:hy, :ahy, :sy] })
+  one_left = Thread { ..was, candidates: two_by_two[1..] }
+  expect not may_settle("hana", one_left, Answer { ..any_least, ages: [:ahy] })
+}
+
+test "it's closed so by those who could identify it, and then doesn't change" {
+  expect not may_settle(each("tom", "bo"), one_species_left(), any_least)
+  entries: List<(Str, Happening)> = [("bo", :replied(0)), ("ann", correction())]
+  expect not may_settle("ann", one_species_left(), any_least, entries)
+  expect may_settle("hana", one_species_left(), any_least, entries)
+
+  closed = Thread { ..one_species_left(), status: :species_only(any_least) }
+  expect not may_edit("cy", closed, post => post.replies.push(reply_ruling("cy", [any_willow])))
 }
 
 fn may_post(candidates: List<Candidate>) -> Bool {

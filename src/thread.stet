@@ -1,6 +1,7 @@
 // A thread as it's saved. What remains isn't saved, so it can't disagree with the replies.
 // elimination.stet works it out.
 import server/store
+import ../share/answer { Answer }
 import ../share/bird { Bird }
 import ../share/candidate { Candidate }
 import ../share/evidence { Evidence, Reason }
@@ -22,7 +23,7 @@ pub data Reply {
 
 pub Reply is store.Row { ticked as "excludes" }
 
-pub type Status = open | identified(Candidate) | unresolved
+pub type Status = open | identified(Candidate) | unresolved | species_only(Answer)
 
 // Replies are only ever added, so each is known by its position.
 pub data Thread {

@@ -69,7 +69,9 @@ pub fn is_closed_by_right(actor: Actor, was: Thread?, now: Thread?) -> Bool {
 }
 
 pub fn is_identified_by_trainee(actor: Actor, was: Thread?, now: Thread?) -> Bool {
-  now?.status is some(:identified(_)) and was?.status != now?.status and not actor.is_bander()
+  now?.status is some(:identified(_) | :species_only(_))
+    and was?.status != now?.status
+    and not actor.is_bander()
 }
 
 // Each correction and added candidate of the asker's is followed by a reply that still stands.
@@ -219,6 +221,19 @@ fn left_in(post: Thread) -> List<Candidate> {
 pub fn answer_is_all_that_remains(post: Thread) -> Bool {
   :identified(answer) = post.status else return true
   left_in(post) == [answer]
+}
+
+pub fn species_is_all_that_remains(post: Thread) -> Bool {
+  :species_only(answer) = post.status else return true
+  left = left_in(post)
+  post.replies.any(reply => reply.withdrawal is none)
+    and left.size >= 2
+    and left.all(one => spelling.key(one.species) == spelling.key(answer.species))
+    and if left.all(one => one.age is not none) {
+      answer.ages == left.filter_map(one => one.age)
+    } else {
+      answer.ages.is_empty()
+    }
 }
 
 pub fn is_corrected_by_asker(actor: Actor, was: Thread?, now: Thread?) -> Bool {

@@ -18,7 +18,7 @@ spec fn is_unanswered(post: Thread, events: [Event], i: Int) -> Bool {
 }
 
 // If no reply stands, this goes by the whole history. Every candidate then remains, so the thread
-// can't be identified anyway.
+// can't be closed as identified or as species only anyway.
 pub fn amendments(post: Thread, events: [Event]) -> Amendments {
   claim result.has_corrected == any i in 0..events.size {
     events[i].what is :corrected(_, _) and is_unanswered(post, events, i)

@@ -54,6 +54,12 @@ def check_only_alder_is_left():
     assert shown["remaining"] == [ALDER]
 
 
+def close_the_dodos():
+    sign_in("ann")
+    call("closing/settle_species", seen=thread("Dodos")["outlook"])
+    assert thread("Dodos")["status"] == {"species_only": {"species": "Dodo", "ages": []}}
+
+
 with tempfile.TemporaryDirectory() as data:
     with tarfile.open(pathlib.Path(__file__).with_suffix(".tar.gz")) as saved:
         saved.extractall(data)
@@ -63,3 +69,4 @@ with tempfile.TemporaryDirectory() as data:
         check_only_alder_is_left()
     with server(data):
         check_only_alder_is_left()
+        close_the_dodos()

@@ -2,11 +2,11 @@
 import ../../src/stage { Stage }
 
 table tone(of: Stage) -> Literal {
-  :nothing_left => "danger"
-  :one_left     => "warning"
-  :narrowing    => "hue-1"
-  :identified   => "success"
-  :unresolved   => ""
+  :nothing_left                  => "danger"
+  :one_left or :one_species_left => "warning"
+  :narrowing                     => "hue-1"
+  :identified or :species_only   => "success"
+  :unresolved                    => ""
 }
 
 pub view StageBadge(of: Stage) { <span class="badge stage {tone(of)}">{of.title}</span> }

@@ -25,6 +25,10 @@ view Entry(post: ShownThread, entry: ShownEvent) {
     :added_photo => <Line entry={entry} did="added a photo"/>
     :removed_photo => <Line entry={entry} did="removed a photo"/>
     :identified(answer) => <Line entry={entry} did="closed this as {answer.label()}"/>
+    :settled_species(answer) => <Line
+      entry={entry}
+      did="closed this as species only: {answer.label()}"
+    />
     :gave_up(reason) => <Line entry={entry} did="closed this as unresolved" why={reason}/>
     :reopened(reason) => <Line entry={entry} did="reopened this" why={reason}/>
     :corrected(was, now) => {

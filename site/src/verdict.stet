@@ -14,22 +14,29 @@ pub view Verdict(post: ShownThread) {
   match post.stage {
     :narrowing => {}
     :nothing_left => <NothingLeft post={post}/>
-    :one_left => <OneLeft post={post}/>
-    :identified | :unresolved => <Closed post={post}/>
+    :one_left | :one_species_left => <OneLeft post={post}/>
+    :identified | :species_only | :unresolved => <Closed post={post}/>
   }
 }
 
+// One candidate is left, or several of one species.
 view OneLeft(post: ShownThread) {
   live decision = calls.deciding_on(post.outlook)
+  live is_age_settled = post.stage is :one_left
+  live outcome = if @is_age_settled { "identified" } else { "species only" }
 
   <div class="verdict one-left">
     <Icon name={icons.search_check}/>
     <hgroup>
-      <h2>"Only {locale.list(labels(post.remaining))} is left"</h2>
+      if @is_age_settled {
+        <h2>"Only {locale.list(labels(post.remaining))} is left"</h2>
+      } else if post.remaining.first() is some(first) {
+        <h2>"Only {first.species} is left, but its age isn't settled"</h2>
+      }
       news = describe(post.amended.has_corrected, post.amended.has_added)
       if news is some(change) {
         <p class="unchecked">
-          "{change} since the last reply that still stands. A trainee can't close this as identified, so it needs a further reply or a head bander."
+          "{change} since the last reply that still stands. A trainee can't close this as {@outcome}, so it needs a further reply or a head bander."
         </p>
       }
       if post.may_identify {
@@ -38,9 +45,13 @@ view OneLeft(post: ShownThread) {
         <p>"{post.asker} or the head bander can close the thread with that as its answer."</p>
       }
     </hgroup>
-    if post.may_identify {
+    if post.may_identify and @is_age_settled {
       <button class="primary" on.click={await Server.closing.identify(@decision.seen)}>
         "Close as identified"
+      </button>
+    } else if post.may_identify {
+      <button class="primary" on.click={await Server.closing.settle_species(@decision.seen)}>
+        "Close as species only"
       </button>
     }
   </div>
@@ -54,11 +65,21 @@ table describe(has_corrected: Bool, has_added: Bool) -> Str? {
 }
 
 view Closed(post: ShownThread) {
-  <div class="verdict" class.identified={post.stage is :identified}>
+  <div class="verdict" class.identified={post.stage is :identified | :species_only}>
     if post.status is :identified(answer) {
       <Icon name={icons.badge_check}/>
       <hgroup>
         <h2>"Identified as {answer.label()}"</h2><p>"Everything else was ruled out."</p>
+      </hgroup>
+    } else if post.status is :species_only(answer) {
+      <Icon name={icons.badge_check}/>
+      <hgroup>
+        <h2>"Species only: {answer.species}"</h2>
+        if answer.ages.is_empty() {
+          <p>"Its age wasn't settled."</p>
+        } else {
+          <p>"It was aged {answer.age_label()}."</p>
+        }
       </hgroup>
     } else {
       <Icon name={icons.archive}/>
