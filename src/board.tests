@@ -6,8 +6,8 @@ import ./asking
 import ./closing
 import ./main { play }
 import ./remarks
-import ./samples { alder, empid, least, willow }
-import ./station { Station, exclude, open_station, outlook }
+import ./samples { alder, any_willow, empid, least, two_by_two, willow }
+import ./station { Station, exclude, open_station, outlook, rule }
 
 fn post_titled(who: TestClient, title: Title) -> Text {
   scenarios.wait(1m)
@@ -56,6 +56,32 @@ test "the list can be filtered by status, and comes in pages" with scenarios {
     expect at.tom.send(Server.board.list(query)).rows.map(it => it.title) == ["Done", "One"]
     second = at.tom.send(Server.board.list(Query { page: 2, page_size: 3 }))
     expect second.total == 4 and second.rows.map(it => it.title) == ["Small gray Empid"]
+  })
+}
+
+fn titles_at(who: TestClient, stage: Stage) -> List<Title> {
+  found = who.send(Server.board.list(Query {}.with_filter("stage", stage.name, true)))
+  found.rows.map(it => it.title)
+}
+
+test "the list shows, and filters by, one species left and species only" with scenarios, test_tabs {
+  play(() => {
+    at = busy_station()
+    titles: List<Title> = ["Ageless", "Settled"]
+    for title in titles {
+      scenarios.wait(1m)
+      id = at.ann.send(Server.asking.ask(Bird { ..empid(), title }, two_by_two))
+      rule(at.bo, id, [any_willow])
+      if title == "Settled" {
+        at.ann.send(Server.closing.settle_species(outlook(at.ann, id)))
+      }
+    }
+
+    expect at.tom.open_tab("/").texts(css("td .stage"))[..2] == ["Species only", "One species left"]
+    expect titles_at(at.tom, :species_only) == ["Settled"]
+    expect titles_at(at.tom, :one_species_left) == ["Ageless"]
+    expect titles_at(at.tom, :identified) == ["Done"]
+    expect titles_at(at.tom, :narrowing) == ["Small gray Empid"]
   })
 }
 

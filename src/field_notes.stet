@@ -1,11 +1,12 @@
-// What the identified threads teach about each species. Other threads are left out, since their
-// replies may yet turn out to be mistaken.
+// What the threads that were identified, or closed as species only, teach about each species. Other
+// threads are left out, since their replies may yet turn out to be mistaken.
 import calls
 import fields
 import time
 import server/backend { User }
+import ../share/answer { Answer }
 import ../share/bird { Grams, Millimeters }
-import ../share/candidate { Candidate, labels }
+import ../share/candidate { labels }
 import ../share/evidence { Evidence }
 import ../share/spelling
 import ./access
@@ -48,14 +49,25 @@ pub data Lesson {
 
 pub data Notes { specimens: List<Specimen> = [], lessons: List<Lesson> = [] }
 
+fn answer_of(post: Thread) -> Answer? {
+  match post.status {
+    :identified(one) => Answer {
+      species: one.species,
+      ages: if one.age is some(age) { [age] } else { [] },
+    }
+    :species_only(answer) => copy answer
+    :open | :unresolved => none
+  }
+}
+
 export query index(user: User, db: State) -> List<Tally> {
   var tallies = Map<Text, Tally>()
   for row in access.all_threads(db, user) {
     post = row.value()
-    :identified(answer) = post.status else continue
+    answer = answer_of(post) else continue
     for key, name in Map.of(post.candidates, one => (one.species_key(), Text(one.species))) {
       edit tally = tallies.get_or_insert(key, Tally { name })
-      if key == answer.species_key() { tally.identified += 1 } else { tally.ruled_out += 1 }
+      if key == spelling.key(answer.species) { tally.identified += 1 } else { tally.ruled_out += 1 }
     }
   }
 
@@ -68,8 +80,8 @@ export query about(user: User, db: State, name: Text) -> Notes {
   var notes = Notes {}
   for row in access.all_threads(db, user).reversed() {
     (id, post) = (row.key(), row.value())
-    :identified(answer) = post.status else continue
-    if answer.species_key() == key { notes.specimens.push(specimen(id, post, answer)) }
+    answer = answer_of(post) else continue
+    if spelling.key(answer.species) == key { notes.specimens.push(specimen(id, post, answer)) }
     notes.lessons.append(lessons(db, id, post, answer, key))
   }
 
@@ -81,12 +93,12 @@ export query about(user: User, db: State, name: Text) -> Notes {
   notes
 }
 
-fn specimen(id: Str, post: Thread, answer: Candidate) -> Specimen {
+fn specimen(id: Str, post: Thread, answer: Answer) -> Specimen {
   Specimen {
     id,
     title: post.bird.title,
     caught_on: post.bird.caught_on,
-    age: answer.age?.code else "",
+    age: answer.age_label(),
     wing: post.bird.wing,
     tail: post.bird.tail,
     bill: post.bird.bill,
@@ -94,7 +106,7 @@ fn specimen(id: Str, post: Thread, answer: Candidate) -> Specimen {
   }
 }
 
-fn lessons(db: State, id: Str, post: Thread, answer: Candidate, key: Str) -> List<Lesson> {
+fn lessons(db: State, id: Str, post: Thread, answer: Answer, key: Str) -> List<Lesson> {
   var found = List<Lesson>()
   of_species = post.candidates.filter(one => one.species_key() == key)
   if of_species.is_empty() { return found }

@@ -1,11 +1,12 @@
 import test_tabs { css }
 import server/scenarios { TestClient }
 import ../share/bird { Bird }
+import ../share/candidate { Candidate }
 import ./asking
 import ./closing
 import ./main { play }
-import ./samples { alder, empid, least, willow }
-import ./station { Station, exclude, open_station, outlook, take_back }
+import ./samples { alder, any_willow, empid, least, two_by_two, willow }
+import ./station { Station, exclude, open_station, outlook, rule, take_back }
 
 fn close(who: TestClient, id: Str) { who.send(Server.closing.identify(outlook(who, id))) }
 
@@ -62,5 +63,30 @@ test "a species has one page of notes, however its apostrophe was typed" with sc
     expect ann.send(Server.field_notes.index()).map(it => (it.identified, it.ruled_out))
       == [(2, 0), (0, 2)]
     expect ann.send(Server.field_notes.about("Baird’s Sparrow")).specimens.size == 2
+  })
+}
+
+test "a thread closed as species only counts as identified, with its ages, until it's reopened"
+    with scenarios, test_tabs {
+  play(() => {
+    Station { ann, tom, bo, cy, .. } = open_station()
+    id = ann.send(Server.asking.ask(empid(), two_by_two))
+    rule(bo, id, [any_willow, :age(:sy)])
+    ann.send(Server.closing.settle_species(outlook(ann, id)))
+
+    tab = tom.open_tab("/notes")
+    expect tab.texts(css("tbody td")).join(" ") == "Least Flycatcher 1 0 Willow Flycatcher 0 1"
+    tab.click("Least Flycatcher")
+    expect tab.texts(css("tbody td"))[..3] == ["Small gray Empid", "Feb 27, 2027", "HY or AHY"]
+    expect tab.count(css(".lessons .reply")) == 0  // SY is only part of AHY.
+    tab.visit("/notes/species?name=Willow Flycatcher")
+    expect tab.texts(css(".source")) == [
+      "bo ruled out Willow Flycatcher (HY) and Willow Flycatcher (AHY). It was Least Flycatcher (HY or AHY).",
+    ]
+
+    cy.send(Server.closing.reopen(outlook(cy, id), "The skull settles it."))
+    expect tom.send(Server.field_notes.index()).is_empty()
+    expect tom.send(Server.field_notes.about(each(least, willow).species)) fails e
+      and e.kind is :not_found
   })
 }

@@ -58,6 +58,7 @@ def close_the_dodos():
     sign_in("ann")
     call("closing/settle_species", seen=thread("Dodos")["outlook"])
     assert thread("Dodos")["status"] == {"species_only": {"species": "Dodo", "ages": []}}
+    assert [one["age"] for one in call("field_notes/about", name="Dodo")["specimens"]] == [""]
 
 
 with tempfile.TemporaryDirectory() as data:

@@ -18,7 +18,9 @@ view FieldNotesScreen() at "/notes" in Shell {
   <main class="flow narrow">
     <hgroup>
       <h1>"Field notes"</h1>
-      <p>"What each species measured, and how it was ruled out, in the identified threads."</p>
+      <p>
+        "What each species measured, and how it was ruled out, in the threads that were identified or closed as species only."
+      </p>
     </hgroup>
     <DataTable table={@table} label="Species" empty="No bird has been identified yet.">
       view cell(tally, field) {
@@ -36,7 +38,10 @@ view SpeciesScreen(name: Text = "") at "/notes/species" in Shell {
 
   <title>{name}</title>
   <main class="flow">
-    <hgroup><h1>{name}</h1><p>"From this station's identified threads"</p></hgroup>
+    <hgroup>
+      <h1>{name}</h1>
+      <p>"From this station's threads that were identified or closed as species only"</p>
+    </hgroup>
     <section class="stack">
       <h2>"When it was the answer"</h2>
       if @notes.specimens.is_empty() {
