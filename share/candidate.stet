@@ -19,8 +19,8 @@ pub table Age | code: Str | meaning: Str {
   aty         | "ATY"     | "after third year"
 }
 
-// Calendar years of life. No age tells the fourth from a later one, so that stands for them all.
-pub const years = [1, 2, 3, 4]
+// No age tells the fourth calendar year of life from a later one, so that stands for them all.
+pub const last_year = 4
 
 pub table stands_for(age: Age?, year: Int) -> Bool {
   none       | _     => true
@@ -33,6 +33,19 @@ pub table stands_for(age: Age?, year: Int) -> Bool {
   _          | _     => false
 }
 
+// The same for every year, which is what the claims go by.
+pub spec fn is_year_of(age: Age?, year: Int) -> Bool {
+  match age {
+    some(:hy) => year == 1
+    some(:sy) => year == 2
+    some(:ty) => year == 3
+    some(:ahy) => year >= 2
+    some(:asy) => year >= 3
+    some(:aty) => year >= 4
+    none => year >= 1
+  }
+}
+
 pub data Candidate { species: Species, age: Age? = none }
 
 pub fn Candidate.label(self) -> Text {
@@ -43,8 +56,21 @@ pub fn Candidate.species_key(self) -> Text { spelling.key(@species) }
 
 // Whether one bird could be both.
 pub fn Candidate.overlaps(self, other: Candidate) -> Bool {
-  years.any(year => stands_for(@age, year) and stands_for(other.age, year))
-    and @species_key() == other.species_key()
+  claim result == share_a_year(self, other)
+
+  @species_key() == other.species_key()
+    and any year in 1..=last_year { stands_for(@age, year) and stands_for(other.age, year) }
+}
+
+pub spec fn share_a_year(a: Candidate, b: Candidate) -> Bool {
+  opaque
+
+  claim if spelling.key(a.species) == spelling.key(b.species) {
+    result == [1, 2, 3, 4].any(year => is_year_of(a.age, year) and is_year_of(b.age, year))
+  }
+
+  spelling.key(a.species) == spelling.key(b.species)
+    and any year: Int { is_year_of(a.age, year) and is_year_of(b.age, year) }
 }
 
 // One spelling for each species keeps it from being listed twice, and makes it easy to search for.

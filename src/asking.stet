@@ -3,11 +3,10 @@ import calls
 import time
 import server/backend { Tx, User }
 import ../share/bird { Bird }
-import ../share/candidate { Candidate, max_candidates, min_candidates }
+import ../share/candidate { Candidate, max_candidates, min_candidates, share_a_year }
 import ../share/spelling
 import ./state { State }
 import ./thread { Thread }
-import ./thread_rules
 
 // Returns the new thread's id.
 export mutation ask(
@@ -41,7 +40,7 @@ pub fn check_candidates(candidates: [Candidate], kept_count: Int = 0) {
       every j in 0..i {
         candidates[i] != candidates[j]
           and (i < kept_count or not is_same(candidates[j], candidates[i]))
-          and (i < kept_count or not thread_rules.is_overlap(candidates[j], candidates[i]))
+          and (i < kept_count or not share_a_year(candidates[j], candidates[i]))
       }
     })
 
@@ -54,6 +53,14 @@ pub fn check_candidates(candidates: [Candidate], kept_count: Int = 0) {
   }
 
   for i, one in candidates {
+    invariant every done in 0..i {
+      every j in 0..done {
+        candidates[done] != candidates[j]
+          and (done < kept_count or not is_same(candidates[j], candidates[done]))
+          and (done < kept_count or not share_a_year(candidates[j], candidates[done]))
+      }
+    }
+
     is_new = i >= kept_count
     if candidates[..i].any(earlier => earlier == one or (is_new and is_same(earlier, one))) {
       fail calls.invalid("{one.label()} is already on the list.")

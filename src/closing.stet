@@ -59,7 +59,9 @@ export mutation identify(user: User, edit db: State, edit tx: Tx, seen: Seen<Out
 
   id = seen.value.id
   var post = access.thread_for(db, user, id, :close)
-  answer = elimination.sole_survivor(post) else fail calls.invalid(why_not_identified(post))
+  left = elimination.remaining(post)
+  answer =
+    elimination.sole_survivor(post, left) else fail calls.invalid(why_not_identified(left.size))
   check_may_identify(db, user, id, post)
   seen.check_unchanged(outlook_of(id, post), changed)
   post.status = :identified(answer)
@@ -67,8 +69,7 @@ export mutation identify(user: User, edit db: State, edit tx: Tx, seen: Seen<Out
   history.record(edit db, tx, id, :identified(answer))
 }
 
-fn why_not_identified(post: Thread) -> Text {
-  count = elimination.remaining(post).size
+fn why_not_identified(count: Int) -> Text {
   left = if count == 0 { "Nothing is left" } else { "{count} candidates remain" }
   "{left}, so this can't be closed as identified. That takes exactly one."
 }
@@ -114,7 +115,8 @@ export mutation settle_species(user: User, edit db: State, edit tx: Tx, seen: Se
 
   id = seen.value.id
   var post = access.thread_for(db, user, id, :close)
-  answer = elimination.sole_species(post) else fail calls.invalid(not_one_species)
+  left = elimination.remaining(post)
+  answer = elimination.sole_species(post, left) else fail calls.invalid(not_one_species)
   check_may_identify(db, user, id, post)
   seen.check_unchanged(outlook_of(id, post), changed)
   post.status = :species_only(answer)

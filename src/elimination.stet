@@ -8,6 +8,8 @@ import ./thread { Reply, Thread, Withdrawal }
 // The claims are stated with these spec functions, which share no code with what they judge.
 
 pub spec fn excludes(reply: Reply, one: Candidate) -> Bool {
+  opaque
+
   covers(reply.rulings, one) or reply.ticked.has(one)
 }
 
@@ -72,6 +74,7 @@ pub type Exclusions = List<List<Candidate>>
 pub spec fn are_exclusions_of(excluded: Exclusions, post: Thread) -> Bool {
   excluded.size == post.replies.size and every i in 0..excluded.size {
     excluded[i] == post.candidates.filter(one => stands_against(post, i, one))
+      and every one in post.candidates { excluded[i].has(one) == stands_against(post, i, one) }
   }
 }
 
@@ -84,8 +87,14 @@ pub fn exclusions(post: Thread) -> Exclusions {
 pub fn excluded_by(reply: Reply, candidates: [Candidate]) -> List<Candidate> {
   claim result == candidates.filter(one => reply.withdrawal is none and excludes(reply, one))
 
+  // A reply from before there were rulings excludes just what it ticked, whatever is listed.
+  claim if reply.rulings.is_empty() and reply.withdrawal is none {
+    every one in candidates { result.has(one) == reply.ticked.has(one) }
+  }
+
   if reply.withdrawal is not none { return [] }
   by_rulings = covered(candidates, reply.rulings)
+  if reply.ticked.is_empty() { return by_rulings }
   candidates.filter(one => by_rulings.has(one) or reply.ticked.has(one))
 }
 
@@ -100,14 +109,15 @@ pub fn left_by(post: Thread, excluded: Exclusions) -> List<Candidate> {
   proved require are_exclusions_of(excluded, post)
   claim result == post.candidates.filter(one => remains(post, one))
 
+  prove every one in post.candidates { remains(post, one) == not excluded.any(out => out.has(one)) }
   post.candidates.filter(one => not excluded.any(out => out.has(one)))
 }
 
 // Returns the candidate that's left, if there's exactly one.
-pub fn sole_survivor(post: Thread) -> Candidate? {
+pub fn sole_survivor(post: Thread, left: [Candidate]) -> Candidate? {
+  proved require left == post.candidates.filter(one => remains(post, one))
   claim every one: Candidate { (result == one) == is_only_one_left(post, one) }
 
-  left = remaining(post)
   prove every one in left {
     if is_only_one_left(post, one) { left.size == 1 }
   } by {
@@ -120,12 +130,12 @@ pub fn sole_survivor(post: Thread) -> Candidate? {
 }
 
 // Returns the species that's left, if a reply stands and has left just that, at several ages.
-pub fn sole_species(post: Thread) -> Answer? {
+pub fn sole_species(post: Thread, left: [Candidate]) -> Answer? {
+  proved require left == post.candidates.filter(one => remains(post, one))
   claim (result is not none) == is_one_species_left(post)
-  claim if result is some(answer) { is_answer_for(answer, remaining(post)) }
+  claim if result is some(answer) { is_answer_for(answer, left) }
 
   if post.replies.all(reply => reply.withdrawal is not none) { return none }
-  left = remaining(post)
   [first, _, ..] = left else return none
   key = first.species_key()
   if left.any(one => one.species_key() != key) { return none }
@@ -175,7 +185,9 @@ pub fn blockers(post: Thread) -> List<Int> {
         == (0 <= done < i and any one in post.candidates { remains_without(post, done, one) })
     }
 
-    if not restored_by(post, excluded, i).is_empty() { positions.push(i) }
+    restored = restored_by(post, excluded, i)
+    prove if restored.first() is some(one) { would_restore(post, i, one) }
+    if not restored.is_empty() { positions.push(i) }
   }
 
   positions

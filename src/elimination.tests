@@ -63,13 +63,14 @@ test "a ruling covers a species however it's spelled, but not a name with an age
 
 test "a candidate that's listed twice isn't a sole survivor" {
   post = thread_with([reply_by("bo", [willow, alder])])
-  expect sole_survivor(post) == least
-  expect sole_survivor(Thread { ..post, candidates: [least, willow, least] }) is none
+  expect sole_survivor(post, remaining(post)) == least
+  doubled = Thread { ..post, candidates: [least, willow, least] }
+  expect sole_survivor(doubled, remaining(doubled)) is none
 }
 
 fn species_left(candidates: List<Candidate>) -> Text? {
   post = Thread { ..thread_with([reply_by("bo", [willow])]), candidates: candidates + [willow] }
-  sole_species(post)?.label()
+  sole_species(post, remaining(post))?.label()
 }
 
 test "the species that's left has its ages in the list's order, unless a candidate has none" {

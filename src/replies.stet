@@ -58,23 +58,7 @@ export mutation rule_out(
 
   var post = access.thread_for(db, user, id, :rule_out)
   seen.check_unchanged(post.bird, just_corrected)
-  if rulings.is_empty() {
-    fail calls.invalid("Tick at least one candidate, species or age to rule out.")
-  }
-
-  var made = List<Ruling>()  // without repeats
-  for it in rulings {
-    if unlisted_name(it, post.candidates) is some(name) {
-      fail calls.invalid("{name} isn't on this thread's list.")
-    }
-
-    if not made.has(it) { made.push(it) }
-  }
-
-  if covered(post.candidates, made).is_empty() {
-    fail calls.invalid("That excludes nothing, since it doesn't cover every year of any candidate.")
-  }
-
+  made = checked_rulings(rulings, post.candidates)
   if post.replies.size >= max_replies {
     fail calls.invalid("This thread already has {max_replies} replies, which is all that it takes.")
   }
@@ -85,7 +69,45 @@ export mutation rule_out(
   db.threads.put(id, post)
 }
 
+// Returns the rulings without any repeats.
+fn checked_rulings(rulings: [Ruling], candidates: [Candidate]) -> List<Ruling> {
+  claim succeeds
+    == (rulings.all(it => thread_rules.is_listed(it, candidates))
+      and candidates.any(one => covers(rulings, one)))
+
+  claim if succeeds {
+    (every it: Ruling { result.has(it) == rulings.has(it) })
+      and result.all(it => thread_rules.is_listed(it, candidates))
+      and candidates.any(one => covers(result, one))
+  }
+
+  if rulings.is_empty() {
+    fail calls.invalid("Tick at least one candidate, species or age to rule out.")
+  }
+
+  var made = List<Ruling>()
+  for done, it in rulings {
+    invariant every other: Ruling { made.has(other) == rulings[..done].has(other) }
+    invariant rulings[..done].all(other => thread_rules.is_listed(other, candidates))
+
+    if unlisted_name(it, candidates) is some(name) {
+      fail calls.invalid("{name} isn't on this thread's list.")
+    }
+
+    if not made.has(it) { made.push(it) }
+  }
+
+  prove every one in candidates { covers(made, one) == covers(rulings, one) }
+  if covered(candidates, made).is_empty() {
+    fail calls.invalid("That excludes nothing, since it doesn't cover every year of any candidate.")
+  }
+
+  made
+}
+
 fn unlisted_name(ruling: Ruling, candidates: [Candidate]) -> Text? {
+  claim (result is none) == thread_rules.is_listed(ruling, candidates)
+
   match ruling {
     :candidate(one) if not candidates.has(one) => one.label()
     :species(name) if not candidates.any(one => one.species == name) => Text(name)

@@ -33,9 +33,12 @@ pub fn stage_of(post: Thread) -> Stage {
     :identified(_) => :identified
     :species_only(_) => :species_only
     :unresolved => :unresolved
-    :open if elimination.remaining(post).is_empty() => :nothing_left
-    :open if elimination.sole_survivor(post) is not none => :one_left
-    :open if elimination.sole_species(post) is not none => :one_species_left
-    :open => :narrowing
+    :open => {
+      left = elimination.remaining(post)
+      if left.is_empty() { return :nothing_left }
+      if elimination.sole_survivor(post, left) is not none { return :one_left }
+      if elimination.sole_species(post, left) is not none { return :one_species_left }
+      :narrowing
+    }
   }
 }

@@ -1,8 +1,10 @@
 // How a saved thread may change. `State.rules` asks each of these about every change, giving it the
-// thread as it was and as it's about to be saved. They call nothing that the mutations decide by.
-import ../share/candidate { Age, Candidate }
-import ../share/ruling { Ruling }
+// thread as it was and as it's about to be saved. They call nothing that the mutations decide by,
+// and their claims only help to prove that the two agree.
+import ../share/candidate { Age, Candidate, is_year_of, share_a_year }
+import ../share/ruling { Ruling, covers, rules_out }
 import ../share/spelling
+import ./elimination { excludes, remains }
 import ./history { Event }
 import ./roles { Role }
 import ./thread { Reply, Thread }
@@ -145,6 +147,8 @@ table span_of(age: Age?) -> (Int, Int) {
 }
 
 pub fn is_overlap(a: Candidate, b: Candidate) -> Bool {
+  claim result == share_a_year(a, b)
+
   (one, other) = (span_of(a.age), span_of(b.age))
   one.0 <= other.1 and other.0 <= one.1 and spelling.key(a.species) == spelling.key(b.species)
 }
@@ -169,53 +173,107 @@ pub fn is_listed(ruling: Ruling, candidates: [Candidate]) -> Bool {
   }
 }
 
+fn names_what_is_listed(reply: Reply, candidates: [Candidate]) -> Bool {
+  not (reply.rulings.is_empty() and reply.ticked.is_empty())
+    and reply.rulings.all(it => is_listed(it, candidates))
+    and reply.ticked.all(one => candidates.has(one))
+}
+
 pub fn replies_name_what_is_listed(post: Thread) -> Bool {
-  post.replies.all(reply => {
-    not (reply.rulings.is_empty() and reply.ticked.is_empty())
-      and reply.rulings.all(it => is_listed(it, post.candidates))
-      and reply.ticked.all(one => post.candidates.has(one))
-  })
+  post.replies.all(reply => names_what_is_listed(reply, post.candidates))
 }
 
-// The key of the species that a ruling is about, if it's about only one, and its years.
-fn scope_of(ruling: Ruling) -> (Text?, (Int, Int)) {
+// What a ruling is about. With no key, that's every species.
+data Scope { species_key: Text?, span: (Int, Int) }
+
+fn scope_of(ruling: Ruling) -> Scope {
   match ruling {
-    :candidate(one) => (spelling.key(one.species), span_of(one.age))
-    :species(name) => (spelling.key(name), span_of(none))
-    :age(age) => (none, span_of(age))
+    :candidate(one) => Scope { species_key: spelling.key(one.species), span: span_of(one.age) }
+    :species(name) => Scope { species_key: spelling.key(name), span: span_of(none) }
+    :age(age) => Scope { species_key: none, span: span_of(age) }
   }
 }
 
-fn is_in_scope(one: Candidate, scopes: [(Text?, (Int, Int))]) -> Bool {
+spec fn holds(scope: Scope, one: Candidate, year: Int) -> Bool {
+  scope.span.0 <= min(year, 4) <= scope.span.1
+    and (scope.species_key is none or scope.species_key == spelling.key(one.species))
+}
+
+spec fn is_all_held(one: Candidate, scopes: [Scope]) -> Bool {
+  opaque
+
+  every year: Int {
+    if is_year_of(one.age, year) {
+      any it in scopes { holds(it, one, year) }
+    }
+  }
+}
+
+fn is_in_scope(one: Candidate, scopes: [Scope]) -> Bool {
+  claim result == is_all_held(one, scopes)
+
   (key, (first, last)) = (spelling.key(one.species), span_of(one.age))
-  every year in first..=last {
-    scopes.any(scope => scope.1.0 <= year <= scope.1.1 and (scope.0 is none or scope.0 == key))
+  for year in first..=last {
+    invariant every done in first..year {
+      any it in scopes { holds(it, one, done) }
+    }
+
+    if not scopes.any(
+      it => it.span.0 <= year <= it.span.1 and (it.species_key is none or it.species_key == key)
+    ) {
+      prove is_year_of(one.age, year) and every it in scopes { not holds(it, one, year) }
+      return false
+    }
   }
+
+  true
 }
 
-fn spared_by(reply: Reply, candidates: [Candidate]) -> List<Candidate> {
+fn excluded_by(reply: Reply, candidates: [Candidate]) -> List<Candidate> {
+  claim result == candidates.filter(one => excludes(reply, one))
+
   scopes = reply.rulings.map(it => scope_of(it))
-  candidates.filter(one => not reply.ticked.has(one) and not is_in_scope(one, scopes))
+  prove every i in 0..scopes.size { scopes[i] == scope_of(reply.rulings[i]) }
+  prove every one in candidates { is_all_held(one, scopes) == covers(reply.rulings, one) } by {
+    prove every year: Int {
+      every i in 0..scopes.size {
+        if year >= 1 {
+          holds(scopes[i], one, year) == rules_out(reply.rulings[i], one.species, year)
+        }
+      }
+    }
+  }
+
+  candidates.filter(one => reply.ticked.has(one) or is_in_scope(one, scopes))
 }
 
 pub fn new_replies_exclude_something(was: Thread?, now: Thread?) -> Bool {
   saved = now else return true
   for position in (was?.replies.size else 0)..saved.replies.size {
     reply = saved.replies[position]
-    spared = spared_by(reply, saved.candidates)
-    if not reply.ticked.is_empty() or saved.candidates.all(one => spared.has(one)) { return false }
+    if not reply.ticked.is_empty() or excluded_by(reply, saved.candidates).is_empty() {
+      return false
+    }
   }
 
   true
 }
 
 fn left_in(post: Thread) -> List<Candidate> {
-  var left = copy post.candidates
-  for reply in post.replies {
-    if reply.withdrawal is none { left = spared_by(reply, left) }
+  claim result == post.candidates.filter(one => remains(post, one))
+
+  var out = List<Candidate>()
+  for done, reply in post.replies {
+    invariant every one in post.candidates {
+      out.has(one) == any it in post.replies[..done] { it.withdrawal is none and excludes(it, one) }
+    }
+
+    if reply.withdrawal is none {
+      out.append(excluded_by(reply, post.candidates.filter(one => not out.has(one))))
+    }
   }
 
-  left
+  post.candidates.filter(one => not out.has(one))
 }
 
 pub fn answer_is_all_that_remains(post: Thread) -> Bool {
