@@ -1,0 +1,14 @@
+const willow = Candidate { species: "Willow Flycatcher" }
+const young = Candidate { ..willow, age: :hy }
+
+test "a draft's tick counts only while the form offers it" {
+  expect rulings_of([young], ["Dodo"], ["Willow Flycatcher", "Dodo"], [:sy, :hy])
+    == [:species(willow.species), :age(:hy), :age(:sy)]
+}
+
+// A scene can't post this list, which only a thread from an earlier release has.
+test "where a species is listed with and without an age, the second is its tick for any age" {
+  ticked: List<Text> = ["Willow Flycatcher", "Willow Flycatcher (HY)"]
+  expect rulings_of([young, willow], ticked, ["Willow Flycatcher"], [])
+    == [:candidate(young), :candidate(willow)]
+}
