@@ -1,6 +1,6 @@
 # Ruling Birds Out
 
-An identification forum for a bird banding station. A trainee posts a puzzling bird, with its measurements, its photos and what it might have been. Banders reply by ruling candidates out, and the answer is whatever is left. If nothing is, the thread names each reply whose withdrawal alone would restore a candidate, and the head bander can set one aside. A trainee who corrects the record or adds a candidate after the last reply needs a further reply, or a head bander, to close on it. Identified threads build up into field notes on each species. [NOTES.md](NOTES.md) has the rules, and who may do what.
+An identification forum for a bird banding station. A trainee posts a puzzling bird, with its measurements, its photos and what it might have been. Banders reply by ruling out candidates, whole species or whole ages, and the answer is whatever is left. If that's several ages of one species, the thread can be closed as species only. If nothing is left, the thread names each reply whose withdrawal alone would restore a candidate, and the head bander can set one aside. A trainee who corrects the record or adds a candidate after the last reply needs a further reply, or a head bander, to close on it. Threads that are identified, or closed as species only, build up into field notes on each species. [NOTES.md](NOTES.md) has the rules, and who may do what.
 
 ## Starting it
 
@@ -23,30 +23,33 @@ Nobody is given a name that reads the same as another account's. Names are compa
 
 ## What's proved
 **What the server sends for a thread** (`one` in src/reading.stet), whatever has been saved:
-- The candidates shown as remaining are exactly those that no standing reply excludes. Each of the rest is listed with exactly the standing replies that exclude it.
+- The candidates shown as remaining are exactly those that no single standing reply excludes, whenever they were listed. Each of the rest is listed with exactly the standing replies that exclude it.
+- A reply excludes a candidate exactly when its rulings together cover every year of it, for that species. So a candidate never escapes a tick on itself, its species or its age, and one age never costs a candidate that has none. A reply from before there were rulings excludes just what it ticked. Which names count as one species is only tested, here and below.
 - When nothing is left, the replies named are exactly those whose withdrawal alone would restore a candidate.
-- Each reply comes with its author's name, what it excludes and why, who withdrew it, and just what withdrawing it would restore.
+- Each reply comes with its author's name, its rulings, its reason, the candidates that it now excludes, who withdrew it, and just what withdrawing it would restore.
 - If a reply stands, it says whether the history has a correction, or a candidate that the asker added, since the newest one that does.
-- Its stage, such as "Nothing left" or "One left", is right. The actions offered on the thread and its replies are just those that NOTES.md allows this person, leaving aside its limits on how much they can add. In the list of threads, it's proved that a row is given the right stage and what remains. Which rows are listed is only tested.
+- Its stage, such as "Nothing left", "One left" or "One species left", is right. The actions offered on the thread and its replies are just those that NOTES.md allows this person, leaving aside its limits on how much they can add. In the list of threads, it's proved that a row is given the right stage and what remains. Which rows are listed is only tested.
 
 **Every change that the server can save** (src/state.stet). These are also checked on each change:
 - An identified thread has exactly one candidate left, and that's its answer.
-- A thread has from 2 to 16 candidates, and no two have the same species and age. A reply excludes at least one candidate, and only listed ones.
+- A thread that's closed as species only has a standing reply and two or more candidates left, all of the species that it names. Its ages are theirs, in the list's order, or none if one of them has none.
+- A thread has from 2 to 16 candidates, and no two have the same species and age. A reply names no candidate or species that isn't listed.
+- No thread gains an overlap. A new reply excludes at least one listed candidate.
 - Only a reply's author or a head bander withdraws it, and in their own name. Setting someone else's aside takes a reason.
 - Only a bander or a head bander replies, and in their own name. No reply is rewritten or removed, and a withdrawn one stays withdrawn.
-- A trainee doesn't close a thread as identified unless each correction and added candidate of theirs is followed, in its history, by a reply that still stands. Every correction and added candidate is entered there.
+- A trainee doesn't close a thread as identified or as species only unless each correction and added candidate of theirs is followed, in its history, by a reply that still stands. Every correction and added candidate is entered there.
 - Only a head bander sets someone else's name. Nobody comes to have a name that reads the same as another account's. Which names read the same is only tested.
 - Nobody posts a thread in another's name. Only whoever posted it corrects its record, takes a candidate off or adds a photo. Only they or a bander add a candidate or reopen it. Only they or a head bander close it, delete it or remove a photo.
 - A closed thread's record, candidates, replies, photos and outcome don't change until it's reopened, and it isn't deleted. A thread that has a reply loses no candidate, and isn't deleted.
 - No photo is added to a thread that has 6. A deleted thread leaves no photo or history in the tables.
 - The history only grows, apart from a deleted thread, or a remark that its author or a head bander removes.
 
-A release also checks the rows that it starts with against the first two of those, and for photos or history that have no thread.
+A release also checks the rows that it starts with against the first three of those, and for photos or history that have no thread.
 
 **That valid calls go through,** since those rules would all hold if every call were refused:
 - The permission check on a thread and its replies allows exactly what NOTES.md does (src/access.stet).
-- A reply, a withdrawal or a closing as identified is accepted exactly when the person may make it, it's valid, and what they saw is still current (src/replies.stet and src/closing.stet). None is accepted if the record differs from the one that they saw, and nor is such a closing if the thread has been reopened since. For closing as unresolved, reopening and deleting, that's only tested.
-- The reply that's saved is the one that was sent, and it gets an entry in the history. A withdrawal takes out only the chosen reply, saves the reason that was sent, restores just what the person was told, and never costs a candidate. The answer is the one candidate that the closer saw, and closing as identified changes nothing else in the thread.
+- A reply, a withdrawal or a closing as identified or as species only is accepted exactly when the person may make it, it's valid, and what they saw is still current (src/replies.stet and src/closing.stet). None is accepted if the record differs from the one that they saw, and nor is such a closing if the thread has been reopened since. For closing as unresolved, reopening and deleting, that's only tested.
+- The reply that's saved has the rulings that were sent, and no others, and it gets an entry in the history. A withdrawal takes out only the chosen reply, saves the reason that was sent, restores just what the person was told, and never costs a candidate. The answer is the one candidate, or the species and ages, that the closer saw, and such a closing changes nothing else in the thread.
 
 **Where the proofs stop.** They cover calls that return, and not one that panics. They end at an export's result, so nothing about the page is proved. They take Stet's store and sign-in on trust, including who is calling and in what role.
 
@@ -54,20 +57,21 @@ A release also checks the rows that it starts with against the first two of thos
 - The limits on a thread's history and on a trainee's day (src/allowance.stet) are checked on each change, and tested. That they refuse no reply, withdrawal or closing is only tested.
 - That the other calls work, and save what was sent. src/model.tests compares the server with a plain model over random steps on several threads, with changes of role and restarts. Other tests cover stale screens, lost replies, and people who act at the same moment.
 - That each rule about saved data refuses a bad change (src/state.tests).
-- That the screens show what the server sends, keep an unsent post, reply or remark, and hold a reply once if the record was corrected since it was begun.
+- That a refusal for an overlap names both candidates.
+- That the screens show what the server sends, send the rulings that were ticked, preview them, keep an unsent post, reply or remark, and hold a reply once if the record was corrected since it was begun.
 - That a free name is accepted, and that a head bander who is added at a start gets the first free one.
 - That a stranger gets no account. Joining by a mailed code is only tested once it's opened again.
-- That the last release's data and drafts still work (test/earlier_data.py and src/typing.tests).
+- That earlier releases' data and drafts still work, and that a thread which already has an overlap stays usable (test/earlier_data.py, test/before_rulings.py and src/typing.tests).
 - That visitors see nothing. src/access.tests tries every route but those for joining, signing in, following changes and loading the page. Everyone who is signed in may read all the app's own tables, so none of them is private.
 - That only head banders see email addresses. Two tests compare what others are sent when only an address differs. package.stet also stops the forum's files from reading the accounts, by `database.members()` or `tx.members`.
 - That two candidates which only read the same, as when they differ in case, spaces or apostrophes, aren't both listed (share/spelling.stet). Look-alike letters from other alphabets aren't caught.
 - That the page is told who may remove a remark. The rest of the timeline. The search, "Waiting for you", the field notes, and the mark on a reply that was written before a correction.
-- Size: test/largest.py gives the built server its largest thread, with 1,000 entries, its largest photo, 2,000 other threads, one photo more than a person may keep, and queries of nearly 2 MB. slow/photo_quota.py tries the limit of 1 GB.
+- Size: test/largest.py gives the built server its largest thread, with 1,000 entries, its largest photo, 2,000 other threads, one photo more than a person may keep, and queries of nearly 2 MB. test/most_rulings.py gives it 200 replies of 30 rulings each. slow/photo_quota.py tries the limit of 1 GB.
 
 ## Reading the code
-Start with src/thread.stet and src/elimination.stet. src/thread_rules.stet says how a saved thread may change, src/unchecked.stet what its asker has changed since the replies, and src/access.stet who may do what. Most other files in src/ export what the screens in site/src/ call, and share/ has the types that both sides use. The species that the forms suggest are in share/checklist.stet.
+Start with src/thread.stet, share/ruling.stet and src/elimination.stet. src/thread_rules.stet says how a saved thread may change, src/unchecked.stet what its asker has changed since the replies, and src/access.stet who may do what. Most other files in src/ export what the screens in site/src/ call, and share/ has the types that both sides use. The species that the forms suggest are in share/checklist.stet.
 
-The page uses Stet's look, data_table, diff_view, zoomable, uploads, dialog, menus, tabs, toasts, combobox and drafts. The People screen keeps the starter's list, since its rows are controls and not figures to compare. Photos aren't shrunk or stripped of their location, as this copy of Stet has neither extra/thumbnail nor extra/exif. The page warns about the location where photos are added.
+The page uses Stet's look, data_table, diff_view, zoomable, uploads, dialog, menus, tabs, toasts, combobox and drafts. The People screen keeps the starter's list, since its rows are controls and not figures to compare. A reply's rulings are checkboxes and not a MultiSelect, so that each is one tick. Photos aren't shrunk or stripped of their location, as this copy of Stet has neither extra/thumbnail nor extra/exif. The page warns about the location where photos are added.
 
 ## Putting it online
 Stet's pages are experimental.
@@ -75,6 +79,6 @@ Stet's pages are experimental.
 For a hosting service, run `stet release --verify --target x86_64-linux-gnu` and then `stet deploy docker`, which adds a Dockerfile and out/backup. Ship everything in out/, and give it these settings. `stet doc DEPLOY BACKUPS` has the rest.
 - HOST=0.0.0.0 serves other machines, and PORT is 8080 by default. HOSTS lists the names that people call it by, separated by commas, such as notes.example.com or a router's nas.lan or nas.fritz.box. The server refuses any other, apart from an address or a local name such as localhost.
 - STET_BEHIND_PROXY=https says that a proxy in front of it handles TLS. With no proxy, as on a local network, set it to `none`. Passwords and cookies then travel unencrypted.
-- DATA is the folder that it saves in, which has to be on a disk that lasts. After the first start, set DATA_THERE=1, so that it won't start empty if that disk is missing. Back it up with `out/backup --from FOLDER --to NEW_FOLDER`, and never with cp.
+- DATA is the folder that it saves in, which has to be on a disk that lasts. After the first start, set DATA_THERE=1, so that it won't start empty if that disk is missing. Back it up with `out/backup --from FOLDER --to NEW_FOLDER`, and never with cp. A release from before there were rulings won't start once this one has saved a reply, so back up before upgrading from one.
 - ADMIN_EMAIL and ADMIN_PASSWORD add a head bander. Use an address that's yours, since its mail can reset the password. If no head bander can sign in, a new address adds another.
 - SMTP is the mail relay's HOST:PORT, and SMTP_LOGIN is user:password@HOST if it needs a login. MAIL_FROM is the sender's address, and SITE_URL is where a mail's links lead.
