@@ -1,7 +1,10 @@
 # Notes
 
 ## Open questions
-None.
+- What should become of a thread that was closed on one spelling after a reply had ruled out
+  another, as with "Swainson's Thrush" and "Swainsons Thrush"? That ruling now covers the answer
+  too, which clashes with rules 3, 7 and 15. For now the thread keeps what it was closed on until
+  someone reopens it, and nothing points such threads out.
 
 ## Rules that must always hold
 1. A candidate remains exactly when no single standing reply excludes it, whether it was listed
@@ -30,6 +33,10 @@ None.
     of the species that it names.
 16. No thread gains an overlap, which is two candidates of one species that share a year.
 17. A reply that was saved before there were rulings excludes just the candidates that it ticked.
+18. The field notes never have two entries whose names differ only in apostrophes, hyphens or
+    spaces.
+19. Names that differ in anything more than case, invisible characters, apostrophes, hyphens and
+    spaces are different species.
 
 ## Other rules
 Everyone who is signed in reads every thread. "The asker" is whoever posted it, in any role.
@@ -45,11 +52,20 @@ Everyone who is signed in reads every thread. "The asker" is whoever posted it, 
 | Invite people, give roles and disable accounts | | | | yes |
 
 - People join by invitation only. Those who had joined by themselves keep their accounts.
-- A candidate is a species, with or without an age. Two that would read the same, apart from case,
-  count as one, whatever spaces, invisible characters, apostrophes or hyphens they were typed with.
-  The field notes and the search go by that too. A name or a four-letter code from the checklist is
-  saved as the checklist's name. Species are compared in the same way, and an age that's typed into
-  a name is only part of that name.
+- A candidate is a species, with or without an age. Wherever species are compared, in old threads
+  too, that ignores case, invisible characters, and apostrophes, hyphens and spaces of every kind.
+  An age that's typed into a name is only part of that name, but a candidate is refused if, with its
+  age, it would read the same as a listed one in that way.
+- A new candidate that has a name or a four-letter code from the checklist is saved under the
+  checklist's name, even if its thread has another spelling. Any other is saved as it was typed, and
+  no saved name is respelled. A code with an apostrophe, a hyphen or a space inside it isn't a code.
+- A new name that has nothing but ignored characters is refused, as a blank one is. Any that are
+  already saved stay, and count as one species.
+- The forms suggest each name on the checklist that has what was typed in it, leaving apostrophes,
+  hyphens and spaces out of both.
+- A thread that already lists two spellings of a species keeps both, and a ruling on either covers
+  both. But if an earlier release closed it as identified or as species only, no reply excludes the
+  candidates that it was closed on until it's reopened.
 - An age stands for calendar years of life. HY is the first, SY the second and TY the third. AHY is
   the second or later, ASY the third or later, and ATY the fourth or later. A candidate with no age
   stands for every year.
@@ -106,6 +122,11 @@ Everyone who is signed in reads every thread. "The asker" is whoever posted it, 
   has two or more candidates left, even of one species, waits for each bander who neither posted it
   nor has replied.
 - A search goes by its first 200 bytes, which is about 200 letters of English.
+- A word in a search also finds a thread if it's part of one listed species' name, leaving
+  apostrophes, hyphens and spaces out of both. A word that has nothing else is looked for as typed.
+- The field notes have one entry for all the spellings of a species, and a link to any of them opens
+  it. It has the checklist's name, or else a spelling from the oldest thread that it draws on. The
+  page of a species that isn't on the checklist is headed as the link spells it.
 - The field notes draw only on threads that are identified or closed as species only, and on their
   standing replies. Both count as identified there, and the second has its remaining ages as the
   bird's age. A reply is quoted under each species of which it excludes a listed candidate.
@@ -114,9 +135,11 @@ Everyone who is signed in reads every thread. "The asker" is whoever posted it, 
   and keeps what was entered. One that an earlier release kept is held if the record was ever
   corrected.
 - People can change their own names, and the new one shows on their old replies too.
-- Wherever a name is given, it's refused as taken if it reads the same as another account's,
-  compared as species are. Invited and disabled accounts count. People may respell their own name,
-  and an invitation may be sent again under the same one. A name that nobody has any longer is free.
+- Wherever a name is given, it's refused as taken if it reads the same as another account's. That
+  ignores case, invisible characters, the kind and number of spaces, and the kind of apostrophe or
+  hyphen, so "ONeil" isn't "O'Neil". Invited and disabled accounts count. People may respell their
+  own name, and an invitation may be sent again under the same one. A name that nobody has any
+  longer is free.
 - Accounts that shared a name before that rule keep it, and may respell it.
 - A head bander who is added at the server's start gets the first free name of "Head bander", "Head
   bander 2" and so on.
