@@ -6,18 +6,26 @@ import ./spelling
 // The checklist's name for what was typed, if that's one of its names or codes.
 pub fn name_for(typed: Str) -> Text? {
   wanted = spelling.plain(typed)
-  found = try species.first_where(((code, name)) => {
+  found = species.first_where(((code, name)) => {
     text_search.equals_no_case(code, wanted) or text_search.equals_no_case(name, wanted)
   })
 
-  copy found.1
+  if found is some((_, name)) { copy name } else { spelling_of(typed) }
 }
+
+// How the checklist spells this species, if it has it. A code isn't a spelling.
+pub fn spelling_of(name: Str) -> Text? { copy try names_by_key.get(spelling.species_key(name)) }
+
+const names_by_key = Map.of(species, ((_, name)) => (spelling.species_key(name), copy name))
 
 // Returns the codes and names that have `typed` in them, with a matching code first.
 pub fn search(typed: Str) -> List<(Text, Text)> {
-  wanted = spelling.plain(typed)
+  (wanted, letters) = (spelling.plain(typed), spelling.bare(typed))
   species
-    .filter(((code, name)) => text_search.contains("{code} {name}", wanted))
+    .filter(((code, name)) => {
+      text_search.contains("{code} {name}", wanted)
+        or text_search.contains(spelling.bare(name), letters)
+    })
     .sorted_by(((code, _)) => if text_search.equals_no_case(code, wanted) { 0 } else { 1 })
 }
 

@@ -16,5 +16,11 @@ pub fn plain(typed: Str) -> Text {
   unicode.words(visible).join(" ")
 }
 
-// Two names have the same key if they read the same, apart from case.
+// Two people's names have the same key if they read the same, apart from case.
 pub fn key(typed: Str) -> Text { unicode.name_key(plain(typed)) }
+
+// Returns the name with no apostrophe, hyphen or space of any kind, and nothing invisible.
+pub fn bare(typed: Str) -> Text { plain(typed).replace("'", "").replace("-", "").replace(" ", "") }
+
+// Two names are of one species if they have the same key.
+pub fn species_key(typed: Str) -> Text { unicode.name_key(bare(typed)) }

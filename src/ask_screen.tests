@@ -5,7 +5,7 @@ import ./account { joined }
 import ./board
 import ./main { play }
 import ./samples { date_of }
-import ./station { seen_by }
+import ./station { Station, open_station, seen_by }
 import ../share/bird { Bird }
 
 fn describe_a_bird(tab: BrowserTab) {
@@ -93,5 +93,34 @@ test "a species that's entered twice is listed once" with scenarios, test_tabs {
     tab = joined("ann").open_tab("/new")
     for typed in ["lefl", "Redwing", "lefl", "redwing"] { add_species(tab, typed) }
     expect tab.texts(css(".preview")) == ["2 candidates: Least Flycatcher, Redwing"]
+  })
+}
+
+fn suggestions(tab: BrowserTab, typed: Str) -> List<Text> {
+  tab.type("Species", typed)
+  tab.texts(css("[role=option]"))
+}
+
+test "a name without its apostrophe or hyphen is suggested, and saved as the checklist spells it"
+    with scenarios, test_tabs {
+  play(() => {
+    Station { ann, cy, .. } = open_station()
+    form = ann.open_tab("/")
+    describe_a_bird(form)
+    expect suggestions(form, "swainsons") == ["Swainson's Thrush"]
+    expect suggestions(form, "gray cheeked") == ["Gray-cheeked Thrush"]
+    for typed in ["swainsons thrush", "Gray cheeked Thrush", "Oven bird"] {
+      add_species(form, typed)
+    }
+
+    form.click("Post")
+    listed: List<Text> = ["Swainson's Thrush", "Gray-cheeked Thrush", "Ovenbird"]
+    expect form.texts(css(".remains strong")) == listed
+
+    tab = cy.open_tab(form.address())
+    tab.click("Add a candidate")
+    expect suggestions(tab, "Bicknells-Thrush") == ["Bicknell's Thrush BITH"]
+    tab.click("Add")
+    expect tab.texts(css(".remains strong")) == listed + ["Bicknell's Thrush"]
   })
 }

@@ -154,6 +154,21 @@ test "however a name or a code from the checklist is retyped, it's saved as the 
   for typed in retypings(name) { expect named(typed).tidied() == named(saved) }
 }
 
+test "every name on the checklist is found and suggested without its apostrophe, hyphens or spaces" {
+  for (code, name) in checklist.search("") {
+    spaced = name.replace("'", "").replace("-", " ")
+    for typed in [copy spaced, spaced.replace(" ", ""), spaced.replace(" ", "–"), "’{spaced}"] {
+      expect named(typed).tidied() == named(name)
+      expect checklist.search(typed).has((code, name))
+    }
+  }
+}
+
+test "a code has to be typed whole, and nothing else is guessed at" {
+  typed = each("SW TH", "S-WTH", "SWTH'", "Swainson Thrush", "Swainsens Thrush", "Swainsons.Thrush")
+  expect named(typed).tidied() == named(typed) and checklist.search(typed).is_empty()
+}
+
 test "names that read differently are all kept apart" {
   names = checklist.search("").map(it => copy it.1)
     + ["Rüppell's Warbler", "Ruppell's Warbler", "鶯", "鴨"]
