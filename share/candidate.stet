@@ -52,7 +52,7 @@ pub fn Candidate.label(self) -> Text {
   if @age is some(age) { "{@species} ({age.code})" } else { @species }
 }
 
-pub fn Candidate.species_key(self) -> Text { spelling.key(@species) }
+pub fn Candidate.species_key(self) -> Text { spelling.species_key(@species) }
 
 // Whether one bird could be both.
 pub fn Candidate.overlaps(self, other: Candidate) -> Bool {
@@ -65,11 +65,11 @@ pub fn Candidate.overlaps(self, other: Candidate) -> Bool {
 pub spec fn share_a_year(a: Candidate, b: Candidate) -> Bool {
   opaque
 
-  claim if spelling.key(a.species) == spelling.key(b.species) {
+  claim if spelling.species_key(a.species) == spelling.species_key(b.species) {
     result == [1, 2, 3, 4].any(year => is_year_of(a.age, year) and is_year_of(b.age, year))
   }
 
-  spelling.key(a.species) == spelling.key(b.species)
+  spelling.species_key(a.species) == spelling.species_key(b.species)
     and any year: Int { is_year_of(a.age, year) and is_year_of(b.age, year) }
 }
 

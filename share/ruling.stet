@@ -17,9 +17,9 @@ pub fn Ruling.label(self) -> Text {
 
 pub spec fn rules_out(ruling: Ruling, species: Str, year: Int) -> Bool {
   match ruling {
-    :candidate(one) =>
-      spelling.key(one.species) == spelling.key(species) and is_year_of(one.age, year)
-    :species(name) => spelling.key(name) == spelling.key(species)
+    :candidate(one) => spelling.species_key(one.species) == spelling.species_key(species)
+      and is_year_of(one.age, year)
+    :species(name) => spelling.species_key(name) == spelling.species_key(species)
     :age(age) => is_year_of(age, year)
   }
 }
@@ -45,7 +45,7 @@ data Reach { species_key: Text?, age: Age? }
 fn reach_of(ruling: Ruling) -> Reach {
   match ruling {
     :candidate(one) => Reach { species_key: one.species_key(), age: one.age }
-    :species(name) => Reach { species_key: spelling.key(name), age: none }
+    :species(name) => Reach { species_key: spelling.species_key(name), age: none }
     :age(age) => Reach { species_key: none, age }
   }
 }
@@ -75,7 +75,7 @@ pub fn covered(candidates: [Candidate], rulings: [Ruling]) -> List<Candidate> {
 
 spec fn reaches_to(reach: Reach, one: Candidate, year: Int) -> Bool {
   is_year_of(reach.age, year)
-    and (reach.species_key is none or reach.species_key == spelling.key(one.species))
+    and (reach.species_key is none or reach.species_key == spelling.species_key(one.species))
 }
 
 spec fn is_in_reach(one: Candidate, reaches: [Reach]) -> Bool {

@@ -20,7 +20,9 @@ pub fn plain(typed: Str) -> Text {
 pub fn key(typed: Str) -> Text { unicode.name_key(plain(typed)) }
 
 // Returns the name with no apostrophe, hyphen or space of any kind, and nothing invisible.
-pub fn bare(typed: Str) -> Text { plain(typed).replace("'", "").replace("-", "").replace(" ", "") }
+pub fn bare(typed: Str) -> Text {
+  plain(typed).replace("'", "").replace("-", "").replace(" ", "")
+}
 
 // Two names are of one species if they have the same key.
 pub fn species_key(typed: Str) -> Text { unicode.name_key(bare(typed)) }

@@ -91,7 +91,7 @@ test "each mistake in the form is explained, and what was typed stays" with scen
 test "a species that's entered twice is listed once" with scenarios, test_tabs {
   play(() => {
     tab = joined("ann").open_tab("/new")
-    for typed in ["lefl", "Redwing", "lefl", "redwing"] { add_species(tab, typed) }
+    for typed in ["lefl", "Redwing", "lefl", "redwing", "Red-wing"] { add_species(tab, typed) }
     expect tab.texts(css(".preview")) == ["2 candidates: Least Flycatcher, Redwing"]
   })
 }

@@ -74,5 +74,5 @@ pub fn check_candidates(candidates: [Candidate], kept_count: Int = 0) {
 
 // This goes by what people would read, since an age can also be typed as part of a name.
 fn is_same(a: Candidate, b: Candidate) -> Bool {
-  spelling.key(a.label()) == spelling.key(b.label())
+  spelling.species_key(a.label()) == spelling.species_key(b.label())
 }

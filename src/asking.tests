@@ -145,6 +145,33 @@ test "however a name is retyped, it isn't listed twice" {
   }
 }
 
+// Returns `letters` with a mark after each, which is nothing, or an apostrophe, a hyphen or a
+// space.
+fn punctuated(letters: Str, choices: [u8]) -> Text {
+  marks = "'‘’ʼ´`′-‐‑‒–—− \t\u{a0}\u{3000}".chars.map(c => "{c}") + List.filled(6, Text(""))
+  var typed = "", i = 0
+  for c in letters.chars {
+    typed.add("{c}{if choices.get(i) is some(n) { marks[Int(n) % marks.size] } else { "" }}")
+    i += 1
+  }
+
+  typed
+}
+
+test "two names are one species just when their letters are the same" (a: List<u8>, b: List<u8>) {
+  names: List<Text> = [
+    "BellsVireo", "BellVireo", "BelsVireo", "Bells.Vireo", "Bells_Vireo", "Bells/Vireo",
+    "BellsViréo", "BellsVireo2", "Bell\"sVireo", "BellʻsVireo", "VireoBells", "鶯", "鴨",
+  ]
+
+  for one in names {
+    for other in names {
+      pair = [named(punctuated(one, a)), named(punctuated(unicode.upper(other), b))]
+      if one == other { expect check_candidates(pair) fails _ } else { check_candidates(pair) }
+    }
+  }
+}
+
 test "however a name or a code from the checklist is retyped, it's saved as the checklist has it" {
   (name, saved) = each(
     ("Bicknell's Thrush", "Bicknell's Thrush"),

@@ -52,9 +52,9 @@ pub spec fn is_only_one_left(post: Thread, one: Candidate) -> Bool {
 
 pub spec fn is_one_species_left(post: Thread) -> Bool {
   left = post.candidates.filter(one => remains(post, one))
-  post.replies.any(reply => reply.withdrawal is none)
-    and left.size >= 2
-    and every one in left { spelling.key(one.species) == spelling.key(left[0].species) }
+  post.replies.any(reply => reply.withdrawal is none) and left.size >= 2 and every one in left {
+    spelling.species_key(one.species) == spelling.species_key(left[0].species)
+  }
 }
 
 // It has the species that's left, and the ages in their order, unless a candidate has none.

@@ -67,7 +67,11 @@ export query index(user: User, db: State) -> List<Tally> {
     answer = answer_of(post) else continue
     for key, name in Map.of(post.candidates, one => (one.species_key(), Text(one.species))) {
       edit tally = tallies.get_or_insert(key, Tally { name })
-      if key == spelling.key(answer.species) { tally.identified += 1 } else { tally.ruled_out += 1 }
+      if key == spelling.species_key(answer.species) {
+        tally.identified += 1
+      } else {
+        tally.ruled_out += 1
+      }
     }
   }
 
@@ -76,12 +80,15 @@ export query index(user: User, db: State) -> List<Tally> {
 
 // The newest threads come first, and lessons are grouped by their evidence.
 export query about(user: User, db: State, name: Text) -> Notes {
-  key = spelling.key(name)
+  key = spelling.species_key(name)
   var notes = Notes {}
   for row in access.all_threads(db, user).reversed() {
     (id, post) = (row.key(), row.value())
     answer = answer_of(post) else continue
-    if spelling.key(answer.species) == key { notes.specimens.push(specimen(id, post, answer)) }
+    if spelling.species_key(answer.species) == key {
+      notes.specimens.push(specimen(id, post, answer))
+    }
+
     notes.lessons.append(lessons(db, id, post, answer, key))
   }
 

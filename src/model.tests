@@ -26,7 +26,19 @@ import ./thread { Status }
 import ./account
 
 type Person = ann | tom | bo | cy | hana
-type Pick = least | willow | alder | young_least | young_dusky | adult_dusky | second_year_dusky
+
+type Pick =
+  | least
+  | willow
+  | alder
+  | young_least
+  | young_dusky
+  | adult_dusky
+  | second_year_dusky
+  | young_bells
+  | adult_bells
+  | second_year_bells
+
 type Tick = candidate(Pick) | species_of(Pick) | age(Age)
 type Position = Int where 0 <= it <= 5
 
@@ -65,6 +77,9 @@ table Pick.candidate(self) -> Candidate {
   :young_dusky       => Candidate { ..dusky, age: :hy }
   :adult_dusky       => Candidate { ..dusky, age: :ahy }
   :second_year_dusky => Candidate { ..dusky, age: :sy }
+  :young_bells       => Candidate { species: "Bell's Vireo", age: :hy }
+  :adult_bells       => Candidate { species: "Bells Vireo", age: :ahy }
+  :second_year_bells => Candidate { species: "Bell’s-Vireo", age: :sy }
 }
 
 fn Tick.ruling(self) -> Ruling {
@@ -82,6 +97,11 @@ fn positions(count: Int) -> List<Int> { List.filled_by(count, i => Int(i)) }
 
 // ## The model
 
+// A species is known by the letters of its name.
+fn letters_of(one: Candidate) -> Text {
+  one.species.chars.filter(c => c is 'a'..='z' | 'A'..='Z').map(c => "{c}").join("")
+}
+
 // The birds that a candidate stands for, each as a species and a year. None here lives past 6.
 fn birds(one: Candidate) -> List<(Text, Int)> {
   years: List<Int> = match one.age {
@@ -94,7 +114,7 @@ fn birds(one: Candidate) -> List<(Text, Int)> {
     none => [1, 2, 3, 4, 5, 6]
   }
 
-  years.map(year => (Text(one.species), year))
+  years.map(year => (letters_of(one), year))
 }
 
 fn share_a_bird(a: Pick, b: Pick) -> Bool {
@@ -175,7 +195,7 @@ fn Topic.is_unchecked(self) -> Bool {
 }
 
 fn Topic.is_one_species_left(self) -> Bool {
-  species = Set.of(candidates(@left()).map(one => Text(one.species)))
+  species = Set.of(candidates(@left()).map(one => letters_of(one)))
   @newest_standing() is not none and @left().size >= 2 and species.size == 1
 }
 
@@ -439,7 +459,12 @@ fn try_step(at: Station, edit model: Model, step: Step) {
       model.roles[Int(of)] = role
     }
     :post(who) => {
-      listed: List<Pick> = [:adult_dusky, :willow, :young_dusky]
+      listed: List<Pick> = if model.topics.size % 2 == 1 {
+        [:adult_dusky, :willow, :young_dusky]
+      } else {
+        [:adult_bells, :willow, :young_bells]
+      }
+
       id = client(at, who).send(Server.asking.ask(empid(), candidates(listed)))
       model.topics.push(Topic { id, asker: who, listed })
     }

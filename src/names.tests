@@ -37,6 +37,16 @@ test "nobody takes another's name, however it's typed, and even if they've left"
   })
 }
 
+test "an apostrophe counts in a person's name, unlike in a species'" with scenarios {
+  play(() => {
+    Station { ann, bo, cy, .. } = open_station()
+    rename(bo, "O'Neil")
+    rename(cy, "ONeil")
+    expect rename(ann, "O’Neil") fails e and e.message == taken
+    expect [ann, bo, cy].map(who => own_name(who)) == ["ann", "O'Neil", "ONeil"]
+  })
+}
+
 test "an invitation under a name that's taken makes no account, and sends no mail" with scenarios {
   play(() => {
     hana = open_station().hana

@@ -295,6 +295,7 @@ test "no thread gains an overlap" {
   expect may_post([least_hy, shouted]) and may_post([willow, shouted])
   expect not may_post([least_ahy, shouted]) and not may_post([shouted, willow, least])
   expect not may_add(answered(), shouted)
+  expect not may_add(answered(), Candidate { ..shouted, species: "Least Fly-catcher" })
 
   // One that it already has doesn't stop it from changing, or excuse another.
   overlapping = Thread { ..answered(), candidates: [least, willow, least_hy] }

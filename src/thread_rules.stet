@@ -150,7 +150,9 @@ pub fn is_overlap(a: Candidate, b: Candidate) -> Bool {
   claim result == share_a_year(a, b)
 
   (one, other) = (span_of(a.age), span_of(b.age))
-  one.0 <= other.1 and other.0 <= one.1 and spelling.key(a.species) == spelling.key(b.species)
+  one.0 <= other.1
+    and other.0 <= one.1
+    and spelling.species_key(a.species) == spelling.species_key(b.species)
 }
 
 pub fn gains_no_overlap(was: Thread?, now: Thread?) -> Bool {
@@ -188,15 +190,18 @@ data Scope { species_key: Text?, span: (Int, Int) }
 
 fn scope_of(ruling: Ruling) -> Scope {
   match ruling {
-    :candidate(one) => Scope { species_key: spelling.key(one.species), span: span_of(one.age) }
-    :species(name) => Scope { species_key: spelling.key(name), span: span_of(none) }
+    :candidate(one) => Scope {
+      species_key: spelling.species_key(one.species),
+      span: span_of(one.age),
+    }
+    :species(name) => Scope { species_key: spelling.species_key(name), span: span_of(none) }
     :age(age) => Scope { species_key: none, span: span_of(age) }
   }
 }
 
 spec fn holds(scope: Scope, one: Candidate, year: Int) -> Bool {
   scope.span.0 <= min(year, 4) <= scope.span.1
-    and (scope.species_key is none or scope.species_key == spelling.key(one.species))
+    and (scope.species_key is none or scope.species_key == spelling.species_key(one.species))
 }
 
 spec fn is_all_held(one: Candidate, scopes: [Scope]) -> Bool {
@@ -212,7 +217,7 @@ spec fn is_all_held(one: Candidate, scopes: [Scope]) -> Bool {
 fn is_in_scope(one: Candidate, scopes: [Scope]) -> Bool {
   claim result == is_all_held(one, scopes)
 
-  (key, (first, last)) = (spelling.key(one.species), span_of(one.age))
+  (key, (first, last)) = (spelling.species_key(one.species), span_of(one.age))
   for year in first..=last {
     invariant every done in first..year {
       any it in scopes { holds(it, one, done) }
@@ -286,7 +291,7 @@ pub fn species_is_all_that_remains(post: Thread) -> Bool {
   left = left_in(post)
   post.replies.any(reply => reply.withdrawal is none)
     and left.size >= 2
-    and left.all(one => spelling.key(one.species) == spelling.key(answer.species))
+    and left.all(one => spelling.species_key(one.species) == spelling.species_key(answer.species))
     and if left.all(one => one.age is not none) {
       answer.ages == left.filter_map(one => one.age)
     } else {

@@ -107,7 +107,7 @@ fn spelled_out(picked: [Option]) -> List<Text> {
   var names = Map<Text, Text>()
   for option in picked {
     name = checklist.name_for(option.value) else option.value
-    _ = names.get_or_insert(spelling.key(name), name)
+    _ = names.get_or_insert(spelling.species_key(name), name)
   }
 
   names.values()

@@ -1,0 +1,57 @@
+// Apostrophes, hyphens and spaces don't tell one species from another.
+import test_tabs { css }
+import server/scenarios
+import ../share/candidate { Candidate }
+import ./asking
+import ./main { play }
+import ./samples { empid }
+import ./station { Station, open_station, seen_by }
+
+const swth = Candidate { species: "SWTH" }
+
+test "two spellings aren't both listed, but a missing letter makes another species" with scenarios {
+  play(() => {
+    ann = open_station().ann
+    dropped = Candidate { species: "Swainsons Thrush" }
+    expect ann.send(Server.asking.ask(empid(), [dropped, swth])) fails e
+      and e.message == "Swainson's Thrush is already on the list."
+
+    adult = Candidate { species: "Bells Vireo", age: :ahy }
+    second_year = Candidate { species: "Bell’s Vireo", age: :sy }
+    expect ann.send(Server.asking.ask(empid(), [adult, second_year])) fails e
+      and e.message.starts_with("Bell’s Vireo (SY) overlaps Bells Vireo (AHY),")
+
+    id = ann.send(Server.asking.ask(empid(), [Candidate { species: "Swainson Thrush" }, swth]))
+    expect seen_by(ann, id).remaining.map(one => one.label())
+      == ["Swainson Thrush", "Swainson's Thrush"]
+  })
+}
+
+test "two spellings share a tick, and their thread closes as species only"
+    with scenarios, test_tabs {
+  play(() => {
+    Station { ann, bo, .. } = open_station()
+    listed = [
+      Candidate { species: "Bell's Vireo", age: :hy },
+      Candidate { species: "Bells Vireo", age: :ahy },
+      Candidate { species: "Warbling Vireo" },
+    ]
+
+    id = ann.send(Server.asking.ask(empid(), listed))
+    form = bo.open_tab("/threads/{id}")
+    expect form.count(css("input[aria-label$='at any age']")) == 1
+    form.click("Bell's Vireo at any age")
+    expect form.texts(css(".preview")) == ["This would leave Warbling Vireo."]
+    form.click("Bell's Vireo at any age")
+    form.click("Warbling Vireo")
+    form.type("Going by", "Wing length")
+    form.type("Your reason", "Too short by 9 mm.")
+    form.click("Rule out")
+
+    tab = ann.open_tab("/threads/{id}")
+    expect tab.texts(css(".stage")) == ["One species left"]
+    tab.click("Close as species only")
+    expect tab.is_visible("Species only: Bell's Vireo") and tab.is_visible("It was aged HY or AHY.")
+    expect seen_by(ann, id).candidates == listed
+  })
+}
