@@ -64,7 +64,7 @@ Everyone who is signed in reads every thread. "The asker" is whoever posted it, 
 - The forms suggest each name on the checklist that has what was typed in it, leaving apostrophes,
   hyphens and spaces out of both.
 - A thread that already lists two spellings of a species keeps both, and a ruling on either covers
-  both. But if an earlier release closed it as identified or as species only, no reply excludes the
+  both. But if an earlier release closed it as identified or as species only, no ruling excludes the
   candidates that it was closed on until it's reopened.
 - An age stands for calendar years of life. HY is the first, SY the second and TY the third. AHY is
   the second or later, ASY the third or later, and ATY the fourth or later. A candidate with no age

@@ -2,15 +2,17 @@
 // bring a no-break space or an invisible character.
 import unicode
 
+table plain_mark(c: Char) -> Char {
+  '‘' or '’' or 'ʼ' or '´' or '`' or '′' => '\''
+  '‐' or '‑' or '‒' or '–' or '—' or '−' => '-'
+  else                                   => c
+}
+
 // Returns the name with single spaces, nothing invisible, and ASCII's apostrophe and hyphen.
 pub fn plain(typed: Str) -> Text {
   var visible = ""
   for c in typed.chars {
-    match c {
-      '‘' | '’' | 'ʼ' | '´' | '`' | '′' => visible.push('\'')
-      '‐' | '‑' | '‒' | '–' | '—' | '−' => visible.push('-')
-      else => if not unicode.is_default_ignorable(c) { visible.push_char(c) }
-    }
+    if not unicode.is_default_ignorable(c) { visible.push_char(plain_mark(c)) }
   }
 
   unicode.words(visible).join(" ")
@@ -21,7 +23,13 @@ pub fn key(typed: Str) -> Text { unicode.name_key(plain(typed)) }
 
 // Returns the name with no apostrophe, hyphen or space of any kind, and nothing invisible.
 pub fn bare(typed: Str) -> Text {
-  plain(typed).replace("'", "").replace("-", "").replace(" ", "")
+  var kept = ""
+  for c in typed.chars {
+    is_mark = c.is_space() or plain_mark(c) is '\'' | '-'
+    if not is_mark and not unicode.is_default_ignorable(c) { kept.push_char(c) }
+  }
+
+  kept
 }
 
 // Two names are of one species if they have the same key.

@@ -151,6 +151,7 @@ export mutation reopen(
   seen.check_unchanged(outlook_of(id, post), changed)
   post.status = :open
   post.times_reopened += 1
+  post.spared.clear()
   db.threads.put(id, post)
   history.record(edit db, tx, id, :reopened(reason))
 }

@@ -7,29 +7,30 @@ import ./thread { Reply, Thread, Withdrawal }
 
 // The claims are stated with these spec functions, which share no code with what they judge.
 
-pub spec fn excludes(reply: Reply, one: Candidate) -> Bool {
+pub spec fn excludes(reply: Reply, one: Candidate, spared: [Candidate]) -> Bool {
   opaque
 
-  covers(reply.rulings, one) or reply.ticked.has(one)
+  (covers(reply.rulings, one) and not spared.has(one)) or reply.ticked.has(one)
 }
 
 // The rule itself: a candidate remains exactly when no single standing reply excludes it.
 pub spec fn remains(post: Thread, one: Candidate) -> Bool {
-  post.candidates.has(one)
-    and every reply in post.replies { reply.withdrawal is not none or not excludes(reply, one) }
+  post.candidates.has(one) and every reply in post.replies {
+    reply.withdrawal is not none or not excludes(reply, one, post.spared)
+  }
 }
 
 // Whether the candidate would remain if the reply at `position` were withdrawn, and no other.
 spec fn remains_without(post: Thread, position: Int, one: Candidate) -> Bool {
   post.candidates.has(one) and every i, reply in post.replies {
-    i == position or reply.withdrawal is not none or not excludes(reply, one)
+    i == position or reply.withdrawal is not none or not excludes(reply, one, post.spared)
   }
 }
 
 pub spec fn stands_against(post: Thread, position: Int, one: Candidate) -> Bool {
   0 <= position < post.replies.size
     and post.replies[position].withdrawal is none
-    and excludes(post.replies[position], one)
+    and excludes(post.replies[position], one, post.spared)
 }
 
 pub spec fn would_restore(post: Thread, position: Int, one: Candidate) -> Bool {
@@ -81,11 +82,12 @@ pub spec fn are_exclusions_of(excluded: Exclusions, post: Thread) -> Bool {
 pub fn exclusions(post: Thread) -> Exclusions {
   claim are_exclusions_of(result, post)
 
-  post.replies.map(reply => excluded_by(reply, post.candidates))
+  post.replies.map(reply => excluded_by(reply, post.candidates, post.spared))
 }
 
-pub fn excluded_by(reply: Reply, candidates: [Candidate]) -> List<Candidate> {
-  claim result == candidates.filter(one => reply.withdrawal is none and excludes(reply, one))
+pub fn excluded_by(reply: Reply, candidates: [Candidate], spared: [Candidate]) -> List<Candidate> {
+  claim result
+    == candidates.filter(one => reply.withdrawal is none and excludes(reply, one, spared))
 
   // A reply from before there were rulings excludes just what it ticked, whatever is listed.
   claim if reply.rulings.is_empty() and reply.withdrawal is none {
@@ -94,8 +96,8 @@ pub fn excluded_by(reply: Reply, candidates: [Candidate]) -> List<Candidate> {
 
   if reply.withdrawal is not none { return [] }
   by_rulings = covered(candidates, reply.rulings)
-  if reply.ticked.is_empty() { return by_rulings }
-  candidates.filter(one => by_rulings.has(one) or reply.ticked.has(one))
+  if reply.ticked.is_empty() and spared.is_empty() { return by_rulings }
+  candidates.filter(one => (by_rulings.has(one) and not spared.has(one)) or reply.ticked.has(one))
 }
 
 pub fn remaining(post: Thread) -> List<Candidate> {

@@ -119,7 +119,7 @@ fn lessons(db: State, id: Str, post: Thread, answer: Answer, key: Str) -> List<L
   if of_species.is_empty() { return found }
   outdated_count = history.replies_before_correction(history.events_of(db, id))
   for position, reply in post.replies {
-    excluded = elimination.excluded_by(reply, of_species)
+    excluded = elimination.excluded_by(reply, of_species, post.spared)
     if excluded.is_empty() { continue }
     found.push(Lesson {
       id,

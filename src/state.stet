@@ -196,6 +196,15 @@ pub State is saved_state.Stored {
     )
     proved require kept_closed
 
+    kept_reach = tx.keeps_rule(
+      "no change spares a candidate from the rulings",
+      threads.all_changes(
+        before.threads,
+        (_, was, now) => thread_rules.spares_nothing_more(was, now),
+      ),
+    )
+    proved require kept_reach
+
     kept_records = tx.keeps_rule(
       "only whoever posted a thread can correct its record",
       threads.all_changes(

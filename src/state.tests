@@ -336,6 +336,16 @@ test "an answer isn't one that a ruling covers" {
   })
 }
 
+test "no change spares a candidate from the rulings, and reopening spares none any longer" {
+  expect not may_replace("ann", none, Thread { ..thread_with([]), spared: [least] })
+  expect not may_edit("hana", answered(), post => post.spared.push(willow))
+
+  was = Thread { ..identified(), spared: [least] }
+  expect may_replace("bo", was, reopened())
+  expect not may_replace("bo", was, Thread { ..reopened(), spared: [least] })
+  expect not may_replace("hana", was, identified())
+}
+
 test "only whoever posted a thread can correct its record" {
   expect may_amend("ann", answered(), correction(), post => { post.bird.wing = 70.0 })
   expect not may_amend(each("bo", "hana"), answered(), correction(), post => {

@@ -6,6 +6,7 @@ import ../share/bird { Bird }
 import ../share/candidate { Candidate }
 import ../share/evidence { Evidence, Reason }
 import ../share/ruling { Ruling }
+import ./before_spellings { ThreadV1 }
 
 pub data Withdrawal { by_id: Text, at: Moment, note: Text }
 
@@ -34,4 +35,23 @@ pub data Thread {
   replies: List<Reply> = [],
   status: Status = :open,
   times_reopened: Int = 0,
+  // No ruling excludes these until the thread is reopened. Only `upgrade` puts any here.
+  spared: List<Candidate> = [],
+}
+
+pub Thread is store.Row {
+  version = 2
+
+  fn upgrade(take old: ThreadV1) -> Thread {
+    Thread {
+      spared: old.to_spare(),
+      asker_id: old.asker_id,
+      asked_at: old.asked_at,
+      bird: old.bird,
+      candidates: old.candidates,
+      replies: old.replies,
+      status: old.status,
+      times_reopened: old.times_reopened,
+    }
+  }
 }

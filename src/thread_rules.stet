@@ -126,7 +126,14 @@ pub fn stays_as_it_closed(was: Thread?, now: Thread?) -> Bool {
   saved = now else return earlier.status is :open
   earlier.status is :open
     or saved == earlier
-    or saved == Thread { ..earlier, status: :open, times_reopened: saved.times_reopened }
+    or saved
+      == Thread { ..earlier, status: :open, times_reopened: saved.times_reopened, spared: [] }
+}
+
+// Otherwise a change could put a candidate out of the rulings' reach.
+pub fn spares_nothing_more(was: Thread?, now: Thread?) -> Bool {
+  saved = now else return true
+  saved.spared.is_empty() or was?.spared == saved.spared
 }
 
 pub fn is_valid_list(candidates: [Candidate]) -> Bool {
@@ -234,8 +241,8 @@ fn is_in_scope(one: Candidate, scopes: [Scope]) -> Bool {
   true
 }
 
-fn excluded_by(reply: Reply, candidates: [Candidate]) -> List<Candidate> {
-  claim result == candidates.filter(one => excludes(reply, one))
+fn excluded_by(reply: Reply, candidates: [Candidate], spared: [Candidate]) -> List<Candidate> {
+  claim result == candidates.filter(one => excludes(reply, one, spared))
 
   scopes = reply.rulings.map(it => scope_of(it))
   prove every i in 0..scopes.size { scopes[i] == scope_of(reply.rulings[i]) }
@@ -249,14 +256,16 @@ fn excluded_by(reply: Reply, candidates: [Candidate]) -> List<Candidate> {
     }
   }
 
-  candidates.filter(one => reply.ticked.has(one) or is_in_scope(one, scopes))
+  candidates.filter(
+    one => reply.ticked.has(one) or (is_in_scope(one, scopes) and not spared.has(one))
+  )
 }
 
 pub fn new_replies_exclude_something(was: Thread?, now: Thread?) -> Bool {
   saved = now else return true
   for position in (was?.replies.size else 0)..saved.replies.size {
     reply = saved.replies[position]
-    if not reply.ticked.is_empty() or excluded_by(reply, saved.candidates).is_empty() {
+    if not reply.ticked.is_empty() or excluded_by(reply, saved.candidates, []).is_empty() {
       return false
     }
   }
@@ -270,11 +279,13 @@ fn left_in(post: Thread) -> List<Candidate> {
   var out = List<Candidate>()
   for done, reply in post.replies {
     invariant every one in post.candidates {
-      out.has(one) == any it in post.replies[..done] { it.withdrawal is none and excludes(it, one) }
+      out.has(one) == any it in post.replies[..done] {
+        it.withdrawal is none and excludes(it, one, post.spared)
+      }
     }
 
     if reply.withdrawal is none {
-      out.append(excluded_by(reply, post.candidates.filter(one => not out.has(one))))
+      out.append(excluded_by(reply, post.candidates.filter(one => not out.has(one)), post.spared))
     }
   }
 

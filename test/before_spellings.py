@@ -32,8 +32,59 @@ def try_open():
     assert shown["remaining"] == [HERMIT, VEERY]
 
 
+SETTLED = {
+    "Identified": ({"identified": PROPER}, [PROPER]),
+    "Settled": ({"species_only": PROPER | {"ages": ["hy", "ahy"]}}, aged(PROPER, "hy", "ahy")),
+    "Fewer": ({"species_only": PROPER | {"ages": ["hy", "sy", "ty"]}},
+              aged(PROPER, "hy", "sy", "ty")),
+}
+
+
+def check_answers_are_kept():
+    """Each thread in SETTLED lists both spellings, and was closed after a ruling on DROPPED."""
+    for title, (status, remaining) in SETTLED.items():
+        shown = thread(title)
+        assert (shown["status"], shown["remaining"], shown["blockers"]) == (status, remaining, [])
+    lessons = call("field_notes/about", name=PROPER["species"])["lessons"]
+    assert [one["excluded"] for one in lessons] == [
+        ["Swainsons Thrush (HY)", "Swainson's Thrush (ATY)"],
+        ["Swainsons Thrush (HY)"],
+        ["Swainsons Thrush"],
+    ]
+
+
+def try_threads_with_no_answer():
+    """Both list DROPPED and PROPER. Bo ruled out DROPPED in "Unresolved", and HERMIT in "Open"."""
+    shown = thread("Unresolved")
+    assert (shown["stage"], shown["remaining"], shown["blockers"]) == ("unresolved", [], [0])
+    assert thread("Open")["stage"] == "one_species_left"
+    call("closing/settle_species", seen=thread("Open")["outlook"])
+    assert thread("Open")["status"] == {"species_only": DROPPED | {"ages": []}}
+
+
+def reopen_the_rest():
+    for title in SETTLED:
+        call("closing/reopen", seen=thread(title)["outlook"], reason="Those are one species.")
+    assert [thread(title)["blockers"] for title in SETTLED] == [[0], [0], []]
+    call("closing/settle_species", seen=thread("Fewer")["outlook"])
+
+
+def check_rulings_cover_both():
+    assert [thread(title)["remaining"] for title in SETTLED] == [[], [], aged(PROPER, "sy", "ty")]
+    assert thread("Fewer")["status"] == {"species_only": PROPER | {"ages": ["sy", "ty"]}}
+
+
 with tempfile.TemporaryDirectory() as data:
     with tarfile.open(pathlib.Path(__file__).with_suffix(".tar.gz")) as saved:
         saved.extractall(data)
     with server(f"{data}/open"):
         try_open()
+    with server(f"{data}/both_spellings"):
+        check_answers_are_kept()
+    with server(f"{data}/both_spellings"):
+        check_answers_are_kept()
+        try_threads_with_no_answer()
+        reopen_the_rest()
+        check_rulings_cover_both()
+    with server(f"{data}/both_spellings"):
+        check_rulings_cover_both()
