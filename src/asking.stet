@@ -31,13 +31,13 @@ pub fn check_date(bird: Bird, now: Moment) {
   }
 }
 
-// The first `kept_count` were on the list before. Two of those that overlap, or only read the same,
-// are let off, since a thread that an earlier release saved with them could otherwise never change
-// its list.
+// The first `kept_count` were on the list before. Those are let off if they overlap, only read the
+// same or have no name, since a thread that an earlier release saved with them could otherwise
+// never change its list.
 pub fn check_candidates(candidates: [Candidate], kept_count: Int = 0) {
   claim succeeds
     == (2 <= candidates.size <= 16 and every i in 0..candidates.size {
-      every j in 0..i {
+      (i < kept_count or has_name(candidates[i])) and every j in 0..i {
         candidates[i] != candidates[j]
           and (i < kept_count or not is_same(candidates[j], candidates[i]))
           and (i < kept_count or not share_a_year(candidates[j], candidates[i]))
@@ -54,7 +54,7 @@ pub fn check_candidates(candidates: [Candidate], kept_count: Int = 0) {
 
   for i, one in candidates {
     invariant every done in 0..i {
-      every j in 0..done {
+      (done < kept_count or has_name(candidates[done])) and every j in 0..done {
         candidates[done] != candidates[j]
           and (done < kept_count or not is_same(candidates[j], candidates[done]))
           and (done < kept_count or not share_a_year(candidates[j], candidates[done]))
@@ -62,6 +62,10 @@ pub fn check_candidates(candidates: [Candidate], kept_count: Int = 0) {
     }
 
     is_new = i >= kept_count
+    if is_new and not has_name(one) {
+      fail calls.invalid("Enter a species of up to 60 characters.")
+    }
+
     if candidates[..i].any(earlier => earlier == one or (is_new and is_same(earlier, one))) {
       fail calls.invalid("{one.label()} is already on the list.")
     }
@@ -71,6 +75,9 @@ pub fn check_candidates(candidates: [Candidate], kept_count: Int = 0) {
     }
   }
 }
+
+// This can't be part of the type Species, since earlier releases saved names such as "-".
+fn has_name(one: Candidate) -> Bool { not spelling.bare(one.species).is_empty() }
 
 // This goes by what people would read, since an age can also be typed as part of a name.
 fn is_same(a: Candidate, b: Candidate) -> Bool {

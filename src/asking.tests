@@ -213,6 +213,11 @@ test "a thread that already has two names that read the same can still take anot
   expect check_candidates(listed + [named("Baird‘s Sparrow")], kept_count: 2) fails _
 }
 
+test "a thread that already has a candidate with no name can take another, or lose one" {
+  expect check_candidates([named("-"), named("'"), least], kept_count: each(2, 3)) succeeds
+  expect check_candidates([least, willow, named("-")], kept_count: 2) fails _
+}
+
 test "tidying leaves something of any name" {
   for code in 0..0x10000 {
     species = Species.of("{Char.of(code) else continue}") else continue

@@ -1,7 +1,8 @@
 // Apostrophes, hyphens and spaces don't tell one species from another.
 import test_tabs { css }
 import server/scenarios
-import ../share/candidate { Candidate }
+import ../share/candidate { Candidate, Species }
+import ./amending
 import ./asking
 import ./main { play }
 import ./samples { empid }
@@ -24,6 +25,26 @@ test "two spellings aren't both listed, but a missing letter makes another speci
     id = ann.send(Server.asking.ask(empid(), [Candidate { species: "Swainson Thrush" }, swth]))
     expect seen_by(ann, id).remaining.map(one => one.label())
       == ["Swainson Thrush", "Swainson's Thrush"]
+  })
+}
+
+test "a name with nothing else in it is refused, as a blank one is" with scenarios, test_tabs {
+  play(() => {
+    Station { ann, id, .. } = open_station()
+    blank = "Enter a species of up to 60 characters."
+    names: List<Species> = ["- '", "’", "—\u{a0}`", "-\u{200b}"]
+    for species in names {
+      expect ann.send(Server.asking.ask(empid(), [Candidate { species }, swth])) fails e
+        and e.message == blank
+      expect ann.send(Server.amending.add_candidate(id, Candidate { species, age: :hy })) fails e
+        and e.message == blank
+    }
+
+    tab = ann.open_tab("/threads/{id}")
+    tab.click("Add a candidate")
+    tab.type("Species", "- '")
+    tab.press_in("Species", "enter")
+    expect tab.is_visible(blank) and seen_by(ann, id).candidates.size == 3
   })
 }
 

@@ -62,6 +62,12 @@ def try_threads_with_no_answer():
     assert thread("Open")["status"] == {"species_only": DROPPED | {"ages": []}}
 
 
+def try_nameless():
+    """The thread lists "-", "'" and VEERY, and Bo ruled out the last."""
+    call("amending/add_candidate", id=thread("Nameless")["id"], added=HERMIT)
+    assert thread("Nameless")["remaining"] == [{"species": "-"}, {"species": "'"}, HERMIT]
+
+
 def reopen_the_rest():
     for title in SETTLED:
         call("closing/reopen", seen=thread(title)["outlook"], reason="Those are one species.")
@@ -84,6 +90,7 @@ with tempfile.TemporaryDirectory() as data:
     with server(f"{data}/both_spellings"):
         check_answers_are_kept()
         try_threads_with_no_answer()
+        try_nameless()
         reopen_the_rest()
         check_rulings_cover_both()
     with server(f"{data}/both_spellings"):
