@@ -14,7 +14,9 @@ pub fn name_for(typed: Str) -> Text? {
 }
 
 // How the checklist spells this species, if it has it. A code isn't a spelling.
-pub fn spelling_of(name: Str) -> Text? { copy try names_by_key.get(spelling.species_key(name)) }
+fn spelling_of(name: Str) -> Text? { copy try names_by_key.get(spelling.species_key(name)) }
+
+pub fn respelled(name: Str) -> Text { spelling_of(name) else Text(name) }
 
 const names_by_key = Map.of(species, ((_, name)) => (spelling.species_key(name), copy name))
 

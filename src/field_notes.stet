@@ -7,6 +7,7 @@ import server/backend { User }
 import ../share/answer { Answer }
 import ../share/bird { Grams, Millimeters }
 import ../share/candidate { labels }
+import ../share/checklist
 import ../share/evidence { Evidence }
 import ../share/spelling
 import ./access
@@ -65,17 +66,14 @@ export query index(user: User, db: State) -> List<Tally> {
   for row in access.all_threads(db, user) {
     post = row.value()
     answer = answer_of(post) else continue
+    answer_key = spelling.species_key(answer.species)
     for key, name in Map.of(post.candidates, one => (one.species_key(), Text(one.species))) {
       edit tally = tallies.get_or_insert(key, Tally { name })
-      if key == spelling.species_key(answer.species) {
-        tally.identified += 1
-      } else {
-        tally.ruled_out += 1
-      }
+      if key == answer_key { tally.identified += 1 } else { tally.ruled_out += 1 }
     }
   }
 
-  tallies.values()
+  tallies.values().map(it => Tally { ..it, name: checklist.respelled(it.name) })
 }
 
 // The newest threads come first, and lessons are grouped by their evidence.

@@ -1,7 +1,7 @@
 import test_tabs { css }
 import server/scenarios { TestClient }
 import ../share/bird { Bird }
-import ../share/candidate { Candidate }
+import ../share/candidate { Candidate, Species }
 import ./asking
 import ./closing
 import ./main { play }
@@ -63,6 +63,33 @@ test "a species has one page of notes, however its apostrophe was typed" with sc
     expect ann.send(Server.field_notes.index()).map(it => (it.identified, it.ruled_out))
       == [(2, 0), (0, 2)]
     expect ann.send(Server.field_notes.about("Baird’s Sparrow")).specimens.size == 2
+  })
+}
+
+test "all of a species' spellings have one entry, and a link to any of them opens it"
+    with scenarios, test_tabs {
+  play(() => {
+    Station { ann, tom, bo, .. } = open_station()
+    names: List<Species> = ["Bells Vireo", "Bell’s-Vireo", "Bell Vireo", "SW TH", "SWTH"]
+    for species in names {
+      scenarios.wait(1m)
+      id = ann.send(Server.asking.ask(empid(), [Candidate { species }, willow]))
+      exclude(bo, id, [willow])
+      close(ann, id)
+    }
+
+    expect tom.send(Server.field_notes.index()) == [
+      Tally { name: "Bells Vireo", identified: 2 },
+      Tally { name: "Willow Flycatcher", ruled_out: 5 },
+      Tally { name: "Bell Vireo", identified: 1 },
+      Tally { name: "SW TH", identified: 1 },
+      Tally { name: "Swainson's Thrush", identified: 1 },
+    ]
+
+    tab = tom.open_tab("/notes/species?name=Bell's Vireo")
+    expect tab.texts(css("h1")) == ["Bell's Vireo"] and tab.count(css("tbody tr")) == 2
+    tab.visit("/notes/species?name=Swainsons Thrush")
+    expect tab.texts(css("h1")) == ["Swainson's Thrush"] and tab.count(css("tbody tr")) == 1
   })
 }
 

@@ -32,6 +32,21 @@ def try_open():
     assert shown["remaining"] == [HERMIT, VEERY]
 
 
+def try_identified():
+    """Each thread lists HERMIT and one spelling. The first was identified as DROPPED, the second as
+    PROPER, and the third, which lists DROPPED, as HERMIT."""
+    first, second, third = sorted(row["id"] for row in call("board/list", query={})["rows"])
+    assert call("field_notes/index") == [
+        {"name": "Swainson's Thrush", "identified": 2, "ruled_out": 1},
+        {"name": "Hermit Thrush", "identified": 1, "ruled_out": 2},
+    ]
+    notes = call("field_notes/about", name=PROPER["species"])
+    assert [one["id"] for one in notes["specimens"]] == [second, first]
+    assert [(one["id"], one["author"]) for one in notes["lessons"]] == [(third, "Bo")]
+    assert call("field_notes/about", name=DROPPED["species"]) == notes
+    assert call("reading/one", id=first)["status"] == {"identified": DROPPED}
+
+
 SETTLED = {
     "Identified": ({"identified": PROPER}, [PROPER]),
     "Settled": ({"species_only": PROPER | {"ages": ["hy", "ahy"]}}, aged(PROPER, "hy", "ahy")),
@@ -85,6 +100,8 @@ with tempfile.TemporaryDirectory() as data:
         saved.extractall(data)
     with server(f"{data}/open"):
         try_open()
+    with server(f"{data}/identified"):
+        try_identified()
     with server(f"{data}/both_spellings"):
         check_answers_are_kept()
     with server(f"{data}/both_spellings"):

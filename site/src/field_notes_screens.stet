@@ -1,6 +1,7 @@
 // The station's own field guide, which grows with each identified thread.
 import locale
 import extra/data_table { DataTable }
+import ../../share/checklist
 import ../../src/field_notes { Lesson, Specimen }
 import ./layout { Shell }
 import ./marks { CorrectionMark }
@@ -35,11 +36,12 @@ view FieldNotesScreen() at "/notes" in Shell {
 
 view SpeciesScreen(name: Text = "") at "/notes/species" in Shell {
   live notes = await Server.field_notes.about(name)
+  live heading = checklist.respelled(name)
 
-  <title>{name}</title>
+  <title>{@heading}</title>
   <main class="flow">
     <hgroup>
-      <h1>{name}</h1>
+      <h1>{@heading}</h1>
       <p>"From this station's threads that were identified or closed as species only"</p>
     </hgroup>
     <section class="stack">
