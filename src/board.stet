@@ -82,7 +82,13 @@ fn has_words(db: State, post: Thread, words: [Text]) -> Bool {
   text =
     "{about.title} {about.band_number} {about.description} {species} {name_of(db, post.asker_id)}"
   folded = text_search.fold(spelling.plain(text))  // The words are already folded.
-  words.all(word => folded.contains(word))
+  first_missing = words.find_where(word => not folded.contains(word)) else return true
+
+  names = post.candidates.map(one => spelling.bare(text_search.fold(one.species)))
+  words[first_missing..].all(word => {
+    letters = spelling.bare(word)
+    (not letters.is_empty() and names.any(name => name.contains(letters))) or folded.contains(word)
+  })
 }
 
 // Why a thread is waiting for someone, most pressing first.

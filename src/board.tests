@@ -1,6 +1,8 @@
+import calls { Edit }
 import test_tabs { css }
 import server/scenarios { TestClient }
 import ../share/bird { Bird, Title }
+import ../share/candidate { Candidate }
 import ./account { joined }
 import ./asking
 import ./closing
@@ -129,6 +131,40 @@ test "a search finds a name, whichever apostrophe either was typed with" with sc
     ann = joined("ann")
     _ = post_titled(ann, each("Baird's?", "Baird’s?"))
     expect ann.send(Server.board.list(Query { search: each("baird's", "baird’s") })).total == 1
+  })
+}
+
+test "a word finds a listed species whatever the apostrophes, hyphens and spaces, but no other text"
+    with scenarios {
+  play(() => {
+    ann = joined("ann")
+    _ = ann.send(Server.account.rename(Edit.of("ann", "O'Neil")))
+    bird = Bird { ..empid(), title: "Baird's?", band_number: "2891-04", description: "Eye-ring." }
+    listed = [
+      Candidate { species: "Rüppells Warbler", age: :hy },
+      Candidate { species: "Gray-cheeked Thrush" },
+    ]
+
+    _ = ann.send(Server.asking.ask(bird, listed))
+    finding: List<Text> = [
+      "RUPPELL’S",
+      "graycheeked",
+      "cheeked–thrush",
+      "baird's ruppell's o'neil",
+      "warbler (hy)",
+      "-",
+    ]
+    for search in finding {
+      expect ann.send(Server.board.list(Query { search })).total == 1
+    }
+
+    missing: List<Text> = [
+      "rupels", "warblergray", "warbler(hy)", "--", "'-", "ruppell's dodo", "bairds", "289104",
+      "eyering", "oneil",
+    ]
+    for search in missing {
+      expect ann.send(Server.board.list(Query { search })).total == 0
+    }
   })
 }
 

@@ -46,6 +46,9 @@ def try_identified():
     assert call("field_notes/about", name=DROPPED["species"]) == notes
     assert call("reading/one", id=first)["status"] == {"identified": DROPPED}
 
+    for search, total in [("swainsons", 3), ("swainson's", 3), ("swainsens", 0)]:
+        assert call("board/list", query={"search": search})["total"] == total
+
 
 SETTLED = {
     "Identified": ({"identified": PROPER}, [PROPER]),
