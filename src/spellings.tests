@@ -48,17 +48,17 @@ test "a name with nothing else in it is refused, as a blank one is" with scenari
   })
 }
 
+const vireos: List<Candidate> = [
+  Candidate { species: "Bell's Vireo", age: :hy },
+  Candidate { species: "Bells Vireo", age: :ahy },
+  Candidate { species: "Warbling Vireo" },
+]
+
 test "two spellings share a tick, and their thread closes as species only"
     with scenarios, test_tabs {
   play(() => {
     Station { ann, bo, .. } = open_station()
-    listed = [
-      Candidate { species: "Bell's Vireo", age: :hy },
-      Candidate { species: "Bells Vireo", age: :ahy },
-      Candidate { species: "Warbling Vireo" },
-    ]
-
-    id = ann.send(Server.asking.ask(empid(), listed))
+    id = ann.send(Server.asking.ask(empid(), vireos))
     form = bo.open_tab("/threads/{id}")
     expect form.count(css("input[aria-label$='at any age']")) == 1
     form.click("Bell's Vireo at any age")
@@ -73,6 +73,27 @@ test "two spellings share a tick, and their thread closes as species only"
     expect tab.texts(css(".stage")) == ["One species left"]
     tab.click("Close as species only")
     expect tab.is_visible("Species only: Bell's Vireo") and tab.is_visible("It was aged HY or AHY.")
-    expect seen_by(ann, id).candidates == listed
+    expect seen_by(ann, id).candidates == vireos
+  })
+}
+
+// So does a tick that an earlier release kept, when each spelling had its own.
+test "an unsent tick stays when the form comes to spell its species another way"
+    with scenarios, test_tabs {
+  play(() => {
+    Station { ann, bo, .. } = open_station()
+    id = ann.send(Server.asking.ask(empid(), vireos))
+    form = bo.open_tab("/threads/{id}")
+    form.click("Bell's Vireo at any age")
+    ann.send(Server.amending.remove_candidate(id, vireos[0]))
+    form.reload()
+    for _ in 0..2 {
+      expect form.is_checked("Bells Vireo at any age")
+      expect form.texts(css(".preview")) == ["This would leave Warbling Vireo."]
+      form.click("Bells Vireo at any age")
+      expect not form.is_checked("Bells Vireo at any age")
+      expect not form.screen().contains("This would leave")
+      form.click("Bells Vireo at any age")
+    }
   })
 }

@@ -2,6 +2,7 @@
 import editing { Draft }
 import ../../share/candidate { Age, Candidate, Species }
 import ../../share/ruling { Ruling }
+import ../../share/spelling
 
 // The candidates of one species, which is named as the first of them spells it.
 data Group { key name: Species, candidates: List<Candidate> }
@@ -19,6 +20,11 @@ fn by_species(candidates: [Candidate]) -> List<Group> {
 // Otherwise the candidate that has no age is that tick.
 fn Group.needs_any_age(self) -> Bool { @candidates.all(one => one.age is not none) }
 
+// A draft may have ticked the species under another of its spellings.
+fn Group.tick_in(self, species: [Text]) -> Text? {
+  copy try species.first_where(it => spelling.species_key(it) == spelling.species_key(@name))
+}
+
 // The rulings that are ticked, in the form's order. A draft may also have ticks that are no longer
 // offered.
 pub fn rulings_of(
@@ -29,7 +35,10 @@ pub fn rulings_of(
 ) -> List<Ruling> {
   var rulings = List<Ruling>()
   for group in by_species(candidates) {
-    if group.needs_any_age() and species.has(group.name) { rulings.push(:species(group.name)) }
+    if group.needs_any_age() and group.tick_in(species) is not none {
+      rulings.push(:species(group.name))
+    }
+
     for one in group.candidates {
       if ticked.has(one.label()) { rulings.push(:candidate(one)) }
     }
@@ -57,7 +66,7 @@ pub view RulingPicker(
               <input
                 type="checkbox"
                 aria-label={Ruling.species(group.name).label()}
-                value={group.name}
+                value={group.tick_in(@species.value() else []) else Text(group.name)}
                 checked={edit @species}
               />
               "Any age"
