@@ -14,11 +14,21 @@ pub fn name_for(typed: Str) -> Text? {
 }
 
 // How the checklist spells this species, if it has it. A code isn't a spelling.
-fn spelling_of(name: Str) -> Text? { copy try names_by_key.get(spelling.species_key(name)) }
+fn spelling_of(name: Str) -> Text? {
+  key = spelling.species_key(name)
+  if not keys.has(key) { return none }
+  found = try species.first_where(((_, listed)) => spelling.species_key(listed) == key)
+  copy found.1
+}
 
-pub fn respelled(name: Str) -> Text { spelling_of(name) else Text(name) }
+// This saves going through the checklist for each name that isn't on it.
+const keys = Set.of(species.map(((_, name)) => spelling.species_key(name)))
 
-const names_by_key = Map.of(species, ((_, name)) => (spelling.species_key(name), copy name))
+pub fn respelled(name: Str) -> Text {
+  claim spelling.species_key(result) == spelling.species_key(name)
+
+  spelling_of(name) else Text(name)
+}
 
 // Returns the codes and names that have `typed` in them, with a matching code first.
 pub fn search(typed: Str) -> List<(Text, Text)> {

@@ -23,6 +23,8 @@ pub fn key(typed: Str) -> Text { unicode.name_key(plain(typed)) }
 
 // Returns the name with no apostrophe, hyphen or space of any kind, and nothing invisible.
 pub fn bare(typed: Str) -> Text {
+  claim utf8_chars(result) == letters_of(typed)
+
   var kept = ""
   for c in typed.chars {
     is_mark = c.is_space() or plain_mark(c) is '\'' | '-'
@@ -34,3 +36,20 @@ pub fn bare(typed: Str) -> Text {
 
 // Two names are of one species if they have the same key.
 pub fn species_key(typed: Str) -> Text { unicode.name_key(bare(typed)) }
+
+spec fn letters_of(name: Str) -> [Int] { utf8_chars(name).filter(c => not is_ignored(c)) }
+
+spec fn is_ignored(code: Int) -> Bool {
+  Char.of(code) is some(c)
+    and (c is '\'' | '‘' | '’' | 'ʼ' | '´' | '`' | '′' | '-' | '‐' | '‑' | '‒' | '–' | '—' | '−'
+      or c.is_space()
+      or unicode.is_default_ignorable(c))
+}
+
+// Names that differ only in apostrophes, hyphens or spaces are of one species.
+pub proof fn marks_never_count(a: Str, b: Str) {
+  claim if letters_of(a) == letters_of(b) { species_key(a) == species_key(b) }
+
+  proof unicode.utf8_round_trips_text(bare(a))
+  proof unicode.utf8_round_trips_text(bare(b))
+}

@@ -62,8 +62,17 @@ fn answer_of(post: Thread) -> Answer? {
 }
 
 export query index(user: User, db: State) -> List<Tally> {
+  // No two entries are of one species.
+  claim succeeds and every i in 0..result.size {
+    every j in 0..i {
+      spelling.species_key(result[i].name) != spelling.species_key(result[j].name)
+    }
+  }
+
   var tallies = Map<Text, Tally>()
   for row in access.all_threads(db, user) {
+    invariant every key, tally in tallies { spelling.species_key(tally.name) == key }
+
     post = row.value()
     answer = answer_of(post) else continue
     answer_key = spelling.species_key(answer.species)
