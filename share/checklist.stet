@@ -16,13 +16,14 @@ pub fn name_for(typed: Str) -> Text? {
 // How the checklist spells this species, if it has it. A code isn't a spelling.
 fn spelling_of(name: Str) -> Text? {
   key = spelling.species_key(name)
-  if not keys.has(key) { return none }
-  found = try species.first_where(((_, listed)) => spelling.species_key(listed) == key)
-  copy found.1
+  found = try names_by_key.get(key)
+
+  // A proof can't look inside the table, so the claim on `respelled` rests on this.
+  if spelling.species_key(found) != key { panic("each name is under its own key") }
+  copy found
 }
 
-// This saves going through the checklist for each name that isn't on it.
-const keys = Set.of(species.map(((_, name)) => spelling.species_key(name)))
+const names_by_key = Map.of(species, ((_, name)) => (spelling.species_key(name), copy name))
 
 pub fn respelled(name: Str) -> Text {
   claim spelling.species_key(result) == spelling.species_key(name)
