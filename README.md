@@ -19,12 +19,14 @@ People join by invitation only. On the People screen, a head bander enters each 
 To open joining again, set `anyone_may_join` to true in share/joining.stet, delete src/invitation_only.tests, and release again. Anyone with an email address can then join as a trainee, read every thread, and see where its photos were taken.
 
 ## Names
-Nobody is given a name that reads the same as another account's. Names are compared as species are, which ignores case, the kind and number of spaces, invisible characters, and the kind of apostrophe or hyphen. These look-alikes get past: letters from other alphabets (a Cyrillic "С" in "Cy"), full-width letters, an accent ("Zoë" and "Zoe"), letters of a like shape ("Al" and "AI"), added punctuation or a dropped space ("Cy." or "JoAnn"), a blank that isn't a space (the Braille one), and a name that's typed backward after a right-to-left mark. The People screen shows the address behind each name.
+A species is the same species whatever its case, apostrophes, hyphens or spaces, so "Swainsons Thrush" is Swainson's Thrush. A wrong or missing letter makes another.
+
+Nobody is given a name that reads the same as another account's. Comparing people's names ignores case, the kind and number of spaces, invisible characters, and the kind of apostrophe or hyphen. These look-alikes get past: letters from other alphabets (a Cyrillic "С" in "Cy"), full-width letters, an accent ("Zoë" and "Zoe"), letters of a like shape ("Al" and "AI"), added or dropped punctuation or a dropped space ("Cy.", "ONeil" or "JoAnn"), a blank that isn't a space (the Braille one), and a name that's typed backward after a right-to-left mark. The People screen shows the address behind each name.
 
 ## What's proved
 **What the server sends for a thread** (`one` in src/reading.stet), whatever has been saved:
 - The candidates shown as remaining are exactly those that no single standing reply excludes, whenever they were listed. Each of the rest is listed with exactly the standing replies that exclude it.
-- A reply excludes a candidate exactly when its rulings together cover every year of it, for that species. So a candidate never escapes a tick on itself, its species or its age, and one age never costs a candidate that has none. A reply from before there were rulings excludes just what it ticked. Which names count as one species is only tested, here and below.
+- A reply excludes a candidate exactly when its rulings together cover every year of it, for that species. So a candidate never escapes a tick on itself, its species or its age, and one age never costs a candidate that has none. A reply from before there were rulings excludes just what it ticked. The one exception is a thread that an earlier release closed with its answer's species listed in two spellings, where no ruling excludes what it was closed on. That the upgrade picks those candidates rightly is only tested.
 - When nothing is left, the replies named are exactly those whose withdrawal alone would restore a candidate.
 - Each reply comes with its author's name, its rulings, its reason, the candidates that it now excludes, who withdrew it, and just what withdrawing it would restore.
 - If a reply stands, it says whether the history has a correction, or a candidate that the asker added, since the newest one that does.
@@ -35,6 +37,7 @@ Nobody is given a name that reads the same as another account's. Names are compa
 - A thread that's closed as species only has a standing reply and two or more candidates left, all of the species that it names. Its ages are theirs, in the list's order, or none if one of them has none.
 - A thread has from 2 to 16 candidates, and no two have the same species and age. A reply names no candidate or species that isn't listed.
 - No thread gains an overlap. A new reply excludes at least one listed candidate.
+- No change puts a candidate under the exception above, and reopening a thread ends it.
 - Only a reply's author or a head bander withdraws it, and in their own name. Setting someone else's aside takes a reason.
 - Only a bander or a head bander replies, and in their own name. No reply is rewritten or removed, and a withdrawn one stays withdrawn.
 - A trainee doesn't close a thread as identified or as species only unless each correction and added candidate of theirs is followed, in its history, by a reply that still stands. Every correction and added candidate is entered there.
@@ -45,6 +48,10 @@ Nobody is given a name that reads the same as another account's. Names are compa
 - The history only grows, apart from a deleted thread, or a remark that its author or a head bander removes.
 
 A release also checks the rows that it starts with against the first three of those, and for photos or history that have no thread.
+
+**How species are compared** (share/spelling.stet and src/field_notes.stet):
+- Before two names are compared, exactly their apostrophes, hyphens, spaces and invisible characters are left out. Names that differ only in those are one species. That the rest is then compared apart from case, and that any other difference makes another species, is only tested.
+- The field notes never have two entries for one species. That the checklist's name for an entry is of the same species is checked on every call.
 
 **That valid calls go through,** since those rules would all hold if every call were refused:
 - The permission check on a thread and its replies allows exactly what NOTES.md does (src/access.stet).
@@ -61,15 +68,16 @@ A release also checks the rows that it starts with against the first three of th
 - That the screens show what the server sends, send the rulings that were ticked, preview them, keep an unsent post, reply or remark, and hold a reply once if the record was corrected since it was begun.
 - That a free name is accepted, and that a head bander who is added at a start gets the first free one.
 - That a stranger gets no account. Joining by a mailed code is only tested once it's opened again.
-- That earlier releases' data and drafts still work, and that a thread which already has an overlap stays usable (test/earlier_data.py, test/before_rulings.py and src/typing.tests).
+- That earlier releases' data and drafts still work, and that a thread which already has an overlap stays usable (test/earlier_data.py, test/before_rulings.py, test/before_spellings.py and src/typing.tests).
 - That visitors see nothing. src/access.tests tries every route but those for joining, signing in, following changes and loading the page. Everyone who is signed in may read all the app's own tables, so none of them is private.
 - That only head banders see email addresses. Two tests compare what others are sent when only an address differs. package.stet also stops the forum's files from reading the accounts, by `database.members()` or `tx.members`.
-- That two candidates which only read the same, as when they differ in case, spaces or apostrophes, aren't both listed (share/spelling.stet). Look-alike letters from other alphabets aren't caught.
-- That the page is told who may remove a remark. The rest of the timeline. The search, "Waiting for you", the field notes, and the mark on a reply that was written before a correction.
+- That a post or an addition can't list a candidate again in another case, or with its age typed into its name. Look-alike letters from other alphabets aren't caught.
+- That a new name is saved as the checklist spells it, that one with nothing but apostrophes, hyphens or spaces is refused, and what the forms suggest.
+- That the page is told who may remove a remark. The rest of the timeline. The search, "Waiting for you", the rest of the field notes, and the mark on a reply that was written before a correction.
 - Size: test/largest.py gives the built server its largest thread, with 1,000 entries, its largest photo, 2,000 other threads, one photo more than a person may keep, and queries of nearly 2 MB. test/most_rulings.py gives it 200 replies of 30 rulings each. slow/photo_quota.py tries the limit of 1 GB.
 
 ## Reading the code
-Start with src/thread.stet, share/ruling.stet and src/elimination.stet. src/thread_rules.stet says how a saved thread may change, src/unchecked.stet what its asker has changed since the replies, and src/access.stet who may do what. Most other files in src/ export what the screens in site/src/ call, and share/ has the types that both sides use. The species that the forms suggest are in share/checklist.stet.
+Start with src/thread.stet, share/ruling.stet and src/elimination.stet. src/thread_rules.stet says how a saved thread may change, src/unchecked.stet what its asker has changed since the replies, and src/access.stet who may do what. Most other files in src/ export what the screens in site/src/ call, and share/ has the types that both sides use. The species that the forms suggest are in share/checklist.stet. src/before_spellings.stet keeps the answers of threads that were closed before apostrophes, hyphens and spaces were ignored.
 
 The page uses Stet's look, data_table, diff_view, zoomable, uploads, dialog, menus, tabs, toasts, combobox and drafts. The People screen keeps the starter's list, since its rows are controls and not figures to compare. A reply's rulings are checkboxes and not a MultiSelect, so that each is one tick. Photos aren't shrunk or stripped of their location, as this copy of Stet has neither extra/thumbnail nor extra/exif. The page warns about the location where photos are added.
 
@@ -79,6 +87,6 @@ Stet's pages are experimental.
 For a hosting service, run `stet release --verify --target x86_64-linux-gnu` and then `stet deploy docker`, which adds a Dockerfile and out/backup. Ship everything in out/, and give it these settings. `stet doc DEPLOY BACKUPS` has the rest.
 - HOST=0.0.0.0 serves other machines, and PORT is 8080 by default. HOSTS lists the names that people call it by, separated by commas, such as notes.example.com or a router's nas.lan or nas.fritz.box. The server refuses any other, apart from an address or a local name such as localhost.
 - STET_BEHIND_PROXY=https says that a proxy in front of it handles TLS. With no proxy, as on a local network, set it to `none`. Passwords and cookies then travel unencrypted.
-- DATA is the folder that it saves in, which has to be on a disk that lasts. After the first start, set DATA_THERE=1, so that it won't start empty if that disk is missing. Back it up with `out/backup --from FOLDER --to NEW_FOLDER`, and never with cp. A release from before there were rulings won't start once this one has saved a reply, so back up before upgrading from one.
+- DATA is the folder that it saves in, which has to be on a disk that lasts. After the first start, set DATA_THERE=1, so that it won't start empty if that disk is missing. Back it up with `out/backup --from FOLDER --to NEW_FOLDER`, and never with cp. A release that took "Swainsons Thrush" for a species of its own won't start once this one has saved a thread, so back up before upgrading from one.
 - ADMIN_EMAIL and ADMIN_PASSWORD add a head bander. Use an address that's yours, since its mail can reset the password. If no head bander can sign in, a new address adds another.
 - SMTP is the mail relay's HOST:PORT, and SMTP_LOGIN is user:password@HOST if it needs a login. MAIL_FROM is the sender's address, and SITE_URL is where a mail's links lead.
