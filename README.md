@@ -24,23 +24,28 @@ A species is the same species whatever its case, apostrophes, hyphens or spaces,
 Nobody is given a name that reads the same as another account's. Comparing people's names ignores case, the kind and number of spaces, invisible characters, and the kind of apostrophe or hyphen. These look-alikes get past: letters from other alphabets (a Cyrillic "С" in "Cy"), full-width letters, an accent ("Zoë" and "Zoe"), letters of a like shape ("Al" and "AI"), added or dropped punctuation or a dropped space ("Cy.", "ONeil" or "JoAnn"), a blank that isn't a space (the Braille one), and a name that's typed backward after a right-to-left mark. The People screen shows the address behind each name.
 
 ## What's proved
+A *ruling* is one tick in a reply: a candidate, a species at any age, or an age whatever the species. A reply *stands* until it's withdrawn.
+
 **What the server sends for a thread** (`one` in src/reading.stet), whatever has been saved:
 - The candidates shown as remaining are exactly those that no single standing reply excludes, whenever they were listed. Each of the rest is listed with exactly the standing replies that exclude it.
-- A reply excludes a candidate exactly when its rulings together cover every year of it, for that species. So a candidate never escapes a tick on itself, its species or its age, and one age never costs a candidate that has none. A reply from before there were rulings excludes just what it ticked. The one exception is a thread that an earlier release closed with its answer's species listed in two spellings, where no ruling excludes what it was closed on. That the upgrade picks those candidates rightly is only tested.
+- A reply excludes a candidate exactly when its rulings together cover that species in every year of life that the candidate's age allows. So a tick on a candidate, its species or its age always excludes it, and a tick on one age never excludes a species that's listed with no age.
+- Old data makes two exceptions. A reply from before there were rulings excludes just what it ticked. And if an earlier release closed a thread that lists its answer's species in two spellings, the answer is *spared*: no ruling excludes it. That the upgrade spares just those answers is only tested.
 - When nothing is left, the replies named are exactly those whose withdrawal alone would restore a candidate.
 - Each reply comes with its author's name, its rulings, its reason, the candidates that it now excludes, who withdrew it, and just what withdrawing it would restore.
-- If a reply stands, it says whether the history has a correction, or a candidate that the asker added, since the newest one that does.
-- Its stage, such as "Nothing left", "One left" or "One species left", is right. The actions offered on the thread and its replies are just those that NOTES.md allows this person, leaving aside its limits on how much they can add. In the list of threads, it's proved that a row is given the right stage and what remains. Which rows are listed is only tested.
+- A thread that has a standing reply says whether its asker has corrected the record or added a candidate since the newest one.
+- Its stage, such as "Nothing left", "One left" or "One species left", is right. Its row in the list of threads also has the right stage and what remains, but which rows are listed is only tested.
+- The actions offered on the thread and its replies are just those that NOTES.md allows this person, leaving aside its limits on how much they can add.
 
 **Every change that the server can save** (src/state.stet). These are also checked on each change:
 - An identified thread has exactly one candidate left, and that's its answer.
 - A thread that's closed as species only has a standing reply and two or more candidates left, all of the species that it names. Its ages are theirs, in the list's order, or none if one of them has none.
-- A thread has from 2 to 16 candidates, and no two have the same species and age. A reply names no candidate or species that isn't listed.
-- No thread gains an overlap. A new reply excludes at least one listed candidate.
-- No change puts a candidate under the exception above, and reopening a thread ends it.
+- A thread has from 2 to 16 candidates, and no two have the same spelling and age. A reply names no candidate or species that isn't listed.
+- No thread gains an overlap, which is two candidates of one species that share a year of life. An old thread may already have one, or even list the same species and age in two spellings.
+- A new reply excludes at least one listed candidate.
+- No change spares a candidate from the rulings, and none stays spared once its thread is reopened.
 - Only a reply's author or a head bander withdraws it, and in their own name. Setting someone else's aside takes a reason.
 - Only a bander or a head bander replies, and in their own name. No reply is rewritten or removed, and a withdrawn one stays withdrawn.
-- A trainee doesn't close a thread as identified or as species only unless each correction and added candidate of theirs is followed, in its history, by a reply that still stands. Every correction and added candidate is entered there.
+- Every correction and added candidate is entered in the thread's history. A trainee who has made one can't close the thread as identified or as species only unless a reply that was sent after it still stands.
 - Only a head bander sets someone else's name. Nobody comes to have a name that reads the same as another account's. Which names read the same is only tested.
 - Nobody posts a thread in another's name. Only whoever posted it corrects its record, takes a candidate off or adds a photo. Only they or a bander add a candidate or reopen it. Only they or a head bander close it, delete it or remove a photo.
 - A closed thread's record, candidates, replies, photos and outcome don't change until it's reopened, and it isn't deleted. A thread that has a reply loses no candidate, and isn't deleted.
@@ -50,15 +55,20 @@ Nobody is given a name that reads the same as another account's. Comparing peopl
 A release also checks the rows that it starts with against the first three of those, and for photos or history that have no thread.
 
 **How species are compared** (share/spelling.stet and src/field_notes.stet):
-- Before two names are compared, exactly their apostrophes, hyphens, spaces and invisible characters are left out. Names that differ only in those are one species. That the rest is then compared apart from case, and that any other difference makes another species, is only tested.
+- Before two saved names are compared, just their spaces, invisible characters, apostrophes (``' ‘ ’ ʼ ´ ` ′``) and hyphens (`- ‐ ‑ ‒ – — −`) are left out. Names that differ only in those are one species. Rarer marks, such as an ʻokina or a full-width apostrophe, aren't left out.
 - The field notes never have two entries for one species. That the checklist's name for an entry is of the same species is checked on every call.
 
 **That valid calls go through,** since those rules would all hold if every call were refused:
 - The permission check on a thread and its replies allows exactly what NOTES.md does (src/access.stet).
-- A reply, a withdrawal or a closing as identified or as species only is accepted exactly when the person may make it, it's valid, and what they saw is still current (src/replies.stet and src/closing.stet). None is accepted if the record differs from the one that they saw, and nor is such a closing if the thread has been reopened since. For closing as unresolved, reopening and deleting, that's only tested.
-- The reply that's saved has the rulings that were sent, and no others, and it gets an entry in the history. A withdrawal takes out only the chosen reply, saves the reason that was sent, restores just what the person was told, and never costs a candidate. The answer is the one candidate, or the species and ages, that the closer saw, and such a closing changes nothing else in the thread.
+- A reply, a withdrawal or a closing on an answer is accepted exactly when the person may make it, it's valid, and it's up to date (src/replies.stet and src/closing.stet). For closing as unresolved, reopening and deleting, that's only tested. Up to date means:
+  - For a reply, that the bird's record is the one that they saw. A candidate that was added while they wrote doesn't stop it.
+  - For a withdrawal, that the record, what remains and what it would restore are as they saw them.
+  - For a closing, that the record and what remains are as they saw them, and the thread hasn't been reopened since.
+- The reply that's saved has just the rulings that were sent, and gets an entry in the history.
+- A withdrawal takes out only the chosen reply, saves the reason that was sent, and restores just what the person was told. Whatever remained still does.
+- A thread's answer is the one candidate, or the species and ages, that its closer saw. Closing on it changes nothing else in the thread.
 
-**Where the proofs stop.** They cover calls that return, and not one that panics. They end at an export's result, so nothing about the page is proved. They take Stet's store and sign-in on trust, including who is calling and in what role.
+**Where the proofs stop.** They cover calls that return, and not one that panics. They end at an export's result, so nothing about the page is proved. They take Stet's store and sign-in on trust, including who is calling and in what role. The rules about species also rely on three things that are only tested: that what's typed, such as a four-letter code, is saved as the right name, that case is ignored, and that any other difference makes another species.
 
 ## What's only checked or tested
 - The limits on a thread's history and on a trainee's day (src/allowance.stet) are checked on each change, and tested. That they refuse no reply, withdrawal or closing is only tested.
