@@ -57,3 +57,68 @@ I saw each of these. They may be deliberate, but could hurt someone.
   from two places, drafts through a sign-out, sorting, and the old threads with two spellings. In
   scenes, I tried odd measurements, and a lost answer followed by a reload. A thread with 199 replies
   and 100 complete rewrites of its longest description took 12 s to draw.
+
+## 2027-01-09, a second review, at commit d2e0ad1
+Two more bugs, both small, and both in what the page keeps before it's sent. I found no loss of
+saved data, no panic, and no way round the spec's rules. The code is the same as in the review above,
+so its bugs are still open.
+
+### Bugs
+1. **On a local network without TLS, a second tab empties the form in the first, and the unsent bird
+   can then be lost.**
+   - Input: start the server with `STET_BEHIND_PROXY=none`, as README.md offers, and open it over
+     http by a local name other than localhost. In "Post a bird", enter a title, a wing, a
+     description and two species. Open "Post a bird" in a second tab, for another bird. There, press
+     Cancel, or type the other bird over what's shown and post it.
+   - Right answer: the first tab still has its bird. NOTES.md says that a post that hasn't been sent
+     is kept on that device, and the same steps on localhost do keep it.
+   - It did: the first tab's form went blank as soon as the second opened. The second showed the
+     bird under "You typed this earlier", with no word that it had been taken from the first. After
+     Cancel or Post it was in neither tab, even after a reload. Opening a thread in a second tab also
+     empties a half-written reply, though "Continue here" brings that back.
+2. **An unsent tick on a candidate is dropped when its apostrophe is mended, and the reply is saved
+   without it.**
+   - Input: Ann posts `Bells Vireo`, Warbling Vireo and Philadelphia Vireo. Bo ticks the first two,
+     and writes his reason. Ann takes `Bells Vireo` off and adds `Bell's Vireo`. Bo presses Rule out.
+   - Right answer: only Philadelphia Vireo is left. NOTES.md keeps an unsent reply, and ignores
+     apostrophes wherever species are compared. His tick does survive if she adds the same spelling
+     again, and with the species listed at HY, a tick on "Any age" survives the respelling.
+   - It did: his box was cleared and his preview changed, with no message. The first press saved a
+     reply against Warbling Vireo alone, so Bell's Vireo remains. A tick on `Bells Vireo (HY)` is
+     lost in the same way.
+
+### For the owner to decide
+I saw each of these. They may be deliberate, but could hurt someone.
+- **Half a name becomes a species.** In "Add a candidate", `swains` and Enter adds "swains" at once,
+  though those keys pick a suggestion in "Post a bird". There, `swains` and Tab does it. If the
+  thread has a reply, it can't be taken off.
+- **A reply isn't held when a candidate that it ticked is replaced.** Bo ticks Willow and Alder
+  Flycatcher. Ann replaces Willow with Willow at HY and at AHY. His reply is saved against Alder
+  alone, and he isn't told.
+- **Changing the photos doesn't make a thread unchecked.** After Bo's reply, Ann, a trainee, removes
+  the photo, adds another, and closes the thread as identified. His reply isn't marked.
+- **A head bander's reopening doesn't hold.** The trainee who posted the thread can close it on the
+  same answer straight away, with no new reply.
+- **Sending an invitation again can demote someone.** The form goes back to Trainee, so a bander who
+  is invited again by name and address alone becomes a trainee.
+- **An invitation outlives its sender.** A head bander invites another address as a head bander, and
+  is then disabled. That link still works, so whoever disables someone has to check the invitations.
+- **The search doesn't know the codes.** `LEFL` finds no thread that lists Least Flycatcher, though
+  that's how it was typed in.
+
+### What I tried
+- Accounts: invitations that were repeated, withdrawn, disabled or sent to an existing member, a
+  change of password, and starts with the address of a demoted, invited or new head bander. I sent
+  invitations through a mail relay that was down at first, with several forms of SITE_URL.
+- Storage: a log that was cut short, changed by one bit or missing, a missing folder of photos, and
+  two servers on one folder. Each damaged log was refused or reported. With 6,000 threads of 8
+  candidates and 4 replies, the list, the search and the field notes each took under 50 ms.
+- Photos: SVG, HEIC, an empty file, HTML that begins like a GIF, odd file names, and eight at once.
+- The page, in Chromium: all 91 names and codes in the picker, names such as `A & B #1` in the field
+  notes' links, corrections of a single sign, double clicks, dialogs whose thread changes under them,
+  two people on one device, a demotion and a disabling while writing, other languages' decimals, and
+  a phone's width.
+- A bad network: a post, a reply or a remark whose answer was lost was saved once. For a reply I
+  tried outages of up to 8 minutes in Chromium and 3 hours in scenes, with and without a correction.
+  A reply was saved twice only by pressing again after "Your earlier try was saved".
+- Not tried: backing up and restoring, since this machine lacks the tool that `stet deploy` needs.
