@@ -96,6 +96,41 @@ test "a species that's entered twice is listed once" with scenarios, test_tabs {
   })
 }
 
+test "a code that's entered for a species that's already chosen adds no other"
+    with scenarios, test_tabs {
+  (entries, listed) = each(
+    ("Nashville Warbler/MOWA/NAWA", "Nashville Warbler, Mourning Warbler"),
+    ("TEWA/OCWA/tewa", "Tennessee Warbler, Orange-crowned Warbler"),
+    ("swains/VEER/SWTH", "Swainson's Thrush, Veery"),
+  )
+  play(() => {
+    tab = joined("ann").open_tab("/")
+    describe_a_bird(tab)
+    for typed in entries.split('/') { add_species(tab, typed) }
+    tab.click("Post")
+    expect tab.texts(css(".remains strong")).join(", ") == listed
+  })
+}
+
+test "nor does Enter after a comma has ended the code" with scenarios, test_tabs {
+  play(() => {
+    tab = joined("ann").open_tab("/new")
+    add_species(tab, "TEWA, OCWA,")
+    expect tab.texts(css(".preview")) == ["2 candidates: Tennessee Warbler, Orange-crowned Warbler"]
+  })
+}
+
+test "other text takes the first suggestion at Enter, and is kept as typed at a comma or Tab"
+    with scenarios, test_tabs {
+  play(() => {
+    tab = joined("ann").open_tab("/new")
+    add_species(tab, "WREN")
+    tab.type("Species", "WREN")
+    if each(true, false) { tab.press(",") } else { tab.press("tab") }
+    expect tab.texts(css(".preview")) == ["2 candidates: Winter Wren, WREN"]
+  })
+}
+
 fn suggestions(tab: BrowserTab, typed: Str) -> List<Text> {
   tab.type("Species", typed)
   tab.texts(css("[role=option]"))
