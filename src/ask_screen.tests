@@ -7,6 +7,7 @@ import ./main { play }
 import ./samples { date_of }
 import ./station { Station, open_station, seen_by }
 import ../share/bird { Bird }
+import ../share/checklist
 
 fn describe_a_bird(tab: BrowserTab) {
   tab.click("Post a bird")
@@ -117,6 +118,25 @@ test "nor does Enter after a comma has ended the code" with scenarios, test_tabs
     tab = joined("ann").open_tab("/new")
     add_species(tab, "TEWA, OCWA,")
     expect tab.texts(css(".preview")) == ["2 candidates: Tennessee Warbler, Orange-crowned Warbler"]
+  })
+}
+
+test "every code and name on the checklist adds just its own species, however often it's entered"
+    with scenarios, test_tabs {
+  set_time_limit(5m)
+  part = each(checklist.search("").chunks(25).map(it => it.list()))
+  play(() => {
+    tab = joined("ann").open_tab("/new")
+    add_species(tab, "Dodo")
+    for (code, name) in part {
+      run_together = name.replace("'", "").replace("-", "").replace(" ", "")
+      for typed in [copy code, " {code.lower_ascii()} ", "{code}, ", copy name, run_together] {
+        add_species(tab, typed)
+        expect tab.texts(css(".preview")) == ["2 candidates: Dodo, {name}"]
+      }
+
+      tab.click("Remove: {name}")
+    }
   })
 }
 
