@@ -37,6 +37,7 @@
     spaces.
 19. Names that differ in anything more than case, invisible characters, apostrophes, hyphens and
     spaces are different species.
+20. Entering a code or a name from the checklist never adds any other species.
 
 ## Other rules
 Everyone who is signed in reads every thread. "The asker" is whoever posted it, in any role.
@@ -62,7 +63,9 @@ Everyone who is signed in reads every thread. "The asker" is whoever posted it, 
 - A new name that has nothing but ignored characters is refused, as a blank one is. Any that are
   already saved stay, and count as one species.
 - The forms suggest each name on the checklist that has what was typed in it, leaving apostrophes,
-  hyphens and spaces out of both.
+  hyphens and spaces out of both. For a whole code or name they suggest that species alone, and in
+  "Post a bird", entering it again changes nothing. There an empty field suggests nothing until it's
+  clicked, or Up or Down is pressed.
 - A thread that already lists two spellings of a species keeps both, and a ruling on either covers
   both. But if an earlier release closed it as identified or as species only, no ruling excludes the
   candidates that it was closed on until it's reopened.

@@ -21,6 +21,8 @@ To open joining again, set `anyone_may_join` to true in share/joining.stet, dele
 ## Names
 A species is the same species whatever its case, apostrophes, hyphens or spaces, so "Swainsons Thrush" is Swainson's Thrush. A wrong or missing letter makes another.
 
+In "Post a bird", a whole code or name from the checklist means that species and no other. For any other text, Enter takes the first suggestion, so WREN gives Winter Wren. To keep what you typed, end it with a comma or press Tab.
+
 Nobody is given a name that reads the same as another account's. Comparing people's names ignores case, the kind and number of spaces, invisible characters, and the kind of apostrophe or hyphen. These look-alikes get past: letters from other alphabets (a Cyrillic "С" in "Cy"), full-width letters, an accent ("Zoë" and "Zoe"), letters of a like shape ("Al" and "AI"), added or dropped punctuation or a dropped space ("Cy.", "ONeil" or "JoAnn"), a blank that isn't a space (the Braille one), and a name that's typed backward after a right-to-left mark. The People screen shows the address behind each name.
 
 ## What's proved
@@ -82,7 +84,7 @@ A release also checks the rows that it starts with against the first three of th
 - That visitors see nothing. src/access.tests tries every route but those for joining, signing in, following changes and loading the page. Everyone who is signed in may read all the app's own tables, so none of them is private.
 - That only head banders see email addresses. Two tests compare what others are sent when only an address differs. package.stet also stops the forum's files from reading the accounts, by `database.members()` or `tx.members`.
 - That a post or an addition can't list a candidate again in another case, or with its age typed into its name. Look-alike letters from other alphabets aren't caught.
-- That a new name is saved as the checklist spells it, that one with nothing but apostrophes, hyphens or spaces is refused, and what the forms suggest.
+- That a new name is saved as the checklist spells it, that one with nothing but apostrophes, hyphens or spaces is refused, and what the forms suggest. That a code or a name from the checklist adds no other species is tried in "Post a bird" with every one of them.
 - That the page is told who may remove a remark. The rest of the timeline. The search, "Waiting for you", the rest of the field notes, and the mark on a reply that was written before a correction.
 - Size: test/largest.py gives the built server its largest thread, with 1,000 entries, its largest photo, 2,000 other threads, one photo more than a person may keep, and queries of nearly 2 MB. test/most_rulings.py gives it 200 replies of 30 rulings each. slow/photo_quota.py tries the limit of 1 GB.
 

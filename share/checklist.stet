@@ -31,15 +31,15 @@ pub fn respelled(name: Str) -> Text {
   spelling_of(name) else Text(name)
 }
 
-// Returns the codes and names that have `typed` in them, with a matching code first.
+// Returns the codes and names that have `typed` in them. A whole code or name gives its species
+// alone, since Enter can take a suggestion, and NAWA is also in "LouisiaNA WAterthrush".
 pub fn search(typed: Str) -> List<(Text, Text)> {
+  if name_for(typed) is some(meant) { return species.filter(((_, name)) => name == meant) }
   (wanted, letters) = (spelling.plain(typed), spelling.bare(typed))
-  species
-    .filter(((code, name)) => {
-      text_search.contains("{code} {name}", wanted)
-        or text_search.contains(spelling.bare(name), letters)
-    })
-    .sorted_by(((code, _)) => if text_search.equals_no_case(code, wanted) { 0 } else { 1 })
+  species.filter(((code, name)) => {
+    text_search.contains("{code} {name}", wanted)
+      or text_search.contains(spelling.bare(name), letters)
+  })
 }
 
 const species: List<(Text, Text)> = [

@@ -151,6 +151,16 @@ test "other text takes the first suggestion at Enter, and is kept as typed at a 
   })
 }
 
+test "a click or an arrow in the empty field lists the rest of the checklist"
+    with scenarios, test_tabs {
+  play(() => {
+    tab = joined("ann").open_tab("/new")
+    if each(true, false) { add_species(tab, "VEER") } else { tab.type("Species", "VEER,") }
+    if each(true, false) { tab.click("Species") } else { tab.press(each("down", "up")) }
+    expect tab.count(css("[role=option]")) == 90
+  })
+}
+
 fn suggestions(tab: BrowserTab, typed: Str) -> List<Text> {
   tab.type("Species", typed)
   tab.texts(css("[role=option]"))

@@ -86,7 +86,11 @@ fn combine(species: [Text], ages: [Age]) -> List<Candidate> {
 
 view SpeciesPicker(chosen: List<Text>, on.change: List<Text>) {
   var typed = ""
-  live options = checklist.search(@typed).map(((_, name)) => Option { value: name, label: name })
+
+  // A comma empties the field and leaves its list open, where Enter would take the first species of
+  // all. So an empty field lists the checklist only after a click or an arrow has asked for it.
+  var is_browsing = false
+  live found = if @typed.is_blank() and not @is_browsing { [] } else { checklist.search(@typed) }
 
   <div class="stack tight">
     <label for="species">"Species"</label>
@@ -95,8 +99,10 @@ view SpeciesPicker(chosen: List<Text>, on.change: List<Text>) {
       placeholder="A name or a code, such as LEFL"
       allows_custom={true}
       chosen={chosen.map(name => Option { value: name, label: name })}
-      options={@options}
-      on.search={@typed = value}
+      options={@found.map(((_, name)) => Option { value: name, label: name })}
+      on.search={(@typed, @is_browsing) = (value, false)}
+      on.click={@is_browsing = true}
+      on.keydown={if event.key is "ArrowDown" | "ArrowUp" { @is_browsing = true }}
       on.change={on.change(spelled_out(value))}
     />
   </div>
