@@ -2,17 +2,25 @@ import calls { Edit }
 import test_tabs { BrowserTab, css }
 import server/scenarios
 import ../share/bird { Bird }
-import ../share/candidate { Candidate }
+import ../share/candidate { Age, Candidate }
 import ./amending
 import ./asking
+import ./closing
 import ./main { play }
-import ./samples { any_willow, empid, least, least_hy, two_by_two, willow, willow_ahy }
-import ./station { Station, exclude, open_station, rule, seen_by }
+import ./remarks
+import ./samples {
+  any_willow, dusky, empid, least, least_hy, two_by_two, willow, willow_ahy, willow_hy,
+}
+import ./station { Station, exclude, open_station, outlook, rule, seen_by }
+
+fn give_a_reason(tab: BrowserTab) {
+  tab.type("Going by", "Wing length")
+  tab.type("Your reason", "Too short by 4 mm.")
+}
 
 fn write_reply(tab: BrowserTab) {
   tab.click("Alder Flycatcher")
-  tab.type("Going by", "Wing length")
-  tab.type("Your reason", "Too short by 4 mm.")
+  give_a_reason(tab)
 }
 
 test "a bander sees what a reply would leave, and it's saved once" with scenarios, test_tabs {
@@ -39,8 +47,7 @@ test "a bander sees what a reply would leave, and it's saved once" with scenario
 }
 
 fn send_reply(tab: BrowserTab) {
-  tab.type("Going by", "Wing length")
-  tab.type("Your reason", "Too short by 4 mm.")
+  give_a_reason(tab)
   tab.click("Rule out")
 }
 
@@ -183,5 +190,110 @@ test "a trainee can only make a remark, and remove it" with scenarios, test_tabs
     tab.click("Remove tom's remark")
     tab.click("Remove it")
     expect tab.texts(css(".what")) == ["tom made a remark that has been removed"]
+  })
+}
+
+// ## The list changes while a reply is being written
+
+fn expect_held_for_the_list(tab: BrowserTab) {
+  count = tab.count(css(".reply"))
+  tab.click("Rule out")
+  expect tab.count(css(".reply")) == count
+  expect tab.has_text(css(".composer"), "The candidates changed")
+}
+
+test "a reply is held if a candidate is respelled, and the tick stays on it"
+    with scenarios, test_tabs {
+  (age, reloads) = (each(none, some(Age.hy)), each(false, true))
+  play(() => {
+    Station { ann, bo, .. } = open_station()
+    (typo, mended) =
+      (Candidate { species: "Bells Vireo", age }, Candidate { species: "Bell's Vireo", age })
+    (warbling, last) =
+      (Candidate { species: "Warbling Vireo" }, Candidate { species: "Philadelphia Vireo" })
+    id = ann.send(Server.asking.ask(empid(), [typo, warbling, last]))
+    tab = bo.open_tab("/threads/{id}")
+    tab.click(typo.label())
+    tab.click("Warbling Vireo")
+    give_a_reason(tab)
+    ann.send(Server.amending.remove_candidate(id, typo))
+    scenarios.wait(5s)
+    ann.send(Server.amending.add_candidate(id, mended))
+    if reloads { tab.reload() } else { scenarios.wait(5s) }
+
+    expect_held_for_the_list(tab)
+    expect tab.is_checked(mended.label()) and tab.is_checked("Warbling Vireo")
+    expect tab.value("Your reason") == "Too short by 4 mm."
+    tab.click("Rule out")
+    expect seen_by(ann, id).remaining == [last]
+  })
+}
+
+test "one hold covers several changes and a correction, and a tick that isn't offered is dropped"
+    with scenarios, test_tabs {
+  play(() => {
+    Station { ann, bo, id, .. } = open_station()
+    tab = bo.open_tab("/threads/{id}")
+    tab.click("Willow Flycatcher")
+    write_reply(tab)
+    ann.send(Server.amending.remove_candidate(id, willow))
+    ann.send(Server.amending.add_candidate(id, willow_hy))
+    ann.send(Server.amending.add_candidate(id, willow_ahy))
+    _ = ann.send(Server.amending.correct(id, Edit.of(empid(), Bird { ..empid(), wing: 72.5 })))
+    tab.reload()
+
+    expect_held_for_the_list(tab)
+    expect tab.has_text(css(".composer"), "the record was corrected")
+    expect tab.count(css(".choices :checked")) == 1 and tab.is_checked("Alder Flycatcher")
+    tab.click("Willow Flycatcher at any age")
+    tab.click("Rule out")
+    expect seen_by(ann, id).remaining == [least]
+  })
+}
+
+test "a reply doesn't count as checking a candidate that its author hasn't been told of"
+    with scenarios, test_tabs {
+  is_on_its_way = each(false, true)
+  play(() => {
+    Station { ann, bo, cy, .. } = open_station()
+    (veery, hermit) = (Candidate { species: "Veery" }, Candidate { species: "Hermit Thrush" })
+    dodo = Candidate { species: "Dodo" }
+    id = ann.send(Server.asking.ask(empid(), [veery, hermit]))
+    exclude(bo, id, [veery])
+    tab = cy.open_tab("/threads/{id}")
+    tab.click("Hermit Thrush")
+    give_a_reason(tab)
+    if is_on_its_way {
+      tab.set_network(:late_request(5s))
+      tab.click("Rule out")
+    }
+
+    ann.send(Server.amending.add_candidate(id, dodo))
+    tab.set_network(:ok)
+    scenarios.wait(8s)
+    if not is_on_its_way { tab.click("Rule out") }
+    expect seen_by(ann, id).remaining == [hermit, dodo]
+    expect tab.has_text(css(".composer"), "The candidates changed")
+
+    tab.click("Rule out")
+    ann.send(Server.closing.identify(outlook(ann, id)))
+    expect seen_by(ann, id).status == :identified(dodo)
+  })
+}
+
+test "its author's own candidate doesn't hold it, and nor does another's reply or remark"
+    with scenarios, test_tabs {
+  play(() => {
+    Station { ann, bo, cy, id, .. } = open_station()
+    tab = bo.open_tab("/threads/{id}")
+    write_reply(tab)
+    exclude(cy, id, [willow])
+    ann.send(Server.remarks.add(id, "It didn't call."))
+    scenarios.wait(5s)
+    tab.click("Add a candidate")
+    tab.type("Species", "Dusky Flycatcher")
+    tab.press_in("Species", "enter")
+    tab.click("Rule out")
+    expect seen_by(ann, id).remaining == [least, dusky]
   })
 }
