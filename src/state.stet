@@ -153,7 +153,7 @@ pub State is saved_state.Stored {
     proved require kept_checks
 
     kept_amendments = tx.keeps_rule(
-      "a correction or an added candidate is entered in the history before any closing",
+      "a correction or a change of candidates is entered in the history before any closing",
       threads.all_changes(before.threads, (id, was, now) => {
         thread_rules.amendment_is_entered(was, now, events.get((id, before.events.count_under(id))))
       }),

@@ -59,6 +59,10 @@ fn may_amend(user_id: Str, was: Thread, entry: Happening, change: fn(edit Thread
   is_allowed(user_id, state_with(was), with_history(now, [(user_id, entry)]))
 }
 
+fn may_take_off(user_id: Str, was: Thread, leaving: Int = 2) -> Bool {
+  may_amend(user_id, was, :took_off(alder), post => post.candidates.truncate(leaving))
+}
+
 // Ann has asked, and Bo has ruled out Willow.
 fn answered() -> Thread { thread_with([reply_by("bo", [willow])]) }
 
@@ -169,7 +173,8 @@ test "a trainee gives no answer to a thread that they've amended since its last 
   expect not may_identify("ann", backed_up, entries)
 }
 
-test "a correction or an added candidate is entered in the history before any closing" {
+test "a correction or a change of candidates is entered in the history before any closing" {
+  expect not may_edit("ann", thread_with([]), post => post.candidates.truncate(2))
   expect not may_edit("ann", answered(), post => { post.bird.wing = 70.0 })
   expect not may_edit("ann", answered(), post => post.candidates.push(dusky))
   expect not may_amend("ann", answered(), :added_photo, post => { post.bird.wing = 70.0 })
@@ -282,7 +287,7 @@ test "a thread has from 2 to 16 candidates, and none is listed twice" {
   many = List.filled_by(17, i => Candidate { species: "Warbler {i}" })
   expect may_post(many[..each(2, 16)]) and may_post([least_hy, least_ahy])
   expect not may_post(many[..each(0, 1, 17)]) and not may_post([least, willow, least])
-  expect not may_edit("ann", thread_with([]), post => post.candidates.truncate(1))
+  expect not may_take_off("ann", thread_with([]), leaving: 1)
   expect not may_edit("bo", answered(), post => post.candidates.push(alder))
 }
 
@@ -356,13 +361,13 @@ test "only whoever posted a thread can correct its record" {
 }
 
 test "no candidate is taken off a thread that has a reply" {
-  expect may_edit("ann", thread_with([]), post => post.candidates.truncate(2))
-  expect not may_edit(each("ann", "hana"), answered(), post => post.candidates.truncate(2))
+  expect may_take_off("ann", thread_with([]))
+  expect not may_take_off(each("ann", "hana"), answered())
 }
 
 test "only the asker takes a candidate off" {
   who = each("tom", "bo", "hana")
-  expect not may_edit(who, thread_with([]), post => post.candidates.truncate(2))
+  expect not may_take_off(who, thread_with([]))
   expect not may_amend(who, thread_with([]), :added(dusky), post => { post.candidates[0] = dusky })
 }
 

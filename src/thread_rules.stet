@@ -89,15 +89,17 @@ pub fn is_checked(post: Thread, entries: [Event]) -> Bool {
   }
 }
 
-// `is_checked` reads the history from before a closing, so that has to have every amendment.
-// `entry` is the first that this change adds to it.
+// `is_checked` reads the history from before a closing, and a reply is held by what's new in it, so
+// that has to have every amendment. `entry` is the first that this change adds to it.
 pub fn amendment_is_entered(was: Thread?, now: Thread?, entry: Event?) -> Bool {
   (some(earlier), some(saved)) = (was, now) else return true
   is_corrected = saved.bird != earlier.bird
   is_any_added = saved.candidates.any(one => not earlier.candidates.has(one))
+  is_any_taken_off = earlier.candidates.any(one => not saved.candidates.has(one))
   is_closing = earlier.status is :open and saved.status is not :open
   (not is_corrected or (entry?.what is some(:corrected(_, _)) and not is_closing))
     and (not is_any_added or (entry?.what is some(:added(_)) and not is_closing))
+    and (not is_any_taken_off or entry?.what is some(:took_off(_) | :added(_)))
 }
 
 pub fn is_reopened_by_right(actor: Actor, was: Thread?, now: Thread?) -> Bool {

@@ -3,11 +3,13 @@ import calls { Edit }
 import test_tabs { BrowserTab, css }
 import server/scenarios
 import ../share/bird { Bird }
+import ../share/candidate { Candidate }
 import ./amending
 import ./asking
 import ./closing
 import ./main { play }
-import ./samples { empid, least_ahy, least_hy, willow }
+import ./remarks
+import ./samples { alder, empid, least_ahy, least_hy, willow }
 import ./station { Station, contents, exclude, open_station, outlook, seen_by }
 
 fn fill_in_a_bird(tab: BrowserTab) {
@@ -273,6 +275,106 @@ test "nor is one that was erased and begun again" with scenarios, test_tabs {
     expect times_held(at, tab) == 0
   })
 }
+
+// ## Anything that happens while a reply is being written
+
+type Move =
+  | asker_adds
+  | asker_takes_off
+  | asker_adds_and_takes_off
+  | bander_adds
+  | author_adds
+  | correction
+  | others_reply
+  | remark
+
+type Moves = List<Move> where it.size <= 3
+
+// What the reply's page has of the moves when it's sent.
+type Sight = all_live | all_by_reload | only_the_first | none_until_sent
+
+// The thread lists these too, so that each move has one to take off.
+fn spare(turn: Int) -> Candidate { Candidate { species: "Moa {turn}" } }
+
+// Returns whether someone other than Bo has changed the list. Once there's a reply, Ann can't take
+// anything off.
+fn make(at: Station, move: Move, turn: Int) -> Bool {
+  added = Candidate { species: "Dodo {turn}" }
+  may_take_off = seen_by(at.ann, at.id).replies.is_empty()
+  match move {
+    :asker_adds => at.ann.send(Server.amending.add_candidate(at.id, added))
+    :asker_takes_off | :asker_adds_and_takes_off if not may_take_off => return false
+    :asker_takes_off => at.ann.send(Server.amending.remove_candidate(at.id, spare(turn)))
+    :asker_adds_and_takes_off => {
+      at.ann.send(Server.amending.add_candidate(at.id, added))
+      at.ann.send(Server.amending.remove_candidate(at.id, added))
+    }
+    :bander_adds => at.cy.send(Server.amending.add_candidate(at.id, added))
+    :author_adds => at.bo.send(Server.amending.add_candidate(at.id, added))
+    :correction => correct_the_wing(at)
+    :others_reply => exclude(at.cy, at.id, [willow])
+    :remark => at.ann.send(Server.remarks.add(at.id, "Odd."))
+  }
+
+  move is :asker_adds | :asker_takes_off | :asker_adds_and_takes_off | :bander_adds
+}
+
+fn expect_held_as_needed(moves: [Move], sight: Sight) {
+  var at = open_station()
+  at.id = at.ann.send(Server.asking.ask(empid(), [alder, willow, spare(0), spare(1), spare(2)]))
+  tab = at.bo.open_tab("/threads/{at.id}")
+  at.ann.send(Server.amending.add_candidate(at.id, least_hy))  // This is drawn before he begins.
+  scenarios.wait(5s)
+  begin_a_reply(tab, "tick")
+  finish_the_reply(tab, "tick")
+  if sight is :none_until_sent {
+    tab.set_network(:late_request(5s))
+    tab.click("Rule out")
+  }
+
+  var is_relisted = false
+  for turn, move in moves {
+    if make(at, move, turn) { is_relisted = true }
+    if sight is :only_the_first and turn == 0 {
+      scenarios.wait(5s)
+      tab.set_network(:hold_streams)
+    }
+  }
+
+  if sight is :all_by_reload { tab.reload() }
+  if sight is not :none_until_sent {
+    scenarios.wait(2s)
+    tab.click("Rule out")
+  }
+
+  if sight is :none_until_sent { tab.set_network(:ok) }
+  scenarios.wait(8s)
+  is_held = is_relisted or moves.has(:correction)
+  expect seen_by(at.bo, at.id).replies.any(it => it.is_mine) == not is_held
+  expect tab.has_text(css(".composer"), "The candidates changed") == is_relisted
+  expect tab.has_text(css(".composer"), "corrected") == moves.has(:correction)
+  expect tab.count(css(".candidates li")) == seen_by(at.bo, at.id).candidates.size
+  if is_held { expect times_held(at, tab) == 0 }
+  expect seen_by(at.bo, at.id).replies.filter(it => it.is_mine).map(it => it.excludes) == [[alder]]
+}
+
+test "a reply is held once, and told why, just if another changes its list or the record is corrected"
+    with scenarios, test_tabs {
+  set_time_limit(5m)
+  moves = each(
+    Move.all.map(it => List.filled(1, it))
+      + [[:correction, :bander_adds], [:asker_takes_off, :correction], [:asker_adds, :bander_adds]]
+  )
+  sight = each(Sight.all)
+  play(() => expect_held_as_needed(moves, sight))
+}
+
+test "that goes for any run of changes" (moves: Moves, sight: Sight) with scenarios, test_tabs {
+  set_time_limit(5m)
+  play(() => expect_held_as_needed(moves, sight))
+}
+
+// ## Earlier releases' drafts
 
 // As the release at commit a5c88d1 stored it, with THREAD for the thread's id.
 const earlier_draft: [u8] = embed "earlier_draft.json"
