@@ -38,6 +38,7 @@
 19. Names that differ in anything more than case, invisible characters, apostrophes, hyphens and
     spaces are different species.
 20. Entering a code or a name from the checklist never adds any other species.
+21. No reply is saved on the first press if someone else changed the candidates after it was begun.
 
 ## Other rules
 Everyone who is signed in reads every thread. "The asker" is whoever posted it, in any role.
@@ -134,9 +135,15 @@ Everyone who is signed in reads every thread. "The asker" is whoever posted it, 
   standing replies. Both count as identified there, and the second has its remaining ages as the
   bird's age. A reply is quoted under each species of which it excludes a listed candidate.
 - A post, a reply or a remark that hasn't been sent is kept on that device for that account, even
-  through a sign-out. A reply that was begun before a correction is held once, even after a reload,
-  and keeps what was entered. One that an earlier release kept is held if the record was ever
-  corrected.
+  through a sign-out.
+- A reply is held once if, since it was begun, the record has been corrected or someone else has
+  added a candidate or taken one off, even if they then undid that. This goes after a reload too,
+  and for a change that lands while the reply is on its way. The message says if the candidates
+  changed, and one hold covers all the changes and corrections so far. Its author's own changes to
+  the list don't hold it, and nor do other people's replies or remarks. One that an early release
+  kept, with no note of when it was begun, counts as begun when the thread was posted.
+- A held reply keeps what was entered, apart from ticks that are no longer offered. A tick stays on
+  a candidate that comes back in another spelling at the same age.
 - People can change their own names, and the new one shows on their old replies too.
 - Wherever a name is given, it's refused as taken if it reads the same as another account's. That
   ignores case, invisible characters, the kind and number of spaces, and the kind of apostrophe or

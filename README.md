@@ -47,7 +47,7 @@ A *ruling* is one tick in a reply: a candidate, a species at any age, or an age 
 - No change spares a candidate from the rulings, and none stays spared once its thread is reopened.
 - Only a reply's author or a head bander withdraws it, and in their own name. Setting someone else's aside takes a reason.
 - Only a bander or a head bander replies, and in their own name. No reply is rewritten or removed, and a withdrawn one stays withdrawn.
-- Every correction and added candidate is entered in the thread's history. A trainee who has made one can't close the thread as identified or as species only unless a reply that was sent after it still stands.
+- Every correction and every change to a thread's candidates is entered in its history. A trainee who has corrected the record or added a candidate can't close the thread as identified or as species only unless a reply that was sent after it still stands.
 - Only a head bander sets someone else's name. Nobody comes to have a name that reads the same as another account's. Which names read the same is only tested.
 - Nobody posts a thread in another's name. Only whoever posted it corrects its record, takes a candidate off or adds a photo. Only they or a bander add a candidate or reopen it. Only they or a head bander close it, delete it or remove a photo.
 - A closed thread's record, candidates, replies, photos and outcome don't change until it's reopened, and it isn't deleted. A thread that has a reply loses no candidate, and isn't deleted.
@@ -63,7 +63,7 @@ A release also checks the rows that it starts with against the first three of th
 **That valid calls go through,** since those rules would all hold if every call were refused:
 - The permission check on a thread and its replies allows exactly what NOTES.md does (src/access.stet).
 - A reply, a withdrawal or a closing on an answer is accepted exactly when the person may make it, it's valid, and it's up to date (src/replies.stet and src/closing.stet). For closing as unresolved, reopening and deleting, that's only tested. Up to date means:
-  - For a reply, that the bird's record is the one that they saw. A candidate that was added while they wrote doesn't stop it.
+  - For a reply, that the bird's record is the one that they saw, and that the history has no candidate that someone else added or took off since the reply was begun. The page says when that was, which is only tested.
   - For a withdrawal, that the record, what remains and what it would restore are as they saw them.
   - For a closing, that the record and what remains are as they saw them, and the thread hasn't been reopened since.
 - The reply that's saved has just the rulings that were sent, and gets an entry in the history.
@@ -77,7 +77,7 @@ A release also checks the rows that it starts with against the first three of th
 - That the other calls work, and save what was sent. src/model.tests compares the server with a plain model over random steps on several threads, with changes of role and restarts. Other tests cover stale screens, lost replies, and people who act at the same moment.
 - That each rule about saved data refuses a bad change (src/state.tests).
 - That a refusal for an overlap names both candidates.
-- That the screens show what the server sends, send the rulings that were ticked, preview them, keep an unsent post, reply or remark, and hold a reply once if the record was corrected since it was begun.
+- That the screens show what the server sends, send the rulings that were ticked, preview them, and keep an unsent post, reply or remark. That a reply is held just once if the record was corrected or someone else changed the candidates since it was begun, that it says which, and that a tick stays on a respelled candidate.
 - That a free name is accepted, and that a head bander who is added at a start gets the first free one.
 - That a stranger gets no account. Joining by a mailed code is only tested once it's opened again.
 - That earlier releases' data and drafts still work, and that a thread which already has an overlap stays usable (test/earlier_data.py, test/before_rulings.py, test/before_spellings.py and src/typing.tests).

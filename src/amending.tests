@@ -35,6 +35,7 @@ test "a reply that was written from the old record is refused" with scenarios {
     stale = Server.replies.rule_out(
       id,
       Seen.of(empid()),
+      0,
       [:candidate(willow)],
       :wing_length,
       "Too short.",

@@ -98,7 +98,7 @@ test "of a closing, a reply and a withdrawal at the same moment, the closing is 
     racing = [
       ann.new_call(Server.closing.identify(Seen.of(shown.outlook))),
       cy.new_call(
-        Server.replies.rule_out(id, Seen.of(shown.bird), [:candidate(least)], :tail, "Too long.")
+        Server.replies.rule_out(id, Seen.of(shown.bird), 1, [:candidate(least)], :tail, "Too long.")
       ),
       bo.new_call(
         Server.replies.withdraw(Seen.of(shown.replies[0].effect), Seen.of(shown.bird), "")

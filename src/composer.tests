@@ -229,6 +229,23 @@ test "a reply is held if a candidate is respelled, and the tick stays on it"
   })
 }
 
+test "such a tick can be cleared under the new spelling" with scenarios, test_tabs {
+  play(() => {
+    Station { ann, bo, id, .. } = open_station()
+    ann.send(Server.amending.add_candidate(id, Candidate { species: "Bells Vireo" }))
+    tab = bo.open_tab("/threads/{id}")
+    tab.click("Bells Vireo")
+    write_reply(tab)
+    ann.send(Server.amending.remove_candidate(id, Candidate { species: "Bells Vireo" }))
+    ann.send(Server.amending.add_candidate(id, Candidate { species: "Bell's Vireo" }))
+    scenarios.wait(5s)
+    expect_held_for_the_list(tab)
+    tab.click("Bell's Vireo")
+    tab.click("Rule out")
+    expect tab.texts(css(".excluded")) == ["Alder Flycatcher"]
+  })
+}
+
 test "one hold covers several changes and a correction, and a tick that isn't offered is dropped"
     with scenarios, test_tabs {
   play(() => {

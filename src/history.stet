@@ -34,6 +34,15 @@ pub fn last_active(db: State, id: Str) -> Moment? {
   db.events.get((id, db.events.count_under(id) - 1))?.at
 }
 
+// Whether anyone but this user has added a candidate or taken one off, from entry `since` on.
+pub fn has_another_changed_list(db: State, id: Str, user_id: Str, since: Size) -> Bool {
+  any number in since..db.events.count_under(id) {
+    db.events.get((id, number)) is some(event)
+      and event.actor_id != user_id
+      and event.what is :added(_) | :took_off(_)
+  }
+}
+
 // How many of the thread's replies were written before its record was last corrected.
 pub fn replies_before_correction(events: [Event]) -> Int {
   last = events.find_last_where(event => event.what is :corrected(_, _)) else return 0

@@ -354,8 +354,9 @@ fn send(by: TestClient, topic: Topic, deed: Deed) {
   (id, seen) = (topic.id, Seen.of(topic.outlook()))
   match deed {
     :reply(a, b) => {
+      (record, begun_at) = (Seen.of(topic.bird), topic.history.size)
       by.send(
-        Server.replies.rule_out(id, Seen.of(topic.bird), [a.ruling(), b.ruling()], :bill, "Wide.")
+        Server.replies.rule_out(id, record, begun_at, [a.ruling(), b.ruling()], :bill, "Wide.")
       )
     }
     :withdraw(i) =>

@@ -51,7 +51,7 @@ test "a first reply isn't lost to a deletion, or left excluding what's been take
 
     ended = statuses([
       at.bo.new_call(
-        Server.replies.rule_out(at.id, Seen.of(empid()), [:candidate(alder)], :tail, "Too long.")
+        Server.replies.rule_out(at.id, Seen.of(empid()), 0, [:candidate(alder)], :tail, "Too long.")
       ),
       at.ann.new_call(undoing),
     ])
@@ -64,6 +64,22 @@ test "a first reply isn't lost to a deletion, or left excluding what's been take
     } else {
       expect ended == [400, 200] and seen_by(at.tom, at.id).replies.is_empty()
     }
+  })
+}
+
+test "a reply that races an added candidate is saved before it, or is held" with scenarios {
+  set_time_limit(2m)
+  race(at => {
+    ended = statuses([
+      at.bo.new_call(
+        Server.replies.rule_out(at.id, Seen.of(empid()), 0, [:candidate(alder)], :tail, "Too long.")
+      ),
+      at.ann.new_call(Server.amending.add_candidate(at.id, dusky)),
+    ])
+
+    history = seen_by(at.tom, at.id).events.map(it => it.what)
+    expect (ended == [200, 200] and history == [:replied(0), :added(dusky)])
+      or (ended == [400, 200] and history == [:added(dusky)])
   })
 }
 

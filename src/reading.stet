@@ -43,7 +43,14 @@ pub data ShownReply {
 // `excluded_by` has the positions of the standing replies that exclude it.
 pub data RuledOut { candidate: Candidate, excluded_by: List<Int> }
 
-pub data ShownEvent { key number: Int, actor: Text, at: Moment, what: Happening, may_remove: Bool }
+pub data ShownEvent {
+  key number: Int,
+  actor: Text,
+  at: Moment,
+  what: Happening,
+  is_mine: Bool,
+  may_remove: Bool,
+}
 
 pub data ShownThread {
   id: Text,
@@ -229,6 +236,7 @@ fn shown_events(db: State, user: User, events: [Event]) -> List<ShownEvent> {
       actor: name_of(db, event.actor_id),
       at: event.at,
       what: event.what,
+      is_mine: event.actor_id == user.id,
       may_remove: access.may_remove_remark(user, event),
     })
   }

@@ -18,13 +18,15 @@ const max_replies = 200
 
 const just_corrected = "The bird's record was just corrected. Check it, and send again."
 
-// `seen` is the record that the bander reasoned from.
+// `seen` is the record that the bander reasoned from, and `begun_at` is how long the history was
+// when they began. Comparing lists would miss a change that was undone, and count their own.
 export mutation rule_out(
   user: User,
   edit db: State,
   edit tx: Tx,
   id: Text,
   seen: Seen<Bird>,
+  begun_at: Size,
   rulings: List<Ruling>,
   evidence: Evidence,
   reason: Reason,
@@ -33,6 +35,11 @@ export mutation rule_out(
     == ((old db).threads.row(id) is some(was)
       and access.may(user, was, :rule_out)
       and seen.value == was.bird
+      and (every number in begun_at..(old db).events.count_under(id) {
+        if (old db).events.row((id, number)) is some(entry) {
+          entry.actor_id == user.id or entry.what is not (:added(_) | :took_off(_))
+        }
+      })
       and rulings.all(it => thread_rules.is_listed(it, was.candidates))
       and was.candidates.any(one => covers(rulings, one))
       and was.replies.size < 200)
@@ -58,6 +65,11 @@ export mutation rule_out(
 
   var post = access.thread_for(db, user, id, :rule_out)
   seen.check_unchanged(post.bird, just_corrected)
+  if history.has_another_changed_list(db, id, user.id, since: begun_at) {
+    fail calls.invalid("The candidates changed. Check them, and send again.")
+      .with_code("changed_elsewhere")
+  }
+
   made = checked_rulings(rulings, post.candidates)
   if post.replies.size >= max_replies {
     fail calls.invalid("This thread already has {max_replies} replies, which is all that it takes.")

@@ -48,7 +48,7 @@ test "a thread takes 200 replies" with scenarios {
     Station { bo, id, .. } = open_station()
     seen = Seen.of(seen_by(bo, id).bird)
     for _ in 0..200 {
-      bo.send(Server.replies.rule_out(id, seen, [:candidate(willow)], :bill, "Too narrow."))
+      bo.send(Server.replies.rule_out(id, seen, 0, [:candidate(willow)], :bill, "Too narrow."))
     }
 
     expect exclude(bo, id, [alder]) fails e and e.message.contains("already has 200 replies")

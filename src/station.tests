@@ -45,13 +45,15 @@ pub fn exclude(
   evidence: Evidence = :bill,
   reason: Literal = "Too narrow.",
 ) {
-  seen = Seen.of(seen_by(who, id).bird)
-  who.send(Server.replies.rule_out(id, seen, ticks(candidates), evidence, Text(reason)))
+  shown = seen_by(who, id)
+  (seen, begun_at) = (Seen.of(shown.bird), shown.events.size)
+  who.send(Server.replies.rule_out(id, seen, begun_at, ticks(candidates), evidence, Text(reason)))
 }
 
 pub fn rule(who: TestClient, id: Str, rulings: List<Ruling>) {
-  seen = Seen.of(seen_by(who, id).bird)
-  who.send(Server.replies.rule_out(id, seen, rulings, :bill, "Too narrow."))
+  shown = seen_by(who, id)
+  (seen, begun_at) = (Seen.of(shown.bird), shown.events.size)
+  who.send(Server.replies.rule_out(id, seen, begun_at, rulings, :bill, "Too narrow."))
 }
 
 pub fn take_back(who: TestClient, id: Str, position: Int, note: Literal = "It was a young bird.") {

@@ -332,23 +332,26 @@ fn expect_held_as_needed(moves: [Move], sight: Sight) {
     tab.click("Rule out")
   }
 
+  // The page is already waiting for the next change, so this holds back only those after it.
+  if sight is :only_the_first {
+    tab.set_network(:late_reply(1m), only: "/_calls/live", optional: true)
+  }
+
   var is_relisted = false
   for turn, move in moves {
     if make(at, move, turn) { is_relisted = true }
-    if sight is :only_the_first and turn == 0 {
-      scenarios.wait(5s)
-      tab.set_network(:hold_streams)
-    }
+    scenarios.wait(200ms)
   }
 
   if sight is :all_by_reload { tab.reload() }
-  if sight is not :none_until_sent {
+  if sight is :none_until_sent {
+    tab.set_network(:ok)
+    scenarios.wait(8s)
+  } else {
     scenarios.wait(2s)
     tab.click("Rule out")
   }
 
-  if sight is :none_until_sent { tab.set_network(:ok) }
-  scenarios.wait(8s)
   is_held = is_relisted or moves.has(:correction)
   expect seen_by(at.bo, at.id).replies.any(it => it.is_mine) == not is_held
   expect tab.has_text(css(".composer"), "The candidates changed") == is_relisted

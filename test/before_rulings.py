@@ -43,8 +43,8 @@ def rule_out_the_willows():
     assert shown["remaining"] == [YOUNG_WILLOW]
     call("amending/add_candidate", id=shown["id"], added=ALDER)
     assert thread("Willows")["remaining"] == [YOUNG_WILLOW, ALDER]
-    call("replies/rule_out", id=shown["id"], seen=shown["bird"], rulings=[{"candidate": WILLOW}],
-         evidence="bill", reason="Too narrow.")
+    call("replies/rule_out", id=shown["id"], seen=shown["bird"], begun_at=len(shown["events"]),
+         rulings=[{"candidate": WILLOW}], evidence="bill", reason="Too narrow.")
 
 
 def check_only_alder_is_left():

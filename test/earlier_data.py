@@ -41,8 +41,9 @@ def try_upgrade(leaver, keeper):
 
     for mailbox in [leaver, keeper]:
         sign_in(mailbox)
-        call("replies/rule_out", id=shown["id"], seen=shown["bird"], evidence="bill",
-             rulings=[{"candidate": {"species": "Willow Flycatcher"}}], reason="Too narrow.")
+        call("replies/rule_out", id=shown["id"], seen=shown["bird"], begun_at=len(shown["events"]),
+             rulings=[{"candidate": {"species": "Willow Flycatcher"}}], evidence="bill",
+             reason="Too narrow.")
     assert [reply["author"] for reply in thread("Open")["replies"]] == ["Cy"] * 3
 
     call("account/rename", name={"was": "Cy", "now": "CY"})

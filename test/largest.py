@@ -136,8 +136,8 @@ def main(folder):
         assert upload_status(largest, photo + b"\0") == 400
         # Only the last reply excludes the last candidate, so it's the only one to be named.
         for excludes in [candidates[:15]] * 199 + [candidates[15:]]:
-            call("replies/rule_out", id=largest, seen=bird, evidence="bill", reason=LETTER * 2000,
-                 rulings=[{"candidate": one} for one in excludes])
+            call("replies/rule_out", id=largest, seen=bird, begun_at=0, evidence="bill",
+                 reason=LETTER * 2000, rulings=[{"candidate": one} for one in excludes])
         # A correction is the largest entry in a history, and JSON takes six bytes for this character.
         record = bird
         for i in range(MAX_ENTRIES - 201):

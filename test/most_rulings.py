@@ -14,7 +14,7 @@ def try_most_rulings(bird):
     timed_call("amending/add_candidate", id=thread_id, added={"species": names[14], "age": "aty"})
     rulings = ([{"species": name} for name in names[:14]] + [{"age": "hy"}, {"age": "sy"}]
                + [{"candidate": one} for one in candidates[:14]])
-    reply = {"id": thread_id, "seen": bird, "evidence": "bill", "reason": LETTER * 2000}
+    reply = {"id": thread_id, "seen": bird, "begun_at": 0, "evidence": "bill", "reason": LETTER * 2000}
     for _ in range(199):
         call("replies/rule_out", rulings=rulings, **reply)
     timed_call("replies/rule_out", rulings=rulings * 200, **reply)

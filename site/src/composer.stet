@@ -1,5 +1,5 @@
 // The forms at the foot of a thread, for ruling candidates out and for remarks.
-import calls { Seen }
+import calls { CallError, Seen }
 import drafts
 import editing { Draft }
 import locale
@@ -56,6 +56,16 @@ data Entry {
 
 const corrected_since = "That wasn't saved. The record was corrected and has changed since you began, so check it and press again."
 
+fn is_corrected(post: ShownThread, since: Size) -> Bool {
+  post.events.any(it => it.number >= since and it.what is :corrected(_, _))
+}
+
+fn has_another_changed_list(post: ShownThread, since: Size) -> Bool {
+  post.events.any(
+    it => it.number >= since and not it.is_mine and it.what is :added(_) | :took_off(_)
+  )
+}
+
 view ReplyForm(post: ShownThread) {
   var draft = Draft<Entry>.blank()
   live ticked = @draft.ticked.value() else []
@@ -78,25 +88,31 @@ view ReplyForm(post: ShownThread) {
     }
   }
 
+  // One hold covers all the changes so far, even any that the screen has yet to draw. `refusal` is
+  // what to say if the candidates aren't among them.
+  fn hold(begun_at: Size, refusal: CallError) {
+    latest = await Server.reading.one(post.id)
+    Server.refresh()
+    @draft.begun_at.set(latest.events.size)
+    @held_for = latest.bird
+    if not has_another_changed_list(latest, begun_at) { fail refusal }
+    also = if is_corrected(latest, begun_at) { " and the record was corrected" } else { "" }
+    fail calls.invalid(
+      "That wasn't saved. The candidates changed{also} since you began, so check your ticks and press again."
+    )
+  }
+
   fn send(entry: Entry) {
-    if post.events.any(it => it.number >= (entry.begun_at else 0) and it.what is :corrected(_, _)) {
-      @draft.begun_at.set(post.events.size)
-      @held_for = post.bird
-      fail calls.invalid(corrected_since)
-    }
+    begun_at = Size(entry.begun_at else 0)
+    if is_corrected(post, begun_at) { await hold(begun_at, calls.invalid(corrected_since)) }
 
     // The decision catches a correction from just before the reply was begun.
     // allow(unchecked-edit): it would hold the reply a second time for this very record
     seen = if @held_for == post.bird { Seen.of(post.bird) } else { @decision.seen }
     await Server.replies.rule_out(
-      post.id, seen, @rulings, entry.evidence, entry.reason,
+      post.id, seen, begun_at, @rulings, entry.evidence, entry.reason,
     ) catch error {
-      // If the server has held it for a correction, that counts too. `post` here is from before it.
-      if error.kind is :invalid {
-        latest = await Server.reading.one(post.id)
-        @draft.begun_at.set(latest.events.size)
-      }
-
+      if error.code == "changed_elsewhere" { await hold(begun_at, error) }
       fail error
     }
   }

@@ -1,6 +1,6 @@
 // The ticks in the form for a reply, with each species' ages side by side.
 import editing { Draft }
-import ../../share/candidate { Age, Candidate, Species }
+import ../../share/candidate { Age, Candidate, Species, labels }
 import ../../share/ruling { Ruling }
 import ../../share/spelling
 
@@ -25,6 +25,17 @@ fn Group.tick_in(self, species: [Text]) -> Text? {
   copy try species.first_where(it => spelling.species_key(it) == spelling.species_key(@name))
 }
 
+// A draft may have ticked a candidate that has since been taken off, and listed again in another
+// spelling. A thread from an earlier release can list both spellings, and each then has its own
+// box.
+fn tick_on(one: Candidate, candidates: [Candidate], ticked: [Text]) -> Text? {
+  label = one.label()
+  if ticked.has(label) { return label }
+  copy try ticked.first_where(it => {
+    spelling.species_key(it) == spelling.species_key(label) and not labels(candidates).has(it)
+  })
+}
+
 // The rulings that are ticked, in the form's order. A draft may also have ticks that are no longer
 // offered.
 pub fn rulings_of(
@@ -40,7 +51,7 @@ pub fn rulings_of(
     }
 
     for one in group.candidates {
-      if ticked.has(one.label()) { rulings.push(:candidate(one)) }
+      if tick_on(one, candidates, ticked) is not none { rulings.push(:candidate(one)) }
     }
   }
 
@@ -77,7 +88,7 @@ pub view RulingPicker(
               <input
                 type="checkbox"
                 aria-label={one.label()}
-                value={one.label()}
+                value={tick_on(one, candidates, @ticked.value() else []) else one.label()}
                 checked={edit @ticked}
               />
               <span>

@@ -12,3 +12,15 @@ test "where a species is listed with and without an age, the second is its tick 
   expect rulings_of([young, willow], ticked, ["Willow Flycatcher"], [])
     == [:candidate(young), :candidate(willow)]
 }
+
+test "a tick follows its candidate to another spelling, but not to another age or species" {
+  ticked: List<Text> = ["Willowflycatcher (HY)", "Dodo"]
+  listed = [young, Candidate { ..willow, age: :ahy }, Candidate { species: "Dodo", age: :hy }]
+  expect rulings_of(listed, ticked, [], []) == [:candidate(young)]
+  expect rulings_of([willow, Candidate { species: "Dodos" }], ticked, [], []).is_empty()
+}
+
+test "where an earlier release listed two spellings, each keeps its own tick" {
+  respelled = Candidate { species: "Willow-Flycatcher" }
+  expect rulings_of([respelled, willow], ["Willow Flycatcher"], [], []) == [:candidate(willow)]
+}
