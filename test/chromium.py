@@ -88,6 +88,21 @@ class Tab:
         self.ask("Page.reload")
         self.expect("window.hasStarted")
 
+    def duplicate(self):
+        """The new tab starts with a copy of this one's session storage."""
+        self.run("void open('/healthz')")
+        [target] = wait_until(lambda: [
+            it["targetId"] for it in self.browser.ask("Target.getTargets")["targetInfos"]
+            if it["url"].endswith("/healthz")
+        ], "the new tab")
+        return Tab(self.browser, target).visit(self.run("location.href"))
+
+    def crash_and_reload(self):
+        address = self.run("location.href")
+        self.browser.post("Page.crash", self.session)
+        self.browser.read_until(lambda message: message.get("method") == "Inspector.targetCrashed")
+        self.visit(address)
+
     def close(self):
         self.browser.ask("Target.closeTarget", targetId=self.target)
         self.browser.read_until(lambda message: message.get("method") == "Target.detachedFromTarget")
