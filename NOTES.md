@@ -135,7 +135,10 @@ Everyone who is signed in reads every thread. "The asker" is whoever posted it, 
   standing replies. Both count as identified there, and the second has its remaining ages as the
   bird's age. A reply is quoted under each species of which it excludes a listed candidate.
 - A post, a reply or a remark that hasn't been sent is kept on that device for that account, even
-  through a sign-out.
+  through a sign-out. Each tab has its own, over plain http too, and lists the others'. One whose
+  tab has been closed, or has left that screen, goes to the next tab that opens the screen. Any
+  other moves only by "Continue here". Over plain http that's also how one comes back after the
+  browser has ended its tab with no warning, and the button waits until this tab's form is empty.
 - A reply is held once if, since it was begun, the record has been corrected or someone else has
   added a candidate or taken one off, even if they then undid that. This goes after a reload too,
   and for a change that lands while the reply is on its way. The message says if the candidates

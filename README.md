@@ -78,6 +78,7 @@ A release also checks the rows that it starts with against the first three of th
 - That each rule about saved data refuses a bad change (src/state.tests).
 - That a refusal for an overlap names both candidates.
 - That the screens show what the server sends, send the rulings that were ticked, preview them, and keep an unsent post, reply or remark. That a reply is held just once if the record was corrected or someone else changed the candidates since it was begun, that it says which, and that a tick stays on a respelled candidate.
+- That each tab keeps its own unsent post, reply or remark, on localhost and over plain http (test/second_tab.py, in Chromium only).
 - That a free name is accepted, and that a head bander who is added at a start gets the first free one.
 - That a stranger gets no account. Joining by a mailed code is only tested once it's opened again.
 - That earlier releases' data and drafts still work, and that a thread which already has an overlap stays usable (test/earlier_data.py, test/before_rulings.py, test/before_spellings.py and src/typing.tests).
@@ -89,7 +90,7 @@ A release also checks the rows that it starts with against the first three of th
 - Size: test/largest.py gives the built server its largest thread, with 1,000 entries, its largest photo, 2,000 other threads, one photo more than a person may keep, and queries of nearly 2 MB. test/most_rulings.py gives it 200 replies of 30 rulings each. slow/photo_quota.py tries the limit of 1 GB.
 
 ## Reading the code
-Start with src/thread.stet, share/ruling.stet and src/elimination.stet. src/thread_rules.stet says how a saved thread may change, src/unchecked.stet what its asker has changed since the replies, and src/access.stet who may do what. Most other files in src/ export what the screens in site/src/ call, and share/ has the types that both sides use. The species that the forms suggest are in share/checklist.stet. src/before_spellings.stet keeps the answers of threads that were closed before apostrophes, hyphens and spaces were ignored.
+Start with src/thread.stet, share/ruling.stet and src/elimination.stet. src/thread_rules.stet says how a saved thread may change, src/unchecked.stet what its asker has changed since the replies, and src/access.stet who may do what. Most other files in src/ export what the screens in site/src/ call, and share/ has the types that both sides use. The species that the forms suggest are in share/checklist.stet. src/before_spellings.stet keeps the answers of threads that were closed before apostrophes, hyphens and spaces were ignored. site/src/tab_drafts.stet keeps tabs' drafts apart over plain http, where Stet's drafts don't.
 
 The page uses Stet's look, data_table, diff_view, zoomable, uploads, dialog, menus, tabs, toasts, combobox and drafts. The People screen keeps the starter's list, since its rows are controls and not figures to compare. A reply's rulings are checkboxes and not a MultiSelect, so that each is one tick. Photos aren't shrunk or stripped of their location, as this copy of Stet has neither extra/thumbnail nor extra/exif. The page warns about the location where photos are added.
 
@@ -98,7 +99,7 @@ Stet's pages are experimental.
 
 For a hosting service, run `stet release --verify --target x86_64-linux-gnu` and then `stet deploy docker`, which adds a Dockerfile and out/backup. Ship everything in out/, and give it these settings. `stet doc DEPLOY BACKUPS` has the rest.
 - HOST=0.0.0.0 serves other machines, and PORT is 8080 by default. HOSTS lists the names that people call it by, separated by commas, such as notes.example.com or a router's nas.lan or nas.fritz.box. The server refuses any other, apart from an address or a local name such as localhost.
-- STET_BEHIND_PROXY=https says that a proxy in front of it handles TLS. With no proxy, as on a local network, set it to `none`. Passwords and cookies then travel unencrypted.
+- STET_BEHIND_PROXY=https says that a proxy in front of it handles TLS. With no proxy, as on a local network, set it to `none`. Passwords and cookies then travel unencrypted. Each tab still keeps its own unsent post, reply or remark. But without TLS a browser can't tell the page whether another tab has crashed or is only asleep. So after a crash, or when a phone has discarded the tab, what was typed waits for "Continue here".
 - DATA is the folder that it saves in, which has to be on a disk that lasts. After the first start, set DATA_THERE=1, so that it won't start empty if that disk is missing. Back it up with `out/backup --from FOLDER --to NEW_FOLDER`, and never with cp. A release that took "Swainsons Thrush" for a species of its own won't start once this one has saved a thread, so back up before upgrading from one.
 - ADMIN_EMAIL and ADMIN_PASSWORD add a head bander. Use an address that's yours, since its mail can reset the password. If no head bander can sign in, a new address adds another.
 - SMTP is the mail relay's HOST:PORT, and SMTP_LOGIN is user:password@HOST if it needs a login. MAIL_FROM is the sender's address, and SITE_URL is where a mail's links lead.

@@ -44,6 +44,8 @@ dialog:has(.measurements) { width: 38rem }
 
 /* A draft whose form has gone stays in view, so that it can be copied. */
 .unsent:has(button) { position: sticky; bottom: 1rem; margin: 0 1rem 1rem auto; width: min(26rem, 100% - 2rem); max-height: 40dvh; overflow: auto; padding: 1rem; background: var(--card); border: 1px solid var(--border); border-radius: var(--radius) }
+/* Over plain http another tab's draft is listed there too, and shouldn't cover this tab's form. */
+:has(.other-tab) .unsent { position: static }
 
 /* What people typed keeps its line breaks, and a long word can't stretch the page. */
 .typed { white-space: pre-line }

@@ -26,6 +26,7 @@ def sign_in(chromium, site):
 
 
 def show(tab, field):
+    tab.expect(f"document.querySelector({field!r})")
     tab.run(f"""document.querySelector({field!r}).checkVisibility()
         || [...document.querySelectorAll("[role=tab]")].at(-1).click()""")
     tab.expect(f"document.querySelector({field!r}).checkVisibility()")
@@ -46,7 +47,8 @@ def erase_and_close(tab, field):
 
 
 def try_canceling_in_a_second_tab(chromium, site):
-    first = chromium.open(f"{site}/new")
+    first = chromium.open(site)
+    first.click("Post a bird")
     write(first, TITLE, "Dull thrush")
     second = chromium.open(f"{site}/new")
     second.click("Cancel")
@@ -117,6 +119,9 @@ def try_a_crash(chromium, address, field):
 def try_closing_the_thread(chromium, address, thread_id):
     """That draws the form for a remark afresh."""
     first = chromium.open(address)
+    first.click("Threads")
+    first.expect("location.pathname == '/'")
+    first.run("history.back()")
     write(first, REMARK, "Still here")
     call("closing/give_up", seen=call("reading/one", id=thread_id)["outlook"], reason="Stuck.")
     first.expect(f"!document.querySelector({REASON!r})")

@@ -12,6 +12,7 @@ import ../../share/spelling
 import ../../src/asking
 import ./bird_fields { BirdFields }
 import ./layout { Shell }
+import ./tab_drafts { OtherTabs, tab_draft }
 
 // The pickers are in the draft too, so that they're kept with the rest.
 data Entry { bird: Bird, species: List<Text> = [], ages: List<Age> = [] }
@@ -20,6 +21,7 @@ view AskScreen() at "/new" in Shell {
   var today = locale.local_date(Clock.now())
   var draft = Draft<Entry>.blank()
     .preset((edit new) => if @today is some(day) { new.bird.caught_on.set(day) })
+  live kept = tab_draft("new bird")
   live species = @draft.species.value() else []
   live ages = @draft.ages.value() else []
 
@@ -46,7 +48,8 @@ view AskScreen() at "/new" in Shell {
         router.push("/threads/{id}")
       }
     >
-      <drafts.Autosave name="new bird"/>
+      <drafts.Autosave name={@kept.name} key={@kept.name}/>
+      <OtherTabs kept={@kept}/>
       <BirdFields bird={edit @draft.bird}/>
       <section class="card stack">
         <h2>"What might it have been?"</h2>

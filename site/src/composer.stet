@@ -12,6 +12,7 @@ import ../../src/reading { ShownThread }
 import ../../src/remarks { Remark }
 import ../../src/replies
 import ./ruling_picker { RulingPicker, rulings_of }
+import ./tab_drafts { OtherTabs, tab_draft }
 
 type Kind = reply | remark
 
@@ -68,6 +69,7 @@ fn has_another_changed_list(post: ShownThread, since: Size) -> Bool {
 
 view ReplyForm(post: ShownThread) {
   var draft = Draft<Entry>.blank()
+  live kept = tab_draft("reply")
   live ticked = @draft.ticked.value() else []
   live species = @draft.species.value() else []
   live ages = @draft.ages.value() else []
@@ -127,7 +129,8 @@ view ReplyForm(post: ShownThread) {
       form.reset()
     }
   >
-    <drafts.Autosave name="reply"/>
+    <drafts.Autosave name={@kept.name} key={@kept.name}/>
+    <OtherTabs kept={@kept}/>
     <RulingPicker
       candidates={post.candidates}
       remaining={post.remaining}
@@ -174,6 +177,7 @@ fn preview(post: ShownThread, rulings: [Ruling]) -> Text {
 
 view RemarkForm(id: Text) {
   var draft = Draft<Remark>.blank()
+  live kept = tab_draft("remark")
 
   <form
     edits={edit @draft}
@@ -183,7 +187,8 @@ view RemarkForm(id: Text) {
       form.reset()
     }
   >
-    <drafts.Autosave name="remark"/>
+    <drafts.Autosave name={@kept.name} key={@kept.name}/>
+    <OtherTabs kept={@kept}/>
     <div>
       <label>
         "Your remark"
