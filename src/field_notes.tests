@@ -1,4 +1,4 @@
-import test_tabs { css }
+import test_tabs { BrowserTab, css }
 import server/scenarios { TestClient }
 import ../share/bird { Bird }
 import ../share/candidate { Candidate, Species }
@@ -115,5 +115,33 @@ test "a thread closed as species only counts as identified, with its ages, until
     expect tom.send(Server.field_notes.index()).is_empty()
     expect tom.send(Server.field_notes.about(each(least, willow).species)) fails e
       and e.kind is :not_found
+  })
+}
+
+// ## Searching the notes
+
+fn found_by(tab: BrowserTab, typed: Str) -> List<Text> {
+  tab.type(css("input[type=search]"), typed)
+  scenarios.wait(1s)
+  tab.texts(css("tbody .row-link"))
+}
+
+test "the search finds a species without its apostrophe or hyphen" with scenarios, test_tabs {
+  play(() => {
+    Station { ann, bo, .. } = open_station()
+    (swainsons, gray) =
+      (Candidate { species: "Swainson's Thrush" }, Candidate { species: "Gray-cheeked Thrush" })
+    id = ann.send(Server.asking.ask(empid(), [swainsons, gray]))
+    exclude(bo, id, [gray])
+    close(ann, id)
+
+    tab = ann.open_tab("/notes")
+    for typed in ["swainsons", "swainson's", "Swainsons Thrush"] {
+      expect found_by(tab, typed) == ["Swainson's Thrush"]
+    }
+
+    expect found_by(tab, "graycheeked") == ["Gray-cheeked Thrush"]
+    expect found_by(tab, "thrush") == ["Gray-cheeked Thrush", "Swainson's Thrush"]
+    expect found_by(tab, "swainsens").is_empty()
   })
 }
