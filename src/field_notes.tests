@@ -1,3 +1,4 @@
+import random { Rng }
 import test_tabs { BrowserTab, css }
 import server/scenarios { TestClient }
 import ../share/bird { Bird }
@@ -143,5 +144,55 @@ test "the search finds a species without its apostrophe or hyphen" with scenario
     expect found_by(tab, "graycheeked") == ["Gray-cheeked Thrush"]
     expect found_by(tab, "thrush") == ["Gray-cheeked Thrush", "Swainson's Thrush"]
     expect found_by(tab, "swainsens").is_empty()
+  })
+}
+
+// Each is beside its letters.
+const searched: List<(Species, Text)> = [
+  ("Bells Vireo", "bellsvireo"),
+  ("Black-and-white Warbler", "blackandwhitewarbler"),
+  ("Ovenbird", "ovenbird"),
+  ("Rüppell’s Warbler", "ruppellswarbler"),
+  ("Swainson's Thrush", "swainsonsthrush"),
+]
+
+// Returns a run of some name's letters, and that as it might be typed.
+fn draw_word(edit rng: Rng) -> (Text, Text) {
+  name = searched[rng.below(searched.size)].1
+  start = rng.below(name.size)
+  letters = name[start..start + 1 + rng.below(name.size - start)]
+  marks = "'‘’ʼ´`′-‐‑‒–—−".chars.map(c => "{c}")
+  var typed = ""
+  for c in letters.chars {
+    typed.add(if rng.chance(0.2) { "{c}".upper_ascii() } else { "{c}" })
+    if rng.chance(0.15) { typed.add(marks[rng.below(marks.size)]) }
+  }
+
+  (Text(letters), typed)
+}
+
+test "a search finds just the entries whose names have each word's letters, or else its text"
+    with scenarios, test_tabs {
+  set_time_limit(2m)
+  play(() => {
+    Station { ann, bo, .. } = open_station()
+    listed = searched.map(((species, _)) => Candidate { species })
+    id = ann.send(Server.asking.ask(empid(), listed))
+    exclude(bo, id, listed[1..])
+    close(ann, id)
+
+    tab = ann.open_tab("/notes")
+    var rng = random.new(1)
+    for round in 0..100 {
+      words = List.filled_by(if round % 4 == 0 { 2 } else { 1 }, _ => draw_word(edit rng))
+      expect found_by(tab, words.map(it => it.1).join(" "))
+        == searched.filter(entry => words.all(it => entry.1.contains(it.0))).map(it => Text(it.0))
+    }
+
+    // A count is found too, and a word that's only a mark is looked for as typed.
+    expect found_by(tab, "1 swainsons") == ["Swainson's Thrush"]
+    expect found_by(tab, "2 swainsons").is_empty()
+    expect found_by(tab, "-") == ["Black-and-white Warbler"]
+    expect found_by(tab, "").size == searched.size
   })
 }
