@@ -128,6 +128,7 @@ Everyone who is signed in reads every thread. "The asker" is whoever posted it, 
 - A search goes by its first 200 bytes, which is about 200 letters of English.
 - A word in a search also finds a thread if it's part of one listed species' name, leaving
   apostrophes, hyphens and spaces out of both. A word that has nothing else is looked for as typed.
+  The search in the field notes finds an entry by its name in the same way.
 - The field notes have one entry for all the spellings of a species, and a link to any of them opens
   it. It has the checklist's name, or else a spelling from the oldest thread that it draws on. The
   page of a species that isn't on the checklist is headed as the link spells it.

@@ -20,8 +20,6 @@ import ./thread { Thread }
 // Both counts are of threads, however many of the species' ages a thread listed.
 pub data Tally { name: Text, identified: Int = 0, ruled_out: Int = 0 }
 
-pub Tally is fields.Fields
-
 // A bird that turned out to be this species.
 pub data Specimen {
   id: Text,

@@ -1,19 +1,54 @@
 // The station's own field guide, which grows with each identified thread.
+import fields
 import locale
-import extra/data_table { DataTable }
+import text_search
+import extra/data_table { DataTable, Query }
 import ../../share/checklist
-import ../../src/field_notes { Lesson, Specimen }
+import ../../share/spelling
+import ../../src/field_notes { Lesson, Specimen, Tally }
 import ./layout { Shell }
 import ./marks { CorrectionMark }
 
+// The table looks for each word as it was typed. So a row also has, unseen, the search's words that
+// are part of its name once apostrophes, hyphens and spaces are left out of both.
+data Row { name: Text, identified: Int, ruled_out: Int, found_by: Text }
+
+Row is fields.Fields
+
+fn rows_for(tallies: [Tally], words: [Text]) -> List<Row> {
+  tallies.map(it => {
+    name = spelling.bare(text_search.fold(it.name))
+    found = words.filter(word => {
+      letters = spelling.bare(word)
+      not letters.is_empty() and name.contains(letters)
+    })
+
+    Row {
+      name: it.name,
+      identified: it.identified,
+      ruled_out: it.ruled_out,
+      found_by: found.join(" "),
+    }
+  })
+}
+
 view FieldNotesScreen() at "/notes" in Shell {
+  var query = Query {}
   live tallies = await Server.field_notes.index()
+  live rows = rows_for(@tallies, @query.search_words())
   live columns = [
-    data_table.column("name", "Species"),
+    data_table.column("name", "Species", also_shows: ["found_by"]),
     data_table.column("identified", "Times identified"),
     data_table.column("ruled_out", "Times ruled out"),
   ]
-  live table = data_table.table(@tallies, it => it.name, @columns, default_sort: "name")
+  live table = data_table.table(
+    @rows,
+    it => it.name,
+    @columns,
+    @query,
+    default_sort: "name",
+    on.query: @query = value,
+  )
 
   <title>"Field notes"</title>
   <main class="flow narrow">
