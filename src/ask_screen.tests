@@ -89,6 +89,30 @@ test "each mistake in the form is explained, and what was typed stays" with scen
   })
 }
 
+// Returns the messages at the date's field.
+fn send_with_date(tab: BrowserTab, day: Str, button: Str) -> List<Text> {
+  tab.type("Caught on", day)
+  tab.click(button)
+  tab.texts(css("label:has([type=date]) + .field-error"))
+}
+
+test "a post or a correction that's dated before 1900 is refused, at that field"
+    with scenarios, test_tabs {
+  play(() => {
+    tab = joined("ann").open_tab("/")
+    describe_a_bird(tab)
+    for typed in ["VEER", "HETH"] { add_species(tab, typed) }
+    expect send_with_date(tab, "0026-09-01", "Post") == ["Enter the year in full."]  // Stet's own
+    expect send_with_date(tab, "1899-12-31", "Post") == ["Enter a date in 1900 or later."]
+    expect send_with_date(tab, "1900-01-01", "Post").is_empty()
+
+    tab.click("Correct the record")
+    expect send_with_date(tab, "1899-12-31", "Save") == ["Enter a date in 1900 or later."]
+    tab.click("Cancel")
+    expect tab.texts(css(".caught")) == ["Caught and released Jan 1, 1900"]
+  })
+}
+
 test "a species that's entered twice is listed once" with scenarios, test_tabs {
   play(() => {
     tab = joined("ann").open_tab("/new")

@@ -100,6 +100,14 @@ test "a bird can have been caught today, but not tomorrow" with scenarios {
   })
 }
 
+test "nor before 1900" with scenarios {
+  play(() => {
+    early = Bird { ..empid(), caught_on: date_of(each("0026-09-01", "1899-12-31")) }
+    expect joined("ann").send(Server.asking.ask(early, [least, willow])) fails e
+      and (e.kind, e.field) == (:invalid, "caught_on")
+  })
+}
+
 test "a day begins at 10:00 UTC on the day before, when it's midnight in Kiribati" {
   caught = Bird { ..empid(), caught_on: date_of("2027-03-02") }
   midnight = time.parse("2027-03-01T10:00:00Z") else panic("that's a time")
