@@ -214,6 +214,16 @@ pub State is saved_state.Stored {
     )
     proved require kept_records
 
+    // This isn't an invariant, since an earlier release took any date in the past.
+    kept_dates = tx.keeps_rule(
+      "no post or correction is dated before 1900",
+      threads.all_changes(
+        before.threads,
+        (_, was, now) => thread_rules.new_record_is_from_1900_on(was, now),
+      ),
+    )
+    proved require kept_dates
+
     kept_candidates = tx.keeps_rule(
       "no candidate is taken off a thread that has a reply",
       threads.all_changes(

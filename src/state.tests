@@ -6,7 +6,7 @@ import ../share/candidate { Age, Candidate }
 import ../share/ruling { Ruling }
 import ./history { Happening }
 import ./samples {
-  alder, any_willow, dusky, earlier_reply_by, empid, least, least_ahy, least_hy, reply_by,
+  alder, any_willow, date_of, dusky, earlier_reply_by, empid, least, least_ahy, least_hy, reply_by,
   reply_ruling, thread_with, two_by_two, willow, withdrawn_by,
 }
 import ./thread { Status }
@@ -358,6 +358,21 @@ test "only whoever posted a thread can correct its record" {
   })
 
   expect not may_edit("bo", answered(), post => { post.asker_id = "bo" })
+}
+
+fn caught_on(day: Str) -> Thread {
+  Thread { ..thread_with([]), bird: Bird { ..empid(), caught_on: date_of(day) } }
+}
+
+test "no post or correction is dated before 1900" {
+  early = caught_on(each("0026-09-01", "1899-12-31"))
+  expect may_replace("ann", none, caught_on("1900-01-01")) and not may_replace("ann", none, early)
+  expect not may_amend("ann", thread_with([]), correction(), post => { post.bird = early.bird })
+
+  // A thread that already has such a date can change in other ways.
+  expect may_edit("bo", early, post => post.replies.push(reply_by("bo", [alder])))
+  expect not may_amend("ann", early, correction(), post => { post.bird.wing = 70.0 })
+  expect may_amend("ann", early, correction(), post => { post.bird = empid() })
 }
 
 test "no candidate is taken off a thread that has a reply" {

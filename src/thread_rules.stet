@@ -317,6 +317,11 @@ pub fn is_corrected_by_asker(actor: Actor, was: Thread?, now: Thread?) -> Bool {
   saved.asker_id == earlier.asker_id and (saved.bird == earlier.bird or actor.id == saved.asker_id)
 }
 
+pub fn new_record_is_from_1900_on(was: Thread?, now: Thread?) -> Bool {
+  saved = now else return true
+  was?.bird == saved.bird or saved.bird.caught_on.year > 1899
+}
+
 // Otherwise the asker could force an answer by taking its rivals off the list.
 pub fn candidates_are_kept(was: Thread?, now: Thread?) -> Bool {
   (some(earlier), some(saved)) = (was, now) else return true
