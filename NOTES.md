@@ -83,7 +83,9 @@ Everyone who is signed in reads every thread. "The asker" is whoever posted it, 
   candidate that a standing reply already excludes can be added, and arrives ruled out.
 - A reply shows its rulings as they were made, and also the candidates that it now excludes, unless
   those are just the ones that it ticked. A withdrawn reply shows only its rulings.
-- A bird can't have been caught on a day that hasn't yet begun anywhere on Earth.
+- A bird can't have been caught on a day that hasn't yet begun anywhere on Earth. A post or a
+  correction that's dated before 1900 is refused too, with a message at that field. A saved thread
+  with such a date stays usable, but its next correction has to mend the date.
 - A reply may exclude a candidate that's already out, or the last one left. A thread takes up to 200
   replies. One that has that many, even withdrawn ones, or 16 candidates that are all rightly ruled
   out, has to be posted again.

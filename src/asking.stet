@@ -24,8 +24,13 @@ export mutation ask(
   id
 }
 
-// The server doesn't know the station's time zone, and the earliest one is 14 hours ahead of UTC.
 pub fn check_date(bird: Bird, now: Moment) {
+  // This can't be part of the type Bird, since earlier releases saved such dates.
+  if bird.caught_on.year < 1900 {
+    fail calls.invalid("Enter a date in 1900 or later.", field: "caught_on")
+  }
+
+  // The server doesn't know the station's time zone, and the earliest one is 14 hours ahead of UTC.
   if bird.caught_on > time.date(now + 14h) {
     fail calls.invalid("That day hasn't come yet.", field: "caught_on")
   }
