@@ -42,9 +42,12 @@ type Pick =
 type Tick = candidate(Pick) | species_of(Pick) | age(Age)
 type Position = Int where 0 <= it <= 5
 
+// How many entries the history has gained since a reply was begun.
+type Delay = Int where 0 <= it <= 3
+
 // What someone does to a thread.
 type Deed =
-  | reply(Tick, Tick)
+  | reply(Tick, Tick, Delay)
   | withdraw(Position)
   | identify
   | settle_species
@@ -90,7 +93,7 @@ fn Tick.ruling(self) -> Ruling {
   }
 }
 
-fn reply_against(a: Pick, b: Pick) -> Deed { :reply(:candidate(a), :candidate(b)) }
+fn reply_against(a: Pick, b: Pick) -> Deed { :reply(:candidate(a), :candidate(b), 0) }
 
 fn candidates(picks: [Pick]) -> List<Candidate> { picks.map(pick => pick.candidate()) }
 fn positions(count: Int) -> List<Int> { List.filled_by(count, i => Int(i)) }
@@ -224,11 +227,19 @@ fn Topic.outlook(self) -> Outlook {
 
 fn Topic.contents(self) -> Contents { Contents { id: @id, event_count: @history.size } }
 
+fn Topic.begun_at(self, delay: Delay) -> Size { max(0, @history.size - delay) }
+
+fn Topic.is_relisted_by_another(self, who: Person, delay: Delay) -> Bool {
+  @history[@begun_at(delay)..].any(
+    ((actor, what)) => actor != who.name and what is :added(_) | :took_off(_)
+  )
+}
+
 fn Topic.permits(self, who: Person, role: Role, deed: Deed) -> Bool {
   (is_open, is_asker) = (@status is :open, who == @asker)
   (is_bander, is_head) = (role is :bander | :head_bander, role is :head_bander)
   match deed {
-    :reply(_, _) => is_open and is_bander
+    :reply(_, _, _) => is_open and is_bander
     :withdraw(i) =>
       is_open and @said[i].withdrawn_by is none and (who == @said[i].author or is_head)
     :identify | :settle_species | :give_up | :remove_photo => is_open and (is_asker or is_head)
@@ -246,8 +257,9 @@ fn Topic.refusal(self, who: Person, role: Role, deed: Deed) -> CallErrorKind? {
   if @is_deleted or (deed is :withdraw(i) and i >= @said.size) { return :not_found }
   if not @permits(who, role, deed) { return :forbidden }
   match deed {
-    :reply(a, b) if not a.is_offered(@listed) or not b.is_offered(@listed) => :invalid
-    :reply(a, b) if not @listed.any(pick => excludes([a, b], pick)) => :invalid
+    :reply(_, _, delay) if @is_relisted_by_another(who, delay) => :invalid
+    :reply(a, b, _) if not a.is_offered(@listed) or not b.is_offered(@listed) => :invalid
+    :reply(a, b, _) if not @listed.any(pick => excludes([a, b], pick)) => :invalid
     :identify if @left().size != 1 => :invalid
     :settle_species if not @is_one_species_left() => :invalid
     :identify | :settle_species if role is :trainee and @is_unchecked() => :forbidden
@@ -262,7 +274,7 @@ fn Topic.refusal(self, who: Person, role: Role, deed: Deed) -> CallErrorKind? {
 
 fn Topic.apply(edit self, who: Person, deed: Deed) {
   what: Happening = match deed {
-    :reply(a, b) => {
+    :reply(a, b, _) => {
       @said.push(Said { author: who, against: [a, b] })
       :replied(@said.size - 1)
     }
@@ -353,8 +365,8 @@ fn client(at: Station, who: Person) -> TestClient {
 fn send(by: TestClient, topic: Topic, deed: Deed) {
   (id, seen) = (topic.id, Seen.of(topic.outlook()))
   match deed {
-    :reply(a, b) => {
-      (record, begun_at) = (Seen.of(topic.bird), topic.history.size)
+    :reply(a, b, delay) => {
+      (record, begun_at) = (Seen.of(topic.bird), topic.begun_at(delay))
       by.send(
         Server.replies.rule_out(id, record, begun_at, [a.ruling(), b.ruling()], :bill, "Wide.")
       )
@@ -545,8 +557,8 @@ fn draw_steps(edit rng: Rng) -> List<Step> {
   (first, second) = (draw_tick(edit rng), draw_tick(edit rng))
   which = any_of(edit rng, Which.all)
   deeds: List<Deed> = [
-    :reply(first, second),
-    :reply(first, first),
+    :reply(first, second, 0),
+    :reply(first, first, Delay(rng.below(4))),
     :withdraw(Position(rng.below(6))),
     :identify,
     :settle_species,
