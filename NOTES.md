@@ -1,14 +1,13 @@
 # Notes
 
 ## Open questions
-- What should become of a thread that was closed on one spelling after a reply had ruled out
-  another, as with "Swainson's Thrush" and "Swainsons Thrush"? That ruling now covers the answer
-  too, which clashes with rules 3, 7 and 15. For now the thread keeps what it was closed on until
-  someone reopens it, and nothing points such threads out.
+None.
 
 ## Rules that must always hold
 1. A candidate remains exactly when no single standing reply excludes it, whether it was listed
-   before or after that reply.
+   before or after that reply. The exception is a thread that lists its answer's species in two
+   spellings, and that an earlier release closed as identified or as species only. What it was
+   closed on remains until it's reopened, even if a ruling on the other spelling covers it.
 2. Only a reply's author or a head bander can withdraw it, and the thread says which of them did.
 3. A thread closes as identified only if exactly one candidate remains at that moment, and that
    candidate is the answer.
@@ -24,8 +23,9 @@
 10. Only whoever posted a thread or a head bander can close it, delete it or remove a photo. Only
     whoever posted it, a bander or a head bander can reopen it or add a candidate.
 11. Someone who isn't signed in sees no thread or photo, and only head banders see email addresses.
-12. A thread has from 2 to 16 candidates, and none is listed twice. A reply names only listed
-    candidates and species, and excludes at least one listed candidate when it's posted.
+12. A thread has from 2 to 16 candidates, and none is listed twice, except that a thread from an
+    earlier release keeps any that it lists in two spellings. A reply names only listed candidates
+    and species, and excludes at least one listed candidate when it's posted.
 13. A trainee never closes a thread as identified, or as species only, when their own correction or
     added candidate is newer than every standing reply.
 14. Nobody comes to have a name that reads the same as another account's.
@@ -35,10 +35,11 @@
 17. A reply that was saved before there were rulings excludes just the candidates that it ticked.
 18. The field notes never have two entries whose names differ only in apostrophes, hyphens or
     spaces.
-19. Names that differ in anything more than case, invisible characters, apostrophes, hyphens and
-    spaces are different species.
+19. Names that differ in anything more than case, invisible characters, spaces, and the apostrophes
+    and hyphens that are listed below are different species.
 20. Entering a code or a name from the checklist never adds any other species.
 21. No reply is saved on the first press if someone else changed the candidates after it was begun.
+22. Every thread that's already saved reads as before, and can still be used.
 
 ## Other rules
 Everyone who is signed in reads every thread. "The asker" is whoever posted it, in any role.
@@ -55,9 +56,11 @@ Everyone who is signed in reads every thread. "The asker" is whoever posted it, 
 
 - People join by invitation only. Those who had joined by themselves keep their accounts.
 - A candidate is a species, with or without an age. Wherever species are compared, in old threads
-  too, that ignores case, invisible characters, and apostrophes, hyphens and spaces of every kind.
-  An age that's typed into a name is only part of that name, but a candidate is refused if, with its
-  age, it would read the same as a listed one in that way.
+  too, that ignores case, invisible characters, spaces, apostrophes and hyphens. An age that's typed
+  into a name is only part of that name, but a candidate is refused if, with its age, it would read
+  the same as a listed one in that way.
+- Only these apostrophes (``' ‘ ’ ʼ ´ ` ′``) and hyphens (`- ‐ ‑ ‒ – — −`) are ignored, wherever
+  these notes speak of them. Any other mark, such as an ʻokina or a full-width apostrophe, counts.
 - A new candidate that has a name or a four-letter code from the checklist is saved under the
   checklist's name, even if its thread has another spelling. Any other is saved as it was typed, and
   no saved name is respelled. A code with an apostrophe, a hyphen or a space inside it isn't a code.
@@ -68,8 +71,7 @@ Everyone who is signed in reads every thread. "The asker" is whoever posted it, 
   "Post a bird", entering it again changes nothing. There an empty field suggests nothing until it's
   clicked, or Up or Down is pressed.
 - A thread that already lists two spellings of a species keeps both, and a ruling on either covers
-  both. But if an earlier release closed it as identified or as species only, no ruling excludes the
-  candidates that it was closed on until it's reopened.
+  both, apart from the exception in rule 1. Nothing points out a thread that has that exception.
 - An age stands for calendar years of life. HY is the first, SY the second and TY the third. AHY is
   the second or later, ASY the third or later, and ATY the fourth or later. A candidate with no age
   stands for every year.

@@ -47,7 +47,7 @@ A *ruling* is one tick in a reply: a candidate, a species at any age, or an age 
 - No change spares a candidate from the rulings, and none stays spared once its thread is reopened.
 - Only a reply's author or a head bander withdraws it, and in their own name. Setting someone else's aside takes a reason.
 - Only a bander or a head bander replies, and in their own name. No reply is rewritten or removed, and a withdrawn one stays withdrawn.
-- Every correction and every change to a thread's candidates is entered in its history. A trainee who has corrected the record or added a candidate can't close the thread as identified or as species only unless a reply that was sent after it still stands.
+- Every correction, and every addition or removal of candidates, gets an entry in the thread's history. A trainee who has corrected the record or added a candidate can't close the thread as identified or as species only unless a reply that was sent after it still stands.
 - Only a head bander sets someone else's name. Nobody comes to have a name that reads the same as another account's. Which names read the same is only tested.
 - Nobody posts a thread in another's name. Only whoever posted it corrects its record, takes a candidate off or adds a photo. Only they or a bander add a candidate or reopen it. Only they or a head bander close it, delete it or remove a photo.
 - A closed thread's record, candidates, replies, photos and outcome don't change until it's reopened, and it isn't deleted. A thread that has a reply loses no candidate, and isn't deleted.
@@ -77,7 +77,7 @@ A release also checks the rows that it starts with against the first three of th
 - The limits on a thread's history and on a trainee's day (src/allowance.stet) are checked on each change, and tested. That they refuse no reply, withdrawal or closing is only tested.
 - That the other calls work, and save what was sent. src/model.tests compares the server with a plain model over random steps on several threads, with changes of role and restarts. Other tests cover stale screens, lost replies, and people who act at the same moment.
 - That each rule about saved data refuses a bad change (src/state.tests).
-- That a refusal for an overlap names both candidates.
+- That a refusal for an overlap names both candidates, and that one for a date is shown at its field.
 - That the screens show what the server sends, send the rulings that were ticked, preview them, and keep an unsent post, reply or remark. That a reply is held just once if the record was corrected or someone else changed the candidates since it was begun, that it says which, and that a tick stays on a respelled candidate.
 - That each tab keeps its own unsent post, reply or remark, on localhost and over plain http (test/second_tab.py, in Chromium only).
 - That a free name is accepted, and that a head bander who is added at a start gets the first free one.
@@ -87,7 +87,7 @@ A release also checks the rows that it starts with against the first three of th
 - That only head banders see email addresses. Two tests compare what others are sent when only an address differs. package.stet also stops the forum's files from reading the accounts, by `database.members()` or `tx.members`.
 - That a post or an addition can't list a candidate again in another case, or with its age typed into its name. Look-alike letters from other alphabets aren't caught.
 - That a new name is saved as the checklist spells it, that one with nothing but apostrophes, hyphens or spaces is refused, and what the forms suggest. That a code or a name from the checklist adds no other species is tried in "Post a bird" with every one of them.
-- That the page is told who may remove a remark. The rest of the timeline. The search, "Waiting for you", the rest of the field notes, and the mark on a reply that was written before a correction.
+- That the page is told who may remove a remark. The rest of the timeline. The searches of threads and of the field notes, "Waiting for you", the rest of the field notes, and the mark on a reply that was written before a correction.
 - Size: test/largest.py gives the built server its largest thread, with 1,000 entries, its largest photo, 2,000 other threads, one photo more than a person may keep, and queries of nearly 2 MB. test/most_rulings.py gives it 200 replies of 30 rulings each. slow/photo_quota.py tries the limit of 1 GB.
 
 ## Reading the code
