@@ -10,7 +10,7 @@ import ./main { play }
 import ./people { invited }
 import ./photos { png }
 import ./samples { alder, any_willow, empid, least, two_by_two, willow }
-import ./station { exclude, outlook, rule, seen_by, take_back }
+import ./station { exclude, identify, outlook, rule, seen_by, settle_species, take_back }
 import ./asking
 import ./closing
 import ./remarks
@@ -47,11 +47,11 @@ test "only a head bander can tell what a member's email address is" with scenari
     id = bo.send(Server.asking.ask(empid(), [least, willow]))
     bo.send(Server.photos.add(id, png()))
     exclude(admin, id, [willow])
-    bo.send(Server.closing.identify(outlook(bo, id)))
+    identify(bo, id)
     bo.send(Server.closing.reopen(outlook(bo, id), "Too soon."))
     aged = bo.send(Server.asking.ask(empid(), two_by_two))
     rule(admin, aged, [any_willow])
-    bo.send(Server.closing.settle_species(outlook(bo, aged)))
+    settle_species(bo, aged)
     bo.send(Server.closing.reopen(outlook(bo, aged), "Too soon."))
     _ = worlds.secretly_either(
       owner: admin,
@@ -94,7 +94,7 @@ fn take_part(admin: TestClient, mailbox: Str) -> scenarios.Reply {
   exclude(ann, id, [willow])
   exclude(ann, id, [least])
   take_back(ann, id, 1)
-  ann.send(Server.closing.identify(outlook(ann, id)))
+  identify(ann, id)
   ann.post_call(Server.asking.ask(empid(), [least, alder]))
 }
 
@@ -176,13 +176,13 @@ fn use_every_feature(asker: TestClient, bander: TestClient) {
   exclude(bander, id, [willow])
   exclude(bander, id, [least])
   take_back(bander, id, 1)
-  asker.send(Server.closing.identify(outlook(asker, id)))
+  identify(asker, id)
   asker.send(Server.closing.reopen(outlook(asker, id), "Too soon."))
   asker.send(Server.closing.give_up(outlook(asker, id), "No photos."))
   asker.send(Server.closing.reopen(outlook(asker, id), "Too soon."))
 
   aged = asker.send(Server.asking.ask(measured, two_by_two))
   rule(bander, aged, [any_willow, :age(:ty)])
-  asker.send(Server.closing.settle_species(outlook(asker, aged)))
+  settle_species(asker, aged)
   asker.send(Server.closing.reopen(outlook(asker, aged), "Too soon."))
 }

@@ -11,7 +11,9 @@ import ./main { play }
 import ./photos { png }
 import ./remarks
 import ./samples { alder, empid, least, least_ahy, least_hy, willow }
-import ./station { Station, exclude, open_station, outlook, seen_by, take_back }
+import ./station {
+  Station, exclude, identify, open_station, outlook, seen_by, settle_species, take_back,
+}
 
 test "a stranger's remarks can't bury a thread, or stop it from being settled"
     with scenarios, test_tabs {
@@ -32,7 +34,7 @@ test "a stranger's remarks can't bury a thread, or stop it from being settled"
     exclude(bo, id, [least])
     take_back(bo, id, 0)
     exclude(bo, id, [willow, alder])
-    ann.send(Server.closing.identify(outlook(ann, id)))
+    identify(ann, id)
     expect seen_by(tom, id).status == :identified(least)
   })
 }
@@ -123,7 +125,7 @@ test "a full thread can still be settled, and the head bander can reopen it" wit
     exclude(bo, id, [least])
     take_back(bo, id, 0)
     exclude(bo, id, [willow, alder])
-    ann.send(Server.closing.identify(outlook(ann, id)))
+    identify(ann, id)
     hana.send(Server.closing.reopen(outlook(hana, id), "Too soon."))
   })
 }
@@ -135,6 +137,6 @@ test "a full thread can be closed as species only" with scenarios {
     id = ann.send(Server.asking.ask(empid(), [least_hy, least_ahy, willow]))
     expect keep_on(bo, id, :remarking).0 == 1_000
     exclude(bo, id, [willow])
-    ann.send(Server.closing.settle_species(outlook(ann, id)))
+    settle_species(ann, id)
   })
 }

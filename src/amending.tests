@@ -4,9 +4,7 @@ import ./main { play }
 import ./remarks
 import ./replies
 import ./samples { alder, date_of, dusky, empid, least, willow }
-import ./station { Station, contents, exclude, open_station, seen_by, take_back }
-
-fn longer_wing() -> Edit<Bird> { Edit.of(empid(), Bird { ..empid(), wing: 72.5 }) }
+import ./station { Station, contents, correct_the_wing, exclude, open_station, seen_by, take_back }
 
 test "only the asker corrects the record, and earlier replies are marked" with scenarios {
   play(() => {
@@ -14,12 +12,12 @@ test "only the asker corrects the record, and earlier replies are marked" with s
     exclude(bo, id, [willow])
     for other in [tom, copy bo, hana] {
       expect not seen_by(other, id).allowed.has(:correct)
-      expect other.send(Server.amending.correct(id, longer_wing())) fails e and e.kind is :forbidden
+      expect correct_the_wing(other, id) fails e and e.kind is :forbidden
     }
 
     postdated = Edit.of(empid(), Bird { ..empid(), caught_on: date_of("2030-01-01") })
     expect ann.send(Server.amending.correct(id, postdated)) fails e and e.kind is :invalid
-    _ = ann.send(Server.amending.correct(id, longer_wing()))
+    correct_the_wing(ann, id)
     exclude(bo, id, [least])
 
     shown = seen_by(ann, id)
@@ -31,7 +29,7 @@ test "only the asker corrects the record, and earlier replies are marked" with s
 test "a reply that was written from the old record is refused" with scenarios {
   play(() => {
     Station { ann, bo, id, .. } = open_station()
-    _ = ann.send(Server.amending.correct(id, longer_wing()))
+    correct_the_wing(ann, id)
     stale = Server.replies.rule_out(
       id,
       Seen.of(empid()),
@@ -47,7 +45,7 @@ test "a reply that was written from the old record is refused" with scenarios {
 test "a correction from an old copy of the record doesn't undo a newer one" with scenarios {
   play(() => {
     Station { ann, id, .. } = open_station()
-    _ = ann.send(Server.amending.correct(id, longer_wing()))
+    correct_the_wing(ann, id)
     stale = Server.amending.correct(id, Edit.of(empid(), Bird { ..empid(), fat: 2 }))
     expect ann.send(stale) fails e and e.kind is :invalid
     expect seen_by(ann, id).bird == Bird { ..empid(), wing: 72.5 }

@@ -5,11 +5,10 @@ import ../share/bird { Bird, Title }
 import ../share/candidate { Candidate }
 import ./account { joined }
 import ./asking
-import ./closing
 import ./main { play }
 import ./remarks
 import ./samples { alder, any_willow, empid, least, two_by_two, willow }
-import ./station { Station, exclude, open_station, outlook, rule }
+import ./station { Station, exclude, identify, open_station, rule, settle_species }
 
 fn post_titled(who: TestClient, title: Title) -> Text {
   scenarios.wait(1m)
@@ -24,7 +23,7 @@ fn busy_station() -> Station {
   exclude(at.cy, post_titled(at.tom, "None"), [least, willow, alder])
   done = post_titled(at.ann, "Done")
   exclude(at.cy, done, [least, willow])
-  at.ann.send(Server.closing.identify(outlook(at.ann, done)))
+  identify(at.ann, done)
   at
 }
 
@@ -74,9 +73,7 @@ test "the list shows, and filters by, one species left and species only" with sc
       scenarios.wait(1m)
       id = at.ann.send(Server.asking.ask(Bird { ..empid(), title }, two_by_two))
       rule(at.bo, id, [any_willow])
-      if title == "Settled" {
-        at.ann.send(Server.closing.settle_species(outlook(at.ann, id)))
-      }
+      if title == "Settled" { settle_species(at.ann, id) }
     }
 
     expect at.tom.open_tab("/").texts(css("td .stage"))[..2] == ["Species only", "One species left"]

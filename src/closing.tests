@@ -3,22 +3,20 @@ import server/scenarios { kill, start }
 import ./main { play }
 import ./replies
 import ./samples { alder, least, willow }
-import ./station { Station, exclude, open_station, outlook, seen_by, take_back }
+import ./station { Station, exclude, identify, open_station, outlook, seen_by, take_back }
 
 test "a thread is identified with one candidate left, and not with two or none" with scenarios {
   play(() => {
     Station { ann, bo, id, .. } = open_station()
     exclude(bo, id, [willow])
-    expect ann.send(Server.closing.identify(outlook(ann, id))) fails e
-      and e.message.starts_with("2 candidates remain")
+    expect identify(ann, id) fails e and e.message.starts_with("2 candidates remain")
 
     exclude(bo, id, [alder])
     exclude(bo, id, [least])
-    expect ann.send(Server.closing.identify(outlook(ann, id))) fails e
-      and e.message.starts_with("Nothing is left")
+    expect identify(ann, id) fails e and e.message.starts_with("Nothing is left")
 
     take_back(bo, id, 1)
-    ann.send(Server.closing.identify(outlook(ann, id)))
+    identify(ann, id)
     kill()
     start([])
     expect seen_by(ann, id).status == :identified(alder)
@@ -48,7 +46,7 @@ test "a thread isn't given up, or reopened, on a view that's out of date" with s
     ann.send(Server.closing.give_up(outlook(ann, id), "Stuck."))
     reopening = Server.closing.reopen(outlook(bo, id), "One is left.")
     bo.send(reopening)
-    ann.send(Server.closing.identify(outlook(ann, id)))
+    identify(ann, id)
     expect bo.send(reopening) fails e and e.message.contains("just changed")
     expect seen_by(ann, id).status == :identified(least)
   })
@@ -65,7 +63,7 @@ test "only the asker or the head bander closes a thread" with scenarios {
       expect other.send(Server.closing.give_up(seen, "No photos.")) fails e and e.kind is :forbidden
     }
 
-    hana.send(Server.closing.identify(outlook(hana, id)))
+    identify(hana, id)
   })
 }
 

@@ -1,17 +1,14 @@
-import calls { Edit }
 import test_tabs { BrowserTab, css }
 import server/scenarios
-import ../share/bird { Bird }
 import ../share/candidate { Age, Candidate }
 import ./amending
 import ./asking
-import ./closing
 import ./main { play }
 import ./remarks
 import ./samples {
   any_willow, dusky, empid, least, least_hy, two_by_two, willow, willow_ahy, willow_hy,
 }
-import ./station { Station, exclude, open_station, outlook, rule, seen_by }
+import ./station { Station, correct_the_wing, exclude, identify, open_station, rule, seen_by }
 
 fn give_a_reason(tab: BrowserTab) {
   tab.type("Going by", "Wing length")
@@ -120,11 +117,10 @@ test "a draft keeps a species or an age, and either one begins the reply"
   play(() => {
     Station { ann, bo, .. } = open_station()
     id = ann.send(Server.asking.ask(empid(), two_by_two))
-    correction = Server.amending.correct(id, Edit.of(empid(), Bird { ..empid(), wing: 72.5 }))
-    if is_corrected_first { _ = ann.send(correction) }
+    if is_corrected_first { correct_the_wing(ann, id) }
     tab = bo.open_tab("/threads/{id}")
     tab.click(tick)
-    if not is_corrected_first { _ = ann.send(correction) }
+    if not is_corrected_first { correct_the_wing(ann, id) }
     tab.reload()
     expect tab.is_checked(tick)
 
@@ -144,7 +140,7 @@ test "a reply is held once if the record is corrected while it's being written"
     Station { ann, bo, id, .. } = open_station()
     tab = bo.open_tab("/threads/{id}")
     write_reply(tab)
-    _ = ann.send(Server.amending.correct(id, Edit.of(empid(), Bird { ..empid(), wing: 72.5 })))
+    correct_the_wing(ann, id)
     scenarios.wait(5s)
     tab.click("Rule out")
     expect seen_by(ann, id).replies.is_empty() and tab.has_text(css("body"), "has changed since")
@@ -160,9 +156,7 @@ test "so is a draft that comes back after a reload, and it keeps what was entere
     Station { ann, bo, id, .. } = open_station()
     tab = bo.open_tab("/threads/{id}")
     write_reply(tab)
-    if is_corrected {
-      _ = ann.send(Server.amending.correct(id, Edit.of(empid(), Bird { ..empid(), wing: 72.5 })))
-    }
+    if is_corrected { correct_the_wing(ann, id) }
 
     tab.reload()
     tab.click("Rule out")
@@ -256,7 +250,7 @@ test "one hold covers several changes and a correction, and a tick that isn't of
     ann.send(Server.amending.remove_candidate(id, willow))
     ann.send(Server.amending.add_candidate(id, willow_hy))
     ann.send(Server.amending.add_candidate(id, willow_ahy))
-    _ = ann.send(Server.amending.correct(id, Edit.of(empid(), Bird { ..empid(), wing: 72.5 })))
+    correct_the_wing(ann, id)
     tab.reload()
 
     expect_held_for_the_list(tab)
@@ -293,7 +287,7 @@ test "a reply doesn't count as checking a candidate that its author hasn't been 
     expect tab.has_text(css(".composer"), "The candidates changed")
 
     tab.click("Rule out")
-    ann.send(Server.closing.identify(outlook(ann, id)))
+    identify(ann, id)
     expect seen_by(ann, id).status == :identified(dodo)
   })
 }

@@ -1,19 +1,13 @@
 // A person decides from a screen, and the thread changes before their decision is saved.
-import calls { Edit }
 import test_tabs { BrowserTab, css }
 import server/scenarios
-import ../share/bird { Bird }
 import ./amending
 import ./asking
 import ./main { play }
 import ./photos { png }
 import ./remarks
 import ./samples { alder, dusky, empid, least_ahy, least_hy, willow }
-import ./station { Station, exclude, open_station, seen_by }
-
-fn lengthen_the_wing(at: Station) {
-  _ = at.ann.send(Server.amending.correct(at.id, Edit.of(empid(), Bird { ..empid(), wing: 92.5 })))
-}
+import ./station { Station, correct_the_wing, exclude, open_station, seen_by }
 
 test "a bird isn't identified on a record that was corrected after its closer read it"
     with scenarios, test_tabs {
@@ -21,7 +15,7 @@ test "a bird isn't identified on a record that was corrected after its closer re
     at = open_station()
     exclude(at.bo, at.id, [willow, alder], evidence: :wing_length)
     tab = at.hana.open_tab("/threads/{at.id}")
-    lengthen_the_wing(at)
+    correct_the_wing(at.ann, at.id)
     scenarios.wait(5s)
     tab.click("Close as identified")
     expect seen_by(at.ann, at.id).status == :open
@@ -97,7 +91,7 @@ fn prepare(tab: BrowserTab, decision: Decision) -> Text {
 fn make(at: Station, change: Change) {
   match change {
     :nothing => {}
-    :correction => lengthen_the_wing(at)
+    :correction => correct_the_wing(at.ann, at.id)
     :new_candidate => at.cy.send(Server.amending.add_candidate(at.id, dusky))
     :photo => at.ann.send(Server.photos.add(at.id, png()))
     :remark => at.tom.send(Server.remarks.add(at.id, "Odd."))

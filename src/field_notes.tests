@@ -1,15 +1,15 @@
 import random { Rng }
 import test_tabs { BrowserTab, css }
-import server/scenarios { TestClient }
+import server/scenarios
 import ../share/bird { Bird }
 import ../share/candidate { Candidate, Species }
 import ./asking
 import ./closing
 import ./main { play }
 import ./samples { alder, any_willow, empid, least, two_by_two, willow }
-import ./station { Station, exclude, open_station, outlook, rule, take_back }
-
-fn close(who: TestClient, id: Str) { who.send(Server.closing.identify(outlook(who, id))) }
+import ./station {
+  Station, exclude, identify, open_station, outlook, rule, settle_species, take_back,
+}
 
 test "the notes count identified threads, and quote their standing replies"
     with scenarios, test_tabs {
@@ -21,13 +21,13 @@ test "the notes count identified threads, and quote their standing replies"
     exclude(bo, id, [least], reason: "A mistake.")
     take_back(bo, id, 0)
     exclude(bo, id, [least, alder], evidence: :wing_length, reason: "Too long.")
-    close(ann, id)
+    identify(ann, id)
 
     (young, adult) = (Candidate { ..least, age: :hy }, Candidate { ..least, age: :ahy })
     measured = Bird { ..empid(), tail: 55.0, mass: 9.8 }
     aged = ann.send(Server.asking.ask(measured, [young, adult, alder]))
     exclude(cy, aged, [adult, alder], evidence: :skull, reason: "Not ossified.")
-    close(ann, aged)
+    identify(ann, aged)
 
     still_open = ann.send(Server.asking.ask(empid(), [least, willow]))
     exclude(cy, still_open, [least], reason: "Not settled.")
@@ -58,7 +58,7 @@ test "a species has one page of notes, however its apostrophe was typed" with sc
     ] {
       id = ann.send(Server.asking.ask(empid(), [copy answer, willow]))
       exclude(bo, id, [willow])
-      close(ann, id)
+      identify(ann, id)
     }
 
     expect ann.send(Server.field_notes.index()).map(it => (it.identified, it.ruled_out))
@@ -76,7 +76,7 @@ test "all of a species' spellings have one entry, and a link to any of them open
       scenarios.wait(1m)
       id = ann.send(Server.asking.ask(empid(), [Candidate { species }, willow]))
       exclude(bo, id, [willow])
-      close(ann, id)
+      identify(ann, id)
     }
 
     expect tom.send(Server.field_notes.index()) == [
@@ -100,7 +100,7 @@ test "a thread closed as species only counts as identified, with its ages, until
     Station { ann, tom, bo, cy, .. } = open_station()
     id = ann.send(Server.asking.ask(empid(), two_by_two))
     rule(bo, id, [any_willow, :age(:sy)])
-    ann.send(Server.closing.settle_species(outlook(ann, id)))
+    settle_species(ann, id)
 
     tab = tom.open_tab("/notes")
     expect tab.texts(css("tbody td")).join(" ") == "Least Flycatcher 1 0 Willow Flycatcher 0 1"
@@ -134,7 +134,7 @@ test "the search finds a species without its apostrophe or hyphen" with scenario
       (Candidate { species: "Swainson's Thrush" }, Candidate { species: "Gray-cheeked Thrush" })
     id = ann.send(Server.asking.ask(empid(), [swainsons, gray]))
     exclude(bo, id, [gray])
-    close(ann, id)
+    identify(ann, id)
 
     tab = ann.open_tab("/notes")
     for typed in ["swainsons", "swainson's", "Swainsons Thrush"] {
@@ -179,7 +179,7 @@ test "a search finds just the entries whose names have each word's letters, or e
     listed = searched.map(((species, _)) => Candidate { species })
     id = ann.send(Server.asking.ask(empid(), listed))
     exclude(bo, id, listed[1..])
-    close(ann, id)
+    identify(ann, id)
 
     tab = ann.open_tab("/notes")
     var rng = random.new(1)

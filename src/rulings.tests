@@ -5,14 +5,15 @@ import ../share/candidate { Age, Candidate }
 import ../share/ruling { Ruling }
 import ./amending
 import ./asking
-import ./closing
 import ./field_notes
 import ./main { play }
 import ./samples {
   alder, any_willow, dusky, empid, least, least_ahy, least_hy, two_by_two, willow, willow_ahy,
   willow_hy,
 }
-import ./station { Station, exclude, open_station, outlook, rule, seen_by, take_back }
+import ./station {
+  Station, exclude, identify, open_station, rule, seen_by, settle_species, take_back,
+}
 
 const alder_hy = Candidate { ..alder, age: :hy }
 
@@ -39,9 +40,8 @@ test "a species and an age are each ruled out by one ruling, and the field notes
     expect shown.ruled_out.map(it => (it.candidate, it.excluded_by))
       == [(least_hy, [1]), (willow_hy, [0, 1]), (willow_ahy, [0])]
 
-    expect at.ann.send(Server.closing.settle_species(outlook(at.ann, id))) fails e
-      and e.kind is :invalid
-    at.ann.send(Server.closing.identify(outlook(at.ann, id)))
+    expect settle_species(at.ann, id) fails e and e.kind is :invalid
+    identify(at.ann, id)
     expect lessons_on(at.tom, least) == ["cy: Least Flycatcher (HY)"]
     expect lessons_on(at.tom, willow)
       == ["bo: Willow Flycatcher (HY), Willow Flycatcher (AHY)", "cy: Willow Flycatcher (HY)"]

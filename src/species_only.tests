@@ -1,10 +1,9 @@
 // A bird whose species is settled, but not its age.
-import calls { Edit, Seen }
+import calls { Seen }
 import tasks
 import test_tabs { css }
 import server/scenarios { TestClient, kill, start }
 import ../share/answer { Answer }
-import ../share/bird { Bird }
 import ../share/candidate { Candidate }
 import ./amending
 import ./asking
@@ -13,7 +12,10 @@ import ./closing
 import ./main { play }
 import ./replies
 import ./samples { any_willow, empid, least, least_ahy, least_hy, two_by_two, willow, willow_hy }
-import ./station { Station, exclude, open_station, outlook, rule, seen_by, take_back }
+import ./station {
+  Station, correct_the_wing, exclude, identify, open_station, outlook, rule, seen_by,
+  settle_species, take_back,
+}
 
 // In Ann's thread, Bo has ruled out Willow at any age, which leaves Least (HY) and Least (AHY).
 fn one_species_left() -> Station {
@@ -22,9 +24,6 @@ fn one_species_left() -> Station {
   rule(at.bo, at.id, [any_willow])
   at
 }
-
-fn settle(who: TestClient, id: Str) { who.send(Server.closing.settle_species(outlook(who, id))) }
-fn identify(who: TestClient, id: Str) { who.send(Server.closing.identify(outlook(who, id))) }
 
 fn errand_of(who: TestClient, id: Str) -> Errand? {
   who.send(Server.board.overview()).waiting.first_where(it => it.summary.id == id)?.errand
@@ -44,7 +43,7 @@ test "the asker closes it as species only, and it's frozen until it's reopened"
   play(() => {
     Station { ann, bo, cy, id, .. } = one_species_left()
     expect identify(ann, id) fails e and e.kind is :invalid
-    expect settle(bo, id) fails e and e.kind is :forbidden
+    expect settle_species(bo, id) fails e and e.kind is :forbidden
     expect not bo.open_tab("/threads/{id}").screen().contains("Close as")
 
     tab = ann.open_tab("/threads/{id}")
@@ -89,7 +88,7 @@ test "a thread that lists one species can't be closed as that until a reply stan
     for who in [ann, hana] {
       tab = who.open_tab("/threads/{id}")
       expect tab.texts(css(".stage")) == ["Open"] and not tab.is_visible("Close as species only")
-      expect settle(who, id) fails e and e.message.contains("takes a standing reply")
+      expect settle_species(who, id) fails e and e.message.contains("takes a standing reply")
     }
   })
 }
@@ -102,7 +101,7 @@ test "a trainee can't close it so after their own change, and a head bander can"
     id = ann.send(Server.asking.ask(empid(), [least_hy, least_ahy, willow_hy]))
     rule(cy, id, [any_willow])
     if is_correction {
-      _ = ann.send(Server.amending.correct(id, Edit.of(empid(), Bird { ..empid(), wing: 64.0 })))
+      correct_the_wing(ann, id)
     } else {
       ann.send(Server.amending.add_candidate(id, Candidate { ..willow, age: :sy }))
     }
@@ -113,7 +112,7 @@ test "a trainee can't close it so after their own change, and a head bander can"
       "{change} since the last reply that still stands. A trainee can't close this as species only, so it needs a further reply or a head bander.",
     ]
     expect errand_of(ann, id) is none and not tab.is_visible("Close as species only")
-    expect settle(ann, id) fails e and e.kind is :forbidden
+    expect settle_species(ann, id) fails e and e.kind is :forbidden
 
     hana.open_tab("/threads/{id}").click("Close as species only")
     expect seen_by(ann, id).stage == :species_only
@@ -139,7 +138,7 @@ test "it isn't closed on ages that its closer didn't see" with scenarios {
     expect at.ann.send(Server.closing.settle_species(stale)) fails e
       and e.message.contains("just changed")
 
-    settle(at.ann, id)
+    settle_species(at.ann, id)
     expect seen_by(at.ann, id).status == :species_only(older_least)
     expect older_least.age_label() == "SY or ASY"
   })

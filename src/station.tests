@@ -1,6 +1,7 @@
 // The people in most scenes, and short ways for them to act. Each acts on what they'd see just now.
-import calls { Seen }
+import calls { Edit, Seen }
 import server/scenarios { TestClient }
+import ../share/bird { Bird }
 import ../share/candidate { Candidate }
 import ../share/evidence { Evidence }
 import ../share/ruling { Ruling }
@@ -38,6 +39,19 @@ pub fn open_station() -> Station {
 
 pub fn seen_by(who: TestClient, id: Str) -> ShownThread { who.send(Server.reading.one(id)) }
 
+pub fn rule(
+  who: TestClient,
+  id: Str,
+  rulings: List<Ruling>,
+  evidence: Evidence = :bill,
+  reason: Literal = "Too narrow.",
+) {
+  shown = seen_by(who, id)
+  (seen, begun_at) = (Seen.of(shown.bird), shown.events.size)
+  who.send(Server.replies.rule_out(id, seen, begun_at, rulings, evidence, Text(reason)))
+}
+
+// A reply that ticks each of these candidates.
 pub fn exclude(
   who: TestClient,
   id: Str,
@@ -45,21 +59,26 @@ pub fn exclude(
   evidence: Evidence = :bill,
   reason: Literal = "Too narrow.",
 ) {
-  shown = seen_by(who, id)
-  (seen, begun_at) = (Seen.of(shown.bird), shown.events.size)
-  who.send(Server.replies.rule_out(id, seen, begun_at, ticks(candidates), evidence, Text(reason)))
-}
-
-pub fn rule(who: TestClient, id: Str, rulings: List<Ruling>) {
-  shown = seen_by(who, id)
-  (seen, begun_at) = (Seen.of(shown.bird), shown.events.size)
-  who.send(Server.replies.rule_out(id, seen, begun_at, rulings, :bill, "Too narrow."))
+  rule(who, id, ticks(candidates), evidence: evidence, reason: reason)
 }
 
 pub fn take_back(who: TestClient, id: Str, position: Int, note: Literal = "It was a young bird.") {
   shown = seen_by(who, id)
   seen = Seen.of(shown.replies[position].effect)
   who.send(Server.replies.withdraw(seen, Seen.of(shown.bird), Text(note)))
+}
+
+// This adds 10 mm, so it's a correction however often it's made.
+pub fn correct_the_wing(who: TestClient, id: Str) {
+  was = seen_by(who, id).bird
+  corrected = Bird { ..was, wing: (was.wing else panic("it was measured")) + 10.0 }
+  _ = who.send(Server.amending.correct(id, Edit.of(was, corrected)))
+}
+
+pub fn identify(who: TestClient, id: Str) { who.send(Server.closing.identify(outlook(who, id))) }
+
+pub fn settle_species(who: TestClient, id: Str) {
+  who.send(Server.closing.settle_species(outlook(who, id)))
 }
 
 pub fn outlook(who: TestClient, id: Str) -> Seen<Outlook> { Seen.of(seen_by(who, id).outlook) }

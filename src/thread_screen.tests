@@ -10,7 +10,7 @@ import ./closing
 import ./main { play }
 import ./remarks
 import ./samples { alder, empid, least, willow }
-import ./station { Station, exclude, open_station, outlook, take_back }
+import ./station { Station, exclude, identify, open_station, outlook, take_back }
 
 test "a new thread shows its record, with every candidate left" with scenarios, test_tabs {
   play(() => {
@@ -150,7 +150,7 @@ test "open or closed, the screen shows what remains and names the blocking repli
       if not to_be_named(discussion).is_empty() { contradictions += 1 }
       if left_by(discussion).size == 1 {
         ann.send(Server.closing.reopen(outlook(ann, id), "One is left."))
-        ann.send(Server.closing.identify(outlook(ann, id)))
+        identify(ann, id)
         expect_shown(tab, discussion)
         answers += 1
       }

@@ -1,8 +1,6 @@
 // What a person has entered and not yet sent is still there after an interruption.
-import calls { Edit }
 import test_tabs { BrowserTab, css }
 import server/scenarios
-import ../share/bird { Bird }
 import ../share/candidate { Candidate }
 import ./amending
 import ./asking
@@ -10,7 +8,7 @@ import ./closing
 import ./main { play }
 import ./remarks
 import ./samples { alder, empid, least_ahy, least_hy, willow }
-import ./station { Station, contents, exclude, open_station, outlook, seen_by }
+import ./station { Station, contents, correct_the_wing, exclude, open_station, outlook, seen_by }
 
 fn fill_in_a_bird(tab: BrowserTab) {
   tab.type("Title", "Dull thrush")
@@ -141,12 +139,6 @@ test "so are a reply and a remark, whichever of them is showing" with scenarios,
 // How the reply's page comes to have the correction.
 type Route = live | interrupted(Interruption) | new_tab | during_a_remark
 
-fn correct_the_wing(at: Station) {
-  was = seen_by(at.ann, at.id).bird
-  corrected = Bird { ..was, wing: (was.wing else panic("it was measured")) + 1.0 }
-  _ = at.ann.send(Server.amending.correct(at.id, Edit.of(was, corrected)))
-}
-
 fn begin_a_reply(tab: BrowserTab, first: Str) {
   match first {
     "tick" => tab.click("Alder Flycatcher")
@@ -176,7 +168,7 @@ fn times_held(at: Station, tab: BrowserTab, reloads: Bool = false) -> Int {
 fn correct_during(at: Station, tab: BrowserTab, button: Str) {
   tab.set_network(:late_request(5s))
   tab.click(button)
-  correct_the_wing(at)
+  correct_the_wing(at.ann, at.id)
   tab.set_network(:ok)
   scenarios.wait(8s)
 }
@@ -192,7 +184,7 @@ test "a reply is held just once if it was begun before a correction, and the nex
     at = open_station()
     var tab = at.bo.open_tab("/threads/{at.id}")
     begin_a_reply(tab, first)
-    if route is not :during_a_remark { correct_the_wing(at) }
+    if route is not :during_a_remark { correct_the_wing(at.ann, at.id) }
     match route {
       :live => scenarios.wait(5s)
       :interrupted(how) => interrupt(at, tab, how)
@@ -229,7 +221,7 @@ test "the server's refusal counts as that once, and a further correction holds i
     finish_the_reply(tab, "reason")
     correct_during(at, tab, "Rule out")
     expect tab.has_text(css(".composer"), "just corrected")
-    if is_corrected_again { correct_the_wing(at) }
+    if is_corrected_again { correct_the_wing(at.ann, at.id) }
     interrupt(at, tab, if reloads { :reload } else { :others_reply })
     expect times_held(at, tab) == if is_corrected_again { 1 } else { 0 }
   })
@@ -240,7 +232,7 @@ test "a correction that's drawn just before a reply is begun holds it too"
   play(() => {
     at = open_station()
     tab = at.bo.open_tab("/threads/{at.id}")
-    correct_the_wing(at)
+    correct_the_wing(at.ann, at.id)
     scenarios.wait(5s)
     begin_a_reply(tab, "reason")
     finish_the_reply(tab, "reason")
@@ -253,7 +245,7 @@ test "a reply that was begun on a page that only ever had the corrected record i
   how = each(Interruption.all)
   play(() => {
     at = open_station()
-    correct_the_wing(at)
+    correct_the_wing(at.ann, at.id)
     tab = at.bo.open_tab("/threads/{at.id}")
     begin_a_reply(tab, "reason")
     interrupt(at, tab, how)
@@ -268,7 +260,7 @@ test "nor is one that was erased and begun again" with scenarios, test_tabs {
     tab = at.bo.open_tab("/threads/{at.id}")
     begin_a_reply(tab, "reason")
     tab.type("Your reason", "")
-    correct_the_wing(at)
+    correct_the_wing(at.ann, at.id)
     tab.reload()
     begin_a_reply(tab, "reason")
     finish_the_reply(tab, "reason")
@@ -311,7 +303,7 @@ fn make(at: Station, move: Move, turn: Int) -> Bool {
     }
     :bander_adds => at.cy.send(Server.amending.add_candidate(at.id, added))
     :author_adds => at.bo.send(Server.amending.add_candidate(at.id, added))
-    :correction => correct_the_wing(at)
+    :correction => correct_the_wing(at.ann, at.id)
     :others_reply => exclude(at.cy, at.id, [willow])
     :remark => at.ann.send(Server.remarks.add(at.id, "Odd."))
   }
@@ -387,7 +379,7 @@ test "a draft from an earlier release comes back, and is held if the record was 
   (is_corrected, is_edited) = (each(false, true), each(false, true))
   play(() => {
     at = open_station()
-    if is_corrected { correct_the_wing(at) }
+    if is_corrected { correct_the_wing(at.ann, at.id) }
     tab = at.bo.open_tab("/")
     stored = earlier_draft.utf8_lossy().replace("THREAD", at.id)
     tab.store(:unsent, "stet-draft/8784984e-74ad-40a6-891b-5b29bbe82635", stored)

@@ -13,15 +13,11 @@ import ./people { id_of }
 import ./photos { png }
 import ./remarks
 import ./samples { alder, empid, least, willow }
-import ./station { Station, exclude, open_station, outlook, seen_by, take_back }
-
-fn post_two(who: TestClient) -> Text { who.send(Server.asking.ask(empid(), [least, willow])) }
-
-fn correct_the_wing(who: TestClient, id: Str) {
-  _ = who.send(Server.amending.correct(id, Edit.of(empid(), Bird { ..empid(), wing: 64.0 })))
+import ./station {
+  Station, correct_the_wing, exclude, identify, open_station, outlook, seen_by, take_back,
 }
 
-fn close(who: TestClient, id: Str) { who.send(Server.closing.identify(outlook(who, id))) }
+fn post_two(who: TestClient) -> Text { who.send(Server.asking.ask(empid(), [least, willow])) }
 
 fn is_waiting_for(who: TestClient, id: Str) -> Bool {
   who.send(Server.board.overview()).waiting.any(it => it.summary.id == id)
@@ -35,10 +31,10 @@ test "a trainee can't close a thread as a bird that they added after the last re
     exclude(bo, id, [least, willow])
     ann.send(Server.amending.add_candidate(id, alder))
     expect seen_by(ann, id).remaining == [alder]
-    expect close(ann, id) fails e and e.kind is :forbidden
+    expect identify(ann, id) fails e and e.kind is :forbidden
     expect is_waiting_for(hana, id) and not is_waiting_for(ann, id)
 
-    close(hana, id)
+    identify(hana, id)
     expect seen_by(ann, id).status == :identified(alder)
   })
 }
@@ -49,7 +45,7 @@ test "they can if a bander added it" with scenarios {
     id = post_two(ann)
     exclude(bo, id, [least, willow])
     cy.send(Server.amending.add_candidate(id, alder))
-    close(ann, id)
+    identify(ann, id)
     expect seen_by(ann, id).status == :identified(alder)
   })
 }
@@ -61,14 +57,14 @@ test "after a correction, a trainee's closing takes a newer reply that still sta
     id = post_two(ann)
     exclude(bo, id, [willow])
     correct_the_wing(ann, id)
-    expect close(ann, id) fails e and e.kind is :forbidden
+    expect identify(ann, id) fails e and e.kind is :forbidden
     exclude(cy, id, [willow])
     expect is_waiting_for(ann, id)
     take_back(cy, id, 1)
-    expect close(ann, id) fails e and e.kind is :forbidden
+    expect identify(ann, id) fails e and e.kind is :forbidden
 
     hana.send(Server.people.set_role(id_of(hana, "ann"), :bander))
-    close(ann, id)
+    identify(ann, id)
     expect seen_by(ann, id).status == :identified(least)
   })
 }
@@ -82,7 +78,7 @@ test "a correction before the reply doesn't stop them, and nor does a later rema
     exclude(bo, id, [willow])
     ann.send(Server.remarks.add(id, "Thank you."))
     ann.send(Server.photos.add(id, png()))
-    close(ann, id)
+    identify(ann, id)
     expect seen_by(ann, id).status == :identified(least)
   })
 }
@@ -163,7 +159,7 @@ test "the field notes mark a reply that was written before a correction, and not
     if is_reply_first { exclude(bo, id, [willow]) }
     correct_the_wing(ann, id)
     if not is_reply_first { exclude(bo, id, [willow]) }
-    close(hana, id)
+    identify(hana, id)
     tab = ann.open_tab("/notes")
     tab.click("Willow Flycatcher")
     expect tab.has_text(css(".lessons"), "bo ruled out Willow Flycatcher.")
@@ -198,7 +194,7 @@ test "whatever order they came in, a reply is marked in the field notes just as 
       if deed is :withdrawn_reply { take_back(bo, id, shown.replies.size) }
     }
 
-    close(hana, id)
+    identify(hana, id)
     for address in ["/threads/{id}", "/notes/species?name=Willow Flycatcher"] {
       cards = ann.open_tab(address).texts(css(".reply:not(.withdrawn)"))
       expect cards.map(it => it.contains(mark)) == is_outdated

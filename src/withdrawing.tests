@@ -1,12 +1,9 @@
-import calls { Edit }
 import test_tabs { BrowserTab, css }
 import server/scenarios
-import ../share/bird { Bird }
-import ./amending
 import ./closing
 import ./main { play }
-import ./samples { alder, empid, least, willow }
-import ./station { Station, exclude, open_station, outlook, seen_by }
+import ./samples { alder, least, willow }
+import ./station { Station, correct_the_wing, exclude, open_station, outlook, seen_by }
 
 // Replies 1 and 3 each stand alone against a candidate. Reply 2 only repeats part of reply 1.
 fn rule_everything_out(at: Station) {
@@ -74,7 +71,7 @@ test "only a reply that came before a correction is marked as such" with scenari
   play(() => {
     Station { ann, bo, cy, id, .. } = open_station()
     exclude(bo, id, [willow, alder])
-    _ = ann.send(Server.amending.correct(id, Edit.of(empid(), Bird { ..empid(), wing: 72.5 })))
+    correct_the_wing(ann, id)
     exclude(cy, id, [least])
     tab = ann.open_tab("/threads/{id}")
     for kind in [css(".blocker"), css(".reply")] {
