@@ -4,6 +4,7 @@ import server/scenarios
 import ../share/candidate { Candidate, Species }
 import ./amending
 import ./asking
+import ./composer { give_a_reason }
 import ./main { play }
 import ./samples { empid }
 import ./station { Station, open_station, seen_by }
@@ -65,8 +66,7 @@ test "two spellings share a tick, and their thread closes as species only"
     expect form.texts(css(".preview")) == ["This would leave Warbling Vireo."]
     form.click("Bell's Vireo at any age")
     form.click("Warbling Vireo")
-    form.type("Going by", "Wing length")
-    form.type("Your reason", "Too short by 9 mm.")
+    give_a_reason(form)
     form.click("Rule out")
 
     tab = ann.open_tab("/threads/{id}")
