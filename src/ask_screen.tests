@@ -7,6 +7,7 @@ import ./main { play }
 import ./samples { date_of }
 import ./station { Station, open_station, seen_by }
 import ../share/bird { Bird }
+import ../share/candidate { Age }
 import ../share/checklist
 
 fn describe_a_bird(tab: BrowserTab) {
@@ -85,6 +86,19 @@ test "each mistake in the form is explained, and what was typed stays" with scen
     tab.click("SY, second year")
     tab.click("Post")
     expect tab.is_visible("Veery (SY) overlaps Veery (AHY), since one bird could be both.")
+    expect tab.value("Title") == "Dull thrush"
+  })
+}
+
+test "too many candidates are counted, and then refused" with scenarios, test_tabs {
+  play(() => {
+    tab = joined("ann").open_tab("/")
+    describe_a_bird(tab)
+    for code in ["LEFL", "WIFL", "ALFL"] { add_species(tab, code) }
+    for age in Age.all { tab.click("{age.code}, {age.meaning}") }
+    expect tab.texts(css(".preview")) == ["That makes 18 candidates, and a thread has room for 16."]
+    tab.click("Post")
+    expect tab.is_visible("A thread has room for 16 candidates.")
     expect tab.value("Title") == "Dull thrush"
   })
 }

@@ -6,6 +6,7 @@ import ../share/candidate { Candidate }
 import ./account { joined }
 import ./asking
 import ./main { play }
+import ./people { invited }
 import ./remarks
 import ./samples { alder, any_willow, empid, least, two_by_two, willow }
 import ./station { Station, exclude, identify, open_station, rule, settle_species }
@@ -47,6 +48,23 @@ test "the list shows where each thread stands, most recently active first"
     tab.type(css("input[type=search]"), "tom willow")
     scenarios.wait(2s)
     expect tab.texts(css(".row-link")) == ["None"]
+  })
+}
+
+test "the list sorts by title whatever its case, either way, and by who posted"
+    with scenarios, test_tabs {
+  play(() => {
+    (ann, (bo, _), (cy, _)) = (joined("ann"), invited("bo", :bander), invited("cy", :bander))
+    _ = post_titled(bo, "dull thrush")
+    _ = post_titled(ann, "Vireo in net 3")
+    _ = post_titled(cy, "Empid")
+    tab = ann.open_tab("/")
+    tab.click("Bird")
+    expect tab.texts(css(".row-link")) == ["dull thrush", "Empid", "Vireo in net 3"]
+    tab.click("Bird")
+    expect tab.texts(css(".row-link")) == ["Vireo in net 3", "Empid", "dull thrush"]
+    tab.click("Posted by")
+    expect tab.texts(css(".row-link")) == ["Vireo in net 3", "dull thrush", "Empid"]
   })
 }
 

@@ -4,7 +4,9 @@ import server/scenarios
 import ../share/candidate { Candidate }
 import ./asking
 import ./main { play }
-import ./samples { any_willow, empid, least, least_hy, two_by_two, willow, willow_ahy }
+import ./samples {
+  alder, any_willow, dusky, empid, least, least_hy, two_by_two, willow, willow_ahy,
+}
 import ./station { Station, exclude, open_station, rule, seen_by }
 
 // The parts of the form for a reply, which other files' scenes fill in too.
@@ -57,6 +59,20 @@ test "a bander sees what a reply would leave, and it's saved once" with scenario
     expect tab.texts(css("#reply-2 .excluded")) == ["Willow Flycatcher", "Alder Flycatcher"]
     expect tab.texts(css("#reply-2 .typed")) == ["Wing length. Too short by 4 mm."]
     expect not tab.is_checked("Alder Flycatcher") and tab.value("Your reason") == ""
+  })
+}
+
+test "the preview names up to three candidates, and counts any more" with scenarios, test_tabs {
+  play(() => {
+    Station { ann, bo, .. } = open_station()
+    gray = Candidate { species: "Gray Flycatcher" }
+    id = ann.send(Server.asking.ask(empid(), [least, willow, alder, dusky, gray]))
+    tab = bo.open_tab("/threads/{id}")
+    tab.click("Alder Flycatcher")
+    expect tab.texts(css(".preview")) == ["This would leave 4 candidates."]
+    tab.click("Willow Flycatcher")
+    expect tab.texts(css(".preview"))
+      == ["This would leave Least Flycatcher, Dusky Flycatcher, and Gray Flycatcher."]
   })
 }
 

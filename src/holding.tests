@@ -92,6 +92,20 @@ test "a draft keeps a species or an age, and either one begins the reply"
   })
 }
 
+test "a record that's saved with nothing changed holds no reply" with scenarios, test_tabs {
+  play(() => {
+    at = open_station()
+    tab = at.bo.open_tab("/threads/{at.id}")
+    write_reply(tab)
+    asker = at.ann.open_tab("/threads/{at.id}")
+    asker.click("Correct the record")
+    asker.click("Save")
+    scenarios.wait(5s)
+    expect asker.count(css("dialog")) == 0 and seen_by(at.ann, at.id).events.is_empty()
+    expect times_held(at, tab) == 0
+  })
+}
+
 // ## A correction, at any point in a reply's life
 
 // How the reply's page comes to have the correction.
@@ -198,6 +212,42 @@ test "nor is one that was erased and begun again" with scenarios, test_tabs {
 
 // ## The list changes while a reply is being written
 
+test "a further change to the list holds a reply again" with scenarios, test_tabs {
+  play(() => {
+    at = open_station()
+    tab = at.bo.open_tab("/threads/{at.id}")
+    write_reply(tab)
+    at.ann.send(Server.amending.add_candidate(at.id, dusky))
+    expect is_press_held(at, tab)
+
+    dodo = Candidate { species: "Dodo" }
+    at.cy.send(Server.amending.add_candidate(at.id, dodo))
+    expect is_press_held(at, tab) and says(tab, "The candidates changed")
+    expect times_held(at, tab) == 0
+    expect seen_by(at.ann, at.id).remaining == [least, willow, dusky, dodo]
+  })
+}
+
+test "a reply that was saved, though its answer was lost, isn't held for a later change"
+    with scenarios, test_tabs {
+  play(() => {
+    at = open_station()
+    tab = at.bo.open_tab("/threads/{at.id}")
+    write_reply(tab)
+    tab.set_network(:lost_reply(1))
+    tab.click("Rule out")
+    expect seen_by(at.ann, at.id).replies.size == 1 and tab.value("Your reason") != ""
+    at.ann.send(Server.amending.add_candidate(at.id, dusky))
+    scenarios.wait(20s)
+
+    shown = seen_by(at.ann, at.id)
+    expect shown.replies.size == 1 and shown.remaining == [least, willow, dusky]
+    expect tab.count(css(".choices :checked")) == 0
+    expect tab.value("Going by") == "" and tab.value("Your reason") == ""
+    expect not says(tab, "The candidates changed")
+  })
+}
+
 test "a reply is held if a candidate is respelled, and the tick stays on it"
     with scenarios, test_tabs {
   (age, reloads) = (each(none, some(Age.hy)), each(false, true))
@@ -239,6 +289,29 @@ test "such a tick can be cleared under the new spelling" with scenarios, test_ta
     tab.click("Bell's Vireo")
     tab.click("Rule out")
     expect tab.texts(css(".excluded")) == ["Alder Flycatcher"]
+  })
+}
+
+test "it doesn't stay on another age, and the reply then needs a new tick"
+    with scenarios, test_tabs {
+  play(() => {
+    var at = open_station()
+    young = Candidate { species: "Bells Vireo", age: :hy }
+    others = [Candidate { species: "Warbling Vireo" }, Candidate { species: "Philadelphia Vireo" }]
+    at.id = at.ann.send(Server.asking.ask(empid(), [young] + others))
+    tab = at.bo.open_tab("/threads/{at.id}")
+    tab.click("Bells Vireo (HY)")
+    give_a_reason(tab)
+    at.ann.send(Server.amending.remove_candidate(at.id, young))
+    adult = Candidate { species: "Bell's Vireo", age: :ahy }
+    at.ann.send(Server.amending.add_candidate(at.id, adult))
+
+    expect is_press_held(at, tab) and says(tab, "The candidates changed")
+    expect tab.count(css(".choices :checked")) == 0
+    tab.click("Rule out")
+    expect says(tab, "Tick at least one candidate, species or age to rule out.")
+    expect seen_by(at.ann, at.id).replies.is_empty()
+    expect tab.value("Your reason") == "Too short by 4 mm."
   })
 }
 
