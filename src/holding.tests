@@ -1,5 +1,5 @@
 // A reply is held once if the record is corrected, or someone else changes the candidates, after
-// it's begun.
+// it's begun (site/src/holding.stet).
 import test_tabs { BrowserTab, css }
 import server/scenarios
 import ../share/candidate { Age, Candidate }
@@ -245,6 +245,22 @@ test "a reply that was saved, though its answer was lost, isn't held for a later
     expect tab.count(css(".choices :checked")) == 0
     expect tab.value("Going by") == "" and tab.value("Your reason") == ""
     expect not says(tab, "The candidates changed")
+  })
+}
+
+test "after a reload in the meantime, only the form asks whether it was saved"
+    with scenarios, test_tabs {
+  play(() => {
+    at = open_station()
+    tab = at.bo.open_tab("/threads/{at.id}")
+    write_reply(tab)
+    tab.set_network(:lost_reply(1))
+    tab.click("Rule out")
+    tab.reload()
+    scenarios.wait(40s)
+    expect tab.count(css(".reply")) == 1 and tab.value("Your reason") == ""
+    expect says(tab, "This may already have been saved.")
+    expect not tab.screen().contains("Your last change")
   })
 }
 

@@ -4,6 +4,7 @@ import server/backend { Tx, User }
 import ../share/bird { Bird }
 import ../share/candidate { Candidate }
 import ../share/evidence { Evidence, Note, Reason }
+import ../share/out_of_date
 import ../share/ruling { Ruling, covered, covers }
 import ./access
 import ./elimination
@@ -20,6 +21,7 @@ const just_corrected = "The bird's record was just corrected. Check it, and send
 
 // `seen` is the record that the bander reasoned from, and `begun_at` is how long the history was
 // when they began. Comparing lists would miss a change that was undone, and count their own.
+// site/src/holding.stet says what the page does when either is out of date.
 export mutation rule_out(
   user: User,
   edit db: State,
@@ -67,7 +69,7 @@ export mutation rule_out(
   seen.check_unchanged(post.bird, just_corrected)
   if history.has_another_changed_list(db, id, user.id, since: begun_at) {
     fail calls.invalid("The candidates changed. Check them, and send again.")
-      .with_code("changed_elsewhere")
+      .with_code(out_of_date.code)
   }
 
   made = checked_rulings(rulings, post.candidates)
