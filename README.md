@@ -82,7 +82,7 @@ A release also checks the rows that it starts with against the first three of th
 - That each tab keeps its own unsent post, reply or remark, on localhost and over plain http (test/second_tab.py, in Chromium only).
 - That a free name is accepted, and that a head bander who is added at a start gets the first free one.
 - That a stranger gets no account. Joining by a mailed code is only tested once it's opened again.
-- That earlier releases' data and drafts still work, and that a thread which already has an overlap or a date before 1900 stays usable (test/earlier_data.py, test/before_rulings.py, test/before_spellings.py, test/before_1900.py and src/typing.tests).
+- That earlier releases' data and drafts still work, and that a thread which already has an overlap or a date before 1900 stays usable (test/before_unique_names.py, test/before_rulings.py, test/before_spellings.py, test/before_1900.py and src/typing.tests).
 - That visitors see nothing. src/access.tests tries every route but those for joining, signing in, following changes and loading the page. Everyone who is signed in may read all the app's own tables, so none of them is private.
 - That only head banders see email addresses. Two tests compare what others are sent when only an address differs. package.stet also stops the forum's files from reading the accounts, by `database.members()` or `tx.members`.
 - That a post or an addition can't list a candidate again in another case, or with its age typed into its name. Look-alike letters from other alphabets aren't caught.

@@ -6,7 +6,7 @@ import sys
 import tempfile
 
 sys.path.append(str(pathlib.Path(__file__).parent.parent / "test"))
-from largest import call, server, upload_status
+from built_server import call, server, upload_status
 
 
 def photo(number):

@@ -503,16 +503,16 @@ test "that goes for any run of changes" (moves: Moves, sight: Sight) with scenar
 // ## An earlier release's draft
 
 // As the release at commit a5c88d1 stored it, with THREAD for the thread's id.
-const earlier_draft: [u8] = embed "earlier_draft.json"
+const draft_before_begun_at: [u8] = embed "draft_before_begun_at.json"
 
-test "a draft from an earlier release comes back, and is held if the record was ever corrected"
+test "a draft that has no begun_at comes back, and is held if the record was ever corrected"
     with scenarios, test_tabs {
   (is_corrected, is_edited) = (each(false, true), each(false, true))
   play(() => {
     at = open_station()
     if is_corrected { correct_the_wing(at.ann, at.id) }
     tab = at.bo.open_tab("/")
-    stored = earlier_draft.utf8_lossy().replace("THREAD", at.id)
+    stored = draft_before_begun_at.utf8_lossy().replace("THREAD", at.id)
     tab.store(:unsent, "stet-draft/8784984e-74ad-40a6-891b-5b29bbe82635", stored)
     tab.visit("/threads/{at.id}")
     expect tab.is_checked("Willow Flycatcher") and tab.value("Your reason") == "Too short"

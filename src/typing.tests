@@ -133,7 +133,7 @@ test "so are a reply and a remark, whichever of them is showing" with scenarios,
 
 // ## An earlier release's draft
 
-// As the release at commit 4bc0750 stored it.
+// As the release at commit 4bc0750 stored it, with THREAD for the thread's id.
 const draft_before_rulings: [u8] = embed "draft_before_rulings.json"
 
 test "a draft from before there were rulings comes back with its ticks" with scenarios, test_tabs {

@@ -1,24 +1,16 @@
 #!/usr/bin/env python3
 """Starts the built server on before_1900.tar.gz, which the release at commit 7aab0e1 saved. The head
 bander posted its one thread, of Least and Willow Flycatcher, as caught on 0026-09-01."""
-import pathlib
-import tarfile
-import tempfile
-
-from earlier_data import refusal, thread
-from largest import call, server
+from built_server import call, refusal, rule_out, server, thread, unpacked
 
 BIRD = {"title": "Slip", "caught_on": "0026-09-01", "description": "Small and gray.",
         "band_number": "", "wing": 62.5}
 
-with tempfile.TemporaryDirectory() as data:
-    with tarfile.open(pathlib.Path(__file__).with_suffix(".tar.gz")) as saved:
-        saved.extractall(data)
+with unpacked("before_1900.tar.gz") as data:
     with server(data):
         thread_id = thread("Slip")["id"]
         assert thread("Slip")["bird"] == BIRD
-        call("replies/rule_out", id=thread_id, seen=BIRD, begun_at=0, evidence="bill",
-             rulings=[{"species": "Willow Flycatcher"}], reason="Too narrow.")
+        rule_out(thread("Slip"), [{"species": "Willow Flycatcher"}])
         call("closing/identify", seen=thread("Slip")["outlook"])
         [specimen] = call("field_notes/about", name="Least Flycatcher")["specimens"]
         assert specimen["caught_on"] == "0026-09-01"

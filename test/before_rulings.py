@@ -1,15 +1,10 @@
 #!/usr/bin/env python3
 """Starts the built server on before_rulings.tar.gz, which the release at commit 4bc0750 saved.
 
-It has the threads of earlier_data.py, and two more of Ann's. "Willows" lists Willow and Willow (HY).
-Bo ticked only Willow, and it was identified as Willow (HY). "Dodos" lists Dodo (HY), Dodo and
-Moa (AHY), and Bo ticked the last."""
-import pathlib
-import tarfile
-import tempfile
-
-from earlier_data import sign_in, thread
-from largest import call, server
+It has the threads of before_unique_names.py, and two more of Ann's. "Willows" lists Willow and
+Willow (HY). Bo ticked only Willow, and it was identified as Willow (HY). "Dodos" lists Dodo (HY),
+Dodo and Moa (AHY), and Bo ticked the last."""
+from built_server import call, rule_out, server, sign_in, thread, unpacked
 
 WILLOW = {"species": "Willow Flycatcher"}
 YOUNG_WILLOW = WILLOW | {"age": "hy"}
@@ -43,8 +38,7 @@ def rule_out_the_willows():
     assert shown["remaining"] == [YOUNG_WILLOW]
     call("amending/add_candidate", id=shown["id"], added=ALDER)
     assert thread("Willows")["remaining"] == [YOUNG_WILLOW, ALDER]
-    call("replies/rule_out", id=shown["id"], seen=shown["bird"], begun_at=len(shown["events"]),
-         rulings=[{"candidate": WILLOW}], evidence="bill", reason="Too narrow.")
+    rule_out(shown, [{"candidate": WILLOW}])
 
 
 def check_only_alder_is_left():
@@ -61,9 +55,7 @@ def close_the_dodos():
     assert [one["age"] for one in call("field_notes/about", name="Dodo")["specimens"]] == [""]
 
 
-with tempfile.TemporaryDirectory() as data:
-    with tarfile.open(pathlib.Path(__file__).with_suffix(".tar.gz")) as saved:
-        saved.extractall(data)
+with unpacked("before_rulings.tar.gz") as data:
     with server(data):
         check_nothing_has_changed()
         rule_out_the_willows()

@@ -2,12 +2,7 @@
 """Starts the built server on each folder in before_spellings.tar.gz, which the release at commit
 f7a0c83 saved. It took "Swainsons Thrush" and "Swainson's Thrush" for two species. Ann posted every
 thread, and each has one reply, from Bo."""
-import pathlib
-import tarfile
-import tempfile
-
-from earlier_data import refusal, sign_in, thread
-from largest import call, server
+from built_server import call, refusal, server, sign_in, thread, unpacked
 
 DROPPED = {"species": "Swainsons Thrush"}
 PROPER = {"species": "Swainson's Thrush"}
@@ -98,9 +93,7 @@ def check_rulings_cover_both():
     assert thread("Fewer")["status"] == {"species_only": PROPER | {"ages": ["sy", "ty"]}}
 
 
-with tempfile.TemporaryDirectory() as data:
-    with tarfile.open(pathlib.Path(__file__).with_suffix(".tar.gz")) as saved:
-        saved.extractall(data)
+with unpacked("before_spellings.tar.gz") as data:
     with server(f"{data}/open"):
         try_open()
     with server(f"{data}/identified"):

@@ -4,78 +4,16 @@ and reads them back after killing it. It prints how long each read takes. A phot
 large is refused, and so is one more than a person may keep. No query may take long, however much
 text it's sent."""
 import contextlib
-import http.cookiejar
-import json
-import os
-import subprocess
 import tempfile
 import time
 import urllib.error
-import urllib.request
 
-URL = os.environ["URL"]
+from built_server import LETTER, call, fetch, rule_out, server, timed_call, upload, upload_status
+
 THREAD_COUNT = 2000
 MAX_PHOTOS_EACH = 2000
 MAX_ENTRIES = 1000  # in a history, for anyone but a head bander
 MAX_SECONDS = 2  # An ordinary query takes about a hundredth of this.
-LETTER = "🐦"  # The limits count characters, and this one takes four bytes.
-opener = urllib.request.build_opener(
-    urllib.request.ProxyHandler({}),
-    urllib.request.HTTPCookieProcessor(http.cookiejar.CookieJar()),
-)
-
-
-def fetch(path, body=None, content_type="application/json"):
-    headers = {"content-type": content_type, "origin": URL}
-    with opener.open(urllib.request.Request(URL + path, body, headers), timeout=60) as reply:
-        return reply.read()
-
-
-def call(export, **arguments):
-    return json.loads(fetch(f"/_calls/{export}", json.dumps(arguments, ensure_ascii=False).encode()))
-
-
-def timed_call(export, **arguments):
-    start = time.monotonic()
-    result = call(export, **arguments)
-    print(f"{export}: {(time.monotonic() - start) * 1000:.0f} ms")
-    return result
-
-
-def upload(thread_id, photo):
-    arguments = json.dumps({"id": thread_id, "photo": 1}).encode()
-    body = b"".join([
-        b'--part\r\ncontent-disposition: form-data; name="arguments"\r\n\r\n', arguments,
-        b'\r\n--part\r\ncontent-disposition: form-data; name="photo"; filename="a.png"\r\n\r\n', photo,
-        b"\r\n--part--\r\n",
-    ])
-    fetch("/_calls/photos/add", body, "multipart/form-data; boundary=part")
-
-
-def upload_status(thread_id, photo):
-    try:
-        upload(thread_id, photo)
-    except urllib.error.HTTPError as refusal:
-        return refusal.code
-    return 200
-
-
-@contextlib.contextmanager
-def server(folder):
-    settings = {"DATA": folder, "ADMIN_EMAIL": "head@example.com", "ADMIN_PASSWORD": "a-password"}
-    process = subprocess.Popen([os.environ["PROGRAM"]], env=os.environ | settings,
-                               stdout=subprocess.DEVNULL, stderr=subprocess.DEVNULL)
-    try:
-        for _ in range(300):
-            with contextlib.suppress(urllib.error.URLError):
-                fetch("/healthz")
-                break
-            time.sleep(0.1)
-        call("account/sign_in", email="head@example.com", password="a-password")
-        yield
-    finally:
-        process.kill()
-        process.wait()
 
 
 def seconds_for(export, **arguments):
@@ -134,10 +72,10 @@ def main(folder):
         largest = call("asking/ask", bird=bird, candidates=candidates)
         upload(largest, photo)
         assert upload_status(largest, photo + b"\0") == 400
+        shown = call("reading/one", id=largest)
         # Only the last reply excludes the last candidate, so it's the only one to be named.
         for excludes in [candidates[:15]] * 199 + [candidates[15:]]:
-            call("replies/rule_out", id=largest, seen=bird, begun_at=0, evidence="bill",
-                 reason=LETTER * 2000, rulings=[{"candidate": one} for one in excludes])
+            rule_out(shown, [{"candidate": one} for one in excludes], reason=LETTER * 2000)
         # A correction is the largest entry in a history, and JSON takes six bytes for this character.
         record = bird
         for i in range(MAX_ENTRIES - 201):
@@ -164,6 +102,5 @@ def main(folder):
         settle(largest)
 
 
-if __name__ == "__main__":
-    with tempfile.TemporaryDirectory() as data:
-        main(data)
+with tempfile.TemporaryDirectory() as data:
+    main(data)

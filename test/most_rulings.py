@@ -3,7 +3,7 @@
 species, and closes it as species only. It prints how long each call takes."""
 import tempfile
 
-from largest import LETTER, call, server, timed_call
+from built_server import LETTER, call, rule_out, server, timed_call
 
 
 def try_most_rulings(bird):
@@ -11,13 +11,13 @@ def try_most_rulings(bird):
     names = ["𐐀" * 58 + f"{i:02}" for i in range(15)]
     candidates = [{"species": name, "age": "ty"} for name in names]
     thread_id = call("asking/ask", bird=bird, candidates=candidates)
+    as_posted = call("reading/one", id=thread_id)
     timed_call("amending/add_candidate", id=thread_id, added={"species": names[14], "age": "aty"})
     rulings = ([{"species": name} for name in names[:14]] + [{"age": "hy"}, {"age": "sy"}]
                + [{"candidate": one} for one in candidates[:14]])
-    reply = {"id": thread_id, "seen": bird, "begun_at": 0, "evidence": "bill", "reason": LETTER * 2000}
     for _ in range(199):
-        call("replies/rule_out", rulings=rulings, **reply)
-    timed_call("replies/rule_out", rulings=rulings * 200, **reply)
+        rule_out(as_posted, rulings, reason=LETTER * 2000)
+    rule_out(as_posted, rulings * 200, reason=LETTER * 2000, send=timed_call)
 
     shown = timed_call("reading/one", id=thread_id)
     assert shown["stage"] == "one_species_left" and shown["replies"][199]["rulings"] == rulings

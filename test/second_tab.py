@@ -5,8 +5,8 @@ that they ask for no more than Stet does with them."""
 import os
 import tempfile
 
+from built_server import call, server
 from chromium import LOCAL_NAME, browser
-from largest import call, server
 
 TITLE = "main form input"
 REASON = "textarea[placeholder^=Say]"

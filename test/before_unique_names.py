@@ -1,31 +1,11 @@
 #!/usr/bin/env python3
-"""Starts the built server on earlier_data.tar.gz, which the release at commit a5c88d1 saved.
+"""Starts the built server on before_unique_names.tar.gz, which the release at commit a5c88d1 saved.
+It let anyone join, accounts share a name, and a trainee close a thread after their own correction.
 
 Ann, Bo and Cy joined by themselves, and Bo and Cy are banders who are both named "Cy". In Ann's
 threads "Open" and "Closed", Bo ruled out Willow and she then corrected the wing. She closed the
 second as identified, though she's a trainee."""
-import pathlib
-import tarfile
-import tempfile
-import urllib.error
-
-from largest import call, server
-
-
-def sign_in(mailbox):
-    call("account/sign_in", email=f"{mailbox}@example.com", password="a-password")
-
-
-def refusal(export, **arguments):
-    try:
-        call(export, **arguments)
-    except urllib.error.HTTPError as error:
-        return error.read().decode()
-    raise AssertionError(f"{export} went through")
-
-
-def thread(title):
-    return call("reading/one", id=call("board/list", query={"search": title})["rows"][0]["id"])
+from built_server import call, refusal, rule_out, server, sign_in, thread, unpacked
 
 
 def try_upgrade(leaver, keeper):
@@ -41,9 +21,7 @@ def try_upgrade(leaver, keeper):
 
     for mailbox in [leaver, keeper]:
         sign_in(mailbox)
-        call("replies/rule_out", id=shown["id"], seen=shown["bird"], begun_at=len(shown["events"]),
-             rulings=[{"candidate": {"species": "Willow Flycatcher"}}], evidence="bill",
-             reason="Too narrow.")
+        rule_out(shown, [{"candidate": {"species": "Willow Flycatcher"}}])
     assert [reply["author"] for reply in thread("Open")["replies"]] == ["Cy"] * 3
 
     call("account/rename", name={"was": "Cy", "now": "CY"})
@@ -55,10 +33,6 @@ def try_upgrade(leaver, keeper):
     call("closing/identify", seen=shown["outlook"])
 
 
-if __name__ == "__main__":
-    for order in [("bo", "cy"), ("cy", "bo")]:
-        with tempfile.TemporaryDirectory() as data:
-            with tarfile.open(pathlib.Path(__file__).with_suffix(".tar.gz")) as saved:
-                saved.extractall(data)
-            with server(data):
-                try_upgrade(*order)
+for order in [("bo", "cy"), ("cy", "bo")]:
+    with unpacked("before_unique_names.tar.gz") as data, server(data):
+        try_upgrade(*order)
