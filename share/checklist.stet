@@ -5,7 +5,7 @@ import ./spelling
 
 // The checklist's name for what was typed, if that's one of its names or codes.
 pub fn name_for(typed: Str) -> Text? {
-  wanted = spelling.plain(typed)
+  wanted = spelling.as_it_reads(typed)
   found = species.first_where(((code, name)) => {
     text_search.equals_no_case(code, wanted) or text_search.equals_no_case(name, wanted)
   })
@@ -35,10 +35,10 @@ pub fn respelled(name: Str) -> Text {
 // alone, since Enter can take a suggestion, and NAWA is also in "LouisiaNA WAterthrush".
 pub fn search(typed: Str) -> List<(Text, Text)> {
   if name_for(typed) is some(meant) { return species.filter(((_, name)) => name == meant) }
-  (wanted, letters) = (spelling.plain(typed), spelling.bare(typed))
+  (wanted, letters) = (spelling.as_it_reads(typed), spelling.species_letters(typed))
   species.filter(((code, name)) => {
     text_search.contains("{code} {name}", wanted)
-      or text_search.contains(spelling.bare(name), letters)
+      or text_search.contains(spelling.species_letters(name), letters)
   })
 }
 

@@ -8,8 +8,9 @@ table plain_mark(c: Char) -> Char {
   else                                   => c
 }
 
-// Returns the name with single spaces, nothing invisible, and ASCII's apostrophe and hyphen.
-pub fn plain(typed: Str) -> Text {
+// For matching what was typed with other text, as in a search. It has single spaces, nothing
+// invisible, and ASCII's apostrophe and hyphen.
+pub fn as_it_reads(typed: Str) -> Text {
   var visible = ""
   for c in typed.chars {
     if not unicode.is_default_ignorable(c) { visible.push_char(plain_mark(c)) }
@@ -19,10 +20,11 @@ pub fn plain(typed: Str) -> Text {
 }
 
 // Two people's names have the same key if they read the same, apart from case.
-pub fn key(typed: Str) -> Text { unicode.name_key(plain(typed)) }
+pub fn person_key(typed: Str) -> Text { unicode.name_key(as_it_reads(typed)) }
 
-// Returns the name with no apostrophe, hyphen or space of any kind, and nothing invisible.
-pub fn bare(typed: Str) -> Text {
+// The part of a name that tells one species from another, which is all but its apostrophes,
+// hyphens, spaces and invisible characters.
+pub fn species_letters(typed: Str) -> Text {
   claim utf8_chars(result) == letters_of(typed)
 
   var kept = ""
@@ -35,7 +37,7 @@ pub fn bare(typed: Str) -> Text {
 }
 
 // Two names are of one species if they have the same key.
-pub fn species_key(typed: Str) -> Text { unicode.name_key(bare(typed)) }
+pub fn species_key(typed: Str) -> Text { unicode.name_key(species_letters(typed)) }
 
 spec fn letters_of(name: Str) -> [Int] { utf8_chars(name).filter(c => not is_ignored(c)) }
 
@@ -50,6 +52,6 @@ spec fn is_ignored(code: Int) -> Bool {
 pub proof fn marks_never_count(a: Str, b: Str) {
   claim if letters_of(a) == letters_of(b) { species_key(a) == species_key(b) }
 
-  proof unicode.utf8_round_trips_text(bare(a))
-  proof unicode.utf8_round_trips_text(bare(b))
+  proof unicode.utf8_round_trips_text(species_letters(a))
+  proof unicode.utf8_round_trips_text(species_letters(b))
 }

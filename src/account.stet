@@ -20,8 +20,8 @@ const name_is_taken = "That name is taken."
 
 // People may respell their own name, even one that an earlier release let them share.
 pub fn set_name(edit db: State, user_id: Str, name: UserName) {
-  key = spelling.key(name)
-  is_own = db.names.get(user_id) is some(own) and spelling.key(own) == key
+  key = spelling.person_key(name)
+  is_own = db.names.get(user_id) is some(own) and spelling.person_key(own) == key
   if not is_own and name_keys(db).has(key) { fail calls.invalid(name_is_taken, field: "name") }
 
   db.names.put(user_id, name)
@@ -29,7 +29,7 @@ pub fn set_name(edit db: State, user_id: Str, name: UserName) {
 
 // Invited and disabled accounts have their names here too.
 pub fn name_keys(db: State) -> List<Text> {
-  db.names.all().values().map(name => spelling.key(name))
+  db.names.all().values().map(name => spelling.person_key(name))
 }
 
 pub data Profile { name: UserName, role: Role }

@@ -82,7 +82,7 @@ pub fn check_candidates(candidates: [Candidate], kept_count: Int = 0) {
 }
 
 // This can't be part of the type Species, since earlier releases saved names such as "-".
-fn has_name(one: Candidate) -> Bool { not spelling.bare(one.species).is_empty() }
+fn has_name(one: Candidate) -> Bool { not spelling.species_letters(one.species).is_empty() }
 
 // This goes by what people would read, since an age can also be typed as part of a name.
 fn is_same(a: Candidate, b: Candidate) -> Bool {

@@ -1,6 +1,7 @@
 // Threads from when a dropped apostrophe, hyphen or space made another species. Such a thread could
 // be closed on "Swainson's Thrush" after "Swainsons Thrush" was ruled out. That ruling now covers
 // both, but a closed thread has to keep its answer.
+import unicode
 import server/store
 import ../share/bird { Bird }
 import ../share/candidate { Candidate }
@@ -36,7 +37,7 @@ pub fn ThreadV1.to_spare(self) -> List<Candidate> {
   of_species.filter(one => not @replies.any(reply => used_to_exclude(reply, one)))
 }
 
-fn were_one_species(a: Str, b: Str) -> Bool { spelling.key(a) == spelling.key(b) }
+fn were_one_species(a: Str, b: Str) -> Bool { old_species_key(a) == old_species_key(b) }
 
 fn used_to_exclude(reply: Reply, one: Candidate) -> Bool {
   rulings = reply.rulings.filter(it => used_to_bear_on(it, one))
@@ -49,4 +50,21 @@ fn used_to_bear_on(ruling: Ruling, one: Candidate) -> Bool {
     :species(name) => were_one_species(name, one.species)
     :age(_) => true
   }
+}
+
+// How those releases compared species. It's a copy of what share/spelling.stet then had, so that a
+// change to how people's names are compared can't change how old threads are read.
+fn old_species_key(name: Str) -> Text {
+  var visible = ""
+  for c in name.chars {
+    if not unicode.is_default_ignorable(c) { visible.push_char(old_plain_mark(c)) }
+  }
+
+  unicode.name_key(unicode.words(visible).join(" "))
+}
+
+table old_plain_mark(c: Char) -> Char {
+  '‘' or '’' or 'ʼ' or '´' or '`' or '′' => '\''
+  '‐' or '‑' or '‒' or '–' or '—' or '−' => '-'
+  else                                   => c
 }

@@ -31,3 +31,15 @@ test "of a species' ages, just those that the thread was closed on are spared" {
   listed = [dropped, proper, young, second_year, third_year, older]
   expect saved(listed, replies, :species_only(answer)).to_spare() == [young, second_year]
 }
+
+test "a name that differed only in case, spacing or the kind of mark was the same species" {
+  for same in ["BELL’S VIREO", " Bell's\u{a0} Vireo", "Bell's Vi\u{200b}reo"] {
+    expect were_one_species(same, proper.species)
+  }
+
+  for other in ["Bells Vireo", "Bell's-Vireo", "Bell'sVireo"] {
+    expect not were_one_species(other, proper.species)
+  }
+
+  expect were_one_species("Wood–Pewee", "Wood-Pewee")
+}

@@ -4,6 +4,7 @@ import text_search
 import extra/data_table { Query, ServerPage }
 import server/backend { User }
 import ../share/candidate { labels }
+import ../share/species_search { SearchedName, is_in_a_name }
 import ../share/spelling
 import ./access
 import ./account { name_of }
@@ -48,7 +49,7 @@ const max_query_bytes = 200
 
 fn shortened(query: Query) -> Query {
   Query {
-    search: spelling.plain(query.search.first_bytes(max_query_bytes)),
+    search: spelling.as_it_reads(query.search.first_bytes(max_query_bytes)),
     filter: query.filter.first_bytes(max_query_bytes),
     sort: query.sort.first_bytes(max_query_bytes),
   }
@@ -81,14 +82,13 @@ fn has_words(db: State, post: Thread, words: [Text]) -> Bool {
   (about, species) = (post.bird, labels(post.candidates).join(" "))
   text =
     "{about.title} {about.band_number} {about.description} {species} {name_of(db, post.asker_id)}"
-  folded = text_search.fold(spelling.plain(text))  // The words are already folded.
-  first_missing = words.find_where(word => not folded.contains(word)) else return true
+  folded = text_search.fold(spelling.as_it_reads(text))  // The words are already folded.
 
-  names = post.candidates.map(one => spelling.bare(text_search.fold(one.species)))
-  words[first_missing..].all(word => {
-    letters = spelling.bare(word)
-    (not letters.is_empty() and names.any(name => name.contains(letters))) or folded.contains(word)
-  })
+  // This runs for every thread, and making the species' names ready is the slow part. So that waits
+  // for a word that isn't in the text as typed, and the words before it aren't looked for again.
+  first_missing = words.find_where(word => not folded.contains(word)) else return true
+  names = post.candidates.map(one => SearchedName(one.species))
+  words[first_missing..].all(word => is_in_a_name(word, names) or folded.contains(word))
 }
 
 // Why a thread is waiting for someone, most pressing first.

@@ -132,6 +132,6 @@ test "the look-alikes that get past" {
     ("Al", "AI"),
     ("Jo Ann", "JoAnn"),
   ] {
-    expect spelling.key(name) != spelling.key(imitation)
+    expect spelling.person_key(name) != spelling.person_key(imitation)
   }
 }

@@ -31,7 +31,7 @@ pub fn add_first_head_bander() {
 fn first_free_name(db: State) -> UserName {
   taken = account.name_keys(db)
   var name: UserName = "Head bander", number = 1
-  while taken.has(spelling.key(name)) {
+  while taken.has(spelling.person_key(name)) {
     number += 1
     name = "Head bander {number}"
   }

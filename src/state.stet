@@ -79,9 +79,11 @@ pub State is saved_state.Stored {
     kept_names_apart = tx.keeps_rule(
       "nobody comes to have a name that reads the same as another account's",
       names.all_changes(before.names, (member_id, was, now) => {
-        key = spelling.key(now else return true)
-        (was is some(earlier) and spelling.key(earlier) == key)
-          or names.all().to_list().all(((id, name)) => id == member_id or spelling.key(name) != key)
+        key = spelling.person_key(now else return true)
+        (was is some(earlier) and spelling.person_key(earlier) == key)
+          or names.all()
+            .to_list()
+            .all(((id, name)) => id == member_id or spelling.person_key(name) != key)
       }),
     )
     proved require kept_names_apart

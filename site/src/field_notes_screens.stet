@@ -1,10 +1,9 @@
 // The station's own field guide, which grows with each identified thread.
 import fields
 import locale
-import text_search
 import extra/data_table { DataTable, Query }
 import ../../share/checklist
-import ../../share/spelling
+import ../../share/species_search { SearchedName, is_in_a_name }
 import ../../src/field_notes { Lesson, Specimen, Tally }
 import ./layout { Shell }
 import ./marks { CorrectionMark }
@@ -17,17 +16,12 @@ Row is fields.Fields
 
 fn rows_for(tallies: [Tally], words: [Text]) -> List<Row> {
   tallies.map(it => {
-    name = spelling.bare(text_search.fold(it.name))
-    found = words.filter(word => {
-      letters = spelling.bare(word)
-      not letters.is_empty() and name.contains(letters)
-    })
-
+    names = [SearchedName(it.name)]
     Row {
       name: it.name,
       identified: it.identified,
       ruled_out: it.ruled_out,
-      found_by: found.join(" "),
+      found_by: words.filter(word => is_in_a_name(word, names)).join(" "),
     }
   })
 }
