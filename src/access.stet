@@ -83,8 +83,9 @@ pub spec fn may(user: User, post: Thread, action: Action) -> Bool {
   }
 }
 
-// Closing as identified also takes one candidate to be left, and as species only one species.
-pub spec fn may_identify(user: User, post: Thread, amended: Amendments) -> Bool {
+// To close *on an answer* is to close as identified or as species only. That also takes one
+// candidate or one species to be left, which closing.stet sees to.
+pub spec fn may_close_on_answer(user: User, post: Thread, amended: Amendments) -> Bool {
   may(user, post, :close)
     and (user.role >= Role.bander.rank() or not (amended.has_corrected or amended.has_added))
 }
@@ -126,10 +127,9 @@ pub fn thread_for(db: State, user: User, id: Str, action: Action) -> Thread {
   post
 }
 
-// Returns why `user` may not close this thread as the one candidate or species that's left, or none
-// if they may.
-pub fn identification_refusal(user: User, post: Thread, amended: Amendments) -> Str? {
-  claim (result is none) == may_identify(user, post, amended)
+// Returns why `user` may not close this thread on an answer, or none if they may.
+pub fn refusal_to_close_on_answer(user: User, post: Thread, amended: Amendments) -> Str? {
+  claim (result is none) == may_close_on_answer(user, post, amended)
 
   if refusal(user, post, :close) is some(reason) { return reason }
   if amended.is_any() and roles.with_rank(user.role) is :trainee {

@@ -124,7 +124,7 @@ fn errand_for(db: State, user: User, id: Str, post: Thread) -> Errand? {
   has_replied = post.replies.any(reply => reply.author_id == user.id)
   match stage_of(post) {
     :nothing_left if allowed.has(:close) or can_unblock(user, post) => :untangle
-    :one_left | :one_species_left if allowed.has(:close) and can_identify(db, user, id, post) =>
+    :one_left | :one_species_left if allowed.has(:close) and can_close_on_answer(db, user, id, post) =>
       :close
     :narrowing | :one_species_left if allowed.has(:rule_out) and not is_asker and not has_replied =>
       :answer
@@ -132,9 +132,9 @@ fn errand_for(db: State, user: User, id: Str, post: Thread) -> Errand? {
   }
 }
 
-fn can_identify(db: State, user: User, id: Str, post: Thread) -> Bool {
+fn can_close_on_answer(db: State, user: User, id: Str, post: Thread) -> Bool {
   amended = unchecked.amendments(post, history.events_of(db, id))
-  access.identification_refusal(user, post, amended) is none
+  access.refusal_to_close_on_answer(user, post, amended) is none
 }
 
 fn can_unblock(user: User, post: Thread) -> Bool {

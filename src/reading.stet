@@ -70,7 +70,9 @@ pub data ShownThread {
   contents: Contents,
   allowed: List<Action>,
   amended: Amendments,
-  may_identify: Bool,  // if one candidate or one species is left
+  // This is `access.may_close_on_answer`, so it covers species only too. Open pages know it by this
+  // name.
+  may_identify: Bool,
 }
 
 // Each candidate is shown as remaining, or else with the standing replies that exclude it.
@@ -138,7 +140,7 @@ export query one(user: User, db: State, id: Text) -> ShownThread {
         result.allowed.has(action) == access.may(user, saved, action)
       })
       and result.amended == unchecked.amendments(saved, history.events_of(db, id))
-      and result.may_identify == access.may_identify(user, saved, result.amended)
+      and result.may_identify == access.may_close_on_answer(user, saved, result.amended)
       and result.replies.size == saved.replies.size
       and every i, shown in result.replies { shows_reply(shown, db, user, id, saved, i) }
   }
@@ -165,7 +167,7 @@ export query one(user: User, db: State, id: Text) -> ShownThread {
     contents: amending.contents_of(db, id),
     allowed: access.allowed(user, post),
     amended,
-    may_identify: access.identification_refusal(user, post, amended) is none,
+    may_identify: access.refusal_to_close_on_answer(user, post, amended) is none,
   }
 }
 

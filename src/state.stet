@@ -148,7 +148,7 @@ pub State is saved_state.Stored {
       "a trainee gives no answer to a thread that they've amended since its last standing reply",
       threads.all_changes(before.threads, (id, was, now) => {
         saved = now else return true
-        not thread_rules.is_identified_by_trainee(actor, was, now)
+        not thread_rules.is_closed_on_answer_by_trainee(actor, was, now)
           or thread_rules.is_checked(saved, before.events.all().under(id).values())
       }),
     )

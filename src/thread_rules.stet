@@ -70,7 +70,7 @@ pub fn is_closed_by_right(actor: Actor, was: Thread?, now: Thread?) -> Bool {
   not is_closing or actor.id == saved.asker_id or actor.is_head_bander()
 }
 
-pub fn is_identified_by_trainee(actor: Actor, was: Thread?, now: Thread?) -> Bool {
+pub fn is_closed_on_answer_by_trainee(actor: Actor, was: Thread?, now: Thread?) -> Bool {
   now?.status is some(:identified(_) | :species_only(_))
     and was?.status != now?.status
     and not actor.is_bander()
