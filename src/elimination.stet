@@ -101,7 +101,6 @@ pub fn excluded_by(reply: Reply, candidates: [Candidate], spared: [Candidate]) -
 }
 
 pub fn remaining(post: Thread) -> List<Candidate> {
-  claim every one: Candidate { result.has(one) == remains(post, one) }
   claim result == post.candidates.filter(one => remains(post, one))
 
   left_by(post, exclusions(post))

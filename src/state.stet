@@ -64,9 +64,13 @@ pub State is saved_state.Stored {
   staff_role = Role.head_bander.rank()  // The lowest rank for an export that takes `Staff`.
 
   // This runs after every change, whichever mutation, job or sign-up made it. If a rule is broken,
-  // nothing is saved. state.tests breaks each one on purpose.
+  // nothing is saved. state.tests breaks each one on purpose, and thread_rules.stet has the same
+  // headings.
   fn rules(before: State, after: State, edit tx: saved_state.Tx) {
     State { names, threads, events, photos } = after
+    actor = Actor { id: tx.user_id, rank: tx.role }
+
+    // ## Names
 
     only_own_name = names.all_changes(before.names, (member_id, _, _) => member_id == tx.user_id)
     kept_names = tx.keeps_rule(
@@ -88,11 +92,69 @@ pub State is saved_state.Stored {
     )
     proved require kept_names_apart
 
+    // ## Posting and correcting
+
     is_asker = threads.all_new_values(before.threads, it => it.asker_id, id => id == tx.user_id)
     kept_askers = tx.keeps_rule("nobody posts a thread in someone else's name", is_asker)
     proved require kept_askers
 
-    actor = Actor { id: tx.user_id, rank: tx.role }
+    kept_records = tx.keeps_rule(
+      "only whoever posted a thread can correct its record",
+      threads.all_changes(
+        before.threads,
+        (_, was, now) => thread_rules.is_corrected_by_asker(actor, was, now),
+      ),
+    )
+    proved require kept_records
+
+    // This isn't an invariant, since an earlier release took any date in the past.
+    kept_dates = tx.keeps_rule(
+      "no post or correction is dated before 1900",
+      threads.all_changes(
+        before.threads,
+        (_, was, now) => thread_rules.new_record_is_from_1900_on(was, now),
+      ),
+    )
+    proved require kept_dates
+
+    // ## Candidates
+
+    kept_listers = tx.keeps_rule(
+      "only the asker takes a candidate off, and only they or a bander add one",
+      threads.all_changes(
+        before.threads,
+        (_, was, now) => thread_rules.candidates_change_by_right(actor, was, now),
+      ),
+    )
+    proved require kept_listers
+
+    kept_candidates = tx.keeps_rule(
+      "no candidate is taken off a thread that has a reply",
+      threads.all_changes(
+        before.threads,
+        (_, was, now) => thread_rules.candidates_are_kept(was, now),
+      ),
+    )
+    proved require kept_candidates
+
+    // This isn't an invariant, since an earlier release let a thread have an overlap.
+    kept_ages_apart = tx.keeps_rule(
+      "no thread gains an overlap",
+      threads.all_changes(before.threads, (_, was, now) => thread_rules.gains_no_overlap(was, now)),
+    )
+    proved require kept_ages_apart
+
+    kept_reach = tx.keeps_rule(
+      "no change spares a candidate from the rulings",
+      threads.all_changes(
+        before.threads,
+        (_, was, now) => thread_rules.spares_nothing_more(was, now),
+      ),
+    )
+    proved require kept_reach
+
+    // ## Replies and withdrawals
+
     kept_repliers = tx.keeps_rule(
       "only a bander can reply, and only in their own name",
       threads.all_changes(
@@ -135,6 +197,8 @@ pub State is saved_state.Stored {
     )
     proved require kept_explanations
 
+    // ## Closing, reopening and deleting
+
     kept_closers = tx.keeps_rule(
       "only whoever posted a thread or a head bander can close it",
       threads.all_changes(
@@ -154,13 +218,14 @@ pub State is saved_state.Stored {
     )
     proved require kept_checks
 
-    kept_amendments = tx.keeps_rule(
-      "a correction or a change of candidates is entered in the history before any closing",
-      threads.all_changes(before.threads, (id, was, now) => {
-        thread_rules.amendment_is_entered(was, now, events.get((id, before.events.count_under(id))))
-      }),
+    kept_closed = tx.keeps_rule(
+      "a closed thread doesn't change until it's reopened",
+      threads.all_changes(
+        before.threads,
+        (_, was, now) => thread_rules.stays_as_it_closed(was, now),
+      ),
     )
-    proved require kept_amendments
+    proved require kept_closed
 
     kept_reopeners = tx.keeps_rule(
       "only whoever posted a thread or a bander can reopen it",
@@ -189,73 +254,7 @@ pub State is saved_state.Stored {
     )
     proved require kept_deleters
 
-    kept_closed = tx.keeps_rule(
-      "a closed thread doesn't change until it's reopened",
-      threads.all_changes(
-        before.threads,
-        (_, was, now) => thread_rules.stays_as_it_closed(was, now),
-      ),
-    )
-    proved require kept_closed
-
-    kept_reach = tx.keeps_rule(
-      "no change spares a candidate from the rulings",
-      threads.all_changes(
-        before.threads,
-        (_, was, now) => thread_rules.spares_nothing_more(was, now),
-      ),
-    )
-    proved require kept_reach
-
-    kept_records = tx.keeps_rule(
-      "only whoever posted a thread can correct its record",
-      threads.all_changes(
-        before.threads,
-        (_, was, now) => thread_rules.is_corrected_by_asker(actor, was, now),
-      ),
-    )
-    proved require kept_records
-
-    // This isn't an invariant, since an earlier release took any date in the past.
-    kept_dates = tx.keeps_rule(
-      "no post or correction is dated before 1900",
-      threads.all_changes(
-        before.threads,
-        (_, was, now) => thread_rules.new_record_is_from_1900_on(was, now),
-      ),
-    )
-    proved require kept_dates
-
-    kept_candidates = tx.keeps_rule(
-      "no candidate is taken off a thread that has a reply",
-      threads.all_changes(
-        before.threads,
-        (_, was, now) => thread_rules.candidates_are_kept(was, now),
-      ),
-    )
-    proved require kept_candidates
-
-    kept_listers = tx.keeps_rule(
-      "only the asker takes a candidate off, and only they or a bander add one",
-      threads.all_changes(
-        before.threads,
-        (_, was, now) => thread_rules.candidates_change_by_right(actor, was, now),
-      ),
-    )
-    proved require kept_listers
-
-    // This isn't an invariant, since an earlier release let a thread have an overlap.
-    kept_ages_apart = tx.keeps_rule(
-      "no thread gains an overlap",
-      threads.all_changes(before.threads, (_, was, now) => thread_rules.gains_no_overlap(was, now)),
-    )
-    proved require kept_ages_apart
-
-    kept_closed_photos = tx.keeps_rule(
-      "a thread's photos change only while it's open",
-      photos.all_changes(before.photos, (key, _, _) => before.threads.get(key.0)?.status == :open),
-    )
-    proved require kept_closed_photos
+    // ## Photos
 
     kept_photographers = tx.keeps_rule(
       "only the asker adds a photo, and only they or a head bander remove one",
@@ -269,6 +268,12 @@ pub State is saved_state.Stored {
     )
     proved require kept_photographers
 
+    kept_closed_photos = tx.keeps_rule(
+      "a thread's photos change only while it's open",
+      photos.all_changes(before.photos, (key, _, _) => before.threads.get(key.0)?.status == :open),
+    )
+    proved require kept_closed_photos
+
     kept_photo_limit = tx.keeps_rule(
       "no photo is added to a thread that has 6",
       photos.all_changes(before.photos, (key, _, now) => {
@@ -276,6 +281,8 @@ pub State is saved_state.Stored {
       }),
     )
     proved require kept_photo_limit
+
+    // ## The history
 
     kept_history = tx.keeps_rule(
       "the history only grows, but a remark's author or a head bander can remove its text",
@@ -286,6 +293,16 @@ pub State is saved_state.Stored {
       }),
     )
     proved require kept_history
+
+    kept_amendments = tx.keeps_rule(
+      "a correction or a change of candidates is entered in the history before any closing",
+      threads.all_changes(before.threads, (id, was, now) => {
+        thread_rules.amendment_is_entered(was, now, events.get((id, before.events.count_under(id))))
+      }),
+    )
+    proved require kept_amendments
+
+    // ## How much one person may add
 
     // An honest call can reach these limits, so each has a message, and no mutation tests for it.
     tx.guard_rule(

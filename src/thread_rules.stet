@@ -15,6 +15,68 @@ pub data Actor { id: Text, rank: Int }
 fn Actor.is_bander(self) -> Bool { @rank >= Role.bander.rank() }
 fn Actor.is_head_bander(self) -> Bool { @rank >= Role.head_bander.rank() }
 
+// ## Posting and correcting
+
+pub fn is_corrected_by_asker(actor: Actor, was: Thread?, now: Thread?) -> Bool {
+  (some(earlier), some(saved)) = (was, now) else return true
+  saved.asker_id == earlier.asker_id and (saved.bird == earlier.bird or actor.id == saved.asker_id)
+}
+
+pub fn new_record_is_from_1900_on(was: Thread?, now: Thread?) -> Bool {
+  saved = now else return true
+  was?.bird == saved.bird or saved.bird.caught_on.year > 1899
+}
+
+// ## Candidates
+
+pub fn is_valid_list(candidates: [Candidate]) -> Bool {
+  2 <= candidates.size <= 16 and every i in 0..candidates.size {
+    every j in 0..i { candidates[i] != candidates[j] }
+  }
+}
+
+pub fn candidates_change_by_right(actor: Actor, was: Thread?, now: Thread?) -> Bool {
+  (some(earlier), some(saved)) = (was, now) else return true
+  is_any_added = saved.candidates.any(one => not earlier.candidates.has(one))
+  is_any_taken_off = earlier.candidates.any(one => not saved.candidates.has(one))
+  actor.id == earlier.asker_id or (not is_any_taken_off and (actor.is_bander() or not is_any_added))
+}
+
+// Otherwise the asker could force an answer by taking its rivals off the list.
+pub fn candidates_are_kept(was: Thread?, now: Thread?) -> Bool {
+  (some(earlier), some(saved)) = (was, now) else return true
+  saved.replies.is_empty() or earlier.candidates.all(one => saved.candidates.has(one))
+}
+
+pub fn gains_no_overlap(was: Thread?, now: Thread?) -> Bool {
+  saved = now else return true
+  every i in 0..saved.candidates.size {
+    every j in 0..i {
+      (was is some(earlier)
+          and earlier.candidates.has(saved.candidates[i])
+          and earlier.candidates.has(saved.candidates[j]))
+        or not is_overlap(saved.candidates[j], saved.candidates[i])
+    }
+  }
+}
+
+pub fn is_overlap(a: Candidate, b: Candidate) -> Bool {
+  claim result == share_a_year(a, b)
+
+  (one, other) = (span_of(a.age), span_of(b.age))
+  one.0 <= other.1
+    and other.0 <= one.1
+    and spelling.species_key(a.species) == spelling.species_key(b.species)
+}
+
+// Otherwise a change could put a candidate out of the rulings' reach.
+pub fn spares_nothing_more(was: Thread?, now: Thread?) -> Bool {
+  saved = now else return true
+  saved.spared.is_empty() or was?.spared == saved.spared
+}
+
+// ## Replies and withdrawals
+
 pub fn replies_are_by_banders(actor: Actor, was: Thread?, now: Thread?) -> Bool {
   saved = now else return true
   for position in (was?.replies.size else 0)..saved.replies.size {
@@ -23,6 +85,36 @@ pub fn replies_are_by_banders(actor: Actor, was: Thread?, now: Thread?) -> Bool 
   }
 
   true
+}
+
+pub fn new_replies_exclude_something(was: Thread?, now: Thread?) -> Bool {
+  saved = now else return true
+  for position in (was?.replies.size else 0)..saved.replies.size {
+    reply = saved.replies[position]
+    if not reply.ticked.is_empty() or excluded_by(reply, saved.candidates, []).is_empty() {
+      return false
+    }
+  }
+
+  true
+}
+
+pub fn replies_name_what_is_listed(post: Thread) -> Bool {
+  post.replies.all(reply => names_what_is_listed(reply, post.candidates))
+}
+
+fn names_what_is_listed(reply: Reply, candidates: [Candidate]) -> Bool {
+  not (reply.rulings.is_empty() and reply.ticked.is_empty())
+    and reply.rulings.all(it => is_listed(it, candidates))
+    and reply.ticked.all(one => candidates.has(one))
+}
+
+pub fn is_listed(ruling: Ruling, candidates: [Candidate]) -> Bool {
+  match ruling {
+    :candidate(one) => candidates.has(one)
+    :species(name) => candidates.any(one => one.species == name)
+    :age(_) => true
+  }
 }
 
 pub fn replies_are_kept(was: Thread?, now: Thread?) -> Bool {
@@ -64,6 +156,8 @@ pub fn setting_aside_is_explained(was: Thread?, now: Thread?) -> Bool {
   true
 }
 
+// ## Closing, reopening and deleting
+
 pub fn is_closed_by_right(actor: Actor, was: Thread?, now: Thread?) -> Bool {
   saved = now else return true
   is_closing = saved.status is not :open and was?.status != saved.status
@@ -89,17 +183,31 @@ pub fn is_checked(post: Thread, entries: [Event]) -> Bool {
   }
 }
 
-// `is_checked` reads the history from before a closing, and a reply is held by what's new in it, so
-// that has to have every amendment. `entry` is the first that this change adds to it.
-pub fn amendment_is_entered(was: Thread?, now: Thread?, entry: Event?) -> Bool {
-  (some(earlier), some(saved)) = (was, now) else return true
-  is_corrected = saved.bird != earlier.bird
-  is_any_added = saved.candidates.any(one => not earlier.candidates.has(one))
-  is_any_taken_off = earlier.candidates.any(one => not saved.candidates.has(one))
-  is_closing = earlier.status is :open and saved.status is not :open
-  (not is_corrected or (entry?.what is some(:corrected(_, _)) and not is_closing))
-    and (not is_any_added or (entry?.what is some(:added(_)) and not is_closing))
-    and (not is_any_taken_off or entry?.what is some(:took_off(_) | :added(_)))
+pub fn answer_is_all_that_remains(post: Thread) -> Bool {
+  :identified(answer) = post.status else return true
+  left_in(post) == [answer]
+}
+
+pub fn species_is_all_that_remains(post: Thread) -> Bool {
+  :species_only(answer) = post.status else return true
+  left = left_in(post)
+  post.replies.any(reply => reply.withdrawal is none)
+    and left.size >= 2
+    and left.all(one => spelling.species_key(one.species) == spelling.species_key(answer.species))
+    and if left.all(one => one.age is not none) {
+      answer.ages == left.filter_map(one => one.age)
+    } else {
+      answer.ages.is_empty()
+    }
+}
+
+pub fn stays_as_it_closed(was: Thread?, now: Thread?) -> Bool {
+  earlier = was else return true
+  saved = now else return earlier.status is :open
+  earlier.status is :open
+    or saved == earlier
+    or saved
+      == Thread { ..earlier, status: :open, times_reopened: saved.times_reopened, spared: [] }
 }
 
 pub fn is_reopened_by_right(actor: Actor, was: Thread?, now: Thread?) -> Bool {
@@ -123,26 +231,39 @@ pub fn is_deleted_by_right(actor: Actor, was: Thread?, now: Thread?) -> Bool {
   actor.id == earlier.asker_id or actor.is_head_bander()
 }
 
-pub fn stays_as_it_closed(was: Thread?, now: Thread?) -> Bool {
-  earlier = was else return true
-  saved = now else return earlier.status is :open
-  earlier.status is :open
-    or saved == earlier
-    or saved
-      == Thread { ..earlier, status: :open, times_reopened: saved.times_reopened, spared: [] }
+// ## Photos
+
+// `post` is the photo's thread as it was before the change.
+pub fn photo_changes_by_right(actor: Actor, post: Thread?, is_removal: Bool) -> Bool {
+  earlier = post else return false
+  actor.id == earlier.asker_id or (is_removal and actor.is_head_bander())
 }
 
-// Otherwise a change could put a candidate out of the rulings' reach.
-pub fn spares_nothing_more(was: Thread?, now: Thread?) -> Bool {
-  saved = now else return true
-  saved.spared.is_empty() or was?.spared == saved.spared
+// ## The history
+
+pub fn history_is_kept(actor: Actor, was: Event?, now: Event?) -> Bool {
+  earlier = was else return now?.actor_id == actor.id
+  earlier.what is :remarked(_)
+    and now == Event { ..earlier, what: :removed_remark }
+    and (actor.id == earlier.actor_id or actor.is_head_bander())
 }
 
-pub fn is_valid_list(candidates: [Candidate]) -> Bool {
-  2 <= candidates.size <= 16 and every i in 0..candidates.size {
-    every j in 0..i { candidates[i] != candidates[j] }
-  }
+// `is_checked` reads the history from before a closing, and a reply is held by what's new in it, so
+// that has to have every amendment. `entry` is the first that this change adds to it.
+pub fn amendment_is_entered(was: Thread?, now: Thread?, entry: Event?) -> Bool {
+  (some(earlier), some(saved)) = (was, now) else return true
+  is_corrected = saved.bird != earlier.bird
+  is_any_added = saved.candidates.any(one => not earlier.candidates.has(one))
+  is_any_taken_off = earlier.candidates.any(one => not saved.candidates.has(one))
+  is_closing = earlier.status is :open and saved.status is not :open
+  (not is_corrected or (entry?.what is some(:corrected(_, _)) and not is_closing))
+    and (not is_any_added or (entry?.what is some(:added(_)) and not is_closing))
+    and (not is_any_taken_off or entry?.what is some(:took_off(_) | :added(_)))
 }
+
+// ## What remains, worked out a second way
+// The mutations go by elimination.stet and share/ruling.stet, which ask of each year whether an age
+// stands for it. This goes by spans of years, so that one slip can't be in both.
 
 // The first and last calendar years of life that an age stands for, with 4 for "or later".
 table span_of(age: Age?) -> (Int, Int) {
@@ -153,45 +274,6 @@ table span_of(age: Age?) -> (Int, Int) {
   some(:asy) => (3, 4)
   some(:aty) => (4, 4)
   none       => (1, 4)
-}
-
-pub fn is_overlap(a: Candidate, b: Candidate) -> Bool {
-  claim result == share_a_year(a, b)
-
-  (one, other) = (span_of(a.age), span_of(b.age))
-  one.0 <= other.1
-    and other.0 <= one.1
-    and spelling.species_key(a.species) == spelling.species_key(b.species)
-}
-
-pub fn gains_no_overlap(was: Thread?, now: Thread?) -> Bool {
-  saved = now else return true
-  every i in 0..saved.candidates.size {
-    every j in 0..i {
-      (was is some(earlier)
-          and earlier.candidates.has(saved.candidates[i])
-          and earlier.candidates.has(saved.candidates[j]))
-        or not is_overlap(saved.candidates[j], saved.candidates[i])
-    }
-  }
-}
-
-pub fn is_listed(ruling: Ruling, candidates: [Candidate]) -> Bool {
-  match ruling {
-    :candidate(one) => candidates.has(one)
-    :species(name) => candidates.any(one => one.species == name)
-    :age(_) => true
-  }
-}
-
-fn names_what_is_listed(reply: Reply, candidates: [Candidate]) -> Bool {
-  not (reply.rulings.is_empty() and reply.ticked.is_empty())
-    and reply.rulings.all(it => is_listed(it, candidates))
-    and reply.ticked.all(one => candidates.has(one))
-}
-
-pub fn replies_name_what_is_listed(post: Thread) -> Bool {
-  post.replies.all(reply => names_what_is_listed(reply, post.candidates))
 }
 
 // What a ruling is about. With no key, that's every species.
@@ -263,18 +345,6 @@ fn excluded_by(reply: Reply, candidates: [Candidate], spared: [Candidate]) -> Li
   )
 }
 
-pub fn new_replies_exclude_something(was: Thread?, now: Thread?) -> Bool {
-  saved = now else return true
-  for position in (was?.replies.size else 0)..saved.replies.size {
-    reply = saved.replies[position]
-    if not reply.ticked.is_empty() or excluded_by(reply, saved.candidates, []).is_empty() {
-      return false
-    }
-  }
-
-  true
-}
-
 fn left_in(post: Thread) -> List<Candidate> {
   claim result == post.candidates.filter(one => remains(post, one))
 
@@ -292,58 +362,4 @@ fn left_in(post: Thread) -> List<Candidate> {
   }
 
   post.candidates.filter(one => not out.has(one))
-}
-
-pub fn answer_is_all_that_remains(post: Thread) -> Bool {
-  :identified(answer) = post.status else return true
-  left_in(post) == [answer]
-}
-
-pub fn species_is_all_that_remains(post: Thread) -> Bool {
-  :species_only(answer) = post.status else return true
-  left = left_in(post)
-  post.replies.any(reply => reply.withdrawal is none)
-    and left.size >= 2
-    and left.all(one => spelling.species_key(one.species) == spelling.species_key(answer.species))
-    and if left.all(one => one.age is not none) {
-      answer.ages == left.filter_map(one => one.age)
-    } else {
-      answer.ages.is_empty()
-    }
-}
-
-pub fn is_corrected_by_asker(actor: Actor, was: Thread?, now: Thread?) -> Bool {
-  (some(earlier), some(saved)) = (was, now) else return true
-  saved.asker_id == earlier.asker_id and (saved.bird == earlier.bird or actor.id == saved.asker_id)
-}
-
-pub fn new_record_is_from_1900_on(was: Thread?, now: Thread?) -> Bool {
-  saved = now else return true
-  was?.bird == saved.bird or saved.bird.caught_on.year > 1899
-}
-
-// Otherwise the asker could force an answer by taking its rivals off the list.
-pub fn candidates_are_kept(was: Thread?, now: Thread?) -> Bool {
-  (some(earlier), some(saved)) = (was, now) else return true
-  saved.replies.is_empty() or earlier.candidates.all(one => saved.candidates.has(one))
-}
-
-pub fn candidates_change_by_right(actor: Actor, was: Thread?, now: Thread?) -> Bool {
-  (some(earlier), some(saved)) = (was, now) else return true
-  is_any_added = saved.candidates.any(one => not earlier.candidates.has(one))
-  is_any_taken_off = earlier.candidates.any(one => not saved.candidates.has(one))
-  actor.id == earlier.asker_id or (not is_any_taken_off and (actor.is_bander() or not is_any_added))
-}
-
-// `post` is the photo's thread as it was before the change.
-pub fn photo_changes_by_right(actor: Actor, post: Thread?, is_removal: Bool) -> Bool {
-  earlier = post else return false
-  actor.id == earlier.asker_id or (is_removal and actor.is_head_bander())
-}
-
-pub fn history_is_kept(actor: Actor, was: Event?, now: Event?) -> Bool {
-  earlier = was else return now?.actor_id == actor.id
-  earlier.what is :remarked(_)
-    and now == Event { ..earlier, what: :removed_remark }
-    and (actor.id == earlier.actor_id or actor.is_head_bander())
 }
