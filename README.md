@@ -3,7 +3,7 @@
 This is a forum where a bird banding station works out what a puzzling bird was. A trainee posts what they saw and measured, with the species or ages that it might have been. Banders reply by ruling those candidates out, each with a reason, and the answer is whatever is left. Settled threads build up into the station's own field notes on each species.
 
 ## Trying it
-You need Stet and Node 22.15 or later. Start the server from this folder:
+Start the server from this folder:
 
     ADMIN_EMAIL=you@example.com ADMIN_PASSWORD=a-password stet run
 
@@ -20,7 +20,7 @@ If several ages of one species are left, the thread can be closed as species onl
 - A title has up to 120 characters, a description 4,000, and a reason or a remark 2,000. A search goes by its first 200 bytes.
 - A bird can't be dated before 1900, or on a day that hasn't begun anywhere on Earth.
 - A thread has up to 6 photos of 8 MB each, and each person can keep 1 GB of photos, or 2,000 of them. Photos keep any location that the camera saved, and the page warns of that.
-- In any 24 hours, a trainee can post 100 birds, and add 600 entries to threads' histories, such as remarks, photos and corrections. Once a thread's history has 500 entries, only its asker and banders can add to it, and from 1,000 only a head bander. Those limits never stop a reply, a withdrawal or a closing.
+- In any 24 hours, a trainee can post 100 birds, and add 600 entries to threads' histories, such as remarks, photos and corrections. Once a thread's history has 500 entries, only banders and whoever posted it can add to it, and from 1,000 only a head bander. Those limits never stop a reply, a withdrawal or a closing.
 - Half a name can be saved as a species, and can't be taken off once someone has replied. In "Add a candidate", `swains` and Enter adds "swains". In "Post a bird", a comma or Tab keeps what was typed, but Enter takes the first suggestion, so WREN gives Winter Wren.
 - An invitation still works after its sender is disabled, so look through the invitations when you disable a head bander.
 - Inviting someone again gives them whichever role the form shows, which is Trainee unless you change it.
@@ -34,12 +34,12 @@ The brief's own rules are proved of the server. A reply *stands* until it's with
 - **When nothing is left, the replies named are exactly those whose withdrawal alone would restore a candidate.** Setting one aside restores just what the head bander was told that it would.
 
 These are proved too:
-- Each person is offered just the actions on a thread and its replies that NOTES.md allows them, and no change to a thread is saved for anyone else.
+- The server offers each person just the actions on a thread and its replies that NOTES.md allows them, and saves no change to a thread that they may not make. Its offer to remove a remark is only tested.
 - A reply, a withdrawal, or a closing as identified or as species only is accepted exactly when it's allowed, valid and up to date, and it saves what was sent or shown.
 - No reply is rewritten or removed, a thread that has one loses no candidate, and a closed thread's record, candidates, replies, photos and outcome stay as they are until it's reopened.
 - A thread that's closed as species only has a standing reply, and two or more candidates left, all of that species.
 - A trainee can't close a thread as identified or as species only unless a standing reply came after their last correction or added candidate.
-- Apostrophes, hyphens and spaces never make two names into two species, and the field notes never list a species twice. That a name from the checklist is of the same species as the one that it replaces there is checked on every call.
+- Spaces, and the apostrophes and hyphens that NOTES.md lists, never make one species into two, and the field notes never list a species twice. That the checklist's name for an entry is of the same species is checked on every call.
 - No change breaks the other rules in src/state.stet, apart from its three limits on how much a person may add. For example, no thread gains two candidates that one bird could both be, and nobody takes another's name.
 
 The proofs cover calls that return, and not one that panics. They end at the server's answer, so nothing about the page is proved. They take Stet's store and sign-in on trust, including who is calling and in what role.
@@ -61,7 +61,7 @@ The proofs cover calls that return, and not one that panics. They end at the ser
     stet accept           # records the saved types, after they change
     stet build && PROGRAM=tmp/main PORT=8090 URL=http://127.0.0.1:8090 slow/photo_quota.py
 
-The last line tries the limit of 1 GB of photos, which the tests leave out. With `--watch`, change 8080 to 8081 in any link that the server prints.
+The tests and `--watch` need Node 22.15 or later. The last line tries the limit of 1 GB of photos, which the tests leave out. With `--watch`, change 8080 to 8081 in any link that the server prints.
 
 Start reading at src/thread.stet, share/ruling.stet and src/elimination.stet. Then src/access.stet says who may do what, and src/state.stet and src/thread_rules.stet say how saved data may change. Most other files in src/ export what the screens in site/src/ call, and share/ has what both sides use, including the station's species in share/checklist.stet. [AGENTS.md](AGENTS.md) says where a change goes.
 

@@ -124,8 +124,8 @@ fn errand_for(db: State, user: User, id: Str, post: Thread) -> Errand? {
   has_replied = post.replies.any(reply => reply.author_id == user.id)
   match stage_of(post) {
     :nothing_left if allowed.has(:close) or can_unblock(user, post) => :untangle
-    :one_left | :one_species_left if allowed.has(:close) and can_close_on_answer(db, user, id, post) =>
-      :close
+    :one_left | :one_species_left
+      if allowed.has(:close) and can_close_on_answer(db, user, id, post) => :close
     :narrowing | :one_species_left if allowed.has(:rule_out) and not is_asker and not has_replied =>
       :answer
     else => none
